@@ -1,0 +1,26 @@
+.dinners {
+  display: grid;
+  grid-template-columns: repeat(auto-fill, minmax(min(26rem, 100%), 1fr));
+  gap: 1rem;
+  padding: 0;
+  list-style: none;
+}
+
+.card { position: relative; display: flex; gap: 1.25rem; align-items: start }
+.about { display: grid; gap: 0.35rem; min-width: 0; overflow-wrap: anywhere }
+h3 { font-size: 1.3rem }
+
+.day {
+  display: grid;
+  flex: none;
+  width: 4rem;
+  padding-block: 0.6rem;
+  border-radius: var(--radius);
+  background: var(--primary);
+  color: var(--primary-foreground);
+  font: 1.75rem/1.1 var(--font-heading);
+  text-align: center;
+}
+
+.day small { color: inherit; font: 600 0.7rem var(--font-sans); letter-spacing: 0.1em; text-transform: uppercase }
+.past .day { background: var(--muted); color: var(--muted-foreground) }

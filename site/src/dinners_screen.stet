@@ -1,0 +1,86 @@
+// The first screen lists the dinners that someone organizes or hosts a course of.
+import icons { Icon }
+import locale
+import time
+import ../../src/account
+import ../../src/dinners { Summary }
+import ./layout { Field, FormButtons, Shell, TitledDialog }
+
+view DinnersScreen() at "/" in Shell {
+  live summaries = await Server.dinners.list()
+  live is_organizer = await Server.account.is_organizer()
+  var today = locale.local_date(Clock.now()) else time.date(Clock.now())
+  var is_adding = false
+  live coming = @summaries.filter(it => it.details.date >= @today)
+  live past = @summaries.filter(it => it.details.date < @today).reversed()
+
+  <title>"Dinners"</title>
+  <main class="flow">
+    <header>
+      <h1>"Dinners"</h1>
+      if @is_organizer {
+        <button class="primary" on.click={@is_adding = true}>
+          <Icon name={icons.plus}/>"Plan a dinner"
+        </button>
+      }
+    </header>
+    if @coming.is_empty() {
+      <div class="empty">
+        <Icon name={icons.utensils_crossed}/>
+        <h2>"No dinners are coming up"</h2>
+        if @is_organizer {
+          <p>"Plan one, enter its guests and tables, and give each course a host."</p>
+        } else {
+          <p>"When an organizer gives you a course to host, its dinner will be here."</p>
+        }
+      </div>
+    } else {
+      <ul class="dinners coming">
+        for summary in @coming { <DinnerCard summary={summary}/> }
+      </ul>
+    }
+    if not @past.is_empty() {
+      <h2>"Past dinners"</h2>
+      <ul class="dinners past">
+        for summary in @past { <DinnerCard summary={summary}/> }
+      </ul>
+    }
+    if @is_adding { <NewDinnerDialog on.close={@is_adding = false}/> }
+  </main>
+}
+
+view DinnerCard(summary: Summary) {
+  live details = summary.details
+
+  <li class="card">
+    <div class="day" aria-hidden="true">
+      <small>{locale.month_name(@details.date.month, short: true)}</small>
+      "{@details.date.day}"
+    </div>
+    <div class="about">
+      <h3>{@details.title}</h3>
+      <p class="muted">{when_and_where(@details)}</p>
+    </div>
+  </li>
+}
+
+pub fn when_and_where(details: dinners.Details) -> Text {
+  day = locale.date(details.date, :full)
+  if details.place.is_blank() { day } else { "{day} · {details.place}" }
+}
+
+view NewDinnerDialog(on.close) {
+  <TitledDialog title="Plan a dinner" on.close={on.close()}>
+    <form
+      on.submit={
+        _ = await Server.dinners.add(form)
+        on.close()
+      }
+    >
+      <Field label="Name" name="title" placeholder="Spring Supper" required autofocus/>
+      <Field label="Date" name="date" type="date" required/>
+      <Field label="Place (optional)" name="place"/>
+      <FormButtons submit="Create the dinner" on.cancel={on.close()}/>
+    </form>
+  </TitledDialog>
+}

@@ -1,0 +1,60 @@
+import test_tabs { css }
+import server/scenarios { wait }
+import ./account { joined, signed_in }
+import ./main { play }
+
+with scenarios
+
+// A scene starts on 2027-03-01, just after 09:00 UTC.
+pub fn details(title: Str, date: Str = "2027-03-20") -> Details {
+  Details { title, date: time.Date.parse(date) else panic("not a date"), place: "The Boathouse" }
+}
+
+test "an organizer plans a dinner, but not for a day that has passed" with test_tabs {
+  play(() => {
+    tab = signed_in("admin").open_tab("/")
+    expect tab.is_visible("No dinners are coming up")
+    tab.click("Plan a dinner")
+    tab.type("Name", "Spring Supper")
+    tab.type("Date", "2026-03-20")
+    tab.click("Create the dinner")
+    expect tab.is_visible("That date has already passed.")
+    tab.type("Date", "2027-03-20")
+    tab.click("Create the dinner")
+    expect tab.is_visible("Spring Supper")
+  })
+}
+
+test "a day can be chosen until it's over in every time zone" {
+  play(() => {
+    admin = signed_in("admin")
+    _ = admin.send(Server.dinners.add(details("Luau", "2027-02-28")))
+    wait(3h)
+    expect admin.send(Server.dinners.add(details("Luau", "2027-02-28"))) fails e
+      and e.message == "That date has already passed."
+  })
+}
+
+test "the next dinner is listed first, and past ones go below" with test_tabs {
+  play(() => {
+    admin = signed_in("admin")
+    for (title, day) in [("Later", "09"), ("Oldest", "01"), ("Tonight", "03"), ("Last", "02")] {
+      _ = admin.send(Server.dinners.add(details(title, "2027-03-{day}")))
+    }
+
+    wait(48h)
+    tab = admin.open_tab("/")
+    expect tab.texts(css(".coming h3")) == ["Tonight", "Later"]
+    expect tab.texts(css(".past h3")) == ["Last", "Oldest"]
+  })
+}
+
+test "a member can't plan a dinner, and sees none" with test_tabs {
+  play(() => {
+    _ = signed_in("admin").send(Server.dinners.add(details("Spring Supper")))
+    member = joined("mal")
+    expect not member.open_tab("/").is_visible("Plan a dinner")
+    expect member.send(Server.dinners.add(details("Mine"))) fails e and e.kind is :forbidden
+    expect member.send(Server.dinners.list()).is_empty()
+  })
+}
