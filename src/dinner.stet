@@ -1,5 +1,6 @@
 // A dinner, as it's saved.
 import time
+import ../share/plan { Plan }
 
 // A form shows the message that follows each `where`.
 pub type Title = Text
@@ -9,4 +10,4 @@ pub type Place = Text where it.char_count() <= 80, "Keep the place to 80 charact
 
 pub data Details { title: Title, date: time.Date, place: Place }
 
-pub data Dinner { details: Details }
+pub data Dinner { details: Details, plan: Plan = Plan {} }

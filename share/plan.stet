@@ -1,0 +1,51 @@
+// A dinner's seating plan, and the rules that every plan follows.
+import ./seating { GuestId, Seat, Seating, TableId }
+
+pub type CourseId = distinct Int
+
+pub const max_tables = 50
+pub const max_courses = 8
+
+// A form shows the message that follows each `where`.
+pub type Name = Text
+  where not it.is_blank() and it.char_count() <= 60, "Enter a name of up to 60 characters."
+
+pub type Note = Text where it.char_count() <= 200, "Keep the note to 200 characters."
+pub type SeatCount = Int where 2 <= it <= 24, "A table has from 2 to 24 seats."
+
+pub data Guest { name: Name, note: Note = "" }
+pub data Table { name: Name, seat_count: SeatCount }
+pub data Course { key id: CourseId, name: Name, seating: Seating }
+
+pub data Plan {
+  guests: Map<GuestId, Guest> = Map(),
+  tables: Map<TableId, Table> = Map(),
+  pins: Seating = Seating {},  // the guests who stay in one seat all evening
+  courses: List<Course> = [],  // in the order that they're served
+}
+
+pub fn Plan.course(self, id: CourseId) -> read Course? { @courses.first_where(it => it.id == id) }
+
+pub fn Plan.is_pinned(self, guest: GuestId) -> Bool { @pins.seats.has(guest) }
+
+pub fn Plan.has_seat(self, seat: Seat) -> Bool {
+  @tables.get(seat.table_id) is some(found) and 1 <= seat.number <= found.seat_count
+}
+
+// Whether a seating has only this plan's guests, in seats that exist.
+pub fn Plan.fits(self, seating: Seating) -> Bool {
+  seating.seats.all((guest, seat) => @guests.has(guest) and @has_seat(seat))
+}
+
+// Whether a seating has every pinned guest in their pinned seat.
+pub fn Plan.keeps_pins(self, seating: Seating) -> Bool {
+  @pins.seats.all((guest, seat) => seating.seats.get(guest) == seat)
+}
+
+pub fn Plan.every_course_fits(self) -> Bool {
+  @fits(@pins) and @courses.all(course => @fits(course.seating))
+}
+
+pub fn Plan.every_course_keeps_pins(self) -> Bool {
+  @courses.all(course => @keeps_pins(course.seating))
+}

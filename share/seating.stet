@@ -1,0 +1,67 @@
+// Who sits where during one course.
+
+pub type GuestId = distinct Int
+pub type TableId = distinct Int
+
+// The page tries every possible swap after each move, and stays quick up to this size.
+pub const max_guests = 200
+
+// A table's seats are numbered from 1.
+pub data Seat { table_id: TableId, number: Int }
+
+// A guest is a key of the map, so nobody can have two seats.
+pub data Seating { seats: Map<GuestId, Seat> = Map() }
+  where has_no_shared_seat(seats), "Two guests can't share a seat."
+
+fn has_no_shared_seat(seats: Map<GuestId, Seat>) -> Bool {
+  seats.all((guest, seat) => seats.all((other, theirs) => guest == other or seat != theirs))
+}
+
+pub fn Seating.seat_of(self, guest: GuestId) -> Seat? { @seats.get(guest) }
+
+pub fn Seating.guest_in(self, seat: Seat) -> GuestId? {
+  claim if result is some(guest) {
+    @seats.get(guest) == seat
+  } else {
+    every _, taken in @seats { taken != seat }
+  }
+
+  for guest, taken in @seats {
+    if taken == seat { return guest }
+  }
+
+  none
+}
+
+// Puts a guest in a seat. Whoever was there gets the seat that the guest left, if there was one.
+pub fn Seating.with_guest_in(self, guest: GuestId, seat: Seat) -> Seating {
+  claim result.seat_of(guest) == seat
+  claim every other: GuestId {
+    if other != guest {
+      result.seat_of(other)
+        == if @seat_of(other) == seat { @seat_of(guest) } else { @seat_of(other) }
+    }
+  }
+
+  claim never panics
+
+  var seats = @seats
+  if @guest_in(seat) is some(displaced) {
+    if @seat_of(guest) is some(left) {
+      seats[displaced] = left
+    } else {
+      seats.swap_remove(displaced)
+    }
+  }
+
+  seats[guest] = seat
+  Seating { seats }
+}
+
+pub fn Seating.without(self, guest: GuestId) -> Seating {
+  claim result.seat_of(guest) is none
+  claim every other: GuestId { other == guest or result.seat_of(other) == @seat_of(other) }
+  claim never panics
+
+  Seating { seats: @seats.filter((other, _) => other != guest) }
+}
