@@ -32,6 +32,13 @@ pub fn Plan.has_seat(self, seat: Seat) -> Bool {
   @tables.get(seat.table_id) is some(found) and 1 <= seat.number <= found.seat_count
 }
 
+// Every seat in the room, table by table.
+pub fn Plan.seats(self) -> List<Seat> { @tables.keys().flat_map(id => @seats_at(id)) }
+
+pub fn Plan.seats_at(self, table_id: TableId) -> List<Seat> {
+  List.filled_by(@tables.get(table_id)?.seat_count else 0, at => Seat { table_id, number: at + 1 })
+}
+
 // Whether a seating has only this plan's guests, in seats that exist.
 pub fn Plan.fits(self, seating: Seating) -> Bool {
   seating.seats.all((guest, seat) => @guests.has(guest) and @has_seat(seat))

@@ -1,3 +1,4 @@
+import random
 import ./seating { sketched }
 
 // Makes a plan from a sketch of each course. The first one gives the tables' sizes.
@@ -17,6 +18,37 @@ pub fn plan_of(sketches: [Str], pins: Str = "", guest_count: Int = 6) -> Plan {
       name: "Course {at + 1}",
       seating: sketched(sketch),
     })
+  }
+
+  plan
+}
+
+type Few = Int where 0 <= it <= 4
+
+// What a generated plan is made from. Its tables differ in size, and it may have pins, empty seats
+// and guests who are waiting for one.
+pub data Recipe { seed: u64, table_count: Few, course_count: Few, pin_count: Few }
+
+pub fn Recipe.plan(self) -> Plan {
+  var rng = random.new(@seed)
+  room = List.filled_by(@table_count + 1, _ => ".".repeat(2 + rng.below(4))).join(" ")
+  var plan = plan_of([room], guest_count: rng.below(16))
+  var guests = plan.guests.keys(), seats = plan.seats()
+  rng.shuffle(edit seats)
+  for _ in 0..min(@pin_count, min(guests.size, seats.size)) {
+    plan.pins = plan.pins.with_guest_in(guests.remove(0), seats.remove(0))
+  }
+
+  plan.courses.clear()
+  for number in 1..=@course_count + 1 {
+    var seating = plan.pins
+    rng.shuffle(edit guests)
+    rng.shuffle(edit seats)
+    for at in 0..min(guests.size, seats.size) {
+      if rng.below(6) > 0 { seating = seating.with_guest_in(guests[at], seats[at]) }
+    }
+
+    plan.courses.push(Course { id: CourseId(number), name: "Course {number}", seating })
   }
 
   plan

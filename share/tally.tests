@@ -1,0 +1,30 @@
+import ./plan { plan_of, Recipe }
+import ./seating { guest }
+
+test "a pair who share a table three times are one meeting and two repeats" {
+  plan = plan_of(["ab ..", "ba ..", ".. ab"])
+  expect of_dinner(plan) == Tally { meetings: 1, repeats: 2 }
+  expect of_guest(plan, guest('a')) == Tally { meetings: 1, repeats: 2 }
+  expect repeated_pairs(plan) == [Pair { first: guest('a'), second: guest('b') }]
+}
+
+test "everyone at a table meets, and not just those in neighboring seats" {
+  plan = plan_of(["abc def", "abd cef", "ace bdf"])
+
+  // Of 18 pairings, ab, ac, bd, ce, df and ef each come twice.
+  expect of_dinner(plan) == Tally { meetings: 12, repeats: 6 }
+  expect of_guest(plan, guest('a')) == Tally { meetings: 4, repeats: 2 }
+  expect courses_together(plan, guest('a'), guest('c')) == ["Course 1", "Course 3"]
+}
+
+test "guests who have no seat, or who use one table at different times, don't meet" {
+  expect of_dinner(plan_of(["a. b.", "b. a."])) == Tally {}
+  expect of_dinner(Plan {}) == Tally {}
+}
+
+test "the dinner's tally is half of the guests' together" (recipe: Recipe) {
+  plan = recipe.plan()
+  tallies = plan.guests.keys().map(id => of_guest(plan, id))
+  expect tallies.sum(it => it.meetings) == 2 * of_dinner(plan).meetings
+  expect tallies.sum(it => it.repeats) == 2 * of_dinner(plan).repeats
+}
