@@ -1,5 +1,7 @@
 // A dinner, as it's saved.
+import calls
 import time
+import unicode
 import ../share/plan { Plan }
 
 // A form shows the message that follows each `where`.
@@ -10,4 +12,18 @@ pub type Place = Text where it.char_count() <= 80, "Keep the place to 80 charact
 
 pub data Details { title: Title, date: time.Date, place: Place }
 
-pub data Dinner { details: Details, plan: Plan = Plan {} }
+pub data Dinner { details: Details, plan: Plan = Plan {}, last_id: Int = 0 }
+
+// Guests, tables and courses share one counter, so that a late call can't reach a newer one.
+pub fn Dinner.new_id(edit self) -> Int {
+  @last_id += 1
+  @last_id
+}
+
+// A guest's card goes by names alone, so no two guests, tables or courses may share one.
+pub fn check_name_is_free(name: Str, taken: [Text]) {
+  wanted = unicode.name_key(name)
+  if taken.any(other => unicode.name_key(other) == wanted) {
+    fail calls.invalid("“{name}” is already on the list. Give each a name of its own.")
+  }
+}

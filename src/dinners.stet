@@ -1,8 +1,8 @@
 // The club's dinners.
-import calls
+import calls { Edit, Seen }
 import time
 import server/backend { Staff, Tx, User }
-import server/private_rows { Private }
+import ../share/plan { Plan }
 import ./access
 import ./dinner { Dinner }
 import ./state { State }
@@ -10,6 +10,9 @@ import ./state { State }
 pub type Details = dinner.Details
 
 pub data Summary { key id: Text, details: Details }
+
+// All that a dinner's screen shows.
+pub data Board { id: Text, details: Details, plan: Plan, is_organizer: Bool }
 
 // Gives the dinners that the user may see, earliest first.
 export query list(user: User, db: State) -> List<Summary> {
@@ -22,11 +25,36 @@ export query list(user: User, db: State) -> List<Summary> {
   summaries.sorted_by(summary => summary.details.date)
 }
 
+export query board(user: User, db: State, id: Text) -> Board {
+  saved = access.to_see(db, user, id)
+  Board { id, details: saved.details, plan: saved.plan, is_organizer: access.is_organizer(user) }
+}
+
 export mutation add(_: Staff, edit db: State, edit tx: Tx, details: Details) -> Text {
   check_not_past(details.date, tx.now)
   id = tx.new_id()
-  db.dinners.insert(id, Private(id, Dinner { details }))
+  db.save(id, Dinner { details })
   id
+}
+
+export mutation update(
+  organizer: Staff,
+  edit db: State,
+  edit tx: Tx,
+  id: Text,
+  change: Edit<Details>,
+) -> Details {
+  var saved = access.to_organize(db, organizer, id)
+  details = change.over(saved.details)
+  if details.date != saved.details.date { check_not_past(details.date, tx.now) }
+  saved.details = details
+  db.save(id, saved)
+  details
+}
+
+export mutation delete(organizer: Staff, edit db: State, id: Text, seen: Seen<Details>) {
+  seen.check_unchanged(access.to_organize(db, organizer, id).details)
+  db.dinners.remove(id)
 }
 
 // The server doesn't know the club's time zone, so a day has passed once it's over everywhere.

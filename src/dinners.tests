@@ -21,7 +21,7 @@ test "an organizer plans a dinner, but not for a day that has passed" with test_
     expect tab.is_visible("That date has already passed.")
     tab.type("Date", "2027-03-20")
     tab.click("Create the dinner")
-    expect tab.is_visible("Spring Supper")
+    expect tab.texts(css("hgroup > *")) == ["Spring Supper", "Saturday, March 20, 2027"]
   })
 }
 
@@ -56,5 +56,38 @@ test "a member can't plan a dinner, and sees none" with test_tabs {
     expect not member.open_tab("/").is_visible("Plan a dinner")
     expect member.send(Server.dinners.add(details("Mine"))) fails e and e.kind is :forbidden
     expect member.send(Server.dinners.list()).is_empty()
+  })
+}
+
+test "a past dinner can be renamed and deleted" with test_tabs {
+  play(() => {
+    admin = signed_in("admin")
+    _ = admin.send(Server.dinners.add(details("Supper", "2027-03-01")))
+    wait(72h)
+    tab = admin.open_tab("/")
+    tab.click("Supper")
+    tab.click("Manage the dinner")
+    tab.click("Edit the details")
+    tab.type("Name", "Winter Supper")
+    tab.click("Save")
+    expect tab.texts(css("h1")) == ["Winter Supper"]
+
+    tab.click("Manage the dinner")
+    tab.click("Delete the dinner")
+    tab.click("Delete")
+    expect tab.address() == "/" and admin.send(Server.dinners.list()).is_empty()
+  })
+}
+
+test "an organizer whose screen is behind can't undo another's edit, or delete what they edited" {
+  play(() => {
+    admin = signed_in("admin")
+    seen = details("Supper")
+    id = admin.send(Server.dinners.add(seen))
+    _ = admin.send(Server.dinners.update(id, Edit.of(seen, details("Gala"))))
+    expect admin.send(Server.dinners.update(id, Edit.of(seen, details("Lunch")))) fails e
+      and e.code == "changed_elsewhere"
+    expect admin.send(Server.dinners.delete(id, Seen.of(seen))) fails e
+      and e.code == "changed_elsewhere"
   })
 }

@@ -56,3 +56,5 @@ pub State is saved_state.Stored {
     proved require kept_organizers
   }
 }
+
+pub fn State.save(edit self, id: Str, take dinner: Dinner) { @dinners.put(id, Private(id, dinner)) }

@@ -8,7 +8,10 @@
 
 .card { position: relative; display: flex; gap: 1.25rem; align-items: start }
 .about { display: grid; gap: 0.35rem; min-width: 0; overflow-wrap: anywhere }
+.card:hover { border-color: var(--ring) }
 h3 { font-size: 1.3rem }
+h3 a { color: inherit; text-decoration: none }
+h3 a::after { content: ""; position: absolute; inset: 0 }
 
 .day {
   display: grid;

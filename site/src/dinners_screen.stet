@@ -4,7 +4,8 @@ import locale
 import time
 import ../../src/account
 import ../../src/dinners { Summary }
-import ./layout { Field, FormButtons, Shell, TitledDialog }
+import ./dinner_details { NewDinnerDialog, when_and_where }
+import ./layout { Shell }
 
 view DinnersScreen() at "/" in Shell {
   live summaries = await Server.dinners.list()
@@ -58,29 +59,8 @@ view DinnerCard(summary: Summary) {
       "{@details.date.day}"
     </div>
     <div class="about">
-      <h3>{@details.title}</h3>
+      <h3><a href="/dinners/{summary.id}">{@details.title}</a></h3>
       <p class="muted">{when_and_where(@details)}</p>
     </div>
   </li>
-}
-
-pub fn when_and_where(details: dinners.Details) -> Text {
-  day = locale.date(details.date, :full)
-  if details.place.is_blank() { day } else { "{day} · {details.place}" }
-}
-
-view NewDinnerDialog(on.close) {
-  <TitledDialog title="Plan a dinner" on.close={on.close()}>
-    <form
-      on.submit={
-        _ = await Server.dinners.add(form)
-        on.close()
-      }
-    >
-      <Field label="Name" name="title" placeholder="Spring Supper" required autofocus/>
-      <Field label="Date" name="date" type="date" required/>
-      <Field label="Place (optional)" name="place"/>
-      <FormButtons submit="Create the dinner" on.cancel={on.close()}/>
-    </form>
-  </TitledDialog>
 }

@@ -53,6 +53,7 @@ pub view Shell(children: view()) in Layout {
     </header>
     children()
   </div>
+  <dialog.ConfirmDialog/>
 }
 
 pub view NarrowShell(children: view()) in Shell { <main class="flow narrow">children()</main> }

@@ -1,0 +1,46 @@
+// One dinner.
+import calls
+import icons { Icon }
+import router
+import widgets/dialog
+import widgets/menus
+import ../../src/dinners { Board }
+import ./dinner_details { DetailsDialog, when_and_where }
+import ./layout { Shell }
+
+view DinnerScreen(id: Text) at "/dinners/{id}" in Shell {
+  live board = await Server.dinners.board(id)
+
+  <title>{@board.details.title}</title>
+  <main class="flow">
+    <header>
+      <hgroup><h1>{@board.details.title}</h1><p>{when_and_where(@board.details)}</p></hgroup>
+      if @board.is_organizer { <DinnerMenu board={@board}/> }
+    </header>
+  </main>
+}
+
+view DinnerMenu(board: Board) {
+  live decision = calls.deciding_on(board.details)
+  var is_editing = false
+
+  action delete() {
+    skip if running
+
+    question = "Delete {board.details.title}?"
+    detail = "Its guests and all of the hosts' seating go with it. This can't be undone."
+    if await dialog.confirm(question, detail: detail, accept: "Delete", is_destructive: true) {
+      await Server.dinners.delete(board.id, @decision.seen)
+      router.replace("/")
+    }
+  }
+
+  <menus.Menu class="icon" aria-label="Manage the dinner">
+    view label() { <Icon name={icons.ellipsis}/> }
+    <menus.MenuItem on.click={@is_editing = true}>"Edit the details"</menus.MenuItem>
+    <menus.MenuItem on.click={delete()}>"Delete the dinner"</menus.MenuItem>
+  </menus.Menu>
+  if @is_editing {
+    <DetailsDialog board={board} on.close={@is_editing = false}/>
+  }
+}
