@@ -26,6 +26,9 @@ pub data Plan {
 
 pub fn Plan.course(self, id: CourseId) -> read Course? { @courses.first_where(it => it.id == id) }
 
+pub fn Plan.guest_name(self, id: GuestId) -> Text { @guests.get(id)?.name else "A former guest" }
+pub fn Plan.table_name(self, id: TableId) -> Text { @tables.get(id)?.name else "A former table" }
+
 pub fn Plan.is_pinned(self, guest: GuestId) -> Bool { @pins.seats.has(guest) }
 
 pub fn Plan.has_seat(self, seat: Seat) -> Bool {

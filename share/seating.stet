@@ -65,3 +65,7 @@ pub fn Seating.without(self, guest: GuestId) -> Seating {
 
   Seating { seats: @seats.filter((other, _) => other != guest) }
 }
+
+pub fn Seating.without_seats_after(self, table_id: TableId, last: Int) -> Seating {
+  Seating { seats: @seats.filter((_, seat) => seat.table_id != table_id or seat.number <= last) }
+}

@@ -8,6 +8,12 @@
   --radius: 0.6rem;
 }
 
+.with-aside { display: grid; grid-template-columns: minmax(0, 1fr) 19rem; gap: 1.5rem; align-items: start }
+
+@media (width < 52rem) {
+  .with-aside { grid-template-columns: minmax(0, 1fr) }
+}
+
 .sign-in { width: 100%; max-width: 24rem; margin-inline: auto }
 .signed-out { visibility: hidden }
 .sign-in-again { width: 26rem; border: 0; background: none; box-shadow: none }

@@ -31,6 +31,14 @@ test "only staff can tell what a member's email address is" with scenarios {
   })
 }
 
+const only_for_organizers: List<Text> = [
+  "/_calls/dinners/add",
+  "/_calls/dinners/delete",
+  "/_calls/dinners/update",
+  "/_calls/people/*",
+  "/_calls/tables/*",
+]
+
 // List what a lower role may use after `except`, so that a route that's added later is refused too.
 const only_for_admins = """
   /_calls/people/* except /_calls/people/list /_calls/people/invite /_calls/people/withdraw
@@ -47,9 +55,7 @@ fn set_up_users(name: Str) -> Customer {
   Customer {
     people: [user],
     staff: [copy admin, copy clerk],  // They may see every user's data.
-    staff_only: [
-      "/_calls/people/*", "/_calls/dinners/add", "/_calls/dinners/update", "/_calls/dinners/delete",
-    ],
+    staff_only: only_for_organizers,
     refused: [(signed_out, "/_calls/account/my_name"), (clerk, only_for_admins)],
     leavers: [(leaver, admin.new_call(Server.people.set_disabled(leaver_id, true)))],
   }

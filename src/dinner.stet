@@ -22,8 +22,12 @@ pub fn Dinner.new_id(edit self) -> Int {
 
 // A guest's card goes by names alone, so no two guests, tables or courses may share one.
 pub fn check_name_is_free(name: Str, taken: [Text]) {
-  wanted = unicode.name_key(name)
-  if taken.any(other => unicode.name_key(other) == wanted) {
+  if is_name_taken(name, taken) {
     fail calls.invalid("“{name}” is already on the list. Give each a name of its own.")
   }
+}
+
+pub fn is_name_taken(name: Str, taken: [Text]) -> Bool {
+  wanted = unicode.name_key(name)
+  taken.any(other => unicode.name_key(other) == wanted)
 }

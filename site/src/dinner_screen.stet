@@ -7,6 +7,7 @@ import widgets/menus
 import ../../src/dinners { Board }
 import ./dinner_details { DetailsDialog, when_and_where }
 import ./layout { Shell }
+import ./tables_section { TablesSection }
 
 view DinnerScreen(id: Text) at "/dinners/{id}" in Shell {
   live board = await Server.dinners.board(id)
@@ -17,6 +18,7 @@ view DinnerScreen(id: Text) at "/dinners/{id}" in Shell {
       <hgroup><h1>{@board.details.title}</h1><p>{when_and_where(@board.details)}</p></hgroup>
       if @board.is_organizer { <DinnerMenu board={@board}/> }
     </header>
+    <TablesSection board={@board}/>
   </main>
 }
 

@@ -1,0 +1,87 @@
+// The organizer's list of tables.
+import calls { Edit, Seen }
+import server/backend { Staff }
+import ../share/plan { max_tables, Name, Plan, SeatCount, Table }
+import ../share/seating { TableId }
+import ./access
+import ./dinner { check_name_is_free, is_name_taken }
+import ./state { State }
+
+pub type TableCount = Int where 1 <= it <= max_tables, "Add from 1 to 50 tables."
+
+export mutation add(
+  organizer: Staff,
+  edit db: State,
+  id: Text,
+  count: TableCount,
+  seat_count: SeatCount,
+) {
+  var saved = access.to_organize(db, organizer, id)
+  if saved.plan.tables.size + count > max_tables {
+    fail calls.invalid("A dinner can have up to {max_tables} tables.")
+  }
+
+  for _ in 0..count {
+    table_id = TableId(saved.new_id())
+    if saved.plan.tables.has(table_id) { panic("an id is only given out once") }
+    saved.plan.tables[table_id] = Table { name: unused_name(saved.plan), seat_count }
+  }
+
+  db.save(id, saved)
+}
+
+export mutation update(
+  organizer: Staff,
+  edit db: State,
+  id: Text,
+  table_id: TableId,
+  change: Edit<Table>,
+) -> Table {
+  var saved = access.to_organize(db, organizer, id)
+  edited = change.over(find(saved.plan, table_id))
+  others = saved.plan.tables.filter((other, _) => other != table_id)
+  check_name_is_free(edited.name, others.map((_, other) => Text(other.name)))
+  clear_seats(edit saved.plan, table_id, edited.seat_count)
+  saved.plan.tables[table_id] = edited
+  db.save(id, saved)
+  edited
+}
+
+export mutation remove(
+  organizer: Staff,
+  edit db: State,
+  id: Text,
+  table_id: TableId,
+  seen: Seen<Table>,
+) {
+  var saved = access.to_organize(db, organizer, id)
+  seen.check_unchanged(find(saved.plan, table_id))
+  clear_seats(edit saved.plan, table_id, 0)
+  saved.plan.tables.retain((other, _) => other != table_id)
+  db.save(id, saved)
+}
+
+fn find(plan: Plan, table_id: TableId) -> Table {
+  plan.tables.get(table_id) else fail calls.not_found("That table has been removed.")
+}
+
+fn unused_name(plan: Plan) -> Name {
+  taken = plan.tables.map((_, other) => Text(other.name))
+  var number = plan.tables.size + 1
+  while is_name_taken("Table {number}", taken) { number += 1 }
+  "Table {number}"
+}
+
+// Empties all but a table's first `kept` seats, in every course. A pin isn't dropped unnoticed.
+fn clear_seats(edit plan: Plan, table_id: TableId, kept: Int) {
+  for guest, seat in plan.pins.seats {
+    if seat.table_id == table_id and seat.number > kept {
+      name = plan.guest_name(guest)
+      fail calls.invalid("{name} is pinned to seat {seat.number} of that table. Unpin them first.")
+    }
+  }
+
+  for edit course in plan.courses {
+    course.seating = course.seating.without_seats_after(table_id, kept)
+  }
+}
