@@ -4,6 +4,7 @@ import server/http
 import ./account
 import ./account_mail
 import ./dinners
+import ./guests
 import ./people
 import ./reset
 import ./state { database }
@@ -20,6 +21,7 @@ pub fn config() -> http.Config {
 pub fn add(edit router: backend.Router) {
   account.add_routes(edit router)
   dinners.add_routes(edit router)
+  guests.add_routes(edit router)
   people.add_routes(edit router)
   reset.add_routes(edit router)
   tables.add_routes(edit router)

@@ -1,16 +1,25 @@
-// One dinner.
+// One dinner, with a tab for each part of the work.
 import calls
 import icons { Icon }
 import router
 import widgets/dialog
 import widgets/menus
+import widgets/tabs
 import ../../src/dinners { Board }
 import ./dinner_details { DetailsDialog, when_and_where }
+import ./guests_section { GuestsSection }
 import ./layout { Shell }
 import ./tables_section { TablesSection }
 
-view DinnerScreen(id: Text) at "/dinners/{id}" in Shell {
+table Section | label: Str | is_for_hosts: Bool {
+  guests      | "Guests"   | true
+  tables      | "Tables"   | false
+}
+
+view DinnerScreen(id: Text, edit show: Section = :guests) at "/dinners/{id}" in Shell {
   live board = await Server.dinners.board(id)
+  live sections = Section.all.filter(it => it.is_for_hosts or @board.is_organizer)
+  live section = if @sections.has(@show) { @show } else { Section.guests }
 
   <title>{@board.details.title}</title>
   <main class="flow">
@@ -18,7 +27,21 @@ view DinnerScreen(id: Text) at "/dinners/{id}" in Shell {
       <hgroup><h1>{@board.details.title}</h1><p>{when_and_where(@board.details)}</p></hgroup>
       if @board.is_organizer { <DinnerMenu board={@board}/> }
     </header>
-    <TablesSection board={@board}/>
+    <tabs.Tabs
+      id="sections"
+      aria-label="Sections"
+      items={@sections}
+      selected={@section}
+      on.select={@show = value}
+    >
+      view label(item) { {item.label} }
+    </tabs.Tabs>
+    <tabs.Panel id="sections">
+      match @section {
+        :guests => <GuestsSection board={@board}/>
+        :tables => <TablesSection board={@board}/>
+      }
+    </tabs.Panel>
   </main>
 }
 

@@ -1,0 +1,72 @@
+// The organizer's list of guests.
+import calls { Edit, Seen }
+import unicode
+import server/backend { Staff }
+import ../share/plan { Guest, Name, Plan }
+import ../share/seating { GuestId, max_guests }
+import ./access
+import ./dinner { check_name_is_free, Dinner }
+import ./state { State }
+
+// `names` has one on each line, as when a column is pasted. If any is refused, none is added.
+export mutation add(organizer: Staff, edit db: State, id: Text, names: Text) {
+  var saved = access.to_organize(db, organizer, id)
+  typed = names.lines().map(line => Text(unicode.trim(line))).filter(line => not line.is_empty())
+  if typed.is_empty() { fail calls.invalid("Enter at least one name.") }
+  for line in typed {
+    name = Name.of(line)
+      else fail calls.invalid("Put each name on a line of its own, in up to 60 characters.")
+    add_one(edit saved, name)
+  }
+
+  db.save(id, saved)
+}
+
+fn add_one(edit saved: Dinner, name: Name) {
+  if saved.plan.guests.size >= max_guests {
+    fail calls.invalid("A dinner can have up to {max_guests} guests.")
+  }
+
+  check_name_is_free(name, saved.plan.guests.map((_, other) => Text(other.name)))
+  guest_id = GuestId(saved.new_id())
+  saved.plan.guests[guest_id] = Guest { name }
+}
+
+export mutation update(
+  organizer: Staff,
+  edit db: State,
+  id: Text,
+  guest_id: GuestId,
+  change: Edit<Guest>,
+) -> Guest {
+  var saved = access.to_organize(db, organizer, id)
+  edited = change.over(find(saved.plan, guest_id))
+  others = saved.plan.guests.filter((other, _) => other != guest_id)
+  check_name_is_free(edited.name, others.map((_, other) => Text(other.name)))
+  saved.plan.guests[guest_id] = edited
+  db.save(id, saved)
+  edited
+}
+
+export mutation remove(
+  organizer: Staff,
+  edit db: State,
+  id: Text,
+  guest_id: GuestId,
+  seen: Seen<Guest>,
+) {
+  var saved = access.to_organize(db, organizer, id)
+  seen.check_unchanged(find(saved.plan, guest_id))
+  strike_off(edit saved.plan, guest_id)
+  db.save(id, saved)
+}
+
+fn strike_off(edit plan: Plan, guest_id: GuestId) {
+  for edit course in plan.courses { course.seating = course.seating.without(guest_id) }
+  plan.pins = plan.pins.without(guest_id)
+  plan.guests.retain((other, _) => other != guest_id)
+}
+
+pub fn find(plan: Plan, guest_id: GuestId) -> Guest {
+  plan.guests.get(guest_id) else fail calls.not_found("That guest is no longer on the list.")
+}

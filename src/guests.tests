@@ -1,0 +1,57 @@
+import test_tabs { css }
+import server/scenarios
+import ./main { play }
+import ./party { empty_party }
+
+with scenarios
+
+test "an organizer pastes a list of guests, edits one and removes another" with test_tabs {
+  play(() => {
+    party = empty_party()
+    tab = party.open(party.organizer, "guests")
+    tab.type("Names, one on each line", "Cy\n\n  Ada \nBen\n")
+    tab.click("Add guests")
+    expect tab.texts(css(".guest-name")) == ["Ada", "Ben", "Cy"]
+    expect tab.value("Names, one on each line") == ""
+
+    tab.click("Edit Ben")
+    tab.type("Name", "cy")
+    tab.click("Save")
+    expect tab.is_visible("“cy” is already on the list. Give each a name of its own.")
+    tab.type("Name", "Benji")
+    tab.type("Note for the hosts", "New this year")
+    tab.click("Save")
+    tab.click("Remove Ada")
+    tab.click("Remove")
+    expect tab.texts(css(".guest-name")) == ["Benji", "Cy"] and tab.is_visible("New this year")
+  })
+}
+
+test "a list with a mistake in it adds nobody" {
+  (names, refusal) = each(
+    ("Ada\nBen\nADA", "“ADA” is already on the list"),
+    (" \n\u{a0}\n", "Enter at least one name."),
+    ("Ada\n{"Ben, ".repeat(20)}", "Put each name on a line of its own"),
+    (List.filled_by(201, at => "Guest {at}").join("\n"), "up to 200 guests"),
+  )
+
+  play(() => {
+    party = empty_party()
+    expect party.organizer.send(Server.guests.add(party.id, names)) fails e
+      and e.message.contains(refusal)
+    expect party.plan().guests.is_empty()
+  })
+}
+
+test "guests are added once, whatever the network does" with test_tabs {
+  play(() => {
+    party = empty_party()
+    tab = party.open(party.organizer, "guests")
+    tab.type("Names, one on each line", "Ada\nBen")
+    tab.set_network(each(:lost_request(1), :lost_reply(1), :repeat(5s)))
+    tab.click("Add guests")
+    scenarios.wait(45s)
+    expect tab.texts(css(".guest-name")) == ["Ada", "Ben"]
+    expect tab.value("Names, one on each line") == ""
+  })
+}
