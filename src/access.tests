@@ -32,6 +32,7 @@ test "only staff can tell what a member's email address is" with scenarios {
 }
 
 const only_for_organizers: List<Text> = [
+  "/_calls/courses/*",
   "/_calls/dinners/add",
   "/_calls/dinners/delete",
   "/_calls/dinners/update",

@@ -4,6 +4,7 @@ import time
 import server/backend { Staff, Tx, User }
 import ../share/plan { Plan }
 import ./access
+import ./courses
 import ./dinner { Dinner }
 import ./state { State }
 
@@ -32,8 +33,12 @@ export query board(user: User, db: State, id: Text) -> Board {
 
 export mutation add(_: Staff, edit db: State, edit tx: Tx, details: Details) -> Text {
   check_not_past(details.date, tx.now)
+  var planned = Dinner { details }
+  courses.append(edit planned, "Starter")
+  courses.append(edit planned, "Main")
+  courses.append(edit planned, "Dessert")
   id = tx.new_id()
-  db.save(id, Dinner { details })
+  db.save(id, planned)
   id
 }
 

@@ -1,7 +1,7 @@
 // The dinner that most scenes start from.
 import test_tabs { BrowserTab }
 import server/scenarios { TestClient }
-import ../share/plan { Plan }
+import ../share/plan { Course, Plan }
 import ../share/seating { TableId }
 import ./account { signed_in }
 import ./dinners { details }
@@ -15,6 +15,10 @@ pub fn empty_party() -> Party {
 }
 
 pub fn Party.plan(self) -> Plan { @organizer.send(Server.dinners.board(@id)).plan }
+
+pub fn Party.course(self, name: Str) -> Course {
+  @plan().courses.first_where(it => it.name == name) else panic("no such course")
+}
 
 pub fn Party.table_id(self, number: Int) -> TableId { @plan().tables.keys()[number - 1] }
 

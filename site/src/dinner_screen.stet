@@ -6,6 +6,7 @@ import widgets/dialog
 import widgets/menus
 import widgets/tabs
 import ../../src/dinners { Board }
+import ./courses_section { CoursesSection }
 import ./dinner_details { DetailsDialog, when_and_where }
 import ./guests_section { GuestsSection }
 import ./layout { Shell }
@@ -14,6 +15,7 @@ import ./tables_section { TablesSection }
 table Section | label: Str | is_for_hosts: Bool {
   guests      | "Guests"   | true
   tables      | "Tables"   | false
+  courses     | "Courses"  | false
 }
 
 view DinnerScreen(id: Text, edit show: Section = :guests) at "/dinners/{id}" in Shell {
@@ -40,6 +42,7 @@ view DinnerScreen(id: Text, edit show: Section = :guests) at "/dinners/{id}" in 
       match @section {
         :guests => <GuestsSection board={@board}/>
         :tables => <TablesSection board={@board}/>
+        :courses => <CoursesSection board={@board}/>
       }
     </tabs.Panel>
   </main>

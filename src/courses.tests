@@ -1,0 +1,44 @@
+import test_tabs { css }
+import server/scenarios
+import ./main { play }
+import ./party { empty_party }
+
+with scenarios
+
+test "an organizer adds, renames, removes and reorders courses" with test_tabs {
+  play(() => {
+    party = empty_party()
+    tab = party.open(party.organizer, "courses")
+    expect tab.texts(css(".course h3")) == ["Starter", "Main", "Dessert"]
+    tab.type("New course", "Cheese")
+    tab.click("Add the course")
+    tab.click("Rename Main")
+    tab.type("Name", "Fish")
+    tab.click("Save")
+    tab.click("Remove Starter")
+    tab.click("Remove")
+    expect tab.texts(css(".course h3")) == ["Fish", "Dessert", "Cheese"]
+
+    tab.press_in("Move Cheese", "space")
+    tab.press("up")
+    tab.press("space")
+    expect party.plan().courses.map(it => Text(it.name)) == ["Fish", "Cheese", "Dessert"]
+  })
+}
+
+test "a dinner has at most eight courses, each with its own name" {
+  play(() => {
+    party = empty_party()
+    expect party.organizer.send(Server.courses.add(party.id, "main")) fails e
+      and e.message.contains("is already on the list")
+    renaming = Server.courses.rename(party.id, party.course("Main").id, Edit.of("Main", "Dessert"))
+    expect party.organizer.send(renaming) fails e and e.message.contains("is already on the list")
+
+    for number in 4..=8 {
+      party.organizer.send(Server.courses.add(party.id, "Course {number}"))
+    }
+
+    expect party.organizer.send(Server.courses.add(party.id, "Mints")) fails e
+      and e.message == "A dinner can have up to 8 courses."
+  })
+}
