@@ -11,9 +11,12 @@ pub fn is_organizer(user: User) -> Bool { user.role >= Role.organizer.rank() }
 
 // Returns none if the user may not see this dinner.
 pub fn open(user: User, stored: Private<Dinner>) -> Dinner? {
-  claim if result is not none { user.role >= Role.organizer.rank() }
+  claim if result is some(shown) {
+    user.role >= Role.organizer.rank() or shown.hosts.has(user.id)
+  }
 
-  if is_organizer(user) { stored.read(private_rows.read_as(stored.owner)) } else { none }
+  found = try stored.read(private_rows.read_as(stored.owner))
+  if is_organizer(user) or found.hosts.has(user.id) { found } else { none }
 }
 
 // A stranger can't tell a dinner that's hidden from them from one that doesn't exist.

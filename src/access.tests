@@ -37,6 +37,7 @@ const only_for_organizers: List<Text> = [
   "/_calls/dinners/delete",
   "/_calls/dinners/update",
   "/_calls/guests/*",
+  "/_calls/hosts/*",
   "/_calls/people/*",
   "/_calls/tables/*",
 ]

@@ -61,6 +61,7 @@ export mutation remove(organizer: Staff, edit db: State, id: Text, seen: Seen<Co
   at = position_of(saved.plan, seen.value.id)
   seen.check_unchanged(saved.plan.courses[at])
   _ = saved.plan.courses.remove(at)
+  saved.dismiss_host(seen.value.id)
   db.save(id, saved)
 }
 

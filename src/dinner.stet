@@ -2,7 +2,7 @@
 import calls
 import time
 import unicode
-import ../share/plan { Plan }
+import ../share/plan { CourseId, Plan }
 
 // A form shows the message that follows each `where`.
 pub type Title = Text
@@ -12,7 +12,20 @@ pub type Place = Text where it.char_count() <= 80, "Keep the place to 80 charact
 
 pub data Details { title: Title, date: time.Date, place: Place }
 
-pub data Dinner { details: Details, plan: Plan = Plan {}, last_id: Int = 0 }
+pub data Dinner {
+  details: Details,
+  plan: Plan = Plan {},
+  hosts: Map<Text, CourseId> = Map(),  // by account id, so that nobody can host two courses
+  last_id: Int = 0,
+}
+
+pub fn Dinner.host_of(self, course_id: CourseId) -> Text? {
+  @hosts.keys().first_where(host_id => @hosts.get(host_id) == course_id)
+}
+
+pub fn Dinner.dismiss_host(edit self, course_id: CourseId) {
+  @hosts.retain((_, hosted) => hosted != course_id)
+}
 
 // Guests, tables and courses share one counter, so that a late call can't reach a newer one.
 pub fn Dinner.new_id(edit self) -> Int {

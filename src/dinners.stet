@@ -2,25 +2,48 @@
 import calls { Edit, Seen }
 import time
 import server/backend { Staff, Tx, User }
-import ../share/plan { Plan }
+import ../share/plan { CourseId, Plan }
 import ./access
+import ./account
 import ./courses
 import ./dinner { Dinner }
 import ./state { State }
 
 pub type Details = dinner.Details
 
-pub data Summary { key id: Text, details: Details }
+// `own_course` is the name of the one that the user hosts.
+pub data Summary {
+  key id: Text,
+  details: Details,
+  guest_count: Int,
+  course_count: Int,
+  own_course: Text?,
+}
+
+pub data Host { id: Text, name: Text }
 
 // All that a dinner's screen shows.
-pub data Board { id: Text, details: Details, plan: Plan, is_organizer: Bool }
+pub data Board {
+  id: Text,
+  details: Details,
+  plan: Plan,
+  hosts: Map<CourseId, Host>,
+  own_course: CourseId?,
+  is_organizer: Bool,
+}
 
 // Gives the dinners that the user may see, earliest first.
 export query list(user: User, db: State) -> List<Summary> {
   var summaries = List<Summary>()
   for row in db.dinners.all() {
     saved = access.open(user, row.value()) else continue
-    summaries.push(Summary { id: row.key(), details: saved.details })
+    summaries.push(Summary {
+      id: row.key(),
+      details: saved.details,
+      guest_count: saved.plan.guests.size,
+      course_count: saved.plan.courses.size,
+      own_course: saved.plan.courses.first_where(it => it.id == saved.hosts.get(user.id))?.name,
+    })
   }
 
   summaries.sorted_by(summary => summary.details.date)
@@ -28,7 +51,19 @@ export query list(user: User, db: State) -> List<Summary> {
 
 export query board(user: User, db: State, id: Text) -> Board {
   saved = access.to_see(db, user, id)
-  Board { id, details: saved.details, plan: saved.plan, is_organizer: access.is_organizer(user) }
+  var hosts = Map<CourseId, Host>()
+  for host_id, course_id in saved.hosts {
+    hosts[course_id] = Host { id: host_id, name: account.name_of(db, host_id) }
+  }
+
+  Board {
+    id,
+    details: saved.details,
+    plan: saved.plan,
+    hosts,
+    own_course: saved.hosts.get(user.id),
+    is_organizer: access.is_organizer(user),
+  }
 }
 
 export mutation add(_: Staff, edit db: State, edit tx: Tx, details: Details) -> Text {

@@ -6,6 +6,7 @@ import ./account_mail
 import ./courses
 import ./dinners
 import ./guests
+import ./hosts
 import ./people
 import ./reset
 import ./state { database }
@@ -24,6 +25,7 @@ pub fn add(edit router: backend.Router) {
   courses.add_routes(edit router)
   dinners.add_routes(edit router)
   guests.add_routes(edit router)
+  hosts.add_routes(edit router)
   people.add_routes(edit router)
   reset.add_routes(edit router)
   tables.add_routes(edit router)

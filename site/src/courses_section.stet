@@ -1,4 +1,5 @@
-// Where the organizer enters the courses.
+// Where the organizer enters the courses, and gives each a host.
+import avatar { Avatar }
 import calls
 import editing { Draft }
 import icons
@@ -7,6 +8,7 @@ import widgets/dialog
 import ../../share/plan { Course }
 import ../../src/courses
 import ../../src/dinners { Board }
+import ./host_picker { HostDialog }
 import ./layout { Field, FormButtons, IconButton, TitledDialog }
 
 pub view CoursesSection(board: Board) {
@@ -53,7 +55,9 @@ pub view CoursesSection(board: Board) {
 
 view CourseRow(board: Board, course: Course) {
   live decision = calls.deciding_on(course)
+  live host = board.hosts.get(course.id)
   var is_renaming = false
+  var is_choosing = false
 
   action remove() {
     skip if running
@@ -67,8 +71,19 @@ view CourseRow(board: Board, course: Course) {
 
   <div class="course row">
     <div class="about"><h3>{course.name}</h3></div>
+    <button aria-label="Choose a host for {course.name}" on.click={@is_choosing = true}>
+      if @host is some(host) {
+        <Avatar name={host.name}/>
+      } else {
+        <icons.Icon name={icons.user_plus}/>
+      }
+      <span class="host-name">{@host?.name else "No host yet"}</span>
+    </button>
     <IconButton icon={icons.pencil} label="Rename {course.name}" on.click={@is_renaming = true}/>
     <IconButton icon={icons.trash_2} label="Remove {course.name}" on.click={remove()}/>
+    if @is_choosing {
+      <HostDialog id={board.id} course={course} host={@host} on.close={@is_choosing = false}/>
+    }
     if @is_renaming {
       <RenameDialog id={board.id} course={course} on.close={@is_renaming = false}/>
     }

@@ -61,6 +61,15 @@ view DinnerCard(summary: Summary) {
     <div class="about">
       <h3><a href="/dinners/{summary.id}">{@details.title}</a></h3>
       <p class="muted">{when_and_where(@details)}</p>
+      <p class="row">
+        <span class="size">
+          "{summary.guest_count.with_noun("guest", "guests")}, "
+          {summary.course_count.with_noun("course", "courses")}
+        </span>
+        if summary.own_course is some(name) {
+          <span class="badge primary">"You host: {name}"</span>
+        }
+      </p>
     </div>
   </li>
 }
