@@ -17,6 +17,10 @@ fn has_no_shared_seat(seats: Map<GuestId, Seat>) -> Bool {
   seats.all((guest, seat) => seats.all((other, theirs) => guest == other or seat != theirs))
 }
 
+pub fn Seating.checked(seats: Map<GuestId, Seat>) -> Seating? {
+  if has_no_shared_seat(seats) { Seating { seats } } else { none }
+}
+
 pub fn Seating.seat_of(self, guest: GuestId) -> Seat? { @seats.get(guest) }
 
 pub fn Seating.guest_in(self, seat: Seat) -> GuestId? {

@@ -3,6 +3,7 @@
 import calls
 import server/backend { Staff, User }
 import server/private_rows { Private }
+import ../share/plan { CourseId }
 import ./dinner { Dinner }
 import ./roles { Role }
 import ./state { State }
@@ -10,21 +11,35 @@ import ./state { State }
 pub fn is_organizer(user: User) -> Bool { user.role >= Role.organizer.rank() }
 
 // Returns none if the user may not see this dinner.
-pub fn open(user: User, stored: Private<Dinner>) -> Dinner? {
+pub fn open(user: User, id: Str, stored: Private<Dinner>) -> Dinner? {
   claim if result is some(shown) {
     user.role >= Role.organizer.rank() or shown.hosts.has(user.id)
   }
 
-  found = try stored.read(private_rows.read_as(stored.owner))
+  found = try stored.read(private_rows.read_as(id))
   if is_organizer(user) or found.hosts.has(user.id) { found } else { none }
 }
 
 // A stranger can't tell a dinner that's hidden from them from one that doesn't exist.
 pub fn to_see(db: State, user: User, id: Str) -> Dinner {
-  if db.dinners.get(id) is some(stored) and open(user, stored) is some(found) { return found }
+  if db.dinners.get(id) is some(stored) and open(user, id, stored) is some(found) { return found }
   fail calls.not_found("That dinner has been deleted, or you aren't one of its hosts.")
 }
 
 pub fn to_organize(db: State, organizer: Staff, id: Str) -> Dinner {
   to_see(db, User.of_staff(organizer), id)
+}
+
+// The dinner's screen asks this too, so the page offers only what the server would allow.
+pub fn may_arrange(user: User, saved: Dinner, course_id: CourseId) -> Bool {
+  saved.hosts.get(user.id) == course_id or (is_organizer(user) and saved.host_of(course_id) is none)
+}
+
+pub fn to_arrange(db: State, user: User, id: Str, course_id: CourseId) -> Dinner {
+  saved = to_see(db, user, id)
+  if not may_arrange(user, saved, course_id) {
+    fail calls.forbidden("You can only change your own course.")
+  }
+
+  saved
 }

@@ -36,7 +36,7 @@ pub data Board {
 export query list(user: User, db: State) -> List<Summary> {
   var summaries = List<Summary>()
   for row in db.dinners.all() {
-    saved = access.open(user, row.value()) else continue
+    saved = access.open(user, row.key(), row.value()) else continue
     summaries.push(Summary {
       id: row.key(),
       details: saved.details,

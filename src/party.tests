@@ -1,12 +1,15 @@
 // The dinner that most scenes start from.
-import calls { Edit }
+import calls { Edit, ExportCall }
 import test_tabs { BrowserTab }
 import server/scenarios { TestClient }
 import ../share/plan { Course, Plan }
-import ../share/seating { TableId }
+import ../share/seating { GuestId, Seat, TableId }
 import ./account { signed_in }
 import ./dinners { details }
 import ./people { invited }
+import ./guests
+import ./seats
+import ./tables
 import ./hosts
 
 pub data Party { organizer: TestClient, id: Text }
@@ -15,6 +18,14 @@ pub fn empty_party() -> Party {
   organizer = signed_in("admin")
   id = organizer.send(Server.dinners.add(details("Spring Supper")))
   Party { organizer, id }
+}
+
+// Six guests, two tables of three, and nobody seated yet.
+pub fn small_party() -> Party {
+  party = empty_party()
+  party.organizer.send(Server.guests.add(party.id, "Ada\nBen\nCy\nDot\nEli\nFay"))
+  party.organizer.send(Server.tables.add(party.id, 2, 3))
+  party
 }
 
 pub fn Party.plan(self) -> Plan { @organizer.send(Server.dinners.board(@id)).plan }
@@ -40,4 +51,45 @@ pub fn Party.give(self, course_name: Str, host_id: Text?) {
   course_id = @course(course_name).id
   was = @organizer.send(Server.dinners.board(@id)).hosts.get(course_id).map(it => Text(it.id))
   _ = @organizer.send(Server.hosts.choose(@id, course_id, Edit.of(was, host_id)))
+}
+
+pub fn Party.guest(self, initial: u8) -> GuestId { with_initial(@plan(), initial) }
+
+fn with_initial(plan: Plan, initial: u8) -> GuestId {
+  plan.guests.keys().first_where(id => initial_of(plan, id)[0] == initial)
+    else panic("no such guest")
+}
+
+fn initial_of(plan: Plan, id: GuestId) -> Text { plan.guest_name(id).first_bytes(1).lower_ascii() }
+
+// A sketch such as "ab. cde" has a word for each table, with a guest's initial or a dot per seat.
+pub fn Party.sketches(self) -> List<Text> {
+  plan = @plan()
+  plan.courses.map(course => {
+    words = plan.tables.keys().map(table_id => {
+      sitters = plan.seats_at(table_id).map(seat => course.seating.guest_in(seat))
+      sitters.map(sitter => sitter.map(id => initial_of(plan, id)) else ".").join("")
+    })
+
+    words.join(" ")
+  })
+}
+
+pub fn Party.seats_in(self, sketch: Str) -> Map<GuestId, Seat> {
+  (plan, initials) = (@plan(), sketch.replace(" ", ""))
+  var taken = Map<GuestId, Seat>()
+  for at, seat in plan.seats() {
+    if initials[at] != '.' { taken[with_initial(plan, initials[at])] = seat }
+  }
+
+  taken
+}
+
+pub fn Party.arranging(self, course_name: Str, sketch: Str) -> ExportCall<()> {
+  course = @course(course_name)
+  Server.seats.arrange(@id, course.id, course.seating.seats, @seats_in(sketch))
+}
+
+pub fn Party.seat(self, course_name: Str, sketch: Str) {
+  @organizer.send(@arranging(course_name, sketch))
 }

@@ -9,6 +9,7 @@ import ./guests
 import ./hosts
 import ./people
 import ./reset
+import ./seats
 import ./state { database }
 import ./tables
 
@@ -28,6 +29,7 @@ pub fn add(edit router: backend.Router) {
   hosts.add_routes(edit router)
   people.add_routes(edit router)
   reset.add_routes(edit router)
+  seats.add_routes(edit router)
   tables.add_routes(edit router)
   backend.add_sign_out(edit router, database)
   router.background(() => account_mail.send_codes(database))

@@ -4,6 +4,7 @@ import server/members
 import server/private_rows { Private }
 import server/saved_state
 import server/store
+import ../share/plan { CourseId }
 import ./dinner { Dinner }
 import ./roles { Role }
 
@@ -42,19 +43,33 @@ pub State is saved_state.Stored {
   // nothing is saved.
   fn rules(before: State, after: State, edit tx: saved_state.Tx) {
     State { names, dinners } = after
+    is_organizer = tx.role >= Role.organizer.rank()
 
     only_own_name = names.all_changes(before.names, (member_id, _, _) => member_id == tx.user_id)
-    tx.guard_rule(
-      "only an organizer can set someone else's name",
-      only_own_name or tx.role >= Role.organizer.rank(),
-    )
+    tx.guard_rule("only an organizer can set someone else's name", is_organizer or only_own_name)
 
-    is_organizer = tx.role >= Role.organizer.rank()
-    is_untouched = dinners.all_changes(before.dinners, (_, _, _) => false)
-    kept_organizers =
-      tx.keeps_rule("only an organizer can change a dinner", is_organizer or is_untouched)
-    proved require kept_organizers
+    only_own_course = dinners.all_changes(before.dinners, (id, old_row, new_row) => {
+      was = contents(old_row, private_rows.read_as(id)) else return false
+      now = contents(new_row, private_rows.read_as(id)) else return false
+      was.hosts.get(tx.user_id) is some(own) and only_reseats(own, was, now)
+    })
+
+    kept_own_course =
+      tx.keeps_rule("a host can change only their own course", is_organizer or only_own_course)
+    proved require kept_own_course
   }
+}
+
+fn contents(row: Private<Dinner>?, reader: private_rows.Reader) -> Dinner? {
+  (try row).read(reader)
+}
+
+// Whether nothing but this course's seating differs. It covers any field that's added later too.
+fn only_reseats(course_id: CourseId, was: Dinner, now: Dinner) -> Bool {
+  at = was.plan.courses.find_where(course => course.id == course_id) else return false
+  var expected = copy was
+  expected.plan.courses[at].seating = now.plan.courses.get(at)?.seating else return false
+  now == expected
 }
 
 pub fn State.save(edit self, id: Str, take dinner: Dinner) { @dinners.put(id, Private(id, dinner)) }

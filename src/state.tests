@@ -1,14 +1,31 @@
 // These tests break each rule in `State.rules` on purpose. The mutations never do, so nothing else
 // would notice if a rule were weakened or removed.
+import ../share/plan { Guest, plan_of }
+import ../share/seating { guest, sketched }
 import ./dinners { details }
+
+// Hana hosts the first of two courses, and guest a is pinned.
+fn supper() -> Dinner {
+  Dinner {
+    details: details("Supper"),
+    plan: plan_of(["abc de.", "ade bc."], pins: "a"),
+    hosts: Map.of_pairs([(Text("hana"), CourseId(1))]),
+  }
+}
 
 fn is_allowed(user_id: Str, role: Role = :member, make_edit: fn(edit State)) -> Bool {
   var before = State {}
-  before.dinners.insert("1", Private("1", Dinner { details: details("Supper") }))
+  before.save("1", supper())
   var after = copy before, tx = saved_state.fake_tx(user_id, Moment.epoch(), role.rank())
   make_edit(edit after)
   saved_state.run_rules(before, after, edit tx)
   tx.broken_rule is none
+}
+
+fn may_edit(user_id: Str, role: Role = :member, make_edit: fn(edit Dinner)) -> Bool {
+  var edited = supper()
+  make_edit(edit edited)
+  is_allowed(user_id, role, current => current.save("1", edited))
 }
 
 test "only an organizer can set someone else's name" {
@@ -20,6 +37,17 @@ test "only an organizer can set someone else's name" {
 test "only an organizer can add or delete a dinner" {
   another = Private("2", Dinner { details: details("Lunch") })
   role = each(Role.member, Role.organizer)
-  expect is_allowed("ann", role, current => current.dinners.put("2", another)) == (role != :member)
-  expect is_allowed("ann", role, current => current.dinners.remove("1")) == (role != :member)
+  expect is_allowed("hana", role, current => current.dinners.put("2", another)) == (role != :member)
+  expect is_allowed("hana", role, current => current.dinners.remove("1")) == (role != :member)
+}
+
+test "a host can change only their own course" {
+  shuffled = sketched("aec db.")
+  expect may_edit("hana", it => { it.plan.courses[0].seating = shuffled })
+  expect not may_edit("mal", it => { it.plan.courses[0].seating = shuffled })
+  expect not may_edit("hana", it => { it.plan.courses[1].seating = shuffled })
+  expect not may_edit("hana", it => { it.plan.courses[0].name = "Mine" })
+  expect not may_edit("hana", it => { it.plan.pins = sketched("") })
+  expect not may_edit("hana", it => { it.plan.guests[guest('z')] = Guest { name: "Zed" } })
+  expect not may_edit("hana", it => { it.hosts["hana"] = CourseId(2) })
 }

@@ -1,0 +1,66 @@
+// Arranging one course. The page proposes a whole seating, whether it came from a drag, a
+// suggestion or Undo, so there's just one check for all of them.
+import calls
+import server/backend { User }
+import ../share/plan { CourseId, Plan }
+import ../share/seating { GuestId, max_guests, Seat, Seating }
+import ./access
+import ./courses
+import ./state { State }
+
+// A seating as the page sends it, before it has been checked.
+pub type Seats = Map<GuestId, Seat>
+  where it.size <= max_guests, "That's more guests than a dinner can have."
+
+// `seen` is what the page was showing, so a screen that's behind can't undo later changes.
+export mutation arrange(
+  user: User,
+  edit db: State,
+  id: Text,
+  course_id: CourseId,
+  seen: Seats,
+  wanted: Seats,
+) {
+  var saved = access.to_arrange(db, user, id, course_id)
+  reseat(edit saved.plan, course_id, seen, wanted)
+  db.save(id, saved)
+}
+
+fn reseat(edit plan: Plan, course_id: CourseId, seen: Seats, wanted: Seats) {
+  at = courses.position_of(plan, course_id)
+  if plan.courses[at].seating.seats != seen {
+    fail calls.invalid("This course has changed since you saw it. Have a look, and try again.")
+  }
+
+  plan.courses[at].seating = checked(plan, wanted)
+}
+
+// The rules would all hold if every seating were refused, so this claims exactly when one isn't.
+fn checked(plan: Plan, wanted: Seats) -> Seating {
+  spec is_real = every guest, seat in wanted {
+    plan.guests.has(guest)
+      and plan.tables.has(seat.table_id)
+      and 1 <= seat.number <= plan.tables[seat.table_id].seat_count
+  }
+
+  spec is_unshared = every a, here in wanted {
+    every b, there in wanted { a == b or here != there }
+  }
+
+  spec has_pins = every guest, seat in plan.pins.seats { wanted.get(guest) == seat }
+  claim succeeds == (is_real and is_unshared and has_pins)
+  claim if succeeds { result.seats == wanted }
+
+  proposed = Seating.checked(wanted) else fail calls.invalid("Two guests can't share a seat.")
+  if not plan.fits(proposed) {
+    fail calls.invalid("A guest or a seat has been removed. Have a look, and try again.")
+  }
+
+  for guest, seat in plan.pins.seats {
+    if proposed.seat_of(guest) != seat {
+      fail calls.forbidden("{plan.guest_name(guest)} is pinned, and keeps one seat all evening.")
+    }
+  }
+
+  proposed
+}

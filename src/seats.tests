@@ -1,0 +1,126 @@
+// These scenes call the server directly, as anyone could.
+import calls { Edit, Seen }
+import tasks
+import server/scenarios { anonymous, kill, start }
+import ../share/plan { Guest, Table }
+import ./account { joined }
+import ./main { play }
+import ./party { small_party }
+import ./guests
+import ./tables
+
+with scenarios
+
+test "a host can arrange their own course, and no other" {
+  play(() => {
+    party = small_party()
+    (hana, _) = (party.host("hana", "Main"), party.host("ivo", "Dessert"))
+    hana.send(party.arranging("Main", "abc def"))
+    for course_name in ["Starter", "Dessert"] {
+      expect hana.send(party.arranging(course_name, "abc def")) fails e
+        and e.message == "You can only change your own course."
+    }
+
+    expect party.sketches() == ["... ...", "abc def", "... ..."]
+  })
+}
+
+test "hosting one dinner's course gives no say in another's, and a stranger has none at all" {
+  play(() => {
+    (party, other) = (small_party(), small_party())
+    call = party.arranging("Main", "abc def")
+    expect other.host("hana", "Main").send(call) fails e and e.kind is :not_found
+    expect joined("mal").send(call) fails e and e.kind is :not_found
+    expect anonymous().send(call) fails e and e.kind is :signed_out
+  })
+}
+
+test "an organizer arranges a course only while nobody else hosts it" {
+  play(() => {
+    party = small_party()
+    _ = party.host("hana", "Main")
+    expect party.seat("Main", "abc def") fails e and e.kind is :forbidden
+    party.give("Main", none)
+    party.seat("Main", "abc def")
+  })
+}
+
+test "a seating is refused if it has a shared seat, a seat that doesn't exist or a gatecrasher" {
+  play(() => {
+    party = small_party()
+    (ada, ben, first_table) = (party.guest('a'), party.guest('b'), party.table_id(1))
+    for (who, number, refusal) in [
+      (ben, 1, "can't share"),
+      (ben, 0, "removed"),
+      (ben, 4, "removed"),
+      (GuestId(99), 2, "removed"),
+    ] {
+      wanted = Map.of_pairs([
+        (ada, Seat { table_id: first_table, number: 1 }),
+        (who, Seat { table_id: first_table, number }),
+      ])
+      call = Server.seats.arrange(party.id, party.course("Main").id, Map(), wanted)
+      expect party.organizer.send(call) fails e and e.message.contains(refusal)
+    }
+  })
+}
+
+test "hosts who work at once keep all their changes, but only one of two devices wins a course" {
+  play(() => {
+    party = small_party()
+    (hana, ivo) = (party.host("hana", "Main"), party.host("ivo", "Dessert"))
+    work = [
+      (copy hana, party.arranging("Main", "abc def")),
+      (copy hana, party.arranging("Main", "fed cba")),
+      (copy ivo, party.arranging("Dessert", "ace bdf")),
+    ]
+
+    simulate(only: [], () => {
+      is_saved = tasks.map_index(3, i => work[i].0.post_call(work[i].1).status() == 200)
+      expect is_saved[0] != is_saved[1] and is_saved[2]
+      winner = if is_saved[0] { "abc def" } else { "fed cba" }
+      expect party.sketches() == ["... ...", winner, "ace bdf"]
+    })
+  })
+}
+
+test "a seating is saved once, even if the server crashes or its disk fails" {
+  play(() => {
+    party = small_party()
+    hana = party.host("hana", "Main").with_header("idempotency-key", "first-move")
+    call = party.arranging("Main", "abc def")
+    _ = simulate(() => hana.post_call(call))
+    hana.send(call)
+    kill()
+    start([])
+    expect party.sketches()[1] == "abc def"
+  })
+}
+
+test "removing a guest, a seat or a table empties just those seats, in every course" {
+  play(() => {
+    party = small_party()
+    party.seat("Starter", "abc def")
+    party.seat("Dessert", "fda cbe")
+    party.organizer.send(
+      Server.guests.remove(party.id, party.guest('a'), Seen.of(Guest { name: "Ada" }))
+    )
+    expect party.sketches() == [".bc def", "... ...", "fd. cbe"]
+
+    second = Table { name: "Table 2", seat_count: 3 }
+    shrinking = Edit.of(second, Table { ..second, seat_count: 2 })
+    _ = party.organizer.send(Server.tables.update(party.id, party.table_id(2), shrinking))
+    first = Seen.of(Table { name: "Table 1", seat_count: 3 })
+    party.organizer.send(Server.tables.remove(party.id, party.table_id(1), first))
+    expect party.sketches() == ["de", "..", "cb"]
+  })
+}
+
+test "a course isn't removed if it has been arranged since the organizer saw it" {
+  play(() => {
+    party = small_party()
+    removing = Server.courses.remove(party.id, Seen.of(party.course("Main")))
+    party.seat("Main", "abc def")
+    expect party.organizer.send(removing) fails e and e.code == "changed_elsewhere"
+  })
+}
