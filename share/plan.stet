@@ -52,10 +52,6 @@ pub fn Plan.keeps_pins(self, seating: Seating) -> Bool {
   @pins.seats.all((guest, seat) => seating.seats.get(guest) == seat)
 }
 
-pub fn Plan.every_course_fits(self) -> Bool {
-  @fits(@pins) and @courses.all(course => @fits(course.seating))
-}
-
-pub fn Plan.every_course_keeps_pins(self) -> Bool {
-  @courses.all(course => @keeps_pins(course.seating))
+pub fn Plan.is_sound(self) -> Bool {
+  @fits(@pins) and @courses.all(course => @fits(course.seating) and @keeps_pins(course.seating))
 }

@@ -49,7 +49,7 @@ pub fn Seating.with_guest_in(self, guest: GuestId, seat: Seat) -> Seating {
 
   claim never panics
 
-  var seats = @seats
+  var seats = copy @seats
   if @guest_in(seat) is some(displaced) {
     if @seat_of(guest) is some(left) {
       seats[displaced] = left

@@ -39,6 +39,7 @@ const only_for_organizers: List<Text> = [
   "/_calls/guests/*",
   "/_calls/hosts/*",
   "/_calls/people/*",
+  "/_calls/pins/*",
   "/_calls/tables/*",
 ]
 

@@ -1,5 +1,5 @@
 // The dinner that most scenes start from.
-import calls { Edit, ExportCall }
+import calls { Edit, ExportCall, Seen }
 import test_tabs { BrowserTab }
 import server/scenarios { TestClient }
 import ../share/plan { Course, Plan }
@@ -11,6 +11,7 @@ import ./guests
 import ./seats
 import ./tables
 import ./hosts
+import ./pins
 
 pub data Party { organizer: TestClient, id: Text }
 
@@ -92,4 +93,9 @@ pub fn Party.arranging(self, course_name: Str, sketch: Str) -> ExportCall<()> {
 
 pub fn Party.seat(self, course_name: Str, sketch: Str) {
   @organizer.send(@arranging(course_name, sketch))
+}
+
+pub fn Party.pinning(self, initial: u8, table_number: Int, number: Int) -> ExportCall<()> {
+  (guest_id, seat) = (@guest(initial), Seat { table_id: @table_id(table_number), number })
+  Server.pins.pin(@id, guest_id, Seen.of(@plan().pins.seat_of(guest_id)), seat)
 }

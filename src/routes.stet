@@ -8,6 +8,7 @@ import ./dinners
 import ./guests
 import ./hosts
 import ./people
+import ./pins
 import ./reset
 import ./seats
 import ./state { database }
@@ -28,6 +29,7 @@ pub fn add(edit router: backend.Router) {
   guests.add_routes(edit router)
   hosts.add_routes(edit router)
   people.add_routes(edit router)
+  pins.add_routes(edit router)
   reset.add_routes(edit router)
   seats.add_routes(edit router)
   tables.add_routes(edit router)

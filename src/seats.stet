@@ -49,7 +49,7 @@ fn checked(plan: Plan, wanted: Seats) -> Seating {
 
   spec has_pins = every guest, seat in plan.pins.seats { wanted.get(guest) == seat }
   claim succeeds == (is_real and is_unshared and has_pins)
-  claim if succeeds { result.seats == wanted }
+  claim if succeeds { identical(result.seats, wanted) }
 
   proposed = Seating.checked(wanted) else fail calls.invalid("Two guests can't share a seat.")
   if not plan.fits(proposed) {

@@ -57,6 +57,15 @@ pub State is saved_state.Stored {
     kept_own_course =
       tx.keeps_rule("a host can change only their own course", is_organizer or only_own_course)
     proved require kept_own_course
+
+    stays_sound = dinners.all_changes(before.dinners, (id, old_row, new_row) => {
+      reader = private_rows.read_as(id)
+      was_sound = contents(old_row, reader)?.plan.is_sound() else true
+      is_sound = contents(new_row, reader)?.plan.is_sound() else true
+      is_sound or not was_sound
+    })
+
+    tx.guard_rule("every course keeps the pins, and has only real guests and seats", stays_sound)
   }
 }
 

@@ -51,3 +51,17 @@ test "a host can change only their own course" {
   expect not may_edit("hana", it => { it.plan.guests[guest('z')] = Guest { name: "Zed" } })
   expect not may_edit("hana", it => { it.hosts["hana"] = CourseId(2) })
 }
+
+test "a pinned guest has their seat in every course" {
+  role = each(Role.member, Role.organizer)
+  moved = sketched(each("bac de.", "dbc ae.", ".bc de."))
+  expect not may_edit("hana", role, it => { it.plan.courses[0].seating = moved })
+  expect not may_edit("hana", role, it => { it.plan.pins = sketched("ab") })
+}
+
+test "only listed guests are seated, in seats that exist" {
+  unreal = sketched(each("abc dez", "abcf de", "abc de. f"))
+  expect not may_edit("olga", :organizer, it => { it.plan.courses[1].seating = unreal })
+  expect not may_edit("olga", :organizer, it => { it.plan.guests.swap_remove(guest('b')) })
+  expect may_edit("olga", :organizer, it => { it.plan.guests.swap_remove(guest('f')) })
+}

@@ -1,0 +1,54 @@
+// Pinning a guest to one seat for the whole evening.
+import calls { Seen }
+import server/backend { Staff }
+import ../share/plan { Plan }
+import ../share/seating { GuestId, Seat }
+import ./access
+import ./guests
+import ./state { State }
+
+// `seen` is the guest's pin as the organizer saw it.
+export mutation pin(
+  organizer: Staff,
+  edit db: State,
+  id: Text,
+  guest_id: GuestId,
+  seen: Seen<Seat?>,
+  seat: Seat,
+) {
+  var saved = access.to_organize(db, organizer, id)
+  _ = guests.find(saved.plan, guest_id)
+  seen.check_unchanged(saved.plan.pins.seat_of(guest_id))
+  check_available(saved.plan, guest_id, seat)
+  pin_in_every_course(edit saved.plan, guest_id, seat)
+  db.save(id, saved)
+}
+
+// The guest stays where they are, until a host moves them.
+export mutation unpin(
+  organizer: Staff,
+  edit db: State,
+  id: Text,
+  guest_id: GuestId,
+  seen: Seen<Seat?>,
+) {
+  var saved = access.to_organize(db, organizer, id)
+  seen.check_unchanged(saved.plan.pins.seat_of(guest_id))
+  saved.plan.pins = saved.plan.pins.without(guest_id)
+  db.save(id, saved)
+}
+
+fn check_available(plan: Plan, guest_id: GuestId, seat: Seat) {
+  if not plan.has_seat(seat) { fail calls.invalid("That seat has been removed.") }
+  if plan.pins.guest_in(seat) is some(holder) and holder != guest_id {
+    fail calls.invalid("{plan.guest_name(holder)} is already pinned to that seat.")
+  }
+}
+
+fn pin_in_every_course(edit plan: Plan, guest_id: GuestId, seat: Seat) {
+  for edit course in plan.courses {
+    course.seating = course.seating.with_guest_in(guest_id, seat)
+  }
+
+  plan.pins = plan.pins.with_guest_in(guest_id, seat)
+}

@@ -1,0 +1,105 @@
+import calls { Edit }
+import tasks
+import server/scenarios
+import ../share/plan { Guest, Table }
+import ./courses
+import ./main { play }
+import ./party { small_party }
+import ./tables
+
+with scenarios
+
+test "a pin seats its guest in every course, even one that's added later" {
+  play(() => {
+    party = small_party()
+    party.seat("Starter", "abc def")
+    party.seat("Main", ".bc fed")
+    party.organizer.send(party.pinning('a', 2, 1))
+    party.organizer.send(Server.courses.add(party.id, "Cheese"))
+
+    // Dot gets the seat that Ada left. Ada had none in the main course, so Fay has to wait.
+    expect party.sketches() == ["dbc aef", ".bc aed", "... a..", "... a.."]
+  })
+}
+
+test "arranging a course can't move, swap or unseat a pinned guest, whoever tries" {
+  play(() => {
+    party = small_party()
+    party.organizer.send(party.pinning('a', 1, 1))
+    for (person, course_name) in [
+      (party.host("hana", "Main"), "Main"),
+      (copy party.organizer, "Dessert"),
+    ] {
+      for sketch in [".a. ...", "dbc aef", "... ..."] {
+        expect person.send(party.arranging(course_name, sketch)) fails e
+          and e.message == "Ada is pinned, and keeps one seat all evening."
+      }
+
+      person.send(party.arranging(course_name, "afe dcb"))
+    }
+  })
+}
+
+test "only an organizer can pin or unpin, and an unpinned guest stays until they're moved" {
+  play(() => {
+    party = small_party()
+    hana = party.host("hana", "Main")
+    expect hana.send(party.pinning('a', 1, 1)) fails e and e.kind is :forbidden
+    party.organizer.send(party.pinning('a', 1, 1))
+
+    ada = party.guest('a')
+    unpinning = Server.pins.unpin(party.id, ada, Seen.of(party.plan().pins.seat_of(ada)))
+    expect hana.send(unpinning) fails e and e.kind is :forbidden
+    party.organizer.send(unpinning)
+    hana.send(party.arranging("Main", "... a.."))
+    expect party.sketches() == ["a.. ...", "... a..", "a.. ..."]
+  })
+}
+
+test "a pin needs a real seat that nobody else is pinned to, and a screen that's up to date" {
+  play(() => {
+    party = small_party()
+    late = party.pinning('a', 2, 2)
+    party.organizer.send(party.pinning('a', 1, 1))
+    expect party.organizer.send(late) fails e and e.code == "changed_elsewhere"
+    expect party.organizer.send(party.pinning('b', 1, 1)) fails e
+      and e.message == "Ada is already pinned to that seat."
+    expect party.organizer.send(party.pinning('b', 1, 4)) fails e
+      and e.message == "That seat has been removed."
+  })
+}
+
+test "a pinned seat can't be taken away until its guest is gone" {
+  play(() => {
+    party = small_party()
+    party.organizer.send(party.pinning('a', 1, 3))
+    first = Table { name: "Table 1", seat_count: 3 }
+    removing = Server.tables.remove(party.id, party.table_id(1), Seen.of(first))
+    shrinking = Edit.of(first, Table { ..first, seat_count: 2 })
+    refusal = "Ada is pinned to seat 3 of that table. Unpin them first."
+    expect party.organizer.send(removing) fails e and e.message == refusal
+    expect party.organizer.send(
+      Server.tables.update(party.id, party.table_id(1), shrinking)
+    ) fails e and e.message == refusal
+
+    party.organizer.send(
+      Server.guests.remove(party.id, party.guest('a'), Seen.of(Guest { name: "Ada" }))
+    )
+    party.organizer.send(removing)
+  })
+}
+
+test "a pin holds even if a host is moving that guest at the same moment" {
+  play(() => {
+    party = small_party()
+    hana = party.host("hana", "Main")
+    work = [
+      (hana, party.arranging("Main", "bcd efa")),
+      (copy party.organizer, party.pinning('a', 1, 1)),
+    ]
+    simulate(only: [], () => {
+      is_saved = tasks.map_index(2, i => work[i].0.post_call(work[i].1).status() == 200)
+      expect party.sketches()[1] == if is_saved[0] { "acd efb" } else { "a.. ..." }
+    })
+  })
+}
