@@ -44,14 +44,28 @@ pub fn Plan.seats_at(self, table_id: TableId) -> List<Seat> {
 
 // Whether a seating has only this plan's guests, in seats that exist.
 pub fn Plan.fits(self, seating: Seating) -> Bool {
+  claim result == every guest, seat in seating.seats { @guests.has(guest) and @has_seat(seat) }
+
   seating.seats.all((guest, seat) => @guests.has(guest) and @has_seat(seat))
 }
 
 // Whether a seating has every pinned guest in their pinned seat.
 pub fn Plan.keeps_pins(self, seating: Seating) -> Bool {
+  claim result == every guest, seat in @pins.seats { seating.seats.get(guest) == seat }
+
   @pins.seats.all((guest, seat) => seating.seats.get(guest) == seat)
 }
 
 pub fn Plan.is_sound(self) -> Bool {
   @fits(@pins) and @courses.all(course => @fits(course.seating) and @keeps_pins(course.seating))
+}
+
+// Whether this plan differs from an earlier one in nothing but one course's seating.
+pub fn Plan.only_reseats(self, earlier: Plan, course_id: CourseId) -> Bool {
+  if self != Plan { ..earlier, courses: @courses } { return false }
+  if @courses.size != earlier.courses.size { return false }
+  at = earlier.courses.find_where(course => course.id == course_id) else return false
+  @courses[at] == Course { ..earlier.courses[at], seating: @courses[at].seating }
+    and @courses[..at] == earlier.courses[..at]
+    and @courses[at + 1..] == earlier.courses[at + 1..]
 }

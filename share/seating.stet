@@ -71,5 +71,20 @@ pub fn Seating.without(self, guest: GuestId) -> Seating {
 }
 
 pub fn Seating.without_seats_after(self, table_id: TableId, last: Int) -> Seating {
+  claim every guest: GuestId {
+    result.seat_of(guest)
+      == if @seat_of(guest) is some(seat) and seat.table_id == table_id and seat.number > last {
+        none
+      } else {
+        @seat_of(guest)
+      }
+  }
+
+  claim never panics
+
   Seating { seats: @seats.filter((_, seat) => seat.table_id != table_id or seat.number <= last) }
+}
+
+pub spec fn Seating.is_empty_after(self, table_id: TableId, last: Int) -> Bool {
+  every _, seat in @seats { seat.table_id != table_id or seat.number <= last }
 }

@@ -36,6 +36,10 @@ pub fn may_arrange(user: User, saved: Dinner, course_id: CourseId) -> Bool {
 }
 
 pub fn to_arrange(db: State, user: User, id: Str, course_id: CourseId) -> Dinner {
+  claim if succeeds {
+    user.role >= Role.organizer.rank() or result.hosts.get(user.id) == course_id
+  }
+
   saved = to_see(db, user, id)
   if not may_arrange(user, saved, course_id) {
     fail calls.forbidden("You can only change your own course.")

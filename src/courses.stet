@@ -14,6 +14,8 @@ export mutation add(organizer: Staff, edit db: State, id: Text, name: Name) {
 
 // A new course starts with just the pinned guests seated.
 pub fn append(edit saved: Dinner, name: Name) {
+  claim if succeeds and (old saved.plan).is_sound() { saved.plan.is_sound() }
+
   if saved.plan.courses.size >= max_courses {
     fail calls.invalid("A dinner can have up to {max_courses} courses.")
   }
@@ -31,13 +33,20 @@ export mutation rename(
   change: Edit<Name>,
 ) -> Name {
   var saved = access.to_organize(db, organizer, id)
-  at = position_of(saved.plan, course_id)
-  name = change.over(saved.plan.courses[at].name)
-  others = saved.plan.courses.filter(other => other.id != course_id)
-  check_name_is_free(name, others.map(other => Text(other.name)))
-  saved.plan.courses[at].name = name
+  name = change.over(find(saved.plan, course_id).name)
+  set_name(edit saved.plan, course_id, name)
   db.save(id, saved)
   name
+}
+
+fn set_name(edit plan: Plan, course_id: CourseId, name: Name) {
+  claim if succeeds and (old plan).is_sound() { plan.is_sound() }
+
+  others = plan.courses.filter(other => other.id != course_id)
+  check_name_is_free(name, others.map(other => Text(other.name)))
+  for edit course in plan.courses {
+    if course.id == course_id { course.name = name }
+  }
 }
 
 // Serves a course just before another, or else last.
@@ -49,20 +58,36 @@ export mutation reorder(
   before: CourseId?,
 ) {
   var saved = access.to_organize(db, organizer, id)
-  moved = saved.plan.courses.remove(position_of(saved.plan, course_id))
-  at = if before is some(next) { position_of(saved.plan, next) } else { saved.plan.courses.size }
-  saved.plan.courses.insert(at, moved)
+  move_before(edit saved.plan, course_id, before)
   db.save(id, saved)
+}
+
+fn move_before(edit plan: Plan, course_id: CourseId, before: CourseId?) {
+  claim if succeeds and (old plan).is_sound() { plan.is_sound() }
+
+  moved = plan.courses.remove(position_of(plan, course_id))
+  at = if before is some(next) { position_of(plan, next) } else { plan.courses.size }
+  plan.courses.insert(at, moved)
 }
 
 // `seen` includes the seating, so work that a host has done since isn't thrown away unnoticed.
 export mutation remove(organizer: Staff, edit db: State, id: Text, seen: Seen<Course>) {
   var saved = access.to_organize(db, organizer, id)
-  at = position_of(saved.plan, seen.value.id)
-  seen.check_unchanged(saved.plan.courses[at])
-  _ = saved.plan.courses.remove(at)
-  saved.dismiss_host(seen.value.id)
+  course_id = seen.value.id
+  seen.check_unchanged(find(saved.plan, course_id))
+  take_away(edit saved.plan, course_id)
+  saved.dismiss_host(course_id)
   db.save(id, saved)
+}
+
+fn take_away(edit plan: Plan, course_id: CourseId) {
+  claim if (old plan).is_sound() { plan.is_sound() }
+
+  _ = plan.courses.remove(position_of(plan, course_id))
+}
+
+pub fn find(plan: Plan, course_id: CourseId) -> Course {
+  plan.courses[position_of(plan, course_id)]
 }
 
 pub fn position_of(plan: Plan, course_id: CourseId) -> Int {

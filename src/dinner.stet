@@ -24,6 +24,8 @@ pub fn Dinner.host_of(self, course_id: CourseId) -> Text? {
 }
 
 pub fn Dinner.dismiss_host(edit self, course_id: CourseId) {
+  claim identical(@plan, old @plan)
+
   @hosts.retain((_, hosted) => hosted != course_id)
 }
 

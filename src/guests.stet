@@ -2,7 +2,7 @@
 import calls { Edit, Seen }
 import unicode
 import server/backend { Staff }
-import ../share/plan { Guest, Name, Plan }
+import ../share/plan { Course, Guest, Name, Plan }
 import ../share/seating { GuestId, max_guests }
 import ./access
 import ./dinner { check_name_is_free, Dinner }
@@ -13,7 +13,10 @@ export mutation add(organizer: Staff, edit db: State, id: Text, names: Text) {
   var saved = access.to_organize(db, organizer, id)
   typed = names.lines().map(line => Text(unicode.trim(line))).filter(line => not line.is_empty())
   if typed.is_empty() { fail calls.invalid("Enter at least one name.") }
+  spec was_sound = saved.plan.is_sound()
   for line in typed {
+    invariant if was_sound { saved.plan.is_sound() }
+
     name = Name.of(line)
       else fail calls.invalid("Put each name on a line of its own, in up to 60 characters.")
     add_one(edit saved, name)
@@ -27,9 +30,8 @@ fn add_one(edit saved: Dinner, name: Name) {
     fail calls.invalid("A dinner can have up to {max_guests} guests.")
   }
 
-  check_name_is_free(name, saved.plan.guests.map((_, other) => Text(other.name)))
   guest_id = GuestId(saved.new_id())
-  saved.plan.guests[guest_id] = Guest { name }
+  put(edit saved.plan, guest_id, Guest { name })
 }
 
 export mutation update(
@@ -41,9 +43,7 @@ export mutation update(
 ) -> Guest {
   var saved = access.to_organize(db, organizer, id)
   edited = change.over(find(saved.plan, guest_id))
-  others = saved.plan.guests.filter((other, _) => other != guest_id)
-  check_name_is_free(edited.name, others.map((_, other) => Text(other.name)))
-  saved.plan.guests[guest_id] = edited
+  put(edit saved.plan, guest_id, edited)
   db.save(id, saved)
   edited
 }
@@ -61,9 +61,19 @@ export mutation remove(
   db.save(id, saved)
 }
 
+fn put(edit plan: Plan, guest_id: GuestId, guest: Guest) {
+  claim if succeeds and (old plan).is_sound() { plan.is_sound() }
+
+  others = plan.guests.filter((other, _) => other != guest_id)
+  check_name_is_free(guest.name, others.map((_, other) => Text(other.name)))
+  plan.guests[guest_id] = guest
+}
+
 fn strike_off(edit plan: Plan, guest_id: GuestId) {
-  for edit course in plan.courses { course.seating = course.seating.without(guest_id) }
+  claim if (old plan).is_sound() { plan.is_sound() }
+
   plan.pins = plan.pins.without(guest_id)
+  plan.courses = plan.courses.map(it => Course { ..it, seating: it.seating.without(guest_id) })
   plan.guests.retain((other, _) => other != guest_id)
 }
 

@@ -17,7 +17,7 @@ export mutation choose(
   change: Edit<Text?>,
 ) -> Text? {
   var saved = access.to_organize(db, organizer, id)
-  _ = courses.position_of(saved.plan, course_id)
+  _ = courses.find(saved.plan, course_id)
   chosen = change.over(saved.host_of(course_id))
   saved.dismiss_host(course_id)
   if chosen is some(host_id) {

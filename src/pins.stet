@@ -17,9 +17,7 @@ export mutation pin(
   seat: Seat,
 ) {
   var saved = access.to_organize(db, organizer, id)
-  _ = guests.find(saved.plan, guest_id)
   seen.check_unchanged(saved.plan.pins.seat_of(guest_id))
-  check_available(saved.plan, guest_id, seat)
   pin_in_every_course(edit saved.plan, guest_id, seat)
   db.save(id, saved)
 }
@@ -34,11 +32,12 @@ export mutation unpin(
 ) {
   var saved = access.to_organize(db, organizer, id)
   seen.check_unchanged(saved.plan.pins.seat_of(guest_id))
-  saved.plan.pins = saved.plan.pins.without(guest_id)
+  release(edit saved.plan, guest_id)
   db.save(id, saved)
 }
 
 fn check_available(plan: Plan, guest_id: GuestId, seat: Seat) {
+  _ = guests.find(plan, guest_id)
   if not plan.has_seat(seat) { fail calls.invalid("That seat has been removed.") }
   if plan.pins.guest_in(seat) is some(holder) and holder != guest_id {
     fail calls.invalid("{plan.guest_name(holder)} is already pinned to that seat.")
@@ -46,9 +45,18 @@ fn check_available(plan: Plan, guest_id: GuestId, seat: Seat) {
 }
 
 fn pin_in_every_course(edit plan: Plan, guest_id: GuestId, seat: Seat) {
+  claim if succeeds and (old plan).is_sound() { plan.is_sound() }
+
+  check_available(plan, guest_id, seat)
   for edit course in plan.courses {
     course.seating = course.seating.with_guest_in(guest_id, seat)
   }
 
   plan.pins = plan.pins.with_guest_in(guest_id, seat)
+}
+
+fn release(edit plan: Plan, guest_id: GuestId) {
+  claim if (old plan).is_sound() { plan.is_sound() }
+
+  plan.pins = plan.pins.without(guest_id)
 }

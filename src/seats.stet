@@ -27,6 +27,9 @@ export mutation arrange(
 }
 
 fn reseat(edit plan: Plan, course_id: CourseId, seen: Seats, wanted: Seats) {
+  claim if succeeds { plan.only_reseats(old plan, course_id) }
+  claim if succeeds and (old plan).is_sound() { plan.is_sound() }
+
   at = courses.position_of(plan, course_id)
   if plan.courses[at].seating.seats != seen {
     fail calls.invalid("This course has changed since you saw it. Have a look, and try again.")

@@ -4,7 +4,6 @@ import server/members
 import server/private_rows { Private }
 import server/saved_state
 import server/store
-import ../share/plan { CourseId }
 import ./dinner { Dinner }
 import ./roles { Role }
 
@@ -51,7 +50,9 @@ pub State is saved_state.Stored {
     only_own_course = dinners.all_changes(before.dinners, (id, old_row, new_row) => {
       was = contents(old_row, private_rows.read_as(id)) else return false
       now = contents(new_row, private_rows.read_as(id)) else return false
-      was.hosts.get(tx.user_id) is some(own) and only_reseats(own, was, now)
+      was.hosts.get(tx.user_id) is some(own)
+        and now.plan.only_reseats(was.plan, own)
+        and now == Dinner { ..was, plan: now.plan }
     })
 
     kept_own_course =
@@ -65,20 +66,14 @@ pub State is saved_state.Stored {
       is_sound or not was_sound
     })
 
-    tx.guard_rule("every course keeps the pins, and has only real guests and seats", stays_sound)
+    kept_sound =
+      tx.keeps_rule("every course keeps the pins, and has only real guests and seats", stays_sound)
+    proved require kept_sound
   }
 }
 
 fn contents(row: Private<Dinner>?, reader: private_rows.Reader) -> Dinner? {
   (try row).read(reader)
-}
-
-// Whether nothing but this course's seating differs. It covers any field that's added later too.
-fn only_reseats(course_id: CourseId, was: Dinner, now: Dinner) -> Bool {
-  at = was.plan.courses.find_where(course => course.id == course_id) else return false
-  var expected = copy was
-  expected.plan.courses[at].seating = now.plan.courses.get(at)?.seating else return false
-  now == expected
 }
 
 pub fn State.save(edit self, id: Str, take dinner: Dinner) { @dinners.put(id, Private(id, dinner)) }

@@ -1,6 +1,6 @@
 // These tests break each rule in `State.rules` on purpose. The mutations never do, so nothing else
 // would notice if a rule were weakened or removed.
-import ../share/plan { Guest, plan_of }
+import ../share/plan { CourseId, Guest, plan_of }
 import ../share/seating { guest, sketched }
 import ./dinners { details }
 

@@ -1,7 +1,7 @@
 // The organizer's list of tables.
 import calls { Edit, Seen }
 import server/backend { Staff }
-import ../share/plan { max_tables, Name, Plan, SeatCount, Table }
+import ../share/plan { Course, max_tables, Name, Plan, SeatCount, Table }
 import ../share/seating { TableId }
 import ./access
 import ./dinner { check_name_is_free, is_name_taken }
@@ -21,10 +21,12 @@ export mutation add(
     fail calls.invalid("A dinner can have up to {max_tables} tables.")
   }
 
+  spec was_sound = saved.plan.is_sound()
   for _ in 0..count {
-    table_id = TableId(saved.new_id())
-    if saved.plan.tables.has(table_id) { panic("an id is only given out once") }
-    saved.plan.tables[table_id] = Table { name: unused_name(saved.plan), seat_count }
+    invariant if was_sound { saved.plan.is_sound() }
+
+    (table_id, name) = (TableId(saved.new_id()), unused_name(saved.plan))
+    put(edit saved.plan, table_id, Table { name, seat_count })
   }
 
   db.save(id, saved)
@@ -41,8 +43,7 @@ export mutation update(
   edited = change.over(find(saved.plan, table_id))
   others = saved.plan.tables.filter((other, _) => other != table_id)
   check_name_is_free(edited.name, others.map((_, other) => Text(other.name)))
-  clear_seats(edit saved.plan, table_id, edited.seat_count)
-  saved.plan.tables[table_id] = edited
+  put(edit saved.plan, table_id, edited)
   db.save(id, saved)
   edited
 }
@@ -56,8 +57,7 @@ export mutation remove(
 ) {
   var saved = access.to_organize(db, organizer, id)
   seen.check_unchanged(find(saved.plan, table_id))
-  clear_seats(edit saved.plan, table_id, 0)
-  saved.plan.tables.retain((other, _) => other != table_id)
+  take_away(edit saved.plan, table_id)
   db.save(id, saved)
 }
 
@@ -72,8 +72,28 @@ fn unused_name(plan: Plan) -> Name {
   "Table {number}"
 }
 
+fn put(edit plan: Plan, table_id: TableId, wanted: Table) {
+  claim if succeeds and (old plan).is_sound() { plan.is_sound() }
+
+  clear_seats(edit plan, table_id, wanted.seat_count)
+  plan.tables[table_id] = wanted
+}
+
+fn take_away(edit plan: Plan, table_id: TableId) {
+  claim if succeeds and (old plan).is_sound() { plan.is_sound() }
+
+  clear_seats(edit plan, table_id, 0)
+  plan.tables.retain((other, _) => other != table_id)
+}
+
 // Empties all but a table's first `kept` seats, in every course. A pin isn't dropped unnoticed.
 fn clear_seats(edit plan: Plan, table_id: TableId, kept: Int) {
+  claim if succeeds and (old plan).is_sound() { plan.is_sound() }
+  claim if succeeds {
+    plan.pins.is_empty_after(table_id, kept)
+      and every course in plan.courses { course.seating.is_empty_after(table_id, kept) }
+  }
+
   for guest, seat in plan.pins.seats {
     if seat.table_id == table_id and seat.number > kept {
       name = plan.guest_name(guest)
@@ -81,7 +101,8 @@ fn clear_seats(edit plan: Plan, table_id: TableId, kept: Int) {
     }
   }
 
-  for edit course in plan.courses {
-    course.seating = course.seating.without_seats_after(table_id, kept)
-  }
+  plan.courses = plan.courses.map(course => Course {
+    ..course,
+    seating: course.seating.without_seats_after(table_id, kept),
+  })
 }
