@@ -37,6 +37,13 @@ pub fn Seating.guest_in(self, seat: Seat) -> GuestId? {
   none
 }
 
+// In the order of their seats.
+pub fn Seating.guests_at(self, table_id: TableId) -> List<GuestId> {
+  @seats
+    .filter_map((guest, seat) => if seat.table_id == table_id { guest } else { none })
+    .sorted_by(guest => @seats[guest].number)
+}
+
 // Puts a guest in a seat. Whoever was there gets the seat that the guest left, if there was one.
 pub fn Seating.with_guest_in(self, guest: GuestId, seat: Seat) -> Seating {
   claim result.seat_of(guest) == seat

@@ -1,0 +1,92 @@
+// What one course's host needs to know about the others: whom they've already brought together,
+// and so what each move would do to the repeats.
+import ./plan { Course, Plan }
+import ./seating { GuestId, Seat, Seating, TableId }
+import ./tally { are_together, Pair, pairs_among }
+
+// Seating a pair together here adds one repeat if they meet in any other course, however many.
+pub type Outlook {
+  pub readonly seating: Seating,
+  met_elsewhere: Set<(GuestId, GuestId)> = Set(),  // each pair, both ways round
+  known_at: Map<(GuestId, TableId), Int> = Map(),
+}
+
+pub data Swap { pair: Pair, repeats_saved: Int }
+
+pub fn Outlook.new(plan: Plan, course: Course) -> Outlook {
+  var outlook = Outlook { seating: course.seating }
+  for other in plan.courses {
+    if other.id == course.id { continue }
+    for pair in plan.tables.keys().flat_map(id => pairs_among(other.seating.guests_at(id))) {
+      outlook.met_elsewhere.add((pair.first, pair.second))
+      outlook.met_elsewhere.add((pair.second, pair.first))
+    }
+  }
+
+  outlook.recount()
+  outlook
+}
+
+fn Outlook.recount(edit self) {
+  @known_at.clear()
+  for (guest, other) in @met_elsewhere {
+    if @seating.seat_of(other) is some(seat) { @known_at.increment((guest, seat.table_id)) }
+  }
+}
+
+pub fn Outlook.meet_elsewhere(self, a: GuestId, b: GuestId) -> Bool { @met_elsewhere.has((a, b)) }
+
+// How many of the people who are at this table now the guest meets in another course.
+pub fn Outlook.known(self, guest: GuestId, table_id: TableId) -> Int {
+  @known_at.get((guest, table_id)) else 0
+}
+
+// How many repeats the dinner would gain if the guest took this seat. It's negative for a good
+// move.
+pub fn Outlook.effect_of(self, guest: GuestId, seat: Seat) -> Int {
+  from = @seating.seat_of(guest)?.table_id
+  @effect_of_trade(guest, from, @seating.guest_in(seat), seat.table_id)
+}
+
+fn Outlook.effect_of_trade(
+  self,
+  guest: GuestId,
+  from: TableId?,
+  displaced: GuestId?,
+  to: TableId,
+) -> Int {
+  if from == to { return 0 }
+  gain = @known(guest, to) - (from.map(left => @known(guest, left)) else 0)
+  other = displaced else return gain
+
+  // Each of the two would count the other at their new table, who has just left it.
+  each_other = if @meet_elsewhere(guest, other) { 1 } else { 0 }
+  other_gain = (from.map(left => @known(other, left) - each_other) else 0) - @known(other, to)
+  gain - each_other + other_gain
+}
+
+// The swap between two of these guests that saves the most repeats, if any saves some.
+pub fn Outlook.best_swap(self, movable: [GuestId]) -> Swap? {
+  var best: Swap? = none
+  for at, first in movable {
+    from = @seating.seat_of(first)?.table_id else continue
+    for second in movable[at + 1..] {
+      to = @seating.seat_of(second)?.table_id else continue
+      repeats_saved = -@effect_of_trade(first, from, second, to)
+      if repeats_saved > (best?.repeats_saved else 0) {
+        best = Swap { pair: Pair { first, second }, repeats_saved }
+      }
+    }
+  }
+
+  best
+}
+
+pub fn Outlook.suggestion(self, plan: Plan) -> Swap? {
+  @best_swap(plan.guests.keys().filter(guest => not plan.is_pinned(guest)))
+}
+
+pub fn Swap.made_in(self, seating: Seating) -> Seating {
+  seat = seating.seat_of(@pair.second) else panic("only seated guests are swapped")
+  seating.with_guest_in(@pair.first, seat)
+}
