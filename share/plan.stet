@@ -29,6 +29,8 @@ pub fn Plan.course(self, id: CourseId) -> read Course? { @courses.first_where(it
 pub fn Plan.guest_name(self, id: GuestId) -> Text { @guests.get(id)?.name else "A former guest" }
 pub fn Plan.table_name(self, id: TableId) -> Text { @tables.get(id)?.name else "A former table" }
 
+pub fn Plan.seat_name(self, seat: Seat) -> Text { "{@table_name(seat.table_id)}, seat {seat.number}" }
+
 pub fn Plan.is_pinned(self, guest: GuestId) -> Bool { @pins.seats.has(guest) }
 
 pub fn Plan.has_seat(self, seat: Seat) -> Bool {

@@ -6,6 +6,10 @@
 :root {
   --font-heading: "Iowan Old Style", "Palatino Linotype", Palatino, Charter, Georgia, serif;
   --radius: 0.6rem;
+  --floor: light-dark(#f8f3ea, #211d1b);
+  --cloth: light-dark(#ecdfc8, #3b322a);
+  --cloth-edge: light-dark(#d6c5a6, #574a3d);
+  --acquainted: light-dark(#fdeab8, #43330f);
 }
 
 .with-aside { display: grid; grid-template-columns: minmax(0, 1fr) 19rem; gap: 1.5rem; align-items: start }

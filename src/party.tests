@@ -1,6 +1,6 @@
 // The dinner that most scenes start from.
 import calls { Edit, ExportCall, Seen }
-import test_tabs { BrowserTab }
+import test_tabs { BrowserTab, css }
 import server/scenarios { TestClient }
 import ../share/plan { Course, Plan }
 import ../share/seating { GuestId, Seat, TableId }
@@ -28,6 +28,19 @@ pub fn small_party() -> Party {
   party.organizer.send(Server.tables.add(party.id, 2, 3))
   party
 }
+
+// Ada and Ben share a table three times, and Fay does twice each with Cy and with Eli. That leaves
+// 12 meetings of the 16 pairings. Dot has no seat for dessert.
+pub fn seated_party() -> Party {
+  party = small_party()
+  party.seat("Starter", "abc def")
+  party.seat("Main", "abd cef")
+  party.seat("Dessert", "aeb cf.")
+  party
+}
+
+// The meetings, the repeats, and how many people each guest meets.
+pub fn figures(tab: BrowserTab) -> List<Text> { tab.texts(css(".figures dd")) }
 
 pub fn Party.plan(self) -> Plan { @organizer.send(Server.dinners.board(@id)).plan }
 

@@ -10,18 +10,20 @@ import ./courses_section { CoursesSection }
 import ./dinner_details { DetailsDialog, when_and_where }
 import ./guests_section { GuestsSection }
 import ./layout { Shell }
+import ./seating_section { SeatingSection }
 import ./tables_section { TablesSection }
 
 table Section | label: Str | is_for_hosts: Bool {
+  seating | "Seating" | true
   guests      | "Guests"   | true
   tables      | "Tables"   | false
   courses     | "Courses"  | false
 }
 
-view DinnerScreen(id: Text, edit show: Section = :guests) at "/dinners/{id}" in Shell {
+view DinnerScreen(id: Text, edit show: Section = :seating, edit course: Int? = none) at "/dinners/{id}" in Shell {
   live board = await Server.dinners.board(id)
   live sections = Section.all.filter(it => it.is_for_hosts or @board.is_organizer)
-  live section = if @sections.has(@show) { @show } else { Section.guests }
+  live section = if @sections.has(@show) { @show } else { Section.seating }
 
   <title>{@board.details.title}</title>
   <main class="flow">
@@ -40,6 +42,7 @@ view DinnerScreen(id: Text, edit show: Section = :guests) at "/dinners/{id}" in 
     </tabs.Tabs>
     <tabs.Panel id="sections">
       match @section {
+        :seating => <SeatingSection board={@board} asked_for={edit @course}/>
         :guests => <GuestsSection board={@board}/>
         :tables => <TablesSection board={@board}/>
         :courses => <CoursesSection board={@board}/>

@@ -1,0 +1,61 @@
+// One course's tables, with the evening's figures beside them.
+import locale
+import ../../share/plan { Course, Plan }
+import ../../share/tally { Pair }
+import ./room { room }
+import ./seat_buttons { GuestButton }
+import ./table_drawing { TableDrawing }
+
+pub view CourseFloor(plan: Plan, course: Course, repeated: [Pair]) {
+  live here = room(plan, course)
+
+  <div class="with-aside">
+    <div class="floor">
+      for table_id, _ in plan.tables { <TableDrawing here={@here} table_id={table_id}/> }
+    </div>
+    <aside class="stack">
+      <Figures here={@here}/>
+      if not @here.waiting.is_empty() { <WaitingList here={@here}/> }
+      <RepeatList here={@here} repeated={repeated}/>
+    </aside>
+  </div>
+}
+
+view Figures(here: room) {
+  live total = tally.of_dinner(here.plan)
+  live met = here.tallies.map((_, guest) => guest.meetings)
+  live fewest = @met.min() else 0
+  live most = @met.max() else 0
+
+  <dl class="figures card" aria-label="The whole evening">
+    <div><dt>"Meetings"</dt><dd>{@total.meetings.with_commas()}</dd></div>
+    <div><dt>"Repeats"</dt><dd class.danger={@total.repeats > 0}>{@total.repeats.with_commas()}</dd></div>
+    <div><dt>"Each meets"</dt><dd>if @fewest == @most { "{@most}" } else { "{@fewest}–{@most}" }</dd></div>
+  </dl>
+}
+
+view WaitingList(here: room) {
+  <section class="card stack waiting">
+    <h3>"Waiting for a seat ({here.waiting.size})"</h3>
+    <div class="queue">for guest in here.waiting { <GuestButton here={here} guest={guest}/> }</div>
+  </section>
+}
+
+view RepeatList(here: room, repeated: [Pair]) {
+  live pairs = repeated.filter(it => tally.are_together(here.course.seating, it.first, it.second))
+
+  if @pairs.is_empty() { return }
+  <section class="card stack repeats">
+    <h3>"Together more than once"</h3>
+    <ul class="list" tabindex="0" aria-label="Repeated pairs">
+      for pair in @pairs key (pair.first, pair.second) row_height 52 {
+        <li>
+          <div>
+            "{here.plan.guest_name(pair.first)} & {here.plan.guest_name(pair.second)}"
+            <small>{locale.list(tally.courses_together(here.plan, pair.first, pair.second))}</small>
+          </div>
+        </li>
+      }
+    </ul>
+  </section>
+}

@@ -1,0 +1,32 @@
+.seat {
+  position: relative;
+  display: grid;
+  gap: 0.1rem;
+  align-content: center;
+  justify-content: stretch;
+  min-width: 0;
+  min-height: 2.75rem;
+  padding: 0.1rem 0.55rem;
+  border: 1px solid var(--cloth-edge);
+  border-radius: 0.5rem;
+  background: var(--card);
+  font-size: 0.82rem;
+  line-height: 1.12;
+  text-align: start;
+  white-space: normal;
+  user-select: none;
+}
+
+.seat:enabled:hover { border-color: var(--ring) }
+.name { display: -webkit-box; overflow: hidden; -webkit-box-orient: vertical; -webkit-line-clamp: 2; font-weight: 600; overflow-wrap: anywhere }
+.about { display: flex; gap: 0.45rem; align-items: center; color: var(--muted-foreground); font-size: 0.72rem; white-space: nowrap }
+.about :global(svg) { width: 0.75rem; height: 0.75rem }
+.again, .pinned { display: inline-flex; gap: 0.15rem; align-items: center }
+.again { color: var(--destructive); font-weight: 700 }
+.pinned { color: var(--primary-text) }
+.pinned :global(svg) { fill: currentColor }
+.vacant { border-style: dashed; background: none; color: var(--muted-foreground); text-align: center; opacity: 1 }
+.repeated { border-color: color-mix(in srgb, var(--destructive) 55%, transparent) }
+.acquainted { border-color: var(--warning-mark); background: var(--acquainted) }
+.seat[aria-pressed=true] { border-color: var(--primary); background: var(--primary) }
+.seat[aria-pressed=true] span { color: var(--primary-foreground) }

@@ -1,0 +1,66 @@
+// These scenes read back what the seating plan shows.
+import test_tabs { css }
+import server/scenarios { becomes_true }
+import ./main { play }
+import ./party { figures, seated_party, small_party }
+
+with scenarios, test_tabs
+
+test "a host starts at their own course, and sees the evening's figures" {
+  play(() => {
+    party = seated_party()
+    (hana, _) = (party.host("hana", "Main"), party.host("ivo", "Dessert"))
+    tab = party.open(hana, "seating")
+    expect tab.texts(css(".course-label")) == [
+      "Starter No host yet 6 of 6 seated · 2 repeated pairs",
+      "Main Your course 6 of 6 seated · 3 repeated pairs",
+      "Dessert ivo 5 of 6 seated · 2 repeated pairs",
+    ]
+    expect figures(tab) == ["12", "4", "3–5"]
+    expect tab.texts(css(".floor .seat")) == [
+      "Ada meets 4 1 repeated here",
+      "Ben meets 4 1 repeated here",
+      "Dot meets 4",
+      "Cy meets 4 1 repeated here",
+      "Eli meets 5 1 repeated here",
+      "Fay meets 3 2 repeated here",
+    ]
+  })
+}
+
+test "each repeated pair is listed, and has a thread between their plates" {
+  play(() => {
+    party = seated_party()
+    tab = party.open(party.organizer, "seating")
+    tab.click(css(".course-name", text: "Dessert"))
+    expect tab.texts(css(".repeats li div"))
+      == ["Ada & Ben Starter, Main, and Dessert", "Cy & Fay Main and Dessert"]
+    expect tab.texts(css(".waiting .name")) == ["Dot"]
+
+    // Ada and Ben have seats 1 and 3, and Cy and Fay have seats 1 and 2.
+    expect tab.count(css(".thread")) == 2
+    expect tab.attribute(css("[aria-label='Table 1'] .thread"), "d") == "M 79 28 Q 50 56 21 84"
+    expect tab.attribute(css("[aria-label='Table 2'] .thread"), "d") == "M 79 28 Q 50 56 79 84"
+  })
+}
+
+test "choosing a guest marks whom the other courses seat them with" {
+  play(() => {
+    party = seated_party()
+    tab = party.open(party.organizer, "seating")
+    tab.click("Dot")
+    expect tab.texts(css(".acquainted .name")) == ["Ada", "Ben"]
+  })
+}
+
+test "a host's screen follows the other hosts' work" {
+  play(() => {
+    party = small_party()
+    party.seat("Main", "abc def")
+    (hana, ivo) = (party.host("hana", "Main"), party.host("ivo", "Dessert"))
+    tab = party.open(hana, "seating")
+    expect figures(tab) == ["6", "0", "2"]
+    ivo.send(party.arranging("Dessert", "fed cba"))
+    expect becomes_true(2s, () => figures(tab) == ["6", "6", "2"])
+  })
+}
