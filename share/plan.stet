@@ -29,7 +29,13 @@ pub fn Plan.course(self, id: CourseId) -> read Course? { @courses.first_where(it
 pub fn Plan.guest_name(self, id: GuestId) -> Text { @guests.get(id)?.name else "A former guest" }
 pub fn Plan.table_name(self, id: TableId) -> Text { @tables.get(id)?.name else "A former table" }
 
-pub fn Plan.seat_name(self, seat: Seat) -> Text { "{@table_name(seat.table_id)}, seat {seat.number}" }
+pub fn Plan.seat_name(self, seat: Seat) -> Text {
+  "{@table_name(seat.table_id)}, seat {seat.number}"
+}
+
+pub fn Plan.pinned_notice(self, guest: GuestId) -> Text {
+  "{@guest_name(guest)} is pinned, and keeps one seat all evening."
+}
 
 pub fn Plan.is_pinned(self, guest: GuestId) -> Bool { @pins.seats.has(guest) }
 

@@ -30,6 +30,12 @@ pub fn times_together(plan: Plan, a: GuestId, b: GuestId) -> Size {
   plan.courses.count(course => are_together(course.seating, a, b))
 }
 
+// The others at a guest's table.
+pub fn companions(seating: Seating, guest: GuestId) -> List<GuestId> {
+  seat = seating.seat_of(guest) else return []
+  seating.guests_at(seat.table_id).filter(other => other != guest)
+}
+
 // The names of the courses in which two guests share a table.
 pub fn courses_together(plan: Plan, a: GuestId, b: GuestId) -> List<Text> {
   plan.courses.filter_map(it => if are_together(it.seating, a, b) { Text(it.name) } else { none })

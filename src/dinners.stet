@@ -29,6 +29,7 @@ pub data Board {
   plan: Plan,
   hosts: Map<CourseId, Host>,
   own_course: CourseId?,
+  arrangeable: List<CourseId>,
   is_organizer: Bool,
 }
 
@@ -62,6 +63,9 @@ export query board(user: User, db: State, id: Text) -> Board {
     plan: saved.plan,
     hosts,
     own_course: saved.hosts.get(user.id),
+    arrangeable: saved.plan.courses
+      .map(it => it.id)
+      .filter(it => access.may_arrange(user, saved, it)),
     is_organizer: access.is_organizer(user),
   }
 }

@@ -60,9 +60,7 @@ fn checked(plan: Plan, wanted: Seats) -> Seating {
   }
 
   for guest, seat in plan.pins.seats {
-    if proposed.seat_of(guest) != seat {
-      fail calls.forbidden("{plan.guest_name(guest)} is pinned, and keeps one seat all evening.")
-    }
+    if proposed.seat_of(guest) != seat { fail calls.forbidden(plan.pinned_notice(guest)) }
   }
 
   proposed

@@ -2,10 +2,11 @@
   display: grid;
   grid-template-columns: repeat(auto-fit, minmax(min(22rem, 100%), 1fr));
   gap: 1.75rem 1.5rem;
-  padding: 1.25rem;
-  border-radius: var(--radius);
-  background: var(--floor);
+  padding-top: 0.5rem;
 }
+
+.room { padding: 0.6rem 1.25rem 1.25rem; border-radius: var(--radius); background: var(--floor) }
+.room :global(.floor-toolbar) { min-height: 2.25rem }
 
 aside .card { --gap: 0.6rem; padding: 1rem }
 .figures { display: flex; justify-content: space-between; gap: 0.5rem; margin: 0 }
@@ -18,7 +19,7 @@ dd { margin: 0; font: 600 1.7rem/1.2 var(--font-heading) }
 /* On a phone, what a host acts on comes before the tables, and the long list after them. */
 @media (width < 52rem) {
   .with-aside { gap: 0.75rem }
-  .floor { order: 1; padding-inline: 0.4rem }
+  .room { order: 1; padding-inline: 0.4rem }
   aside { display: contents }
   .repeats { order: 2 }
 }

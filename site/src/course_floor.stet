@@ -2,16 +2,23 @@
 import locale
 import ../../share/plan { Course, Plan }
 import ../../share/tally { Pair }
+import ../../src/dinners { Board }
+import ./floor_toolbar { FloorToolbar }
+import ./guest_bar { GuestBar }
 import ./room { room }
 import ./seat_buttons { GuestButton }
 import ./table_drawing { TableDrawing }
 
-pub view CourseFloor(plan: Plan, course: Course, repeated: [Pair]) {
-  live here = room(plan, course)
+pub view CourseFloor(board: Board, course: Course, repeated: [Pair]) {
+  live here = room(board, course)
 
-  <div class="with-aside">
-    <div class="floor">
-      for table_id, _ in plan.tables { <TableDrawing here={@here} table_id={table_id}/> }
+  <div class="with-aside" on.keydown.escape={@here.choose(none)}>
+    <div class="room">
+      <FloorToolbar here={@here}/>
+      <div class="floor">
+        for table_id, _ in board.plan.tables { <TableDrawing here={@here} table_id={table_id}/> }
+      </div>
+      if @here.chosen is some(guest) { <GuestBar here={@here} guest={guest}/> }
     </div>
     <aside class="stack">
       <Figures here={@here}/>
@@ -29,15 +36,24 @@ view Figures(here: room) {
 
   <dl class="figures card" aria-label="The whole evening">
     <div><dt>"Meetings"</dt><dd>{@total.meetings.with_commas()}</dd></div>
-    <div><dt>"Repeats"</dt><dd class.danger={@total.repeats > 0}>{@total.repeats.with_commas()}</dd></div>
-    <div><dt>"Each meets"</dt><dd>if @fewest == @most { "{@most}" } else { "{@fewest}–{@most}" }</dd></div>
+    <div>
+      <dt>"Repeats"</dt><dd class.danger={@total.repeats > 0}>{@total.repeats.with_commas()}</dd>
+    </div>
+    <div>
+      <dt>"Each meets"</dt>
+      <dd>
+        if @fewest == @most { "{@most}" } else { "{@fewest}–{@most}" }
+      </dd>
+    </div>
   </dl>
 }
 
 view WaitingList(here: room) {
   <section class="card stack waiting">
     <h3>"Waiting for a seat ({here.waiting.size})"</h3>
-    <div class="queue">for guest in here.waiting { <GuestButton here={here} guest={guest}/> }</div>
+    <div class="queue">
+      for guest in here.waiting { <GuestButton here={here} guest={guest}/> }
+    </div>
   </section>
 }
 

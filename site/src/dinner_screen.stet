@@ -14,13 +14,17 @@ import ./seating_section { SeatingSection }
 import ./tables_section { TablesSection }
 
 table Section | label: Str | is_for_hosts: Bool {
-  seating | "Seating" | true
+  seating     | "Seating"  | true
   guests      | "Guests"   | true
   tables      | "Tables"   | false
   courses     | "Courses"  | false
 }
 
-view DinnerScreen(id: Text, edit show: Section = :seating, edit course: Int? = none) at "/dinners/{id}" in Shell {
+view DinnerScreen(
+  id: Text,
+  edit show: Section = :seating,
+  edit course: Int? = none,
+) at "/dinners/{id}" in Shell {
   live board = await Server.dinners.board(id)
   live sections = Section.all.filter(it => it.is_for_hosts or @board.is_organizer)
   live section = if @sections.has(@show) { @show } else { Section.seating }

@@ -30,3 +30,18 @@
 .acquainted { border-color: var(--warning-mark); background: var(--acquainted) }
 .seat[aria-pressed=true] { border-color: var(--primary); background: var(--primary) }
 .seat[aria-pressed=true] span { color: var(--primary-foreground) }
+
+.effect {
+  position: absolute;
+  top: -0.35rem;
+  right: -0.3rem;
+  padding: 0.12rem 0.35rem;
+  border: 1px solid var(--cloth-edge);
+  border-radius: 1rem;
+  background: var(--card);
+  font-size: 0.72rem;
+  font-weight: 700;
+}
+
+.effect.better { border-color: var(--success); background: var(--success); color: var(--card) }
+.effect.worse { border-color: transparent; background: var(--destructive-soft); color: var(--destructive) }

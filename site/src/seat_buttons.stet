@@ -7,7 +7,15 @@ pub view SeatButton(here: room, seat: Seat) {
   if here.course.seating.guest_in(seat) is some(guest) {
     <GuestButton here={here} guest={guest}/>
   } else {
-    <button class="plain seat vacant" aria-label="{here.plan.seat_name(seat)}, empty" disabled>"Empty"</button>
+    <button
+      class="plain seat vacant"
+      aria-label="{here.plan.seat_name(seat)}, empty"
+      disabled={here.mover is none}
+      on.click={here.move_to(seat)}
+    >
+      "Empty"
+      <Effect here={here} seat={seat}/>
+    </button>
   }
 }
 
@@ -17,24 +25,52 @@ pub view GuestButton(here: room, guest: GuestId) {
   live known_here = @seat.map(it => here.outlook.known(guest, it.table_id)) else 0
   live knows_chosen = here.chosen is some(chosen) and here.outlook.meet_elsewhere(chosen, guest)
 
+  fn press() {
+    if here.chosen == guest {
+      here.choose(none)
+    } else if here.mover is not none and @seat is some(seat) {
+      here.move_to(seat)
+    } else {
+      here.choose(guest)
+    }
+  }
+
   <button
+    id="guest-{Int(guest)}"
     class="plain seat"
     class.repeated={@known_here > 0}
     class.acquainted={@knows_chosen}
     aria-label={@name}
     aria-describedby="about-{Int(guest)}"
     aria-pressed={here.chosen == guest}
-    on.click={here.choose(if here.chosen == guest { none } else { guest })}
+    on.click={press()}
   >
     <span class="name">{@name}</span>
     <span class="about" id="about-{Int(guest)}">
       "meets {here.tallies.get(guest)?.meetings else 0}"
       if @known_here > 0 {
-        <span class="again"><Icon name={icons.repeat}/>"{@known_here}"<span class="sr-only">" repeated here"</span></span>
+        <span class="again">
+          <Icon name={icons.repeat}/>"{@known_here}"<span class="sr-only">" repeated here"</span>
+        </span>
       }
       if here.plan.is_pinned(guest) {
         <span class="pinned"><Icon name={icons.pin}/><span class="sr-only">"pinned"</span></span>
       }
+      if @seat is some(seat) { <Effect here={here} seat={seat}/> }
     </span>
   </button>
+}
+
+// What moving the chosen guest to this seat would do to the repeats.
+view Effect(here: room, seat: Seat) {
+  mover = here.mover else return
+  is_same_table = here.course.seating.seat_of(mover)?.table_id == seat.table_id
+
+  if is_same_table or here.plan.pins.guest_in(seat) is not none { return }
+
+  change = here.outlook.effect_of(mover, seat)
+
+  <span class="effect" class.better={change < 0} class.worse={change > 0}>
+    if change < 0 { "−{-change}" } else if change > 0 { "+{change}" } else { "±0" }
+  </span>
 }

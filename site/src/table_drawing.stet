@@ -11,10 +11,17 @@ data Spot { row: Int, is_right: Bool }
 
 // Seats are numbered clockwise, down the right side and up the left.
 fn spot_of(number: Int, rows: Int) -> Spot {
-  if number <= rows { Spot { row: number, is_right: true } } else { Spot { row: 2 * rows + 1 - number, is_right: false } }
+  if number <= rows {
+    Spot { row: number, is_right: true }
+  } else {
+    Spot { row: 2 * rows + 1 - number, is_right: false }
+  }
 }
 
-fn Spot.x(self) -> Int { if @is_right { 79 } else { 21 } }
+fn Spot.x(self) -> Int {
+  if @is_right { 79 } else { 21 }
+}
+
 fn Spot.y(self) -> Int { @row * row_height - row_height / 2 }
 
 pub view TableDrawing(here: room, table_id: TableId) {
@@ -25,7 +32,9 @@ pub view TableDrawing(here: room, table_id: TableId) {
   live repeated = pairs_among(here.course.seating.guests_at(table_id))
     .filter(pair => here.outlook.meet_elsewhere(pair.first, pair.second))
 
-  fn spot_of_guest(guest: GuestId) -> Spot { spot_of(here.course.seating.seats[guest].number, @rows) }
+  fn spot_of_guest(guest: GuestId) -> Spot {
+    spot_of(here.course.seating.seats[guest].number, @rows)
+  }
 
   <section class="dinner-table" role="group" aria-label={@name}>
     <h3>{@name}</h3>
@@ -34,7 +43,10 @@ pub view TableDrawing(here: room, table_id: TableId) {
         <rect class="cloth" x="1" y="1" width="98" height={@height - 2} rx="36"/>
         for pair in @repeated key (pair.first, pair.second) {
           (from, to) = (spot_of_guest(pair.first), spot_of_guest(pair.second))
-          <path class="thread" d="M {from.x()} {from.y()} Q 50 {(from.y() + to.y()) / 2} {to.x()} {to.y()}"/>
+          <path
+            class="thread"
+            d="M {from.x()} {from.y()} Q 50 {(from.y() + to.y()) / 2} {to.x()} {to.y()}"
+          />
         }
         for seat in @seats key seat.number {
           spot = spot_of(seat.number, @rows)

@@ -1,0 +1,38 @@
+// What a host can do to their whole course, or else why this one isn't theirs to change.
+import icons { Icon }
+import ./layout { IconButton }
+import ./room { room }
+
+pub view FloorToolbar(here: room) {
+  <div class="row floor-toolbar">
+    if here.may_arrange {
+      <p class="muted">"Choose a guest, and then a seat."</p>
+      <div class="row end">
+        <IconButton
+          icon={icons.undo_2}
+          label="Undo"
+          disabled={not here.can_undo}
+          on.click={here.undo_change()}
+        />
+        <IconButton
+          icon={icons.redo_2}
+          label="Redo"
+          disabled={not here.can_redo}
+          on.click={here.redo_change()}
+        />
+        <button
+          class="ghost"
+          disabled={here.course.seating == here.plan.pins}
+          on.click={here.arrange(here.plan.pins)}
+        >
+          <Icon name={icons.eraser}/>"Start over"
+        </button>
+      </div>
+    } else {
+      <Icon name={icons.eye}/>
+      <p class="muted">
+        "Only {here.board.hosts.get(here.course.id)?.name else "an organizer"} can change this course."
+      </p>
+    }
+  </div>
+}

@@ -1,0 +1,43 @@
+// Says who the chosen guest is, and whom the other courses seat them with.
+import icons
+import ../../share/seating { GuestId }
+import ../../share/tally { Tally }
+import ./layout { IconButton }
+import ./room { room }
+
+pub view GuestBar(here: room, guest: GuestId) {
+  live counts = here.tallies.get(guest) else Tally {}
+  live note = here.plan.guests.get(guest)?.note else ""
+  live is_seated = here.course.seating.seat_of(guest) is not none
+
+  <section class="guest-bar" aria-label="The chosen guest">
+    <div class="row">
+      <div class="who" role="status">
+        <h3>{here.plan.guest_name(guest)}</h3>
+        <p class="muted">
+          "Meets {@counts.meetings.with_noun("person", "people")}"
+          " · {@counts.repeats.with_noun("repeat", "repeats")}"
+          if here.plan.is_pinned(guest) { " · Pinned for the evening" }
+          if not @note.is_blank() { " · {@note}" }
+        </p>
+      </div>
+      if @is_seated and here.may_move(guest) {
+        <button class="small" on.click={here.arrange(here.course.seating.without(guest))}>
+          "Unseat"
+        </button>
+      }
+      <IconButton icon={icons.x} label="Done" on.click={here.choose(none)}/>
+    </div>
+    <dl>
+      for course in here.plan.courses if course.id != here.course.id {
+        company = tally.companions(course.seating, guest).map(id => here.plan.guest_name(id))
+        <div>
+          <dt>{course.name}</dt>
+          <dd>
+            if company.is_empty() { "Nobody yet" } else { {company.join(", ")} }
+          </dd>
+        </div>
+      }
+    </dl>
+  </section>
+}
