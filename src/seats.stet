@@ -4,6 +4,7 @@ import calls
 import server/backend { User }
 import ../share/plan { CourseId, Plan }
 import ../share/seating { GuestId, max_guests, Seat, Seating }
+import ../share/tally
 import ./access
 import ./courses
 import ./state { State }
@@ -23,6 +24,26 @@ export mutation arrange(
 ) {
   var saved = access.to_arrange(db, user, id, course_id)
   reseat(edit saved.plan, course_id, seen, wanted)
+  db.save(id, saved)
+}
+
+// Saves a suggested swap. The other hosts may have moved guests since it was suggested, so the
+// repeats are counted afresh.
+export mutation improve(
+  user: User,
+  edit db: State,
+  id: Text,
+  course_id: CourseId,
+  seen: Seats,
+  wanted: Seats,
+) {
+  var saved = access.to_arrange(db, user, id, course_id)
+  repeats_before = tally.of_dinner(saved.plan).repeats
+  reseat(edit saved.plan, course_id, seen, wanted)
+  if tally.of_dinner(saved.plan).repeats >= repeats_before {
+    fail calls.invalid("Another course has changed, and that swap no longer helps.")
+  }
+
   db.save(id, saved)
 }
 

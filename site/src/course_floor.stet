@@ -7,10 +7,12 @@ import ./floor_toolbar { FloorToolbar }
 import ./guest_bar { GuestBar }
 import ./room { room }
 import ./seat_buttons { GuestButton }
+import ./suggestion_card { SuggestionCard }
 import ./table_drawing { TableDrawing }
 
 pub view CourseFloor(board: Board, course: Course, repeated: [Pair]) {
   live here = room(board, course)
+  live pairs = repeated.filter(it => tally.are_together(course.seating, it.first, it.second))
 
   <div class="with-aside" on.keydown.escape={@here.choose(none)}>
     <div class="room">
@@ -22,8 +24,11 @@ pub view CourseFloor(board: Board, course: Course, repeated: [Pair]) {
     </div>
     <aside class="stack">
       <Figures here={@here}/>
+      if @here.may_arrange {
+        <SuggestionCard here={@here} has_repeats={not @pairs.is_empty()}/>
+      }
       if not @here.waiting.is_empty() { <WaitingList here={@here}/> }
-      <RepeatList here={@here} repeated={repeated}/>
+      if not @pairs.is_empty() { <RepeatList here={@here} pairs={@pairs}/> }
     </aside>
   </div>
 }
@@ -57,14 +62,11 @@ view WaitingList(here: room) {
   </section>
 }
 
-view RepeatList(here: room, repeated: [Pair]) {
-  live pairs = repeated.filter(it => tally.are_together(here.course.seating, it.first, it.second))
-
-  if @pairs.is_empty() { return }
+view RepeatList(here: room, pairs: [Pair]) {
   <section class="card stack repeats">
     <h3>"Together more than once"</h3>
     <ul class="list" tabindex="0" aria-label="Repeated pairs">
-      for pair in @pairs key (pair.first, pair.second) row_height 52 {
+      for pair in pairs key (pair.first, pair.second) row_height 52 {
         <li>
           <div>
             "{here.plan.guest_name(pair.first)} & {here.plan.guest_name(pair.second)}"

@@ -1,7 +1,7 @@
 // What the views of one course's seating share, and how they change it.
 import extra/undo
 import widgets/toasts
-import ../../share/outlook { Outlook }
+import ../../share/outlook { Outlook, Swap }
 import ../../share/plan { Course, CourseId }
 import ../../share/seating { GuestId, Seat, Seating }
 import ../../share/tally
@@ -22,6 +22,7 @@ pub helper room(shown_board: Board, shown_course: Course) {
   pub live course = shown_course
   pub live may_arrange = @board.arrangeable.has(@course.id)
   pub live outlook = Outlook(@plan, @course)
+  pub live suggestion: Swap? = if @may_arrange { @outlook.suggestion(@plan) } else { none }
   pub live tallies = Map.of(@plan.guests.keys(), id => (id, tally.of_guest(@plan, id)))
   pub live waiting = @plan.guests.keys().filter(id => @course.seating.seat_of(id) is none)
 
@@ -52,8 +53,15 @@ pub helper room(shown_board: Board, shown_course: Course) {
   pub fn arrange(wanted: Seating) {
     @picked = none
     if wanted == @course.seating { return }
-    remember(wanted)
+    remember(@course.seating, wanted)
     save(wanted)
+  }
+
+  pub fn accept(swap: Swap) {
+    @picked = none
+    (was, wanted) = (copy @course.seating, swap.made_in(@course.seating))
+    await Server.seats.improve(@board.id, @course.id, was.seats, wanted.seats)
+    remember(was, wanted)
   }
 
   pub fn undo_change() {
@@ -66,9 +74,9 @@ pub helper room(shown_board: Board, shown_course: Course) {
     if @history.redo(edit seating) { save(seating) }
   }
 
-  fn remember(wanted: Seating) {
-    if not @is_as_left { @history.clear() }
-    @history.record(@course.seating)
+  fn remember(was: Seating, wanted: Seating) {
+    if @latest != change_to(was) { @history.clear() }
+    @history.record(was)
     @latest = change_to(wanted)
   }
 

@@ -27,6 +27,7 @@
 .pinned :global(svg) { fill: currentColor }
 .vacant { border-style: dashed; background: none; color: var(--muted-foreground); text-align: center; opacity: 1 }
 .repeated { border-color: color-mix(in srgb, var(--destructive) 55%, transparent) }
+.suggested { border: 2px dashed var(--ring); padding-inline: calc(0.55rem - 1px) }
 .acquainted { border-color: var(--warning-mark); background: var(--acquainted) }
 .seat[aria-pressed=true] { border-color: var(--primary); background: var(--primary) }
 .seat[aria-pressed=true] span { color: var(--primary-foreground) }

@@ -24,6 +24,8 @@ pub view GuestButton(here: room, guest: GuestId) {
   live seat = here.course.seating.seat_of(guest)
   live known_here = @seat.map(it => here.outlook.known(guest, it.table_id)) else 0
   live knows_chosen = here.chosen is some(chosen) and here.outlook.meet_elsewhere(chosen, guest)
+  live is_suggested =
+    here.suggestion is some(swap) and (swap.pair.first == guest or swap.pair.second == guest)
 
   fn press() {
     if here.chosen == guest {
@@ -40,6 +42,7 @@ pub view GuestButton(here: room, guest: GuestId) {
     class="plain seat"
     class.repeated={@known_here > 0}
     class.acquainted={@knows_chosen}
+    class.suggested={@is_suggested and here.chosen is none}
     aria-label={@name}
     aria-describedby="about-{Int(guest)}"
     aria-pressed={here.chosen == guest}

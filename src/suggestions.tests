@@ -1,0 +1,52 @@
+// These scenes use the help that the page offers a host.
+import test_tabs { css }
+import server/scenarios { becomes_true, wait }
+import ./main { play }
+import ./party { figures, seated_party }
+import ./seats
+
+with scenarios, test_tabs
+
+test "a host accepts the suggested swap, which changes only their course" {
+  play(() => {
+    party = seated_party()
+    tab = party.open(party.host("hana", "Main"), "seating")
+    expect tab.texts(css(".suggestion p")) == ["Dot Table 1", "Fay Table 2"]
+    expect tab.texts(css(".suggested .name")) == ["Dot", "Fay"]
+
+    tab.click("Swap to save 1 repeat")
+    expect party.sketches() == ["abc def", "abf ced", "aeb cf."] and figures(tab)[1] == "3"
+    expect tab.is_visible("No single swap in this course would lower the repeats.")
+
+    tab.click(css(".course-name", text: "Starter"))
+    expect tab.count(css(".suggestion")) == 0
+    tab.click(css(".course-name", text: "Main"))
+    tab.click("Undo")
+    expect party.sketches()[1] == "abd cef"
+  })
+}
+
+test "a suggestion is refused if another course has changed so that it no longer helps" {
+  play(() => {
+    party = seated_party()
+    tab = party.open(party.host("hana", "Main"), "seating")
+    spoiling = party.arranging("Starter", "abf ced")
+    tab.set_network(:late_request(1s))
+    tab.click("Swap to save 1 repeat")
+    party.organizer.send(spoiling)
+    expect becomes_true(10s, () => tab.has_text(css("body"), "that swap no longer helps"))
+    expect party.sketches()[1] == "abd cef"
+  })
+}
+
+test "a suggestion is no way round a pin or into another host's course" {
+  play(() => {
+    party = seated_party()
+    (hana, ivo) = (party.host("hana", "Main"), party.host("ivo", "Dessert"))
+    (was, better) = (party.seats_in("abd cef"), party.seats_in("abf ced"))
+    improving = Server.seats.improve(party.id, party.course("Main").id, was, better)
+    expect ivo.send(improving) fails e and e.message == "You can only change your own course."
+    party.organizer.send(party.pinning('d', 1, 3))
+    expect hana.send(improving) fails e and e.message.contains("Dot is pinned")
+  })
+}
