@@ -7,7 +7,7 @@ import ./tally { are_together, Pair, pairs_among }
 // Seating a pair together here adds one repeat if they meet in any other course, however many.
 pub type Outlook {
   pub readonly seating: Seating,
-  met_elsewhere: Set<(GuestId, GuestId)> = Set(),  // each pair, both ways round
+  met_elsewhere: Map<GuestId, Set<GuestId>> = Map(),
   known_at: Map<(GuestId, TableId), Int> = Map(),
 }
 
@@ -18,23 +18,33 @@ pub fn Outlook.new(plan: Plan, course: Course) -> Outlook {
   for other in plan.courses {
     if other.id == course.id { continue }
     for pair in plan.tables.keys().flat_map(id => pairs_among(other.seating.guests_at(id))) {
-      outlook.met_elsewhere.add((pair.first, pair.second))
-      outlook.met_elsewhere.add((pair.second, pair.first))
+      outlook.met_elsewhere.get_or_insert(pair.first, Set()).add(pair.second)
+      outlook.met_elsewhere.get_or_insert(pair.second, Set()).add(pair.first)
     }
   }
 
-  outlook.recount()
+  for guest, _ in course.seating.seats { outlook.count_in(guest, 1) }
   outlook
 }
 
-fn Outlook.recount(edit self) {
-  @known_at.clear()
-  for (guest, other) in @met_elsewhere {
-    if @seating.seat_of(other) is some(seat) { @known_at.increment((guest, seat.table_id)) }
-  }
+// Adds a guest to their table's counts, or with -1 takes them out.
+fn Outlook.count_in(edit self, guest: GuestId, step: Int) {
+  seat = @seating.seat_of(guest) else return
+  acquaintances = @met_elsewhere.get(guest) else return
+  for other in acquaintances { @known_at.get_or_insert((other, seat.table_id), 0) += step }
 }
 
-pub fn Outlook.meet_elsewhere(self, a: GuestId, b: GuestId) -> Bool { @met_elsewhere.has((a, b)) }
+pub fn Outlook.move(edit self, guest: GuestId, seat: Seat) {
+  var moving: List<GuestId> = [guest]
+  if @seating.guest_in(seat) is some(displaced) and displaced != guest { moving.push(displaced) }
+  for mover in moving { @count_in(mover, -1) }
+  @seating = @seating.with_guest_in(guest, seat)
+  for mover in moving { @count_in(mover, 1) }
+}
+
+pub fn Outlook.meet_elsewhere(self, a: GuestId, b: GuestId) -> Bool {
+  @met_elsewhere.get(a)?.has(b) else false
+}
 
 // How many of the people who are at this table now the guest meets in another course.
 pub fn Outlook.known(self, guest: GuestId, table_id: TableId) -> Int {

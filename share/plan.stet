@@ -39,6 +39,10 @@ pub fn Plan.pinned_notice(self, guest: GuestId) -> Text {
 
 pub fn Plan.is_pinned(self, guest: GuestId) -> Bool { @pins.seats.has(guest) }
 
+pub fn Plan.waiting(self, seating: Seating) -> List<GuestId> {
+  @guests.keys().filter(guest => not seating.seats.has(guest))
+}
+
 pub fn Plan.has_seat(self, seat: Seat) -> Bool {
   @tables.get(seat.table_id) is some(found) and 1 <= seat.number <= found.seat_count
 }

@@ -1,6 +1,7 @@
 // These scenes use the help that the page offers a host.
 import test_tabs { css }
 import server/scenarios { becomes_true, wait }
+import ./guests
 import ./main { play }
 import ./party { figures, seated_party }
 import ./seats
@@ -48,5 +49,18 @@ test "a suggestion is no way round a pin or into another host's course" {
     expect ivo.send(improving) fails e and e.message == "You can only change your own course."
     party.organizer.send(party.pinning('d', 1, 3))
     expect hana.send(improving) fails e and e.message.contains("Dot is pinned")
+  })
+}
+
+test "a host has the waiting guests seated, and is told if the room is too small" {
+  play(() => {
+    party = seated_party()
+    party.organizer.send(Server.guests.add(party.id, "Gus\nHal"))
+    tab = party.open(party.host("ivo", "Dessert"), "seating")
+    tab.click("Seat them for me")
+
+    // Dot has met Fay, so the last seat goes to Gus.
+    expect party.sketches()[2] == "aeb cfg" and tab.texts(css(".waiting .name")) == ["Dot", "Hal"]
+    expect tab.is_visible("The room is 2 seats short.") and not tab.is_visible("Seat them for me")
   })
 }

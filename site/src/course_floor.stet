@@ -1,5 +1,7 @@
 // One course's tables, with the evening's figures beside them.
+import icons { Icon }
 import locale
+import ../../share/filling
 import ../../share/plan { Course, Plan }
 import ../../share/tally { Pair }
 import ../../src/dinners { Board }
@@ -54,8 +56,22 @@ view Figures(here: room) {
 }
 
 view WaitingList(here: room) {
+  live free_seats = here.plan.seats().size - here.course.seating.seats.size
+  live shortfall = here.waiting.size - @free_seats
+
   <section class="card stack waiting">
     <h3>"Waiting for a seat ({here.waiting.size})"</h3>
+    if @shortfall > 0 {
+      <p class="alert warning">"The room is {@shortfall.with_noun("seat", "seats")} short."</p>
+    }
+    if here.may_arrange and @free_seats > 0 {
+      <button
+        class.primary={here.suggestion is none}
+        on.click={here.arrange(filling.seat_the_rest(here.plan, here.course))}
+      >
+        <Icon name={icons.wand_sparkles}/>"Seat them for me"
+      </button>
+    }
     <div class="queue">
       for guest in here.waiting { <GuestButton here={here} guest={guest}/> }
     </div>

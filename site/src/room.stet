@@ -24,7 +24,7 @@ pub helper room(shown_board: Board, shown_course: Course) {
   pub live outlook = Outlook(@plan, @course)
   pub live suggestion: Swap? = if @may_arrange { @outlook.suggestion(@plan) } else { none }
   pub live tallies = Map.of(@plan.guests.keys(), id => (id, tally.of_guest(@plan, id)))
-  pub live waiting = @plan.guests.keys().filter(id => @course.seating.seat_of(id) is none)
+  pub live waiting = @plan.waiting(@course.seating)
 
   // The guest who was clicked, unless the organizer has since removed them.
   pub live chosen: GuestId? = if @picked is some(id) and @plan.guests.has(id) { id } else { none }
