@@ -96,3 +96,16 @@ test "Undo can't take back a change from another device" {
     expect becomes_true(2s, () => tab.is_disabled("Undo"))
   })
 }
+
+test "a guest can be dragged to a seat, unless they're pinned" {
+  play(() => {
+    party = seated_party()
+    party.organizer.send(party.pinning('a', 1, 1))
+    tab = party.open(party.host("ivo", "Dessert"), "seating")
+    tab.drag("Dot", "Table 2, seat 3, empty")
+    tab.drag("Ben", "Cy")
+    tab.drag("Ada", "Fay")
+    tab.drag("Eli", css("h1"))
+    expect party.sketches()[2] == "aec bfd" and tab.count(css(".dragged")) == 0
+  })
+}

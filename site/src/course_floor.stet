@@ -5,6 +5,7 @@ import ../../share/filling
 import ../../share/plan { Course, Plan }
 import ../../share/tally { Pair }
 import ../../src/dinners { Board }
+import ./dragged_guest { DraggedGuest }
 import ./floor_toolbar { FloorToolbar }
 import ./guest_bar { GuestBar }
 import ./room { room }
@@ -16,13 +17,21 @@ pub view CourseFloor(board: Board, course: Course, repeated: [Pair]) {
   live here = room(board, course)
   live pairs = repeated.filter(it => tally.are_together(course.seating, it.first, it.second))
 
-  <div class="with-aside" on.keydown.escape={@here.choose(none)}>
+  <div
+    class="with-aside"
+    on.keydown.escape={@here.choose(none)}
+    on.touchmove={if @here.drag.is_lifted { event.prevent_default() }}
+  >
     <div class="room">
       <FloorToolbar here={@here}/>
       <div class="floor">
         for table_id, _ in board.plan.tables { <TableDrawing here={@here} table_id={table_id}/> }
       </div>
-      if @here.chosen is some(guest) { <GuestBar here={@here} guest={guest}/> }
+      if @here.drag.is_lifted {
+        <DraggedGuest here={@here}/>
+      } else if @here.chosen is some(guest) {
+        <GuestBar here={@here} guest={guest}/>
+      }
     </div>
     <aside class="stack">
       <Figures here={@here}/>

@@ -6,7 +6,7 @@ import ./room { room }
 pub view FloorToolbar(here: room) {
   <div class="row floor-toolbar">
     if here.may_arrange {
-      <p class="muted">"Choose a guest, and then a seat."</p>
+      <p class="muted">"Drag a guest to a seat, or choose one and then the other."</p>
       <div class="row end">
         <IconButton
           icon={icons.undo_2}

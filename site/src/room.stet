@@ -1,4 +1,5 @@
 // What the views of one course's seating share, and how they change it.
+import extra/sortable/dragging
 import extra/undo
 import widgets/toasts
 import ../../share/outlook { Outlook, Swap }
@@ -7,6 +8,7 @@ import ../../share/seating { GuestId, Seat, Seating }
 import ../../share/tally
 import ../../src/dinners { Board }
 import ../../src/seats
+import ./dragged_guest { seat_under }
 
 data Change { dinner_id: Text, course_id: CourseId, seating: Seating }
 
@@ -35,18 +37,30 @@ pub helper room(shown_board: Board, shown_course: Course) {
   pub live can_undo = @is_as_left and @history.can_undo()
   pub live can_redo = @is_as_left and @history.can_redo()
 
+  pub live drag =
+    dragging.drag<GuestId>(on.lift: @picked = value, on.drop: drop(), on.cancel: @picked = none)
+
   pub fn may_move(guest: GuestId) -> Bool { @may_arrange and not @plan.is_pinned(guest) }
 
   pub fn choose(guest: GuestId?) { @picked = guest }
 
   pub fn move_to(seat: Seat) {
-    guest = @mover else return
+    guest = @chosen else return toasts.show("Choose a guest first, and then their seat.")
+    if @plan.is_pinned(guest) {
+      return toasts.show(@plan.pinned_notice(guest), kind: :warning)
+    }
+
     if @plan.pins.guest_in(seat) is some(pinned) {
       return toasts.show(@plan.pinned_notice(pinned), kind: :warning)
     }
 
     arrange(@course.seating.with_guest_in(guest, seat))
     Window.focus("guest-{Int(guest)}")
+  }
+
+  fn drop() {
+    if seat_under(@plan, @drag.pointer) is some(seat) { move_to(seat) }
+    @picked = none
   }
 
   // The screen shows the new seating at once, and goes back if the server refuses it.

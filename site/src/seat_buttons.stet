@@ -10,7 +10,7 @@ pub view SeatButton(here: room, seat: Seat) {
     <button
       class="plain seat vacant"
       aria-label="{here.plan.seat_name(seat)}, empty"
-      disabled={here.mover is none}
+      disabled={not here.may_arrange}
       on.click={here.move_to(seat)}
     >
       "Empty"
@@ -47,6 +47,7 @@ pub view GuestButton(here: room, guest: GuestId) {
     aria-describedby="about-{Int(guest)}"
     aria-pressed={here.chosen == guest}
     on.click={press()}
+    on.pointerdown={if here.may_move(guest) { here.drag.begin(guest, event.handle) }}
   >
     <span class="name">{@name}</span>
     <span class="about" id="about-{Int(guest)}">

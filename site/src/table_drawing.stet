@@ -36,7 +36,7 @@ pub view TableDrawing(here: room, table_id: TableId) {
     spot_of(here.course.seating.seats[guest].number, @rows)
   }
 
-  <section class="dinner-table" role="group" aria-label={@name}>
+  <section id="table-{Int(table_id)}" class="dinner-table" role="group" aria-label={@name}>
     <h3>{@name}</h3>
     <div class="setting">
       <svg viewBox="0 0 100 {@height}" style.grid-row="1 / span {@rows}" aria-hidden="true">
@@ -56,7 +56,12 @@ pub view TableDrawing(here: room, table_id: TableId) {
       </svg>
       for seat in @seats key seat.number {
         spot = spot_of(seat.number, @rows)
-        <div class="place" class.right={spot.is_right} style.grid-row="{spot.row}">
+        <div
+          id="place-{Int(table_id)}-{seat.number}"
+          class="place"
+          class.right={spot.is_right}
+          style.grid-row="{spot.row}"
+        >
           <SeatButton here={here} seat={seat}/>
         </div>
       }
