@@ -1,5 +1,6 @@
 import calls { Edit }
 import tasks
+import test_tabs
 import server/scenarios
 import ../share/plan { Guest, Table }
 import ./courses
@@ -101,5 +102,27 @@ test "a pin holds even if a host is moving that guest at the same moment" {
       is_saved = tasks.map_index(2, i => work[i].0.post_call(work[i].1).status() == 200)
       expect party.sketches()[1] == if is_saved[0] { "acd efb" } else { "a.. ..." }
     })
+  })
+}
+
+test "an organizer pins a guest from the list, and unpins them from the plan" with test_tabs {
+  play(() => {
+    party = small_party()
+    tab = party.open(party.organizer, "guests")
+    tab.click("Pin Cy")
+    tab.type("Table", "Table 2")
+    tab.type("Seat", "Seat 3")
+    tab.click("Pin")
+    expect party.sketches() == ["... ..c", "... ..c", "... ..c"]
+
+    hosts_tab = party.open(party.host("hana", "Main"), "seating")
+    hosts_tab.click("Cy")
+    expect not hosts_tab.is_visible("Change Cy's pin")
+
+    tab.click("Seating")
+    tab.click("Cy")
+    tab.click("Change Cy's pin")
+    tab.click("Unpin")
+    expect party.plan().pins.seats.is_empty() and tab.is_visible("Unseat")
   })
 }

@@ -3,12 +3,13 @@ import icons
 import ../../share/seating { GuestId }
 import ../../share/tally { Tally }
 import ./layout { IconButton }
+import ./pin_forms { PinButton }
 import ./room { room }
 
 pub view GuestBar(here: room, guest: GuestId) {
   live counts = here.tallies.get(guest) else Tally {}
   live note = here.plan.guests.get(guest)?.note else ""
-  live is_seated = here.course.seating.seat_of(guest) is not none
+  live seat = here.course.seating.seat_of(guest)
 
   <section class="guest-bar" aria-label="The chosen guest">
     <div class="row">
@@ -21,10 +22,13 @@ pub view GuestBar(here: room, guest: GuestId) {
           if not @note.is_blank() { " · {@note}" }
         </p>
       </div>
-      if @is_seated and here.may_move(guest) {
+      if @seat is not none and here.may_move(guest) {
         <button class="small" on.click={here.arrange(here.course.seating.without(guest))}>
           "Unseat"
         </button>
+      }
+      if here.board.is_organizer {
+        <PinButton board={here.board} guest={guest} offered={@seat}/>
       }
       <IconButton icon={icons.x} label="Done" on.click={here.choose(none)}/>
     </div>

@@ -5,6 +5,7 @@ import ../../share/plan { Guest }
 import ../../share/seating { GuestId }
 import ../../src/dinners { Board }
 import ./guest_forms { GuestButtons, NewGuestsForm }
+import ./pin_forms { PinButton }
 
 pub data Row { id: GuestId, guest: Guest }
 
@@ -39,7 +40,10 @@ view GuestTable(board: Board) {
           <span class="guest-name">{row.guest.name}</span>
           <small class="muted">{row.guest.note}</small>
         }
-        "actions" => <GuestButtons id={board.id} guest_id={row.id} saved={row.guest}/>
+        "actions" => {
+          <PinButton board={board} guest={row.id}/>
+          <GuestButtons id={board.id} guest_id={row.id} saved={row.guest}/>
+        }
         else => "{@table.cell_text(row, field)}"
       }
     }
@@ -51,7 +55,7 @@ fn columns_for(board: Board) -> List<data_table.Column> {
     data_table.column("guest.name", "Guest", cell_class: "wrap", also_shows: ["guest.note"]),
   ]
   if board.is_organizer {
-    columns.push(data_table.actions_column("Changes", width: 104))
+    columns.push(data_table.actions_column("Changes", width: 128))
   }
 
   columns
