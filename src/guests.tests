@@ -1,7 +1,7 @@
 import test_tabs { css }
 import server/scenarios
 import ./main { play }
-import ./party { empty_party }
+import ./party { empty_party, seated_party }
 
 with scenarios
 
@@ -53,5 +53,30 @@ test "guests are added once, whatever the network does" with test_tabs {
     scenarios.wait(45s)
     expect tab.texts(css(".guest-name")) == ["Ada", "Ben"]
     expect tab.value("Names, one on each line") == ""
+  })
+}
+
+test "a host sees how many people each guest meets, and who they are" with test_tabs {
+  play(() => {
+    party = seated_party()
+    party.organizer.send(party.pinning('a', 1, 1))
+    tab = party.open(party.host("hana", "Main"), "guests")
+    expect tab.texts(css("tbody tr")) == [
+      "Ada Table 1, seat 1 4 2",
+      "Ben Table 1 → Table 1 → Table 1 4 2",
+      "Cy Table 1 → Table 2 → Table 2 4 1",
+      "Dot Table 2 → Table 1 → no seat 4 0",
+      "Eli Table 2 → Table 2 → Table 1 5 1",
+      "Fay Table 2 → Table 2 → Table 2 3 2",
+    ]
+    expect not tab.is_visible("Add guests") and not tab.is_visible("Remove Ada")
+
+    tab.click("Fay")
+    expect tab.is_visible("Fay meets 3 people")
+    expect tab.texts(css(".sitting")) == [
+      "Starter Table 2, seat 3 Dot Eli",
+      "Main Table 2, seat 3 Cy Eli again",
+      "Dessert Table 2, seat 2 Cy again",
+    ]
   })
 }

@@ -1,13 +1,16 @@
-// The list of guests.
+// The list of guests, with how many different people each will meet.
 import fields
+import icons { Icon }
 import extra/data_table { DataTable }
-import ../../share/plan { Guest }
+import ../../share/plan { Guest, Plan }
 import ../../share/seating { GuestId }
+import ../../share/tally { Tally }
 import ../../src/dinners { Board }
+import ./guest_evening { EveningDialog }
 import ./guest_forms { GuestButtons, NewGuestsForm }
 import ./pin_forms { PinButton }
 
-pub data Row { id: GuestId, guest: Guest }
+pub data Row { id: GuestId, guest: Guest, route: Text, counts: Tally }
 
 pub Row is fields.Fields
 
@@ -23,23 +26,31 @@ pub view GuestsSection(board: Board) {
 }
 
 view GuestTable(board: Board) {
-  live rows = board.plan.guests.map((id, guest) => Row { id, guest })
+  live plan = board.plan
+  live rows = @plan.guests.map((id, guest) => Row {
+    id,
+    guest,
+    route: route_of(@plan, id),
+    counts: tally.of_guest(@plan, id),
+  })
+
   live columns = columns_for(board)
-  live table = data_table.table(
-    @rows,
-    row => "{Int(row.id)}",
-    @columns,
-    default_sort: "guest.name",
-    is_paged: false,
-  )
+  live table = data_table.table(@rows, row => "{Int(row.id)}", @columns, default_sort: "guest.name")
+  var opened: GuestId? = none
 
   <DataTable table={@table} label="Guests">
     view cell(row, field) {
       match field {
         "guest.name" => {
-          <span class="guest-name">{row.guest.name}</span>
+          <button class="link guest-name" on.click={@opened = row.id}>{row.guest.name}</button>
           <small class="muted">{row.guest.note}</small>
         }
+        "route" if @plan.is_pinned(row.id) => <span class="badge primary">
+          <Icon name={icons.pin}/>{row.route}
+        </span>
+        "counts.repeats" => <span class={if row.counts.repeats > 0 { "danger" } else { "muted" }}>
+          "{row.counts.repeats}"
+        </span>
         "actions" => {
           <PinButton board={board} guest={row.id}/>
           <GuestButtons id={board.id} guest_id={row.id} saved={row.guest}/>
@@ -48,12 +59,26 @@ view GuestTable(board: Board) {
       }
     }
   </DataTable>
+  if @opened is some(guest) {
+    <EveningDialog plan={@plan} guest={guest} on.close={@opened = none}/>
+  }
+}
+
+fn route_of(plan: Plan, guest: GuestId) -> Text {
+  if plan.pins.seat_of(guest) is some(seat) { return plan.seat_name(seat) }
+  seats = plan.courses.map(course => course.seating.seat_of(guest))
+  if seats.all(seat => seat is none) { return "Not seated yet" }
+  seats.map(seat => seat.map(it => plan.table_name(it.table_id)) else "no seat").join(" → ")
 }
 
 fn columns_for(board: Board) -> List<data_table.Column> {
   var columns: List<data_table.Column> = [
     data_table.column("guest.name", "Guest", cell_class: "wrap", also_shows: ["guest.note"]),
+    data_table.column("route", "Tables", cell_class: "wrap"),
+    data_table.column("counts.meetings", "Meets"),
+    data_table.column("counts.repeats", "Repeats"),
   ]
+
   if board.is_organizer {
     columns.push(data_table.actions_column("Changes", width: 128))
   }
