@@ -13,6 +13,7 @@
 - A pair who share a table several times count as one meeting. Each further time is a repeat.
 - A suggested swap stays within one course, moves no pinned guest, and lowers the dinner's repeats.
 - Only an organizer can add or delete a dinner, or change its guests, tables, pins, courses or hosts.
+- While an organizer has a plan locked, nobody can change its guests, tables, pins, courses or seats, or delete it.
 - Only the organizers and a dinner's own hosts can see it. They see every course of it.
 
 ## Other rules

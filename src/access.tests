@@ -35,6 +35,7 @@ const only_for_organizers: List<Text> = [
   "/_calls/courses/*",
   "/_calls/dinners/add",
   "/_calls/dinners/delete",
+  "/_calls/dinners/set_locked",
   "/_calls/dinners/update",
   "/_calls/guests/*",
   "/_calls/hosts/*",

@@ -16,6 +16,7 @@ pub data Dinner {
   details: Details,
   plan: Plan = Plan {},
   hosts: Map<Text, CourseId> = Map(),  // by account id, so that nobody can host two courses
+  is_locked: Bool = false,  // so that the plan still matches the cards that were printed from it
   last_id: Int = 0,
 }
 

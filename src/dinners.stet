@@ -30,6 +30,7 @@ pub data Board {
   hosts: Map<CourseId, Host>,
   own_course: CourseId?,
   arrangeable: List<CourseId>,
+  is_locked: Bool,
   is_organizer: Bool,
 }
 
@@ -65,7 +66,8 @@ export query board(user: User, db: State, id: Text) -> Board {
     own_course: saved.hosts.get(user.id),
     arrangeable: saved.plan.courses
       .map(it => it.id)
-      .filter(it => access.may_arrange(user, saved, it)),
+      .filter(it => not saved.is_locked and access.may_arrange(user, saved, it)),
+    is_locked: saved.is_locked,
     is_organizer: access.is_organizer(user),
   }
 }
@@ -94,6 +96,10 @@ export mutation update(
   saved.details = details
   db.save(id, saved)
   details
+}
+
+export mutation set_locked(organizer: Staff, edit db: State, id: Text, is_locked: Bool) {
+  db.save(id, Dinner { ..access.to_organize(db, organizer, id), is_locked })
 }
 
 export mutation delete(organizer: Staff, edit db: State, id: Text, seen: Seen<Details>) {

@@ -1,7 +1,9 @@
 import test_tabs { css }
-import server/scenarios { wait }
+import server/scenarios { becomes_true, wait }
 import ./account { joined, signed_in }
 import ./main { play }
+import ./guests
+import ./party { seated_party }
 
 with scenarios
 
@@ -89,5 +91,28 @@ test "an organizer whose screen is behind can't undo another's edit, or delete w
       and e.code == "changed_elsewhere"
     expect admin.send(Server.dinners.delete(id, Seen.of(seen))) fails e
       and e.code == "changed_elsewhere"
+  })
+}
+
+test "nobody can change or delete a plan while it's locked" with test_tabs {
+  play(() => {
+    party = seated_party()
+    hana = party.host("hana", "Main")
+    (office, tab) = (party.open(party.organizer, "tables"), party.open(hana, "seating"))
+    office.click("Lock the plan")
+    expect becomes_true(2s, () => tab.is_visible("The plan is locked, so nobody can be moved."))
+    expect hana.send(Server.dinners.set_locked(party.id, false)) fails e and e.kind is :forbidden
+
+    refusal = "The plan is locked. An organizer has to unlock it first."
+    expect hana.send(party.arranging("Main", "fed cba")) fails e and e.message == refusal
+    deleting = Server.dinners.delete(party.id, Seen.of(details("Spring Supper")))
+    for call in [party.pinning('a', 1, 1), Server.guests.add(party.id, "Gus"), deleting] {
+      expect party.organizer.send(call) fails e and e.message == refusal
+    }
+
+    office.click("Add tables")
+    expect office.is_visible(refusal)
+    office.click("Unlock")
+    hana.send(party.arranging("Main", "fed cba"))
   })
 }

@@ -69,6 +69,18 @@ pub State is saved_state.Stored {
     kept_sound =
       tx.keeps_rule("every course keeps the pins, and has only real guests and seats", stays_sound)
     proved require kept_sound
+
+    lock_holds = dinners.all_changes(before.dinners, (id, old_row, new_row) => {
+      was = contents(old_row, private_rows.read_as(id)) else return true
+      not was.is_locked or contents(new_row, private_rows.read_as(id))?.plan == was.plan
+    })
+
+    // No mutation tests the lock itself, so this rule has the message.
+    tx.guard_rule(
+      "a locked plan doesn't change",
+      lock_holds,
+      message: "The plan is locked. An organizer has to unlock it first.",
+    )
   }
 }
 

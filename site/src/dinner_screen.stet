@@ -33,7 +33,18 @@ view DinnerScreen(
   <main class="flow">
     <header>
       <hgroup><h1>{@board.details.title}</h1><p>{when_and_where(@board.details)}</p></hgroup>
-      if @board.is_organizer { <DinnerMenu board={@board}/> }
+      if @board.is_locked {
+        <span class="badge warning"><Icon name={icons.lock}/>"Locked"</span>
+      }
+      if @board.is_organizer {
+        <button
+          key={@board.is_locked}
+          on.click={await Server.dinners.set_locked(id, not @board.is_locked)}
+        >
+          if @board.is_locked { "Unlock" } else { <Icon name={icons.lock}/>"Lock the plan" }
+        </button>
+        <DinnerMenu board={@board}/>
+      }
     </header>
     <tabs.Tabs
       id="sections"

@@ -28,6 +28,9 @@ pub view FloorToolbar(here: room) {
           <Icon name={icons.eraser}/>"Start over"
         </button>
       </div>
+    } else if here.board.is_locked {
+      <Icon name={icons.lock}/>
+      <p class="muted">"The plan is locked, so nobody can be moved."</p>
     } else {
       <Icon name={icons.eye}/>
       <p class="muted">
