@@ -18,6 +18,10 @@
   .with-aside { grid-template-columns: minmax(0, 1fr) }
 }
 
+@media print {
+  .screen-only { display: none }
+}
+
 .sign-in { width: 100%; max-width: 24rem; margin-inline: auto }
 .signed-out { visibility: hidden }
 .sign-in-again { width: 26rem; border: 0; background: none; box-shadow: none }

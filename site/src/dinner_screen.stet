@@ -10,6 +10,7 @@ import ./courses_section { CoursesSection }
 import ./dinner_details { DetailsDialog, when_and_where }
 import ./guests_section { GuestsSection }
 import ./layout { Shell }
+import ./print_section { PrintSection }
 import ./seating_section { SeatingSection }
 import ./tables_section { TablesSection }
 
@@ -18,6 +19,7 @@ table Section | label: Str | is_for_hosts: Bool {
   guests      | "Guests"   | true
   tables      | "Tables"   | false
   courses     | "Courses"  | false
+  print       | "Print"    | true
 }
 
 view DinnerScreen(
@@ -31,7 +33,7 @@ view DinnerScreen(
 
   <title>{@board.details.title}</title>
   <main class="flow">
-    <header>
+    <header class="screen-only">
       <hgroup><h1>{@board.details.title}</h1><p>{when_and_where(@board.details)}</p></hgroup>
       if @board.is_locked {
         <span class="badge warning"><Icon name={icons.lock}/>"Locked"</span>
@@ -48,6 +50,7 @@ view DinnerScreen(
     </header>
     <tabs.Tabs
       id="sections"
+      class="screen-only"
       aria-label="Sections"
       items={@sections}
       selected={@section}
@@ -61,6 +64,7 @@ view DinnerScreen(
         :guests => <GuestsSection board={@board}/>
         :tables => <TablesSection board={@board}/>
         :courses => <CoursesSection board={@board}/>
+        :print => <PrintSection board={@board}/>
       }
     </tabs.Panel>
   </main>

@@ -1,0 +1,32 @@
+// These scenes read back what's printed for the night.
+import test_tabs { css }
+import server/scenarios
+import ./guests
+import ./main { play }
+import ./party { seated_party }
+
+with scenarios, test_tabs
+
+test "the cards, the tables' lists and the spreadsheet all say where each guest sits" {
+  play(() => {
+    party = seated_party()
+    party.organizer.send(Server.guests.add(party.id, "Abe"))
+    tab = party.open(party.host("hana", "Main"), "print")
+    expect tab.is_visible("Some guests have no seat yet for Starter, Main, and Dessert.")
+    expect tab.texts(css(".sheet h3")) == ["Abe", "Ada", "Ben", "Cy", "Dot", "Eli", "Fay"]
+    expect tab.texts(css(".sheet dl"))[4]
+      == "Starter Table 2, seat 1 Main Table 1, seat 3 Dessert No seat yet"
+
+    tab.click("Table lists")
+    expect tab.texts(css(".sheet")) == [
+      "Table 1 Starter Ada Ben Cy Main Ada Ben Dot Dessert Ada Eli Ben",
+      "Table 2 Starter Dot Eli Fay Main Cy Eli Fay Dessert Cy Fay —",
+    ]
+
+    tab.click("Spreadsheet")
+    sheet = tab.downloads()[0].text().replace("\"", "")
+    expect tab.downloads()[0].body[..3] == [0xef, 0xbb, 0xbf]
+    expect sheet.lines()[0] == "Guest,Starter,Main,Dessert"
+    expect sheet.lines()[5] == "Dot,Table 2, seat 1,Table 1, seat 3,"
+  })
+}
