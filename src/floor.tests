@@ -2,7 +2,7 @@
 import test_tabs { css }
 import server/scenarios { becomes_true }
 import ./main { play }
-import ./party { figures, seated_party, small_party }
+import ./party { empty_party, figures, seated_party, small_party }
 
 with scenarios, test_tabs
 
@@ -62,5 +62,27 @@ test "a host's screen follows the other hosts' work" {
     expect figures(tab) == ["6", "0", "2"]
     ivo.send(party.arranging("Dessert", "fed cba"))
     expect becomes_true(2s, () => figures(tab) == ["6", "6", "2"])
+  })
+}
+
+test "a new dinner leads its organizer through the first steps, while a host waits" {
+  play(() => {
+    party = empty_party()
+    tab = party.open(party.host("hana", "Main"), "seating")
+    expect tab.has_text(css(".empty"), "once the organizer has entered the guests and tables")
+
+    office = party.open(party.organizer, "seating")
+    office.click("Enter the guests")
+    office.type("Names, one on each line", "Ada\nBen")
+    office.click("Add guests")
+    office.click("Seating")
+    expect office.texts(css(".step h2"))
+      == ["Enter the guests Done", "Set out the tables", "Choose the hosts"]
+    office.click("Set out the tables")
+    office.click("Add tables")
+    expect becomes_true(2s, () => tab.is_visible("Waiting for a seat (2)"))
+
+    tab.click("Dinners")
+    expect tab.texts(css(".size")) == ["2 guests, 3 courses"]
   })
 }

@@ -8,6 +8,7 @@ import widgets/tabs
 import ../../src/dinners { Board }
 import ./courses_section { CoursesSection }
 import ./dinner_details { DetailsDialog, when_and_where }
+import ./first_steps { FirstSteps, needs_first_steps }
 import ./guests_section { GuestsSection }
 import ./layout { Shell }
 import ./print_section { PrintSection }
@@ -60,6 +61,7 @@ view DinnerScreen(
     </tabs.Tabs>
     <tabs.Panel id="sections">
       match @section {
+        :seating if needs_first_steps(@board) => <FirstSteps board={@board}/>
         :seating => <SeatingSection board={@board} asked_for={edit @course}/>
         :guests => <GuestsSection board={@board}/>
         :tables => <TablesSection board={@board}/>
