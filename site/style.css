@@ -12,10 +12,17 @@
   --acquainted: light-dark(#fdeab8, #43330f);
 }
 
+/* A dialog that's opened from a table's cell would otherwise inherit these from it. */
+dialog { text-align: start; white-space: normal }
+dialog h2 { font: 600 1.3rem var(--font-heading) }
+dialog [role=combobox] { width: 100% }
+
+.alert, .empty { max-width: none }
 .with-aside { display: grid; grid-template-columns: minmax(0, 1fr) 19rem; gap: 1.5rem; align-items: start }
 
 @media (width < 52rem) {
   .with-aside { grid-template-columns: minmax(0, 1fr) }
+  .with-aside > form { order: -1 }
 }
 
 @media print {

@@ -27,6 +27,7 @@ pub view CourseFloor(board: Board, course: Course, repeated: [Pair]) {
       <div class="floor">
         for table_id, _ in board.plan.tables { <TableDrawing here={@here} table_id={table_id}/> }
       </div>
+      <Legend may_arrange={@here.may_arrange}/>
       if @here.drag.is_lifted {
         <DraggedGuest here={@here}/>
       } else if @here.chosen is some(guest) {
@@ -42,6 +43,15 @@ pub view CourseFloor(board: Board, course: Course, repeated: [Pair]) {
       if not @pairs.is_empty() { <RepeatList here={@here} pairs={@pairs}/> }
     </aside>
   </div>
+}
+
+view Legend(may_arrange: Bool) {
+  <ul class="legend" aria-label="Key">
+    <li><i class="line"></i>"Together in another course too"</li>
+    <li><Icon name={icons.pin}/>"Pinned"</li>
+    <li><i class="swatch"></i>"Meets the chosen guest elsewhere"</li>
+    if may_arrange { <li><b class="success">"−1"</b>"Change in repeats"</li> }
+  </ul>
 }
 
 view Figures(here: room) {

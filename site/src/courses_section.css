@@ -1,2 +1,4 @@
 .course { flex: 1; padding-block: 0.25rem }
-.about { flex: 1 1 10rem; overflow-wrap: anywhere }
+h3 { margin: 0; font: 600 1.2rem var(--font-heading) }
+.course :global(.avatar) { width: 1.4rem; height: 1.4rem }
+.about { flex: 1 1 4.5rem; overflow-wrap: anywhere }

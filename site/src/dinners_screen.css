@@ -9,7 +9,8 @@
 .card { position: relative; display: flex; gap: 1.25rem; align-items: start }
 .about { display: grid; gap: 0.35rem; min-width: 0; overflow-wrap: anywhere }
 .card:hover { border-color: var(--ring) }
-h3 { font-size: 1.3rem }
+.about > * { margin: 0 }
+h3 { font: 600 1.35rem var(--font-heading) }
 h3 a { color: inherit; text-decoration: none }
 h3 a::after { content: ""; position: absolute; inset: 0 }
 

@@ -20,5 +20,5 @@ dd { margin: 0 }
 
 /* A phone has the app's own bar along the bottom. */
 @media (width < 52rem) {
-  .guest-bar { bottom: 4.5rem }
+  .guest-bar { position: fixed; inset: auto 0.5rem 4.25rem }
 }

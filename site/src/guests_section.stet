@@ -52,8 +52,10 @@ view GuestTable(board: Board) {
           "{row.counts.repeats}"
         </span>
         "actions" => {
-          <PinButton board={board} guest={row.id}/>
-          <GuestButtons id={board.id} guest_id={row.id} saved={row.guest}/>
+          <div class="changes">
+            <PinButton board={board} guest={row.id}/>
+            <GuestButtons id={board.id} guest_id={row.id} saved={row.guest}/>
+          </div>
         }
         else => "{@table.cell_text(row, field)}"
       }

@@ -34,9 +34,9 @@
 
 .effect {
   position: absolute;
-  top: -0.35rem;
+  top: -0.3rem;
   right: -0.3rem;
-  padding: 0.12rem 0.35rem;
+  padding: 0.05rem 0.3rem;
   border: 1px solid var(--cloth-edge);
   border-radius: 1rem;
   background: var(--card);

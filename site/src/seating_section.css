@@ -24,3 +24,11 @@
 .host, .progress { color: var(--muted-foreground); font-size: 0.8rem; font-weight: 400 }
 .host.own { color: var(--primary-text); font-weight: 600 }
 .progress { grid-column: 1 / -1 }
+
+@media (width < 52rem) {
+  .courses { flex-wrap: wrap; gap: 0.4rem }
+  .courses :global([role=tab]) { flex: 1 1 6rem; align-items: start; min-width: 0; padding: 0.5rem 0.6rem; white-space: normal }
+  .course-label { grid-template-columns: minmax(0, 1fr); overflow-wrap: anywhere }
+  .course-name { font-size: 1.05rem }
+  .host, .progress { font-size: 0.72rem }
+}

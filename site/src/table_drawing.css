@@ -4,7 +4,7 @@ h3 { margin-bottom: 0.4rem; font: italic 600 1.05rem var(--font-heading); text-a
 .setting {
   display: grid;
   grid-template-columns: minmax(0, 1fr) 6.25rem minmax(0, 1fr);
-  grid-auto-rows: 3.5rem;
+  grid-auto-rows: 3.75rem;
   column-gap: 0.35rem;
   direction: ltr;
 }

@@ -5,7 +5,7 @@ import ./room { room }
 import ./seat_buttons { SeatButton }
 
 // The drawing is 100 units wide. table_drawing.css has the same proportions.
-const row_height = 56
+const row_height = 60
 
 data Spot { row: Int, is_right: Bool }
 

@@ -53,6 +53,9 @@ view TableRow(id: Text, table_id: TableId, saved: Table) {
 
   <li>
     <div>{saved.name}<small>"{saved.seat_count} seats"</small></div>
+    <span class="chairs" aria-hidden="true">
+      for _ in 0..saved.seat_count { <i></i> }
+    </span>
     <IconButton icon={icons.pencil} label="Edit {saved.name}" on.click={@is_editing = true}/>
     <IconButton icon={icons.trash_2} label="Remove {saved.name}" on.click={remove()}/>
     if @is_editing {

@@ -26,9 +26,9 @@ pub view Welcome() {
 }
 
 view Room(colors: [Int]) {
-  <svg viewBox="-60 -62 120 110">
+  <svg viewBox="-62 -60 124 112">
     for at in 0..3 {
-      <g transform="rotate({at * 120}) translate(0 -33)">
+      <g transform="rotate({at * 120}) translate(0 -38) rotate(60)">
         <circle class="cloth" r="13"/>
         for place in 0..3 {
           <circle
