@@ -1,12 +1,16 @@
 // A user's own account.
+import editing { Draft }
+import widgets/toasts
 import ../../src/account
 import ./layout { Field, NarrowShell }
 
 view AccountScreen() at "/account" in NarrowShell {
+  live name = await Server.account.my_name()
   var is_changed = false
 
   <title>"Your account"</title>
   <h1>"Your account"</h1>
+  <NameForm name={@name}/>
   <form
     class="card"
     on.submit={
@@ -34,5 +38,22 @@ view AccountScreen() at "/account" in NarrowShell {
     <p role="status">
       if @is_changed { "Your password has been changed." }
     </p>
+  </form>
+}
+
+view NameForm(name: account.UserName) {
+  var draft = Draft.of(name)
+
+  <form
+    class="card"
+    edits={edit @draft}
+    key="name"
+    on.submit={
+      await Server.account.rename(form)
+      toasts.show("Your name has been changed.", kind: :success)
+    }
+  >
+    <Field label="Your name" value={edit @draft} required autocomplete="name"/>
+    <button>"Change name"</button>
   </form>
 }
