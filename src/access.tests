@@ -1,9 +1,17 @@
+import calls { Edit, Seen }
 import server/access_test { Customer }
-import server/scenarios { anonymous }
+import server/scenarios { anonymous, TestClient }
 import server/two_worlds
+import ../share/plan { Table }
 import ./account { joined, signed_in }
+import ./courses
+import ./dinners { details }
+import ./guests
 import ./main { play }
+import ./party { empty_party, seated_party }
 import ./people { invited }
+import ./seats
+import ./tables
 
 // This fails if a user can see or change what's another's, or use what's only for staff. It finds
 // each export by itself. If the app is meant to share something, list that here.
@@ -16,9 +24,8 @@ test "each route keeps users apart" with scenarios {
 }
 
 // The test above lets a `:shared` route send anything. This one plays a scene twice, changing only
-// a secret, and fails if any route then sends an outsider something different. Copy it for each
-// thing that your app hides, such as a private title or a bid.
-test "only staff can tell what a member's email address is" with scenarios {
+// a secret, and fails if any route then sends an outsider something different.
+test "only organizers can tell what a member's email address is" with scenarios {
   set_time_limit(5m)
   two_worlds.run(play, worlds => {
     (admin, (bo, _)) = (signed_in("admin"), invited("bo"))
@@ -27,6 +34,18 @@ test "only staff can tell what a member's email address is" with scenarios {
       outsiders: [bo, anonymous()],
       () => admin.post_call(Server.people.invite("Ann", "ann@example.com", :member)),
       () => admin.post_call(Server.people.invite("Ann", "amy@example.com", :member)),
+    )
+  })
+}
+
+test "nobody outside a dinner can tell who its guests are" with scenarios {
+  set_time_limit(5m)
+  two_worlds.run(play, worlds => {
+    (party, other_host) = (empty_party(), empty_party().host("bo", "Main"))
+    _ = worlds.secretly(
+      owner: party.organizer,
+      outsiders: [other_host, joined("mal"), anonymous()],
+      () => party.organizer.post_call(Server.guests.add(party.id, "Greta Garbo")),
     )
   })
 }
@@ -53,15 +72,35 @@ const only_for_admins = """
 // This is called for each of two users, on one server. If the test can't make an export work, it
 // prints a line to add here, and a release waits for that.
 fn set_up_users(name: Str) -> Customer {
-  (user, signed_out, admin) = (joined(name), joined("old-{name}"), signed_in("admin"))
+  (signed_out, admin) = (joined("old-{name}"), signed_in("admin"))
   expect signed_out.post("/_calls/sign_out", "").status() == 204
   ((clerk, _), (leaver, leaver_id)) =
     (invited("clerk-{name}", :organizer), invited("left-{name}", :organizer))
   Customer {
-    people: [user],
+    people: [host_of_own_dinner(name)],
     staff: [copy admin, copy clerk],  // They may see every user's data.
     staff_only: only_for_organizers,
     refused: [(signed_out, "/_calls/account/my_name"), (clerk, only_for_admins)],
     leavers: [(leaver, admin.new_call(Server.people.set_disabled(leaver_id, true)))],
   }
+}
+
+// This makes each call that the access test can't work out by itself. A guest has the host's name,
+// by which a leak is recognized.
+fn host_of_own_dinner(name: Str) -> TestClient {
+  party = seated_party()
+  (host, main_id) = (party.host(name, "Main"), party.course("Main").id)
+  renaming = Edit.of(details("Spring Supper"), details("Supper with {name}"))
+  _ = party.organizer.send(Server.dinners.update(party.id, renaming))
+  party.organizer.send(Server.guests.add(party.id, "Guest of {name}"))
+  spare = Table { name: "Table 3", seat_count: 2 }
+  party.organizer.send(Server.tables.add(party.id, 1, 2))
+  _ = party.organizer.send(Server.tables.update(party.id, party.table_id(3), Edit.of(spare, spare)))
+  party.organizer.send(Server.tables.remove(party.id, party.table_id(3), Seen.of(spare)))
+  party.organizer.send(Server.courses.reorder(party.id, main_id, party.course("Starter").id))
+  host.send(
+    Server.seats.improve(party.id, main_id, party.seats_in("abd cef"), party.seats_in("abf ced"))
+  )
+  host.send(party.arranging("Main", "abd cef"))
+  host
 }

@@ -124,3 +124,15 @@ test "a course isn't removed if it has been arranged since the organizer saw it"
     expect party.organizer.send(removing) fails e and e.code == "changed_elsewhere"
   })
 }
+
+test "a request that names one guest twice can't give them two seats" {
+  play(() => {
+    party = small_party()
+    (ada, first_table) = (Int(party.guest('a')), Int(party.table_id(1)))
+    both = [1, 2].map(number => "[{ada},\{\"table_id\":{first_table},\"number\":{number}}]")
+    course = "\"id\":\"{party.id}\",\"course_id\":{Int(party.course("Main").id)}"
+    body = "\{{course},\"seen\":[],\"wanted\":[{both.join(",")}]}"
+    expect party.organizer.post("/_calls/seats/arrange", body).contains("appears twice")
+    expect party.sketches()[1] == "... ..."
+  })
+}
