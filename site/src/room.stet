@@ -74,7 +74,7 @@ pub helper room(shown_board: Board, shown_course: Course) {
   pub fn accept(swap: Swap) {
     @picked = none
     (was, wanted) = (copy @course.seating, swap.made_in(@course.seating))
-    await Server.seats.improve(@board.id, @course.id, was.seats, wanted.seats)
+    await Server.seats.improve(@board.id, @course.id, copy was.seats, copy wanted.seats)
     remember(was, wanted)
   }
 
@@ -96,7 +96,7 @@ pub helper room(shown_board: Board, shown_course: Course) {
 
   fn save(wanted: Seating) {
     @latest = change_to(wanted)
-    Server.seats.arrange(@board.id, @course.id, @course.seating.seats, wanted.seats)
+    Server.seats.arrange(@board.id, @course.id, @course.seating.seats, copy wanted.seats)
   }
 
   fn change_to(seating: Seating) -> Change {

@@ -23,6 +23,7 @@ pub view SeatingSection(board: Board, edit asked_for: Int?) {
     moved
   }
 
+  live moved_board = Board { ..board, plan: @plan }
   live repeated = tally.repeated_pairs(@plan)
   live shown = @plan.courses.first_where(it => Int(it.id) == @asked_for)
     else @plan.courses.first_where(it => it.id == board.own_course)
@@ -46,12 +47,7 @@ pub view SeatingSection(board: Board, edit asked_for: Int?) {
       }
     </tabs.Tabs>
     <tabs.Panel id="courses">
-      <CourseFloor
-        key={Int(course.id)}
-        board={Board { ..board, plan: @plan }}
-        course={course}
-        repeated={@repeated}
-      />
+      <CourseFloor key={Int(course.id)} board={@moved_board} course={course} repeated={@repeated}/>
     </tabs.Panel>
   </div>
 }
