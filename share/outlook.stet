@@ -77,6 +77,10 @@ fn Outlook.effect_of_trade(
 
 // The swap between two of these guests that saves the most repeats, if any saves some.
 pub fn Outlook.best_swap(self, movable: [GuestId]) -> Swap? {
+  claim if result is some(swap) {
+    movable.has(swap.pair.first) and movable.has(swap.pair.second)
+  }
+
   var best: Swap? = none
   for at, first in movable {
     from = @seating.seat_of(first)?.table_id else continue
@@ -93,6 +97,10 @@ pub fn Outlook.best_swap(self, movable: [GuestId]) -> Swap? {
 }
 
 pub fn Outlook.suggestion(self, plan: Plan) -> Swap? {
+  claim if result is some(swap) {
+    not plan.pins.seats.has(swap.pair.first) and not plan.pins.seats.has(swap.pair.second)
+  }
+
   @best_swap(plan.guests.keys().filter(guest => not plan.is_pinned(guest)))
 }
 

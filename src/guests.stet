@@ -75,6 +75,15 @@ fn strike_off(edit plan: Plan, guest_id: GuestId) {
   plan.pins = plan.pins.without(guest_id)
   plan.courses = plan.courses.map(it => Course { ..it, seating: it.seating.without(guest_id) })
   plan.guests.retain((other, _) => other != guest_id)
+
+  prove if (old plan).is_sound() { plan.fits(plan.pins) }
+  prove if (old plan).is_sound() {
+    every course in plan.courses { plan.fits(course.seating) }
+  }
+
+  prove if (old plan).is_sound() {
+    every course in plan.courses { plan.keeps_pins(course.seating) }
+  }
 }
 
 pub fn find(plan: Plan, guest_id: GuestId) -> Guest {

@@ -1,7 +1,7 @@
 // Pinning a guest to one seat for the whole evening.
 import calls { Seen }
 import server/backend { Staff }
-import ../share/plan { Plan }
+import ../share/plan { Course, Plan }
 import ../share/seating { GuestId, Seat }
 import ./access
 import ./guests
@@ -48,11 +48,18 @@ fn pin_in_every_course(edit plan: Plan, guest_id: GuestId, seat: Seat) {
   claim if succeeds and (old plan).is_sound() { plan.is_sound() }
 
   check_available(plan, guest_id, seat)
-  for edit course in plan.courses {
-    course.seating = course.seating.with_guest_in(guest_id, seat)
+  plan.pins = plan.pins.with_guest_in(guest_id, seat)
+  plan.courses =
+    plan.courses.map(it => Course { ..it, seating: it.seating.with_guest_in(guest_id, seat) })
+
+  prove if (old plan).is_sound() { plan.fits(plan.pins) }
+  prove if (old plan).is_sound() {
+    every course in plan.courses { plan.fits(course.seating) }
   }
 
-  plan.pins = plan.pins.with_guest_in(guest_id, seat)
+  prove if (old plan).is_sound() {
+    every course in plan.courses { plan.keeps_pins(course.seating) }
+  }
 }
 
 fn release(edit plan: Plan, guest_id: GuestId) {
