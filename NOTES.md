@@ -19,3 +19,15 @@
 ## Other rules
 - The roles are member, organizer and admin. An admin is an organizer who also gives out roles. Anyone can join as a member, and sees nothing until they're given a course.
 - Guests are names on a list, and need no account.
+- Two guests meet if they're at the same table, in any seats. A guest with no seat meets nobody.
+- A dinner has up to 200 guests, 8 courses and 50 tables of 2 to 24 seats. Every course uses the same tables. A new dinner starts with Starter, Main and Dessert.
+- No two guests, tables or courses of a dinner share a name, whatever its case. If one name in a pasted list is refused, none is added.
+- Moving a guest to a taken seat swaps the two. If the guest had no seat, the other then waits for one.
+- The suggestion is the single swap of two seated guests that saves the most repeats. It's refused if it no longer helps when it arrives.
+- "Seat them for me" moves nobody who has a seat, and opens another table only when those in use are too few. It looks for few repeats, but may not find the fewest.
+- A move is refused if that course has changed since the host saw it. Undo lasts until the page is reloaded, the host arranges another course, or anyone else changes this one.
+- An unpinned guest stays where they are until a host moves them.
+- Removing a table or some of its seats unseats whoever had them. It's refused if one of them is pinned.
+- A course keeps its seating when its host changes. A host whose account is disabled or withdrawn stays listed until an organizer replaces them. Nobody is mailed about being made a host.
+- A locked dinner's name, date, place and hosts can still be changed.
+- A dinner can't be given a date that's over in every time zone. Once its date has passed, it's listed under past dinners, and can still be changed.
