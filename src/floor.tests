@@ -38,6 +38,8 @@ test "each repeated pair is listed, and has a thread between their plates" {
     expect tab.texts(css(".waiting .name")) == ["Dot"]
 
     // Ada and Ben have seats 1 and 3, and Cy and Fay have seats 1 and 2.
+    expect tab.texts(css(".right .name")) == ["Ada", "Eli", "Cy", "Fay"]
+    expect tab.texts(css(".repeated .name")) == ["Ada", "Ben", "Cy", "Fay"]
     expect tab.count(css(".thread")) == 2
     expect tab.attribute(css("[aria-label='Table 1'] .thread"), "d") == "M 79 30 Q 50 60 21 90"
     expect tab.attribute(css("[aria-label='Table 2'] .thread"), "d") == "M 79 30 Q 50 60 79 90"

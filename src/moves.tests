@@ -16,6 +16,7 @@ test "a host sees what each swap would do, makes one, and can undo and redo it" 
     tab.press("escape")
     tab.click("Dot")
     expect tab.texts(css(".effect")) == ["+3", "+2", "−1"]
+    expect tab.texts(css(".better")) == ["−1"] and tab.texts(css(".worse")) == ["+3", "+2"]
 
     tab.click("Fay")
     expect party.sketches()[1] == "abf ced" and figures(tab) == ["13", "3", "3–5"]
@@ -48,6 +49,7 @@ test "the page moves no pinned guest, and nobody in another host's course" {
     party.organizer.send(party.pinning('a', 1, 1))
     (hana, _) = (party.host("hana", "Main"), party.host("ivo", "Dessert"))
     tab = party.open(hana, "seating")
+    expect tab.has_text("Ada", "pinned") and tab.count(css(".pinned")) == 1
     tab.click("Ada")
     expect not tab.is_visible("Unseat") and tab.count(css(".effect")) == 0
     tab.click("Cy")

@@ -3,7 +3,7 @@ import test_tabs { css }
 import server/scenarios { becomes_true, wait }
 import ./guests
 import ./main { play }
-import ./party { figures, seated_party }
+import ./party { figures, seated_party, small_party }
 import ./seats
 
 with scenarios, test_tabs
@@ -62,5 +62,15 @@ test "a host has the waiting guests seated, and is told if the room is too small
     // Dot has met Fay, so the last seat goes to Gus.
     expect party.sketches()[2] == "aeb cfg" and tab.texts(css(".waiting .name")) == ["Dot", "Hal"]
     expect tab.is_visible("The room is 2 seats short.") and not tab.is_visible("Seat them for me")
+  })
+}
+
+test "a course is only called free of repeats once everyone has a seat" {
+  play(() => {
+    party = small_party()
+    tab = party.open(party.host("hana", "Main"), "seating")
+    expect tab.count(css(".suggestion")) == 0
+    tab.click("Seat them for me")
+    expect tab.is_visible("Everyone has new neighbors for this course.")
   })
 }
