@@ -1,9 +1,7 @@
 # Notes
 
 ## Open questions
-- **May an organizer arrange a course?** The brief only says that hosts do. Here an organizer may while it has no host, or if they're its host. To step in for someone, they first take the course back.
-- **Is there more than one organizer?** Here a server is one club, which may have several, and each of them can run any of its dinners.
-- **What if a guest is pinned after the hosts have begun?** The pin wins in every course. Whoever had that seat gets the one that the pinned guest left, or waits for a seat if there was none.
+None.
 
 ## Rules that always hold
 - A host can change only their own course, and hosts at most one course of a dinner.
@@ -18,6 +16,8 @@
 
 ## Other rules
 - The roles are member, organizer and admin. An admin is an organizer who also gives out roles. Anyone can join as a member, and sees nothing until they're given a course.
+- A server is one club. It may have several organizers, and each of them can run any of its dinners.
+- An organizer may arrange a course while it has no host, or if they're its host. To step in for someone, they first take the course back.
 - Guests are names on a list, and need no account.
 - Two guests meet if they're at the same table, in any seats. A guest with no seat meets nobody.
 - A dinner has up to 200 guests, 8 courses and 50 tables of 2 to 24 seats. Every course uses the same tables. A new dinner starts with Starter, Main and Dessert.
@@ -26,6 +26,7 @@
 - The suggestion is the single swap of two seated guests that saves the most repeats. It's refused if it no longer helps when it arrives.
 - "Seat them for me" moves nobody who has a seat, and opens another table only when those in use are too few. It looks for few repeats, but may not find the fewest.
 - A move is refused if that course has changed since the host saw it. Undo lasts until the page is reloaded, the host arranges another course, or anyone else changes this one.
+- A pin that's made after the hosts have begun wins in every course. Whoever had that seat gets the one that the pinned guest left, or waits for a seat if there was none.
 - An unpinned guest stays where they are until a host moves them.
 - Removing a table or some of its seats unseats whoever had them. It's refused if one of them is pinned.
 - A course keeps its seating when its host changes. A host whose account is disabled or withdrawn stays listed until an organizer replaces them. Nobody is mailed about being made a host.
