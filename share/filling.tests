@@ -1,18 +1,46 @@
-import ./plan { plan_of, Recipe }
+import ./plan { plan_of, Recipe, recounted_stays }
 import ./tally
 
-fn filled(take plan: Plan) -> Plan {
-  for at in 0..plan.courses.size {
+fn filled(plan: Plan) -> Plan {
+  filled_in_order(plan, List.filled_by(plan.courses.size, at => at))
+}
+
+fn filled_in_order(take plan: Plan, order: [Int]) -> Plan {
+  for at in order {
     plan.courses[at].seating = seat_the_rest(plan, plan.courses[at])
   }
 
   plan
 }
 
+// Three empty courses, with a guest for every seat.
+fn full_house(table_count: Int, seat_count: Int) -> Plan {
+  empty = List.filled(table_count, ".".repeat(seat_count)).join(" ")
+  plan_of([empty, empty, empty], guest_count: table_count * seat_count)
+}
+
 test "nine guests get through three courses with no repeats" {
   empty = "... ... ..."
   plan = filled(plan_of([empty, empty, empty], guest_count: 9))
   expect tally.of_dinner(plan) == tally.Tally { meetings: 27, repeats: 0 }
+}
+
+test "24 guests all change tables, whichever end of the dinner is filled first" {
+  plan = filled_in_order(full_house(6, 4), each([0, 1, 2], [2, 1, 0]))
+  expect tally.of_dinner(plan) == tally.Tally { meetings: 108, repeats: 0 }
+  expect recounted_stays(plan) == 0
+}
+
+test "80 guests at tables of eight all change tables" {
+  plan = filled(full_house(10, 8))
+  expect tally.of_dinner(plan) == tally.Tally { meetings: 840, repeats: 0 }
+  expect recounted_stays(plan) == 0
+}
+
+test "new neighbors come first, so four tables of four each keep one guest at each change" {
+  plan = filled(full_house(4, 4))
+  expect tally.of_dinner(plan) == tally.Tally { meetings: 72, repeats: 0 }
+  expect recounted_stays(plan) == 8
 }
 
 test "guests are spread evenly, and a spare table stays empty" {

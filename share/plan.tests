@@ -23,6 +23,19 @@ pub fn plan_of(sketches: [Str], pins: Str = "", guest_count: Int = 6) -> Plan {
   plan
 }
 
+// The dinner's stays, counted the slow way and without the code that's being tested.
+pub fn recounted_stays(plan: Plan) -> Int {
+  var count = 0
+  for at in 1..plan.courses.size {
+    earlier = plan.courses[at - 1].seating.seats
+    count += plan.courses[at].seating.seats.count((guest, seat) => {
+      not plan.pins.seats.has(guest) and earlier.get(guest)?.table_id == seat.table_id
+    })
+  }
+
+  count
+}
+
 type Few = Int where 0 <= it <= 4
 
 // What a generated plan is made from. Its tables differ in size, and it may have pins, empty seats
