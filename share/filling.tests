@@ -1,4 +1,4 @@
-import ./plan { plan_of, Recipe, recounted_stays }
+import ./plan { plan_of, Recipe, recounted_stays, repeats_and_stays }
 import ./tally
 
 fn filled(plan: Plan) -> Plan {
@@ -53,4 +53,36 @@ test "as many are seated as there's room for, and nobody who had a seat is moved
   seating = seat_the_rest(plan, plan.courses[0])
   expect plan.fits(seating) and seating.seats.size == min(plan.guests.size, plan.seats().size)
   expect plan.courses[0].seating.seats.all((guest, seat) => seating.seat_of(guest) == seat)
+}
+
+// Leaves one course with only its pinned guests and its first few others.
+fn partly_cleared(take plan: Plan, at: Int, kept_count: Int) -> Plan {
+  for place, guest in plan.guests.keys().filter(it => not plan.is_pinned(it)) {
+    if place >= kept_count {
+      plan.courses[at].seating = plan.courses[at].seating.without(guest)
+    }
+  }
+
+  plan
+}
+
+test "no swap of two newcomers would save a repeat, or a stay for free" (recipe: Recipe) {
+  drawn = recipe.plan()
+  for at in 0..drawn.courses.size {
+    for kept_count in [0, 2, 5, drawn.guests.size] {
+      plan = partly_cleared(drawn, at, kept_count)
+      was = plan.courses[at].seating
+      seating = seat_the_rest(plan, plan.courses[at])
+      expect plan.fits(seating) and seating.seats.size == min(plan.guests.size, plan.seats().size)
+      expect was.seats.all((guest, seat) => seating.seat_of(guest) == seat)
+
+      newcomers = seating.seats.filter((guest, _) => not was.seats.has(guest))
+      reached = repeats_and_stays(plan, at, seating)
+      for guest, _ in newcomers {
+        for _, seat in newcomers {
+          expect repeats_and_stays(plan, at, seating.with_guest_in(guest, seat)) >= reached
+        }
+      }
+    }
+  }
 }

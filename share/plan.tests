@@ -1,5 +1,6 @@
 import random
 import ./seating { sketched }
+import ./tally
 
 // Makes a plan from a sketch of each course. The first one gives the tables' sizes.
 pub fn plan_of(sketches: [Str], pins: Str = "", guest_count: Int = 6) -> Plan {
@@ -34,6 +35,12 @@ pub fn recounted_stays(plan: Plan) -> Int {
   }
 
   count
+}
+
+// What the dinner would have if one course had this seating. The lower of two results is better.
+pub fn repeats_and_stays(take plan: Plan, at: Int, seating: Seating) -> (Int, Int) {
+  plan.courses[at].seating = seating
+  (tally.of_dinner(plan).repeats, recounted_stays(plan))
 }
 
 type Few = Int where 0 <= it <= 4
