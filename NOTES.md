@@ -1,7 +1,7 @@
 # Notes
 
 ## Open questions
-None.
+- **Should "Seat them for me" open a spare table to save stays?** Here it doesn't, since that table may not be laid. So four guests with two tables of four stay at the first all evening, and are marked.
 
 ## Rules that always hold
 - A host can change only their own course, and hosts at most one course of a dinner.
@@ -9,6 +9,8 @@ None.
 - Nobody has two seats in one course, and no seat has two guests.
 - Only guests on the list are seated, and only in seats that exist.
 - A pair who share a table several times count as one meeting. Each further time is a repeat.
+- A pinned guest never counts as a stay.
+- "Seat them for me" never moves a guest who already had a seat. Afterwards, no swap of two guests whom it seated would lower the repeats, or lower the stays without raising the repeats.
 - A suggested swap stays within one course, moves no pinned guest, and lowers the dinner's repeats.
 - Only an organizer can add or delete a dinner, or change its guests, tables, pins, courses or hosts.
 - While an organizer has a plan locked, nobody can change its guests, tables, pins, courses or seats, or delete it.
@@ -20,11 +22,12 @@ None.
 - An organizer may arrange a course while it has no host, or if they're its host. To step in for someone, they first take the course back.
 - Guests are names on a list, and need no account.
 - Two guests meet if they're at the same table, in any seats. A guest with no seat meets nobody.
+- A stay is a guest who isn't pinned being at the same table, in any seat, for two courses that are served one straight after the other. Three such courses make two stays. Coming back to a table later isn't one, even if the guest had no seat in between.
 - A dinner has up to 200 guests, 8 courses and 50 tables of 2 to 24 seats. Every course uses the same tables. A new dinner starts with Starter, Main and Dessert.
 - No two guests, tables or courses of a dinner share a name, whatever its case. If one name in a pasted list is refused, none is added.
 - Moving a guest to a taken seat swaps the two. If the guest had no seat, the other then waits for one.
 - The suggestion is the single swap of two seated guests that saves the most repeats. It's refused if it no longer helps when it arrives.
-- "Seat them for me" moves nobody who has a seat, and opens another table only when those in use are too few. It looks for few repeats, but may not find the fewest.
+- "Seat them for me" opens another table only when those in use are too few. It looks first for few repeats, and then for few stays against the courses before and after, but may not find the fewest.
 - A move is refused if that course has changed since the host saw it. Undo lasts until the page is reloaded, the host arranges another course, or anyone else changes this one.
 - A pin that's made after the hosts have begun wins in every course. Whoever had that seat gets the one that the pinned guest left, or waits for a seat if there was none.
 - An unpinned guest stays where they are until a host moves them.

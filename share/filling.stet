@@ -1,10 +1,11 @@
 // Seats the guests who are still waiting, and leaves everyone else where their host put them.
-import ./outlook { Outlook }
+import ./outlook { Goal, Outlook }
 import ./plan { Course, Plan }
-import ./seating { Seat, Seating }
+import ./seating { GuestId, Seat, Seating, TableId }
 
 // Fills one seat at a time with whoever knows the fewest there, and then swaps the newcomers for as
-// long as that helps. The result is good, but may not be the best possible.
+// long as that helps. Stays are left until the repeats are as low as they'll go, so that they
+// never cost one. The result is good, but may not be the best possible.
 pub fn seat_the_rest(plan: Plan, course: Course) -> Seating {
   newcomers = plan.waiting(course.seating)
   var outlook = Outlook(plan, course), waiting = copy newcomers
@@ -14,11 +15,59 @@ pub fn seat_the_rest(plan: Plan, course: Course) -> Seating {
     outlook.move(guest, seat)
   }
 
-  while outlook.best_swap(newcomers) is some(swap) {
+  swap_while_it_helps(edit outlook, newcomers, :repeats_alone)
+  traded = with_tables_traded(outlook, plan, newcomers)
+  outlook = Outlook(plan, Course { ..course, seating: traded })
+  swap_while_it_helps(edit outlook, newcomers, :repeats_then_stays)
+  outlook.seating
+}
+
+fn swap_while_it_helps(edit outlook: Outlook, newcomers: [GuestId], goal: Goal) {
+  while outlook.best_swap(newcomers, goal) is some(swap) {
     outlook.move(swap.pair.first, copy outlook.seating.seats[swap.pair.second])
   }
+}
 
-  outlook.seating
+// Everyone who is at one table.
+data Company { guests: List<GuestId>, table_id: TableId }
+
+// Two whole tables of newcomers can trade places, and everyone keeps their neighbors. That saves
+// stays where any swap of two guests would add a repeat.
+fn with_tables_traded(outlook: Outlook, plan: Plan, newcomers: [GuestId]) -> Seating {
+  var companies = plan.tables.keys()
+    .map(table_id => Company { guests: outlook.seating.guests_at(table_id), table_id })
+    .filter(it => not it.guests.is_empty() and it.guests.all(guest => newcomers.has(guest)))
+
+  var has_traded = true
+  while has_traded {
+    has_traded = false
+    for a in 0..companies.size {
+      for b in 0..a {
+        if not should_trade(outlook, plan, companies[a], companies[b]) { continue }
+        (companies[a].table_id, companies[b].table_id) =
+          (companies[b].table_id, companies[a].table_id)
+        has_traded = true
+      }
+    }
+  }
+
+  var seats = copy outlook.seating.seats
+  for company in companies {
+    for at, guest in company.guests {
+      seats[guest] = Seat { table_id: company.table_id, number: at + 1 }
+    }
+  }
+
+  Seating { seats }
+}
+
+fn should_trade(outlook: Outlook, plan: Plan, a: Company, b: Company) -> Bool {
+  saved = a.guests.sum(guest => outlook.stays_saved(guest, a.table_id, b.table_id))
+    + b.guests.sum(guest => outlook.stays_saved(guest, b.table_id, a.table_id))
+
+  saved > 0
+    and a.guests.size <= plan.tables[b.table_id].seat_count
+    and b.guests.size <= plan.tables[a.table_id].seat_count
 }
 
 data OpenTable { seat_count: Int, free: List<Seat> }

@@ -1,4 +1,4 @@
-import ./plan { plan_of, Recipe, recounted_stays, repeats_and_stays }
+import ./plan { CourseId, plan_of, Recipe, recounted_stays, repeats_and_stays }
 import ./tally
 
 fn filled(plan: Plan) -> Plan {
@@ -85,4 +85,13 @@ test "no swap of two newcomers would save a repeat, or a stay for free" (recipe:
       }
     }
   }
+}
+
+test "a course gets no more repeats than if nobody could stay" (recipe: Recipe) {
+  plan = partly_cleared(recipe.plan(), 0, 0)
+  var with_pause = copy plan
+  with_pause.courses.insert(1, Course { id: CourseId(99), name: "Pause", seating: plan.pins })
+  (repeats, _) = repeats_and_stays(plan, 0, seat_the_rest(plan, plan.courses[0]))
+  (limit, _) = repeats_and_stays(plan, 0, seat_the_rest(with_pause, plan.courses[0]))
+  expect repeats <= limit
 }

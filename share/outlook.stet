@@ -1,7 +1,8 @@
 // What one course's host needs to know about the others: whom they've already brought together,
-// and so what each move would do to the repeats.
+// and where, and so what each move would do to the repeats and the stays.
 import ./plan { Course, Plan }
 import ./seating { GuestId, Seat, Seating, TableId }
+import ./stays { tables_to_avoid }
 import ./tally { are_together, Pair, pairs_among }
 
 // Seating a pair together here adds one repeat if they meet in any other course, however many.
@@ -9,12 +10,16 @@ pub type Outlook {
   pub readonly seating: Seating,
   met_elsewhere: Map<GuestId, Set<GuestId>> = Map(),
   known_at: Map<(GuestId, TableId), Int> = Map(),
+  to_avoid: Map<GuestId, List<TableId>>,
 }
 
 pub data Swap { pair: Pair, repeats_saved: Int }
 
+pub type Goal = repeats_alone | repeats_then_stays
+
 pub fn Outlook.new(plan: Plan, course: Course) -> Outlook {
-  var outlook = Outlook { seating: course.seating }
+  to_avoid = Map.of(plan.guests.keys(), id => (id, tables_to_avoid(plan, course.id, id)))
+  var outlook = Outlook { seating: course.seating, to_avoid }
   for other in plan.courses {
     if other.id == course.id { continue }
     for pair in plan.tables.keys().flat_map(id => pairs_among(other.seating.guests_at(id))) {
@@ -51,6 +56,11 @@ pub fn Outlook.known(self, guest: GuestId, table_id: TableId) -> Int {
   @known_at.get((guest, table_id)) else 0
 }
 
+// How many stays the guest makes by being at this table.
+pub fn Outlook.stays_at(self, guest: GuestId, table_id: TableId) -> Int {
+  @to_avoid[guest].count(it => it == table_id)
+}
+
 // How many repeats the dinner would gain if the guest took this seat. It's negative for a good
 // move.
 pub fn Outlook.effect_of(self, guest: GuestId, seat: Seat) -> Int {
@@ -75,19 +85,41 @@ fn Outlook.effect_of_trade(
   gain - each_other + other_gain
 }
 
-// The swap between two of these guests that saves the most repeats, if any saves some.
-pub fn Outlook.best_swap(self, movable: [GuestId]) -> Swap? {
+// How many stays a guest saves by changing tables. It's negative for a bad move.
+pub fn Outlook.stays_saved(self, guest: GuestId, from: TableId, to: TableId) -> Int {
+  @stays_at(guest, from) - @stays_at(guest, to)
+}
+
+// Whether a guest has neither a repeat nor a stay where they are.
+fn Outlook.is_well_placed(self, guest: GuestId) -> Bool {
+  @seating.seat_of(guest) is some(seat)
+    and @known(guest, seat.table_id) == 0
+    and @stays_at(guest, seat.table_id) == 0
+}
+
+// The swap between two of these guests that does the most for the goal, if any helps.
+pub fn Outlook.best_swap(self, movable: [GuestId], goal: Goal) -> Swap? {
   claim if result is some(swap) {
     movable.has(swap.pair.first) and movable.has(swap.pair.second)
   }
 
-  var best: Swap? = none
+  is_well_placed = movable.map(guest => @is_well_placed(guest))
+  var best: Swap? = none, most_saved = (0, 0)
   for at, first in movable {
     from = @seating.seat_of(first)?.table_id else continue
-    for second in movable[at + 1..] {
+    for later in at + 1..movable.size {
+      if is_well_placed[at] and is_well_placed[later] { continue }  // They have nothing to save.
+      second = movable[later]
       to = @seating.seat_of(second)?.table_id else continue
       repeats_saved = -@effect_of_trade(first, from, second, to)
-      if repeats_saved > (best?.repeats_saved else 0) {
+      if repeats_saved < most_saved.0 { continue }
+      stays_saved = match goal {
+        :repeats_alone => 0
+        :repeats_then_stays => @stays_saved(first, from, to) + @stays_saved(second, to, from)
+      }
+
+      if (repeats_saved, stays_saved) > most_saved {
+        most_saved = (repeats_saved, stays_saved)
         best = Swap { pair: Pair { first, second }, repeats_saved }
       }
     }
@@ -101,7 +133,7 @@ pub fn Outlook.suggestion(self, plan: Plan) -> Swap? {
     not plan.pins.seats.has(swap.pair.first) and not plan.pins.seats.has(swap.pair.second)
   }
 
-  @best_swap(plan.guests.keys().filter(guest => not plan.is_pinned(guest)))
+  @best_swap(plan.guests.keys().filter(guest => not plan.is_pinned(guest)), :repeats_alone)
 }
 
 pub fn Swap.made_in(self, seating: Seating) -> Seating {
