@@ -1,4 +1,4 @@
-import ./plan { plan_of, Recipe }
+import ./plan { plan_of, Recipe, repeats_and_stays }
 import ./seating { guest, sketched }
 
 fn suggestion_for_first(plan: Plan) -> Swap? { Outlook(plan, plan.courses[0]).suggestion(plan) }
@@ -14,6 +14,15 @@ test "the suggestion parts two repeated pairs at once, without moving a pinned g
   swap = suggestion_for_first(plan_of(["ab cd", "ab cd"], pins: "a. c.")) else panic("no swap")
   expect swap == Swap { pair: Pair { first: guest('b'), second: guest('d') }, repeats_saved: 2 }
   expect swap.made_in(sketched("ab cd")) == sketched("ad cb")
+}
+
+test "of the swaps that save the one repeat, the suggestion leaves the fewest stays" {
+  plan = plan_of(["ab cd ef", "ab de cf", ".. .. .."])
+  swap = Outlook(plan, plan.courses[1]).suggestion(plan) else panic("no swap")
+  expect [guest('a'), guest('b')].has(swap.pair.first)
+  expect [guest('d'), guest('f')].has(swap.pair.second)
+  expect swap.repeats_saved == 1
+  expect repeats_and_stays(plan, 1, swap.made_in(plan.courses[1].seating)) == (0, 2)
 }
 
 test "nothing is suggested if no swap in this course would help" {
