@@ -62,3 +62,17 @@ test "the suggestion is the best of all the swaps that keep the pins" (recipe: R
     expect plan.keeps_pins(swap.made_in(seating))
   }
 }
+
+test "in any course, no swap that's as good as the suggestion leaves fewer stays" (recipe: Recipe) {
+  plan = recipe.plan()
+  for at, course in plan.courses {
+    swap = Outlook(plan, course).suggestion(plan) else continue
+    suggested = repeats_and_stays(plan, at, swap.made_in(course.seating))
+    for mover, _ in course.seating.seats {
+      for _, seat in course.seating.seats {
+        swapped = course.seating.with_guest_in(mover, seat)
+        if plan.keeps_pins(swapped) { expect repeats_and_stays(plan, at, swapped) >= suggested }
+      }
+    }
+  }
+}
