@@ -26,7 +26,7 @@
 - A dinner has up to 200 guests, 8 courses and 50 tables of 2 to 24 seats. Every course uses the same tables. A new dinner starts with Starter, Main and Dessert.
 - No two guests, tables or courses of a dinner share a name, whatever its case. If one name in a pasted list is refused, none is added.
 - Moving a guest to a taken seat swaps the two. If the guest had no seat, the other then waits for one.
-- The suggestion is the single swap of two seated guests that saves the most repeats. It's refused if it no longer helps when it arrives.
+- The suggestion is the single swap of two seated guests that saves the most repeats, and among those, one that leaves the fewest stays. It's refused if it no longer lowers the repeats when it arrives.
 - "Seat them for me" opens another table only when those in use are too few. It looks first for few repeats, and then for few stays against the courses before and after, but may not find the fewest.
 - A move is refused if that course has changed since the host saw it. Undo lasts until the page is reloaded, the host arranges another course, or anyone else changes this one.
 - A pin that's made after the hosts have begun wins in every course. Whoever had that seat gets the one that the pinned guest left, or waits for a seat if there was none.

@@ -128,12 +128,15 @@ pub fn Outlook.best_swap(self, movable: [GuestId], goal: Goal) -> Swap? {
   best
 }
 
+// Stays only decide between swaps that save as many repeats.
 pub fn Outlook.suggestion(self, plan: Plan) -> Swap? {
   claim if result is some(swap) {
     not plan.pins.seats.has(swap.pair.first) and not plan.pins.seats.has(swap.pair.second)
   }
 
-  @best_swap(plan.guests.keys().filter(guest => not plan.is_pinned(guest)), :repeats_alone)
+  unpinned = plan.guests.keys().filter(guest => not plan.is_pinned(guest))
+  best = try @best_swap(unpinned, :repeats_then_stays)
+  if best.repeats_saved > 0 { best } else { none }
 }
 
 pub fn Swap.made_in(self, seating: Seating) -> Seating {
