@@ -2,7 +2,7 @@
 
 A seating plan for a club dinner at which the guests change tables between courses. The organizer enters the guests and tables, pins anyone who has to stay put, and gives each course a host. Each host arranges their own course while seeing, as it happens, whom the others have brought together. The app counts whom every guest meets, draws a red thread between pairs who share a table again, and suggests the swap that saves the most repeats. When the plan is done, lock it and print a card for each guest.
 
-"Seat them for me" fills a course, and tries not to let a guest who isn't pinned *stay* at one table for two courses in a row. Of the swaps that save the most repeats, the suggestion is one that leaves the fewest stays. New neighbors come first, so some rooms leave a few stays. At four tables of four, for instance, having no repeats means that one guest stays at each table at each change.
+"Seat them for me" fills a course, and tries not to let a guest who isn't pinned *stay* at one table for two courses in a row. Of the swaps that save the most repeats, the suggestion is one that leaves the fewest stays. New neighbors come first, so some rooms leave a few stays. At four tables of four, for instance, having no repeats means that one guest stays at each table at each change. The seating plan gives each guest who stays a blue bar and an armchair, in both courses. A host may still make a stay by hand.
 
     ADMIN_EMAIL=you@example.com ADMIN_PASSWORD=… stet run --watch    # needs Node 22.15 or later
 

@@ -10,6 +10,7 @@
   --cloth: light-dark(#ecdfc8, #3b322a);
   --cloth-edge: light-dark(#d6c5a6, #574a3d);
   --acquainted: light-dark(#fdeab8, #43330f);
+  --stay: light-dark(#1660b0, #7db8f5);
 }
 
 /* A dialog that's opened from a table's cell would otherwise inherit these from it. */

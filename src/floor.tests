@@ -18,12 +18,12 @@ test "a host starts at their own course, and sees the evening's figures" {
     ]
     expect figures(tab) == ["12", "4", "3–5"]
     expect tab.texts(css(".floor .seat")) == [
-      "Ada meets 4 1 repeated here",
-      "Ben meets 4 1 repeated here",
+      "Ada meets 4 1 repeated here stays at this table",
+      "Ben meets 4 1 repeated here stays at this table",
       "Dot meets 4",
-      "Cy meets 4 1 repeated here",
-      "Eli meets 5 1 repeated here",
-      "Fay meets 3 2 repeated here",
+      "Cy meets 4 1 repeated here stays at this table",
+      "Eli meets 5 1 repeated here stays at this table",
+      "Fay meets 3 2 repeated here stays at this table",
     ]
   })
 }

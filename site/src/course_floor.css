@@ -22,6 +22,7 @@ dd { margin: 0; font: 600 1.7rem/1.2 var(--font-heading) }
 .legend li { display: flex; gap: 0.35rem; align-items: center; margin: 0 }
 .legend i { width: 1.1rem }
 .legend .line { border-top: 2px solid var(--destructive) }
+.legend .stay { display: flex; padding-left: 0.2rem; border-left: 3px solid; color: var(--stay) }
 .legend .swatch { height: 0.8rem; border: 1px solid var(--warning-mark); border-radius: 0.2rem; background: var(--acquainted) }
 
 /* On a phone, what a host acts on comes before the tables, and the long list after them. */

@@ -19,14 +19,16 @@
 
 .seat:enabled:hover { border-color: var(--ring) }
 .name { display: -webkit-box; overflow: hidden; -webkit-box-orient: vertical; -webkit-line-clamp: 2; font-weight: 600; overflow-wrap: anywhere }
-.about { display: flex; gap: 0.45rem; align-items: center; color: var(--muted-foreground); font-size: 0.72rem; white-space: nowrap }
+.about { display: flex; flex-wrap: wrap; gap: 0 0.45rem; align-items: center; color: var(--muted-foreground); font-size: 0.72rem; white-space: nowrap }
 .about :global(svg) { width: 0.75rem; height: 0.75rem }
-.again, .pinned { display: inline-flex; gap: 0.15rem; align-items: center }
+.again, .stay, .pinned { display: inline-flex; gap: 0.15rem; align-items: center }
 .again { color: var(--destructive); font-weight: 700 }
+.stay { color: var(--stay) }
 .pinned { color: var(--primary-text) }
 .pinned :global(svg) { fill: currentColor }
 .vacant { border-style: dashed; background: none; color: var(--muted-foreground); text-align: center; opacity: 1 }
 .repeated { border-color: color-mix(in srgb, var(--destructive) 55%, transparent) }
+.staying::before { content: ""; position: absolute; inset: 0.4rem auto 0.4rem 1px; width: 3px; border-radius: 2px; background: var(--stay) }
 .suggested { border: 2px dashed var(--ring); padding-inline: calc(0.55rem - 1px) }
 .acquainted { border-color: var(--warning-mark); background: var(--acquainted) }
 .seat[aria-pressed=true] { border-color: var(--primary); background: var(--primary) }

@@ -23,6 +23,7 @@ pub view GuestButton(here: room, guest: GuestId) {
   live name = here.plan.guest_name(guest)
   live seat = here.course.seating.seat_of(guest)
   live known_here = @seat.map(it => here.outlook.known(guest, it.table_id)) else 0
+  live is_staying = @seat is some(seat) and here.outlook.stays_at(guest, seat.table_id) > 0
   live knows_chosen = here.chosen is some(chosen) and here.outlook.meet_elsewhere(chosen, guest)
   live is_suggested =
     here.suggestion is some(swap) and (swap.pair.first == guest or swap.pair.second == guest)
@@ -41,6 +42,7 @@ pub view GuestButton(here: room, guest: GuestId) {
     id="guest-{Int(guest)}"
     class="plain seat"
     class.repeated={@known_here > 0}
+    class.staying={@is_staying}
     class.acquainted={@knows_chosen}
     class.suggested={@is_suggested and here.chosen is none}
     aria-label={@name}
@@ -56,6 +58,9 @@ pub view GuestButton(here: room, guest: GuestId) {
         <span class="again">
           <Icon name={icons.repeat}/>"{@known_here}"<span class="sr-only">" repeated here"</span>
         </span>
+      }
+      if @is_staying {
+        <span class="stay"><Icon name={icons.armchair}/><span class="sr-only">"stays at this table"</span></span>
       }
       if here.plan.is_pinned(guest) {
         <span class="pinned"><Icon name={icons.pin}/><span class="sr-only">"pinned"</span></span>
