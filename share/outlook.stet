@@ -19,7 +19,9 @@ pub type Goal = repeats_alone | repeats_then_stays
 
 pub fn Outlook.new(plan: Plan, course: Course) -> Outlook {
   claim identical(result.seating, course.seating)
-  claim every guest, _ in plan.guests { result.to_avoid.get(guest) == tables_to_avoid(plan, course.id, guest) }
+  claim every guest, _ in plan.guests {
+    result.to_avoid.get(guest) == tables_to_avoid(plan, course.id, guest)
+  }
 
   to_avoid = Map.of(plan.guests.keys(), id => (id, tables_to_avoid(plan, course.id, id)))
   var outlook = Outlook { seating: course.seating, to_avoid }

@@ -5,7 +5,8 @@ import ./seating { GuestId, TableId }
 
 spec fn would_stay(plan: Plan, position: Int, guest: GuestId, table_id: TableId) -> Bool {
   not plan.pins.seats.has(guest) and any other in 0..plan.courses.size {
-    (other == position - 1 or other == position + 1) and plan.courses[other].seating.seats.get(guest)?.table_id == table_id
+    (other == position - 1 or other == position + 1)
+      and plan.courses[other].seating.seats.get(guest)?.table_id == table_id
   }
 }
 
@@ -14,7 +15,9 @@ spec fn would_stay(plan: Plan, position: Int, guest: GuestId, table_id: TableId)
 pub fn tables_to_avoid(plan: Plan, course_id: CourseId, guest: GuestId) -> List<TableId> {
   claim if plan.pins.seats.has(guest) { result.is_empty() }
   claim if plan.courses.find_where(it => it.id == course_id) is some(position) {
-    every table_id: TableId { result.has(table_id) == would_stay(plan, position, guest, table_id) }
+    every table_id: TableId {
+      result.has(table_id) == would_stay(plan, position, guest, table_id)
+    }
   }
 
   if plan.is_pinned(guest) { return [] }

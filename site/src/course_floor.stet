@@ -48,7 +48,10 @@ pub view CourseFloor(board: Board, course: Course, repeated: [Pair]) {
 view Legend(may_arrange: Bool) {
   <ul class="legend" aria-label="Key">
     <li><i class="line"></i>"Together in another course too"</li>
-    <li><span class="stay"><Icon name={icons.armchair}/></span>"Stays at one table for two courses in a row"</li>
+    <li>
+      <span class="stay"><Icon name={icons.armchair}/></span>
+      "Stays at one table for two courses in a row"
+    </li>
     <li><Icon name={icons.pin}/>"Pinned"</li>
     <li><i class="swatch"></i>"Meets the chosen guest elsewhere"</li>
     if may_arrange { <li><b class="success">"−1"</b>"Change in repeats"</li> }

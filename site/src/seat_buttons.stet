@@ -60,7 +60,9 @@ pub view GuestButton(here: room, guest: GuestId) {
         </span>
       }
       if @is_staying {
-        <span class="stay"><Icon name={icons.armchair}/><span class="sr-only">"stays at this table"</span></span>
+        <span class="stay">
+          <Icon name={icons.armchair}/><span class="sr-only">"stays at this table"</span>
+        </span>
       }
       if here.plan.is_pinned(guest) {
         <span class="pinned"><Icon name={icons.pin}/><span class="sr-only">"pinned"</span></span>
