@@ -1,7 +1,7 @@
 // These tests break each rule in `State.rules` on purpose. The mutations never do, so nothing else
 // would notice if a rule were weakened or removed.
-import ../share/plan { CourseId, Guest, plan_of }
-import ../share/seating { guest, sketched }
+import ../share/plan { CourseId, Guest, Plan, plan_of }
+import ../share/seating { guest, sketched, TableId }
 import ./dinners { details }
 
 // Hana hosts the first of two courses, and guest a is pinned.
@@ -13,19 +13,29 @@ fn supper() -> Dinner {
   }
 }
 
-fn is_allowed(user_id: Str, role: Role = :member, make_edit: fn(edit State)) -> Bool {
+fn is_allowed(
+  user_id: Str,
+  role: Role = :member,
+  from: Dinner = supper(),
+  make_edit: fn(edit State),
+) -> Bool {
   var before = State {}
-  before.save("1", supper())
+  before.save("1", from)
   var after = copy before, tx = saved_state.fake_tx(user_id, Moment.epoch(), role.rank())
   make_edit(edit after)
   saved_state.run_rules(before, after, edit tx)
   tx.broken_rule is none
 }
 
-fn may_edit(user_id: Str, role: Role = :member, make_edit: fn(edit Dinner)) -> Bool {
-  var edited = supper()
+fn may_edit(
+  user_id: Str,
+  role: Role = :member,
+  from: Dinner = supper(),
+  make_edit: fn(edit Dinner),
+) -> Bool {
+  var edited = copy from
   make_edit(edit edited)
-  is_allowed(user_id, role, current => current.save("1", edited))
+  is_allowed(user_id, role, from, current => current.save("1", edited))
 }
 
 test "only an organizer can set someone else's name" {
@@ -64,4 +74,43 @@ test "only listed guests are seated, in seats that exist" {
   expect not may_edit("olga", :organizer, it => { it.plan.courses[1].seating = unreal })
   expect not may_edit("olga", :organizer, it => { it.plan.guests.swap_remove(guest('b')) })
   expect may_edit("olga", :organizer, it => { it.plan.guests.swap_remove(guest('f')) })
+}
+
+fn locked_supper() -> Dinner { Dinner { ..supper(), is_locked: true } }
+
+type PlanEdit = seats | guest | note | table | pin | course_name | course_order | course_count
+
+fn PlanEdit.make_in(self, edit plan: Plan) {
+  match self {
+    :seats => plan.courses[0].seating = sketched("acb de.")
+    :guest => plan.guests[guest('z')] = Guest { name: "Zed" }
+    :note => plan.guests[guest('b')].note = "No fish"
+    :table => plan.tables[TableId(2)].seat_count = 4
+    :pin => plan.pins = sketched("")
+    :course_name => plan.courses[1].name = "Cheese"
+    :course_order => plan.courses.reverse()
+    :course_count => plan.courses.truncate(1)
+  }
+}
+
+test "no part of a locked plan can change, even in the change that unlocks it" {
+  (change, is_locked) = (each(PlanEdit.all), each(true, false))
+  expect may_edit("hana", :admin, it => change.make_in(edit it.plan))
+  expect not may_edit("hana", :admin, from: locked_supper(), it => {
+    change.make_in(edit it.plan)
+    it.is_locked = is_locked
+  })
+}
+
+test "a locked dinner can't be deleted" {
+  expect not is_allowed("olga", :admin, from: locked_supper(), it => it.dinners.remove("1"))
+}
+
+test "only an organizer can lock or unlock a plan, or change a locked dinner's details and hosts" {
+  (role, from) = (each(Role.member, Role.organizer), locked_supper())
+  is_organizer = role != :member
+  expect may_edit("hana", role, it => { it.is_locked = true }) == is_organizer
+  expect may_edit("hana", role, from, it => { it.is_locked = false }) == is_organizer
+  expect may_edit("hana", role, from, it => { it.details = details("Gala") }) == is_organizer
+  expect may_edit("hana", role, from, it => { it.hosts["ivo"] = CourseId(2) }) == is_organizer
 }
