@@ -12,6 +12,7 @@ Open http://127.0.0.1:8081, sign in as that admin, and plan a dinner. Invite the
 Proved, by `stet prove --thorough`:
 - Whichever mutation they call, someone who isn't an organizer can change nothing about a dinner but the seating of the course that they host.
 - After every mutation, each pinned guest has their pinned seat in every course, and only listed guests are seated, in seats that exist.
+- No mutation changes a locked plan, or deletes its dinner.
 - The check on a proposed seating passes exactly when it keeps the pins, has only real guests and seats, and puts no two guests in one seat. That it's then saved is only tested.
 - A guest's count of meetings is the number of different guests that they share a table with, and every further sharing is one of their repeats. The whole dinner's totals are only tested.
 - A suggested swap never names a pinned guest.
@@ -19,7 +20,7 @@ Proved, by `stet prove --thorough`:
 - The tables at which a guest would stay are exactly those that they have in the course before or after, and a pinned guest has none. Counting and marking the stays from those is only tested.
 - The one function that opens a saved dinner for a caller does so only for an organizer or one of its hosts. That no reply gives away more is only tested.
 
-Nobody can have two seats in a course, or host two courses, because the saved types can't express it. The server checks on every call that a locked plan stays as it is, and that an accepted suggestion lowers the repeats.
+Nobody can have two seats in a course, or host two courses, because the saved types can't express it. The server checks on every call that an accepted suggestion lowers the repeats.
 
 The rest is only tested, by `stet test --thorough --scripts`, which also needs Chromium and Python 3. That includes all that the page shows, and that an organizer stays out of a course that someone else hosts. The suggestion, and each move's effect on the repeats, are compared with a full recount on generated dinners. A recount also tests that "Seat them for me" leaves no swap among the guests it seated that would save a repeat, or save a stay without adding one. Scenes cover people acting at once, screens that are behind, lost replies and crashes.
 

@@ -30,6 +30,19 @@ pub fn to_organize(db: State, organizer: Staff, id: Str) -> Dinner {
   to_see(db, User.of_staff(organizer), id)
 }
 
+// For a change to the guests, tables, pins or courses, and for deleting the dinner.
+pub fn to_replan(db: State, organizer: Staff, id: Str) -> Dinner {
+  saved = to_organize(db, organizer, id)
+  check_unlocked(saved)
+  saved
+}
+
+fn check_unlocked(saved: Dinner) {
+  if saved.is_locked {
+    fail calls.invalid("The plan is locked. An organizer has to unlock it first.")
+  }
+}
+
 // The dinner's screen asks this too, so the page offers only what the server would allow.
 pub fn may_arrange(user: User, saved: Dinner, course_id: CourseId) -> Bool {
   saved.hosts.get(user.id) == course_id or (is_organizer(user) and saved.host_of(course_id) is none)
@@ -45,5 +58,6 @@ pub fn to_arrange(db: State, user: User, id: Str, course_id: CourseId) -> Dinner
     fail calls.forbidden("You can only change your own course.")
   }
 
+  check_unlocked(saved)
   saved
 }

@@ -7,7 +7,7 @@ import ./dinner { check_name_is_free, Dinner }
 import ./state { State }
 
 export mutation add(organizer: Staff, edit db: State, id: Text, name: Name) {
-  var saved = access.to_organize(db, organizer, id)
+  var saved = access.to_replan(db, organizer, id)
   append(edit saved, name)
   db.save(id, saved)
 }
@@ -32,7 +32,7 @@ export mutation rename(
   course_id: CourseId,
   change: Edit<Name>,
 ) -> Name {
-  var saved = access.to_organize(db, organizer, id)
+  var saved = access.to_replan(db, organizer, id)
   name = change.over(find(saved.plan, course_id).name)
   set_name(edit saved.plan, course_id, name)
   db.save(id, saved)
@@ -57,7 +57,7 @@ export mutation reorder(
   course_id: CourseId,
   before: CourseId?,
 ) {
-  var saved = access.to_organize(db, organizer, id)
+  var saved = access.to_replan(db, organizer, id)
   move_before(edit saved.plan, course_id, before)
   db.save(id, saved)
 }
@@ -72,7 +72,7 @@ fn move_before(edit plan: Plan, course_id: CourseId, before: CourseId?) {
 
 // `seen` includes the seating, so work that a host has done since isn't thrown away unnoticed.
 export mutation remove(organizer: Staff, edit db: State, id: Text, seen: Seen<Course>) {
-  var saved = access.to_organize(db, organizer, id)
+  var saved = access.to_replan(db, organizer, id)
   course_id = seen.value.id
   seen.check_unchanged(find(saved.plan, course_id))
   take_away(edit saved.plan, course_id)

@@ -79,7 +79,7 @@ export mutation add(_: Staff, edit db: State, edit tx: Tx, details: Details) -> 
   courses.append(edit planned, "Main")
   courses.append(edit planned, "Dessert")
   id = tx.new_id()
-  db.save(id, planned)
+  db.add(id, planned)
   id
 }
 
@@ -103,7 +103,7 @@ export mutation set_locked(organizer: Staff, edit db: State, id: Text, is_locked
 }
 
 export mutation delete(organizer: Staff, edit db: State, id: Text, seen: Seen<Details>) {
-  seen.check_unchanged(access.to_organize(db, organizer, id).details)
+  seen.check_unchanged(access.to_replan(db, organizer, id).details)
   db.dinners.remove(id)
 }
 

@@ -1,9 +1,14 @@
 import test_tabs { css }
 import server/scenarios { becomes_true, wait }
+import ../share/plan { Guest, Name, Table }
 import ./account { joined, signed_in }
 import ./main { play }
+import ./courses
 import ./guests
-import ./party { seated_party }
+import ./party { Party, seated_party }
+import ./pins
+import ./seats
+import ./tables
 
 with scenarios
 
@@ -114,5 +119,68 @@ test "nobody can change or delete a plan while it's locked" with test_tabs {
     expect office.is_visible(refusal)
     office.click("Unlock")
     hana.send(party.arranging("Main", "fed cba"))
+  })
+}
+
+test "each change to a plan is refused with the reason while it's locked, and made once it isn't" {
+  play(() => {
+    party = seated_party()
+    (organizer, id, main_id) = (party.organizer, party.id, party.course("Main").id)
+    check_waits_for_unlock(
+      party,
+      Server.seats.improve(id, main_id, party.seats_in("abd cef"), party.seats_in("abf ced")),
+    )
+    check_waits_for_unlock(party, party.arranging("Starter", "fed cba"))
+
+    (ada, card) = (party.guest('a'), Guest { name: "Ada", note: "No fish" })
+    check_waits_for_unlock(party, party.pinning('a', 1, 1))
+    check_waits_for_unlock(
+      party,
+      Server.pins.unpin(id, ada, Seen.of(party.plan().pins.seat_of(ada))),
+    )
+    check_waits_for_unlock(party, Server.guests.add(id, "Gus"))
+    check_waits_for_unlock(
+      party,
+      Server.guests.update(id, ada, Edit.of(Guest { name: "Ada" }, card)),
+    )
+    check_waits_for_unlock(party, Server.guests.remove(id, ada, Seen.of(card)))
+
+    (spare, window) =
+      (Table { name: "Table 3", seat_count: 2 }, Table { name: "Window", seat_count: 4 })
+    check_waits_for_unlock(party, Server.tables.add(id, 1, 2))
+    check_waits_for_unlock(
+      party,
+      Server.tables.update(id, party.table_id(3), Edit.of(spare, window)),
+    )
+    check_waits_for_unlock(party, Server.tables.remove(id, party.table_id(3), Seen.of(window)))
+
+    check_waits_for_unlock(party, Server.courses.add(id, "Cheese"))
+    check_waits_for_unlock(party, Server.courses.rename(id, main_id, Edit.of<Name>("Main", "Fish")))
+    check_waits_for_unlock(party, Server.courses.reorder(id, main_id, none))
+    check_waits_for_unlock(party, Server.courses.remove(id, Seen.of(party.course("Dessert"))))
+    expect party.sketches() == [".ed cbf", "... ...", ".bf ced"]
+
+    check_waits_for_unlock(party, Server.dinners.delete(id, Seen.of(details("Spring Supper"))))
+  })
+}
+
+fn check_waits_for_unlock<T: Owned>(party: Party, call: calls.ExportCall<T>) {
+  party.organizer.send(Server.dinners.set_locked(party.id, true))
+  expect party.organizer.post_call(call)
+    .contains("The plan is locked. An organizer has to unlock it first.")
+  party.organizer.send(Server.dinners.set_locked(party.id, false))
+  expect party.organizer.post_call(call).status() == 200
+}
+
+test "a locked dinner's details and hosts can still be changed, and it stays locked" {
+  play(() => {
+    party = seated_party()
+    party.organizer.send(Server.dinners.set_locked(party.id, true))
+    postponed = details("Summer Supper", "2027-06-20")
+    _ = party.organizer.send(
+      Server.dinners.update(party.id, Edit.of(details("Spring Supper"), postponed))
+    )
+    shown = party.host("hana", "Main").send(Server.dinners.board(party.id))
+    expect shown.details == postponed and shown.is_locked and shown.arrangeable.is_empty()
   })
 }

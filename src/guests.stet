@@ -10,7 +10,7 @@ import ./state { State }
 
 // `names` has one on each line, as when a column is pasted. If any is refused, none is added.
 export mutation add(organizer: Staff, edit db: State, id: Text, names: Text) {
-  var saved = access.to_organize(db, organizer, id)
+  var saved = access.to_replan(db, organizer, id)
   typed = names.lines().map(line => Text(unicode.trim(line))).filter(line => not line.is_empty())
   if typed.is_empty() { fail calls.invalid("Enter at least one name.") }
   spec was_sound = saved.plan.is_sound()
@@ -41,7 +41,7 @@ export mutation update(
   guest_id: GuestId,
   change: Edit<Guest>,
 ) -> Guest {
-  var saved = access.to_organize(db, organizer, id)
+  var saved = access.to_replan(db, organizer, id)
   edited = change.over(find(saved.plan, guest_id))
   put(edit saved.plan, guest_id, edited)
   db.save(id, saved)
@@ -55,7 +55,7 @@ export mutation remove(
   guest_id: GuestId,
   seen: Seen<Guest>,
 ) {
-  var saved = access.to_organize(db, organizer, id)
+  var saved = access.to_replan(db, organizer, id)
   seen.check_unchanged(find(saved.plan, guest_id))
   strike_off(edit saved.plan, guest_id)
   db.save(id, saved)

@@ -16,7 +16,7 @@ export mutation pin(
   seen: Seen<Seat?>,
   seat: Seat,
 ) {
-  var saved = access.to_organize(db, organizer, id)
+  var saved = access.to_replan(db, organizer, id)
   seen.check_unchanged(saved.plan.pins.seat_of(guest_id))
   pin_in_every_course(edit saved.plan, guest_id, seat)
   db.save(id, saved)
@@ -30,7 +30,7 @@ export mutation unpin(
   guest_id: GuestId,
   seen: Seen<Seat?>,
 ) {
-  var saved = access.to_organize(db, organizer, id)
+  var saved = access.to_replan(db, organizer, id)
   seen.check_unchanged(saved.plan.pins.seat_of(guest_id))
   release(edit saved.plan, guest_id)
   db.save(id, saved)

@@ -72,20 +72,28 @@ pub State is saved_state.Stored {
 
     lock_holds = dinners.all_changes(before.dinners, (id, old_row, new_row) => {
       was = contents(old_row, private_rows.read_as(id)) else return true
-      not was.is_locked or contents(new_row, private_rows.read_as(id))?.plan == was.plan
+      now = contents(new_row, private_rows.read_as(id)) else return not was.is_locked
+      not was.is_locked or has_same_plan(was, now)
     })
 
-    // No mutation tests the lock itself, so this rule has the message.
-    tx.guard_rule(
-      "a locked plan doesn't change",
-      lock_holds,
-      message: "The plan is locked. An organizer has to unlock it first.",
-    )
+    kept_lock = tx.keeps_rule("a locked plan doesn't change", lock_holds)
+    proved require kept_lock
   }
+}
+
+// The claim spares each mutation's proof from comparing two plans part by part.
+fn has_same_plan(was: Dinner, now: Dinner) -> Bool {
+  claim if identical(now.plan, was.plan) { result }
+
+  now.plan == was.plan
 }
 
 fn contents(row: Private<Dinner>?, reader: private_rows.Reader) -> Dinner? {
   (try row).read(reader)
+}
+
+pub fn State.add(edit self, id: Str, take dinner: Dinner) {
+  @dinners.insert(id, Private(id, dinner))
 }
 
 pub fn State.save(edit self, id: Str, take dinner: Dinner) { @dinners.put(id, Private(id, dinner)) }

@@ -16,7 +16,7 @@ export mutation add(
   count: TableCount,
   seat_count: SeatCount,
 ) {
-  var saved = access.to_organize(db, organizer, id)
+  var saved = access.to_replan(db, organizer, id)
   if saved.plan.tables.size + count > max_tables {
     fail calls.invalid("A dinner can have up to {max_tables} tables.")
   }
@@ -39,7 +39,7 @@ export mutation update(
   table_id: TableId,
   change: Edit<Table>,
 ) -> Table {
-  var saved = access.to_organize(db, organizer, id)
+  var saved = access.to_replan(db, organizer, id)
   edited = change.over(find(saved.plan, table_id))
   others = saved.plan.tables.filter((other, _) => other != table_id)
   check_name_is_free(edited.name, others.map((_, other) => Text(other.name)))
@@ -55,7 +55,7 @@ export mutation remove(
   table_id: TableId,
   seen: Seen<Table>,
 ) {
-  var saved = access.to_organize(db, organizer, id)
+  var saved = access.to_replan(db, organizer, id)
   seen.check_unchanged(find(saved.plan, table_id))
   take_away(edit saved.plan, table_id)
   db.save(id, saved)
