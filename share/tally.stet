@@ -1,5 +1,7 @@
 // Counts who meets whom. The first time that two guests share a table is a meeting, and each
 // further time is a repeat.
+part proofs/tally
+
 import ./plan { Plan }
 import ./seating { GuestId, Seating }
 
@@ -8,15 +10,37 @@ pub data Tally { meetings: Int = 0, repeats: Int = 0 }
 // Two guests, with the one who was listed first in front.
 pub data Pair { first: GuestId, second: GuestId }
 
-spec fn share_a_table(seating: Seating, a: GuestId, b: GuestId) -> Bool {
+pub spec fn share_a_table(seating: Seating, a: GuestId, b: GuestId) -> Bool {
   a != b
     and seating.seats.has(a)
     and seating.seats.has(b)
     and seating.seats[a].table_id == seating.seats[b].table_id
 }
 
-spec fn tables_shared(plan: Plan, a: GuestId, b: GuestId) -> Int {
+pub spec fn tables_shared(plan: Plan, a: GuestId, b: GuestId) -> Int {
   plan.courses.count(course => share_a_table(course.seating, a, b))
+}
+
+// How many different people a guest meets.
+spec fn meetings_of(plan: Plan, guest: GuestId) -> Int {
+  plan.guests.keys().count(other => tables_shared(plan, guest, other) > 0)
+}
+
+pub spec fn repeats_of(plan: Plan, guest: GuestId) -> Int {
+  plan.guests.keys().sum(other => max(tables_shared(plan, guest, other) - 1, 0))
+}
+
+// The whole dinner's totals. Each meeting or repeat is one for two guests.
+spec fn meetings_in(plan: Plan) -> Int {
+  opaque
+
+  plan.guests.keys().sum(guest => meetings_of(plan, guest)) / 2
+}
+
+pub spec fn repeats_in(plan: Plan) -> Int {
+  opaque
+
+  plan.guests.keys().sum(guest => repeats_of(plan, guest)) / 2
 }
 
 pub fn are_together(seating: Seating, a: GuestId, b: GuestId) -> Bool {
@@ -49,7 +73,8 @@ fn Tally.add_pair(edit self, times: Size) {
 
 pub fn of_guest(plan: Plan, guest: GuestId) -> Tally {
   spec others = plan.guests.keys()
-  claim result.meetings == others.count(other => tables_shared(plan, guest, other) > 0)
+  claim result.meetings == meetings_of(plan, guest)
+  claim result.repeats == repeats_of(plan, guest)
   claim result.meetings + result.repeats == others.sum(other => tables_shared(plan, guest, other))
 
   var tally = Tally {}
@@ -59,8 +84,19 @@ pub fn of_guest(plan: Plan, guest: GuestId) -> Tally {
 
 // Here a pair is counted once, and not once for each of the two.
 pub fn of_dinner(plan: Plan) -> Tally {
+  claim result.meetings == meetings_in(plan)
+  claim result.repeats == repeats_in(plan)
+
+  proof pairs_are_half(plan.guests.keys(), (a, b) => Int(tables_shared(plan, a, b) > 0))
+  proof pairs_are_half(plan.guests.keys(), (a, b) => max(tables_shared(plan, a, b) - 1, 0))
   var tally = Tally {}
-  for pair in all_pairs(plan) {
+  pairs = all_pairs(plan)
+  for at, pair in pairs {
+    invariant tally.meetings
+      == pairs[..at].sum(it => Int(tables_shared(plan, it.first, it.second) > 0))
+    invariant tally.repeats
+      == pairs[..at].sum(it => max(tables_shared(plan, it.first, it.second) - 1, 0))
+
     tally.add_pair(times_together(plan, pair.first, pair.second))
   }
 
@@ -68,15 +104,38 @@ pub fn of_dinner(plan: Plan) -> Tally {
 }
 
 pub fn repeated_pairs(plan: Plan) -> List<Pair> {
+  // Two guests are listed once if they share a table more than once, and nobody else is listed.
+  claim every a: GuestId {
+    every b: GuestId {
+      result.count(pair => pair.is_of(a, b))
+        == Int(plan.guests.has(a) and plan.guests.has(b) and tables_shared(plan, a, b) > 1)
+    }
+  } by {
+    repeated_pair_once(plan, a, b)
+  }
+
   all_pairs(plan).filter(pair => times_together(plan, pair.first, pair.second) > 1)
 }
 
 fn all_pairs(plan: Plan) -> List<Pair> { pairs_among(plan.guests.keys()) }
 
+spec fn Pair.is_of(self, a: GuestId, b: GuestId) -> Bool {
+  (@first == a and @second == b) or (@first == b and @second == a)
+}
+
+spec fn pairs_of(guests: [GuestId]) -> [Pair] {
+  first = guests.first() else return []
+  guests[1..].map(second => Pair { first, second }) + pairs_of(guests[1..])
+}
+
 pub fn pairs_among(guests: [GuestId]) -> List<Pair> {
+  claim result == pairs_of(guests)
+
   var pairs = List<Pair>()
   for at, first in guests {
-    for second in guests[at + 1..] { pairs.push(Pair { first, second }) }
+    invariant pairs + pairs_of(guests[at..]) == pairs_of(guests)
+
+    pairs.append(guests[at + 1..].map(second => Pair { first, second }))
   }
 
   pairs

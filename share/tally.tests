@@ -28,3 +28,22 @@ test "the dinner's tally is half of the guests' together" (recipe: Recipe) {
   expect tallies.sum(it => it.meetings) == 2 * of_dinner(plan).meetings
   expect tallies.sum(it => it.repeats) == 2 * of_dinner(plan).repeats
 }
+
+// The claims go guest by guest. This goes table by table, and so shares no definition with them.
+test "the totals and the repeated pairs agree with a walk round the tables" (recipe: Recipe) {
+  plan = recipe.plan()
+  var met = Set<Pair>(), met_again = List<Pair>()
+  for course in plan.courses {
+    for first, here in course.seating.seats {
+      for second, there in course.seating.seats {
+        if Int(first) >= Int(second) or here.table_id != there.table_id { continue }
+        pair = Pair { first, second }
+        if met.has(pair) { met_again.push(pair) } else { met.add(pair) }
+      }
+    }
+  }
+
+  expect of_dinner(plan) == Tally { meetings: met.size, repeats: met_again.size }
+  expect Set.of(repeated_pairs(plan)) == Set.of(met_again)
+  expect repeated_pairs(plan).size == Set.of(met_again).size
+}

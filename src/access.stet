@@ -6,7 +6,7 @@ import server/private_rows { Private }
 import ../share/plan { CourseId }
 import ./dinner { Dinner }
 import ./roles { Role }
-import ./state { State }
+import ./state { dinner_in, State }
 
 pub fn is_organizer(user: User) -> Bool { user.role >= Role.organizer.rank() }
 
@@ -22,6 +22,8 @@ pub fn open(user: User, id: Str, stored: Private<Dinner>) -> Dinner? {
 
 // A stranger can't tell a dinner that's hidden from them from one that doesn't exist.
 pub fn to_see(db: State, user: User, id: Str) -> Dinner {
+  claim if succeeds { identical(dinner_in(db.dinners.row(id), id), some(result)) }
+
   if db.dinners.get(id) is some(stored) and open(user, id, stored) is some(found) { return found }
   fail calls.not_found("That dinner has been deleted, or you aren't one of its hosts.")
 }
@@ -49,6 +51,8 @@ pub fn may_arrange(user: User, saved: Dinner, course_id: CourseId) -> Bool {
 }
 
 pub fn to_arrange(db: State, user: User, id: Str, course_id: CourseId) -> Dinner {
+  claim if succeeds { identical(dinner_in(db.dinners.row(id), id), some(result)) }
+  claim if succeeds { not result.is_locked }
   claim if succeeds {
     user.role >= Role.organizer.rank() or result.hosts.get(user.id) == course_id
   }

@@ -38,13 +38,18 @@ export mutation improve(
   wanted: Seats,
 ) {
   var saved = access.to_arrange(db, user, id, course_id)
-  repeats_before = tally.of_dinner(saved.plan).repeats
+  before = copy saved.plan
   reseat(edit saved.plan, course_id, seen, wanted)
-  if tally.of_dinner(saved.plan).repeats >= repeats_before {
+  check_fewer_repeats(before, saved.plan)
+  db.save(id, saved)
+}
+
+fn check_fewer_repeats(before: Plan, after: Plan) {
+  claim succeeds == (tally.repeats_in(after) < tally.repeats_in(before))
+
+  if tally.of_dinner(after).repeats >= tally.of_dinner(before).repeats {
     fail calls.invalid("Another course has changed, and that swap no longer helps.")
   }
-
-  db.save(id, saved)
 }
 
 fn reseat(edit plan: Plan, course_id: CourseId, seen: Seats, wanted: Seats) {

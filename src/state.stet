@@ -48,8 +48,8 @@ pub State is saved_state.Stored {
     tx.guard_rule("only an organizer can set someone else's name", is_organizer or only_own_name)
 
     only_own_course = dinners.all_changes(before.dinners, (id, old_row, new_row) => {
-      was = contents(old_row, private_rows.read_as(id)) else return false
-      now = contents(new_row, private_rows.read_as(id)) else return false
+      was = contents(old_row, id) else return false
+      now = contents(new_row, id) else return false
       was.hosts.get(tx.user_id) is some(own)
         and now.plan.only_reseats(was.plan, own)
         and now == Dinner { ..was, plan: now.plan }
@@ -60,9 +60,8 @@ pub State is saved_state.Stored {
     proved require kept_own_course
 
     stays_sound = dinners.all_changes(before.dinners, (id, old_row, new_row) => {
-      reader = private_rows.read_as(id)
-      was_sound = contents(old_row, reader)?.plan.is_sound() else true
-      is_sound = contents(new_row, reader)?.plan.is_sound() else true
+      was_sound = contents(old_row, id)?.plan.is_sound() else true
+      is_sound = contents(new_row, id)?.plan.is_sound() else true
       is_sound or not was_sound
     })
 
@@ -71,8 +70,8 @@ pub State is saved_state.Stored {
     proved require kept_sound
 
     lock_holds = dinners.all_changes(before.dinners, (id, old_row, new_row) => {
-      was = contents(old_row, private_rows.read_as(id)) else return true
-      now = contents(new_row, private_rows.read_as(id)) else return not was.is_locked
+      was = contents(old_row, id) else return true
+      now = contents(new_row, id) else return not was.is_locked
       not was.is_locked or has_same_plan(was, now)
     })
 
@@ -88,12 +87,30 @@ fn has_same_plan(was: Dinner, now: Dinner) -> Bool {
   now.plan == was.plan
 }
 
-fn contents(row: Private<Dinner>?, reader: private_rows.Reader) -> Dinner? {
-  (try row).read(reader)
+// What a row holds. The claims that name this let a rule's proof follow a dinner out of its row and
+// back in, without looking inside all the functions that a mutation calls.
+pub spec fn dinner_in(row: Private<Dinner>?, id: Str) -> Dinner? {
+  opaque
+
+  claim if row is none { result is none }
+
+  (try row).read(private_rows.read_as(id))
+}
+
+fn contents(row: Private<Dinner>?, id: Str) -> Dinner? {
+  claim identical(result, dinner_in(row, id))
+
+  (try row).read(private_rows.read_as(id))
+}
+
+fn row_for(id: Str, take dinner: Dinner) -> Private<Dinner> {
+  claim identical(dinner_in(result, id), some(old dinner))
+
+  Private(id, dinner)
 }
 
 pub fn State.add(edit self, id: Str, take dinner: Dinner) {
-  @dinners.insert(id, Private(id, dinner))
+  @dinners.insert(id, row_for(id, dinner))
 }
 
-pub fn State.save(edit self, id: Str, take dinner: Dinner) { @dinners.put(id, Private(id, dinner)) }
+pub fn State.save(edit self, id: Str, take dinner: Dinner) { @dinners.put(id, row_for(id, dinner)) }

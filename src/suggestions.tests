@@ -74,3 +74,13 @@ test "a course is only called free of repeats once everyone has a seat" {
     expect tab.is_visible("Everyone has new neighbors for this course.")
   })
 }
+
+test "a swap that leaves as many repeats isn't saved as an improvement" {
+  play(() => {
+    party = seated_party()
+    (was, no_better) = (party.seats_in("abd cef"), party.seats_in("bad cef"))
+    improving = Server.seats.improve(party.id, party.course("Main").id, was, no_better)
+    expect party.organizer.send(improving) fails e and e.message.contains("no longer helps")
+    expect party.sketches()[1] == "abd cef"
+  })
+}
