@@ -15,6 +15,7 @@ Proved, by `stet prove --thorough`:
 - No mutation changes a locked plan, or deletes its dinner.
 - The check on a proposed seating passes exactly when it keeps the pins, has only real guests and seats, and puts no two guests in one seat. That it's then saved is only tested.
 - A guest's count of meetings is the number of different guests that they share a table with, and every further sharing is one of their repeats. The dinner's totals are half of all the guests' together. The list of repeated pairs has each pair who share a table more than once, just once, and no others.
+- What a move is said to do to the repeats is what a recount of the whole dinner would find.
 - A suggested swap never names a pinned guest.
 - The seating that "Seat them for me" works out never moves a guest who already had a seat. That it seats the others is only tested.
 - The tables at which a guest would stay are exactly those that they have in the course before or after, and a pinned guest has none. Counting and marking the stays from those is only tested.

@@ -1,16 +1,46 @@
 // What one course's host needs to know about the others: whom they've already brought together,
 // and where, and so what each move would do to the repeats and the stays.
-import ./plan { Course, Plan }
+import ./acquaintances { Acquaintances, met_outside }
+import ./plan { Course, CourseId, Plan }
+import ./reseating { acquaintances_at, meet_in_another, repeats_with }
 import ./seating { GuestId, Seat, Seating, TableId }
 import ./stays { tables_to_avoid }
-import ./tally { are_together, Pair, pairs_among }
+import ./tally { Pair }
 
 // Seating a pair together here adds one repeat if they meet in any other course, however many.
 pub type Outlook {
   pub readonly seating: Seating,
-  met_elsewhere: Map<GuestId, Set<GuestId>> = Map(),
+  met_elsewhere: Acquaintances,
   known_at: Map<(GuestId, TableId), Int> = Map(),
   to_avoid: Map<GuestId, List<TableId>>,
+  // What it was worked out from. Only claims read these.
+  pub readonly plan: ProofOnly<Plan>,
+  pub readonly course_id: ProofOnly<CourseId>,
+}
+
+spec fn Outlook.knows_who_met(self) -> Bool {
+  every a: GuestId {
+    every b: GuestId {
+      @meet_elsewhere(a, b) == meet_in_another(@plan, @course_id, a, b)
+    }
+  }
+}
+
+// Whether all that it has stored is what a recount would find.
+pub spec fn Outlook.is_accurate(self) -> Bool {
+  @plan.has_one_course(@course_id)
+    and (every guest, _ in @seating.seats { @plan.guests.has(guest) })
+    and @knows_who_met()
+    and every guest: GuestId {
+      every table_id: TableId {
+        @known(guest, table_id) == acquaintances_at(@plan, @course_id, @seating, guest, table_id)
+      }
+    }
+}
+
+// How many repeats the dinner would gain if the course had this seating.
+spec fn Outlook.repeats_gained(self, seating: Seating) -> Int {
+  repeats_with(@plan, @course_id, seating) - repeats_with(@plan, @course_id, @seating)
 }
 
 pub data Swap { pair: Pair, repeats_saved: Int }
@@ -19,37 +49,106 @@ pub type Goal = repeats_alone | repeats_then_stays
 
 pub fn Outlook.new(plan: Plan, course: Course) -> Outlook {
   claim identical(result.seating, course.seating)
+  claim identical(result.plan, plan) and result.course_id == course.id
+  claim if plan.is_sound_with(course) { result.is_accurate() }
   claim every guest, _ in plan.guests {
     result.to_avoid.get(guest) == tables_to_avoid(plan, course.id, guest)
   }
 
   to_avoid = Map.of(plan.guests.keys(), id => (id, tables_to_avoid(plan, course.id, id)))
-  var outlook = Outlook { seating: course.seating, to_avoid }
-  for other in plan.courses {
-    if other.id == course.id { continue }
-    for pair in plan.tables.keys().flat_map(id => pairs_among(other.seating.guests_at(id))) {
-      outlook.met_elsewhere.get_or_insert(pair.first, Set()).add(pair.second)
-      outlook.met_elsewhere.get_or_insert(pair.second, Set()).add(pair.first)
-    }
+  var outlook = Outlook {
+    seating: course.seating,
+    met_elsewhere: met_outside(plan, course.id),
+    to_avoid,
+    plan: proof_only(plan),
+    course_id: proof_only(course.id),
   }
 
-  for guest, _ in course.seating.seats { outlook.count_in(guest, 1) }
+  guests = plan.guests.keys()
+  spec empty = outlook
+  for at, guest in guests {
+    invariant identical(outlook, Outlook { ..empty, known_at: outlook.known_at })
+    invariant every other: GuestId {
+      every table_id: TableId {
+        outlook.known(other, table_id) == guests[..at].count(
+          it => course.seating.table_of(it) == table_id and empty.meet_elsewhere(it, other)
+        )
+      }
+    }
+
+    outlook.count_in(guest, 1)
+  }
+
   outlook
 }
 
 // Adds a guest to their table's counts, or with -1 takes them out.
 fn Outlook.count_in(edit self, guest: GuestId, step: Int) {
+  claim identical(self, Outlook { ..old self, known_at: @known_at })
+  claim every other: GuestId {
+    every table_id: TableId {
+      @known(other, table_id)
+        == (old self).known(other, table_id)
+          + if @seating.table_of(guest) == table_id and @meet_elsewhere(guest, other) {
+            step
+          } else {
+            0
+          }
+    }
+  }
+
   seat = @seating.seat_of(guest) else return
   acquaintances = @met_elsewhere.get(guest) else return
-  for other in acquaintances { @known_at.get_or_insert((other, seat.table_id), 0) += step }
+  for acquaintance in acquaintances {
+    invariant every other: GuestId {
+      every table_id: TableId {
+        @known(other, table_id)
+          == (old self).known(other, table_id)
+            + if seat.table_id == table_id and acquaintances.has(other) and not _rest.has(other) {
+              step
+            } else {
+              0
+            }
+      }
+    }
+
+    @known_at.get_or_insert((acquaintance, seat.table_id), 0) += step
+  }
 }
 
 pub fn Outlook.move(edit self, guest: GuestId, seat: Seat) {
-  var moving: List<GuestId> = [guest]
-  if @seating.guest_in(seat) is some(displaced) and displaced != guest { moving.push(displaced) }
-  for mover in moving { @count_in(mover, -1) }
+  claim identical(self, Outlook {
+    ..old self,
+    seating: (old @seating).with_guest_in(guest, seat),
+    known_at: @known_at,
+  })
+
+  claim if (old self).is_accurate() and @plan.guests.has(guest) { @is_accurate() }
+
+  displaced = if @seating.seat_of(guest) == seat { none } else { @seating.guest_in(seat) }
+  @count_in(guest, -1)
+  if displaced is some(other) { @count_in(other, -1) }
   @seating = @seating.with_guest_in(guest, seat)
-  for mover in moving { @count_in(mover, 1) }
+  @count_in(guest, 1)
+  if displaced is some(other) { @count_in(other, 1) }
+
+  prove every other: GuestId {
+    every table_id: TableId {
+      if (old self).is_accurate() and @plan.guests.has(guest) {
+        @known(other, table_id) == acquaintances_at(@plan, @course_id, @seating, other, table_id)
+      }
+    }
+  } by {
+    reseating.move_changes_acquaintances(
+      @plan,
+      @course_id,
+      old @seating,
+      guest,
+      seat,
+      other,
+      table_id,
+    )
+  }
 }
 
 pub fn Outlook.meet_elsewhere(self, a: GuestId, b: GuestId) -> Bool {
@@ -69,6 +168,12 @@ pub fn Outlook.stays_at(self, guest: GuestId, table_id: TableId) -> Int {
 // How many repeats the dinner would gain if the guest took this seat. It's negative for a good
 // move.
 pub fn Outlook.effect_of(self, guest: GuestId, seat: Seat) -> Int {
+  claim if @is_accurate() and @plan.guests.has(guest) {
+    result == @repeats_gained(@seating.with_guest_in(guest, seat))
+  } by {
+    reseating.move_changes_repeats(@plan, @course_id, @seating, guest, seat)
+  }
+
   from = @seating.seat_of(guest)?.table_id
   @effect_of_trade(guest, from, @seating.guest_in(seat), seat.table_id)
 }

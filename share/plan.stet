@@ -26,6 +26,10 @@ pub data Plan {
 
 pub fn Plan.course(self, id: CourseId) -> read Course? { @courses.first_where(it => it.id == id) }
 
+pub spec fn Plan.has_one_course(self, id: CourseId) -> Bool {
+  @courses.count(it => it.id == id) == 1
+}
+
 pub fn Plan.guest_name(self, id: GuestId) -> Text { @guests.get(id)?.name else "A former guest" }
 pub fn Plan.table_name(self, id: TableId) -> Text { @tables.get(id)?.name else "A former table" }
 
@@ -70,6 +74,11 @@ pub fn Plan.keeps_pins(self, seating: Seating) -> Bool {
 
 pub fn Plan.is_sound(self) -> Bool {
   @fits(@pins) and @courses.all(course => @fits(course.seating) and @keeps_pins(course.seating))
+}
+
+// What the page can count on when it's given a plan and one of its courses.
+pub spec fn Plan.is_sound_with(self, course: Course) -> Bool {
+  @is_sound() and @has_one_course(course.id) and any it in @courses { identical(it, course) }
 }
 
 // Whether this plan differs from an earlier one in nothing but one course's seating.

@@ -23,6 +23,8 @@ pub fn Seating.checked(seats: Map<GuestId, Seat>) -> Seating? {
 
 pub fn Seating.seat_of(self, guest: GuestId) -> Seat? { @seats.get(guest) }
 
+pub spec fn Seating.table_of(self, guest: GuestId) -> TableId? { @seats.get(guest)?.table_id }
+
 pub fn Seating.guest_in(self, seat: Seat) -> GuestId? {
   claim if result is some(guest) {
     @seats.get(guest) == seat
@@ -39,6 +41,9 @@ pub fn Seating.guest_in(self, seat: Seat) -> GuestId? {
 
 // In the order of their seats.
 pub fn Seating.guests_at(self, table_id: TableId) -> List<GuestId> {
+  claim every guest: GuestId { result.has(guest) == (@table_of(guest) == table_id) }
+  claim result.all_distinct(it => it)
+
   @seats
     .filter_map((guest, seat) => if seat.table_id == table_id { guest } else { none })
     .sorted_by(guest => @seats[guest].number)

@@ -3,7 +3,7 @@
 part proofs/tally
 
 import ./plan { Plan }
-import ./seating { GuestId, Seating }
+import ./seating { GuestId, Seating, TableId }
 
 pub data Tally { meetings: Int = 0, repeats: Int = 0 }
 
@@ -119,7 +119,7 @@ pub fn repeated_pairs(plan: Plan) -> List<Pair> {
 
 fn all_pairs(plan: Plan) -> List<Pair> { pairs_among(plan.guests.keys()) }
 
-spec fn Pair.is_of(self, a: GuestId, b: GuestId) -> Bool {
+pub spec fn Pair.is_of(self, a: GuestId, b: GuestId) -> Bool {
   (@first == a and @second == b) or (@first == b and @second == a)
 }
 
@@ -128,7 +128,33 @@ spec fn pairs_of(guests: [GuestId]) -> [Pair] {
   guests[1..].map(second => Pair { first, second }) + pairs_of(guests[1..])
 }
 
-pub fn pairs_among(guests: [GuestId]) -> List<Pair> {
+// The pairs who share one of the plan's tables.
+pub fn pairs_together(plan: Plan, seating: Seating) -> List<Pair> {
+  claim every a: GuestId {
+    every b: GuestId {
+      if plan.fits(seating) {
+        result.any(it => it.is_of(a, b)) == share_a_table(seating, a, b)
+      }
+    }
+  }
+
+  plan.tables.keys().flat_map(id => pairs_at(seating, id))
+}
+
+pub fn pairs_at(seating: Seating, table_id: TableId) -> List<Pair> {
+  claim every a: GuestId {
+    every b: GuestId {
+      result.any(it => it.is_of(a, b))
+        == (share_a_table(seating, a, b) and seating.table_of(a) == table_id)
+    }
+  } by {
+    pair_once(seating.guests_at(table_id), a, b)
+  }
+
+  pairs_among(seating.guests_at(table_id))
+}
+
+fn pairs_among(guests: [GuestId]) -> List<Pair> {
   claim result == pairs_of(guests)
 
   var pairs = List<Pair>()

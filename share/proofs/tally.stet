@@ -29,7 +29,7 @@ proof fn pairs_are_half(guests: [GuestId], amount: fn(GuestId, GuestId) -> Int) 
   }
 }
 
-proof fn sums_add(
+pub proof fn sums_add(
   guests: [GuestId],
   whole: fn(GuestId) -> Int,
   one: fn(GuestId) -> Int,

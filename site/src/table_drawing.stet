@@ -1,6 +1,6 @@
 // A table from above, with a red thread between each pair who also meet in another course.
 import ../../share/seating { GuestId, TableId }
-import ../../share/tally { pairs_among }
+import ../../share/tally { pairs_at }
 import ./room { room }
 import ./seat_buttons { SeatButton }
 
@@ -29,7 +29,7 @@ pub view TableDrawing(here: room, table_id: TableId) {
   live seats = here.plan.seats_at(table_id)
   live rows = @seats.size.ceil_div(2)
   live height = @rows * row_height
-  live repeated = pairs_among(here.course.seating.guests_at(table_id))
+  live repeated = pairs_at(here.course.seating, table_id)
     .filter(pair => here.outlook.meet_elsewhere(pair.first, pair.second))
 
   fn spot_of_guest(guest: GuestId) -> Spot {

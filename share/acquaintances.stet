@@ -1,0 +1,57 @@
+// Whom the other courses have already brought together.
+import ./plan { CourseId, Plan }
+import ./reseating { meet_in_another }
+import ./seating { GuestId }
+import ./tally { Pair, pairs_together, share_a_table }
+
+pub type Acquaintances = Map<GuestId, Set<GuestId>>
+
+pub spec fn have_met(met: Acquaintances, a: GuestId, b: GuestId) -> Bool {
+  met.get(a) is some(others) and others.has(b)
+}
+
+// Whom each guest meets in the other courses.
+pub fn met_outside(plan: Plan, course_id: CourseId) -> Acquaintances {
+  claim if plan.is_sound() {
+    every a: GuestId {
+      every b: GuestId {
+        have_met(result, a, b) == meet_in_another(plan, course_id, a, b)
+      }
+    }
+  }
+
+  var met = Acquaintances()
+  for at, other in plan.courses {
+    invariant if plan.is_sound() {
+      every a: GuestId {
+        every b: GuestId {
+          have_met(met, a, b)
+            == plan.courses[..at].any(it => it.id != course_id and share_a_table(it.seating, a, b))
+        }
+      }
+    }
+
+    if other.id != course_id { introduce(edit met, pairs_together(plan, other.seating)) }
+  }
+
+  met
+}
+
+fn introduce(edit met: Acquaintances, pairs: [Pair]) {
+  claim every a: GuestId {
+    every b: GuestId {
+      have_met(met, a, b) == (have_met(old met, a, b) or pairs.any(it => it.is_of(a, b)))
+    }
+  }
+
+  for at, pair in pairs {
+    invariant every a: GuestId {
+      every b: GuestId {
+        have_met(met, a, b) == (have_met(old met, a, b) or pairs[..at].any(it => it.is_of(a, b)))
+      }
+    }
+
+    met.get_or_insert(pair.first, Set()).add(pair.second)
+    met.get_or_insert(pair.second, Set()).add(pair.first)
+  }
+}

@@ -1,0 +1,140 @@
+// What reseating one course does to the whole dinner's repeats. Nothing here runs. It's why an
+// Outlook can judge a move by looking at two tables, and needn't count the dinner again.
+part proofs/reseating
+
+import ./plan { Course, CourseId, Plan }
+import ./seating { GuestId, Seat, Seating, TableId }
+import ./tally { repeats_in, repeats_of, share_a_table, tables_shared }
+
+pub spec fn reseated(plan: Plan, course_id: CourseId, seating: Seating) -> Plan {
+  Plan {
+    ..plan,
+    courses: plan.courses.map(it => if it.id == course_id { Course { ..it, seating } } else { it }),
+  }
+}
+
+// The dinner's repeats, if the course had this seating.
+pub spec fn repeats_with(plan: Plan, course_id: CourseId, seating: Seating) -> Int {
+  opaque
+
+  repeats_in(reseated(plan, course_id, seating))
+}
+
+pub spec fn meet_in_another(plan: Plan, course_id: CourseId, a: GuestId, b: GuestId) -> Bool {
+  any other in plan.courses { other.id != course_id and share_a_table(other.seating, a, b) }
+}
+
+// How many of the people at a table the guest meets in another course.
+pub spec fn acquaintances_at(
+  plan: Plan,
+  course_id: CourseId,
+  seating: Seating,
+  guest: GuestId,
+  table_id: TableId?,
+) -> Int {
+  opaque
+
+  claim result >= 0
+  claim if table_id is none { result == 0 }
+
+  plan.guests.keys().count(other => {
+    table_id is not none
+      and seating.table_of(other) == table_id
+      and meet_in_another(plan, course_id, guest, other)
+  })
+}
+
+// How many repeats a guest adds by taking a seat, going only by who is at the two tables.
+pub spec fn local_effect(
+  plan: Plan,
+  course_id: CourseId,
+  seating: Seating,
+  guest: GuestId,
+  seat: Seat,
+) -> Int {
+  from = seating.table_of(guest)
+  to = seat.table_id
+  if from == to { return 0 }
+  gain = acquaintances_at(plan, course_id, seating, guest, to)
+    - acquaintances_at(plan, course_id, seating, guest, from)
+  other = seating.guest_in(seat) else return gain
+  gain
+    + acquaintances_at(plan, course_id, seating, other, from)
+    - acquaintances_at(plan, course_id, seating, other, to)
+    - if meet_in_another(plan, course_id, guest, other) { 1 + Int(from is not none) } else { 0 }
+}
+
+pub proof fn move_changes_repeats(
+  plan: Plan,
+  course_id: CourseId,
+  before: Seating,
+  guest: GuestId,
+  seat: Seat,
+) {
+  require plan.has_one_course(course_id),
+    plan.guests.has(guest),
+    every other, _ in before.seats { plan.guests.has(other) }
+
+  spec after = before.with_guest_in(guest, seat)
+  claim repeats_with(plan, course_id, after) - repeats_with(plan, course_id, before)
+    == local_effect(plan, course_id, before, guest, seat)
+
+  if before.table_of(guest) != seat.table_id and before.guest_in(seat) is some(displaced) {
+    trade_changes_repeats(plan, course_id, before, after, guest, displaced)
+  } else {
+    one_move_changes_repeats(plan, course_id, before, after, guest)
+  }
+}
+
+// 1 if an acquaintance of the guest comes to the table, and -1 if they leave it.
+spec fn arrival(
+  plan: Plan,
+  course_id: CourseId,
+  before: Seating,
+  after: Seating,
+  mover: GuestId,
+  guest: GuestId,
+  table_id: TableId,
+) -> Int {
+  if meet_in_another(plan, course_id, mover, guest) {
+    Int(after.table_of(mover) == table_id) - Int(before.table_of(mover) == table_id)
+  } else {
+    0
+  }
+}
+
+pub proof fn move_changes_acquaintances(
+  plan: Plan,
+  course_id: CourseId,
+  before: Seating,
+  mover: GuestId,
+  seat: Seat,
+  guest: GuestId,
+  table_id: TableId,
+) {
+  require plan.guests.has(mover), every other, _ in before.seats { plan.guests.has(other) }
+
+  spec after = before.with_guest_in(mover, seat)
+  claim acquaintances_at(plan, course_id, after, guest, table_id)
+    == acquaintances_at(plan, course_id, before, guest, table_id)
+      + arrival(plan, course_id, before, after, mover, guest, table_id)
+      + if before.guest_in(seat) is some(displaced) and displaced != mover {
+        arrival(plan, course_id, before, after, displaced, guest, table_id)
+      } else {
+        0
+      }
+
+  prove meet_in_another(plan, course_id, mover, guest)
+    == meet_in_another(plan, course_id, guest, mover)
+  if before.guest_in(seat) is some(displaced) and displaced != mover {
+    prove meet_in_another(plan, course_id, displaced, guest)
+      == meet_in_another(plan, course_id, guest, displaced)
+    risen = without(before, displaced)
+    moved = without(after, displaced)
+    one_move_changes_acquaintances(plan, course_id, before, risen, displaced, guest, table_id)
+    one_move_changes_acquaintances(plan, course_id, risen, moved, mover, guest, table_id)
+    one_move_changes_acquaintances(plan, course_id, moved, after, displaced, guest, table_id)
+  } else {
+    one_move_changes_acquaintances(plan, course_id, before, after, mover, guest, table_id)
+  }
+}
