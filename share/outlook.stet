@@ -1,10 +1,12 @@
 // What one course's host needs to know about the others: whom they've already brought together,
 // and where, and so what each move would do to the repeats and the stays.
+part proofs/outlook
+
 import ./acquaintances { Acquaintances, met_outside }
 import ./plan { Course, CourseId, Plan }
 import ./reseating { acquaintances_at, meet_in_another, repeats_with }
 import ./seating { GuestId, Seat, Seating, TableId }
-import ./stays { tables_to_avoid }
+import ./stays { stays_made, stays_with, tables_to_avoid, times_listed }
 import ./tally { Pair }
 
 // Seating a pair together here adds one repeat if they meet in any other course, however many.
@@ -26,11 +28,22 @@ spec fn Outlook.knows_who_met(self) -> Bool {
   }
 }
 
+spec fn Outlook.knows_the_stays(self) -> Bool {
+  opaque
+
+  every guest, _ in @plan.guests {
+    @to_avoid.get(guest) is some(tables) and every table_id: TableId {
+      times_listed(tables, table_id) == stays_made(@plan, @course_id, guest, table_id)
+    }
+  }
+}
+
 // Whether all that it has stored is what a recount would find.
 pub spec fn Outlook.is_accurate(self) -> Bool {
   @plan.has_one_course(@course_id)
     and (every guest, _ in @seating.seats { @plan.guests.has(guest) })
     and @knows_who_met()
+    and @knows_the_stays()
     and every guest: GuestId {
       every table_id: TableId {
         @known(guest, table_id) == acquaintances_at(@plan, @course_id, @seating, guest, table_id)
@@ -39,8 +52,12 @@ pub spec fn Outlook.is_accurate(self) -> Bool {
 }
 
 // How many repeats the dinner would gain if the course had this seating.
-spec fn Outlook.repeats_gained(self, seating: Seating) -> Int {
+pub spec fn Outlook.repeats_gained(self, seating: Seating) -> Int {
   repeats_with(@plan, @course_id, seating) - repeats_with(@plan, @course_id, @seating)
+}
+
+pub spec fn Outlook.stays_gained(self, seating: Seating) -> Int {
+  stays_with(@plan, @course_id, seating) - stays_with(@plan, @course_id, @seating)
 }
 
 pub data Swap { pair: Pair, repeats_saved: Int }
@@ -162,7 +179,11 @@ pub fn Outlook.known(self, guest: GuestId, table_id: TableId) -> Int {
 
 // How many stays the guest makes by being at this table.
 pub fn Outlook.stays_at(self, guest: GuestId, table_id: TableId) -> Int {
-  @to_avoid[guest].count(it => it == table_id)
+  claim if @knows_the_stays() and @plan.guests.has(guest) {
+    result == stays_made(@plan, @course_id, guest, table_id)
+  }
+
+  times_listed(@to_avoid[guest], table_id)
 }
 
 // How many repeats the dinner would gain if the guest took this seat. It's negative for a good
@@ -197,11 +218,17 @@ fn Outlook.effect_of_trade(
 
 // How many stays a guest saves by changing tables. It's negative for a bad move.
 pub fn Outlook.stays_saved(self, guest: GuestId, from: TableId, to: TableId) -> Int {
+  claim if @is_accurate() and @seating.seats.has(guest) {
+    result == stays_made(@plan, @course_id, guest, from) - stays_made(@plan, @course_id, guest, to)
+  }
+
   @stays_at(guest, from) - @stays_at(guest, to)
 }
 
 // Whether a guest has neither a repeat nor a stay where they are.
 fn Outlook.is_well_placed(self, guest: GuestId) -> Bool {
+  claim if @is_accurate() and result { @has_nothing_to_save(guest) }
+
   @seating.seat_of(guest) is some(seat)
     and @known(guest, seat.table_id) == 0
     and @stays_at(guest, seat.table_id) == 0
@@ -213,21 +240,50 @@ pub fn Outlook.best_swap(self, movable: [GuestId], goal: Goal) -> Swap? {
     movable.has(swap.pair.first) and movable.has(swap.pair.second)
   }
 
+  claim if @is_accurate() {
+    @has_true_figure(result) and every a in movable {
+      every b in movable { @does_no_more_than(result, goal, a, b) }
+    }
+  }
+
   is_well_placed = movable.map(guest => @is_well_placed(guest))
   var best: Swap? = none, most_saved = (0, 0)
+  proof swaps_that_save_nothing(self, goal)
   for at, first in movable {
+    invariant if @is_accurate() { @is_best_so_far(best, goal, most_saved) }
+    invariant if @is_accurate() {
+      every i in 0..at {
+        every j in i + 1..movable.size { @saves_at_most(most_saved, goal, movable[i], movable[j]) }
+      }
+    }
+
     from = @seating.seat_of(first)?.table_id else continue
     for later in at + 1..movable.size {
+      invariant if @is_accurate() { @is_best_so_far(best, goal, most_saved) }
+      invariant if @is_accurate() {
+        every i in 0..at {
+          every j in i + 1..movable.size {
+            @saves_at_most(most_saved, goal, movable[i], movable[j])
+          }
+        }
+      }
+
+      invariant if @is_accurate() {
+        every j in at + 1..later { @saves_at_most(most_saved, goal, first, movable[j]) }
+      }
+
       if is_well_placed[at] and is_well_placed[later] { continue }  // They have nothing to save.
       second = movable[later]
       to = @seating.seat_of(second)?.table_id else continue
       repeats_saved = -@effect_of_trade(first, from, second, to)
+      prove if @is_accurate() { repeats_saved == @repeats_saved_by(first, second) }
       if repeats_saved < most_saved.0 { continue }
       stays_saved = match goal {
         :repeats_alone => 0
         :repeats_then_stays => @stays_saved(first, from, to) + @stays_saved(second, to, from)
       }
 
+      prove if @is_accurate() { stays_saved == @stays_saved_by(goal, first, second) }
       if (repeats_saved, stays_saved) > most_saved {
         most_saved = (repeats_saved, stays_saved)
         best = Swap { pair: Pair { first, second }, repeats_saved }
@@ -238,18 +294,78 @@ pub fn Outlook.best_swap(self, movable: [GuestId], goal: Goal) -> Swap? {
   best
 }
 
+// Whether swapping two guests who aren't pinned would give this seating.
+spec fn Outlook.is_one_swap_from(self, other: Seating) -> Bool {
+  any a: GuestId {
+    any b: GuestId {
+      not @plan.pins.seats.has(a)
+        and not @plan.pins.seats.has(b)
+        and other.is_swap_of(@seating, a, b)
+    }
+  }
+}
+
+spec fn Swap.leads(self, from: Seating, to: Seating) -> Bool {
+  to.is_swap_of(from, @pair.first, @pair.second)
+}
+
 // Stays only decide between swaps that save as many repeats.
 pub fn Outlook.suggestion(self, plan: Plan) -> Swap? {
   claim if result is some(swap) {
     not plan.pins.seats.has(swap.pair.first) and not plan.pins.seats.has(swap.pair.second)
   }
 
+  spec applies = @is_accurate() and identical(plan, @plan)
+
+  // It lowers the dinner's repeats, by just as many as it says.
+  claim if applies and result is some(swap) {
+    @seating.seats.has(swap.pair.first)
+      and @seating.seats.has(swap.pair.second)
+      and swap.repeats_saved > 0
+      and every after: Seating {
+        if swap.leads(@seating, after) { @repeats_gained(after) == -swap.repeats_saved }
+      }
+  }
+
+  // No other swap saves more. So if there's no suggestion, no swap saves any.
+  claim every other: Seating {
+    if applies and @is_one_swap_from(other) {
+      @repeats_gained(other) >= -(result?.repeats_saved else 0)
+    }
+  }
+
+  // No swap that saves as many leaves fewer stays.
+  claim every after: Seating {
+    every other: Seating {
+      if applies
+          and result is some(swap)
+          and swap.leads(@seating, after)
+          and @is_one_swap_from(other) {
+        @repeats_gained(other) > @repeats_gained(after)
+          or @stays_gained(other) >= @stays_gained(after)
+      }
+    }
+  }
+
+  proof swaps_save_what_they_seem_to(self)
   unpinned = plan.guests.keys().filter(guest => not plan.is_pinned(guest))
-  best = try @best_swap(unpinned, :repeats_then_stays)
-  if best.repeats_saved > 0 { best } else { none }
+  best = @best_swap(unpinned, :repeats_then_stays)
+  prove every guest, _ in @seating.seats {
+    if applies { plan.pins.seats.has(guest) or unpinned.has(guest) }
+  }
+
+  prove every other: Seating {
+    if applies and @is_one_swap_from(other) { @is_no_better_than(best, other) }
+  } by {
+    best_beats_any_swap(self, unpinned, best, other)
+  }
+
+  if best is some(swap) and swap.repeats_saved > 0 { best } else { none }
 }
 
 pub fn Swap.made_in(self, seating: Seating) -> Seating {
+  claim if seating.seats.has(@pair.first) { @leads(seating, result) }
+
   seat = seating.seat_of(@pair.second) else panic("only seated guests are swapped")
   seating.with_guest_in(@pair.first, seat)
 }

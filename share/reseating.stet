@@ -52,16 +52,41 @@ pub spec fn local_effect(
   guest: GuestId,
   seat: Seat,
 ) -> Int {
-  from = seating.table_of(guest)
-  to = seat.table_id
+  if seating.guest_in(seat) is some(other) {
+    trade_effect(plan, course_id, seating, guest, other)
+  } else {
+    gain(plan, course_id, seating, guest, seat.table_id)
+  }
+}
+
+// Two guests who trade tables don't meet at either, so neither counts the other at their new one.
+pub spec fn trade_effect(
+  plan: Plan,
+  course_id: CourseId,
+  seating: Seating,
+  a: GuestId,
+  b: GuestId,
+) -> Int {
+  (from, to) = (seating.table_of(a), seating.table_of(b))
   if from == to { return 0 }
-  gain = acquaintances_at(plan, course_id, seating, guest, to)
-    - acquaintances_at(plan, course_id, seating, guest, from)
-  other = seating.guest_in(seat) else return gain
-  gain
-    + acquaintances_at(plan, course_id, seating, other, from)
-    - acquaintances_at(plan, course_id, seating, other, to)
-    - if meet_in_another(plan, course_id, guest, other) { 1 + Int(from is not none) } else { 0 }
+  each_other = if meet_in_another(plan, course_id, a, b) {
+    Int(from is not none) + Int(to is not none)
+  } else {
+    0
+  }
+
+  gain(plan, course_id, seating, a, to) + gain(plan, course_id, seating, b, from) - each_other
+}
+
+spec fn gain(
+  plan: Plan,
+  course_id: CourseId,
+  seating: Seating,
+  guest: GuestId,
+  to: TableId?,
+) -> Int {
+  acquaintances_at(plan, course_id, seating, guest, to)
+    - acquaintances_at(plan, course_id, seating, guest, seating.table_of(guest))
 }
 
 pub proof fn move_changes_repeats(
@@ -79,7 +104,7 @@ pub proof fn move_changes_repeats(
   claim repeats_with(plan, course_id, after) - repeats_with(plan, course_id, before)
     == local_effect(plan, course_id, before, guest, seat)
 
-  if before.table_of(guest) != seat.table_id and before.guest_in(seat) is some(displaced) {
+  if before.guest_in(seat) is some(displaced) {
     trade_changes_repeats(plan, course_id, before, after, guest, displaced)
   } else {
     one_move_changes_repeats(plan, course_id, before, after, guest)

@@ -97,6 +97,17 @@ pub fn Seating.without_seats_after(self, table_id: TableId, last: Int) -> Seatin
   Seating { seats: @seats.filter((_, seat) => seat.table_id != table_id or seat.number <= last) }
 }
 
+// Whether two seated guests have traded seats, and nobody else has moved.
+pub spec fn Seating.is_swap_of(self, before: Seating, a: GuestId, b: GuestId) -> Bool {
+  before.seats.has(a)
+    and before.seats.has(b)
+    and @seats.get(a) == before.seats.get(b)
+    and @seats.get(b) == before.seats.get(a)
+    and every other: GuestId {
+      other == a or other == b or @seats.get(other) == before.seats.get(other)
+    }
+}
+
 pub spec fn Seating.is_empty_after(self, table_id: TableId, last: Int) -> Bool {
   every _, seat in @seats { seat.table_id != table_id or seat.number <= last }
 }

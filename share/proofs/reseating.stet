@@ -83,8 +83,7 @@ proof fn one_move_changes_acquaintances(
   }
 }
 
-// Two guests who trade tables don't meet at either, so neither counts the other at their new one.
-proof fn trade_changes_repeats(
+pub proof fn trade_changes_repeats(
   plan: Plan,
   course_id: CourseId,
   before: Seating,
@@ -96,33 +95,29 @@ proof fn trade_changes_repeats(
   spec to = before.table_of(b)
 
   require plan.has_one_course(course_id), plan.guests.has(a), plan.guests.has(b)
-  require from != to, after.table_of(a) == to, after.table_of(b) == from
+  require after.table_of(a) == to, after.table_of(b) == from
   require every other: GuestId {
     other == a or other == b or after.seats.get(other) == before.seats.get(other)
   }
 
   claim repeats_with(plan, course_id, after) - repeats_with(plan, course_id, before)
-    == acquaintances_at(plan, course_id, before, a, to)
-      - acquaintances_at(plan, course_id, before, a, from)
-      + acquaintances_at(plan, course_id, before, b, from)
-      - acquaintances_at(plan, course_id, before, b, to)
-      - if meet_in_another(plan, course_id, a, b) {
-        Int(from is not none) + Int(to is not none)
-      } else {
-        0
-      }
+    == trade_effect(plan, course_id, before, a, b)
 
-  // First b gets up, then a moves, and then b sits down.
-  risen = without(before, b)
-  moved = without(after, b)
-  one_move_changes_repeats(plan, course_id, before, risen, b)
-  one_move_changes_repeats(plan, course_id, risen, moved, a)
-  one_move_changes_repeats(plan, course_id, moved, after, b)
-  one_move_changes_acquaintances(plan, course_id, before, risen, b, a, to)
-  one_move_changes_acquaintances(plan, course_id, before, risen, b, a, from)
-  one_move_changes_acquaintances(plan, course_id, before, risen, b, b, from)
-  one_move_changes_acquaintances(plan, course_id, risen, moved, a, b, from)
-  prove meet_in_another(plan, course_id, a, b) == meet_in_another(plan, course_id, b, a)
+  if from == to {
+    one_move_changes_repeats(plan, course_id, before, after, a)
+  } else {
+    // First b gets up, then a moves, and then b sits down.
+    risen = without(before, b)
+    moved = without(after, b)
+    one_move_changes_repeats(plan, course_id, before, risen, b)
+    one_move_changes_repeats(plan, course_id, risen, moved, a)
+    one_move_changes_repeats(plan, course_id, moved, after, b)
+    one_move_changes_acquaintances(plan, course_id, before, risen, b, a, to)
+    one_move_changes_acquaintances(plan, course_id, before, risen, b, a, from)
+    one_move_changes_acquaintances(plan, course_id, before, risen, b, b, from)
+    one_move_changes_acquaintances(plan, course_id, risen, moved, a, b, from)
+    prove meet_in_another(plan, course_id, a, b) == meet_in_another(plan, course_id, b, a)
+  }
 }
 
 spec fn pair_repeats(plan: Plan, a: GuestId, b: GuestId) -> Int {
