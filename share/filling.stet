@@ -1,7 +1,8 @@
 // Seats the guests who are still waiting, and leaves everyone else where their host put them.
 import ./outlook { Goal, Outlook }
 import ./plan { Course, Plan }
-import ./seating { GuestId, Seat, Seating, TableId }
+import ./seating { GuestId, Seat, Seating }
+import ./trading { only_moves, with_tables_traded }
 
 // Fills one seat at a time with whoever knows the fewest there, and then swaps the newcomers for as
 // long as that helps. Stays are left until the repeats are as low as they'll go, so that they
@@ -27,78 +28,12 @@ pub fn seat_the_rest(plan: Plan, course: Course) -> Seating {
   outlook.seating
 }
 
-spec fn only_moves(guests: [GuestId], before: Seating, after: Seating) -> Bool {
-  every guest: GuestId {
-    guests.has(guest) or after.seat_of(guest) == before.seat_of(guest)
-  }
-}
-
 fn swap_while_it_helps(edit outlook: Outlook, newcomers: [GuestId], goal: Goal) {
   claim only_moves(newcomers, old outlook.seating, outlook.seating)
 
   while outlook.best_swap(newcomers, goal) is some(swap) {
     outlook.move(swap.pair.first, copy outlook.seating.seats[swap.pair.second])
   }
-}
-
-// Everyone who is at one table.
-data Company { guests: List<GuestId>, table_id: TableId }
-
-fn Company.is_among(self, guests: [GuestId]) -> Bool { @guests.all(it => guests.has(it)) }
-
-// Two whole tables of newcomers can trade places, and everyone keeps their neighbors. That saves
-// stays where any swap of two guests would add a repeat.
-fn with_tables_traded(outlook: Outlook, plan: Plan, newcomers: [GuestId]) -> Seating {
-  claim only_moves(newcomers, outlook.seating, result)
-
-  var companies = plan.tables.keys()
-    .map(table_id => Company { guests: outlook.seating.guests_at(table_id), table_id })
-    .filter(it => not it.guests.is_empty() and it.is_among(newcomers))
-
-  var has_traded = true
-  while has_traded {
-    invariant every company in companies { company.is_among(newcomers) }
-
-    has_traded = false
-    for a in 0..companies.size {
-      invariant every company in companies { company.is_among(newcomers) }
-
-      for b in 0..a {
-        invariant every company in companies { company.is_among(newcomers) }
-
-        if not should_trade(outlook, plan, companies[a], companies[b]) { continue }
-        (companies[a].table_id, companies[b].table_id) =
-          (companies[b].table_id, companies[a].table_id)
-        has_traded = true
-      }
-    }
-  }
-
-  var seats = copy outlook.seating.seats
-  for company in companies {
-    invariant every other: GuestId {
-      newcomers.has(other) or seats.get(other) == outlook.seating.seat_of(other)
-    }
-
-    for at, guest in company.guests {
-      invariant every other: GuestId {
-        newcomers.has(other) or seats.get(other) == outlook.seating.seat_of(other)
-      }
-
-      seats[guest] = Seat { table_id: company.table_id, number: at + 1 }
-    }
-  }
-
-  Seating { seats }
-}
-
-fn should_trade(outlook: Outlook, plan: Plan, a: Company, b: Company) -> Bool {
-  saved = a.guests.sum(guest => outlook.stays_saved(guest, a.table_id, b.table_id))
-    + b.guests.sum(guest => outlook.stays_saved(guest, b.table_id, a.table_id))
-
-  saved > 0
-    and a.guests.size <= plan.tables[b.table_id].seat_count
-    and b.guests.size <= plan.tables[a.table_id].seat_count
 }
 
 data OpenTable { seat_count: Int, free: List<Seat> }

@@ -78,7 +78,7 @@ pub fn Plan.is_sound(self) -> Bool {
 
 // What the page can count on when it's given a plan and one of its courses.
 pub spec fn Plan.is_sound_with(self, course: Course) -> Bool {
-  @is_sound() and @has_one_course(course.id) and any it in @courses { identical(it, course) }
+  @is_sound() and @has_one_course(course.id) and @fits(course.seating)
 }
 
 // Whether this plan differs from an earlier one in nothing but one course's seating.

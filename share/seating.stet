@@ -21,6 +21,13 @@ pub fn Seating.checked(seats: Map<GuestId, Seat>) -> Seating? {
   if has_no_shared_seat(seats) { Seating { seats } } else { none }
 }
 
+// For code that works out the seats itself. It has to prove that none is shared.
+pub fn Seating.unshared(take seats: Map<GuestId, Seat>) -> Seating {
+  proved require has_no_shared_seat(seats)
+
+  Seating { seats }
+}
+
 pub fn Seating.seat_of(self, guest: GuestId) -> Seat? { @seats.get(guest) }
 
 pub spec fn Seating.table_of(self, guest: GuestId) -> TableId? { @seats.get(guest)?.table_id }
