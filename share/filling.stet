@@ -1,77 +1,112 @@
 // Seats the guests who are still waiting, and leaves everyone else where their host put them.
-import ./outlook { Goal, Outlook }
+part proofs/filling
+
+import ./free_seats { are_free, seats_to_fill }
+import ./outlook { Goal, Outlook, swaps_save_what_they_seem_to }
 import ./plan { Course, Plan }
-import ./seating { GuestId, Seat, Seating }
-import ./trading { only_moves, with_tables_traded }
+import ./reseating { repeats_with }
+import ./seating { GuestId, Seat, Seating, TableId }
+import ./stays { stays_with }
+import ./trading { only_moves, seats_the_same_guests, with_tables_traded }
 
 // Fills one seat at a time with whoever knows the fewest there, and then swaps the newcomers for as
 // long as that helps. Stays are left until the repeats are as low as they'll go, so that they
 // never cost one. The result is good, but may not be the best possible.
 pub fn seat_the_rest(plan: Plan, course: Course) -> Seating {
   claim every guest, seat in course.seating.seats { result.seats.get(guest) == seat }
+  claim if plan.fits(course.seating) { plan.fits(result) }
 
-  newcomers = plan.waiting(course.seating)
-  var outlook = Outlook(plan, course), waiting = copy newcomers
-  for seat in seats_to_fill(plan, course.seating, waiting.size) {
-    invariant only_moves(newcomers, course.seating, outlook.seating)
-    invariant every next in waiting { newcomers.has(next) }
-
-    guest = copy (waiting.min_by(it => outlook.known(it, seat.table_id)) else break)
-    waiting.retain(it => it != guest)
-    outlook.move(guest, seat)
+  // It seats everyone, or else fills the room.
+  claim if plan.fits(course.seating) {
+    result.seats.size == min(plan.guests.size, plan.seat_count())
   }
 
+  // No swap of two guests whom it seated would save a repeat, or save a stay without adding one.
+  claim every other: Seating {
+    if plan.is_sound_with(course) and swaps_newcomers(course, result, other) {
+      not is_better(plan, course, other, result)
+    }
+  }
+
+  newcomers = plan.waiting(course.seating)
+  var outlook = Outlook(plan, course)
+  seat_in_turn(edit outlook, newcomers, seats_to_fill(plan, course.seating, newcomers.size))
+  spec filled = outlook.seating
+  prove if plan.fits(course.seating) { plan.fits(filled) and is_complete(plan, filled) }
   swap_while_it_helps(edit outlook, newcomers, :repeats_alone)
   traded = with_tables_traded(outlook, plan, newcomers)
   outlook = Outlook(plan, Course { ..course, seating: traded })
   swap_while_it_helps(edit outlook, newcomers, :repeats_then_stays)
+  proof if plan.fits(course.seating) { complete_seating_size(plan, filled, outlook.seating) }
+  proof if plan.is_sound_with(course) { no_swap_is_better(outlook, course, newcomers) }
   outlook.seating
+}
+
+// Whether two guests who had no seat in the course have been swapped.
+spec fn swaps_newcomers(course: Course, before: Seating, after: Seating) -> Bool {
+  any a: GuestId {
+    any b: GuestId {
+      not course.seating.seats.has(a)
+        and not course.seating.seats.has(b)
+        and after.is_swap_of(before, a, b)
+    }
+  }
+}
+
+spec fn is_better(plan: Plan, course: Course, one: Seating, other: Seating) -> Bool {
+  more_repeats = repeats_with(plan, course.id, one) - repeats_with(plan, course.id, other)
+  more_stays = stays_with(plan, course.id, one) - stays_with(plan, course.id, other)
+  more_repeats < 0 or (more_repeats == 0 and more_stays < 0)
+}
+
+fn seat_in_turn(edit outlook: Outlook, newcomers: [GuestId], seats: [Seat]) {
+  proved require are_free(seats, outlook.plan, outlook.seating)
+  proved require every guest in newcomers {
+    outlook.plan.guests.has(guest) and not outlook.seating.seats.has(guest)
+  }
+
+  claim only_moves(newcomers, old outlook.seating, outlook.seating)
+  claim outlook.carries_on_from(old outlook)
+  claim every seat: Seat {
+    if (old outlook.seating).is_taken(seat) { outlook.seating.is_taken(seat) }
+  }
+
+  claim (every guest in newcomers { outlook.seating.seats.has(guest) })
+    or (seats.size < newcomers.size and every seat in seats { outlook.seating.is_taken(seat) })
+
+  var waiting: List<GuestId> = newcomers
+  for at, seat in seats {
+    invariant only_moves(newcomers, old outlook.seating, outlook.seating)
+    invariant outlook.carries_on_from(old outlook)
+    invariant every it: GuestId {
+      waiting.has(it) == (newcomers.has(it) and not outlook.seating.seats.has(it))
+    }
+
+    invariant waiting.size <= newcomers.size - at
+    invariant every it: Seat {
+      outlook.seating.is_taken(it) == ((old outlook.seating).is_taken(it) or seats[..at].has(it))
+    }
+
+    guest = copy (waiting.min_by(it => outlook.known(it, seat.table_id)) else break)
+    waiting.retain(it => it != guest)
+    spec before = outlook.seating
+    prove not before.is_taken(seat) and not before.seats.has(guest)
+    outlook.move(guest, seat)
+    proof one_more_seat_is_taken(before, outlook.seating, guest, seat)
+  }
 }
 
 fn swap_while_it_helps(edit outlook: Outlook, newcomers: [GuestId], goal: Goal) {
   claim only_moves(newcomers, old outlook.seating, outlook.seating)
+  claim seats_the_same_guests(old outlook.seating, outlook.seating)
+  claim outlook.carries_on_from(old outlook)
+  claim if outlook.is_accurate() { outlook.has_no_helpful_swap(newcomers, goal) }
 
   while outlook.best_swap(newcomers, goal) is some(swap) {
+    invariant only_moves(newcomers, old outlook.seating, outlook.seating)
+    invariant seats_the_same_guests(old outlook.seating, outlook.seating)
+    invariant outlook.carries_on_from(old outlook)
+
     outlook.move(swap.pair.first, copy outlook.seating.seats[swap.pair.second])
   }
-}
-
-data OpenTable { seat_count: Int, free: List<Seat> }
-
-fn OpenTable.is_unused(self) -> Bool { @free.size == @seat_count }
-fn OpenTable.seated(self) -> Int { @seat_count - @free.size }
-
-spec fn are_free(seats: [Seat], seating: Seating) -> Bool {
-  every seat in seats { seating.guest_in(seat) is none }
-}
-
-// Sitting alone never makes a repeat, so the tables are chosen first, without counting any. Another
-// is opened only when those in use are too few, and then the emptiest gets each next guest.
-fn seats_to_fill(plan: Plan, seating: Seating, count: Int) -> List<Seat> {
-  claim are_free(result, seating)
-
-  tables = plan.tables.map((id, saved) => OpenTable {
-    seat_count: saved.seat_count,
-    free: plan.seats_at(id).filter(seat => seating.guest_in(seat) is none),
-  })
-
-  var in_use = tables.filter(it => not it.is_unused())
-  for spare in tables.filter(it => it.is_unused()) {
-    invariant every open in in_use { are_free(open.free, seating) }
-
-    if in_use.sum(it => it.free.size) < count { in_use.push(spare) }
-  }
-
-  var chosen = List<Seat>()
-  while chosen.size < count {
-    invariant are_free(chosen, seating)
-    invariant every open in in_use { are_free(open.free, seating) }
-
-    in_use.retain(it => not it.free.is_empty())
-    if in_use.is_empty() { break }
-    in_use.sort_by(it => it.seated())
-    chosen.push(in_use[0].free.remove(0))
-  }
-
-  chosen
 }

@@ -95,3 +95,15 @@ test "a course gets no more repeats than if nobody could stay" (recipe: Recipe) 
   (limit, _) = repeats_and_stays(plan, 0, seat_the_rest(with_pause, plan.courses[0]))
   expect repeats <= limit
 }
+
+test "another table is opened only when those in use are too few" (recipe: Recipe) {
+  for kept_count in [0, 2, 5] {
+    plan = partly_cleared(recipe.plan(), 0, kept_count)
+    seating = seat_the_rest(plan, plan.courses[0])
+    in_use = plan.tables.keys().filter(id => not seating.guests_at(id).is_empty())
+    last_opened =
+      in_use.last_where(id => plan.courses[0].seating.guests_at(id).is_empty()) else continue
+    others = in_use.filter(id => id != last_opened)
+    expect others.sum(id => plan.tables[id].seat_count) < plan.guests.size
+  }
+}

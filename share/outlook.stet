@@ -133,6 +133,14 @@ fn Outlook.count_in(edit self, guest: GuestId, step: Int) {
   }
 }
 
+// Whether moves have left it about the same course, and as trustworthy as it was.
+pub spec fn Outlook.carries_on_from(self, earlier: Outlook) -> Bool {
+  identical(@plan, earlier.plan)
+    and @course_id == earlier.course_id
+    and (if @plan.fits(earlier.seating) { @plan.fits(@seating) })
+    and if earlier.is_accurate() { @is_accurate() }
+}
+
 pub fn Outlook.move(edit self, guest: GuestId, seat: Seat) {
   claim identical(self, Outlook {
     ..old self,
@@ -234,11 +242,19 @@ fn Outlook.is_well_placed(self, guest: GuestId) -> Bool {
     and @stays_at(guest, seat.table_id) == 0
 }
 
+pub spec fn Outlook.has_no_helpful_swap(self, movable: [GuestId], goal: Goal) -> Bool {
+  every a in movable {
+    every b in movable { @does_no_more_than(none, goal, a, b) }
+  }
+}
+
 // The swap between two of these guests that does the most for the goal, if any helps.
 pub fn Outlook.best_swap(self, movable: [GuestId], goal: Goal) -> Swap? {
   claim if result is some(swap) {
     movable.has(swap.pair.first) and movable.has(swap.pair.second)
   }
+
+  claim if result is some(swap) { @seating.seats.has(swap.pair.first) }
 
   claim if @is_accurate() {
     @has_true_figure(result) and every a in movable {

@@ -44,6 +44,10 @@ pub fn Plan.pinned_notice(self, guest: GuestId) -> Text {
 pub fn Plan.is_pinned(self, guest: GuestId) -> Bool { @pins.seats.has(guest) }
 
 pub fn Plan.waiting(self, seating: Seating) -> List<GuestId> {
+  claim every guest: GuestId {
+    result.has(guest) == (@guests.has(guest) and not seating.seats.has(guest))
+  }
+
   @guests.keys().filter(guest => not seating.seats.has(guest))
 }
 
@@ -54,7 +58,19 @@ pub fn Plan.has_seat(self, seat: Seat) -> Bool {
 // Every seat in the room, table by table.
 pub fn Plan.seats(self) -> List<Seat> { @tables.keys().flat_map(id => @seats_at(id)) }
 
+pub spec fn Plan.seat_count(self) -> Int {
+  @tables.keys().sum(id => @tables.get(id)?.seat_count else 0)
+}
+
 pub fn Plan.seats_at(self, table_id: TableId) -> List<Seat> {
+  claim every seat: Seat {
+    result.has(seat) == (seat.table_id == table_id and @has_seat(seat))
+  } by {
+    prove if seat.table_id == table_id and @has_seat(seat) { result[seat.number - 1] == seat }
+  }
+
+  claim result.all_distinct(it => it)
+
   List.filled_by(@tables.get(table_id)?.seat_count else 0, at => Seat { table_id, number: at + 1 })
 }
 

@@ -32,6 +32,10 @@ pub fn Seating.seat_of(self, guest: GuestId) -> Seat? { @seats.get(guest) }
 
 pub spec fn Seating.table_of(self, guest: GuestId) -> TableId? { @seats.get(guest)?.table_id }
 
+pub spec fn Seating.is_taken(self, seat: Seat) -> Bool {
+  any _, taken in @seats { taken == seat }
+}
+
 pub fn Seating.guest_in(self, seat: Seat) -> GuestId? {
   claim if result is some(guest) {
     @seats.get(guest) == seat

@@ -1,0 +1,84 @@
+// Lemmas about how many guests a filled course has, and the swaps that are left in it.
+part of filling
+
+spec fn is_complete(plan: Plan, seating: Seating) -> Bool {
+  (every guest, _ in plan.guests { seating.seats.has(guest) }) or every seat: Seat {
+    if plan.has_seat(seat) { seating.is_taken(seat) }
+  }
+}
+
+proof fn one_more_seat_is_taken(before: Seating, after: Seating, guest: GuestId, seat: Seat) {
+  require not before.seats.has(guest), after.seats.get(guest) == seat
+  require every other: GuestId {
+    other == guest or after.seats.get(other) == before.seats.get(other)
+  }
+
+  claim every it: Seat { after.is_taken(it) == (it == seat or before.is_taken(it)) }
+}
+
+spec fn numbered_seats(table_id: TableId, count: Size) -> [Seat] {
+  claim result.size == count and result.all_distinct(it => it)
+  claim every seat: Seat {
+    result.has(seat) == (seat.table_id == table_id and 1 <= seat.number <= count)
+  }
+
+  if count == 0 {
+    []
+  } else {
+    numbered_seats(table_id, count - 1) + [Seat { table_id, number: count }]
+  }
+}
+
+spec fn seats_of(plan: Plan, table_ids: [TableId]) -> [Seat] {
+  first = table_ids.first() else return []
+  numbered_seats(first, plan.tables.get(first)?.seat_count else 0) + seats_of(plan, table_ids[1..])
+}
+
+proof fn each_seat_once(plan: Plan, table_ids: [TableId]) {
+  require table_ids.all_distinct(it => it)
+
+  spec seats = seats_of(plan, table_ids)
+  claim seats.size == table_ids.sum(id => plan.tables.get(id)?.seat_count else 0)
+  claim every seat: Seat {
+    seats.has(seat) == (table_ids.has(seat.table_id) and plan.has_seat(seat))
+  }
+
+  claim seats.all_distinct(it => it)
+
+  if table_ids.size > 0 { each_seat_once(plan, table_ids[1..]) }
+}
+
+proof fn complete_seating_size(plan: Plan, filled: Seating, rearranged: Seating) {
+  require plan.fits(filled), is_complete(plan, filled), seats_the_same_guests(filled, rearranged)
+  claim rearranged.seats.size == min(plan.guests.size, plan.seat_count())
+
+  (seated, taken, room) =
+    (filled.seats.keys(), filled.seats.values(), seats_of(plan, plan.tables.keys()))
+  pigeonhole(seated, it => it, rearranged.seats.keys())
+  pigeonhole(rearranged.seats.keys(), it => it, seated)
+  each_seat_once(plan, plan.tables.keys())
+  pigeonhole(seated, it => it, plan.guests.keys())
+  pigeonhole(taken, it => it, room)
+  if every guest, _ in plan.guests { filled.seats.has(guest) } {
+    pigeonhole(plan.guests.keys(), it => it, seated)
+  } else {
+    pigeonhole(room, it => it, taken)
+  }
+}
+
+proof fn no_swap_is_better(outlook: Outlook, course: Course, newcomers: [GuestId]) {
+  require outlook.is_accurate(),
+    outlook.course_id == course.id,
+    outlook.has_no_helpful_swap(newcomers, :repeats_then_stays)
+  require every guest, _ in outlook.plan.guests {
+    course.seating.seats.has(guest) or newcomers.has(guest)
+  }
+
+  claim every other: Seating {
+    if swaps_newcomers(course, outlook.seating, other) {
+      not is_better(outlook.plan, course, other, outlook.seating)
+    }
+  }
+
+  swaps_save_what_they_seem_to(outlook)
+}
