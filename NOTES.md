@@ -4,7 +4,8 @@
 - **Should "Seat them for me" open a spare table to save stays?** Here it doesn't, since that table may not be laid. So four guests with two tables of four stay at the first all evening, and are marked.
 
 ## Rules that always hold
-- A host can change only their own course, and hosts at most one course of a dinner.
+- A host who isn't an organizer can change only their own course. Nobody hosts two courses of a dinner.
+- Nobody arranges a course that someone else hosts. An organizer's changes to the guests, tables and pins move only those in it who have to move.
 - A pinned guest is in their pinned seat in every course. A host can never move them.
 - Nobody has two seats in one course, and no seat has two guests.
 - Only guests on the list are seated, and only in seats that exist.

@@ -12,6 +12,7 @@ Open http://127.0.0.1:8081, sign in as that admin, and plan a dinner. Invite the
 Proved, by `stet prove --thorough`:
 - Whichever mutation they call, someone who isn't an organizer can change nothing about a dinner but the seating of the course that they host.
 - After every mutation, each pinned guest has their pinned seat in every course, and only listed guests are seated, in seats that exist.
+- Nobody can arrange a course that someone else hosts, not even an organizer, whether or not they host another. No change of theirs moves a guest in it, unless that guest is pinned or struck off, or their seat is removed or has someone pinned to it.
 - No mutation changes a locked plan, or deletes its dinner.
 - The check on a proposed seating passes exactly when it keeps the pins, has only real guests and seats, and puts no two guests in one seat. That it's then saved is only tested.
 - A guest's count of meetings is the number of different guests that they share a table with, and every further sharing is one of their repeats. The dinner's totals are half of all the guests' together. The list of repeated pairs has each pair who share a table more than once, just once, and no others.
@@ -23,7 +24,7 @@ Proved, by `stet prove --thorough`:
 
 Nobody can have two seats in a course, or host two courses, because the saved types can't express it. The server checks on every call that an accepted suggestion lowers the repeats.
 
-The rest is only tested, by `stet test --thorough --scripts`, which also needs Chromium and Python 3. That includes all that the page shows, and that an organizer stays out of a course that someone else hosts. The suggestion, and each move's effect on the repeats, are compared with a full recount on generated dinners. A recount also tests that "Seat them for me" leaves no swap among the guests it seated that would save a repeat, or save a stay without adding one. Scenes cover people acting at once, screens that are behind, lost replies and crashes.
+The rest is only tested, by `stet test --thorough --scripts`, which also needs Chromium and Python 3. That includes all that the page shows. The suggestion, and each move's effect on the repeats, are compared with a full recount on generated dinners. A recount also tests that "Seat them for me" leaves no swap among the guests it seated that would save a repeat, or save a stay without adding one. Scenes cover people acting at once, screens that are behind, lost replies and crashes.
 
 ## Finding your way
 - NOTES.md has the rules, and the questions that the brief left open.

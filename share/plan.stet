@@ -26,6 +26,8 @@ pub data Plan {
 
 pub fn Plan.course(self, id: CourseId) -> read Course? { @courses.first_where(it => it.id == id) }
 
+pub fn Plan.has_course(self, id: CourseId) -> Bool { @courses.any(it => it.id == id) }
+
 pub spec fn Plan.has_one_course(self, id: CourseId) -> Bool {
   @courses.count(it => it.id == id) == 1
 }
@@ -105,4 +107,31 @@ pub fn Plan.only_reseats(self, earlier: Plan, course_id: CourseId) -> Bool {
   @courses[at] == Course { ..earlier.courses[at], seating: @courses[at].seating }
     and @courses[..at] == earlier.courses[..at]
     and @courses[at + 1..] == earlier.courses[at + 1..]
+}
+
+// Whether a course is still seated as it was in an earlier plan, as far as this plan's guests,
+// tables and pins allow. That's true of one that has been added or removed since.
+pub fn Plan.leaves_alone(self, earlier: Plan, course_id: CourseId) -> Bool {
+  if not earlier.has_course(course_id) { return true }
+  @courses.all(now => {
+    now.id != course_id
+      or earlier.courses.any(was => was.id == course_id and @forces(was.seating, now.seating))
+  })
+}
+
+pub spec fn Plan.leaves_all_alone(self, earlier: Plan) -> Bool {
+  opaque
+
+  every course_id: CourseId { @leaves_alone(earlier, course_id) }
+}
+
+// Whether each guest who has moved had to, because they're pinned, or their seat has gone or has
+// someone pinned to it.
+pub fn Plan.forces(self, was: Seating, now: Seating) -> Bool {
+  @guests.all((guest, _) => {
+    now.seats.get(guest) == was.seats.get(guest)
+      or @pins.seats.has(guest)
+      or (was.seats.get(guest) is some(seat)
+        and (not @has_seat(seat) or @pins.guest_in(seat) is not none))
+  })
 }

@@ -45,17 +45,27 @@ fn check_unlocked(saved: Dinner) {
   }
 }
 
+spec fn is_theirs_to_arrange(user: User, saved: Dinner, course_id: CourseId) -> Bool {
+  if any _, hosted in saved.hosts { hosted == course_id } {
+    saved.hosts.get(user.id) == course_id
+  } else {
+    user.role >= Role.organizer.rank()
+  }
+}
+
 // The dinner's screen asks this too, so the page offers only what the server would allow.
 pub fn may_arrange(user: User, saved: Dinner, course_id: CourseId) -> Bool {
+  claim result == is_theirs_to_arrange(user, saved, course_id)
+
   saved.hosts.get(user.id) == course_id or (is_organizer(user) and saved.host_of(course_id) is none)
 }
 
 pub fn to_arrange(db: State, user: User, id: Str, course_id: CourseId) -> Dinner {
   claim if succeeds { identical(dinner_in(db.dinners.row(id), id), some(result)) }
-  claim if succeeds { not result.is_locked }
-  claim if succeeds {
-    user.role >= Role.organizer.rank() or result.hosts.get(user.id) == course_id
-  }
+  claim succeeds
+    == (dinner_in(db.dinners.row(id), id) is some(it)
+      and not it.is_locked
+      and is_theirs_to_arrange(user, it, course_id))
 
   saved = to_see(db, user, id)
   if not may_arrange(user, saved, course_id) {

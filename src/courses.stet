@@ -14,6 +14,7 @@ export mutation add(organizer: Staff, edit db: State, id: Text, name: Name) {
 
 // A new course starts with just the pinned guests seated.
 pub fn append(edit saved: Dinner, name: Name) {
+  claim if succeeds { saved.plan.leaves_all_alone(old saved.plan) }
   claim if succeeds and (old saved.plan).is_sound() { saved.plan.is_sound() }
 
   if saved.plan.courses.size >= max_courses {
@@ -22,6 +23,7 @@ pub fn append(edit saved: Dinner, name: Name) {
 
   check_name_is_free(name, saved.plan.courses.map(other => Text(other.name)))
   course_id = CourseId(saved.new_id())
+  if saved.plan.has_course(course_id) { panic("an id is never used twice") }
   saved.plan.courses.push(Course { id: course_id, name, seating: saved.plan.pins })
 }
 
@@ -40,6 +42,7 @@ export mutation rename(
 }
 
 fn set_name(edit plan: Plan, course_id: CourseId, name: Name) {
+  claim if succeeds { plan.leaves_all_alone(old plan) }
   claim if succeeds and (old plan).is_sound() { plan.is_sound() }
 
   others = plan.courses.filter(other => other.id != course_id)
@@ -63,6 +66,7 @@ export mutation reorder(
 }
 
 fn move_before(edit plan: Plan, course_id: CourseId, before: CourseId?) {
+  claim if succeeds { plan.leaves_all_alone(old plan) }
   claim if succeeds and (old plan).is_sound() { plan.is_sound() }
 
   moved = plan.courses.remove(position_of(plan, course_id))
@@ -81,6 +85,7 @@ export mutation remove(organizer: Staff, edit db: State, id: Text, seen: Seen<Co
 }
 
 fn take_away(edit plan: Plan, course_id: CourseId) {
+  claim if succeeds { plan.leaves_all_alone(old plan) }
   claim if (old plan).is_sound() { plan.is_sound() }
 
   _ = plan.courses.remove(position_of(plan, course_id))

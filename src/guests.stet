@@ -13,9 +13,10 @@ export mutation add(organizer: Staff, edit db: State, id: Text, names: Text) {
   var saved = access.to_replan(db, organizer, id)
   typed = names.lines().map(line => Text(unicode.trim(line))).filter(line => not line.is_empty())
   if typed.is_empty() { fail calls.invalid("Enter at least one name.") }
-  spec was_sound = saved.plan.is_sound()
+  spec was = saved.plan
   for line in typed {
-    invariant if was_sound { saved.plan.is_sound() }
+    invariant if was.is_sound() { saved.plan.is_sound() }
+    invariant identical(saved.plan.courses, was.courses)
 
     name = Name.of(line)
       else fail calls.invalid("Put each name on a line of its own, in up to 60 characters.")
@@ -62,6 +63,7 @@ export mutation remove(
 }
 
 fn put(edit plan: Plan, guest_id: GuestId, guest: Guest) {
+  claim identical(plan.courses, old plan.courses)
   claim if succeeds and (old plan).is_sound() { plan.is_sound() }
 
   others = plan.guests.filter((other, _) => other != guest_id)
@@ -70,6 +72,7 @@ fn put(edit plan: Plan, guest_id: GuestId, guest: Guest) {
 }
 
 fn strike_off(edit plan: Plan, guest_id: GuestId) {
+  claim plan.leaves_all_alone(old plan)
   claim if (old plan).is_sound() { plan.is_sound() }
 
   plan.pins = plan.pins.without(guest_id)

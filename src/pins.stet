@@ -45,6 +45,7 @@ fn check_available(plan: Plan, guest_id: GuestId, seat: Seat) {
 }
 
 fn pin_in_every_course(edit plan: Plan, guest_id: GuestId, seat: Seat) {
+  claim if succeeds { plan.leaves_all_alone(old plan) }
   claim if succeeds and (old plan).is_sound() { plan.is_sound() }
 
   check_available(plan, guest_id, seat)
@@ -63,6 +64,7 @@ fn pin_in_every_course(edit plan: Plan, guest_id: GuestId, seat: Seat) {
 }
 
 fn release(edit plan: Plan, guest_id: GuestId) {
+  claim identical(plan.courses, old plan.courses)
   claim if (old plan).is_sound() { plan.is_sound() }
 
   plan.pins = plan.pins.without(guest_id)

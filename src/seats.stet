@@ -53,6 +53,10 @@ fn check_fewer_repeats(before: Plan, after: Plan) {
 }
 
 fn reseat(edit plan: Plan, course_id: CourseId, seen: Seats, wanted: Seats) {
+  claim if succeeds {
+    every other: CourseId { other == course_id or plan.leaves_alone(old plan, other) }
+  }
+
   claim if succeeds { plan.only_reseats(old plan, course_id) }
   claim if succeeds and (old plan).is_sound() { plan.is_sound() }
 

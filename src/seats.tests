@@ -6,6 +6,8 @@ import ../share/plan { Guest, Table }
 import ./account { joined }
 import ./main { play }
 import ./party { small_party }
+import ./people { invited }
+import ./dinners
 import ./guests
 import ./tables
 
@@ -134,5 +136,21 @@ test "a request that names one guest twice can't give them two seats" {
     body = "\{{course},\"seen\":[],\"wanted\":[{both.join(",")}]}"
     expect party.organizer.post("/_calls/seats/arrange", body).contains("appears twice")
     expect party.sketches()[1] == "... ..."
+  })
+}
+
+test "an organizer who hosts a course arranges it and those with no host, but not another's" {
+  play(() => {
+    party = small_party()
+    (olga, olga_id) = invited("olga", :organizer)
+    party.give("Starter", olga_id)
+    _ = party.host("hana", "Main")
+    olga.send(party.arranging("Starter", "abc def"))
+    olga.send(party.arranging("Dessert", "ace bdf"))
+    expect olga.send(party.arranging("Main", "abc def")) fails e and e.kind is :forbidden
+    expect party.seat("Starter", "fed cba") fails e and e.kind is :forbidden
+    expect party.sketches() == ["abc def", "... ...", "ace bdf"]
+    expect olga.send(Server.dinners.board(party.id)).arrangeable
+      == [party.course("Starter").id, party.course("Dessert").id]
   })
 }

@@ -59,6 +59,16 @@ pub State is saved_state.Stored {
       tx.keeps_rule("a host can change only their own course", is_organizer or only_own_course)
     proved require kept_own_course
 
+    // This binds organizers too, whether or not they host a course themselves.
+    hosts_respected = dinners.all_changes(before.dinners, (id, old_row, new_row) => {
+      was = contents(old_row, id) else return true
+      now = contents(new_row, id) else return true
+      respects_other_hosts(tx.user_id, was, now)
+    })
+
+    kept_out = tx.keeps_rule("nobody arranges a course that someone else hosts", hosts_respected)
+    proved require kept_out
+
     stays_sound = dinners.all_changes(before.dinners, (id, old_row, new_row) => {
       was_sound = contents(old_row, id)?.plan.is_sound() else true
       is_sound = contents(new_row, id)?.plan.is_sound() else true
@@ -78,6 +88,16 @@ pub State is saved_state.Stored {
     kept_lock = tx.keeps_rule("a locked plan doesn't change", lock_holds)
     proved require kept_lock
   }
+}
+
+fn respects_other_hosts(user_id: Str, was: Dinner, now: Dinner) -> Bool {
+  claim if identical(now.plan.courses, was.plan.courses) or now.plan.leaves_all_alone(was.plan) {
+    result
+  }
+
+  was.hosts.all(
+    (_, hosted) => was.hosts.get(user_id) == hosted or now.plan.leaves_alone(was.plan, hosted)
+  )
 }
 
 // The claim spares each mutation's proof from comparing two plans part by part.

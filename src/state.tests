@@ -62,6 +62,42 @@ test "a host can change only their own course" {
   expect not may_edit("hana", it => { it.hosts["hana"] = CourseId(2) })
 }
 
+test "an organizer stays out of someone else's course, even if they host another" {
+  var from = supper()
+  if each(true, false) { from.hosts["olga"] = CourseId(2) }
+  role = each(Role.organizer, Role.admin)
+  changed = sketched(each("acb de.", "abc d.e", "abc d..", "abc def"))
+  expect not may_edit("olga", role, from, it => { it.plan.courses[0].seating = changed })
+  expect may_edit("olga", role, from, it => { it.plan.courses[1].seating = changed })
+  expect may_edit("hana", role, from, it => { it.plan.courses[0].seating = changed })
+  expect not may_edit("olga", role, from, it => {
+    it.dismiss_host(CourseId(1))
+    it.plan.courses[0].seating = changed
+  })
+}
+
+// Pins d to b's seat, and leaves Hana's course as it's sketched.
+fn may_pin_leaving(sketch: Str) -> Bool {
+  may_edit("olga", :organizer, it => {
+    it.plan.pins = sketched("ad")
+    it.plan.courses[0].seating = sketched(sketch)
+  })
+}
+
+// Takes away the first table's third seat, and leaves Hana's course as it's sketched.
+fn may_shrink_leaving(sketch: Str) -> Bool {
+  may_edit("olga", :organizer, it => {
+    it.plan.tables[TableId(1)].seat_count = 2
+    it.plan.courses[0].seating = sketched(sketch)
+    it.plan.courses[1].seating = sketched("ad bc.")
+  })
+}
+
+test "a pin or a smaller table moves only those in a host's course who have to move" {
+  expect may_pin_leaving("adc be.") and not may_pin_leaving("ade bc.")
+  expect may_shrink_leaving("ab de.") and not may_shrink_leaving("ab ed.")
+}
+
 test "a pinned guest has their seat in every course" {
   role = each(Role.member, Role.organizer)
   moved = sketched(each("bac de.", "dbc ae.", ".bc de."))

@@ -2,7 +2,7 @@
 import calls { Edit, Seen }
 import server/backend { Staff }
 import ../share/plan { Course, max_tables, Name, Plan, SeatCount, Table }
-import ../share/seating { TableId }
+import ../share/seating { GuestId, TableId }
 import ./access
 import ./dinner { check_name_is_free, is_name_taken }
 import ./state { State }
@@ -21,12 +21,13 @@ export mutation add(
     fail calls.invalid("A dinner can have up to {max_tables} tables.")
   }
 
-  spec was_sound = saved.plan.is_sound()
+  spec was = saved.plan
   for _ in 0..count {
-    invariant if was_sound { saved.plan.is_sound() }
+    invariant if was.is_sound() { saved.plan.is_sound() }
+    invariant identical(saved.plan.courses, was.courses)
 
     (table_id, name) = (TableId(saved.new_id()), unused_name(saved.plan))
-    put(edit saved.plan, table_id, Table { name, seat_count })
+    add_one(edit saved.plan, table_id, Table { name, seat_count })
   }
 
   db.save(id, saved)
@@ -72,22 +73,41 @@ fn unused_name(plan: Plan) -> Name {
   "Table {number}"
 }
 
+fn add_one(edit plan: Plan, table_id: TableId, wanted: Table) {
+  claim identical(plan.courses, old plan.courses)
+  claim if (old plan).is_sound() { plan.is_sound() }
+
+  if plan.tables.has(table_id) { panic("an id is never used twice") }
+  plan.tables[table_id] = wanted
+}
+
 fn put(edit plan: Plan, table_id: TableId, wanted: Table) {
+  claim if succeeds { plan.leaves_all_alone(old plan) }
   claim if succeeds and (old plan).is_sound() { plan.is_sound() }
 
   clear_seats(edit plan, table_id, wanted.seat_count)
   plan.tables[table_id] = wanted
+
+  proof clearing_is_forced(old plan, plan, table_id, wanted.seat_count)
 }
 
 fn take_away(edit plan: Plan, table_id: TableId) {
+  claim if succeeds { plan.leaves_all_alone(old plan) }
   claim if succeeds and (old plan).is_sound() { plan.is_sound() }
 
   clear_seats(edit plan, table_id, 0)
   plan.tables.retain((other, _) => other != table_id)
+
+  proof clearing_is_forced(old plan, plan, table_id, 0)
+  prove if (old plan).is_sound() { plan.fits(plan.pins) }
+  prove if (old plan).is_sound() {
+    every course in plan.courses { plan.fits(course.seating) }
+  }
 }
 
 // Empties all but a table's first `kept` seats, in every course. A pin isn't dropped unnoticed.
 fn clear_seats(edit plan: Plan, table_id: TableId, kept: Int) {
+  claim if succeeds { only_clears(old plan.courses, plan.courses, table_id, kept) }
   claim if succeeds and (old plan).is_sound() { plan.is_sound() }
   claim if succeeds {
     plan.pins.is_empty_after(table_id, kept)
@@ -105,4 +125,25 @@ fn clear_seats(edit plan: Plan, table_id: TableId, kept: Int) {
     ..course,
     seating: course.seating.without_seats_after(table_id, kept),
   })
+}
+
+// Whether each course still has everyone where they were, apart from those in the seats after
+// `kept`.
+spec fn only_clears(before: [Course], after: [Course], table_id: TableId, kept: Int) -> Bool {
+  opaque
+
+  after.size == before.size and every at, now in after {
+    now.id == before[at].id and every guest: GuestId {
+      now.seating.seats.get(guest) == before[at].seating.seats.get(guest)
+        or (before[at].seating.seats.get(guest) is some(seat)
+          and seat.table_id == table_id
+          and seat.number > kept)
+    }
+  }
+}
+
+proof fn clearing_is_forced(was: Plan, now: Plan, table_id: TableId, kept: Int) {
+  require only_clears(was.courses, now.courses, table_id, kept)
+  require (now.tables.get(table_id)?.seat_count else 0) == kept
+  claim now.leaves_all_alone(was)
 }
