@@ -5,6 +5,7 @@
 
 ## Rules that always hold
 - A host who isn't an organizer can change only their own course. Nobody hosts two courses of a dinner.
+- A course has at most one host, and removing the course dismisses them.
 - Nobody arranges a course that someone else hosts. An organizer's changes to the guests, tables and pins move only those in it who have to move.
 - A pinned guest is in their pinned seat in every course. A host can never move them.
 - Nobody has two seats in one course, and no seat has two guests.

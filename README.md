@@ -12,6 +12,7 @@ Open http://127.0.0.1:8081, sign in as that admin, and plan a dinner. Invite the
 Proved, by `stet prove --thorough`:
 - Whichever mutation they call, someone who isn't an organizer can change nothing about a dinner but the seating of the course that they host.
 - After every mutation, each pinned guest has their pinned seat in every course, and only listed guests are seated, in seats that exist.
+- After every mutation, each course has an id of its own and at most one host, and each host's course exists.
 - Nobody can arrange a course that someone else hosts, not even an organizer, whether or not they host another. No change of theirs moves a guest in it, unless that guest is pinned or struck off, or their seat is removed or has someone pinned to it.
 - No mutation changes a locked plan, or deletes its dinner.
 - The check on a proposed seating passes exactly when it keeps the pins, has only real guests and seats, and puts no two guests in one seat. That it's then saved is only tested.

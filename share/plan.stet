@@ -32,6 +32,13 @@ pub spec fn Plan.has_one_course(self, id: CourseId) -> Bool {
   @courses.count(it => it.id == id) == 1
 }
 
+// Whether no course has been added or removed, though their order may have changed.
+pub spec fn Plan.has_courses_of(self, earlier: Plan) -> Bool {
+  opaque
+
+  is_permutation(@courses.map(it => it.id), earlier.courses.map(it => it.id))
+}
+
 pub fn Plan.guest_name(self, id: GuestId) -> Text { @guests.get(id)?.name else "A former guest" }
 pub fn Plan.table_name(self, id: TableId) -> Text { @tables.get(id)?.name else "A former table" }
 

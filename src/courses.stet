@@ -14,6 +14,7 @@ export mutation add(organizer: Staff, edit db: State, id: Text, name: Name) {
 
 // A new course starts with just the pinned guests seated.
 pub fn append(edit saved: Dinner, name: Name) {
+  claim if succeeds and (old saved).has_orderly_courses() { saved.has_orderly_courses() }
   claim if succeeds { saved.plan.leaves_all_alone(old saved.plan) }
   claim if succeeds and (old saved.plan).is_sound() { saved.plan.is_sound() }
 
@@ -42,6 +43,7 @@ export mutation rename(
 }
 
 fn set_name(edit plan: Plan, course_id: CourseId, name: Name) {
+  claim if succeeds { plan.has_courses_of(old plan) }
   claim if succeeds { plan.leaves_all_alone(old plan) }
   claim if succeeds and (old plan).is_sound() { plan.is_sound() }
 
@@ -66,6 +68,7 @@ export mutation reorder(
 }
 
 fn move_before(edit plan: Plan, course_id: CourseId, before: CourseId?) {
+  claim if succeeds { plan.has_courses_of(old plan) }
   claim if succeeds { plan.leaves_all_alone(old plan) }
   claim if succeeds and (old plan).is_sound() { plan.is_sound() }
 
@@ -79,16 +82,17 @@ export mutation remove(organizer: Staff, edit db: State, id: Text, seen: Seen<Co
   var saved = access.to_replan(db, organizer, id)
   course_id = seen.value.id
   seen.check_unchanged(find(saved.plan, course_id))
-  take_away(edit saved.plan, course_id)
-  saved.dismiss_host(course_id)
+  take_away(edit saved, course_id)
   db.save(id, saved)
 }
 
-fn take_away(edit plan: Plan, course_id: CourseId) {
-  claim if succeeds { plan.leaves_all_alone(old plan) }
-  claim if (old plan).is_sound() { plan.is_sound() }
+fn take_away(edit saved: Dinner, course_id: CourseId) {
+  claim if succeeds and (old saved).has_orderly_courses() { saved.has_orderly_courses() }
+  claim if succeeds { saved.plan.leaves_all_alone(old saved.plan) }
+  claim if (old saved.plan).is_sound() { saved.plan.is_sound() }
 
-  _ = plan.courses.remove(position_of(plan, course_id))
+  _ = saved.plan.courses.remove(position_of(saved.plan, course_id))
+  saved.dismiss_host(course_id)
 }
 
 pub fn find(plan: Plan, course_id: CourseId) -> Course {

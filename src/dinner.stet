@@ -20,12 +20,44 @@ pub data Dinner {
   last_id: Int = 0,
 }
 
+// Whether each course has an id of its own and at most one host, and each host's course exists.
+pub fn Dinner.has_orderly_courses(self) -> Bool {
+  claim result == are_orderly(@plan.courses.map(it => it.id), @hosts)
+
+  ids = @plan.courses.map(it => it.id)
+  for at, id in ids {
+    if ids[..at].has(id) { return false }
+  }
+
+  @hosts.all((host_id, hosted) => {
+    ids.has(hosted) and @hosts.all((other, theirs) => other == host_id or theirs != hosted)
+  })
+}
+
+spec fn are_orderly(ids: [CourseId], hosts: Map<Text, CourseId>) -> Bool {
+  opaque
+
+  ids.all_distinct(it => it) and every host_id, hosted in hosts {
+    ids.has(hosted) and every other, theirs in hosts { other == host_id or theirs != hosted }
+  }
+}
+
+// So what's proved about the page's advice applies to every course of every saved dinner.
+pub proof fn saved_courses_are_sound(saved: Dinner) {
+  require saved.plan.is_sound(), saved.has_orderly_courses()
+  claim every course in saved.plan.courses { saved.plan.is_sound_with(course) }
+}
+
 pub fn Dinner.host_of(self, course_id: CourseId) -> Text? {
   @hosts.keys().first_where(host_id => @hosts.get(host_id) == course_id)
 }
 
 pub fn Dinner.dismiss_host(edit self, course_id: CourseId) {
   claim identical(@plan, old @plan)
+  claim every host_id: Text {
+    @hosts.get(host_id)
+      == if (old @hosts).get(host_id) == course_id { none } else { (old @hosts).get(host_id) }
+  }
 
   @hosts.retain((_, hosted) => hosted != course_id)
 }

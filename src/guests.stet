@@ -13,10 +13,10 @@ export mutation add(organizer: Staff, edit db: State, id: Text, names: Text) {
   var saved = access.to_replan(db, organizer, id)
   typed = names.lines().map(line => Text(unicode.trim(line))).filter(line => not line.is_empty())
   if typed.is_empty() { fail calls.invalid("Enter at least one name.") }
-  spec was = saved.plan
+  spec was = saved
   for line in typed {
-    invariant if was.is_sound() { saved.plan.is_sound() }
-    invariant identical(saved.plan.courses, was.courses)
+    invariant if was.plan.is_sound() { saved.plan.is_sound() }
+    invariant identical(saved.plan.courses, was.plan.courses) and identical(saved.hosts, was.hosts)
 
     name = Name.of(line)
       else fail calls.invalid("Put each name on a line of its own, in up to 60 characters.")
@@ -72,6 +72,7 @@ fn put(edit plan: Plan, guest_id: GuestId, guest: Guest) {
 }
 
 fn strike_off(edit plan: Plan, guest_id: GuestId) {
+  claim plan.has_courses_of(old plan)
   claim plan.leaves_all_alone(old plan)
   claim if (old plan).is_sound() { plan.is_sound() }
 

@@ -45,6 +45,7 @@ fn check_available(plan: Plan, guest_id: GuestId, seat: Seat) {
 }
 
 fn pin_in_every_course(edit plan: Plan, guest_id: GuestId, seat: Seat) {
+  claim if succeeds { plan.has_courses_of(old plan) }
   claim if succeeds { plan.leaves_all_alone(old plan) }
   claim if succeeds and (old plan).is_sound() { plan.is_sound() }
 

@@ -53,6 +53,7 @@ fn check_fewer_repeats(before: Plan, after: Plan) {
 }
 
 fn reseat(edit plan: Plan, course_id: CourseId, seen: Seats, wanted: Seats) {
+  claim if succeeds { plan.has_courses_of(old plan) }
   claim if succeeds {
     every other: CourseId { other == course_id or plan.leaves_alone(old plan, other) }
   }

@@ -79,6 +79,15 @@ pub State is saved_state.Stored {
       tx.keeps_rule("every course keeps the pins, and has only real guests and seats", stays_sound)
     proved require kept_sound
 
+    stays_orderly = dinners.all_changes(before.dinners, (id, old_row, new_row) => {
+      now = contents(new_row, id) else return true
+      was = contents(old_row, id) else return now.has_orderly_courses()
+      keeps_courses_orderly(was, now)
+    })
+
+    kept_orderly = tx.keeps_rule("each host has a real course to themselves", stays_orderly)
+    proved require kept_orderly
+
     lock_holds = dinners.all_changes(before.dinners, (id, old_row, new_row) => {
       was = contents(old_row, id) else return true
       now = contents(new_row, id) else return not was.is_locked
@@ -88,8 +97,20 @@ pub State is saved_state.Stored {
     kept_lock = tx.keeps_rule("a locked plan doesn't change", lock_holds)
     proved require kept_lock
   }
+
+  // Two of the rules only say that a good dinner stays good. This also runs when a new release
+  // starts, so it covers the dinners that another one saved.
+  fn invariants(before: State, after: State, edit checks: saved_state.Checks) {
+    are_good = after.dinners.all_changes(before.dinners, (id, _, row) => {
+      saved = contents(row, id) else return row is none
+      saved.plan.is_sound() and saved.has_orderly_courses()
+    })
+
+    checks.guard_rule("every dinner has a sound plan and orderly courses", are_good)
+  }
 }
 
+// The claims on the next three let most mutations' proofs pass a rule without looking inside it.
 fn respects_other_hosts(user_id: Str, was: Dinner, now: Dinner) -> Bool {
   claim if identical(now.plan.courses, was.plan.courses) or now.plan.leaves_all_alone(was.plan) {
     result
@@ -100,7 +121,14 @@ fn respects_other_hosts(user_id: Str, was: Dinner, now: Dinner) -> Bool {
   )
 }
 
-// The claim spares each mutation's proof from comparing two plans part by part.
+fn keeps_courses_orderly(was: Dinner, now: Dinner) -> Bool {
+  spec has_same_courses =
+    identical(now.plan.courses, was.plan.courses) or now.plan.has_courses_of(was.plan)
+  claim if has_same_courses and identical(now.hosts, was.hosts) { result }
+
+  now.has_orderly_courses() or not was.has_orderly_courses()
+}
+
 fn has_same_plan(was: Dinner, now: Dinner) -> Bool {
   claim if identical(now.plan, was.plan) { result }
 

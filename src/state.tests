@@ -13,18 +13,26 @@ fn supper() -> Dinner {
   }
 }
 
+fn first_broken(user_id: Str, role: Role, from: Dinner, make_edit: fn(edit State)) -> Text? {
+  var before = State {}
+  before.save("1", from)
+  var after = copy before, tx = saved_state.fake_tx(user_id, Moment.epoch(), role.rank())
+  make_edit(edit after)
+  saved_state.run_rules(before, after, edit tx)
+  tx.broken_rule.map(it => "{it.text()}")
+}
+
+const invariant_name = "every dinner has a sound plan and orderly courses"
+
+// Only the rules count here, or the invariant would hide one that had been weakened.
 fn is_allowed(
   user_id: Str,
   role: Role = :member,
   from: Dinner = supper(),
   make_edit: fn(edit State),
 ) -> Bool {
-  var before = State {}
-  before.save("1", from)
-  var after = copy before, tx = saved_state.fake_tx(user_id, Moment.epoch(), role.rank())
-  make_edit(edit after)
-  saved_state.run_rules(before, after, edit tx)
-  tx.broken_rule is none
+  broken = first_broken(user_id, role, from, make_edit)
+  broken is none or broken == invariant_name
 }
 
 fn may_edit(
@@ -110,6 +118,29 @@ test "only listed guests are seated, in seats that exist" {
   expect not may_edit("olga", :organizer, it => { it.plan.courses[1].seating = unreal })
   expect not may_edit("olga", :organizer, it => { it.plan.guests.swap_remove(guest('b')) })
   expect may_edit("olga", :organizer, it => { it.plan.guests.swap_remove(guest('f')) })
+}
+
+type Flaw = second_host | host_of_nothing | course_twice | pin_ignored
+
+fn Flaw.put_in(self, edit saved: Dinner) {
+  match self {
+    :second_host => saved.hosts["ivo"] = CourseId(1)
+    :host_of_nothing => _ = saved.plan.courses.remove(0)
+    :course_twice => saved.plan.courses.push(copy saved.plan.courses[1])
+    :pin_ignored => saved.plan.pins = sketched("ab")
+  }
+}
+
+test "a course has one id and at most one host, and a host has a course" {
+  flaw = each(Flaw.second_host, Flaw.host_of_nothing, Flaw.course_twice)
+  expect not may_edit("olga", :organizer, it => flaw.put_in(edit it))
+}
+
+test "a dinner that was flawed already gets past the rules, but not the invariants" {
+  var from = supper()
+  each(Flaw.all).put_in(edit from)
+  renamed = Dinner { ..from, details: details("Gala") }
+  expect first_broken("olga", :organizer, from, it => it.save("1", renamed)) == invariant_name
 }
 
 fn locked_supper() -> Dinner { Dinner { ..supper(), is_locked: true } }

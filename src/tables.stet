@@ -21,10 +21,10 @@ export mutation add(
     fail calls.invalid("A dinner can have up to {max_tables} tables.")
   }
 
-  spec was = saved.plan
+  spec was = saved
   for _ in 0..count {
-    invariant if was.is_sound() { saved.plan.is_sound() }
-    invariant identical(saved.plan.courses, was.courses)
+    invariant if was.plan.is_sound() { saved.plan.is_sound() }
+    invariant identical(saved.plan.courses, was.plan.courses) and identical(saved.hosts, was.hosts)
 
     (table_id, name) = (TableId(saved.new_id()), unused_name(saved.plan))
     add_one(edit saved.plan, table_id, Table { name, seat_count })
@@ -82,6 +82,7 @@ fn add_one(edit plan: Plan, table_id: TableId, wanted: Table) {
 }
 
 fn put(edit plan: Plan, table_id: TableId, wanted: Table) {
+  claim if succeeds { plan.has_courses_of(old plan) }
   claim if succeeds { plan.leaves_all_alone(old plan) }
   claim if succeeds and (old plan).is_sound() { plan.is_sound() }
 
@@ -92,6 +93,7 @@ fn put(edit plan: Plan, table_id: TableId, wanted: Table) {
 }
 
 fn take_away(edit plan: Plan, table_id: TableId) {
+  claim if succeeds { plan.has_courses_of(old plan) }
   claim if succeeds { plan.leaves_all_alone(old plan) }
   claim if succeeds and (old plan).is_sound() { plan.is_sound() }
 
@@ -107,6 +109,7 @@ fn take_away(edit plan: Plan, table_id: TableId) {
 
 // Empties all but a table's first `kept` seats, in every course. A pin isn't dropped unnoticed.
 fn clear_seats(edit plan: Plan, table_id: TableId, kept: Int) {
+  claim if succeeds { plan.has_courses_of(old plan) }
   claim if succeeds { only_clears(old plan.courses, plan.courses, table_id, kept) }
   claim if succeeds and (old plan).is_sound() { plan.is_sound() }
   claim if succeeds {
