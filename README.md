@@ -21,7 +21,7 @@ Proved, by `stet prove --thorough`:
 - A suggested swap never names a pinned guest, and lowers the dinner's repeats by just as many as it says. No other swap of unpinned guests saves more, or saves as many and leaves fewer stays. So there's a suggestion whenever a swap would help.
 - The seating that "Seat them for me" works out never moves a guest who already had a seat. It seats everyone or else fills the room, in seats that exist, with no two guests in one. It leaves no swap among the guests it seated that would save a repeat, or save a stay without adding one.
 - The tables at which a guest would stay are exactly those that they have in the course before or after, and a pinned guest has none. Counting and marking the stays from those is only tested.
-- The one function that opens a saved dinner for a caller does so only for an organizer or one of its hosts. That no reply gives away more is only tested.
+- The one function that opens a saved dinner for a caller does so only for an organizer or one of its hosts. No reply or refusal to anyone else depends on that dinner, or on whether it exists.
 
 Nobody can have two seats in a course, or host two courses, because the saved types can't express it. The server checks on every call that an accepted suggestion lowers the repeats.
 

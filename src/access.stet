@@ -10,18 +10,62 @@ import ./state { dinner_in, State }
 
 pub fn is_organizer(user: User) -> Bool { user.role >= Role.organizer.rank() }
 
+// A row's dinner, if the user may see it.
+spec fn shown_of(user: User, id: Str, row: Private<Dinner>?) -> Dinner? {
+  saved = try dinner_in(row, id)
+  if user.role >= Role.organizer.rank() or saved.hosts.has(user.id) { saved } else { none }
+}
+
 // Returns none if the user may not see this dinner.
 pub fn open(user: User, id: Str, stored: Private<Dinner>) -> Dinner? {
-  claim if result is some(shown) {
-    user.role >= Role.organizer.rank() or shown.hosts.has(user.id)
+  claim identical(result, shown_of(user, id, stored))
+  claim if result is some(opened) {
+    user.role >= Role.organizer.rank() or opened.hosts.has(user.id)
   }
 
   found = try stored.read(private_rows.read_as(id))
   if is_organizer(user) or found.hosts.has(user.id) { found } else { none }
 }
 
+pub data Opened { id: Text, dinner: Dinner }
+
+pub spec fn shown(db: State, user: User, id: Str) -> Dinner? {
+  shown_of(user, id, db.dinners.row(id))
+}
+
+// Whether these are just the dinners that the user may see, in the order of their ids.
+pub spec fn are_all_shown(found: [Opened], db: State, user: User) -> Bool {
+  found.map(it => it.id).strictly_sorted((a, b) => a < b)
+    and (every it in found { identical(shown(db, user, it.id), some(it.dinner)) })
+    and every id: Text { shown(db, user, id) is none or found.any(it => it.id == id) }
+}
+
+pub fn all_to_see(db: State, user: User) -> List<Opened> {
+  claim are_all_shown(result, db, user)
+
+  var found = List<Opened>()
+  ids = db.dinners.all().keys()
+  for at, id in ids {
+    invariant found.map(it => it.id).strictly_sorted((a, b) => a < b)
+    invariant every it in found {
+      ids[..at].has(it.id) and identical(shown(db, user, it.id), some(it.dinner))
+    }
+
+    invariant every done in ids[..at] {
+      shown(db, user, done) is none or found.any(it => it.id == done)
+    }
+
+    if db.dinners.get(id) is some(stored) and open(user, id, stored) is some(saved) {
+      found.push(Opened { id, dinner: saved })
+    }
+  }
+
+  found
+}
+
 // A stranger can't tell a dinner that's hidden from them from one that doesn't exist.
 pub fn to_see(db: State, user: User, id: Str) -> Dinner {
+  claim succeeds == (shown(db, user, id) is not none)
   claim if succeeds { identical(dinner_in(db.dinners.row(id), id), some(result)) }
 
   if db.dinners.get(id) is some(stored) and open(user, id, stored) is some(found) { return found }

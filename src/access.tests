@@ -50,6 +50,41 @@ test "nobody outside a dinner can tell who its guests are" with scenarios {
   })
 }
 
+// The test can't make up a seating that would be accepted, so the outsiders send those themselves.
+test "nobody outside a dinner can tell that it's locked, rearranged or gone" with scenarios {
+  set_time_limit(5m)
+  secret = each(News.all)
+  two_worlds.run(play, worlds => {
+    party = seated_party()
+    outsiders = [empty_party().host("bo", "Main"), joined("mal"), anonymous()]
+    arranging = party.arranging("Main", "abf ced")
+    (was, better) = (party.seats_in("abd cef"), party.seats_in("abf ced"))
+    improving = Server.seats.improve(party.id, party.course("Main").id, was, better)
+    probes = [
+      copy arranging,
+      improving,
+      party.pinning('a', 1, 1),
+      Server.tables.add(party.id, 1, 2),
+    ]
+    hidden = match secret {
+      :locked => Server.dinners.set_locked(party.id, true)
+      :rearranged => arranging
+      :gone => Server.dinners.delete(party.id, Seen.of(details("Spring Supper")))
+    }
+
+    _ = worlds.secretly(
+      owner: party.organizer,
+      outsiders: outsiders,
+      () => party.organizer.post_call(hidden),
+    )
+    for outsider in outsiders {
+      for probe in probes { _ = outsider.post_call(probe) }
+    }
+  })
+}
+
+type News = locked | rearranged | gone
+
 const only_for_organizers: List<Text> = [
   "/_calls/courses/*",
   "/_calls/dinners/add",

@@ -5,16 +5,16 @@ import ../share/joining { anyone_may_join }
 import ./access
 import ./account_mail
 import ./roles { Role }
-import ./state { database, State }
+import ./state { database, Names, State }
 
 pub type UserName = state.UserName
 
-pub fn name_of(db: State, user_id: Str) -> UserName { db.names.get(user_id) else "A former member" }
+pub fn name_of(names: Names, user_id: Str) -> UserName { names.get(user_id) else "A former member" }
 
-export query my_name(user: User, db: State) -> UserName { name_of(db, user.id) }
+export query my_name(user: User, db: State) -> UserName { name_of(db.names, user.id) }
 
 export mutation rename(user: User, edit db: State, change: Edit<UserName>) -> UserName {
-  name = change.over(name_of(db, user.id))
+  name = change.over(name_of(db.names, user.id))
   db.names.put(user.id, name)
   name
 }

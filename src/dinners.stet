@@ -7,7 +7,7 @@ import ./access
 import ./account
 import ./courses
 import ./dinner { Dinner }
-import ./state { State }
+import ./state { Names, State }
 
 pub type Details = dinner.Details
 
@@ -36,26 +36,33 @@ pub data Board {
 
 // Gives the dinners that the user may see, earliest first.
 export query list(user: User, db: State) -> List<Summary> {
-  var summaries = List<Summary>()
-  for row in db.dinners.all() {
-    saved = access.open(user, row.key(), row.value()) else continue
-    summaries.push(Summary {
-      id: row.key(),
+  summarize(access.all_to_see(db, user), user)
+}
+
+fn summarize(visible: [access.Opened], user: User) -> List<Summary> {
+  summaries = visible.map(opened => {
+    saved = opened.dinner
+    Summary {
+      id: opened.id,
       details: saved.details,
       guest_count: saved.plan.guests.size,
       course_count: saved.plan.courses.size,
       own_course: saved.plan.courses.first_where(it => it.id == saved.hosts.get(user.id))?.name,
-    })
-  }
+    }
+  })
 
   summaries.sorted_by(summary => summary.details.date)
 }
 
 export query board(user: User, db: State, id: Text) -> Board {
-  saved = access.to_see(db, user, id)
+  board_of(id, access.to_see(db, user, id), user, db.names)
+}
+
+// This isn't given the other dinners, so it can't tell anything about them.
+fn board_of(id: Str, saved: Dinner, user: User, names: Names) -> Board {
   var hosts = Map<CourseId, Host>()
   for host_id, course_id in saved.hosts {
-    hosts[course_id] = Host { id: host_id, name: account.name_of(db, host_id) }
+    hosts[course_id] = Host { id: host_id, name: account.name_of(names, host_id) }
   }
 
   Board {

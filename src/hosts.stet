@@ -26,7 +26,9 @@ export mutation choose(
     }
 
     if saved.hosts.has(host_id) {
-      fail calls.invalid("{account.name_of(db, host_id)} already hosts a course of this dinner.")
+      fail calls.invalid(
+        "{account.name_of(db.names, host_id)} already hosts a course of this dinner."
+      )
     }
 
     saved.hosts[host_id] = course_id

@@ -13,8 +13,11 @@ import server/http
 import server/private_rows
 import server/saved_state
 import ./access
+import ./dinners
 import ./people
+import ./privacy
 import ./routes
+import ./seats
 import ./state { database }
 
 // No other code can look inside a saved dinner.
@@ -22,6 +25,17 @@ claim never uses private_rows.read_as except [
   access.open,
   state.State.rules,
   state.State.invariants,
+]
+
+// Only organizers' exports, and those that privacy.stet covers, ask for a dinner. Cover a new one
+// there before you list it here.
+claim never uses access.open except [
+  access.to_organize,
+  dinners.list,
+  dinners.board,
+  seats.arrange,
+  seats.improve,
+  privacy.hidden_dinners_change_no_reply,
 ]
 
 fn main() {
