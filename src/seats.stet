@@ -58,6 +58,14 @@ fn reseat(edit plan: Plan, course_id: CourseId, seen: Seats, wanted: Seats) {
     every other: CourseId { other == course_id or plan.leaves_alone(old plan, other) }
   }
 
+  claim succeeds
+    == ((old plan).course(course_id) is some(was)
+      and was.seating.seats == seen
+      and is_allowed(old plan, wanted))
+  claim if succeeds {
+    plan.course(course_id) is some(now) and identical(now.seating.seats, wanted)
+  }
+
   claim if succeeds { plan.only_reseats(old plan, course_id) }
   claim if succeeds and (old plan).is_sound() { plan.is_sound() }
 
@@ -69,20 +77,24 @@ fn reseat(edit plan: Plan, course_id: CourseId, seen: Seats, wanted: Seats) {
   plan.courses[at].seating = checked(plan, wanted)
 }
 
-// The rules would all hold if every seating were refused, so this claims exactly when one isn't.
-fn checked(plan: Plan, wanted: Seats) -> Seating {
-  spec is_real = every guest, seat in wanted {
+spec fn is_allowed(plan: Plan, wanted: Seats) -> Bool {
+  is_real = every guest, seat in wanted {
     plan.guests.has(guest)
       and plan.tables.has(seat.table_id)
       and 1 <= seat.number <= plan.tables[seat.table_id].seat_count
   }
 
-  spec is_unshared = every a, here in wanted {
+  is_unshared = every a, here in wanted {
     every b, there in wanted { a == b or here != there }
   }
 
-  spec has_pins = every guest, seat in plan.pins.seats { wanted.get(guest) == seat }
-  claim succeeds == (is_real and is_unshared and has_pins)
+  has_pins = every guest, seat in plan.pins.seats { wanted.get(guest) == seat }
+  is_real and is_unshared and has_pins
+}
+
+// The rules would all hold if every seating were refused, so this claims exactly when one isn't.
+fn checked(plan: Plan, wanted: Seats) -> Seating {
+  claim succeeds == is_allowed(plan, wanted)
   claim if succeeds { identical(result.seats, wanted) }
 
   proposed = Seating.checked(wanted) else fail calls.invalid("Two guests can't share a seat.")
