@@ -2,7 +2,7 @@ import calls { Seen }
 import test_tabs { css, role }
 import server/scenarios { anonymous, becomes_true }
 import ./main { play }
-import ./party { empty_party }
+import ./party { empty_party, small_party }
 import ./people { invited }
 import ./dinners
 
@@ -65,5 +65,28 @@ test "a host whose course is removed no longer sees the dinner" {
     hana = party.host("hana", "Main")
     party.organizer.send(Server.courses.remove(party.id, Seen.of(party.course("Main"))))
     expect hana.send(Server.dinners.list()).is_empty()
+  })
+}
+
+test "an organizer who is demoted keeps only the course that they host" {
+  play(() => {
+    (party, other, (olga, olga_id)) = (small_party(), empty_party(), invited("olga", :organizer))
+    party.give("Main", olga_id)
+    party.organizer.send(Server.people.set_role(olga_id, :member))
+    expect olga.send(Server.dinners.list()).map(it => Text(it.id)) == [party.id]
+    expect olga.send(Server.dinners.board(other.id)) fails e and e.kind is :not_found
+    expect olga.send(party.arranging("Starter", "abc def")) fails e and e.kind is :forbidden
+    olga.send(party.arranging("Main", "abc def"))
+  })
+}
+
+test "a host whose account is disabled stays listed, but can't arrange their course" {
+  play(() => {
+    (party, (hana, hana_id)) = (small_party(), invited("hana"))
+    party.give("Main", hana_id)
+    party.organizer.send(Server.people.set_disabled(hana_id, true))
+    shown = party.organizer.send(Server.dinners.board(party.id))
+    expect shown.hosts.get(party.course("Main").id)?.name == "hana"
+    expect hana.send(party.arranging("Main", "abc def")) fails e and e.kind is :signed_out
   })
 }
