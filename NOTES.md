@@ -2,6 +2,8 @@
 
 ## Open questions
 - **Should "Seat them for me" open a spare table to save stays?** Here it doesn't, since that table may not be laid. So four guests with two tables of four stay at the first all evening, and are marked.
+- **Should an organizer who hosts a course be held to that course alone?** The brief says that hosts can change only their own. Here such an organizer can still arrange a course that has no host, as any organizer can, but never someone else's.
+- **Does it matter that a dinner's id begins with a counter?** A host of two dinners could estimate from their ids how busy the server was in between, but learns nothing of what's in another dinner. Here that's accepted.
 
 ## Rules that always hold
 - A host who isn't an organizer can change only their own course. Nobody hosts two courses of a dinner.

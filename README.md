@@ -9,27 +9,52 @@ A seating plan for a club dinner at which the guests change tables between cours
 Open http://127.0.0.1:8081, sign in as that admin, and plan a dinner. Invite the hosts under People, or let them join, and `stet run` prints the mail. The server also starts with no settings, but then has no organizer. Admins give out roles, and can demote or disable each other.
 
 ## What's proved, and what's tested
-Proved, by `stet prove --thorough`:
-- Whichever mutation they call, someone who isn't an organizer can change nothing about a dinner but the seating of the course that they host.
-- After every mutation, each pinned guest has their pinned seat in every course, and only listed guests are seated, in seats that exist.
-- After every mutation, each course has an id of its own and at most one host, and each host's course exists.
-- Nobody can arrange a course that someone else hosts, not even an organizer, whether or not they host another. No change of theirs moves a guest in it, unless that guest is pinned or struck off, or their seat is removed or has someone pinned to it.
-- No mutation changes a locked plan, or deletes its dinner.
-- The check on a proposed seating passes exactly when it keeps the pins, has only real guests and seats, and puts no two guests in one seat. That it's then saved is only tested.
-- A guest's count of meetings is the number of different guests that they share a table with, and every further sharing is one of their repeats. The dinner's totals are half of all the guests' together. The list of repeated pairs has each pair who share a table more than once, just once, and no others.
+### Proved, by `stet prove --thorough`
+A proof is about calls that return, so it doesn't rule out a panic, or a search that never ends.
+
+**Saved changes,** for every mutation (src/state.stet):
+- Someone who isn't an organizer can change nothing about a dinner but the seating of the course that they host.
+- Nobody can arrange a course that someone else hosts, not even an organizer, whether or not they host another. No change of theirs moves a guest in it, unless that guest is pinned or struck off, or their seat is removed or has someone pinned to it. Where a displaced guest ends up is only tested.
+- Each pinned guest has their pinned seat in every course, and only listed guests are seated, in seats that exist.
+- Each course has an id of its own and at most one host, and each host's course exists.
+- A locked plan doesn't change, and its dinner isn't deleted.
+
+These trust Stet's store, and its sign-in to say who is calling. Which roles count as organizers is only tested. Nobody can have two seats in a course, or host two courses, because the saved types can't express it.
+
+**Arranging a course** (src/access.stet, src/seats.stet):
+- A caller may arrange it exactly when the plan is unlocked, and they host the course, or they're an organizer and nobody does.
+- Their seating goes into the plan, as it was sent, exactly when the course is as they saw it, and the seating keeps the pins, has only real guests and seats, and puts no two guests in one seat.
+- The further check on a suggestion passes exactly when the dinner's repeats have fallen.
+
+That the two mutations make all of those checks and save the result is only tested. So is that an organizer's valid changes are accepted, and do what was asked.
+
+**Privacy** (src/privacy.stet): whatever a member calls, and however often, no reply or refusal depends on a dinner that they don't host, or on whether it exists. That covers the exports that are listed there, and the compiler refuses any other that opens a dinner without an organizer. It says nothing of timing, or of what a dinner's id gives away (see NOTES.md). That members are refused the organizers' exports, and visitors all but joining, signing in and resetting a password, is only tested.
+
+**Counting** (share/tally.stet):
+- A guest's meetings are the different guests that they share a table with, and every further sharing is one of their repeats.
+- The dinner's meetings and repeats are half of all the guests' together.
+- The list of repeated pairs has each pair who share a table more than once, just once, and no others.
+
+**Help for a host,** for any plan that the server can have saved (share/outlook.stet, filling.stet and stays.stet):
 - What a move is said to do to the repeats is what a recount of the whole dinner would find.
-- A suggested swap never names a pinned guest, and lowers the dinner's repeats by just as many as it says. No other swap of unpinned guests saves more, or saves as many and leaves fewer stays. So there's a suggestion whenever a swap would help.
-- The seating that "Seat them for me" works out never moves a guest who already had a seat. It seats everyone or else fills the room, in seats that exist, with no two guests in one. It leaves no swap among the guests it seated that would save a repeat, or save a stay without adding one.
-- The tables at which a guest would stay are exactly those that they have in the course before or after, and a pinned guest has none. Counting and marking the stays from those is only tested.
-- The one function that opens a saved dinner for a caller does so only for an organizer or one of its hosts. No reply or refusal to anyone else depends on that dinner, or on whether it exists.
+- A suggested swap never names a pinned guest, and lowers the dinner's repeats by just as many as it says. No other swap of two seated, unpinned guests saves more, or saves as many and leaves fewer stays. So there's a suggestion whenever such a swap would save a repeat.
+- "Seat them for me" never moves a guest who already had a seat. It seats everyone or else fills the room, in seats that exist, with no two guests in one. It leaves no swap among the guests it seated that would save a repeat, or save a stay without adding one. Which tables it opens, and which whole tables it trades, is only tested.
+- The tables at which a guest would stay are exactly those that they have in the course before or after, and a pinned guest has none.
 
-Nobody can have two seats in a course, or host two courses, because the saved types can't express it. The server checks on every call that an accepted suggestion lowers the repeats.
+The last two groups stop at share/. That the page passes in the right plan, and shows or sends what comes back, is only tested.
 
-The rest is only tested, by `stet test --thorough --scripts`, which also needs Chromium and Python 3. That includes all that the page shows. The suggestion, and each move's effect on the repeats, are compared with a full recount on generated dinners. A recount also tests that "Seat them for me" leaves no swap among the guests it seated that would save a repeat, or save a stay without adding one. Scenes cover people acting at once, screens that are behind, lost replies and crashes.
+### Checked as it runs
+- Only an organizer sets someone else's name.
+- No seating has two guests in one seat, wherever it came from.
+- A new course's or table's id isn't in use. The proofs of saved changes rest on that check.
+- Every saved dinner follows the rules above on pins, seats, ids and hosts. The proofs only show that a change keeps them true, so a new release checks all the dinners that it finds, and won't start if one is wrong.
+
+### Only tested
+The rest is tested by `stet test --thorough --scripts`, which also needs Chromium and Python 3. That includes all that the page shows, and the limits on names, dates and sizes. src/state.tests breaks each rule on saved changes on purpose, since a rule that allowed too much would still be proved. The totals, the suggestion and "Seat them for me" are also compared with a recount on generated dinners. Scenes cover people acting at once, screens that are behind, lost replies, crashes, and what outsiders are sent.
 
 ## Finding your way
 - NOTES.md has the rules, and the questions that the brief left open.
-- share/ is the plan and its arithmetic, which the server and the page both use. Start at plan.stet.
+- share/ is the plan and its arithmetic, which the server and the page both use. Start at plan.stet. reseating.stet and share/proofs/ are only for the proofs, and never run.
 - src/ is the server. state.stet has the rules for every change, and access.stet says who may do what.
 - site/src/ is the page. Start at dinner_screen.stet, and see room.stet for how a host's moves are made.
 
