@@ -1,6 +1,7 @@
 // "Start over" doesn't ask first, so these scenes check that Undo is there when a host needs it.
-import test_tabs
+import test_tabs { role }
 import server/scenarios { wait }
+import ./dinners
 import ./main { play }
 import ./party { seated_party }
 
@@ -19,5 +20,48 @@ test "an Undo that's lost in an outage can be pressed again" {
     expect party.sketches()[1] == "... ..." and tab.is_enabled("Undo")
     tab.click("Undo")
     expect party.sketches()[1] == "abd cef"
+  })
+}
+
+type Setback = outage | lock
+
+test "whatever a host tries, if it isn't saved then Undo and Redo are as they were" {
+  set_time_limit(3m)
+  setback = each(Setback.all)
+  attempts: List<List<Text>> = [
+    ["Ada", "Fay"],
+    ["Ada", "Unseat"],
+    ["Start over"],
+    ["Swap to save 1 repeat"],
+    ["Undo"],
+    ["Redo"],
+    ["Ada", "Fay", "Start over", "Undo", "Ben", "Cy"],
+  ]
+
+  play(() => {
+    party = seated_party()
+    tab = party.open(party.host("hana", "Main"), "seating")
+    for button in ["Ada", "Ben", "Cy", "Eli", "Undo"] { tab.click(role(:button, name: button)) }
+    for attempt in attempts {
+      tab.set_network(if setback is :outage { :offline } else { :late_request(1s) })
+      for button in attempt { tab.click(role(:button, name: button)) }
+      party.organizer.send(Server.dinners.set_locked(party.id, setback is :lock))
+      wait(35s)
+      party.organizer.send(Server.dinners.set_locked(party.id, false))
+      tab.set_network(:ok)
+      wait(10s)
+      expect party.sketches()[1] == "bad cef"
+
+      for (button, sketch) in [
+        ("Redo", "bad ecf"),
+        ("Undo", "bad cef"),
+        ("Undo", "abd cef"),
+        ("Redo", "bad cef"),
+      ] {
+        expect tab.is_enabled(role(:button, name: button))
+        tab.click(role(:button, name: button))
+        expect party.sketches()[1] == sketch
+      }
+    }
   })
 }
