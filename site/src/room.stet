@@ -10,11 +10,14 @@ import ../../src/dinners { Board }
 import ../../src/seats
 import ./dragged_guest { seat_under }
 
-data Change { dinner_id: Text, course_id: CourseId, seating: Seating }
+type History = undo.History<Seating>
 
-// These outlast a room, so that a host can look at another course and still undo.
-var history = undo.History<Seating>.new(max_steps: 100)
-var latest: Change? = none
+// A seating that the host has asked for, with the steps that lead back and on from it.
+data Trail { dinner_id: Text, course_id: CourseId, seating: Seating, history: History }
+
+// Any save may fail, so each has a trail of its own, after the one that it began from. These
+// outlast a room, so that a host can look at another course and still undo.
+var trails = List<Trail>()
 
 pub helper room(shown_board: Board, shown_course: Course) {
   var picked: GuestId? = none
@@ -32,10 +35,13 @@ pub helper room(shown_board: Board, shown_course: Course) {
   pub live chosen: GuestId? = if @picked is some(id) and @plan.guests.has(id) { id } else { none }
   pub live mover: GuestId? = if @chosen is some(id) and may_move(id) { id } else { none }
 
-  // Once anyone else has changed the course, going back would undo their work too.
-  live is_as_left = @latest == change_to(@course.seating)
-  pub live can_undo = @is_as_left and @history.can_undo()
-  pub live can_redo = @is_as_left and @history.can_redo()
+  // No trail fits once anyone else has changed the course. Going back would undo their work too.
+  live history: History = @trails.last_where(it => {
+    it.dinner_id == @board.id and it.course_id == @course.id and it.seating == @course.seating
+  })?.history else History.new(max_steps: 100)
+
+  pub live can_undo = @history.can_undo()
+  pub live can_redo = @history.can_redo()
 
   pub live drag =
     dragging.drag<GuestId>(on.lift: @picked = value, on.drop: drop(), on.cancel: @picked = none)
@@ -67,39 +73,49 @@ pub helper room(shown_board: Board, shown_course: Course) {
   pub fn arrange(wanted: Seating) {
     @picked = none
     if wanted == @course.seating { return }
-    remember(@course.seating, wanted)
+    remember_step_to(wanted)
     save(wanted)
   }
 
   pub fn accept(swap: Swap) {
     @picked = none
-    (was, wanted) = (copy @course.seating, swap.made_in(@course.seating))
-    await Server.seats.improve(@board.id, @course.id, copy was.seats, copy wanted.seats)
-    remember(was, wanted)
+    wanted = swap.made_in(@course.seating)
+    remember_step_to(wanted)
+    await Server.seats.improve(@board.id, @course.id, copy @course.seating.seats, copy wanted.seats)
   }
 
   pub fn undo_change() {
-    var seating = copy @course.seating
-    if @history.undo(edit seating) { save(seating) }
+    var steps = copy @history, seating = copy @course.seating
+    if steps.undo(edit seating) { return_to(seating, steps) }
   }
 
   pub fn redo_change() {
-    var seating = copy @course.seating
-    if @history.redo(edit seating) { save(seating) }
+    var steps = copy @history, seating = copy @course.seating
+    if steps.redo(edit seating) { return_to(seating, steps) }
   }
 
-  fn remember(was: Seating, wanted: Seating) {
-    if @latest != change_to(was) { @history.clear() }
-    @history.record(was)
-    @latest = change_to(wanted)
+  fn return_to(wanted: Seating, steps: History) {
+    remember(wanted, steps)
+    save(wanted)
+  }
+
+  fn remember_step_to(wanted: Seating) {
+    var steps = copy @history
+    steps.record(@course.seating)
+    remember(wanted, steps)
+  }
+
+  fn remember(wanted: Seating, steps: History) {
+    is_settled = Server.seats.arrange.pending.is_empty() and Server.seats.improve.pending.is_empty()
+    if is_settled { @trails = [trail_at(@course.seating, @history)] }
+    @trails.push(trail_at(wanted, steps))
+  }
+
+  fn trail_at(seating: Seating, steps: History) -> Trail {
+    Trail { dinner_id: @board.id, course_id: @course.id, seating, history: steps }
   }
 
   fn save(wanted: Seating) {
-    @latest = change_to(wanted)
     Server.seats.arrange(@board.id, @course.id, @course.seating.seats, copy wanted.seats)
-  }
-
-  fn change_to(seating: Seating) -> Change {
-    Change { dinner_id: @board.id, course_id: @course.id, seating }
   }
 }
