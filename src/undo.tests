@@ -1,7 +1,10 @@
 // "Start over" doesn't ask first, so these scenes check that Undo is there when a host needs it.
+import calls { Seen }
 import test_tabs { role }
 import server/scenarios { wait }
+import ../share/plan { Guest }
 import ./dinners
+import ./guests
 import ./main { play }
 import ./party { seated_party }
 
@@ -63,5 +66,18 @@ test "whatever a host tries, if it isn't saved then Undo and Redo are as they we
         expect party.sketches()[1] == sketch
       }
     }
+  })
+}
+
+test "Undo brings a course back without a guest who has since been struck off" {
+  play(() => {
+    party = seated_party()
+    tab = party.open(party.host("hana", "Main"), "seating")
+    tab.click("Start over")
+    ada = Seen.of(Guest { name: "Ada" })
+    party.organizer.send(Server.guests.remove(party.id, party.guest('a'), ada))
+    wait(2s)
+    tab.click("Undo")
+    expect party.sketches()[1] == ".bd cef"
   })
 }
