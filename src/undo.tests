@@ -1,12 +1,13 @@
 // "Start over" doesn't ask first, so these scenes check that Undo is there when a host needs it.
-import calls { Seen }
+import calls { Edit, Seen }
 import test_tabs { role }
 import server/scenarios { wait }
-import ../share/plan { Guest }
+import ../share/plan { Guest, Table }
 import ./dinners
 import ./guests
 import ./main { play }
-import ./party { seated_party }
+import ./party { Party, seated_party }
+import ./tables
 
 with scenarios, test_tabs
 
@@ -79,5 +80,51 @@ test "Undo brings a course back without a guest who has since been struck off" {
     wait(2s)
     tab.click("Undo")
     expect party.sketches()[1] == ".bd cef"
+  })
+}
+
+// Each change to the guests, tables or pins that leaves a course of "c.. ..." as it is, and what's
+// then left of "abd cef".
+table Replanning | left: Str {
+  guest_added    | "abd cef"
+  guest_removed  | "a.d cef"
+  table_added    | "abd cef .."
+  table_shrunk   | "abd ce"
+  table_removed  | "abd"
+  pin_added      | "cbd aef"
+}
+
+fn Replanning.make(self, party: Party) {
+  (organizer, id, second) = (party.organizer, party.id, Table { name: "Table 2", seat_count: 3 })
+  match self {
+    :guest_added => organizer.send(Server.guests.add(id, "Gus"))
+    :guest_removed => {
+      organizer.send(Server.guests.remove(id, party.guest('b'), Seen.of(Guest { name: "Ben" })))
+    }
+    :table_added => organizer.send(Server.tables.add(id, 1, 2))
+    :table_shrunk => {
+      shrinking = Edit.of(second, Table { ..second, seat_count: 2 })
+      _ = organizer.send(Server.tables.update(id, party.table_id(2), shrinking))
+    }
+    :table_removed => organizer.send(Server.tables.remove(id, party.table_id(2), Seen.of(second)))
+    :pin_added => organizer.send(party.pinning('c', 1, 1))
+  }
+}
+
+test "Undo and Redo bring back all that the organizer's changes still allow" {
+  set_time_limit(3m)
+  change = each(Replanning.all)
+  play(() => {
+    party = seated_party()
+    tab = party.open(party.host("hana", "Main"), "seating")
+    for button in ["Start over", "Cy", "Table 1, seat 1, empty"] { tab.click(button) }
+    change.make(party)
+    wait(2s)
+    before = copy party.sketches()[1]
+
+    for _ in 0..2 { tab.click(role(:button, name: "Undo")) }
+    expect party.sketches()[1] == change.left
+    for _ in 0..2 { tab.click(role(:button, name: "Redo")) }
+    expect party.sketches()[1] == before
   })
 }
