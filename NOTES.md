@@ -32,7 +32,7 @@
 - Moving a guest to a taken seat swaps the two. If the guest had no seat, the other then waits for one.
 - The suggestion is the single swap of two seated guests that saves the most repeats, and among those, one that leaves the fewest stays. It's refused if it no longer lowers the repeats when it arrives.
 - "Seat them for me" opens another table only when those in use are too few. It looks first for few repeats, and then for few stays against the courses before and after, but may not find the fewest.
-- A move is refused if that course has changed since the host saw it. Undo lasts until the page is reloaded, the host arranges another course, or anyone else changes this one. A change that isn't saved leaves Undo and Redo as they were.
+- A move is refused if that course has changed since the host saw it. Undo lasts until the page is reloaded, the host arranges another course, or anyone else changes this one. A change that isn't saved leaves Undo and Redo as they were. They bring a seating back without any guests or seats that have been removed since, and with the pins as they are now.
 - A pin that's made after the hosts have begun wins in every course. Whoever had that seat gets the one that the pinned guest left, or waits for a seat if there was none.
 - An unpinned guest stays where they are until a host moves them.
 - Removing a table or some of its seats unseats whoever had them. It's refused if one of them is pinned.

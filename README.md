@@ -35,10 +35,11 @@ That the two mutations make all of those checks and save the result is only test
 - The dinner's meetings and repeats are half of all the guests' together.
 - The list of repeated pairs has each pair who share a table more than once, just once, and no others.
 
-**Help for a host,** for any plan that the server can have saved (share/outlook.stet, filling.stet and stays.stet):
+**Help for a host,** for any plan that the server can have saved (share/outlook.stet, filling.stet, plan.stet and stays.stet):
 - What a move is said to do to the repeats is what a recount of the whole dinner would find.
 - A suggested swap never names a pinned guest, and lowers the dinner's repeats by just as many as it says. No other swap of two seated, unpinned guests saves more, or saves as many and leaves fewer stays. So there's a suggestion whenever such a swap would save a repeat.
 - "Seat them for me" never moves a guest who already had a seat. It seats everyone or else fills the room, in seats that exist, with no two guests in one. It leaves no swap among the guests it seated that would save a repeat, or save a stay without adding one. Which tables it opens, and which whole tables it trades, is only tested.
+- A seating that Undo or Redo brings back keeps the pins, has only real guests and seats, and differs from the earlier one only for guests who have to move. Which earlier one it is, and where a displaced guest ends up, is only tested.
 - The tables at which a guest would stay are exactly those that they have in the course before or after, and a pinned guest has none.
 
 The last two groups stop at share/. That the page passes in the right plan, and shows or sends what comes back, is only tested.

@@ -142,3 +142,24 @@ pub fn Plan.forces(self, was: Seating, now: Seating) -> Bool {
         and (not @has_seat(seat) or @pins.guest_in(seat) is not none))
   })
 }
+
+// An earlier seating, with just the changes that this plan's guests, tables and pins force on it.
+pub fn Plan.brought_up_to_date(self, earlier: Seating) -> Seating {
+  claim if @fits(@pins) { @fits(result) and @keeps_pins(result) }
+  claim @forces(earlier, result)
+
+  var seating = Seating {
+    seats: earlier.seats.filter((guest, seat) => @guests.has(guest) and @has_seat(seat)),
+  }
+
+  pinned = @pins.seats.keys()
+  for at, guest in pinned {
+    invariant if @fits(@pins) { @fits(seating) }
+    invariant every done in pinned[..at] { seating.seats.get(done) == @pins.seats.get(done) }
+    invariant @forces(earlier, seating)
+
+    seating = seating.with_guest_in(guest, @pins.seats[guest])
+  }
+
+  seating
+}

@@ -94,7 +94,9 @@ pub helper room(shown_board: Board, shown_course: Course) {
     if steps.redo(edit seating) { return_to(seating, steps) }
   }
 
-  fn return_to(wanted: Seating, steps: History) {
+  // The organizer may have changed the guests, tables or pins since, without touching this course.
+  fn return_to(earlier: Seating, steps: History) {
+    wanted = @plan.brought_up_to_date(earlier)
     remember(wanted, steps)
     save(wanted)
   }
