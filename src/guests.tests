@@ -80,3 +80,20 @@ test "a host sees how many people each guest meets, and who they are" with test_
     ]
   })
 }
+
+test "a name isn't added again just because it was pasted with another kind of space" {
+  play(() => {
+    party = empty_party()
+    party.organizer.send(Server.guests.add(party.id, "Ann Lee"))
+    expect party.organizer.send(Server.guests.add(party.id, "Ann\u{a0}Lee")) fails e
+      and e.message.contains("is already on the list")
+  })
+}
+
+test "a pasted line that shows nothing is passed over" {
+  play(() => {
+    party = empty_party()
+    party.organizer.send(Server.guests.add(party.id, "Ada\n\u{200e}\n\u{200b}\nBen"))
+    expect party.plan().guests.map((_, it) => Text(it.name)) == ["Ada", "Ben"]
+  })
+}
