@@ -1,0 +1,32 @@
+import random
+
+const words: List<Text> = ["Ann", "Anne", "Lee", "Zoë", "Zoe", "1", "11", "李"]
+const spaces: List<Text> = [" ", "  ", "\t", "\u{a0}", " \u{2009}", "\u{3000}", "\n"]
+const unseen: List<Text> = ["\u{ad}", "\u{200b}", "\u{200e}", "\u{202c}", "\u{2060}", "\u{feff}"]
+
+// Some of the words, written in any way that a reader would take for them.
+fn written(chosen: [Int], edit rng: random.Rng) -> Text {
+  var name = ""
+  for at, word in chosen {
+    if at > 0 or rng.below(4) == 0 { name.add(spaces[rng.below(spaces.size)]) }
+    for letter in words[word].chars {
+      if rng.below(4) == 0 { name.add(unseen[rng.below(unseen.size)]) }
+      name.push_char(if rng.below(2) == 0 { unicode.upper_char(letter) } else { letter })
+    }
+
+    if rng.below(4) == 0 { name.add(" {unseen[rng.below(unseen.size)]}") }
+  }
+
+  name
+}
+
+test "a name is taken exactly when a reader would see the same words in another" (seed: u64) {
+  var rng = random.new(seed)
+  one = List.filled_by(1 + rng.below(3), _ => rng.below(words.size))
+  another = List.filled_by(1 + rng.below(3), _ => rng.below(words.size))
+  taken: List<Text> = [written(one, edit rng)]
+  expect is_name_taken(written(one, edit rng), taken)
+  expect is_name_taken(written(another, edit rng), taken) == (another == one)
+}
+
+expect not is_name_taken("Table 1 1", ["Table 11"])
