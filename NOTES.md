@@ -28,7 +28,7 @@
 - Two guests meet if they're at the same table, in any seats. A guest with no seat meets nobody.
 - A stay is a guest who isn't pinned being at the same table, in any seat, for two courses that are served one straight after the other. Three such courses make two stays. Coming back to a table later isn't one, even if the guest had no seat in between.
 - A dinner has up to 200 guests, 8 courses and 50 tables of 2 to 24 seats. Every course uses the same tables. A new dinner starts with Starter, Main and Dessert.
-- No two guests, tables or courses of a dinner share a name, whatever its case. If one name in a pasted list is refused, none is added.
+- No two guests, tables or courses of a dinner share a name, whatever its case, spacing or invisible marks. If one name in a pasted list is refused, none is added.
 - Moving a guest to a taken seat swaps the two. If the guest had no seat, the other then waits for one.
 - The suggestion is the single swap of two seated guests that saves the most repeats, and among those, one that leaves the fewest stays. It's refused if it no longer lowers the repeats when it arrives.
 - "Seat them for me" opens another table only when those in use are too few. It looks first for few repeats, and then for few stays against the courses before and after, but may not find the fewest.

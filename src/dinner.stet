@@ -76,6 +76,16 @@ pub fn check_name_is_free(name: Str, taken: [Text]) {
 }
 
 pub fn is_name_taken(name: Str, taken: [Text]) -> Bool {
-  wanted = unicode.name_key(name)
-  taken.any(other => unicode.name_key(other) == wanted)
+  wanted = unicode.name_key(as_read(name))
+  taken.any(other => unicode.name_key(as_read(other)) == wanted)
+}
+
+// What a reader sees of a name. Pasted text can have odd spaces, and marks that don't show.
+pub fn as_read(name: Str) -> Text {
+  var shown = ""
+  for letter in name.chars {
+    if not unicode.is_default_ignorable(letter) { shown.push_char(letter) }
+  }
+
+  unicode.words(shown).join(" ")
 }

@@ -5,13 +5,13 @@ import server/backend { Staff }
 import ../share/plan { Course, Guest, Name, Plan }
 import ../share/seating { GuestId, max_guests }
 import ./access
-import ./dinner { check_name_is_free, Dinner }
+import ./dinner { as_read, check_name_is_free, Dinner }
 import ./state { State }
 
 // `names` has one on each line, as when a column is pasted. If any is refused, none is added.
 export mutation add(organizer: Staff, edit db: State, id: Text, names: Text) {
   var saved = access.to_replan(db, organizer, id)
-  typed = names.lines().map(line => Text(unicode.trim(line))).filter(line => not line.is_empty())
+  typed = names.lines().map(line => Text(unicode.trim(line))).filter(line => as_read(line) != "")
   if typed.is_empty() { fail calls.invalid("Enter at least one name.") }
   spec was = saved
   for line in typed {
