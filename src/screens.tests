@@ -1,6 +1,9 @@
 // These scenes check where things are drawn, on a dinner that's too big for the window.
-import test_tabs { css }
+import calls { Edit }
+import test_tabs { css, role }
 import server/scenarios
+import ../share/plan { Guest, Name, Table }
+import ./account
 import ./courses
 import ./guests
 import ./main { play }
@@ -29,5 +32,38 @@ test "the host of the last of eight courses can see which one they're arranging"
     tab.resize(1280, 800)
     (row, own) = (tab.bounding_box(css(".courses")), tab.bounding_box(css(".host.own")))
     expect own.x + own.width <= row.x + row.width
+  })
+}
+
+// Gives the first guest, table and course, and its host, names that are as long as they can be.
+fn lengthen_names(party: Party) {
+  (organizer, id, long) = (party.organizer, party.id, Name("Montgomery".repeat(6)))
+  guest =
+    Edit.of(Guest { name: "Guest 1" }, Guest { name: long, note: "No shellfish. ".repeat(14) })
+  _ = organizer.send(Server.guests.update(id, party.guest('g'), guest))
+  first = Table { name: "Table 1", seat_count: 8 }
+  renaming = Edit.of(first, Table { ..first, name: long })
+  _ = organizer.send(Server.tables.update(id, party.table_id(1), renaming))
+  starter = party.course("Starter")
+  _ = organizer.send(Server.courses.rename(id, starter.id, Edit.of(starter.name, long)))
+  _ = party.host("hana", long).send(Server.account.rename(Edit.of("hana", "Fotheringay".repeat(9))))
+}
+
+test "no section and no course is off to the side, whatever the window and the names" {
+  set_time_limit(3m)
+  has_long_names = each(false, true)
+  play(() => {
+    party = banquet()
+    if has_long_names { lengthen_names(party) }
+    tab = party.open(party.organizer, "seating")
+    for width in [1920, 1280, 850, 600, 360] {
+      tab.resize(width, 800)
+      for section in ["Seating", "Guests", "Tables", "Courses", "Print"] {
+        tab.click(role(:tab, name: section))
+        for part in ["html", "[role=tablist]", "[role=tab]"] {
+          expect not tab.overflows_horizontally(css(part))
+        }
+      }
+    }
   })
 }
