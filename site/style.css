@@ -18,7 +18,7 @@ dialog { text-align: start; white-space: normal }
 dialog h2 { font: 600 1.3rem var(--font-heading) }
 dialog [role=combobox] { width: 100% }
 
-.alert, .empty { max-width: none }
+.alert, .empty { max-width: none; overflow-wrap: anywhere }
 .with-aside { display: grid; grid-template-columns: minmax(0, 1fr) 19rem; gap: 1.5rem; align-items: start }
 
 @media (width < 52rem) {

@@ -6,7 +6,7 @@
 }
 
 .room { padding: 0.6rem 1.25rem 1.25rem; border-radius: var(--radius); background: var(--floor) }
-.room :global(.floor-toolbar) { min-height: 2.25rem }
+.room :global(.floor-toolbar) { min-height: 2.25rem; overflow-wrap: anywhere }
 
 /* The figures and the waiting guests stay in reach while a large room scrolls by. */
 aside { --gap: 0.75rem; position: sticky; top: 4rem; display: flex; flex-direction: column; max-height: calc(100dvh - 5rem); overflow-y: auto }
