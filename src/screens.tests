@@ -7,7 +7,7 @@ import ./account
 import ./courses
 import ./guests
 import ./main { play }
-import ./party { empty_party, Party }
+import ./party { empty_party, Party, small_party }
 import ./tables
 
 with scenarios, test_tabs
@@ -65,5 +65,18 @@ test "no section and no course is off to the side, whatever the window and the n
         }
       }
     }
+  })
+}
+
+test "a card still says where to go for a course that's named after its dish" {
+  play(() => {
+    party = small_party()
+    party.seat("Main", "abc def")
+    dish = Edit.of<Name>("Main", "Pan-roasted halibut with samphire")
+    _ = party.organizer.send(Server.courses.rename(party.id, party.course("Main").id, dish))
+    tab = party.open(party.organizer, "print")
+    tab.resize(1280, 800)
+    seats = tab.bounding_boxes(css(".sheet dd"))
+    expect seats[1].height == seats[0].height
   })
 }
