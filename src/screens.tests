@@ -80,3 +80,28 @@ test "a card still says where to go for a course that's named after its dish" {
     expect seats[1].height == seats[0].height
   })
 }
+
+fn name_of_size(size: Int) -> Name { "Halibut with samphire. ".repeat(3).first_bytes(size) }
+
+test "each line of a card fits it and reads across, however long the course's and table's names" {
+  table_size = each(7, 25, 60)
+  play(() => {
+    party = small_party()
+    (organizer, id) = (party.organizer, party.id)
+    first = Table { name: "Table 1", seat_count: 3 }
+    renaming = Edit.of(first, Table { ..first, name: name_of_size(table_size) })
+    _ = organizer.send(Server.tables.update(id, party.table_id(1), renaming))
+    for size in [12, 18, 26, 34, 60] {
+      organizer.send(Server.courses.add(id, name_of_size(size)))
+      party.seat(name_of_size(size), "abc def")
+    }
+
+    tab = party.open(organizer, "print")
+    tab.set_printing(true)
+    for width in [1280, 720] {
+      tab.resize(width, 800)
+      expect not tab.overflows_horizontally(css(".sheet dl"))
+      expect tab.bounding_boxes(css(".sheet dt, .sheet dd")).all(it => it.width > it.height)
+    }
+  })
+}
