@@ -30,3 +30,12 @@ test "the cards, the tables' lists and the spreadsheet all say where each guest 
     expect sheet.lines()[5] == "Dot,Table 2, seat 1,Table 1, seat 3,"
   })
 }
+
+test "the cards are printed without the app's bar above them" {
+  play(() => {
+    party = seated_party()
+    tab = party.open(party.organizer, "print")
+    tab.set_printing(true)
+    expect not tab.is_visible("Sign out")
+  })
+}
