@@ -1,6 +1,7 @@
 // These scenes read back what's printed for the night.
 import test_tabs { css }
 import server/scenarios
+import ./dinners
 import ./guests
 import ./main { play }
 import ./party { seated_party }
@@ -37,5 +38,24 @@ test "the cards are printed without the app's bar above them" {
     tab = party.open(party.organizer, "print")
     tab.set_printing(true)
     expect not tab.is_visible("Sign out")
+  })
+}
+
+test "the paper has the cards or the lists, and nothing else" {
+  play(() => {
+    party = seated_party()
+
+    // Each of these gives the screen a different notice, or none.
+    for (dessert, is_locked) in [("aeb cf.", false), ("aeb cfd", false), ("aeb cfd", true)] {
+      party.seat("Dessert", dessert)
+      party.organizer.send(Server.dinners.set_locked(party.id, is_locked))
+      tab = party.open(party.organizer, "print")
+      for kind in ["Guest cards", "Table lists"] {
+        tab.click(kind)
+        tab.set_printing(true)
+        expect tab.texts(css("body")) == [tab.texts(css(".sheet")).join(" ")]
+        tab.set_printing(false)
+      }
+    }
   })
 }
