@@ -32,7 +32,7 @@ pub view Shell(children: view()) in Layout {
   task live { await Server.follow_changes() }
 
   <div class="shell">
-    <header>
+    <header class="screen-only">
       <a class="brand" href="/"><Icon name={icons.utensils_crossed}/>"New Neighbors"</a>
       <nav aria-label="Club">
         <a href="/" aria-current={if @area == "dinners" { "page" }}>
