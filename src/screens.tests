@@ -1,6 +1,6 @@
 // These scenes check where things are drawn, on a dinner that's too big for the window.
 import calls { Edit }
-import test_tabs { css, role }
+import test_tabs { BrowserTab, css, role }
 import server/scenarios
 import ../share/plan { Guest, Name, Table }
 import ./account
@@ -103,5 +103,27 @@ test "each line of a card fits it and reads across, however long the course's an
       expect not tab.overflows_horizontally(css(".sheet dl"))
       expect tab.bounding_boxes(css(".sheet dt, .sheet dd")).all(it => it.width > it.height)
     }
+  })
+}
+
+// Chooses the first guest, and tabs through the seats as far as the last.
+fn check_each_seat_shows(tab: BrowserTab) {
+  tab.click(css(".queue .seat:first-child"))
+  tab.focus("Table 2, seat 1, empty")
+  for _ in 0..23 {
+    tab.press("tab")
+    expect not tab.bounding_box(css(".seat:focus")).overlaps(tab.bounding_box(css(".guest-bar")))
+  }
+
+  expect tab.is_focused("Table 4, seat 8, empty")
+  tab.press("escape")
+}
+
+test "the chosen guest's bar doesn't hide the seat that the keyboard is on" {
+  play(() => {
+    party = banquet()
+    tab = party.open(party.organizer, "seating")
+    tab.resize(1280, 800)
+    check_each_seat_shows(tab)
   })
 }
