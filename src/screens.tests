@@ -127,3 +127,15 @@ test "the chosen guest's bar doesn't hide the seat that the keyboard is on" {
     check_each_seat_shows(tab)
   })
 }
+
+test "every seat can be seen past that bar, whatever the window and however much it has to say" {
+  set_time_limit(3m)
+  (width, height) = each((1280, 600), (850, 800), (600, 800), (360, 640))
+  play(() => {
+    party = banquet()
+    lengthen_names(party)
+    tab = party.open(party.host("ivo", "Main"), "seating")
+    tab.resize(width, height)
+    check_each_seat_shows(tab)
+  })
+}
