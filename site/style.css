@@ -21,7 +21,12 @@ dialog [role=combobox] { width: 100% }
 .alert, .empty { max-width: none; overflow-wrap: anywhere }
 .with-aside { display: grid; grid-template-columns: minmax(0, 1fr) 19rem; gap: 1.5rem; align-items: start }
 
+/* The chosen guest's bar floats over the seats, so the page has to scroll them clear of it. */
+:root:has(.guest-bar) { scroll-padding-bottom: 15rem }
+
 @media (width < 52rem) {
+  :root:has(.guest-bar) { scroll-padding-bottom: 18.5rem }
+  .with-aside:has(.guest-bar) { padding-bottom: 14rem }
   .with-aside { grid-template-columns: minmax(0, 1fr) }
   .with-aside > form { order: -1 }
 }

@@ -1,3 +1,4 @@
+/* style.css keeps room for this bar at its tallest. */
 .guest-bar {
   position: sticky;
   z-index: 2;
@@ -10,7 +11,7 @@
   box-shadow: 0 0.5rem 2rem #0003;
 }
 
-.who { display: flex; flex: 1; flex-wrap: wrap; gap: 0 0.75rem; align-items: baseline; overflow-wrap: anywhere }
+.who { display: flex; flex: 1; flex-wrap: wrap; gap: 0 0.75rem; align-items: baseline; max-height: 5.5rem; overflow-y: auto; overflow-wrap: anywhere }
 h3 { margin: 0; font: 600 1.15rem var(--font-heading) }
 p { margin: 0 }
 dl { display: grid; grid-template-columns: fit-content(30%) 1fr; gap: 0.25rem 0.6rem; max-height: 5.5rem; margin: 0.2rem 0 0; overflow-y: auto; font-size: 0.8rem }
