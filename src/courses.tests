@@ -42,3 +42,13 @@ test "a dinner has at most eight courses, each with its own name" {
       and e.message == "A dinner can have up to 8 courses."
   })
 }
+
+test "a call that's far bigger than any dinner is refused unread" {
+  play(() => {
+    party = empty_party()
+    seats = List.filled_by(4000, at => "[{at},\{\"table_id\":{at},\"number\":1}]").join(",")
+    seen = "\{\"id\":1,\"name\":\"Starter\",\"seating\":\{\"seats\":[{seats}]}}"
+    body = "\{\"id\":\"{party.id}\",\"seen\":{seen}}"
+    expect party.organizer.post("/_calls/courses/remove", body).status() == 413
+  })
+}
