@@ -97,3 +97,18 @@ test "a pasted line that shows nothing is passed over" {
     expect party.plan().guests.map((_, it) => Text(it.name)) == ["Ada", "Ben"]
   })
 }
+
+test "the longest list fits in a call, and the organizer is told if a paste doesn't"
+    with test_tabs {
+  play(() => {
+    party = empty_party()
+    tab = party.open(party.organizer, "guests")
+    tab.paste("Names, one on each line", "Ada, ".repeat(30_000))
+    tab.click("Add guests")
+    expect tab.has_text(css("form"), "the request is too large")
+
+    names = List.filled_by(200, at => "{"\u{20bb7}".repeat(59)}{Char(0x20000 + at)}")
+    party.organizer.send(Server.guests.add(party.id, names.join("\r\n")))
+    expect party.plan().guests.size == 200
+  })
+}

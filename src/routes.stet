@@ -17,6 +17,8 @@ import ./tables
 // To keep one user from filling the server, add `calls_per_tenant` (`stet doc OVERLOAD`).
 pub fn config() -> http.Config {
   http.Config {
+    // The largest call, a full list of guests, is under 50 KB. Reading a seating is quadratic.
+    max_body: 128 << 10,
     logged_params: ["id"],  // The log shows each mutation's id, so it mustn't be a secret.
   }
 }
