@@ -1,15 +1,16 @@
-import calls { Edit, Seen }
+import calls { Edit, ExportCall, Seen }
 import server/access_test { Customer }
 import server/scenarios { anonymous, TestClient }
 import server/two_worlds
-import ../share/plan { Table }
+import ../share/plan { Guest, Name, Table }
 import ./account { joined, signed_in }
 import ./courses
 import ./dinners { details }
 import ./guests
 import ./main { play }
-import ./party { empty_party, seated_party }
+import ./party { empty_party, Party, seated_party }
 import ./people { invited }
+import ./pins
 import ./seats
 import ./tables
 
@@ -29,46 +30,41 @@ test "only organizers can tell what a member's email address is" with scenarios 
   set_time_limit(5m)
   two_worlds.run(play, worlds => {
     (admin, (bo, _)) = (signed_in("admin"), invited("bo"))
+    (outsiders, probes) = ([bo, anonymous()], probes_of(seated_party()))
     _ = worlds.secretly_either(
       owner: admin,
-      outsiders: [bo, anonymous()],
+      outsiders: outsiders,
       () => admin.post_call(Server.people.invite("Ann", "ann@example.com", :member)),
       () => admin.post_call(Server.people.invite("Ann", "amy@example.com", :member)),
     )
+    probes.send_as(outsiders)
   })
 }
 
 test "nobody outside a dinner can tell who its guests are" with scenarios {
   set_time_limit(5m)
   two_worlds.run(play, worlds => {
-    (party, other_host) = (empty_party(), empty_party().host("bo", "Main"))
+    (party, other_host) = (seated_party(), empty_party().host("bo", "Main"))
+    (outsiders, probes) = ([other_host, joined("mal"), anonymous()], probes_of(party))
     _ = worlds.secretly(
       owner: party.organizer,
-      outsiders: [other_host, joined("mal"), anonymous()],
+      outsiders: outsiders,
       () => party.organizer.post_call(Server.guests.add(party.id, "Greta Garbo")),
     )
+    probes.send_as(outsiders)
   })
 }
 
-// The test can't make up a seating that would be accepted, so the outsiders send those themselves.
 test "nobody outside a dinner can tell that it's locked, rearranged or gone" with scenarios {
   set_time_limit(5m)
   secret = each(News.all)
   two_worlds.run(play, worlds => {
     party = seated_party()
     outsiders = [empty_party().host("bo", "Main"), joined("mal"), anonymous()]
-    arranging = party.arranging("Main", "abf ced")
-    (was, better) = (party.seats_in("abd cef"), party.seats_in("abf ced"))
-    improving = Server.seats.improve(party.id, party.course("Main").id, was, better)
-    probes = [
-      copy arranging,
-      improving,
-      party.pinning('a', 1, 1),
-      Server.tables.add(party.id, 1, 2),
-    ]
+    probes = probes_of(party)
     hidden = match secret {
       :locked => Server.dinners.set_locked(party.id, true)
-      :rearranged => arranging
+      :rearranged => party.arranging("Main", "abf ced")
       :gone => Server.dinners.delete(party.id, Seen.of(details("Spring Supper")))
     }
 
@@ -77,13 +73,52 @@ test "nobody outside a dinner can tell that it's locked, rearranged or gone" wit
       outsiders: outsiders,
       () => party.organizer.post_call(hidden),
     )
-    for outsider in outsiders {
-      for probe in probes { _ = outsider.post_call(probe) }
-    }
+    probes.send_as(outsiders)
   })
 }
 
 type News = locked | rearranged | gone
+
+// Calls that would work for a dinner's organizer. Their arguments have to agree with each other, so
+// two_worlds can't make them up, and the outsiders send them in the scene.
+data Probes {
+  plain: List<ExportCall<()>>,
+  guest_edit: ExportCall<Guest>,
+  table_edit: ExportCall<Table>,
+  course_edit: ExportCall<Name>,
+}
+
+fn probes_of(party: Party) -> Probes {
+  (id, main_id, ada_id, first_id) =
+    (party.id, party.course("Main").id, party.guest('a'), party.table_id(1))
+  (ada, first) = (Guest { name: "Ada" }, Table { name: "Table 1", seat_count: 3 })
+  Probes {
+    plain: [
+      party.arranging("Main", "abf ced"),
+      Server.seats.improve(id, main_id, party.seats_in("abd cef"), party.seats_in("abf ced")),
+      party.pinning('a', 1, 1),
+      Server.pins.unpin(id, ada_id, Seen.of(party.plan().pins.seat_of(ada_id))),
+      Server.guests.remove(id, ada_id, Seen.of(ada)),
+      Server.tables.add(id, 1, 2),
+      Server.tables.remove(id, first_id, Seen.of(first)),
+    ],
+    guest_edit: Server.guests.update(id, ada_id, Edit.of(ada, Guest { name: "Greta Garbo" })),
+    table_edit: Server.tables.update(id, first_id, Edit.of(first, Table {
+      ..first,
+      seat_count: 2,
+    })),
+    course_edit: Server.courses.rename(id, main_id, Edit.of<Name>("Main", "Fish")),
+  }
+}
+
+fn Probes.send_as(self, outsiders: [TestClient]) {
+  for outsider in outsiders {
+    for call in @plain { _ = outsider.post_call(call) }
+    _ = outsider.post_call(@guest_edit)
+    _ = outsider.post_call(@table_edit)
+    _ = outsider.post_call(@course_edit)
+  }
+}
 
 const only_for_organizers: List<Text> = [
   "/_calls/courses/*",
@@ -128,14 +163,15 @@ fn host_of_own_dinner(name: Str) -> TestClient {
   renaming = Edit.of(details("Spring Supper"), details("Supper with {name}"))
   _ = party.organizer.send(Server.dinners.update(party.id, renaming))
   party.organizer.send(Server.guests.add(party.id, "Guest of {name}"))
-  spare = Table { name: "Table 3", seat_count: 2 }
-  party.organizer.send(Server.tables.add(party.id, 1, 2))
-  _ = party.organizer.send(Server.tables.update(party.id, party.table_id(3), Edit.of(spare, spare)))
-  party.organizer.send(Server.tables.remove(party.id, party.table_id(3), Seen.of(spare)))
   party.organizer.send(Server.courses.reorder(party.id, main_id, party.course("Starter").id))
   host.send(
     Server.seats.improve(party.id, main_id, party.seats_in("abd cef"), party.seats_in("abf ced"))
   )
   host.send(party.arranging("Main", "abd cef"))
+  (first, spare) =
+    (Table { name: "Table 1", seat_count: 3 }, Table { name: "Table 3", seat_count: 2 })
+  _ = party.organizer.send(Server.tables.update(party.id, party.table_id(1), Edit.of(first, first)))
+  party.organizer.send(Server.tables.add(party.id, 1, 2))
+  party.organizer.send(Server.tables.remove(party.id, party.table_id(3), Seen.of(spare)))
   host
 }
