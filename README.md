@@ -14,7 +14,7 @@ A proof is about calls that return, so it doesn't rule out a panic, or a search 
 
 **Saved changes,** for every mutation (src/state.stet):
 - Someone who isn't an organizer can change nothing about a dinner but the seating of the course that they host.
-- Nobody can arrange a course that someone else hosts, not even an organizer, whether or not they host another. No change of theirs moves a guest in it, unless that guest is pinned or struck off, or their seat is removed or has someone pinned to it. Where a displaced guest ends up is only tested.
+- No one change moves a guest in a course that someone else hosts, not even an organizer's, unless that guest is pinned or struck off, or their seat is removed or has someone pinned to it. Where a displaced guest ends up is only tested. An organizer can still remove the course, take it back, or rearrange it by pinning and then unpinning.
 - Each pinned guest has their pinned seat in every course, and only listed guests are seated, in seats that exist.
 - Each course has an id of its own and at most one host, and each host's course exists.
 - A locked plan doesn't change, and its dinner isn't deleted.
@@ -28,7 +28,7 @@ These trust Stet's store, and its sign-in to say who is calling. Which roles cou
 
 That the two mutations make all of those checks and save the result is only tested. So is that an organizer's valid changes are accepted, and do what was asked.
 
-**Privacy** (src/privacy.stet): whatever a member calls, and however often, no reply or refusal depends on a dinner that they don't host, or on whether it exists. That covers the exports that are listed there, and the compiler refuses any other that opens a dinner without an organizer. It says nothing of timing, or of what a dinner's id gives away (see NOTES.md). That members are refused the organizers' exports, and visitors all but joining, signing in and resetting a password, is only tested.
+**Privacy** (src/privacy.stet): whatever a member calls, and however often, no reply or refusal depends on a dinner that they don't host, or on whether it exists. That covers the exports that are listed there, and the compiler refuses any other that opens a dinner without an organizer, though not one that only counts the dinners or looks for an id. It says nothing of timing, and trusts Stet's live updates to send only those replies. That members are refused the organizers' exports, and visitors all but joining, signing in and resetting a password, is only tested.
 
 **Counting** (share/tally.stet):
 - A guest's meetings are the different guests that they share a table with, and every further sharing is one of their repeats.
@@ -47,11 +47,11 @@ The last two groups stop at share/. That the page passes in the right plan, and 
 ### Checked as it runs
 - Only an organizer sets someone else's name.
 - No seating has two guests in one seat, wherever it came from.
-- A new course's or table's id isn't in use. The proofs of saved changes rest on that check.
+- A new course's or table's id isn't in use. The proofs of saved changes rest on that check. That a new guest's isn't is only tested.
 - Every saved dinner follows the rules above on pins, seats, ids and hosts. The proofs only show that a change keeps them true, so a new release checks all the dinners that it finds, and won't start if one is wrong.
 
 ### Only tested
-The rest is tested by `stet test --thorough --scripts`, which also needs Chromium and Python 3. That includes all that the page shows, and the limits on names, dates and sizes. src/state.tests breaks each rule on saved changes on purpose, since a rule that allowed too much would still be proved. The totals, the suggestion and "Seat them for me" are also compared with a recount on generated dinners. Scenes cover people acting at once, screens that are behind, lost replies, crashes, and what outsiders are sent.
+The rest is tested by `stet test --thorough --scripts`, which also needs Chromium and Python 3. That includes all that the page shows, and the limits on names, dates and sizes. src/state.tests breaks each rule on saved changes on purpose, since a rule that allowed too much would still be proved. The totals, the suggestion and "Seat them for me" are also compared with a recount on generated dinners. Scenes cover people acting at once, screens that are behind, lost replies, crashes, what outsiders are sent, and where things are drawn on a phone, a laptop and paper.
 
 ## Finding your way
 - NOTES.md has the rules, and the questions that the brief left open.
