@@ -4,6 +4,8 @@ A seating plan for a club dinner at which the guests change tables between cours
 
 "Seat them for me" fills a course, and tries not to let a guest who isn't pinned *stay* at one table for two courses in a row. Of the swaps that save the most repeats, the suggestion is one that leaves the fewest stays. New neighbors come first, so some rooms leave a few stays. At four tables of four, for instance, having no repeats means that one guest stays at each table at each change. The seating plan gives each guest who stays a blue bar and an armchair, in both courses. A host may still make a stay by hand.
 
+"Seat them for me" opens no spare table, whether to save stays or repeats, since guests at fuller tables meet more people. An organizer who wants more tables in use gives them fewer seats.
+
     ADMIN_EMAIL=you@example.com ADMIN_PASSWORD=… stet run --watch    # needs Node 22.15 or later
 
 Open http://127.0.0.1:8081, sign in as that admin, and plan a dinner. Invite the hosts under People, or let them join, and `stet run` prints the mail. The server also starts with no settings, but then has no organizer. Admins give out roles, and can demote or disable each other.
@@ -70,3 +72,5 @@ For a hosting service, run `stet release --verify --target x86_64-linux-gnu` and
 - DATA is the folder that it saves in, which has to be on a disk that lasts. After the first start, set DATA_THERE=1, so that it won't start empty if that disk is missing. Back it up with `out/backup --from FOLDER --to NEW_FOLDER`, and never with cp.
 - ADMIN_EMAIL and ADMIN_PASSWORD add an admin. Use an address that's yours, since its mail can reset the password. If no admin can sign in, a new address adds another.
 - SMTP is the mail relay's HOST:PORT, and SMTP_LOGIN is user:password@HOST if it needs a login. MAIL_FROM is the sender's address, and SITE_URL is where a mail's links lead.
+
+Anyone can join, and one account's calls aren't limited, so a member who floods the server can slow it for the others.
