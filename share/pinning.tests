@@ -1,0 +1,71 @@
+import ./plan { plan_of, Recipe }
+import ./seating { guest, seat }
+
+fn supper(pins: Str = "") -> Plan { plan_of(["abc def", "abd cef", "aeb cf."], pins: pins) }
+
+fn move(course_number: Int, letter: u8, to: Seat?) -> Move {
+  Move { course_id: CourseId(course_number), guest_id: guest(letter), to }
+}
+
+fn moves_of(plan: Plan, letter: u8, wanted: Seat) -> List<Move> {
+  question(plan, Map(), guest(letter), wanted).moves()
+}
+
+test "a pin disturbs nothing if its guest has that seat, or had none and takes an empty one" {
+  expect moves_of(supper(), 'a', seat(1, 1)) == []
+  expect moves_of(plan_of(["abc de."]), 'f', seat(2, 3)) == []
+}
+
+test "a question has the disturbed courses, their hosts, and the repeats before and after" {
+  asked = question(supper(), Map.of_pairs([(CourseId(2), Text("Bo"))]), guest('d'), seat(2, 3))
+  expect asked.courses.map(it => "{it.course_name} {it.host_name else "-"}")
+    == ["Course 1 -", "Course 2 Bo"]
+  expect (asked.repeats_now, asked.repeats_after) == (4, 5)
+  expect asked.moves() == [
+    move(1, 'd', seat(2, 3)),
+    move(1, 'f', seat(2, 1)),
+    move(2, 'd', seat(2, 3)),
+    move(2, 'f', seat(1, 3)),
+  ]
+}
+
+test "a guest is disturbed by moving to an empty seat, or by losing theirs" {
+  expect moves_of(plan_of(["ab. de."]), 'a', seat(1, 3)) == [move(1, 'a', seat(1, 3))]
+  expect moves_of(plan_of(["ab. de."]), 'c', seat(1, 1)) == [move(1, 'a', none)]
+}
+
+test "a changed pin disturbs only those who have its new seat" {
+  expect moves_of(supper(pins: "a"), 'a', seat(2, 3))
+    == [move(1, 'f', seat(1, 1)), move(2, 'f', seat(1, 1))]
+}
+
+test "agreeing takes all of the moves and no others, in any order" {
+  (plan, dot, wanted) = (supper(), guest('d'), seat(2, 3))
+  moves = moves_of(plan, 'd', wanted)
+  expect makes_just(plan, dot, wanted, moves.reversed())
+  expect not makes_just(plan, dot, wanted, moves[1..])
+  expect not makes_just(plan, dot, wanted, moves + [move(3, 'a', none)])
+}
+
+test "a question has just the moves that comparing the plans seat by seat finds" (recipe: Recipe) {
+  plan = recipe.plan()
+  for guest_id in plan.guests.keys() {
+    for wanted in plan.seats().filter(it => plan.pins.guest_in(it) is none) {
+      after = pinned(plan, guest_id, wanted)
+      var found = List<Move>()
+      for at, course in plan.courses {
+        for other, had in course.seating.seats {
+          if plan.pins.seats.has(other) { continue }
+          to = after.courses[at].seating.seats.get(other)
+          if to != had {
+            found.push(Move { course_id: course.id, guest_id: other, to })
+          }
+        }
+      }
+
+      moves = question(plan, Map(), guest_id, wanted).moves()
+      expect moves.size == found.size and found.all(it => moves.has(it))
+      expect makes_just(plan, guest_id, wanted, found)
+    }
+  }
+}
