@@ -23,7 +23,7 @@ pub fn Question.moves(self) -> List<Move> {
   @courses.flat_map(course => course.moves.map(it => it.move))
 }
 
-pub fn pinned(plan: Plan, guest_id: GuestId, seat: Seat) -> Plan {
+pub fn pinned(take plan: Plan, guest_id: GuestId, seat: Seat) -> Plan {
   Plan {
     ..plan,
     pins: plan.pins.with_guest_in(guest_id, seat),

@@ -2,6 +2,7 @@ import calls { Edit, ExportCall, Seen }
 import server/access_test { Customer }
 import server/scenarios { anonymous, TestClient }
 import server/two_worlds
+import ../share/pinning { Question }
 import ../share/plan { Guest, Name, Table }
 import ./account { joined, signed_in }
 import ./courses
@@ -83,6 +84,7 @@ type News = locked | rearranged | gone
 // two_worlds can't make them up, and the outsiders send them in the scene.
 data Probes {
   plain: List<ExportCall<()>>,
+  pin: ExportCall<Question?>,
   guest_edit: ExportCall<Guest>,
   table_edit: ExportCall<Table>,
   course_edit: ExportCall<Name>,
@@ -96,12 +98,12 @@ fn probes_of(party: Party) -> Probes {
     plain: [
       party.arranging("Main", "abf ced"),
       Server.seats.improve(id, main_id, party.seats_in("abd cef"), party.seats_in("abf ced")),
-      party.pinning('a', 1, 1),
       Server.pins.unpin(id, ada_id, Seen.of(party.plan().pins.seat_of(ada_id))),
       Server.guests.remove(id, ada_id, Seen.of(ada)),
       Server.tables.add(id, 1, 2),
       Server.tables.remove(id, first_id, Seen.of(first)),
     ],
+    pin: party.pinning('a', 1, 1),
     guest_edit: Server.guests.update(id, ada_id, Edit.of(ada, Guest { name: "Greta Garbo" })),
     table_edit: Server.tables.update(id, first_id, Edit.of(first, Table {
       ..first,
@@ -114,6 +116,7 @@ fn probes_of(party: Party) -> Probes {
 fn Probes.send_as(self, outsiders: [TestClient]) {
   for outsider in outsiders {
     for call in @plain { _ = outsider.post_call(call) }
+    _ = outsider.post_call(@pin)
     _ = outsider.post_call(@guest_edit)
     _ = outsider.post_call(@table_edit)
     _ = outsider.post_call(@course_edit)

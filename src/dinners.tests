@@ -111,7 +111,8 @@ test "nobody can change or delete a plan while it's locked" with test_tabs {
     refusal = "The plan is locked. An organizer has to unlock it first."
     expect hana.send(party.arranging("Main", "fed cba")) fails e and e.message == refusal
     deleting = Server.dinners.delete(party.id, Seen.of(details("Spring Supper")))
-    for call in [party.pinning('a', 1, 1), Server.guests.add(party.id, "Gus"), deleting] {
+    expect party.organizer.send(party.pinning('a', 1, 1)) fails e and e.message == refusal
+    for call in [Server.guests.add(party.id, "Gus"), deleting] {
       expect party.organizer.send(call) fails e and e.message == refusal
     }
 

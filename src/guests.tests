@@ -59,7 +59,7 @@ test "guests are added once, whatever the network does" with test_tabs {
 test "a host sees how many people each guest meets, and who they are" with test_tabs {
   play(() => {
     party = seated_party()
-    party.organizer.send(party.pinning('a', 1, 1))
+    party.pin('a', 1, 1)
     tab = party.open(party.host("hana", "Main"), "guests")
     expect tab.texts(css("tbody tr")) == [
       "Ada Table 1, seat 1 4 2",

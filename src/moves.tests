@@ -31,7 +31,7 @@ test "a host sees what each swap would do, makes one, and can undo and redo it" 
 test "a host seats a guest who's waiting, unseats another, and starts over" {
   play(() => {
     party = seated_party()
-    party.organizer.send(party.pinning('a', 1, 1))
+    party.pin('a', 1, 1)
     tab = party.open(party.host("ivo", "Dessert"), "seating")
     tab.click("Dot")
     tab.click("Table 2, seat 3, empty")
@@ -46,7 +46,7 @@ test "a host seats a guest who's waiting, unseats another, and starts over" {
 test "the page moves no pinned guest, and nobody in another host's course" {
   play(() => {
     party = seated_party()
-    party.organizer.send(party.pinning('a', 1, 1))
+    party.pin('a', 1, 1)
     (hana, _) = (party.host("hana", "Main"), party.host("ivo", "Dessert"))
     tab = party.open(hana, "seating")
     expect tab.has_text("Ada", "pinned") and tab.count(css(".pinned")) == 1
@@ -82,7 +82,7 @@ test "a move that a pin overtakes goes back, and the host is told" {
     tab = party.open(party.host("hana", "Main"), "seating")
     tab.set_network(:late_request(1s))
     for name in ["Ada", "Cy"] { tab.click(name) }
-    party.organizer.send(party.pinning('a', 1, 1))
+    party.pin('a', 1, 1)
     expect becomes_true(10s, () => tab.has_text(css("body"), "Ada is pinned"))
     expect tab.texts(css(".floor .name")) == ["Ada", "Ben", "Dot", "Cy", "Eli", "Fay"]
   })
@@ -102,7 +102,7 @@ test "Undo can't take back a change from another device" {
 test "a guest can be dragged to a seat, unless they're pinned" {
   play(() => {
     party = seated_party()
-    party.organizer.send(party.pinning('a', 1, 1))
+    party.pin('a', 1, 1)
     tab = party.open(party.host("ivo", "Dessert"), "seating")
     tab.drag("Dot", "Table 2, seat 3, empty")
     tab.drag("Ben", "Cy")

@@ -2,6 +2,7 @@
 import calls { Edit, ExportCall, Seen }
 import test_tabs { BrowserTab, css }
 import server/scenarios { TestClient }
+import ../share/pinning { Question }
 import ../share/plan { Course, Plan }
 import ../share/seating { GuestId, Seat, TableId }
 import ./account { signed_in }
@@ -108,7 +109,14 @@ pub fn Party.seat(self, course_name: Str, sketch: Str) {
   @organizer.send(@arranging(course_name, sketch))
 }
 
-pub fn Party.pinning(self, initial: u8, table_number: Int, number: Int) -> ExportCall<()> {
+// A pin that agrees to the moves that it would make just now.
+pub fn Party.pinning(self, initial: u8, table_number: Int, number: Int) -> ExportCall<Question?> {
   (guest_id, seat) = (@guest(initial), Seat { table_id: @table_id(table_number), number })
-  Server.pins.pin(@id, guest_id, Seen.of(@plan().pins.seat_of(guest_id)), seat)
+  plan = @plan()
+  agreed = pinning.question(plan, Map(), guest_id, seat).moves()
+  Server.pins.pin(@id, guest_id, Seen.of(plan.pins.seat_of(guest_id)), seat, agreed)
+}
+
+pub fn Party.pin(self, initial: u8, table_number: Int, number: Int) {
+  expect @organizer.send(@pinning(initial, table_number, number)) is none
 }

@@ -15,7 +15,7 @@ test "a pin seats its guest in every course, even one that's added later" {
     party = small_party()
     party.seat("Starter", "abc def")
     party.seat("Main", ".bc fed")
-    party.organizer.send(party.pinning('a', 2, 1))
+    party.pin('a', 2, 1)
     party.organizer.send(Server.courses.add(party.id, "Cheese"))
 
     // Dot gets the seat that Ada left. Ada had none in the main course, so Fay has to wait.
@@ -26,7 +26,7 @@ test "a pin seats its guest in every course, even one that's added later" {
 test "arranging a course can't move, swap or unseat a pinned guest, whoever tries" {
   play(() => {
     party = small_party()
-    party.organizer.send(party.pinning('a', 1, 1))
+    party.pin('a', 1, 1)
     for (person, course_name) in [
       (party.host("hana", "Main"), "Main"),
       (copy party.organizer, "Dessert"),
@@ -46,7 +46,7 @@ test "only an organizer can pin or unpin, and an unpinned guest stays until they
     party = small_party()
     hana = party.host("hana", "Main")
     expect hana.send(party.pinning('a', 1, 1)) fails e and e.kind is :forbidden
-    party.organizer.send(party.pinning('a', 1, 1))
+    party.pin('a', 1, 1)
 
     ada = party.guest('a')
     unpinning = Server.pins.unpin(party.id, ada, Seen.of(party.plan().pins.seat_of(ada)))
@@ -61,7 +61,7 @@ test "a pin needs a real seat that nobody else is pinned to, and a screen that's
   play(() => {
     party = small_party()
     late = party.pinning('a', 2, 2)
-    party.organizer.send(party.pinning('a', 1, 1))
+    party.pin('a', 1, 1)
     expect party.organizer.send(late) fails e and e.code == "changed_elsewhere"
     expect party.organizer.send(party.pinning('b', 1, 1)) fails e
       and e.message == "Ada is already pinned to that seat."
@@ -73,7 +73,7 @@ test "a pin needs a real seat that nobody else is pinned to, and a screen that's
 test "a pinned seat can't be taken away until its guest is gone" {
   play(() => {
     party = small_party()
-    party.organizer.send(party.pinning('a', 1, 3))
+    party.pin('a', 1, 3)
     first = Table { name: "Table 1", seat_count: 3 }
     removing = Server.tables.remove(party.id, party.table_id(1), Seen.of(first))
     shrinking = Edit.of(first, Table { ..first, seat_count: 2 })
@@ -94,12 +94,17 @@ test "a pin holds even if a host is moving that guest at the same moment" {
   play(() => {
     party = small_party()
     hana = party.host("hana", "Main")
-    work = [
-      (hana, party.arranging("Main", "bcd efa")),
-      (copy party.organizer, party.pinning('a', 1, 1)),
-    ]
+    (moving, pinning) = (party.arranging("Main", "bcd efa"), party.pinning('a', 1, 1))
     simulate(only: [], () => {
-      is_saved = tasks.map_index(2, i => work[i].0.post_call(work[i].1).status() == 200)
+      is_saved = tasks.map_index(2, i => {
+        if i == 0 { return hana.post_call(moving).status() == 200 }
+        party.organizer.send(pinning) is none
+      })
+
+      // Whichever came second wasn't saved, since the organizer had agreed to no moves.
+      expect is_saved[0] != is_saved[1]
+      expect party.sketches()[1] == if is_saved[0] { "bcd efa" } else { "a.. ..." }
+      if is_saved[0] { party.pin('a', 1, 1) }
       expect party.sketches()[1] == if is_saved[0] { "acd efb" } else { "a.. ..." }
     })
   })

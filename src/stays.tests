@@ -37,7 +37,7 @@ fn marked_in(tab: BrowserTab, course_name: Str) -> Text {
 test "guests who stay are marked in every course, but a pinned one only once she's unpinned" {
   play(() => {
     party = party_of("Ada Ben Cy", 1, 3)
-    party.organizer.send(party.pinning('a', 1, 1))
+    party.pin('a', 1, 1)
     tab = party.open(party.organizer, "seating")
     seat_every_course(tab)
     expect party.sketches() == ["abc", "abc", "abc"]

@@ -47,7 +47,7 @@ test "a suggestion is no way round a pin or into another host's course" {
     (was, better) = (party.seats_in("abd cef"), party.seats_in("abf ced"))
     improving = Server.seats.improve(party.id, party.course("Main").id, was, better)
     expect ivo.send(improving) fails e and e.message == "You can only change your own course."
-    party.organizer.send(party.pinning('d', 1, 3))
+    party.pin('d', 1, 3)
     expect hana.send(improving) fails e and e.message.contains("Dot is pinned")
   })
 }

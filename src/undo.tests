@@ -107,7 +107,7 @@ fn Replanning.make(self, party: Party) {
       _ = organizer.send(Server.tables.update(id, party.table_id(2), shrinking))
     }
     :table_removed => organizer.send(Server.tables.remove(id, party.table_id(2), Seen.of(second)))
-    :pin_added => organizer.send(party.pinning('c', 1, 1))
+    :pin_added => party.pin('c', 1, 1)
   }
 }
 

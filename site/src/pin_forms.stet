@@ -1,10 +1,12 @@
 // How the organizer pins a guest, from the list of guests or from the seating plan.
 import calls
 import icons { Icon }
+import ../../share/pinning { Move, Question }
 import ../../share/seating { GuestId, Seat, TableId }
 import ../../src/dinners { Board }
 import ../../src/pins
 import ./layout { IconButton, TitledDialog }
+import ./pin_question { PinQuestion }
 
 // `offered` is the seat that the form starts at, if the guest isn't pinned yet.
 pub view PinButton(board: Board, guest: GuestId, offered: Seat? = none) {
@@ -33,6 +35,17 @@ view PinForm(board: Board, guest: GuestId, start: Seat, on.close) {
   var table_id = Int(start.table_id)
   var number = start.number
 
+  // A question stays as the server put it, so its moves never change under the organizer's hand.
+  var question: Question? = none
+  var times_asked = 0
+
+  fn pin(seat: Seat, agreed: List<Move>) {
+    reply = await Server.pins.pin(board.id, guest, @decision.seen, seat, agreed)
+    @times_asked = if @question is none { 1 } else { @times_asked + 1 }
+    @question = reply
+    if @question is none { await on.close() }
+  }
+
   action unpin() {
     skip if running
 
@@ -40,13 +53,7 @@ view PinForm(board: Board, guest: GuestId, start: Seat, on.close) {
     await on.close()
   }
 
-  <form
-    on.submit={
-      seat = Seat { table_id: TableId(@table_id), number: @number }
-      await Server.pins.pin(board.id, guest, @decision.seen, seat)
-      on.close()
-    }
-  >
+  <form on.submit={await pin(Seat { table_id: TableId(@table_id), number: @number }, [])}>
     <label>
       "Table"
       <select value={edit @table_id} on.change={@number = 1}>
@@ -64,7 +71,7 @@ view PinForm(board: Board, guest: GuestId, start: Seat, on.close) {
     </label>
     <p class="muted">
       "They get this seat in every course, and no host can move them. "
-      "Anyone who has it now trades places with them."
+      "Anyone who has it now trades places with them, and you'll be asked first."
     </p>
     <footer>
       if @plan.is_pinned(guest) {
@@ -74,4 +81,15 @@ view PinForm(board: Board, guest: GuestId, start: Seat, on.close) {
       <button class="primary">"Pin"</button>
     </footer>
   </form>
+  if @question is some(question) {
+    <PinQuestion
+      key={@times_asked}
+      name={@plan.guest_name(guest)}
+      question={question}
+      is_asked_again={@times_asked > 1}
+      is_sending={not Server.pins.pin.pending.is_empty()}
+      on.agree={await pin(question.seat, question.moves())}
+      on.decline={@question = none}
+    />
+  }
 }

@@ -1,0 +1,66 @@
+// Asks the organizer before a pin moves guests who already have seats.
+import widgets/dialog
+import ../../share/pinning { Disturbance, Question }
+
+// Once the organizer has agreed, it's too late to decline until the server has answered.
+pub view PinQuestion(
+  name: Str,
+  question: Question,
+  is_asked_again: Bool,
+  is_sending: Bool,
+  on.agree,
+  on.decline,
+) {
+  title = "Pin {name} to {question.seat_name}?"
+
+  // The seating plan would take Escape for itself, and close the choice of seat too.
+  <dialog.AlertDialog
+    aria-label={title}
+    on.close={if not is_sending { on.decline() }}
+    on.keydown.escape={event.stop_propagation()}
+  >
+    <form class="pin-question" on.submit={await on.agree()}>
+      // With the focus here, a long question opens at its top, and Enter agrees to nothing.
+      <h2 tabindex="-1" autofocus>{title}</h2>
+      if is_asked_again {
+        <p class="alert warning" role="alert">
+          "The plan has changed, so the pin wasn't saved. This is what it would do now."
+        </p>
+      }
+      if question.courses.is_empty() {
+        <p>"It would disturb nobody."</p>
+      } else {
+        <p class="muted">"These guests would have to move, and unpinning won't put them back."</p>
+      }
+      for at, course in question.courses key at { <CourseMoves course={course}/> }
+      <p class="repeats" class.danger={question.repeats_after > question.repeats_now}>
+        "Repeats: {question.repeats_now.with_commas()} now, "
+        "{question.repeats_after.with_commas()} afterwards"
+      </p>
+      <footer>
+        <button type="button" disabled={is_sending} on.click={on.decline()}>
+          "Choose another seat"
+        </button>
+        <button class="primary">"Agree and pin"</button>
+      </footer>
+    </form>
+  </dialog.AlertDialog>
+}
+
+view CourseMoves(course: Disturbance) {
+  <section>
+    <h3>
+      {course.course_name}
+      if course.host_name is some(host) { " " <small class="muted">"hosted by {host}"</small> }
+    </h3>
+    <ul>
+      for named in course.moves key named.move.guest_id {
+        if named.seat_name is some(seat_name) {
+          <li><strong>{named.guest_name}</strong>" goes to {seat_name}"</li>
+        } else {
+          <li class="danger"><strong>{named.guest_name}</strong>" is left with no seat"</li>
+        }
+      }
+    </ul>
+  </section>
+}

@@ -1,0 +1,160 @@
+// These scenes pin guests who already have seats, or whose seats are taken.
+import test_tabs { BrowserTab, css }
+import server/scenarios { TestClient, wait }
+import ./main { play }
+import ./party { figures, Party, seated_party, small_party }
+
+with scenarios, test_tabs
+
+const as_seated: List<Text> = ["abc def", "abd cef", "aeb cf."]
+
+// Bo hosts Main, and no other course has a host.
+fn party_and_bo() -> (Party, TestClient) {
+  party = seated_party()
+  bo = party.host("bo", "Main")
+  (party, bo)
+}
+
+fn submit_seat(tab: BrowserTab, table_number: Int, number: Int) {
+  tab.type("Table", "Table {table_number}")
+  tab.type("Seat", "Seat {number}")
+  tab.click("Pin")
+}
+
+type Place = guests | seating
+
+// Tries to pin a guest, from the list of guests or from the seating plan.
+fn try_pin(party: Party, place: Place, name: Str, table_number: Int, number: Int) -> BrowserTab {
+  tab = party.open(party.organizer, place.name)
+  if place is :seating { tab.click(name) }
+  tab.click("Pin {name}")
+  submit_seat(tab, table_number, number)
+  tab
+}
+
+// The question's title, courses, moves and repeats, or nothing if none is open.
+fn asked(tab: BrowserTab) -> List<Text> {
+  tab.texts(css(".pin-question :is(h2, h3, li, .repeats)"))
+}
+
+const about_dot: List<Text> = [
+  "Pin Dot to Table 2, seat 3?",
+  "Starter",
+  "Dot goes to Table 2, seat 3",
+  "Fay goes to Table 2, seat 1",
+  "Main hosted by bo",
+  "Dot goes to Table 2, seat 3",
+  "Fay goes to Table 1, seat 3",
+  "Repeats: 4 now, 5 afterwards",
+]
+
+test "a pin that disturbs no course is saved with no question" {
+  place = each(Place.all)
+  play(() => {
+    (party, _) = party_and_bo()
+    tab = try_pin(party, place, "Ada", 1, 1)
+    expect tab.count(css("dialog[open]")) == 0
+    expect party.plan().is_pinned(party.guest('a')) and party.sketches() == as_seated
+  })
+}
+
+test "with nobody seated, a pin is made and changed with no question" {
+  play(() => {
+    party = small_party()
+    tab = try_pin(party, :guests, "Ada", 1, 1)
+    expect party.sketches() == ["a.. ...", "a.. ...", "a.. ..."]
+    tab.click("Change Ada's pin")
+    submit_seat(tab, 2, 2)
+    expect party.sketches() == ["... .a.", "... .a.", "... .a."]
+  })
+}
+
+test "a pin that disturbs a course shows the moves, and is saved once the organizer agrees" {
+  place = each(Place.all)
+  play(() => {
+    (party, _) = party_and_bo()
+    before = party.plan()
+    tab = try_pin(party, place, "Dot", 2, 3)
+    expect asked(tab) == about_dot and party.plan() == before
+
+    tab.click("Agree and pin")
+    expect tab.count(css("dialog[open]")) == 0 and party.plan().is_pinned(party.guest('d'))
+    expect party.sketches() == ["abc fed", "abf ced", "aeb cfd"]
+    tab.click("Seating")
+    expect figures(tab)[..2] == ["13", "5"]
+  })
+}
+
+test "an organizer who declines changes nothing, and can choose another seat" {
+  (place, uses_escape) = (each(Place.all), each(false, true))
+  play(() => {
+    (party, _) = party_and_bo()
+    before = party.plan()
+    tab = try_pin(party, place, "Dot", 2, 3)
+    if uses_escape { tab.press("escape") } else { tab.click("Choose another seat") }
+    expect asked(tab) == [] and party.plan() == before
+
+    submit_seat(tab, 1, 1)
+    expect asked(tab) == [
+      "Pin Dot to Table 1, seat 1?",
+      "Starter",
+      "Dot goes to Table 1, seat 1",
+      "Ada goes to Table 2, seat 1",
+      "Main hosted by bo",
+      "Dot goes to Table 1, seat 1",
+      "Ada goes to Table 1, seat 3",
+      "Dessert",
+      "Ada is left with no seat",
+      "Repeats: 4 now, 4 afterwards",
+    ]
+    expect tab.count(css(".pin-question .alert")) == 0 and party.plan() == before
+  })
+}
+
+test "a changed pin asks about those who have its new seat" {
+  play(() => {
+    (party, _) = party_and_bo()
+    tab = try_pin(party, :guests, "Ada", 1, 1)
+    tab.click("Change Ada's pin")
+    submit_seat(tab, 2, 3)
+    expect asked(tab)[1..5] == [
+      "Starter",
+      "Fay goes to Table 1, seat 1",
+      "Main hosted by bo",
+      "Fay goes to Table 1, seat 1",
+    ]
+    expect party.sketches() == as_seated
+    tab.click("Agree and pin")
+    expect party.sketches() == ["fbc dea", "fbd cea", ".eb cfa"]
+  })
+}
+
+test "if a host changes the moves meanwhile, agreeing saves nothing and asks again" {
+  place = each(Place.all)
+  play(() => {
+    (party, bo) = party_and_bo()
+    tab = try_pin(party, place, "Dot", 2, 3)
+    bo.send(party.arranging("Main", "abd fec"))
+    before = party.plan()
+    wait(2s)
+    expect asked(tab) == about_dot
+
+    tab.double_click("Agree and pin")
+    expect party.plan() == before and tab.has_text(css(".pin-question"), "the pin wasn't saved")
+    expect asked(tab)[4..7]
+      == ["Main hosted by bo", "Dot goes to Table 2, seat 3", "Cy goes to Table 1, seat 3"]
+    tab.click("Agree and pin")
+    expect party.sketches() == ["abc fed", "abc fed", "aeb cfd"]
+  })
+}
+
+test "a host's change that leaves the moves the same doesn't stop the pin" {
+  play(() => {
+    (party, bo) = party_and_bo()
+    tab = try_pin(party, :guests, "Dot", 2, 3)
+    bo.send(party.arranging("Main", "bad cef"))
+    wait(2s)
+    tab.click("Agree and pin")
+    expect party.sketches() == ["abc fed", "baf ced", "aeb cfd"]
+  })
+}
