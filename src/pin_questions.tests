@@ -1,6 +1,9 @@
 // These scenes pin guests who already have seats, or whose seats are taken.
 import test_tabs { BrowserTab, css }
 import server/scenarios { TestClient, wait }
+import ./courses
+import ./dinners
+import ./guests
 import ./main { play }
 import ./party { figures, Party, seated_party, small_party }
 
@@ -156,5 +159,88 @@ test "a host's change that leaves the moves the same doesn't stop the pin" {
     wait(2s)
     tab.click("Agree and pin")
     expect party.sketches() == ["abc fed", "baf ced", "aeb cfd"]
+  })
+}
+
+test "a pin that disturbed nothing on a screen that was behind asks too" {
+  play(() => {
+    (party, bo) = party_and_bo()
+    tab = party.open(party.organizer, "guests")
+    tab.set_network(:offline)
+    party.organizer.send(Server.guests.add(party.id, "Gus"))
+    bo.send(party.arranging("Main", "gbd cef"))
+    before = party.plan()
+    tab.click("Pin Ada")
+    submit_seat(tab, 1, 1)
+    expect not tab.is_visible("Gus")
+    tab.set_network(:ok)
+    wait(10s)
+    expect party.plan() == before
+      and asked(tab) == [
+        "Pin Ada to Table 1, seat 1?",
+        "Main hosted by bo",
+        "Gus is left with no seat",
+        "Repeats: 3 now, 4 afterwards",
+      ]
+  })
+}
+
+test "the organizer is asked again even if the pin would now disturb nobody" {
+  play(() => {
+    (party, bo) = party_and_bo()
+    bo.send(party.arranging("Main", "bad cef"))
+    tab = try_pin(party, :guests, "Ada", 1, 1)
+    bo.send(party.arranging("Main", "abd cef"))
+    tab.click("Agree and pin")
+    expect asked(tab) == ["Pin Ada to Table 1, seat 1?", "Repeats: 4 now, 4 afterwards"]
+    expect tab.is_visible("It would disturb nobody.") and party.plan().pins.seats.is_empty()
+    wait(1s)
+    tab.click("Agree and pin")
+    expect party.plan().is_pinned(party.guest('a'))
+  })
+}
+
+test "courses are listed in serving order, and a new order doesn't stop the pin" {
+  play(() => {
+    (party, _) = party_and_bo()
+    (starter, main_id) = (party.course("Starter").id, party.course("Main").id)
+    party.organizer.send(Server.courses.reorder(party.id, main_id, starter))
+    tab = try_pin(party, :guests, "Dot", 2, 3)
+    expect tab.texts(css(".pin-question h3")) == ["Main hosted by bo", "Starter"]
+    party.organizer.send(Server.courses.reorder(party.id, starter, main_id))
+    tab.click("Agree and pin")
+    expect party.sketches() == ["abc fed", "abf ced", "aeb cfd"]
+  })
+}
+
+test "a pin that was agreed to is still refused if the plan is locked or its seat is pinned" {
+  is_locked = each(true, false)
+  play(() => {
+    (party, _) = party_and_bo()
+    tab = try_pin(party, :guests, "Dot", 2, 3)
+    if is_locked {
+      party.organizer.send(Server.dinners.set_locked(party.id, true))
+    } else {
+      party.pin('f', 2, 3)
+    }
+
+    before = party.plan()
+    tab.click("Agree and pin")
+    refusal = if is_locked { "The plan is locked." } else { "Fay is already pinned to that seat." }
+    expect tab.has_text(css(".pin-question"), refusal) and party.plan() == before
+  })
+}
+
+test "a pin that's on its way can't be declined, and a lost reply doesn't ask again" {
+  play(() => {
+    (party, _) = party_and_bo()
+    tab = try_pin(party, :guests, "Dot", 2, 3)
+    tab.set_network(each(:late_request(2s), :lost_reply(1)))
+    tab.click("Agree and pin")
+    tab.press("escape")
+    expect asked(tab) == about_dot and tab.is_disabled("Choose another seat")
+    wait(20s)
+    expect tab.count(css("dialog[open]")) == 0
+    expect party.sketches() == ["abc fed", "abf ced", "aeb cfd"]
   })
 }

@@ -8,6 +8,7 @@ import ./courses
 import ./guests
 import ./main { play }
 import ./party { empty_party, Party, small_party }
+import ./seats
 import ./tables
 
 with scenarios, test_tabs
@@ -137,5 +138,44 @@ test "every seat can be seen past that bar, whatever the window and however much
     tab = party.open(party.host("ivo", "Main"), "seating")
     tab.resize(width, height)
     check_each_seat_shows(tab)
+  })
+}
+
+// Seats the first two guests side by side in every course.
+fn seat_a_pair(party: Party) {
+  plan = party.plan()
+  pair = Map.of([0, 1], at => (plan.guests.keys()[at], plan.seats()[at]))
+  for course in plan.courses {
+    party.organizer.send(Server.seats.arrange(party.id, course.id, Map(), pair))
+  }
+}
+
+test "a pin's question about eight courses can be read from top to bottom on a phone" {
+  set_time_limit(3m)
+  (section, has_long_names) = (each("guests", "seating"), each(false, true))
+  play(() => {
+    party = banquet()
+    seat_a_pair(party)
+    if has_long_names { lengthen_names(party) }
+    tab = party.open(party.organizer, section)
+    tab.resize(360, 640)
+    if section == "seating" { tab.click("Guest 2") }
+    tab.click("Pin Guest 2")
+    tab.type("Seat", "Seat 1")
+    tab.click("Pin")
+
+    (frame, title) = (css("dialog:has(> .pin-question)"), css(".pin-question h2"))
+    (box, lines) = (tab.bounding_box(frame), tab.bounding_boxes(css(".pin-question li")))
+    expect box.x >= 0.0 and box.x + box.width <= 360.0
+    expect box.y >= 0.0 and box.y + box.height <= 640.0
+    expect tab.is_focused(title) and tab.bounding_box(title).y >= box.y
+    expect not tab.overflows_horizontally(frame) and lines.size == 16
+    for at in 1..lines.size { expect lines[at].y >= lines[at - 1].y + lines[at - 1].height }
+
+    tab.scroll_by(frame, 0.0, 5000.0)
+    buttons = tab.bounding_box(css(".pin-question footer"))
+    expect buttons.y + buttons.height <= box.y + box.height
+    tab.click("Agree and pin")
+    expect party.plan().pins.seats.size == 1
   })
 }

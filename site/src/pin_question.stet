@@ -48,7 +48,7 @@ pub view PinQuestion(
 }
 
 view CourseMoves(course: Disturbance) {
-  <section>
+  <div>
     <h3>
       {course.course_name}
       if course.host_name is some(host) { " " <small class="muted">"hosted by {host}"</small> }
@@ -62,5 +62,5 @@ view CourseMoves(course: Disturbance) {
         }
       }
     </ul>
-  </section>
+  </div>
 }
