@@ -36,7 +36,7 @@ There are none.
 - The suggestion is the single swap of two seated guests that saves the most repeats, and among those, one that leaves the fewest stays. It's refused if it no longer lowers the repeats when it arrives.
 - "Seat them for me" opens another table only when those in use are too few, and never to save stays or repeats. It looks first for few repeats, and then for few stays against the courses before and after, but may not find the fewest.
 - A move is refused if that course has changed since the host saw it. Undo lasts until the page is reloaded, the host arranges another course, or anyone else changes this one. A change that isn't saved leaves Undo and Redo as they were. Undo and Redo bring a seating back without any guests or seats that have been removed since, and with the pins as they are now.
-- "Start over" asks first, naming the course and how many guests would lose their seats, which doesn't count pinned guests. If the course's seating, or who is pinned, is no longer as it was when the question was put, nothing is cleared and the host is told.
+- "Start over" asks first, naming the course and how many guests would lose their seats, which doesn't count pinned guests. If the course's seating or the pins are no longer as they were when the question was put, nothing is cleared and the host is told. The one exception is a pin that was lifted before the host's screen heard of it: that guest keeps their seat, and just those who were counted lose theirs.
 - A pin that's made after the hosts have begun wins in every course. Whoever had that seat gets the one that the pinned guest left, or waits for a seat if there was none.
 - A pin, new or changed, disturbs a course if a guest who has a seat there, and isn't pinned yet, would get another seat or lose theirs. That includes the guest being pinned, and a move within one table. A pin that disturbs no course is saved at once, and one that's refused asks nothing.
 - Any other pin asks first. The question has each disturbed course in serving order, with its host, where each of those guests would go, and the dinner's repeats now and afterwards. It stays as it was put while it's open. Declining goes back to the choice of seat.

@@ -39,6 +39,7 @@ test "a host seats a guest who's waiting, unseats another, and starts over" {
     tab.click("Unseat")
     expect party.sketches()[2] == "ae. cfd"
     tab.click("Start over")
+    tab.click("Clear the seats")
     expect party.sketches() == ["abc def", "abd cef", "a.. ..."]
   })
 }

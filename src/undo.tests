@@ -1,4 +1,4 @@
-// "Start over" doesn't ask first, so these scenes check that Undo is there when a host needs it.
+// These scenes check that Undo is there when a host needs it.
 import calls { Edit, Seen }
 import test_tabs { role }
 import server/scenarios { wait }
@@ -15,7 +15,7 @@ test "an Undo that's lost in an outage can be pressed again" {
   play(() => {
     party = seated_party()
     tab = party.open(party.host("hana", "Main"), "seating")
-    tab.click("Start over")
+    for button in ["Start over", "Clear the seats"] { tab.click(button) }
     tab.set_network(:offline)
     tab.click("Undo")
     wait(1m)
@@ -35,11 +35,11 @@ test "whatever a host tries, if it isn't saved then Undo and Redo are as they we
   attempts: List<List<Text>> = [
     ["Ada", "Fay"],
     ["Ada", "Unseat"],
-    ["Start over"],
+    ["Start over", "Clear the seats"],
     ["Swap to save 1 repeat"],
     ["Undo"],
     ["Redo"],
-    ["Ada", "Fay", "Start over", "Undo", "Ben", "Cy"],
+    ["Ada", "Fay", "Start over", "Clear the seats", "Undo", "Ben", "Cy"],
   ]
 
   play(() => {
@@ -74,7 +74,7 @@ test "Undo brings a course back without a guest who has since been struck off" {
   play(() => {
     party = seated_party()
     tab = party.open(party.host("hana", "Main"), "seating")
-    tab.click("Start over")
+    for button in ["Start over", "Clear the seats"] { tab.click(button) }
     ada = Seen.of(Guest { name: "Ada" })
     party.organizer.send(Server.guests.remove(party.id, party.guest('a'), ada))
     wait(2s)
@@ -117,7 +117,10 @@ test "Undo and Redo bring back all that the organizer's changes still allow" {
   play(() => {
     party = seated_party()
     tab = party.open(party.host("hana", "Main"), "seating")
-    for button in ["Start over", "Cy", "Table 1, seat 1, empty"] { tab.click(button) }
+    for button in ["Start over", "Clear the seats", "Cy", "Table 1, seat 1, empty"] {
+      tab.click(button)
+    }
+
     change.make(party)
     wait(2s)
     before = copy party.sketches()[1]

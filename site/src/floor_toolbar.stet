@@ -2,6 +2,7 @@
 import icons { Icon }
 import ./layout { IconButton }
 import ./room { room }
+import ./start_over { StartOverButton }
 
 pub view FloorToolbar(here: room) {
   <div class="row floor-toolbar">
@@ -20,13 +21,7 @@ pub view FloorToolbar(here: room) {
           disabled={not here.can_redo}
           on.click={here.redo_change()}
         />
-        <button
-          class="ghost"
-          disabled={here.course.seating == here.plan.pins}
-          on.click={here.arrange(here.plan.pins)}
-        >
-          <Icon name={icons.eraser}/>"Start over"
-        </button>
+        <StartOverButton here={here}/>
       </div>
     } else if here.board.is_locked {
       <Icon name={icons.lock}/>
