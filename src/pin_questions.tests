@@ -238,7 +238,9 @@ test "a pin that's on its way can't be declined, and a lost reply doesn't ask ag
     tab.set_network(each(:late_request(2s), :lost_reply(1)))
     tab.click("Agree and pin")
     tab.press("escape")
-    expect asked(tab) == about_dot and tab.is_disabled("Choose another seat")
+    expect asked(tab) == about_dot
+    tab.click("Choose another seat")
+    expect asked(tab) == about_dot
     wait(20s)
     expect tab.count(css("dialog[open]")) == 0
     expect party.sketches() == ["abc fed", "abf ced", "aeb cfd"]

@@ -87,7 +87,6 @@ view PinForm(board: Board, guest: GuestId, start: Seat, on.close) {
       name={@plan.guest_name(guest)}
       question={question}
       is_asked_again={@times_asked > 1}
-      is_sending={not Server.pins.pin.pending.is_empty()}
       on.agree={await pin(question.seat, question.moves())}
       on.decline={@question = none}
     />

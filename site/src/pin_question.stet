@@ -2,12 +2,10 @@
 import widgets/dialog
 import ../../share/pinning { Disturbance, Question }
 
-// Once the organizer has agreed, it's too late to decline until the server has answered.
 pub view PinQuestion(
   name: Str,
   question: Question,
   is_asked_again: Bool,
-  is_sending: Bool,
   on.agree,
   on.decline,
 ) {
@@ -16,7 +14,7 @@ pub view PinQuestion(
   // The seating plan would take Escape for itself, and close the choice of seat too.
   <dialog.AlertDialog
     aria-label={title}
-    on.close={if not is_sending { on.decline() }}
+    on.close={on.decline()}
     on.keydown.escape={event.stop_propagation()}
   >
     <form class="pin-question" on.submit={await on.agree()}>
@@ -38,7 +36,7 @@ pub view PinQuestion(
         "{question.repeats_after.with_commas()} afterwards"
       </p>
       <footer>
-        <button type="button" disabled={is_sending} on.click={on.decline()}>
+        <button type="button" on.click={on.decline()}>
           "Choose another seat"
         </button>
         <button class="primary">"Agree and pin"</button>
