@@ -23,6 +23,32 @@ pub fn Question.moves(self) -> List<Move> {
   @courses.flat_map(course => course.moves.map(it => it.move))
 }
 
+// Whether a guest who has a seat in a course, and isn't pinned, gets another or loses theirs.
+spec fn is_move_in(plan: Plan, course: Course, guest_id: GuestId, seat: Seat, move: Move) -> Bool {
+  opaque
+
+  had = course.seating.seats.get(move.guest_id) else return false
+  gets: Seat? = if move.guest_id == guest_id {
+    seat
+  } else if had == seat {
+    course.seating.seats.get(guest_id)
+  } else {
+    had
+  }
+
+  move.course_id == course.id
+    and not plan.pins.seats.has(move.guest_id)
+    and move.to == gets
+    and gets != had
+}
+
+// Whether these are all the moves that a pin would make, and no others.
+pub spec fn are_moves_of(moves: [Move], plan: Plan, guest_id: GuestId, seat: Seat) -> Bool {
+  every move: Move {
+    moves.has(move) == any course in plan.courses { is_move_in(plan, course, guest_id, seat, move) }
+  }
+}
+
 pub fn pinned(take plan: Plan, guest_id: GuestId, seat: Seat) -> Plan {
   Plan {
     ..plan,
@@ -36,6 +62,10 @@ pub fn pinned(take plan: Plan, guest_id: GuestId, seat: Seat) -> Plan {
 
 // The guest who is being pinned comes first, and then whoever has that seat.
 fn moves_in(plan: Plan, course: Course, guest_id: GuestId, seat: Seat) -> List<Move> {
+  claim every move: Move {
+    result.has(move) == is_move_in(plan, course, guest_id, seat, move)
+  }
+
   left = course.seating.seat_of(guest_id)
   var moves = List<Move>()
   if left == seat { return moves }
@@ -50,9 +80,17 @@ fn moves_in(plan: Plan, course: Course, guest_id: GuestId, seat: Seat) -> List<M
   moves
 }
 
+fn all_moves(plan: Plan, guest_id: GuestId, seat: Seat) -> List<Move> {
+  claim are_moves_of(result, plan, guest_id, seat)
+
+  plan.courses.flat_map(course => moves_in(plan, course, guest_id, seat))
+}
+
 // Whether a pin would make just these moves, in any order.
 pub fn makes_just(plan: Plan, guest_id: GuestId, seat: Seat, agreed: [Move]) -> Bool {
-  moves = plan.courses.flat_map(course => moves_in(plan, course, guest_id, seat))
+  claim result == are_moves_of(agreed, plan, guest_id, seat)
+
+  moves = all_moves(plan, guest_id, seat)
   moves.all(move => agreed.has(move)) and agreed.all(move => moves.has(move))
 }
 
@@ -62,11 +100,34 @@ pub fn question(
   guest_id: GuestId,
   seat: Seat,
 ) -> Question {
+  claim are_moves_of(result.moves(), plan, guest_id, seat)
+  claim result.repeats_now == tally.repeats_in(plan)
+  claim result.repeats_after == tally.repeats_in(pinned(plan, guest_id, seat))
+
   courses = plan.courses.map(course => Disturbance {
     course_name: course.name,
     host_name: host_names.get(course.id),
     moves: moves_in(plan, course, guest_id, seat).map(move => named(plan, move)),
   })
+
+  prove every at in 0..courses.size {
+    identical(
+      courses[at].moves.map(it => it.move),
+      moves_in(plan, plan.courses[at], guest_id, seat),
+    )
+  }
+
+  proof flat_map_same(
+    courses,
+    course => course.moves.map(it => it.move),
+    plan.courses,
+    course => moves_in(plan, course, guest_id, seat),
+  )
+  proof filter_flat_map(
+    courses,
+    course => not course.moves.is_empty(),
+    course => course.moves.map(it => it.move),
+  )
 
   Question {
     seat,

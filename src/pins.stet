@@ -7,7 +7,7 @@ import ../share/seating { GuestId, Seat }
 import ./access
 import ./account
 import ./guests
-import ./state { State }
+import ./state { dinner_in, State }
 
 // `seen` is the guest's pin as the organizer saw it, and `agreed` has the moves that they were
 // shown, which at first are none. Unless the pin would make just those, it isn't saved, and this
@@ -21,6 +21,21 @@ export mutation pin(
   seat: Seat,
   agreed: List<Move>,
 ) -> Question? {
+  spec was = dinner_in((old db).dinners.row(id), id)?.plan
+  claim if succeeds and was is some(plan) {
+    (result is none) == pinning.are_moves_of(agreed, plan, guest_id, seat)
+  }
+
+  claim if succeeds and result is some(question) {
+    identical(db, old db)
+      and was is some(plan)
+      and pinning.are_moves_of(question.moves(), plan, guest_id, seat)
+  }
+
+  claim if succeeds and was is some(plan) {
+    dinner_in(db.dinners.row(id), id) is some(now) and moves_only(agreed, plan, now.plan)
+  }
+
   var saved = access.to_replan(db, organizer, id)
   seen.check_unchanged(saved.plan.pins.seat_of(guest_id))
   if not pin_if_agreed(edit saved.plan, guest_id, seat, agreed) {
@@ -32,6 +47,19 @@ export mutation pin(
 
   db.save(id, saved)
   none
+}
+
+// The harm to rule out, said without pinning.stet's idea of a move: a guest who wasn't pinned is
+// still in their seat, unless where they are now was agreed to.
+spec fn moves_only(agreed: [Move], was: Plan, now: Plan) -> Bool {
+  now.courses.size == was.courses.size and every at in 0..was.courses.size {
+    every guest_id, seat in was.courses[at].seating.seats {
+      to = now.courses[at].seating.seats.get(guest_id)
+      to == seat
+        or was.pins.seats.has(guest_id)
+        or agreed.has(Move { course_id: was.courses[at].id, guest_id, to })
+    }
+  }
 }
 
 // The guest stays where they are, until a host moves them.
@@ -57,6 +85,12 @@ fn check_available(plan: Plan, guest_id: GuestId, seat: Seat) {
 }
 
 fn pin_if_agreed(edit plan: Plan, guest_id: GuestId, seat: Seat, agreed: [Move]) -> Bool {
+  claim if succeeds {
+    result == pinning.are_moves_of(agreed, old plan, guest_id, seat)
+  }
+
+  claim if succeeds and not result { identical(plan, old plan) }
+  claim if succeeds { moves_only(agreed, old plan, plan) }
   claim if succeeds { plan.has_courses_of(old plan) }
   claim if succeeds { plan.leaves_all_alone(old plan) }
   claim if succeeds and (old plan).is_sound() { plan.is_sound() }

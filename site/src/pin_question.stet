@@ -2,13 +2,7 @@
 import widgets/dialog
 import ../../share/pinning { Disturbance, Question }
 
-pub view PinQuestion(
-  name: Str,
-  question: Question,
-  is_asked_again: Bool,
-  on.agree,
-  on.decline,
-) {
+pub view PinQuestion(name: Str, question: Question, is_asked_again: Bool, on.agree, on.decline) {
   title = "Pin {name} to {question.seat_name}?"
 
   // The seating plan would take Escape for itself, and close the choice of seat too.
@@ -36,9 +30,7 @@ pub view PinQuestion(
         "{question.repeats_after.with_commas()} afterwards"
       </p>
       <footer>
-        <button type="button" on.click={on.decline()}>
-          "Choose another seat"
-        </button>
+        <button type="button" on.click={on.decline()}>"Choose another seat"</button>
         <button class="primary">"Agree and pin"</button>
       </footer>
     </form>
