@@ -65,6 +65,16 @@ with running_server():
     swapped = seating(guests, tables)
     call("seats/improve", id=dinner, course_id=plan["courses"][0]["id"], seen=in_order, wanted=swapped)
 
+    # The last guest of the list is pinned to the second's seat, which disturbs every course.
+    pin = {"id": dinner, "guest_id": guests[0], "seen": None, "seat": swapped[1][1]}
+    question = call("pins/pin", **pin, agreed=[])
+    moves = [named["move"] for course in question["courses"] for named in course["moves"]]
+    assert len(question["courses"]) == 8 and len(moves) == 16
+    assert call("pins/pin", **pin, agreed=moves * 100 + [{**moves[0], "to": None}]) == question
+    assert call("pins/pin", **pin, agreed=moves) is None
+
 with running_server():
     courses = call("dinners/board", id=dinner)["plan"]["courses"]
-    assert [course["seating"]["seats"] for course in courses] == [swapped] + [in_order] * 7
+    for course, before in zip(courses, [swapped] + [in_order] * 7, strict=True):
+        moved = {move["guest_id"]: move["to"] for move in moves if move["course_id"] == course["id"]}
+        assert course["seating"]["seats"] == [[guest, moved.get(guest, seat)] for guest, seat in before]
