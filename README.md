@@ -6,6 +6,8 @@ A seating plan for a club dinner at which the guests change tables between cours
 
 "Seat them for me" opens no spare table, whether to save stays or repeats, since guests at fuller tables meet more people. An organizer who wants more tables in use gives them fewer seats.
 
+Two things ask first, since they can cost a host their work. A pin that would move or unseat anyone shows the organizer those moves, course by course, and the repeats before and after. "Start over" tells the host how many guests would lose their seats.
+
     ADMIN_EMAIL=you@example.com ADMIN_PASSWORD=… stet run --watch    # needs Node 22.15 or later
 
 Open http://127.0.0.1:8081, sign in as that admin, and plan a dinner. Invite the hosts under People, or let them join, and `stet run` prints the mail. The server also starts with no settings, but then has no organizer. Admins give out roles, and can demote or disable each other.
@@ -16,7 +18,7 @@ A proof is about calls that return, so it doesn't rule out a panic, or a search 
 
 **Saved changes,** for every mutation (src/state.stet):
 - Someone who isn't an organizer can change nothing about a dinner but the seating of the course that they host.
-- No one change moves a guest in a course that someone else hosts, not even an organizer's, unless that guest is pinned or struck off, or their seat is removed or has someone pinned to it. Where a displaced guest ends up is only tested. An organizer can still remove the course, take it back, or rearrange it by pinning and then unpinning.
+- No one change moves a guest in a course that someone else hosts, not even an organizer's, unless that guest is pinned or struck off, or their seat is removed or has someone pinned to it. An organizer can still remove the course, take it back, or rearrange it by pinning, agreeing to the moves and then unpinning.
 - Each pinned guest has their pinned seat in every course, and only listed guests are seated, in seats that exist.
 - Each course has an id of its own and at most one host, and each host's course exists.
 - A locked plan doesn't change, and its dinner isn't deleted.
@@ -29,6 +31,13 @@ These trust Stet's store, and its sign-in to say who is calling. Which roles cou
 - The further check on a suggestion passes exactly when the dinner's repeats have fallen.
 
 That the two mutations make all of those checks and save the result is only tested. So is that an organizer's valid changes are accepted, and do what was asked.
+
+**Pinning** (src/pins.stet, share/pinning.stet):
+- A pin leaves every seated guest who wasn't pinned where they were, unless the call agreed to that very move: the course, the guest, and their new seat or its loss.
+- A pin that isn't refused goes ahead exactly when the call agreed to all of its moves and no others. Otherwise no dinner changes, and the reply is a question with just the moves that it would make.
+- A question's two counts of repeats are what a recount of the plan would find, without the pin and with it.
+
+The server can't know what a person saw. That the page shows the question, and sends its moves only once the organizer agrees, is only tested. So are the question's names and order, which pins are refused, and all of the question that "Start over" asks.
 
 **Privacy** (src/privacy.stet): whatever a member calls, and however often, no reply or refusal depends on a dinner that they don't host, or on whether it exists. That covers the exports that are listed there, and the compiler refuses any other that opens a dinner without an organizer, though not one that only counts the dinners or looks for an id. It says nothing of timing, and trusts Stet's live updates to send only those replies. That members are refused the organizers' exports, and visitors all but joining, signing in and resetting a password, is only tested.
 
@@ -56,12 +65,12 @@ The last two groups stop at share/. That the page passes in the right plan, and 
 The rest is tested by `stet test --thorough --scripts`, which also needs Chromium and Python 3. That includes all that the page shows, and the limits on names, dates and sizes. src/state.tests breaks each rule on saved changes on purpose, since a rule that allowed too much would still be proved. The totals, the suggestion and "Seat them for me" are also compared with a recount on generated dinners. Scenes cover people acting at once, screens that are behind, lost replies, crashes, what outsiders are sent, and where things are drawn on a phone, a laptop and paper.
 
 ## Finding your way
-- NOTES.md has the rules, and the questions that the brief left open.
+- NOTES.md has the rules, and any open questions.
 - share/ is the plan and its arithmetic, which the server and the page both use. Start at plan.stet. reseating.stet and share/proofs/ are only for the proofs, and never run.
 - src/ is the server. state.stet has the rules for every change, and access.stet says who may do what.
 - site/src/ is the page. Start at dinner_screen.stet, and see room.stet for how a host's moves are made.
 
-The page uses Stet's own parts, with two exceptions. Seats use only the `dragging` helper of extra/sortable, since its board pushes rows along, where guests have to trade numbered seats. The organizer's tables are a plain list and not a data table, as each is just a name and a size.
+The page uses Stet's own parts, with two exceptions. Seats use only the `dragging` helper of extra/sortable, since its board pushes rows along, where guests have to trade numbered seats. The organizer's tables are a plain list and not a data table, as each is just a name and a size. The two questions are drawn in Stet's `AlertDialog` and not by `dialog.confirm`, since one has a list of moves, and the other has to see the course as it is when the host agrees.
 
 ## Putting it online
 Stet's pages are experimental, and `stet doc KNOWN.pages` lists their known bugs.
