@@ -34,7 +34,7 @@ That the two mutations make all of those checks and save the result is only test
 
 **Pinning** (src/pins.stet, share/pinning.stet):
 - A pin leaves every seated guest who wasn't pinned where they were, unless the call agreed to that very move: the course, the guest, and their new seat or its loss.
-- A pin that isn't refused goes ahead exactly when the call agreed to all of its moves and no others. Otherwise no dinner changes, and the reply is a question with just the moves that it would make.
+- A pin that isn't refused is saved exactly when the call agreed to all of its moves and no others. Otherwise no dinner changes, and the reply is a question with just the moves that it would make.
 - A question's two counts of repeats are what a recount of the plan would find, without the pin and with it.
 
 The server can't know what a person saw. That the page shows the question, and sends its moves only once the organizer agrees, is only tested. So are the question's names and order, which pins are refused, and all of the question that "Start over" asks.

@@ -26,6 +26,10 @@ export mutation pin(
     (result is none) == pinning.are_moves_of(agreed, plan, guest_id, seat)
   }
 
+  claim if succeeds and result is none {
+    dinner_in(db.dinners.row(id), id) is some(now) and now.plan.pins.seats.get(guest_id) == seat
+  }
+
   claim if succeeds and result is some(question) {
     identical(db, old db)
       and was is some(plan)
@@ -89,6 +93,7 @@ fn pin_if_agreed(edit plan: Plan, guest_id: GuestId, seat: Seat, agreed: [Move])
     result == pinning.are_moves_of(agreed, old plan, guest_id, seat)
   }
 
+  claim if succeeds and result { plan.pins.seats.get(guest_id) == seat }
   claim if succeeds and not result { identical(plan, old plan) }
   claim if succeeds { moves_only(agreed, old plan, plan) }
   claim if succeeds { plan.has_courses_of(old plan) }
