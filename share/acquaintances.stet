@@ -1,4 +1,4 @@
-// Whom the other courses have already brought together.
+// Who knew whom before the dinner, and whom the other courses have already brought together.
 import ./plan { CourseId, Plan }
 import ./reseating { meet_in_another }
 import ./seating { GuestId }
@@ -8,6 +8,20 @@ pub type Acquaintances = Map<GuestId, Set<GuestId>>
 
 pub spec fn have_met(met: Acquaintances, a: GuestId, b: GuestId) -> Bool {
   met.get(a) is some(others) and others.has(b)
+}
+
+pub fn known_before(plan: Plan) -> Acquaintances {
+  claim every a: GuestId {
+    every b: GuestId { have_met(result, a, b) == plan.know_each_other(a, b) }
+  }
+
+  Map.of(plan.guests.keys(), guest => (guest, plan.known_to(guest)))
+}
+
+pub fn are_acquainted(met: Acquaintances, a: GuestId, b: GuestId) -> Bool {
+  claim result == have_met(met, a, b)
+
+  met.get(a)?.has(b) else false
 }
 
 // Whom each guest meets in the other courses.

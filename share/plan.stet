@@ -2,9 +2,11 @@
 import ./seating { GuestId, Seat, Seating, TableId }
 
 pub type CourseId = distinct Int
+pub type CircleId = distinct Int
 
 pub const max_tables = 50
 pub const max_courses = 8
+pub const max_circles = 300
 
 // A form shows the message that follows each `where`.
 pub type Name = Text
@@ -17,11 +19,15 @@ pub data Guest { name: Name, note: Note = "" }
 pub data Table { name: Name, seat_count: SeatCount }
 pub data Course { key id: CourseId, name: Name, seating: Seating }
 
+// Two or more guests who all know each other.
+pub data Circle { guests: Set<GuestId> }
+
 pub data Plan {
   guests: Map<GuestId, Guest> = Map(),
   tables: Map<TableId, Table> = Map(),
   pins: Seating = Seating {},  // the guests who stay in one seat all evening
   courses: List<Course> = [],  // in the order that they're served
+  circles: Map<CircleId, Circle> = Map(),
 }
 
 pub fn Plan.course(self, id: CourseId) -> read Course? { @courses.first_where(it => it.id == id) }
@@ -51,6 +57,28 @@ pub fn Plan.pinned_notice(self, guest: GuestId) -> Text {
 }
 
 pub fn Plan.is_pinned(self, guest: GuestId) -> Bool { @pins.seats.has(guest) }
+
+pub fn Plan.has_acquaintances(self) -> Bool { not @circles.is_empty() }
+
+pub spec fn Plan.know_each_other(self, a: GuestId, b: GuestId) -> Bool {
+  opaque
+
+  a != b
+    and @guests.has(a)
+    and @guests.has(b)
+    and any _, circle in @circles { circle.guests.has(a) and circle.guests.has(b) }
+}
+
+// Whom a guest knew before the dinner.
+pub fn Plan.known_to(self, guest: GuestId) -> Set<GuestId> {
+  claim every other: GuestId { result.has(other) == @know_each_other(guest, other) }
+
+  if not @guests.has(guest) { return Set() }
+  own = @circles.filter((_, circle) => circle.guests.has(guest))
+  Set.of(@guests.keys().filter(other => {
+    other != guest and own.any((_, circle) => circle.guests.has(other))
+  }))
+}
 
 pub fn Plan.waiting(self, seating: Seating) -> List<GuestId> {
   claim every guest: GuestId {

@@ -1,10 +1,12 @@
 import random
-import ./seating { sketched }
+import ./seating { guest, sketched }
 import ./tally
 
 // Makes a plan from a sketch of each course. The first one gives the tables' sizes.
-pub fn plan_of(sketches: [Str], pins: Str = "", guest_count: Int = 6) -> Plan {
+// `circles` has a word for each circle.
+pub fn plan_of(sketches: [Str], pins: Str = "", guest_count: Int = 6, circles: Str = "") -> Plan {
   var plan = Plan { pins: sketched(pins) }
+  for word in circles.words() { add_circle(edit plan, word.bytes.map(guest)) }
   for number in 1..=guest_count {
     plan.guests[GuestId(number)] = Guest { name: "Guest {number}" }
   }
@@ -24,13 +26,18 @@ pub fn plan_of(sketches: [Str], pins: Str = "", guest_count: Int = 6) -> Plan {
   plan
 }
 
+pub fn add_circle(edit plan: Plan, guests: [GuestId]) {
+  circle_id = CircleId(plan.circles.size + 1)
+  plan.circles[circle_id] = Circle { guests: Set.of(guests) }
+}
+
 // The dinner's stays, counted the slow way and without the code that's being tested.
 pub fn recounted_stays(plan: Plan) -> Int {
   var count = 0
   for at in 1..plan.courses.size {
     earlier = plan.courses[at - 1].seating.seats
-    count += plan.courses[at].seating.seats.count((guest, seat) => {
-      not plan.pins.seats.has(guest) and earlier.get(guest)?.table_id == seat.table_id
+    count += plan.courses[at].seating.seats.count((sitter, seat) => {
+      not plan.pins.seats.has(sitter) and earlier.get(sitter)?.table_id == seat.table_id
     })
   }
 
@@ -69,6 +76,19 @@ pub fn Recipe.plan(self) -> Plan {
     }
 
     plan.courses.push(Course { id: CourseId(number), name: "Course {number}", seating })
+  }
+
+  plan
+}
+
+// The same plan, in which some of the guests know each other.
+pub fn Recipe.plan_with_friends(self) -> Plan {
+  var plan = @plan(), rng = random.new(~@seed)
+  var guests = plan.guests.keys()
+  if guests.size < 2 { return plan }
+  for _ in 0..rng.below(6) {
+    rng.shuffle(edit guests)
+    add_circle(edit plan, guests[..min(2 + rng.below(4), guests.size)])
   }
 
   plan

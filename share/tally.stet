@@ -1,11 +1,12 @@
 // Counts who meets whom. The first time that two guests share a table is a meeting, and each
-// further time is a repeat.
+// further time is a repeat. If they knew each other already, that meeting is also a reunion.
 part proofs/tally
 
+import ./acquaintances { are_acquainted, known_before }
 import ./plan { Plan }
 import ./seating { GuestId, Seating, TableId }
 
-pub data Tally { meetings: Int = 0, repeats: Int = 0 }
+pub data Tally { meetings: Int = 0, repeats: Int = 0, reunions: Int = 0 }
 
 // Two guests, with the one who was listed first in front.
 pub data Pair { first: GuestId, second: GuestId }
@@ -30,7 +31,15 @@ pub spec fn repeats_of(plan: Plan, guest: GuestId) -> Int {
   plan.guests.keys().sum(other => max(tables_shared(plan, guest, other) - 1, 0))
 }
 
-// The whole dinner's totals. Each meeting or repeat is one for two guests.
+spec fn is_reunion(plan: Plan, a: GuestId, b: GuestId) -> Bool {
+  plan.know_each_other(a, b) and tables_shared(plan, a, b) > 0
+}
+
+pub spec fn reunions_of(plan: Plan, guest: GuestId) -> Int {
+  plan.guests.keys().count(other => is_reunion(plan, guest, other))
+}
+
+// The whole dinner's totals. Each meeting, repeat or reunion is one for two guests.
 spec fn meetings_in(plan: Plan) -> Int {
   opaque
 
@@ -41,6 +50,12 @@ pub spec fn repeats_in(plan: Plan) -> Int {
   opaque
 
   plan.guests.keys().sum(guest => repeats_of(plan, guest)) / 2
+}
+
+pub spec fn reunions_in(plan: Plan) -> Int {
+  opaque
+
+  plan.guests.keys().sum(guest => reunions_of(plan, guest)) / 2
 }
 
 pub fn are_together(seating: Seating, a: GuestId, b: GuestId) -> Bool {
@@ -65,20 +80,26 @@ pub fn courses_together(plan: Plan, a: GuestId, b: GuestId) -> List<Text> {
   plan.courses.filter_map(it => if are_together(it.seating, a, b) { Text(it.name) } else { none })
 }
 
-fn Tally.add_pair(edit self, times: Size) {
+fn Tally.add_pair(edit self, times: Size, are_acquainted_already: Bool) {
   if times == 0 { return }
   @meetings += 1
   @repeats += times - 1
+  if are_acquainted_already { @reunions += 1 }
 }
 
 pub fn of_guest(plan: Plan, guest: GuestId) -> Tally {
   spec others = plan.guests.keys()
   claim result.meetings == meetings_of(plan, guest)
   claim result.repeats == repeats_of(plan, guest)
+  claim result.reunions == reunions_of(plan, guest)
   claim result.meetings + result.repeats == others.sum(other => tables_shared(plan, guest, other))
 
   var tally = Tally {}
-  for other in plan.guests.keys() { tally.add_pair(times_together(plan, guest, other)) }
+  known = plan.known_to(guest)
+  for other in plan.guests.keys() {
+    tally.add_pair(times_together(plan, guest, other), known.has(other))
+  }
+
   tally
 }
 
@@ -86,18 +107,22 @@ pub fn of_guest(plan: Plan, guest: GuestId) -> Tally {
 pub fn of_dinner(plan: Plan) -> Tally {
   claim result.meetings == meetings_in(plan)
   claim result.repeats == repeats_in(plan)
+  claim result.reunions == reunions_in(plan)
 
   proof pairs_are_half(plan.guests.keys(), (a, b) => Int(tables_shared(plan, a, b) > 0))
   proof pairs_are_half(plan.guests.keys(), (a, b) => max(tables_shared(plan, a, b) - 1, 0))
+  proof pairs_are_half(plan.guests.keys(), (a, b) => Int(is_reunion(plan, a, b)))
   var tally = Tally {}
-  pairs = all_pairs(plan)
+  (pairs, known) = (all_pairs(plan), known_before(plan))
   for at, pair in pairs {
     invariant tally.meetings
       == pairs[..at].sum(it => Int(tables_shared(plan, it.first, it.second) > 0))
     invariant tally.repeats
       == pairs[..at].sum(it => max(tables_shared(plan, it.first, it.second) - 1, 0))
+    invariant tally.reunions == pairs[..at].sum(it => Int(is_reunion(plan, it.first, it.second)))
 
-    tally.add_pair(times_together(plan, pair.first, pair.second))
+    times = times_together(plan, pair.first, pair.second)
+    tally.add_pair(times, are_acquainted(known, pair.first, pair.second))
   }
 
   tally

@@ -47,3 +47,33 @@ test "the totals and the repeated pairs agree with a walk round the tables" (rec
   expect Set.of(repeated_pairs(plan)) == Set.of(met_again)
   expect repeated_pairs(plan).size == Set.of(met_again).size
 }
+
+test "a pair who know each other are one reunion, however many tables and circles they share" {
+  supper: [Str] = ["abc def", "abd cef", "aeb cf."]
+  expect of_dinner(plan_of(supper, circles: "abf ab"))
+    == Tally { meetings: 12, repeats: 4, reunions: 1 }
+  plan = plan_of(supper, circles: "abf ab cde")
+  expect of_dinner(plan) == Tally { meetings: 12, repeats: 4, reunions: 3 }
+  expect plan.guests.keys().map(id => of_guest(plan, id).reunions) == [1, 1, 1, 1, 2, 0]
+}
+
+test "two guests who only know the same person are no reunion" {
+  expect of_dinner(plan_of(["ab c."], circles: "ac bc")).reunions == 0
+}
+
+test "the reunions agree with a walk round the circles" (recipe: Recipe) {
+  plan = recipe.plan_with_friends()
+  var reunited = Set<(GuestId, GuestId)>()
+  for _, circle in plan.circles {
+    for a in circle.guests {
+      for b in circle.guests {
+        if not courses_together(plan, a, b).is_empty() { reunited.add((a, b)) }
+      }
+    }
+  }
+
+  expect 2 * of_dinner(plan).reunions == reunited.size
+  for id, _ in plan.guests {
+    expect of_guest(plan, id).reunions == reunited.count(it => it.0 == id)
+  }
+}

@@ -3,8 +3,9 @@ import server/access_test { Customer }
 import server/scenarios { anonymous, TestClient }
 import server/two_worlds
 import ../share/pinning { Question }
-import ../share/plan { Guest, Name, Table }
+import ../share/plan { Circle, Guest, Name, Table }
 import ./account { joined, signed_in }
+import ./circles
 import ./courses
 import ./dinners { details }
 import ./guests
@@ -88,18 +89,24 @@ data Probes {
   guest_edit: ExportCall<Guest>,
   table_edit: ExportCall<Table>,
   course_edit: ExportCall<Name>,
+  circle_edit: ExportCall<Circle>,
 }
 
 fn probes_of(party: Party) -> Probes {
   (id, main_id, ada_id, first_id) =
     (party.id, party.course("Main").id, party.guest('a'), party.table_id(1))
   (ada, first) = (Guest { name: "Ada" }, Table { name: "Table 1", seat_count: 3 })
+  party.add_circles("ab")
+  (circle_id, couple) = (party.plan().circles.keys()[0], party.circle("ab"))
   Probes {
     plain: [
       party.arranging("Main", "abf ced"),
       Server.seats.improve(id, main_id, party.seats_in("abd cef"), party.seats_in("abf ced")),
       Server.pins.unpin(id, ada_id, Seen.of(party.plan().pins.seat_of(ada_id))),
       Server.guests.remove(id, ada_id, Seen.of(ada)),
+      Server.circles.add(id, couple),
+      Server.circles.add_pasted(id, "Ada, Greta Garbo"),
+      Server.circles.remove(id, circle_id, Seen.of(couple)),
       Server.tables.add(id, 1, 2),
       Server.tables.remove(id, first_id, Seen.of(first)),
     ],
@@ -110,6 +117,7 @@ fn probes_of(party: Party) -> Probes {
       seat_count: 2,
     })),
     course_edit: Server.courses.rename(id, main_id, Edit.of<Name>("Main", "Fish")),
+    circle_edit: Server.circles.update(id, circle_id, Edit.of(couple, party.circle("abc"))),
   }
 }
 
@@ -120,10 +128,12 @@ fn Probes.send_as(self, outsiders: [TestClient]) {
     _ = outsider.post_call(@guest_edit)
     _ = outsider.post_call(@table_edit)
     _ = outsider.post_call(@course_edit)
+    _ = outsider.post_call(@circle_edit)
   }
 }
 
 const only_for_organizers: List<Text> = [
+  "/_calls/circles/*",
   "/_calls/courses/*",
   "/_calls/dinners/add",
   "/_calls/dinners/delete",

@@ -3,6 +3,7 @@ import calls
 import time
 import unicode
 import ../share/plan { CourseId, Plan }
+import ../share/seating { GuestId }
 
 // A form shows the message that follows each `where`.
 pub type Title = Text
@@ -62,7 +63,8 @@ pub fn Dinner.dismiss_host(edit self, course_id: CourseId) {
   @hosts.retain((_, hosted) => hosted != course_id)
 }
 
-// Guests, tables and courses share one counter, so that a late call can't reach a newer one.
+// Guests, tables, courses and circles share one counter, so that a late call can't reach a newer
+// one.
 pub fn Dinner.new_id(edit self) -> Int {
   @last_id += 1
   @last_id
@@ -76,8 +78,15 @@ pub fn check_name_is_free(name: Str, taken: [Text]) {
 }
 
 pub fn is_name_taken(name: Str, taken: [Text]) -> Bool {
-  wanted = unicode.name_key(as_read(name))
-  taken.any(other => unicode.name_key(as_read(other)) == wanted)
+  wanted = name_key(name)
+  taken.any(other => name_key(other) == wanted)
+}
+
+// Two names are the same if their keys are.
+pub fn name_key(name: Str) -> Text { unicode.name_key(as_read(name)) }
+
+pub fn guests_by_name_key(plan: Plan) -> Map<Text, GuestId> {
+  Map.of_pairs(plan.guests.map((guest_id, guest) => (name_key(guest.name), guest_id)))
 }
 
 // What a reader sees of a name. Pasted text can have odd spaces, and marks that don't show.

@@ -2,7 +2,7 @@
 import calls { Edit, Seen }
 import unicode
 import server/backend { Staff }
-import ../share/plan { Course, Guest, Name, Plan }
+import ../share/plan { Circle, Course, Guest, Name, Plan }
 import ../share/seating { GuestId, max_guests }
 import ./access
 import ./dinner { as_read, check_name_is_free, Dinner }
@@ -79,6 +79,8 @@ fn strike_off(edit plan: Plan, guest_id: GuestId) {
   plan.pins = plan.pins.without(guest_id)
   plan.courses = plan.courses.map(it => Course { ..it, seating: it.seating.without(guest_id) })
   plan.guests.retain((other, _) => other != guest_id)
+  for _, edit circle in plan.circles { circle.guests.retain(it => it != guest_id) }
+  plan.circles.retain((_, circle) => circle.guests.size >= 2)
 
   prove if (old plan).is_sound() { plan.fits(plan.pins) }
   prove if (old plan).is_sound() {

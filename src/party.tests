@@ -3,11 +3,12 @@ import calls { Edit, ExportCall, Seen }
 import test_tabs { BrowserTab, css }
 import server/scenarios { TestClient }
 import ../share/pinning { Question }
-import ../share/plan { Course, Plan }
+import ../share/plan { Circle, Course, Plan }
 import ../share/seating { GuestId, Seat, TableId }
 import ./account { signed_in }
 import ./dinners { details }
 import ./people { invited }
+import ./circles
 import ./guests
 import ./seats
 import ./tables
@@ -38,6 +39,13 @@ pub fn seated_party() -> Party {
   party.seat("Main", "abd cef")
   party.seat("Dessert", "aeb cf.")
   party
+}
+
+// Bo hosts Main, and no other course has a host.
+pub fn party_and_bo() -> (Party, TestClient) {
+  party = seated_party()
+  bo = party.host("bo", "Main")
+  (party, bo)
 }
 
 // The meetings, the repeats, and how many people each guest meets.
@@ -119,4 +127,14 @@ pub fn Party.pinning(self, initial: u8, table_number: Int, number: Int) -> Expor
 
 pub fn Party.pin(self, initial: u8, table_number: Int, number: Int) {
   expect @organizer.send(@pinning(initial, table_number, number)) is none
+}
+
+pub fn Party.circle(self, initials: Str) -> Circle {
+  plan = @plan()
+  Circle { guests: Set.of(initials.bytes.map(initial => with_initial(plan, initial))) }
+}
+
+// `circles` has a word of initials for each circle.
+pub fn Party.add_circles(self, circles: Str) {
+  for word in circles.words() { @organizer.send(Server.circles.add(@id, @circle(word))) }
 }

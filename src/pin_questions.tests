@@ -1,22 +1,15 @@
 // These scenes pin guests who already have seats, or whose seats are taken.
 import test_tabs { BrowserTab, css }
-import server/scenarios { TestClient, wait }
+import server/scenarios { wait }
 import ./courses
 import ./dinners
 import ./guests
 import ./main { play }
-import ./party { figures, Party, seated_party, small_party }
+import ./party { figures, Party, party_and_bo, small_party }
 
 with scenarios, test_tabs
 
 const as_seated: List<Text> = ["abc def", "abd cef", "aeb cf."]
-
-// Bo hosts Main, and no other course has a host.
-fn party_and_bo() -> (Party, TestClient) {
-  party = seated_party()
-  bo = party.host("bo", "Main")
-  (party, bo)
-}
 
 fn submit_seat(tab: BrowserTab, table_number: Int, number: Int) {
   tab.type("Table", "Table {table_number}")

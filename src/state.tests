@@ -1,6 +1,6 @@
 // These tests break each rule in `State.rules` on purpose. The mutations never do, so nothing else
 // would notice if a rule were weakened or removed.
-import ../share/plan { CourseId, Guest, Plan, plan_of }
+import ../share/plan { add_circle, CourseId, Guest, Plan, plan_of }
 import ../share/seating { guest, sketched, TableId }
 import ./dinners { details }
 
@@ -67,6 +67,7 @@ test "a host can change only their own course" {
   expect not may_edit("hana", it => { it.plan.courses[0].name = "Mine" })
   expect not may_edit("hana", it => { it.plan.pins = sketched("") })
   expect not may_edit("hana", it => { it.plan.guests[guest('z')] = Guest { name: "Zed" } })
+  expect not may_edit("hana", it => add_circle(edit it.plan, [guest('a'), guest('b')]))
   expect not may_edit("hana", it => { it.hosts["hana"] = CourseId(2) })
 }
 
@@ -145,7 +146,16 @@ test "a dinner that was flawed already gets past the rules, but not the invarian
 
 fn locked_supper() -> Dinner { Dinner { ..supper(), is_locked: true } }
 
-type PlanEdit = seats | guest | note | table | pin | course_name | course_order | course_count
+type PlanEdit =
+  | seats
+  | guest
+  | note
+  | table
+  | pin
+  | course_name
+  | course_order
+  | course_count
+  | circle
 
 fn PlanEdit.make_in(self, edit plan: Plan) {
   match self {
@@ -157,6 +167,7 @@ fn PlanEdit.make_in(self, edit plan: Plan) {
     :course_name => plan.courses[1].name = "Cheese"
     :course_order => plan.courses.reverse()
     :course_count => plan.courses.truncate(1)
+    :circle => add_circle(edit plan, [guest('a'), guest('b')])
   }
 }
 
