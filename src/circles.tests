@@ -1,11 +1,12 @@
-import server/scenarios
+import test_tabs { css, role }
+import server/scenarios { wait }
 import ../share/plan { Guest }
 import ../share/tally { Tally }
 import ./dinners
 import ./main { play }
-import ./party { Party, party_and_bo, seated_party, small_party }
+import ./party { empty_party, Party, party_and_bo, pick, seated_party, small_party }
 
-with scenarios
+with scenarios, test_tabs
 
 fn names_in(party: Party) -> List<Text> {
   plan = party.plan()
@@ -98,5 +99,60 @@ test "a circle that has changed since it was seen isn't changed or removed" {
     ) fails _
     expect organizer.send(Server.circles.remove(id, circle_id, Seen.of(was))) fails _
     expect names_in(party) == ["Ada/Ben/Cy"]
+  })
+}
+
+test "the organizer enters, changes and removes circles, while a host reads them" {
+  play(() => {
+    (party, bo) = party_and_bo()
+    (tab, hosts_tab) = (party.open(party.organizer, "relations"), party.open(bo, "seating"))
+    expect tab.is_visible("There are no circles.") and not hosts_tab.is_visible("Relations")
+    for names in [["ad", "be"], ["cy", "do"]] {
+      pick(tab, "Guests who know each other", names)
+      tab.press("enter")
+      wait(1s)
+    }
+
+    tab.click("Change the circle of Ada and Ben")
+    pick(tab, "Guests in the circle", ["fa"])
+    tab.click("Save")
+    wait(2s)
+    hosts_tab.click(role(:tab, name: "Relations"))
+    expect hosts_tab.texts(css(".circles li")) == ["Cy and Dot", "Ada, Ben, and Fay"]
+    expect hosts_tab.count(css(".relations :is(button, form)")) == 0
+
+    tab.click("Remove the circle of Ada, Ben, and 1 other")
+    tab.click("Remove")
+    expect names_in(party) == ["Cy/Dot"]
+  })
+}
+
+test "two organizers who change one circle at once don't lose each other's work unasked" {
+  play(() => {
+    party = small_party()
+    party.add_circles("ab")
+    tab = party.open(party.organizer, "relations")
+    tab.click("Change the circle of Ada and Ben")
+    pick(tab, "Guests in the circle", ["fa"])
+    widening = Edit.of(party.circle("ab"), party.circle("abc"))
+    _ = party.organizer.send(
+      Server.circles.update(party.id, party.plan().circles.keys()[0], widening)
+    )
+    wait(2s)
+    tab.click("Save")
+    expect names_in(party) == ["Ada/Ben/Cy"] and tab.is_visible("Change a circle")
+  })
+}
+
+test "thirty couples are entered with one paste" {
+  play(() => {
+    party = empty_party()
+    names = List.filled_by(60, at => "Guest {at + 1}")
+    party.organizer.send(Server.guests.add(party.id, names.join("\n")))
+    tab = party.open(party.organizer, "relations")
+    tab.click("Paste many at once")
+    tab.type("Circles, one on each line", names.chunks(2).map(it => it.join(" & ")).join("\n"))
+    tab.click("Add the circles")
+    expect tab.count(css(".circles li")) == 30 and names_in(party)[29] == "Guest 59/Guest 60"
   })
 }

@@ -51,6 +51,14 @@ pub fn party_and_bo() -> (Party, TestClient) {
 // The meetings, the repeats, and how many people each guest meets.
 pub fn figures(tab: BrowserTab) -> List<Text> { tab.texts(css(".figures dd")) }
 
+// Chooses guests in a field that takes several, by typing the start of each name.
+pub fn pick(tab: BrowserTab, field: Str, names: [Str]) {
+  for name in names {
+    tab.type(field, name)
+    tab.press("enter")
+  }
+}
+
 pub fn Party.plan(self) -> Plan { @organizer.send(Server.dinners.board(@id)).plan }
 
 pub fn Party.course(self, name: Str) -> Course {

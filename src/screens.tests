@@ -4,6 +4,7 @@ import test_tabs { BrowserTab, css, role }
 import server/scenarios
 import ../share/plan { Guest, Name, Table }
 import ./account
+import ./circles
 import ./courses
 import ./guests
 import ./main { play }
@@ -55,11 +56,12 @@ test "no section and no course is off to the side, whatever the window and the n
   has_long_names = each(false, true)
   play(() => {
     party = banquet()
+    party.organizer.send(Server.circles.add_pasted(party.id, "Guest 1, Guest 2"))
     if has_long_names { lengthen_names(party) }
     tab = party.open(party.organizer, "seating")
     for width in [1920, 1280, 850, 600, 360] {
       tab.resize(width, 800)
-      for section in ["Seating", "Guests", "Tables", "Courses", "Print"] {
+      for section in ["Seating", "Guests", "Relations", "Tables", "Courses", "Print"] {
         tab.click(role(:tab, name: section))
         for part in ["html", "[role=tablist]", "[role=tab]"] {
           expect not tab.overflows_horizontally(css(part))

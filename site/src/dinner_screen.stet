@@ -12,15 +12,22 @@ import ./first_steps { FirstSteps, needs_first_steps }
 import ./guests_section { GuestsSection }
 import ./layout { Shell }
 import ./print_section { PrintSection }
+import ./relations_section { RelationsSection }
 import ./seating_section { SeatingSection }
 import ./tables_section { TablesSection }
 
-table Section | label: Str | is_for_hosts: Bool {
-  seating     | "Seating"  | true
-  guests      | "Guests"   | true
-  tables      | "Tables"   | false
-  courses     | "Courses"  | false
-  print       | "Print"    | true
+table Section | label: Str  | is_for_hosts: Bool {
+  seating     | "Seating"   | true
+  guests      | "Guests"    | true
+  relations   | "Relations" | true
+  tables      | "Tables"    | false
+  courses     | "Courses"   | false
+  print       | "Print"     | true
+}
+
+fn Section.is_on(self, board: Board) -> Bool {
+  if board.is_organizer { return true }
+  @is_for_hosts and (self != :relations or board.plan.has_acquaintances())
 }
 
 view DinnerScreen(
@@ -29,7 +36,7 @@ view DinnerScreen(
   edit course: Int? = none,
 ) at "/dinners/{id}" in Shell {
   live board = await Server.dinners.board(id)
-  live sections = Section.all.filter(it => it.is_for_hosts or @board.is_organizer)
+  live sections = Section.all.filter(it => it.is_on(@board))
   live section = if @sections.has(@show) { @show } else { Section.seating }
 
   <title>{@board.details.title}</title>
@@ -51,7 +58,7 @@ view DinnerScreen(
     </header>
     <tabs.Tabs
       id="sections"
-      class="screen-only"
+      class="sections screen-only"
       aria-label="Sections"
       items={@sections}
       selected={@section}
@@ -64,6 +71,7 @@ view DinnerScreen(
         :seating if needs_first_steps(@board) => <FirstSteps board={@board}/>
         :seating => <SeatingSection board={@board} asked_for={edit @course}/>
         :guests => <GuestsSection board={@board}/>
+        :relations => <RelationsSection board={@board}/>
         :tables => <TablesSection board={@board}/>
         :courses => <CoursesSection board={@board}/>
         :print => <PrintSection board={@board}/>

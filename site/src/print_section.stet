@@ -6,6 +6,7 @@ import locale
 import ../../share/plan { Plan }
 import ../../share/seating { GuestId, TableId }
 import ../../src/dinners { Board }
+import ./guest_picker { by_name }
 
 pub view PrintSection(board: Board) {
   live plan = board.plan
@@ -48,7 +49,9 @@ pub view PrintSection(board: Board) {
       if @is_by_table {
         for table_id, _ in @plan.tables { <TableList plan={@plan} table_id={table_id}/> }
       } else {
-        for guest in by_name(@plan) { <GuestCard board={board} guest={guest}/> }
+        for guest in by_name(@plan, @plan.guests.keys()) {
+          <GuestCard board={board} guest={guest}/>
+        }
       }
     </div>
   </div>
@@ -89,18 +92,12 @@ view TableList(plan: Plan, table_id: TableId) {
   </article>
 }
 
-fn by_name(plan: Plan) -> List<GuestId> {
-  var guests = plan.guests.keys()
-  locale.sort_by(edit guests, guest => plan.guest_name(guest))
-  guests
-}
-
 fn spreadsheet(plan: Plan) -> Text {
   var sheet = csv.Writer.for_people(',')
   sheet.write_cell("Guest")
   for course in plan.courses { sheet.write_cell(course.name) }
   sheet.end_row()
-  for guest in by_name(plan) {
+  for guest in by_name(plan, plan.guests.keys()) {
     sheet.write_cell(plan.guest_name(guest))
     for course in plan.courses {
       sheet.write_cell(course.seating.seat_of(guest).map(it => plan.seat_name(it)) else "")

@@ -1,0 +1,1 @@
+.guest-picker { display: grid; grid-template-columns: minmax(0, 1fr); gap: 0.4rem }
