@@ -51,7 +51,7 @@
 - "Start over" asks first, naming the course and how many guests would lose their seats, which doesn't count pinned guests. If the course's seating or the pins are no longer as they were when the question was put, nothing is cleared and the host is told. The one exception is a pin that was lifted before the host's screen heard of it: that guest keeps their seat, and just those who were counted lose theirs.
 - A pin that's made after the hosts have begun wins in every course. Whoever had that seat gets the one that the pinned guest left, or waits for a seat if there was none, or if it's at the table of someone they're kept from. Anyone who's kept from the pinned guest, and would be at their table, waits too. If that person is pinned there, the pin is refused.
 - A pin, new or changed, disturbs a course if a guest who has a seat there, and isn't pinned yet, would get another seat or lose theirs. That includes the guest being pinned, and a move within one table. A pin that disturbs no course is saved at once, and one that's refused asks nothing.
-- Any other pin asks first. The question has each disturbed course in serving order, with its host, where each of those guests would go, and the dinner's repeats and reunions now and afterwards. It stays as it was put while it's open. Declining goes back to the choice of seat.
+- Any other pin asks first. The question has each disturbed course in serving order, with its host, where each of those guests would go, and the dinner's repeats and any reunions, now and afterwards. It stays as it was put while it's open. Declining goes back to the choice of seat.
 - If a pin's moves, when it arrives, aren't those that the organizer was shown, nothing is saved and they're asked again, even if there are now fewer moves or none. A move is a course, a guest and where they'd go, so a change to the repeats, a name, a host or the courses' order doesn't stop a pin.
 - An unpinned guest stays where they are until a host moves them.
 - Keeping apart two guests who share no table is saved at once. Otherwise the organizer is asked who gives way. If the courses that they share are different when the answer arrives, it's asked again, even if there are now none. If the one who gives way has been pinned meanwhile, it's refused. Lifting it gives nobody their seat back.

@@ -16,6 +16,8 @@ pub data Question {
   courses: List<Disturbance>,  // in the order that they're served
   repeats_now: Int,
   repeats_after: Int,
+  reunions_now: Int,
+  reunions_after: Int,
 }
 
 // What agreeing to a question agrees to.
@@ -103,6 +105,8 @@ pub fn question(
   claim are_moves_of(result.moves(), plan, guest_id, seat)
   claim result.repeats_now == tally.repeats_in(plan)
   claim result.repeats_after == tally.repeats_in(pinned(plan, guest_id, seat))
+  claim result.reunions_now == tally.reunions_in(plan)
+  claim result.reunions_after == tally.reunions_in(pinned(plan, guest_id, seat))
 
   courses = plan.courses.map(course => Disturbance {
     course_name: course.name,
@@ -129,12 +133,15 @@ pub fn question(
     course => course.moves.map(it => it.move),
   )
 
+  (now, after) = (tally.of_dinner(plan), tally.of_dinner(pinned(plan, guest_id, seat)))
   Question {
     seat,
     seat_name: plan.seat_name(seat),
     courses: courses.filter(course => not course.moves.is_empty()),
-    repeats_now: tally.of_dinner(plan).repeats,
-    repeats_after: tally.of_dinner(pinned(plan, guest_id, seat)).repeats,
+    repeats_now: now.repeats,
+    repeats_after: after.repeats,
+    reunions_now: now.reunions,
+    reunions_after: after.reunions,
   }
 }
 

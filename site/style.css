@@ -11,6 +11,7 @@
   --cloth-edge: light-dark(#d6c5a6, #574a3d);
   --acquainted: light-dark(#fdeab8, #43330f);
   --stay: light-dark(#1660b0, #7db8f5);
+  --reunion: light-dark(#0b7268, #5ed3c4);
 }
 
 /* A dialog that's opened from a table's cell would otherwise inherit these from it. */
@@ -18,6 +19,7 @@ dialog { text-align: start; white-space: normal }
 dialog h2 { font: 600 1.3rem var(--font-heading) }
 dialog [role=combobox] { width: 100% }
 
+.reunion { color: var(--reunion) }
 .alert, .empty { max-width: none; overflow-wrap: anywhere }
 .with-aside { display: grid; grid-template-columns: minmax(0, 1fr) 19rem; gap: 1.5rem; align-items: start }
 

@@ -48,7 +48,7 @@ pub fn party_and_bo() -> (Party, TestClient) {
   (party, bo)
 }
 
-// The meetings, the repeats, and how many people each guest meets.
+// The meetings, the repeats, any reunions, and how many people each guest meets.
 pub fn figures(tab: BrowserTab) -> List<Text> { tab.texts(css(".figures dd")) }
 
 // Chooses guests in a field that takes several, by typing the start of each name.

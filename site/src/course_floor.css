@@ -11,17 +11,19 @@
 /* The figures and the waiting guests stay in reach while a large room scrolls by. */
 aside { --gap: 0.75rem; position: sticky; top: 4rem; display: flex; flex-direction: column; max-height: calc(100dvh - 5rem); overflow-y: auto }
 aside .card { --gap: 0.6rem; padding: 1rem }
-.figures { display: flex; justify-content: space-between; gap: 0.5rem; margin: 0 }
+.figures { display: flex; flex-wrap: wrap; justify-content: space-between; gap: 0.5rem; margin: 0 }
 dt { color: var(--muted-foreground); font-size: 0.8rem }
 dd { margin: 0; font: 600 1.7rem/1.2 var(--font-heading) }
 .queue { display: grid; grid-template-columns: 1fr 1fr; gap: 0.4rem; padding: 3px }
-.queue, .repeats ul { max-height: 20rem; overflow-y: auto }
-.repeats { display: flex; flex-direction: column; min-height: 7.5rem }
-.repeats li { padding-block: 0.4rem }
+.queue, .pairs ul { max-height: 20rem; overflow-y: auto }
+.pairs { display: flex; flex-direction: column; min-height: 7.5rem }
+.pairs li { padding-block: 0.4rem }
 .legend { display: flex; flex-wrap: wrap; gap: 0.3rem 1.25rem; margin: 1.5rem 0 0; padding: 0; color: var(--muted-foreground); font-size: 0.78rem; list-style: none }
 .legend li { display: flex; gap: 0.35rem; align-items: center; margin: 0 }
 .legend i { width: 1.1rem }
 .legend .line { border-top: 2px solid var(--destructive) }
+.legend .dotted { border-top: 3px dotted var(--reunion) }
+.legend .reunion { display: flex }
 .legend .stay { display: flex; padding-left: 0.2rem; border-left: 3px solid; color: var(--stay) }
 .legend .swatch { height: 0.8rem; border: 1px solid var(--warning-mark); border-radius: 0.2rem; background: var(--acquainted) }
 
@@ -30,5 +32,5 @@ dd { margin: 0; font: 600 1.7rem/1.2 var(--font-heading) }
   .with-aside { gap: 0.75rem }
   .room { order: 1; padding-inline: 0.4rem }
   aside { display: contents }
-  .repeats { order: 2 }
+  .pairs { order: 2 }
 }

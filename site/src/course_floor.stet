@@ -16,6 +16,8 @@ import ./table_drawing { TableDrawing }
 pub view CourseFloor(board: Board, course: Course, repeated: [Pair]) {
   live here = room(board, course)
   live pairs = repeated.filter(it => tally.are_together(course.seating, it.first, it.second))
+  live reunited = tally.pairs_together(board.plan, course.seating)
+    .filter(it => @here.know_each_other(it.first, it.second))
 
   <div
     class="with-aside"
@@ -27,7 +29,7 @@ pub view CourseFloor(board: Board, course: Course, repeated: [Pair]) {
       <div class="floor">
         for table_id, _ in board.plan.tables { <TableDrawing here={@here} table_id={table_id}/> }
       </div>
-      <Legend may_arrange={@here.may_arrange}/>
+      <Legend here={@here}/>
       if @here.drag.is_lifted {
         <DraggedGuest here={@here}/>
       } else if @here.chosen is some(guest) {
@@ -40,21 +42,38 @@ pub view CourseFloor(board: Board, course: Course, repeated: [Pair]) {
         <SuggestionCard here={@here} has_repeats={not @pairs.is_empty()}/>
       }
       if not @here.waiting.is_empty() { <WaitingList here={@here}/> }
-      if not @pairs.is_empty() { <RepeatList here={@here} pairs={@pairs}/> }
+      if not @pairs.is_empty() {
+        <section class="card stack pairs repeats">
+          <h3>"Together more than once"</h3>
+          <PairList here={@here} pairs={@pairs} label="Repeated pairs"/>
+        </section>
+      }
+      if not @reunited.is_empty() {
+        <section class="card stack pairs reunions screen-only">
+          <h3>"Already know each other"</h3>
+          <PairList here={@here} pairs={@reunited} label="Reunited pairs"/>
+        </section>
+      }
     </aside>
   </div>
 }
 
-view Legend(may_arrange: Bool) {
+view Legend(here: room) {
   <ul class="legend" aria-label="Key">
     <li><i class="line"></i>"Together in another course too"</li>
+    if here.plan.has_acquaintances() {
+      <li class="screen-only">
+        <i class="line dotted"></i><span class="reunion"><Icon name={icons.handshake}/></span>
+        "Already know each other"
+      </li>
+    }
     <li>
       <span class="stay"><Icon name={icons.armchair}/></span>
       "Stays at one table for two courses in a row"
     </li>
     <li><Icon name={icons.pin}/>"Pinned"</li>
     <li><i class="swatch"></i>"Meets the chosen guest elsewhere"</li>
-    if may_arrange { <li><b class="success">"−1"</b>"Change in repeats"</li> }
+    if here.may_arrange { <li><b class="success">"−1"</b>"Change in repeats"</li> }
   </ul>
 }
 
@@ -69,6 +88,12 @@ view Figures(here: room) {
     <div>
       <dt>"Repeats"</dt><dd class.danger={@total.repeats > 0}>{@total.repeats.with_commas()}</dd>
     </div>
+    if here.plan.has_acquaintances() {
+      <div class="screen-only">
+        <dt>"Reunions"</dt>
+        <dd class.reunion={@total.reunions > 0}>{@total.reunions.with_commas()}</dd>
+      </div>
+    }
     <div>
       <dt>"Each meets"</dt>
       <dd>
@@ -101,18 +126,15 @@ view WaitingList(here: room) {
   </section>
 }
 
-view RepeatList(here: room, pairs: [Pair]) {
-  <section class="card stack repeats">
-    <h3>"Together more than once"</h3>
-    <ul class="list" tabindex="0" aria-label="Repeated pairs">
-      for pair in pairs key (pair.first, pair.second) row_height 52 {
-        <li>
-          <div>
-            "{here.plan.guest_name(pair.first)} & {here.plan.guest_name(pair.second)}"
-            <small>{locale.list(tally.courses_together(here.plan, pair.first, pair.second))}</small>
-          </div>
-        </li>
-      }
-    </ul>
-  </section>
+view PairList(here: room, pairs: [Pair], label: Str) {
+  <ul class="list" tabindex="0" aria-label={label}>
+    for pair in pairs key (pair.first, pair.second) row_height 52 {
+      <li>
+        <div>
+          "{here.plan.guest_name(pair.first)} & {here.plan.guest_name(pair.second)}"
+          <small>{locale.list(tally.courses_together(here.plan, pair.first, pair.second))}</small>
+        </div>
+      </li>
+    }
+  </ul>
 }

@@ -18,6 +18,11 @@ pub view GuestBar(here: room, guest: GuestId) {
         <p class="muted">
           "Meets {@counts.meetings.with_noun("person", "people")}"
           " · {@counts.repeats.with_noun("repeat", "repeats")}"
+          if here.plan.has_acquaintances() {
+            <span class="screen-only">
+              " · {@counts.reunions.with_noun("reunion", "reunions")}"
+            </span>
+          }
           if here.plan.is_pinned(guest) { " · Pinned for the evening" }
           if not @note.is_blank() { " · {@note}" }
         </p>

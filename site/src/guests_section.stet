@@ -51,6 +51,9 @@ view GuestTable(board: Board) {
         "counts.repeats" => <span class={if row.counts.repeats > 0 { "danger" } else { "muted" }}>
           "{row.counts.repeats}"
         </span>
+        "counts.reunions" => <span class="screen-only {if row.counts.reunions > 0 { "reunion" } else { "muted" }}">
+          "{row.counts.reunions}"
+        </span>
         "actions" => {
           <div class="changes">
             <PinButton board={board} guest={row.id}/>
@@ -80,6 +83,10 @@ fn columns_for(board: Board) -> List<data_table.Column> {
     data_table.column("counts.meetings", "Meets"),
     data_table.column("counts.repeats", "Repeats"),
   ]
+
+  if board.plan.has_acquaintances() {
+    columns.push(data_table.column("counts.reunions", "Reunions"))
+  }
 
   if board.is_organizer {
     columns.push(data_table.actions_column("Changes", width: 128))

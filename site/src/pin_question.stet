@@ -29,6 +29,12 @@ pub view PinQuestion(name: Str, question: Question, is_asked_again: Bool, on.agr
         "Repeats: {question.repeats_now.with_commas()} now, "
         "{question.repeats_after.with_commas()} afterwards"
       </p>
+      if question.reunions_now > 0 or question.reunions_after > 0 {
+        <p class="reunions screen-only">
+          "Reunions: {question.reunions_now.with_commas()} now, "
+          "{question.reunions_after.with_commas()} afterwards"
+        </p>
+      }
       <footer>
         <button type="button" on.click={on.decline()}>"Choose another seat"</button>
         <button class="primary">"Agree and pin"</button>

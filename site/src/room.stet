@@ -2,6 +2,7 @@
 import extra/sortable/dragging
 import extra/undo
 import widgets/toasts
+import ../../share/acquaintances { are_acquainted, known_before }
 import ../../share/outlook { Outlook, Swap }
 import ../../share/plan { Course, CourseId }
 import ../../share/seating { GuestId, Seat, Seating }
@@ -29,6 +30,7 @@ pub helper room(shown_board: Board, shown_course: Course) {
   pub live outlook = Outlook(@plan, @course)
   pub live suggestion: Swap? = if @may_arrange { @outlook.suggestion(@plan) } else { none }
   pub live tallies = Map.of(@plan.guests.keys(), id => (id, tally.of_guest(@plan, id)))
+  live known = known_before(@plan)
   pub live waiting = @plan.waiting(@course.seating)
 
   // The guest who was clicked, unless the organizer has since removed them.
@@ -45,6 +47,8 @@ pub helper room(shown_board: Board, shown_course: Course) {
 
   pub live drag =
     dragging.drag<GuestId>(on.lift: @picked = value, on.drop: drop(), on.cancel: @picked = none)
+
+  pub fn know_each_other(a: GuestId, b: GuestId) -> Bool { are_acquainted(@known, a, b) }
 
   pub fn may_move(guest: GuestId) -> Bool { @may_arrange and not @plan.is_pinned(guest) }
 

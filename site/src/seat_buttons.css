@@ -21,8 +21,9 @@
 .name { display: -webkit-box; overflow: hidden; -webkit-box-orient: vertical; -webkit-line-clamp: 2; font-weight: 600; overflow-wrap: anywhere }
 .about { display: flex; flex-wrap: wrap; gap: 0 0.45rem; align-items: center; color: var(--muted-foreground); font-size: 0.72rem; white-space: nowrap }
 .about :global(svg) { width: 0.75rem; height: 0.75rem }
-.again, .stay, .pinned { display: inline-flex; gap: 0.15rem; align-items: center }
+.again, .reunion, .stay, .pinned { display: inline-flex; gap: 0.15rem; align-items: center }
 .again { color: var(--destructive); font-weight: 700 }
+.reunion { font-weight: 700 }
 .stay { color: var(--stay) }
 .pinned { color: var(--primary-text) }
 .pinned :global(svg) { fill: currentColor }

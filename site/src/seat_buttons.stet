@@ -1,6 +1,7 @@
 // The seats round a table, and the guests who are waiting for one.
 import icons { Icon }
 import ../../share/seating { GuestId, Seat }
+import ../../share/tally
 import ./room { room }
 
 pub view SeatButton(here: room, seat: Seat) {
@@ -23,6 +24,8 @@ pub view GuestButton(here: room, guest: GuestId) {
   live name = here.plan.guest_name(guest)
   live seat = here.course.seating.seat_of(guest)
   live known_here = @seat.map(it => here.outlook.known(guest, it.table_id)) else 0
+  live reunited_here =
+    tally.companions(here.course.seating, guest).count(it => here.know_each_other(guest, it))
   live is_staying = @seat is some(seat) and here.outlook.stays_at(guest, seat.table_id) > 0
   live knows_chosen = here.chosen is some(chosen) and here.outlook.meet_elsewhere(chosen, guest)
   live is_suggested =
@@ -57,6 +60,13 @@ pub view GuestButton(here: room, guest: GuestId) {
       if @known_here > 0 {
         <span class="again">
           <Icon name={icons.repeat}/>"{@known_here}"<span class="sr-only">" repeated here"</span>
+        </span>
+      }
+      if @reunited_here > 0 {
+        <span class="reunion screen-only">
+          <Icon name={icons.handshake}/>
+          "{@reunited_here}"
+          <span class="sr-only">" already known here"</span>
         </span>
       }
       if @is_staying {

@@ -1,4 +1,5 @@
-// A table from above, with a red thread between each pair who also meet in another course.
+// A table from above, with a red thread between each pair who also meet in another course, and a
+// dotted one between each who knew each other already.
 import ../../share/seating { GuestId, TableId }
 import ../../share/tally { pairs_at }
 import ./room { room }
@@ -29,8 +30,9 @@ pub view TableDrawing(here: room, table_id: TableId) {
   live seats = here.plan.seats_at(table_id)
   live rows = @seats.size.ceil_div(2)
   live height = @rows * row_height
-  live repeated = pairs_at(here.course.seating, table_id)
-    .filter(pair => here.outlook.meet_elsewhere(pair.first, pair.second))
+  live pairs = pairs_at(here.course.seating, table_id)
+  live repeated = @pairs.filter(pair => here.outlook.meet_elsewhere(pair.first, pair.second))
+  live reunited = @pairs.filter(pair => here.know_each_other(pair.first, pair.second))
 
   fn spot_of_guest(guest: GuestId) -> Spot {
     spot_of(here.course.seating.seats[guest].number, @rows)
@@ -46,6 +48,15 @@ pub view TableDrawing(here: room, table_id: TableId) {
           <path
             class="thread"
             d="M {from.x()} {from.y()} Q 50 {(from.y() + to.y()) / 2} {to.x()} {to.y()}"
+          />
+        }
+        for pair in @reunited key (pair.first, pair.second) {
+          (from, to) = (spot_of_guest(pair.first), spot_of_guest(pair.second))
+
+          // This curves another way, so that a pair's two threads don't hide each other.
+          <path
+            class="old-thread screen-only"
+            d="M {from.x()} {from.y()} Q 38 {(from.y() + to.y()) / 2 + 12} {to.x()} {to.y()}"
           />
         }
         for seat in @seats key seat.number {
