@@ -28,6 +28,8 @@ pub data Plan {
   pins: Seating = Seating {},  // the guests who stay in one seat all evening
   courses: List<Course> = [],  // in the order that they're served
   circles: Map<CircleId, Circle> = Map(),
+  // Who shared a table at a dinner that was brought in. Each pair is under just one of the two.
+  met_before: Map<GuestId, Set<GuestId>> = Map(),
 }
 
 pub fn Plan.course(self, id: CourseId) -> read Course? { @courses.first_where(it => it.id == id) }
@@ -58,7 +60,13 @@ pub fn Plan.pinned_notice(self, guest: GuestId) -> Text {
 
 pub fn Plan.is_pinned(self, guest: GuestId) -> Bool { @pins.seats.has(guest) }
 
-pub fn Plan.has_acquaintances(self) -> Bool { not @circles.is_empty() }
+pub fn Plan.has_acquaintances(self) -> Bool {
+  not @circles.is_empty() or not @met_before.is_empty()
+}
+
+pub fn Plan.have_met_before(self, a: GuestId, b: GuestId) -> Bool {
+  (@met_before.get(a)?.has(b) else false) or (@met_before.get(b)?.has(a) else false)
+}
 
 pub spec fn Plan.know_each_other(self, a: GuestId, b: GuestId) -> Bool {
   opaque
@@ -66,7 +74,8 @@ pub spec fn Plan.know_each_other(self, a: GuestId, b: GuestId) -> Bool {
   a != b
     and @guests.has(a)
     and @guests.has(b)
-    and any _, circle in @circles { circle.guests.has(a) and circle.guests.has(b) }
+    and (@have_met_before(a, b)
+      or any _, circle in @circles { circle.guests.has(a) and circle.guests.has(b) })
 }
 
 // Whom a guest knew before the dinner.
@@ -76,7 +85,8 @@ pub fn Plan.known_to(self, guest: GuestId) -> Set<GuestId> {
   if not @guests.has(guest) { return Set() }
   own = @circles.filter((_, circle) => circle.guests.has(guest))
   Set.of(@guests.keys().filter(other => {
-    other != guest and own.any((_, circle) => circle.guests.has(other))
+    other != guest
+      and (@have_met_before(guest, other) or own.any((_, circle) => circle.guests.has(other)))
   }))
 }
 

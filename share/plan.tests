@@ -91,5 +91,10 @@ pub fn Recipe.plan_with_friends(self) -> Plan {
     add_circle(edit plan, guests[..min(2 + rng.below(4), guests.size)])
   }
 
+  for _ in 0..rng.below(6) {
+    rng.shuffle(edit guests)
+    plan.met_before.get_or_insert(guests[0], Set()).add(guests[1])
+  }
+
   plan
 }

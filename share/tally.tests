@@ -61,7 +61,7 @@ test "two guests who only know the same person are no reunion" {
   expect of_dinner(plan_of(["ab c."], circles: "ac bc")).reunions == 0
 }
 
-test "the reunions agree with a walk round the circles" (recipe: Recipe) {
+test "the reunions agree with a walk through who knows whom" (recipe: Recipe) {
   plan = recipe.plan_with_friends()
   var reunited = Set<(GuestId, GuestId)>()
   for _, circle in plan.circles {
@@ -69,6 +69,12 @@ test "the reunions agree with a walk round the circles" (recipe: Recipe) {
       for b in circle.guests {
         if not courses_together(plan, a, b).is_empty() { reunited.add((a, b)) }
       }
+    }
+  }
+
+  for a, others in plan.met_before {
+    for b in others {
+      if not courses_together(plan, a, b).is_empty() { reunited.extend([(a, b), (b, a)]) }
     }
   }
 

@@ -76,7 +76,7 @@ pub fn to_organize(db: State, organizer: Staff, id: Str) -> Dinner {
   to_see(db, User.of_staff(organizer), id)
 }
 
-// For a change to the guests, tables, pins or courses, and for deleting the dinner.
+// For a change to the plan or to what's brought in, and for deleting the dinner.
 pub fn to_replan(db: State, organizer: Staff, id: Str) -> Dinner {
   saved = to_organize(db, organizer, id)
   check_unlocked(saved)

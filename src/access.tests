@@ -9,6 +9,7 @@ import ./circles
 import ./courses
 import ./dinners { details }
 import ./guests
+import ./history
 import ./main { play }
 import ./party { empty_party, Party, seated_party }
 import ./people { invited }
@@ -58,7 +59,7 @@ test "nobody outside a dinner can tell who its guests are" with scenarios {
 }
 
 test "nobody outside a dinner can tell that it's locked, rearranged or gone" with scenarios {
-  set_time_limit(5m)
+  set_time_limit(10m)
   secret = each(News.all)
   two_worlds.run(play, worlds => {
     party = seated_party()
@@ -90,6 +91,7 @@ data Probes {
   table_edit: ExportCall<Table>,
   course_edit: ExportCall<Name>,
   circle_edit: ExportCall<Circle>,
+  bringing_in: ExportCall<Int>,
 }
 
 fn probes_of(party: Party) -> Probes {
@@ -118,6 +120,7 @@ fn probes_of(party: Party) -> Probes {
     })),
     course_edit: Server.courses.rename(id, main_id, Edit.of<Name>("Main", "Fish")),
     circle_edit: Server.circles.update(id, circle_id, Edit.of(couple, party.circle("abc"))),
+    bringing_in: Server.history.bring_in(empty_party("Lunch").id, id),
   }
 }
 
@@ -129,6 +132,7 @@ fn Probes.send_as(self, outsiders: [TestClient]) {
     _ = outsider.post_call(@table_edit)
     _ = outsider.post_call(@course_edit)
     _ = outsider.post_call(@circle_edit)
+    _ = outsider.post_call(@bringing_in)
   }
 }
 
@@ -140,6 +144,7 @@ const only_for_organizers: List<Text> = [
   "/_calls/dinners/set_locked",
   "/_calls/dinners/update",
   "/_calls/guests/*",
+  "/_calls/history/*",
   "/_calls/hosts/*",
   "/_calls/people/*",
   "/_calls/pins/*",

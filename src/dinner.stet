@@ -13,12 +13,22 @@ pub type Place = Text where it.char_count() <= 80, "Keep the place to 80 charact
 
 pub data Details { title: Title, date: time.Date, place: Place }
 
+// What's kept of another dinner, in this one's guests. Each company shared a table there.
+pub data BroughtIn {
+  title: Title,
+  date: time.Date,
+  matched: List<GuestId>,
+  companies: List<List<GuestId>>,
+}
+
 pub data Dinner {
   details: Details,
   plan: Plan = Plan {},
   hosts: Map<Text, CourseId> = Map(),  // by account id, so that nobody can host two courses
   is_locked: Bool = false,  // so that the plan still matches the cards that were printed from it
   last_id: Int = 0,
+  // By their ids. Hosts are sent the plan, so all that it has of these is `met_before`.
+  brought_in: Map<Text, BroughtIn> = Map(),
 }
 
 // Whether each course has an id of its own and at most one host, and each host's course exists.

@@ -79,6 +79,21 @@ fn board_of(id: Str, saved: Dinner, user: User, names: Names) -> Board {
   }
 }
 
+// Nor does it tell of those that were brought in, beyond the plan's pairs who have met before.
+pub proof fn board_hides_what_was_brought_in(
+  id: Str,
+  saved: Dinner,
+  other: Dinner,
+  user: User,
+  names: Names,
+) {
+  require identical(other, Dinner { ..saved, brought_in: other.brought_in })
+  claim if board_of(id, saved, user, names) returns one
+      and board_of(id, other, user, names) returns another {
+    identical(one, another)
+  }
+}
+
 export mutation add(_: Staff, edit db: State, edit tx: Tx, details: Details) -> Text {
   check_not_past(details.date, tx.now)
   var planned = Dinner { details }

@@ -2,10 +2,11 @@
 import calls { Edit, Seen }
 import unicode
 import server/backend { Staff }
-import ../share/plan { Circle, Course, Guest, Name, Plan }
+import ../share/plan { Course, Guest, Name, Plan }
 import ../share/seating { GuestId, max_guests }
 import ./access
 import ./dinner { as_read, check_name_is_free, Dinner }
+import ./history
 import ./state { State }
 
 // `names` has one on each line, as when a column is pasted. If any is refused, none is added.
@@ -59,6 +60,7 @@ export mutation remove(
   var saved = access.to_replan(db, organizer, id)
   seen.check_unchanged(find(saved.plan, guest_id))
   strike_off(edit saved.plan, guest_id)
+  history.forget(edit saved, guest_id)
   db.save(id, saved)
 }
 

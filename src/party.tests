@@ -12,14 +12,15 @@ import ./circles
 import ./guests
 import ./seats
 import ./tables
+import ./history
 import ./hosts
 import ./pins
 
 pub data Party { organizer: TestClient, id: Text }
 
-pub fn empty_party() -> Party {
+pub fn empty_party(title: Str = "Spring Supper") -> Party {
   organizer = signed_in("admin")
-  id = organizer.send(Server.dinners.add(details("Spring Supper")))
+  id = organizer.send(Server.dinners.add(details(title)))
   Party { organizer, id }
 }
 
@@ -39,6 +40,15 @@ pub fn seated_party() -> Party {
   party.seat("Main", "abd cef")
   party.seat("Dessert", "aeb cf.")
   party
+}
+
+// Another dinner, which has four of those guests and a stranger.
+pub fn winter_supper() -> Party {
+  winter = empty_party("Winter Supper")
+  winter.organizer.send(Server.guests.add(winter.id, "Zed\nFay\nCy\nBen\nADA"))
+  winter.organizer.send(Server.tables.add(winter.id, 2, 3))
+  winter.seat("Starter", "acz bf.")
+  winter
 }
 
 // Bo hosts Main, and no other course has a host.
@@ -145,4 +155,8 @@ pub fn Party.circle(self, initials: Str) -> Circle {
 // `circles` has a word of initials for each circle.
 pub fn Party.add_circles(self, circles: Str) {
   for word in circles.words() { @organizer.send(Server.circles.add(@id, @circle(word))) }
+}
+
+pub fn Party.bring_in(self, source: Party) -> Int {
+  @organizer.send(Server.history.bring_in(@id, source.id))
 }

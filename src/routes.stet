@@ -7,6 +7,7 @@ import ./circles
 import ./courses
 import ./dinners
 import ./guests
+import ./history
 import ./hosts
 import ./people
 import ./pins
@@ -31,6 +32,7 @@ pub fn add(edit router: backend.Router) {
   courses.add_routes(edit router)
   dinners.add_routes(edit router)
   guests.add_routes(edit router)
+  history.add_routes(edit router)
   hosts.add_routes(edit router)
   people.add_routes(edit router)
   pins.add_routes(edit router)

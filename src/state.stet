@@ -132,9 +132,9 @@ fn keeps_courses_orderly(was: Dinner, now: Dinner) -> Bool {
 }
 
 fn has_same_plan(was: Dinner, now: Dinner) -> Bool {
-  claim if identical(now.plan, was.plan) { result }
+  claim if identical(now.plan, was.plan) and identical(now.brought_in, was.brought_in) { result }
 
-  now.plan == was.plan
+  now.plan == was.plan and now.brought_in == was.brought_in
 }
 
 // What a row holds. The claims that name this let a rule's proof follow a dinner out of its row and

@@ -2,6 +2,7 @@
 // would notice if a rule were weakened or removed.
 import ../share/plan { add_circle, CourseId, Guest, Plan, plan_of }
 import ../share/seating { guest, sketched, TableId }
+import ./dinner { BroughtIn }
 import ./dinners { details }
 
 // Hana hosts the first of two courses, and guest a is pinned.
@@ -178,6 +179,14 @@ test "no part of a locked plan can change, even in the change that unlocks it" {
     change.make_in(edit it.plan)
     it.is_locked = is_locked
   })
+}
+
+test "only an organizer changes what's brought in, and not while the plan is locked" {
+  lunch = BroughtIn { title: "Lunch", date: details("Lunch").date, matched: [], companies: [] }
+  (role, is_locked) = (each(Role.member, Role.organizer), each(false, true))
+  expect may_edit("hana", role, Dinner { ..supper(), is_locked }, it => {
+    it.brought_in["2"] = lunch
+  }) == (role != :member and not is_locked)
 }
 
 test "a locked dinner can't be deleted" {
