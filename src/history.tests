@@ -1,13 +1,14 @@
 import calls { Edit, Seen }
-import server/scenarios
+import test_tabs { css }
+import server/scenarios { wait }
 import ../share/plan { Guest, Recipe }
 import ../share/tally
 import ./dinners { details }
 import ./guests
 import ./main { play }
-import ./party { empty_party, Party, party_and_bo, seated_party, winter_supper }
+import ./party { empty_party, figures, Party, party_and_bo, seated_party, winter_supper }
 
-with scenarios
+with scenarios, test_tabs
 
 fn reunions(party: Party) -> Int { tally.of_dinner(party.plan()).reunions }
 
@@ -132,4 +133,30 @@ test "two guests have met before exactly if their namesakes shared a table" (
       expect plan.known_to(a).has(b) == (tally.times_together(source.plan, a_there, b_there) > 0)
     }
   }
+}
+
+test "the organizer brings a dinner in and drops it, while a host sees only who has met" {
+  play(() => {
+    (party, bo) = party_and_bo()
+    tab = party.open(party.organizer, "relations")
+    expect tab.is_visible("The club has no other dinner to bring in.")
+    _ = winter_supper()
+    wait(2s)
+    tab.type("Another dinner", "Winter Supper, Mar 20, 2027")
+    tab.click("Bring it in")
+    expect tab.is_visible("4 guests matched.")
+    expect tab.texts(css(".sources li")) == ["Winter Supper, Mar 20, 2027 4 guests matched"]
+
+    hosts_tab = party.open(bo, "relations")
+    expect hosts_tab.texts(css("tbody tr")) == ["Ada Cy", "Ben Fay", "Cy Ada", "Fay Ben"]
+    expect not hosts_tab.screen().contains("Winter")
+      and hosts_tab.count(css(".forms, .sources")) == 0
+    hosts_tab.click("Seating")
+    expect figures(hosts_tab) == ["12", "4", "1", "3–5"]
+
+    tab.click("Drop Winter Supper")
+    tab.click("Drop")
+    wait(2s)
+    expect tab.count(css(".sources")) == 0 and figures(hosts_tab) == ["12", "4", "3–5"]
+  })
 }

@@ -1,6 +1,7 @@
 // Who knows whom. Hosts can read it, and it's left off the paper.
 import ../../src/dinners { Board }
 import ./circle_list { CircleList, NewCircleForms }
+import ./met_before { BringInForm, SourceList, WhoHasMet }
 
 pub view RelationsSection(board: Board) {
   <div class="stack relations screen-only">
@@ -14,6 +15,19 @@ pub view RelationsSection(board: Board) {
         <p class="empty">"There are no circles."</p>
       } else {
         <CircleList board={board}/>
+      }
+    </Topic>
+    <Topic
+      heading="Met before"
+      about="Guests who shared a table at another dinner know each other too."
+      may_change={board.is_organizer}
+    >
+      view forms() { <BringInForm id={board.id}/> }
+      if board.is_organizer { <SourceList id={board.id}/> }
+      if board.plan.met_before.is_empty() {
+        <p class="empty">"Nobody is known to have met before."</p>
+      } else {
+        <WhoHasMet plan={board.plan}/>
       }
     </Topic>
   </div>
