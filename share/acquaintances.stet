@@ -51,6 +51,20 @@ pub fn met_outside(plan: Plan, course_id: CourseId) -> Acquaintances {
   met
 }
 
+// Whom each guest knew before the dinner, and isn't among those that they've `met` at it.
+pub fn known_but_not_met(plan: Plan, met: Acquaintances) -> Acquaintances {
+  claim every a: GuestId {
+    every b: GuestId {
+      have_met(result, a, b) == (plan.know_each_other(a, b) and not have_met(met, a, b))
+    }
+  }
+
+  Map.of(
+    plan.guests.keys(),
+    guest => (guest, plan.known_to(guest).filter(it => not are_acquainted(met, guest, it))),
+  )
+}
+
 fn introduce(edit met: Acquaintances, pairs: [Pair]) {
   claim every a: GuestId {
     every b: GuestId {

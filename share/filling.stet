@@ -2,11 +2,9 @@
 part proofs/filling
 
 import ./free_seats { are_free, seats_to_fill }
-import ./outlook { Goal, Outlook, swaps_save_what_they_seem_to }
+import ./outlook { Goal, is_better, Outlook, swaps_save_what_they_seem_to }
 import ./plan { Course, Plan }
-import ./reseating { repeats_with }
 import ./seating { GuestId, Seat, Seating, TableId }
-import ./stays { stays_with }
 import ./trading { only_moves, seats_the_same_guests, with_tables_traded }
 
 // Fills one seat at a time with whoever knows the fewest there, and then swaps the newcomers for as
@@ -21,10 +19,10 @@ pub fn seat_the_rest(plan: Plan, course: Course) -> Seating {
     result.seats.size == min(plan.guests.size, plan.seat_count())
   }
 
-  // No swap of two guests whom it seated would save a repeat, or save a stay without adding one.
+  // No swap of two guests whom it seated would be better.
   claim every other: Seating {
     if plan.is_sound_with(course) and swaps_newcomers(course, result, other) {
-      not is_better(plan, course, other, result)
+      not is_better(plan, course.id, other, result)
     }
   }
 
@@ -36,7 +34,7 @@ pub fn seat_the_rest(plan: Plan, course: Course) -> Seating {
   swap_while_it_helps(edit outlook, newcomers, :repeats_alone)
   traded = with_tables_traded(outlook, plan, newcomers)
   outlook = Outlook(plan, Course { ..course, seating: traded })
-  swap_while_it_helps(edit outlook, newcomers, :repeats_then_stays)
+  swap_while_it_helps(edit outlook, newcomers, :all_three)
   proof if plan.fits(course.seating) { complete_seating_size(plan, filled, outlook.seating) }
   proof if plan.is_sound_with(course) { no_swap_is_better(outlook, course, newcomers) }
   outlook.seating
@@ -51,12 +49,6 @@ spec fn swaps_newcomers(course: Course, before: Seating, after: Seating) -> Bool
         and after.is_swap_of(before, a, b)
     }
   }
-}
-
-spec fn is_better(plan: Plan, course: Course, one: Seating, other: Seating) -> Bool {
-  more_repeats = repeats_with(plan, course.id, one) - repeats_with(plan, course.id, other)
-  more_stays = stays_with(plan, course.id, one) - stays_with(plan, course.id, other)
-  more_repeats < 0 or (more_repeats == 0 and more_stays < 0)
 }
 
 fn seat_in_turn(edit outlook: Outlook, newcomers: [GuestId], seats: [Seat]) {
@@ -87,7 +79,7 @@ fn seat_in_turn(edit outlook: Outlook, newcomers: [GuestId], seats: [Seat]) {
       outlook.seating.is_taken(it) == ((old outlook.seating).is_taken(it) or seats[..at].has(it))
     }
 
-    guest = copy (waiting.min_by(it => outlook.known(it, seat.table_id)) else break)
+    guest = copy (waiting.min_by(it => outlook.repeats.known(it, seat.table_id)) else break)
     waiting.retain(it => it != guest)
     spec before = outlook.seating
     prove not before.is_taken(seat) and not before.seats.has(guest)

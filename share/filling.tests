@@ -1,4 +1,4 @@
-import ./plan { CourseId, plan_of, Recipe, recounted_stays, repeats_and_stays }
+import ./plan { CourseId, plan_of, Recipe, recounted_stays, repeats_reunions_and_stays }
 import ./tally
 
 fn filled(plan: Plan) -> Plan {
@@ -77,10 +77,10 @@ test "no swap of two newcomers would save a repeat, or a stay for free" (recipe:
       expect was.seats.all((guest, seat) => seating.seat_of(guest) == seat)
 
       newcomers = seating.seats.filter((guest, _) => not was.seats.has(guest))
-      reached = repeats_and_stays(plan, at, seating)
+      reached = repeats_reunions_and_stays(plan, at, seating)
       for guest, _ in newcomers {
         for _, seat in newcomers {
-          expect repeats_and_stays(plan, at, seating.with_guest_in(guest, seat)) >= reached
+          expect repeats_reunions_and_stays(plan, at, seating.with_guest_in(guest, seat)) >= reached
         }
       }
     }
@@ -91,8 +91,8 @@ test "a course gets no more repeats than if nobody could stay" (recipe: Recipe) 
   plan = partly_cleared(recipe.plan(), 0, 0)
   var with_pause = copy plan
   with_pause.courses.insert(1, Course { id: CourseId(99), name: "Pause", seating: plan.pins })
-  (repeats, _) = repeats_and_stays(plan, 0, seat_the_rest(plan, plan.courses[0]))
-  (limit, _) = repeats_and_stays(plan, 0, seat_the_rest(with_pause, plan.courses[0]))
+  (repeats, _, _) = repeats_reunions_and_stays(plan, 0, seat_the_rest(plan, plan.courses[0]))
+  (limit, _, _) = repeats_reunions_and_stays(plan, 0, seat_the_rest(with_pause, plan.courses[0]))
   expect repeats <= limit
 }
 

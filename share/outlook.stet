@@ -1,31 +1,25 @@
 // What one course's host needs to know about the others: whom they've already brought together,
-// and where, and so what each move would do to the repeats and the stays.
+// and where, and so what each move would do to the repeats, the reunions and the stays.
 part proofs/outlook
 
-import ./acquaintances { Acquaintances, met_outside }
+import ./acquaintances { known_but_not_met, met_outside }
+import ./ledger { Ledger }
 import ./plan { Course, CourseId, Plan }
-import ./reseating { acquaintances_at, meet_in_another, repeats_with }
+import ./reseating { acquaintances_at, total_with, would_count }
 import ./seating { GuestId, Seat, Seating, TableId }
 import ./stays { stays_made, stays_with, tables_to_avoid, times_listed }
-import ./tally { Pair }
+import ./tally { Measure, Pair }
 
-// Seating a pair together here adds one repeat if they meet in any other course, however many.
 pub type Outlook {
   pub readonly seating: Seating,
-  met_elsewhere: Acquaintances,
-  known_at: Map<(GuestId, TableId), Int> = Map(),
+  // Seating a pair together here adds one repeat if they meet in any other course, however many.
+  pub readonly repeats: Ledger,
+  // If they don't, it adds a reunion if they know each other.
+  pub readonly reunions: Ledger,
   to_avoid: Map<GuestId, List<TableId>>,
   // What it was worked out from. Only claims read these.
   pub readonly plan: ProofOnly<Plan>,
   pub readonly course_id: ProofOnly<CourseId>,
-}
-
-spec fn Outlook.knows_who_met(self) -> Bool {
-  every a: GuestId {
-    every b: GuestId {
-      @meet_elsewhere(a, b) == meet_in_another(@plan, @course_id, a, b)
-    }
-  }
 }
 
 spec fn Outlook.knows_the_stays(self) -> Bool {
@@ -42,27 +36,44 @@ spec fn Outlook.knows_the_stays(self) -> Bool {
 pub spec fn Outlook.is_accurate(self) -> Bool {
   @plan.has_one_course(@course_id)
     and (every guest, _ in @seating.seats { @plan.guests.has(guest) })
-    and @knows_who_met()
     and @knows_the_stays()
-    and every guest: GuestId {
-      every table_id: TableId {
-        @known(guest, table_id) == acquaintances_at(@plan, @course_id, @seating, guest, table_id)
-      }
-    }
+    and is_true_count(@repeats, @plan, @course_id, :repeats, @seating)
+    and is_true_count(@reunions, @plan, @course_id, :reunions, @seating)
 }
 
 // How many repeats the dinner would gain if the course had this seating.
-pub spec fn Outlook.repeats_gained(self, seating: Seating) -> Int {
-  repeats_with(@plan, @course_id, seating) - repeats_with(@plan, @course_id, @seating)
+pub spec fn Outlook.repeats_gained(self, seating: Seating) -> Int { @gained(:repeats, seating) }
+
+pub spec fn Outlook.reunions_gained(self, seating: Seating) -> Int { @gained(:reunions, seating) }
+
+pub spec fn Outlook.gained(self, measure: Measure, seating: Seating) -> Int {
+  total_with(@plan, @course_id, measure, seating) - total_with(@plan, @course_id, measure, @seating)
 }
 
 pub spec fn Outlook.stays_gained(self, seating: Seating) -> Int {
   stays_with(@plan, @course_id, seating) - stays_with(@plan, @course_id, @seating)
 }
 
-pub data Swap { pair: Pair, repeats_saved: Int }
+// Whether the course would be better off with one seating than with another. Repeats come first,
+// then reunions, and then stays.
+pub spec fn is_better(plan: Plan, course_id: CourseId, one: Seating, other: Seating) -> Bool {
+  more_repeats =
+    total_with(plan, course_id, :repeats, one) - total_with(plan, course_id, :repeats, other)
+  more_reunions =
+    total_with(plan, course_id, :reunions, one) - total_with(plan, course_id, :reunions, other)
+  more_stays = stays_with(plan, course_id, one) - stays_with(plan, course_id, other)
+  more_repeats < 0
+    or (more_repeats == 0 and (more_reunions < 0 or (more_reunions == 0 and more_stays < 0)))
+}
 
-pub type Goal = repeats_alone | repeats_then_stays
+pub data Swap { pair: Pair, repeats_saved: Int, reunions_saved: Int = 0 }
+
+// What a suggestion is offered for.
+pub fn Swap.aim(self) -> Measure {
+  if @repeats_saved > 0 { :repeats } else { :reunions }
+}
+
+pub type Goal = repeats_alone | repeats_then_reunions | all_three
 
 pub fn Outlook.new(plan: Plan, course: Course) -> Outlook {
   claim identical(result.seating, course.seating)
@@ -72,64 +83,22 @@ pub fn Outlook.new(plan: Plan, course: Course) -> Outlook {
     result.to_avoid.get(guest) == tables_to_avoid(plan, course.id, guest)
   }
 
-  to_avoid = Map.of(plan.guests.keys(), id => (id, tables_to_avoid(plan, course.id, id)))
-  var outlook = Outlook {
+  guests = plan.guests.keys()
+  met = met_outside(plan, course.id)
+  reunions = Ledger(known_but_not_met(plan, met), guests, course.seating)
+  repeats = Ledger(met, guests, course.seating)
+  proof if plan.is_sound() {
+    new_count_is_true(repeats, plan, course.id, :repeats, course.seating)
+    new_count_is_true(reunions, plan, course.id, :reunions, course.seating)
+  }
+
+  Outlook {
     seating: course.seating,
-    met_elsewhere: met_outside(plan, course.id),
-    to_avoid,
+    repeats,
+    reunions,
+    to_avoid: Map.of(guests, id => (id, tables_to_avoid(plan, course.id, id))),
     plan: proof_only(plan),
     course_id: proof_only(course.id),
-  }
-
-  guests = plan.guests.keys()
-  spec empty = outlook
-  for at, guest in guests {
-    invariant identical(outlook, Outlook { ..empty, known_at: outlook.known_at })
-    invariant every other: GuestId {
-      every table_id: TableId {
-        outlook.known(other, table_id) == guests[..at].count(
-          it => course.seating.table_of(it) == table_id and empty.meet_elsewhere(it, other)
-        )
-      }
-    }
-
-    outlook.count_in(guest, 1)
-  }
-
-  outlook
-}
-
-// Adds a guest to their table's counts, or with -1 takes them out.
-fn Outlook.count_in(edit self, guest: GuestId, step: Int) {
-  claim identical(self, Outlook { ..old self, known_at: @known_at })
-  claim every other: GuestId {
-    every table_id: TableId {
-      @known(other, table_id)
-        == (old self).known(other, table_id)
-          + if @seating.table_of(guest) == table_id and @meet_elsewhere(guest, other) {
-            step
-          } else {
-            0
-          }
-    }
-  }
-
-  seat = @seating.seat_of(guest) else return
-  acquaintances = @met_elsewhere.get(guest) else return
-  for acquaintance in acquaintances {
-    invariant every other: GuestId {
-      every table_id: TableId {
-        @known(other, table_id)
-          == (old self).known(other, table_id)
-            + if seat.table_id == table_id and acquaintances.has(other) and not _rest.has(other) {
-              step
-            } else {
-              0
-            }
-      }
-    }
-
-    @known_at.get_or_insert((acquaintance, seat.table_id), 0) += step
   }
 }
 
@@ -145,44 +114,31 @@ pub fn Outlook.move(edit self, guest: GuestId, seat: Seat) {
   claim identical(self, Outlook {
     ..old self,
     seating: (old @seating).with_guest_in(guest, seat),
-    known_at: @known_at,
+    repeats: @repeats,
+    reunions: @reunions,
   })
 
   claim if (old self).is_accurate() and @plan.guests.has(guest) { @is_accurate() }
 
+  after = @seating.with_guest_in(guest, seat)
   displaced = if @seating.seat_of(guest) == seat { none } else { @seating.guest_in(seat) }
-  @count_in(guest, -1)
-  if displaced is some(other) { @count_in(other, -1) }
-  @seating = @seating.with_guest_in(guest, seat)
-  @count_in(guest, 1)
-  if displaced is some(other) { @count_in(other, 1) }
-
-  prove every other: GuestId {
-    every table_id: TableId {
-      if (old self).is_accurate() and @plan.guests.has(guest) {
-        @known(other, table_id) == acquaintances_at(@plan, @course_id, @seating, other, table_id)
-      }
-    }
-  } by {
-    reseating.move_changes_acquaintances(
+  @repeats.follow_move(@seating, after, guest, displaced)
+  @reunions.follow_move(@seating, after, guest, displaced)
+  proof if (old self).is_accurate() and @plan.guests.has(guest) {
+    moved_count_is_true(old @repeats, @repeats, @plan, @course_id, :repeats, @seating, guest, seat)
+    moved_count_is_true(
+      old @reunions,
+      @reunions,
       @plan,
       @course_id,
-      old @seating,
+      :reunions,
+      @seating,
       guest,
       seat,
-      other,
-      table_id,
     )
   }
-}
 
-pub fn Outlook.meet_elsewhere(self, a: GuestId, b: GuestId) -> Bool {
-  @met_elsewhere.get(a)?.has(b) else false
-}
-
-// How many of the people who are at this table now the guest meets in another course.
-pub fn Outlook.known(self, guest: GuestId, table_id: TableId) -> Int {
-  @known_at.get((guest, table_id)) else 0
+  @seating = after
 }
 
 // How many stays the guest makes by being at this table.
@@ -194,34 +150,20 @@ pub fn Outlook.stays_at(self, guest: GuestId, table_id: TableId) -> Int {
   times_listed(@to_avoid[guest], table_id)
 }
 
-// How many repeats the dinner would gain if the guest took this seat. It's negative for a good
-// move.
-pub fn Outlook.effect_of(self, guest: GuestId, seat: Seat) -> Int {
+// How many repeats or reunions the dinner would gain if the guest took this seat. It's negative for
+// a good move.
+pub fn Outlook.effect_of(self, measure: Measure, guest: GuestId, seat: Seat) -> Int {
   claim if @is_accurate() and @plan.guests.has(guest) {
-    result == @repeats_gained(@seating.with_guest_in(guest, seat))
+    result == @gained(measure, @seating.with_guest_in(guest, seat))
   } by {
-    reseating.move_changes_repeats(@plan, @course_id, @seating, guest, seat)
+    reseating.move_changes_total(@plan, @course_id, measure, @seating, guest, seat)
   }
 
-  from = @seating.seat_of(guest)?.table_id
-  @effect_of_trade(guest, from, @seating.guest_in(seat), seat.table_id)
-}
-
-fn Outlook.effect_of_trade(
-  self,
-  guest: GuestId,
-  from: TableId?,
-  displaced: GuestId?,
-  to: TableId,
-) -> Int {
-  if from == to { return 0 }
-  gain = @known(guest, to) - (from.map(left => @known(guest, left)) else 0)
-  other = displaced else return gain
-
-  // Each of the two would count the other at their new table, who has just left it.
-  each_other = if @meet_elsewhere(guest, other) { 1 } else { 0 }
-  other_gain = (from.map(left => @known(other, left) - each_other) else 0) - @known(other, to)
-  gain - each_other + other_gain
+  (from, displaced) = (@seating.seat_of(guest)?.table_id, @seating.guest_in(seat))
+  match measure {
+    :repeats => @repeats.effect_of_trade(guest, from, displaced, seat.table_id)
+    :reunions => @reunions.effect_of_trade(guest, from, displaced, seat.table_id)
+  }
 }
 
 // How many stays a guest saves by changing tables. It's negative for a bad move.
@@ -233,13 +175,65 @@ pub fn Outlook.stays_saved(self, guest: GuestId, from: TableId, to: TableId) -> 
   @stays_at(guest, from) - @stays_at(guest, to)
 }
 
-// Whether a guest has neither a repeat nor a stay where they are.
+// Whether a guest has no repeat, reunion or stay that they could save by leaving where they are.
 fn Outlook.is_well_placed(self, guest: GuestId) -> Bool {
   claim if @is_accurate() and result { @has_nothing_to_save(guest) }
 
   @seating.seat_of(guest) is some(seat)
-    and @known(guest, seat.table_id) == 0
+    and @repeats.known(guest, seat.table_id) == 0
+    and @reunions.known(guest, seat.table_id) == 0
     and @stays_at(guest, seat.table_id) == 0
+}
+
+// The repeats, reunions and stays that a swap saves. Of two, the greater is the better.
+pub type Saving = (Int, Int, Int)
+
+// What two guests at these tables would save by trading seats, as far as the goal cares, if that's
+// more than `to_beat`. Most swaps fall short on their repeats alone.
+pub fn Outlook.saving_above(
+  self,
+  to_beat: Saving,
+  goal: Goal,
+  first: GuestId,
+  from: TableId,
+  second: GuestId,
+  to: TableId,
+) -> Saving? {
+  claim if @is_accurate() and @seating.table_of(first) == from and @seating.table_of(second) == to {
+    if result is some(saving) {
+      saving > to_beat and @is_saving_of(saving, goal, first, second)
+    } else {
+      @saves_at_most(to_beat, goal, first, second)
+    }
+  }
+
+  repeats = -@repeats.effect_of_trade(first, from, second, to)
+  prove if @is_accurate() and @seating.table_of(first) == from and @seating.table_of(second) == to {
+    repeats == @saved_by(:repeats, first, second)
+  }
+
+  if repeats < to_beat.0 { return none }
+  reunions = if goal is :repeats_alone {
+    0
+  } else {
+    -@reunions.effect_of_trade(first, from, second, to)
+  }
+
+  prove if @is_accurate() and @seating.table_of(first) == from and @seating.table_of(second) == to {
+    reunions == @reunions_saved_by(goal, first, second)
+  }
+
+  stays = if goal is :all_three {
+    @stays_saved(first, from, to) + @stays_saved(second, to, from)
+  } else {
+    0
+  }
+
+  prove if @is_accurate() and @seating.table_of(first) == from and @seating.table_of(second) == to {
+    stays == @stays_saved_by(goal, first, second)
+  }
+
+  if (repeats, reunions, stays) > to_beat { (repeats, reunions, stays) } else { none }
 }
 
 pub spec fn Outlook.has_no_helpful_swap(self, movable: [GuestId], goal: Goal) -> Bool {
@@ -257,13 +251,13 @@ pub fn Outlook.best_swap(self, movable: [GuestId], goal: Goal) -> Swap? {
   claim if result is some(swap) { @seating.seats.has(swap.pair.first) }
 
   claim if @is_accurate() {
-    @has_true_figure(result) and every a in movable {
+    @has_true_figures(result, goal) and every a in movable {
       every b in movable { @does_no_more_than(result, goal, a, b) }
     }
   }
 
   is_well_placed = movable.map(guest => @is_well_placed(guest))
-  var best: Swap? = none, most_saved = (0, 0)
+  var best: Swap? = none, most_saved: Saving = (0, 0, 0)
   proof swaps_that_save_nothing(self, goal)
   for at, first in movable {
     invariant if @is_accurate() { @is_best_so_far(best, goal, most_saved) }
@@ -291,18 +285,12 @@ pub fn Outlook.best_swap(self, movable: [GuestId], goal: Goal) -> Swap? {
       if is_well_placed[at] and is_well_placed[later] { continue }  // They have nothing to save.
       second = movable[later]
       to = @seating.seat_of(second)?.table_id else continue
-      repeats_saved = -@effect_of_trade(first, from, second, to)
-      prove if @is_accurate() { repeats_saved == @repeats_saved_by(first, second) }
-      if repeats_saved < most_saved.0 { continue }
-      stays_saved = match goal {
-        :repeats_alone => 0
-        :repeats_then_stays => @stays_saved(first, from, to) + @stays_saved(second, to, from)
-      }
-
-      prove if @is_accurate() { stays_saved == @stays_saved_by(goal, first, second) }
-      if (repeats_saved, stays_saved) > most_saved {
-        most_saved = (repeats_saved, stays_saved)
-        best = Swap { pair: Pair { first, second }, repeats_saved }
+      saving = @saving_above(most_saved, goal, first, from, second, to) else continue
+      most_saved = saving
+      best = Swap {
+        pair: Pair { first, second },
+        repeats_saved: saving.0,
+        reunions_saved: saving.1,
       }
     }
   }
@@ -325,7 +313,7 @@ spec fn Swap.leads(self, from: Seating, to: Seating) -> Bool {
   to.is_swap_of(from, @pair.first, @pair.second)
 }
 
-// Stays only decide between swaps that save as many repeats.
+// Stays only decide between swaps that save as many repeats and reunions.
 pub fn Outlook.suggestion(self, plan: Plan) -> Swap? {
   claim if result is some(swap) {
     not plan.pins.seats.has(swap.pair.first) and not plan.pins.seats.has(swap.pair.second)
@@ -333,39 +321,41 @@ pub fn Outlook.suggestion(self, plan: Plan) -> Swap? {
 
   spec applies = @is_accurate() and identical(plan, @plan)
 
-  // It lowers the dinner's repeats, by just as many as it says.
+  // It lowers the dinner's repeats, or else its reunions, and changes each by just what it says.
   claim if applies and result is some(swap) {
     @seating.seats.has(swap.pair.first)
       and @seating.seats.has(swap.pair.second)
-      and swap.repeats_saved > 0
+      and (swap.repeats_saved > 0 or (swap.repeats_saved == 0 and swap.reunions_saved > 0))
       and every after: Seating {
-        if swap.leads(@seating, after) { @repeats_gained(after) == -swap.repeats_saved }
+        if swap.leads(@seating, after) {
+          @repeats_gained(after) == -swap.repeats_saved
+            and @reunions_gained(after) == -swap.reunions_saved
+        }
       }
   }
 
-  // No other swap saves more. So if there's no suggestion, no swap saves any.
+  // If there's no suggestion, no swap saves a repeat, or saves a reunion without adding one.
   claim every other: Seating {
-    if applies and @is_one_swap_from(other) {
-      @repeats_gained(other) >= -(result?.repeats_saved else 0)
+    if applies and result is none and @is_one_swap_from(other) {
+      @repeats_gained(other) > 0 or (@repeats_gained(other) == 0 and @reunions_gained(other) >= 0)
     }
   }
 
-  // No swap that saves as many leaves fewer stays.
+  // No other swap is better.
   claim every after: Seating {
     every other: Seating {
       if applies
           and result is some(swap)
           and swap.leads(@seating, after)
           and @is_one_swap_from(other) {
-        @repeats_gained(other) > @repeats_gained(after)
-          or @stays_gained(other) >= @stays_gained(after)
+        not is_better(@plan, @course_id, other, after)
       }
     }
   }
 
   proof swaps_save_what_they_seem_to(self)
   unpinned = plan.guests.keys().filter(guest => not plan.is_pinned(guest))
-  best = @best_swap(unpinned, :repeats_then_stays)
+  best = @best_swap(unpinned, :all_three)
   prove every guest, _ in @seating.seats {
     if applies { plan.pins.seats.has(guest) or unpinned.has(guest) }
   }
@@ -376,7 +366,11 @@ pub fn Outlook.suggestion(self, plan: Plan) -> Swap? {
     best_beats_any_swap(self, unpinned, best, other)
   }
 
-  if best is some(swap) and swap.repeats_saved > 0 { best } else { none }
+  if best is some(swap) and (swap.repeats_saved > 0 or swap.reunions_saved > 0) {
+    best
+  } else {
+    none
+  }
 }
 
 pub fn Swap.made_in(self, seating: Seating) -> Seating {

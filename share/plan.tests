@@ -45,9 +45,10 @@ pub fn recounted_stays(plan: Plan) -> Int {
 }
 
 // What the dinner would have if one course had this seating. The lower of two results is better.
-pub fn repeats_and_stays(take plan: Plan, at: Int, seating: Seating) -> (Int, Int) {
+pub fn repeats_reunions_and_stays(take plan: Plan, at: Int, seating: Seating) -> (Int, Int, Int) {
   plan.courses[at].seating = seating
-  (tally.of_dinner(plan).repeats, recounted_stays(plan))
+  total = tally.of_dinner(plan)
+  (total.repeats, total.reunions, recounted_stays(plan))
 }
 
 type Few = Int where 0 <= it <= 4

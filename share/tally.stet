@@ -8,6 +8,9 @@ import ./seating { GuestId, Seating, TableId }
 
 pub data Tally { meetings: Int = 0, repeats: Int = 0, reunions: Int = 0 }
 
+// What a host tries to have few of. Repeats matter more.
+pub type Measure = repeats | reunions
+
 // Two guests, with the one who was listed first in front.
 pub data Pair { first: GuestId, second: GuestId }
 
@@ -31,7 +34,7 @@ pub spec fn repeats_of(plan: Plan, guest: GuestId) -> Int {
   plan.guests.keys().sum(other => max(tables_shared(plan, guest, other) - 1, 0))
 }
 
-spec fn is_reunion(plan: Plan, a: GuestId, b: GuestId) -> Bool {
+pub spec fn is_reunion(plan: Plan, a: GuestId, b: GuestId) -> Bool {
   plan.know_each_other(a, b) and tables_shared(plan, a, b) > 0
 }
 

@@ -5,6 +5,7 @@ import calls { CallError, Edit }
 import error
 import server/backend { User }
 import ../share/plan { CourseId }
+import ../share/tally { Measure }
 import ./access { Opened }
 import ./account
 import ./dinner { Dinner }
@@ -18,7 +19,7 @@ pub type Call =
   | list
   | board(id: Text)
   | arrange(id: Text, course_id: CourseId, seen: Seats, wanted: Seats)
-  | improve(id: Text, course_id: CourseId, seen: Seats, wanted: Seats)
+  | improve(id: Text, course_id: CourseId, seen: Seats, wanted: Seats, aim: Measure)
   | my_name
   | rename(change: Edit<UserName>)
 
@@ -38,8 +39,8 @@ fn make(call: Call, user: User, edit db: State) -> Reply {
       seats.arrange(user, edit db, id, course_id, seen, wanted)
       :saved
     }
-    :improve(id, course_id, seen, wanted) => {
-      seats.improve(user, edit db, id, course_id, seen, wanted)
+    :improve(id, course_id, seen, wanted, aim) => {
+      seats.improve(user, edit db, id, course_id, seen, wanted, aim: aim)
       :saved
     }
     :my_name => :name(account.my_name(user, db))

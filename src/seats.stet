@@ -4,7 +4,7 @@ import calls
 import server/backend { User }
 import ../share/plan { CourseId, Plan }
 import ../share/seating { GuestId, max_guests, Seat, Seating }
-import ../share/tally
+import ../share/tally { Measure }
 import ./access
 import ./courses
 import ./state { State }
@@ -28,7 +28,7 @@ export mutation arrange(
 }
 
 // Saves a suggested swap. The other hosts may have moved guests since it was suggested, so the
-// repeats are counted afresh.
+// dinner is counted afresh. `aim` is what it was offered to save.
 export mutation improve(
   user: User,
   edit db: State,
@@ -36,19 +36,33 @@ export mutation improve(
   course_id: CourseId,
   seen: Seats,
   wanted: Seats,
+  aim: Measure = :repeats,
 ) {
   var saved = access.to_arrange(db, user, id, course_id)
   before = copy saved.plan
   reseat(edit saved.plan, course_id, seen, wanted)
-  check_fewer_repeats(before, saved.plan)
+  check_helps(before, saved.plan, aim)
   db.save(id, saved)
 }
 
-fn check_fewer_repeats(before: Plan, after: Plan) {
-  claim succeeds == (tally.repeats_in(after) < tally.repeats_in(before))
+fn check_helps(before: Plan, after: Plan, aim: Measure) {
+  claim if aim is :repeats {
+    succeeds == (tally.repeats_in(after) < tally.repeats_in(before))
+  }
 
-  if tally.of_dinner(after).repeats >= tally.of_dinner(before).repeats {
+  claim if aim is :reunions {
+    succeeds
+      == (tally.repeats_in(after) <= tally.repeats_in(before)
+        and tally.reunions_in(after) < tally.reunions_in(before))
+  }
+
+  (was, now) = (tally.of_dinner(before), tally.of_dinner(after))
+  if aim is :repeats and now.repeats >= was.repeats {
     fail calls.invalid("Another course has changed, and that swap no longer helps.")
+  }
+
+  if aim is :reunions and (now.repeats > was.repeats or now.reunions >= was.reunions) {
+    fail calls.invalid("The plan has changed, and that swap no longer helps.")
   }
 }
 

@@ -69,14 +69,14 @@ proof fn complete_seating_size(plan: Plan, filled: Seating, rearranged: Seating)
 proof fn no_swap_is_better(outlook: Outlook, course: Course, newcomers: [GuestId]) {
   require outlook.is_accurate(),
     outlook.course_id == course.id,
-    outlook.has_no_helpful_swap(newcomers, :repeats_then_stays)
+    outlook.has_no_helpful_swap(newcomers, :all_three)
   require every guest, _ in outlook.plan.guests {
     course.seating.seats.has(guest) or newcomers.has(guest)
   }
 
   claim every other: Seating {
     if swaps_newcomers(course, outlook.seating, other) {
-      not is_better(outlook.plan, course, other, outlook.seating)
+      not is_better(outlook.plan, course.id, other, outlook.seating)
     }
   }
 

@@ -1,17 +1,119 @@
 // What the search for the best swap knows as it goes, and why that's true of the whole dinner.
 part of outlook
 
-spec fn Outlook.repeats_saved_by(self, a: GuestId, b: GuestId) -> Int {
-  opaque
-
-  -reseating.trade_effect(@plan, @course_id, @seating, a, b)
+spec fn has_true_pairs(ledger: Ledger, plan: Plan, course_id: CourseId, measure: Measure) -> Bool {
+  every a: GuestId {
+    every b: GuestId {
+      ledger.counts(a, b) == would_count(plan, course_id, measure, a, b)
+    }
+  }
 }
 
-// Only the stays that count towards the goal.
+spec fn is_true_count(
+  ledger: Ledger,
+  plan: Plan,
+  course_id: CourseId,
+  measure: Measure,
+  seating: Seating,
+) -> Bool {
+  opaque
+
+  has_true_pairs(ledger, plan, course_id, measure) and every guest: GuestId {
+    every table_id: TableId {
+      ledger.known(guest, table_id)
+        == acquaintances_at(plan, course_id, measure, seating, guest, table_id)
+    }
+  }
+}
+
+proof fn new_count_is_true(
+  ledger: Ledger,
+  plan: Plan,
+  course_id: CourseId,
+  measure: Measure,
+  seating: Seating,
+) {
+  spec guests = plan.guests.keys()
+
+  require has_true_pairs(ledger, plan, course_id, measure)
+  require every other: GuestId {
+    every table_id: TableId {
+      ledger.known(other, table_id)
+        == guests.count(it => seating.table_of(it) == table_id and ledger.counts(it, other))
+    }
+  }
+
+  claim is_true_count(ledger, plan, course_id, measure, seating)
+
+  prove every guest: GuestId {
+    every table_id: TableId {
+      ledger.known(guest, table_id)
+        == acquaintances_at(plan, course_id, measure, seating, guest, table_id)
+    }
+  } by {
+    prove every it in guests {
+      ledger.counts(it, guest) == would_count(plan, course_id, measure, guest, it)
+    } by {
+      reseating.counting_is_mutual(plan, course_id, measure, it, guest)
+    }
+  }
+}
+
+proof fn moved_count_is_true(
+  was: Ledger,
+  now: Ledger,
+  plan: Plan,
+  course_id: CourseId,
+  measure: Measure,
+  before: Seating,
+  mover: GuestId,
+  seat: Seat,
+) {
+  spec after = before.with_guest_in(mover, seat)
+  spec displaced = if before.seat_of(mover) == seat { none } else { before.guest_in(seat) }
+
+  require plan.guests.has(mover), every other, _ in before.seats { plan.guests.has(other) }
+  require is_true_count(was, plan, course_id, measure, before), identical(now.pairs, was.pairs)
+  require every guest: GuestId {
+    every table_id: TableId {
+      now.known(guest, table_id)
+        == was.known(guest, table_id)
+          + was.arrival(before, after, mover, guest, table_id)
+          + was.arrival(before, after, displaced, guest, table_id)
+    }
+  }
+
+  claim is_true_count(now, plan, course_id, measure, after)
+
+  prove has_true_pairs(was, plan, course_id, measure)
+  prove has_true_pairs(now, plan, course_id, measure)
+  prove every guest: GuestId {
+    every table_id: TableId {
+      now.known(guest, table_id)
+        == acquaintances_at(plan, course_id, measure, after, guest, table_id)
+    }
+  } by {
+    reseating.move_changes_acquaintances(
+      plan, course_id, measure, before, mover, seat, guest, table_id,
+    )
+  }
+}
+
+spec fn Outlook.saved_by(self, measure: Measure, a: GuestId, b: GuestId) -> Int {
+  opaque
+
+  -reseating.trade_effect(@plan, @course_id, measure, @seating, a, b)
+}
+
+// This and the next have only those that count towards the goal.
+spec fn Outlook.reunions_saved_by(self, goal: Goal, a: GuestId, b: GuestId) -> Int {
+  if goal is :repeats_alone { 0 } else { @saved_by(:reunions, a, b) }
+}
+
 spec fn Outlook.stays_saved_by(self, goal: Goal, a: GuestId, b: GuestId) -> Int {
   opaque
 
-  if goal is :repeats_alone { return 0 }
+  if goal is not :all_three { return 0 }
   (from, to) = (@seating.table_of(a), @seating.table_of(b))
   stays_made(@plan, @course_id, a, from)
     - stays_made(@plan, @course_id, a, to)
@@ -23,81 +125,123 @@ spec fn Outlook.has_nothing_to_save(self, guest: GuestId) -> Bool {
   opaque
 
   table_id = @seating.table_of(guest)
-  acquaintances_at(@plan, @course_id, @seating, guest, table_id) == 0
+  acquaintances_at(@plan, @course_id, :repeats, @seating, guest, table_id) == 0
+    and acquaintances_at(@plan, @course_id, :reunions, @seating, guest, table_id) == 0
     and stays_made(@plan, @course_id, guest, table_id) == 0
 }
 
-spec fn Outlook.saves_at_most(self, limit: (Int, Int), goal: Goal, a: GuestId, b: GuestId) -> Bool {
-  repeats = @repeats_saved_by(a, b)
+spec fn Outlook.is_saving_of(self, saving: Saving, goal: Goal, a: GuestId, b: GuestId) -> Bool {
+  saving.0 == @saved_by(:repeats, a, b)
+    and saving.1 == @reunions_saved_by(goal, a, b)
+    and saving.2 == @stays_saved_by(goal, a, b)
+}
+
+spec fn Outlook.saves_within(
+  self,
+  most_repeats: Int,
+  most_reunions: Int,
+  most_stays: Int,
+  goal: Goal,
+  a: GuestId,
+  b: GuestId,
+) -> Bool {
+  (repeats, reunions) = (@saved_by(:repeats, a, b), @reunions_saved_by(goal, a, b))
   if @seating.seats.has(a) and @seating.seats.has(b) {
-    repeats < limit.0 or (repeats == limit.0 and @stays_saved_by(goal, a, b) <= limit.1)
+    repeats < most_repeats
+      or (repeats == most_repeats and reunions < most_reunions)
+      or (repeats == most_repeats
+        and reunions == most_reunions
+        and @stays_saved_by(goal, a, b) <= most_stays)
   }
+}
+
+spec fn Outlook.saves_at_most(self, limit: Saving, goal: Goal, a: GuestId, b: GuestId) -> Bool {
+  @saves_within(limit.0, limit.1, limit.2, goal, a, b)
+}
+
+spec fn Outlook.stays_saved_by_best(self, best: Swap?, goal: Goal) -> Int {
+  if best is some(swap) { @stays_saved_by(goal, swap.pair.first, swap.pair.second) } else { 0 }
 }
 
 spec fn Outlook.does_no_more_than(self, best: Swap?, goal: Goal, a: GuestId, b: GuestId) -> Bool {
-  (repeats, most_repeats) = (@repeats_saved_by(a, b), best?.repeats_saved else 0)
-  most_stays = if best is some(swap) {
-    @stays_saved_by(goal, swap.pair.first, swap.pair.second)
-  } else {
-    0
-  }
-
-  if @seating.seats.has(a) and @seating.seats.has(b) {
-    repeats < most_repeats
-      or (repeats == most_repeats and @stays_saved_by(goal, a, b) <= most_stays)
-  }
+  @saves_within(
+    best?.repeats_saved else 0,
+    best?.reunions_saved else 0,
+    @stays_saved_by_best(best, goal),
+    goal,
+    a,
+    b,
+  )
 }
 
-spec fn Outlook.has_true_figure(self, best: Swap?) -> Bool {
+spec fn Outlook.has_true_figures(self, best: Swap?, goal: Goal) -> Bool {
   if best is some(swap) {
     @seating.seats.has(swap.pair.first)
       and @seating.seats.has(swap.pair.second)
-      and 0 <= swap.repeats_saved == @repeats_saved_by(swap.pair.first, swap.pair.second)
+      and 0 <= swap.repeats_saved == @saved_by(:repeats, swap.pair.first, swap.pair.second)
+      and swap.reunions_saved == @reunions_saved_by(goal, swap.pair.first, swap.pair.second)
+      and (swap.repeats_saved > 0 or swap.reunions_saved >= 0)
   }
 }
 
-spec fn Outlook.is_best_so_far(self, best: Swap?, goal: Goal, most_saved: (Int, Int)) -> Bool {
-  swap = best else return most_saved == (0, 0)
-  @has_true_figure(best)
-    and most_saved > (0, 0)
-    and most_saved.0 == swap.repeats_saved
-    and most_saved.1 == @stays_saved_by(goal, swap.pair.first, swap.pair.second)
+spec fn Outlook.is_best_so_far(self, best: Swap?, goal: Goal, most_saved: Saving) -> Bool {
+  swap = best else return most_saved == (0, 0, 0)
+  @has_true_figures(best, goal)
+    and most_saved > (0, 0, 0)
+    and @is_saving_of(most_saved, goal, swap.pair.first, swap.pair.second)
 }
 
 // The search can skip a pair's mirror image, a guest and themselves, and two who are well placed.
 proof fn swaps_that_save_nothing(outlook: Outlook, goal: Goal) {
   claim every a: GuestId {
     every b: GuestId {
-      outlook.repeats_saved_by(a, b) == outlook.repeats_saved_by(b, a)
+      outlook.saved_by(:repeats, a, b) == outlook.saved_by(:repeats, b, a)
+        and outlook.saved_by(:reunions, a, b) == outlook.saved_by(:reunions, b, a)
         and outlook.stays_saved_by(goal, a, b) == outlook.stays_saved_by(goal, b, a)
     }
+  } by {
+    reseating.counting_is_mutual(outlook.plan, outlook.course_id, :repeats, a, b)
+    reseating.counting_is_mutual(outlook.plan, outlook.course_id, :reunions, a, b)
   }
 
-  claim every a: GuestId { outlook.saves_at_most((0, 0), goal, a, a) }
+  claim every a: GuestId { outlook.saves_at_most((0, 0, 0), goal, a, a) }
   claim every a: GuestId {
     every b: GuestId {
       if outlook.is_accurate()
           and outlook.has_nothing_to_save(a)
           and outlook.has_nothing_to_save(b) {
-        outlook.saves_at_most((0, 0), goal, a, b)
+        outlook.saves_at_most((0, 0, 0), goal, a, b)
       }
     }
   } by {
-    acquaintance_is_counted(outlook.plan, outlook.course_id, outlook.seating, a, b)
-    acquaintance_is_counted(outlook.plan, outlook.course_id, outlook.seating, b, a)
+    nothing_is_saved(outlook, :repeats, a, b)
+    nothing_is_saved(outlook, :reunions, a, b)
   }
+}
+
+proof fn nothing_is_saved(outlook: Outlook, measure: Measure, a: GuestId, b: GuestId) {
+  require outlook.is_accurate(), outlook.has_nothing_to_save(a), outlook.has_nothing_to_save(b)
+  claim if outlook.seating.seats.has(a) and outlook.seating.seats.has(b) {
+    outlook.saved_by(measure, a, b) <= 0
+  }
+
+  acquaintance_is_counted(outlook.plan, outlook.course_id, measure, outlook.seating, a, b)
+  acquaintance_is_counted(outlook.plan, outlook.course_id, measure, outlook.seating, b, a)
+  reseating.counting_is_mutual(outlook.plan, outlook.course_id, measure, a, b)
 }
 
 proof fn acquaintance_is_counted(
   plan: Plan,
   course_id: CourseId,
+  measure: Measure,
   seating: Seating,
   a: GuestId,
   b: GuestId,
 ) {
-  claim meet_in_another(plan, course_id, a, b) == meet_in_another(plan, course_id, b, a)
-  claim if plan.guests.has(b) and seating.seats.has(b) and meet_in_another(plan, course_id, a, b) {
-    acquaintances_at(plan, course_id, seating, a, seating.table_of(b)) > 0
+  claim if plan.guests.has(b)
+      and seating.seats.has(b)
+      and would_count(plan, course_id, measure, a, b) {
+    acquaintances_at(plan, course_id, measure, seating, a, seating.table_of(b)) > 0
   }
 }
 
@@ -106,27 +250,29 @@ pub proof fn swaps_save_what_they_seem_to(outlook: Outlook) {
     every a: GuestId {
       every b: GuestId {
         if outlook.is_accurate() and after.is_swap_of(outlook.seating, a, b) {
-          outlook.repeats_gained(after) == -outlook.repeats_saved_by(a, b)
-            and outlook.stays_gained(after) == -outlook.stays_saved_by(:repeats_then_stays, a, b)
+          outlook.repeats_gained(after) == -outlook.saved_by(:repeats, a, b)
+            and outlook.reunions_gained(after) == -outlook.saved_by(:reunions, a, b)
+            and outlook.stays_gained(after) == -outlook.stays_saved_by(:all_three, a, b)
         }
       }
     }
   } by {
-    reseating.trade_changes_repeats(outlook.plan, outlook.course_id, outlook.seating, after, a, b)
+    reseating.trade_changes_total(
+      outlook.plan, outlook.course_id, :repeats, outlook.seating, after, a, b,
+    )
+    reseating.trade_changes_total(
+      outlook.plan, outlook.course_id, :reunions, outlook.seating, after, a, b,
+    )
     stays.trade_changes_stays(outlook.plan, outlook.course_id, outlook.seating, after, a, b)
   }
 }
 
 spec fn Outlook.is_no_better_than(self, best: Swap?, other: Seating) -> Bool {
-  most_repeats = best?.repeats_saved else 0
-  most_stays = if best is some(swap) {
-    @stays_saved_by(:repeats_then_stays, swap.pair.first, swap.pair.second)
-  } else {
-    0
-  }
-
-  @repeats_gained(other) > -most_repeats
-    or (@repeats_gained(other) == -most_repeats and @stays_gained(other) >= -most_stays)
+  more_repeats = @repeats_gained(other) + (best?.repeats_saved else 0)
+  more_reunions = @reunions_gained(other) + (best?.reunions_saved else 0)
+  more_stays = @stays_gained(other) + @stays_saved_by_best(best, :all_three)
+  more_repeats > 0
+    or (more_repeats == 0 and (more_reunions > 0 or (more_reunions == 0 and more_stays >= 0)))
 }
 
 proof fn best_beats_any_swap(outlook: Outlook, movable: [GuestId], best: Swap?, other: Seating) {
@@ -136,7 +282,7 @@ proof fn best_beats_any_swap(outlook: Outlook, movable: [GuestId], best: Swap?, 
   }
 
   require every a in movable {
-    every b in movable { outlook.does_no_more_than(best, :repeats_then_stays, a, b) }
+    every b in movable { outlook.does_no_more_than(best, :all_three, a, b) }
   }
 
   claim outlook.is_no_better_than(best, other)
@@ -152,6 +298,6 @@ proof fn best_beats_any_swap(outlook: Outlook, movable: [GuestId], best: Swap?, 
   } by {
     swaps_save_what_they_seem_to(outlook)
     prove movable.has(a) and movable.has(b)
-    prove outlook.does_no_more_than(best, :repeats_then_stays, a, b)
+    prove outlook.does_no_more_than(best, :all_three, a, b)
   }
 }

@@ -1,4 +1,4 @@
-// The steps from one pair's repeats to the whole dinner's.
+// The steps from one pair's repeats or reunions to the whole dinner's.
 part of reseating
 
 // Whether everyone else is at the table where they were.
@@ -8,11 +8,12 @@ spec fn only_one_moves(before: Seating, after: Seating, mover: GuestId) -> Bool 
   }
 }
 
-// A guest who moves gains a repeat for each acquaintance at their new table, and loses one for each
+// A guest who moves gains one for each acquaintance at their new table, and loses one for each
 // at their old.
-proof fn one_move_changes_repeats(
+proof fn one_move_changes_total(
   plan: Plan,
   course_id: CourseId,
+  measure: Measure,
   before: Seating,
   after: Seating,
   mover: GuestId,
@@ -20,28 +21,32 @@ proof fn one_move_changes_repeats(
   require plan.has_one_course(course_id),
     plan.guests.has(mover),
     only_one_moves(before, after, mover)
-  claim repeats_with(plan, course_id, after) - repeats_with(plan, course_id, before)
-    == acquaintances_at(plan, course_id, before, mover, after.table_of(mover))
-      - acquaintances_at(plan, course_id, before, mover, before.table_of(mover))
+  claim total_with(plan, course_id, measure, after) - total_with(plan, course_id, measure, before)
+    == acquaintances_at(plan, course_id, measure, before, mover, after.table_of(mover))
+      - acquaintances_at(plan, course_id, measure, before, mover, before.table_of(mover))
 
   guests = plan.guests.keys()
   was = reseated(plan, course_id, before)
   now = reseated(plan, course_id, after)
   prove every a in guests {
     every b in guests {
-      if a != mover and b != mover { pair_repeats(was, a, b) == pair_repeats(now, a, b) }
+      if a != mover and b != mover {
+        pair_total(was, measure, a, b) == pair_total(now, measure, a, b)
+      }
     }
   } by {
-    course_adds_repeat(plan, course_id, before, a, b)
-    course_adds_repeat(plan, course_id, after, a, b)
+    course_adds_to_pair(plan, course_id, measure, before, a, b)
+    course_adds_to_pair(plan, course_id, measure, after, a, b)
   }
 
-  only_one_guest_differs(was, now, mover)
-  course_adds_repeats(plan, course_id, before, mover)
-  course_adds_repeats(plan, course_id, after, mover)
+  only_one_guest_differs(was, now, measure, mover)
+  counting_is_mutual(plan, course_id, measure, mover, mover)
+  course_adds_to_guest(plan, course_id, measure, before, mover)
+  course_adds_to_guest(plan, course_id, measure, after, mover)
   one_move_changes_acquaintances(
     plan,
     course_id,
+    measure,
     before,
     after,
     mover,
@@ -53,6 +58,7 @@ proof fn one_move_changes_repeats(
 proof fn one_move_changes_acquaintances(
   plan: Plan,
   course_id: CourseId,
+  measure: Measure,
   before: Seating,
   after: Seating,
   mover: GuestId,
@@ -60,9 +66,9 @@ proof fn one_move_changes_acquaintances(
   table_id: TableId?,
 ) {
   require plan.guests.has(mover), only_one_moves(before, after, mover)
-  claim acquaintances_at(plan, course_id, after, guest, table_id)
-      - acquaintances_at(plan, course_id, before, guest, table_id)
-    == if table_id is not none and meet_in_another(plan, course_id, guest, mover) {
+  claim acquaintances_at(plan, course_id, measure, after, guest, table_id)
+      - acquaintances_at(plan, course_id, measure, before, guest, table_id)
+    == if table_id is not none and would_count(plan, course_id, measure, guest, mover) {
       Int(after.table_of(mover) == table_id) - Int(before.table_of(mover) == table_id)
     } else {
       0
@@ -75,17 +81,18 @@ proof fn one_move_changes_acquaintances(
       at,
       other => table_id is not none
         and after.table_of(other) == table_id
-        and meet_in_another(plan, course_id, guest, other),
+        and would_count(plan, course_id, measure, guest, other),
       other => table_id is not none
         and before.table_of(other) == table_id
-        and meet_in_another(plan, course_id, guest, other),
+        and would_count(plan, course_id, measure, guest, other),
     )
   }
 }
 
-pub proof fn trade_changes_repeats(
+pub proof fn trade_changes_total(
   plan: Plan,
   course_id: CourseId,
+  measure: Measure,
   before: Seating,
   after: Seating,
   a: GuestId,
@@ -100,52 +107,133 @@ pub proof fn trade_changes_repeats(
     other == a or other == b or after.seats.get(other) == before.seats.get(other)
   }
 
-  claim repeats_with(plan, course_id, after) - repeats_with(plan, course_id, before)
-    == trade_effect(plan, course_id, before, a, b)
+  claim total_with(plan, course_id, measure, after) - total_with(plan, course_id, measure, before)
+    == trade_effect(plan, course_id, measure, before, a, b)
 
   if from == to {
-    one_move_changes_repeats(plan, course_id, before, after, a)
+    one_move_changes_total(plan, course_id, measure, before, after, a)
   } else {
     // First b gets up, then a moves, and then b sits down.
     risen = without(before, b)
     moved = without(after, b)
-    one_move_changes_repeats(plan, course_id, before, risen, b)
-    one_move_changes_repeats(plan, course_id, risen, moved, a)
-    one_move_changes_repeats(plan, course_id, moved, after, b)
-    one_move_changes_acquaintances(plan, course_id, before, risen, b, a, to)
-    one_move_changes_acquaintances(plan, course_id, before, risen, b, a, from)
-    one_move_changes_acquaintances(plan, course_id, before, risen, b, b, from)
-    one_move_changes_acquaintances(plan, course_id, risen, moved, a, b, from)
-    prove meet_in_another(plan, course_id, a, b) == meet_in_another(plan, course_id, b, a)
+    one_move_changes_total(plan, course_id, measure, before, risen, b)
+    one_move_changes_total(plan, course_id, measure, risen, moved, a)
+    one_move_changes_total(plan, course_id, measure, moved, after, b)
+    one_move_changes_acquaintances(plan, course_id, measure, before, risen, b, a, to)
+    one_move_changes_acquaintances(plan, course_id, measure, before, risen, b, a, from)
+    one_move_changes_acquaintances(plan, course_id, measure, before, risen, b, b, from)
+    one_move_changes_acquaintances(plan, course_id, measure, risen, moved, a, b, from)
+    counting_is_mutual(plan, course_id, measure, a, b)
+    counting_is_mutual(plan, course_id, measure, b, a)
   }
 }
 
-spec fn pair_repeats(plan: Plan, a: GuestId, b: GuestId) -> Int {
+spec fn pair_total(plan: Plan, measure: Measure, a: GuestId, b: GuestId) -> Int {
   opaque
 
-  max(tables_shared(plan, a, b) - 1, 0)
+  claim result >= 0
+
+  made_by(plan, measure, a, b, tables_shared(plan, a, b))
+}
+
+// The repeats or reunions that two guests make by sharing this many tables.
+spec fn made_by(plan: Plan, measure: Measure, a: GuestId, b: GuestId, times: Int) -> Int {
+  match measure {
+    :repeats => max(times - 1, 0)
+    :reunions => Int(plan.know_each_other(a, b) and times > 0)
+  }
+}
+
+spec fn guest_total(plan: Plan, measure: Measure, guest: GuestId) -> Int {
+  plan.guests.keys().sum(other => pair_total(plan, measure, guest, other))
+}
+
+proof fn total_is_half(plan: Plan, measure: Measure) {
+  spec guests = plan.guests.keys()
+  claim total_in(plan, measure) == guests.sum(a => guest_total(plan, measure, a)) / 2
+  claim guests.sum(a => guest_total(plan, measure, a)) >= 0
+
+  prove every a in guests { guest_total(plan, measure, a) >= 0 }
+  if measure is :repeats {
+    prove every a in guests { guest_total(plan, measure, a) == repeats_of(plan, a) } by {
+      sum_same(
+        guests,
+        b => pair_total(plan, measure, a, b),
+        b => max(tables_shared(plan, a, b) - 1, 0),
+      )
+    }
+
+    sum_same(guests, a => guest_total(plan, measure, a), a => repeats_of(plan, a))
+  } else {
+    prove every a in guests { guest_total(plan, measure, a) == reunions_of(plan, a) } by {
+      sum_and_count(
+        guests,
+        b => pair_total(plan, measure, a, b),
+        _ => 0,
+        b => is_reunion(plan, a, b),
+      )
+    }
+
+    sum_same(guests, a => guest_total(plan, measure, a), a => reunions_of(plan, a))
+  }
+}
+
+pub proof fn counting_is_mutual(
+  plan: Plan,
+  course_id: CourseId,
+  measure: Measure,
+  a: GuestId,
+  b: GuestId,
+) {
+  claim would_count(plan, course_id, measure, a, b) == would_count(plan, course_id, measure, b, a)
+  claim not would_count(plan, course_id, measure, a, a)
+
+  prove meet_in_another(plan, course_id, a, b) == meet_in_another(plan, course_id, b, a)
+  prove plan.know_each_other(a, b) == plan.know_each_other(b, a)
+}
+
+proof fn pair_total_is_mutual(plan: Plan, measure: Measure, a: GuestId, b: GuestId) {
+  claim pair_total(plan, measure, a, b) == pair_total(plan, measure, b, a)
+  claim pair_total(plan, measure, a, a) == 0
+
+  prove tables_shared(plan, a, b) == tables_shared(plan, b, a) and tables_shared(plan, a, a) == 0
+  prove plan.know_each_other(a, b) == plan.know_each_other(b, a)
 }
 
 spec fn shared_elsewhere(plan: Plan, course_id: CourseId, a: GuestId, b: GuestId) -> Int {
   plan.courses.count(it => it.id != course_id and share_a_table(it.seating, a, b))
 }
 
-proof fn course_adds_repeat(
+spec fn made_elsewhere(
   plan: Plan,
   course_id: CourseId,
+  measure: Measure,
+  a: GuestId,
+  b: GuestId,
+) -> Int {
+  opaque
+
+  made_by(plan, measure, a, b, shared_elsewhere(plan, course_id, a, b))
+}
+
+proof fn course_adds_to_pair(
+  plan: Plan,
+  course_id: CourseId,
+  measure: Measure,
   seating: Seating,
   a: GuestId,
   b: GuestId,
 ) {
   require plan.has_one_course(course_id)
-  claim pair_repeats(reseated(plan, course_id, seating), a, b)
-    == max(shared_elsewhere(plan, course_id, a, b) - 1, 0)
-      + Int(share_a_table(seating, a, b) and meet_in_another(plan, course_id, a, b))
+  claim pair_total(reseated(plan, course_id, seating), measure, a, b)
+    == made_elsewhere(plan, course_id, measure, a, b)
+      + Int(share_a_table(seating, a, b) and would_count(plan, course_id, measure, a, b))
 
   count_reseated(plan.courses, course_id, seating, it => share_a_table(it, a, b))
   prove tables_shared(reseated(plan, course_id, seating), a, b)
     == shared_elsewhere(plan, course_id, a, b) + Int(share_a_table(seating, a, b))
   prove (shared_elsewhere(plan, course_id, a, b) > 0) == meet_in_another(plan, course_id, a, b)
+  prove reseated(plan, course_id, seating).know_each_other(a, b) == plan.know_each_other(a, b)
 }
 
 proof fn count_reseated(
@@ -161,32 +249,38 @@ proof fn count_reseated(
       + if passes(seating) { courses.count(it => it.id == course_id) } else { 0 }
 }
 
-proof fn course_adds_repeats(plan: Plan, course_id: CourseId, seating: Seating, guest: GuestId) {
+proof fn course_adds_to_guest(
+  plan: Plan,
+  course_id: CourseId,
+  measure: Measure,
+  seating: Seating,
+  guest: GuestId,
+) {
   require plan.has_one_course(course_id)
-  claim repeats_of(reseated(plan, course_id, seating), guest)
-    == plan.guests.keys().sum(other => max(shared_elsewhere(plan, course_id, guest, other) - 1, 0))
-      + acquaintances_at(plan, course_id, seating, guest, seating.table_of(guest))
+  claim guest_total(reseated(plan, course_id, seating), measure, guest)
+    == plan.guests.keys().sum(other => made_elsewhere(plan, course_id, measure, guest, other))
+      + acquaintances_at(plan, course_id, measure, seating, guest, seating.table_of(guest))
 
   now = reseated(plan, course_id, seating)
   table_id = seating.table_of(guest)
   prove every other in plan.guests.keys() {
-    max(tables_shared(now, guest, other) - 1, 0)
-      == max(shared_elsewhere(plan, course_id, guest, other) - 1, 0) + Int(
+    pair_total(now, measure, guest, other)
+      == made_elsewhere(plan, course_id, measure, guest, other) + Int(
         table_id is not none
           and seating.table_of(other) == table_id
-          and meet_in_another(plan, course_id, guest, other)
+          and would_count(plan, course_id, measure, guest, other)
       )
   } by {
-    course_adds_repeat(plan, course_id, seating, guest, other)
+    course_adds_to_pair(plan, course_id, measure, seating, guest, other)
   }
 
   sum_and_count(
     plan.guests.keys(),
-    other => max(tables_shared(now, guest, other) - 1, 0),
-    other => max(shared_elsewhere(plan, course_id, guest, other) - 1, 0),
+    other => pair_total(now, measure, guest, other),
+    other => made_elsewhere(plan, course_id, measure, guest, other),
     other => table_id is not none
       and seating.table_of(other) == table_id
-      and meet_in_another(plan, course_id, guest, other),
+      and would_count(plan, course_id, measure, guest, other),
   )
 }
 
@@ -200,40 +294,47 @@ proof fn sum_and_count(
   claim guests.sum(whole) == guests.sum(base) + guests.count(passes)
 }
 
-proof fn only_one_guest_differs(was: Plan, now: Plan, mover: GuestId) {
+proof fn only_one_guest_differs(was: Plan, now: Plan, measure: Measure, mover: GuestId) {
   spec guests = was.guests.keys()
 
   require identical(now.guests, was.guests), was.guests.has(mover)
   require every a in guests {
     every b in guests {
-      if a != mover and b != mover { pair_repeats(was, a, b) == pair_repeats(now, a, b) }
+      if a != mover and b != mover {
+        pair_total(was, measure, a, b) == pair_total(now, measure, a, b)
+      }
     }
   }
 
-  claim repeats_in(now) - repeats_in(was) == repeats_of(now, mover) - repeats_of(was, mover)
+  claim total_in(now, measure) - total_in(was, measure)
+    == guest_total(now, measure, mover) - guest_total(was, measure, mover)
 
   if guests.find(mover) is some(at) {
     others = guests.without(at)
-    repeats_without(was, at)
-    repeats_without(now, at)
+    total_is_half(was, measure)
+    total_is_half(now, measure)
+    total_without(was, measure, at)
+    total_without(now, measure, at)
     distinct_without(guests, at, it => it)
     prove every a in others {
-      others.sum(b => pair_repeats(was, a, b)) == others.sum(b => pair_repeats(now, a, b))
+      others.sum(b => pair_total(was, measure, a, b))
+        == others.sum(b => pair_total(now, measure, a, b))
     } by {
-      sum_same(others, b => pair_repeats(was, a, b), b => pair_repeats(now, a, b))
+      sum_same(others, b => pair_total(was, measure, a, b), b => pair_total(now, measure, a, b))
     }
 
     sum_same(
       others,
-      a => others.sum(b => pair_repeats(was, a, b)),
-      a => others.sum(b => pair_repeats(now, a, b)),
+      a => others.sum(b => pair_total(was, measure, a, b)),
+      a => others.sum(b => pair_total(now, measure, a, b)),
     )
     prove guests[at] == mover
-    prove guests.sum(a => repeats_of(now, a))
-      == guests.sum(a => repeats_of(was, a)) + 2 * (repeats_of(now, mover) - repeats_of(was, mover))
+    prove guests.sum(a => guest_total(now, measure, a))
+      == guests.sum(a => guest_total(was, measure, a))
+        + 2 * (guest_total(now, measure, mover) - guest_total(was, measure, mover))
     halves_differ(
-      guests.sum(a => repeats_of(was, a)),
-      repeats_of(now, mover) - repeats_of(was, mover),
+      guests.sum(a => guest_total(was, measure, a)),
+      guest_total(now, measure, mover) - guest_total(was, measure, mover),
     )
   }
 }
@@ -243,32 +344,32 @@ proof fn halves_differ(total: Int, gain: Int) {
   claim (total + 2 * gain) / 2 == total / 2 + gain
 }
 
-// A dinner's repeats are one guest's, and those among the others.
-proof fn repeats_without(plan: Plan, at: Int) {
+// A dinner's total is one guest's, and those among the others.
+proof fn total_without(plan: Plan, measure: Measure, at: Int) {
   spec guests = plan.guests.keys()
 
   require 0 <= at < guests.size
 
   spec others = guests.without(at)
-  claim guests.sum(a => repeats_of(plan, a))
-    == 2 * repeats_of(plan, guests[at]) + others.sum(a => others.sum(b => pair_repeats(plan, a, b)))
+  claim guests.sum(a => guest_total(plan, measure, a))
+    == 2 * guest_total(plan, measure, guests[at])
+      + others.sum(a => others.sum(b => pair_total(plan, measure, a, b)))
 
   prove every a: GuestId {
-    repeats_of(plan, a)
-      == pair_repeats(plan, guests[at], a) + others.sum(b => pair_repeats(plan, a, b))
+    guest_total(plan, measure, a)
+      == pair_total(plan, measure, guests[at], a) + others.sum(b => pair_total(plan, measure, a, b))
   } by {
-    prove tables_shared(plan, a, guests[at]) == tables_shared(plan, guests[at], a)
-    sum_same(guests, b => pair_repeats(plan, a, b), b => max(tables_shared(plan, a, b) - 1, 0))
-    sum_without(guests, at, b => pair_repeats(plan, a, b))
+    pair_total_is_mutual(plan, measure, a, guests[at])
+    sum_without(guests, at, b => pair_total(plan, measure, a, b))
   }
 
-  prove pair_repeats(plan, guests[at], guests[at]) == 0
-  sum_without(guests, at, a => repeats_of(plan, a))
+  pair_total_is_mutual(plan, measure, guests[at], guests[at])
+  sum_without(guests, at, a => guest_total(plan, measure, a))
   tally.sums_add(
     others,
-    a => repeats_of(plan, a),
-    a => pair_repeats(plan, guests[at], a),
-    a => others.sum(b => pair_repeats(plan, a, b)),
+    a => guest_total(plan, measure, a),
+    a => pair_total(plan, measure, guests[at], a),
+    a => others.sum(b => pair_total(plan, measure, a, b)),
   )
 }
 

@@ -39,7 +39,11 @@ pub view CourseFloor(board: Board, course: Course, repeated: [Pair]) {
     <aside class="stack">
       <Figures here={@here}/>
       if @here.may_arrange {
-        <SuggestionCard here={@here} has_repeats={not @pairs.is_empty()}/>
+        <SuggestionCard
+          here={@here}
+          has_repeats={not @pairs.is_empty()}
+          has_reunions={not @reunited.is_empty()}
+        />
       }
       if not @here.waiting.is_empty() { <WaitingList here={@here}/> }
       if not @pairs.is_empty() {

@@ -85,7 +85,13 @@ pub helper room(shown_board: Board, shown_course: Course) {
     @picked = none
     wanted = swap.made_in(@course.seating)
     remember_step_to(wanted)
-    await Server.seats.improve(@board.id, @course.id, copy @course.seating.seats, copy wanted.seats)
+    await Server.seats.improve(
+      @board.id,
+      @course.id,
+      copy @course.seating.seats,
+      copy wanted.seats,
+      aim: swap.aim(),
+    )
   }
 
   pub fn undo_change() {

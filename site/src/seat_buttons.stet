@@ -23,11 +23,11 @@ pub view SeatButton(here: room, seat: Seat) {
 pub view GuestButton(here: room, guest: GuestId) {
   live name = here.plan.guest_name(guest)
   live seat = here.course.seating.seat_of(guest)
-  live known_here = @seat.map(it => here.outlook.known(guest, it.table_id)) else 0
+  live known_here = @seat.map(it => here.outlook.repeats.known(guest, it.table_id)) else 0
   live reunited_here =
     tally.companions(here.course.seating, guest).count(it => here.know_each_other(guest, it))
   live is_staying = @seat is some(seat) and here.outlook.stays_at(guest, seat.table_id) > 0
-  live knows_chosen = here.chosen is some(chosen) and here.outlook.meet_elsewhere(chosen, guest)
+  live knows_chosen = here.chosen is some(chosen) and here.outlook.repeats.counts(chosen, guest)
   live is_suggested =
     here.suggestion is some(swap) and (swap.pair.first == guest or swap.pair.second == guest)
 
@@ -89,7 +89,7 @@ view Effect(here: room, seat: Seat) {
 
   if is_same_table or here.plan.pins.guest_in(seat) is not none { return }
 
-  change = here.outlook.effect_of(mover, seat)
+  change = here.outlook.effect_of(:repeats, mover, seat)
 
   <span class="effect" class.better={change < 0} class.worse={change > 0}>
     if change < 0 { "−{-change}" } else if change > 0 { "+{change}" } else { "±0" }

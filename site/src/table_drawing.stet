@@ -31,7 +31,7 @@ pub view TableDrawing(here: room, table_id: TableId) {
   live rows = @seats.size.ceil_div(2)
   live height = @rows * row_height
   live pairs = pairs_at(here.course.seating, table_id)
-  live repeated = @pairs.filter(pair => here.outlook.meet_elsewhere(pair.first, pair.second))
+  live repeated = @pairs.filter(pair => here.outlook.repeats.counts(pair.first, pair.second))
   live reunited = @pairs.filter(pair => here.know_each_other(pair.first, pair.second))
 
   fn spot_of_guest(guest: GuestId) -> Spot {
