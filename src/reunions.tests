@@ -132,3 +132,20 @@ test "a swap for repeats is refused if it would by then save only reunions" {
     expect party.organizer.send(improving) fails e and e.message.contains("no longer helps")
   })
 }
+
+test "each seat says what moving the chosen guest there would do to the reunions" {
+  play(() => {
+    party = couples_party()
+    party.seat("Starter", "abc de.")
+    party.add_circles("ce")
+    tab = party.open(party.organizer, "seating")
+    tab.click("Ada")
+    expect tab.texts(css(".effects"))
+      == ["−2 in reunions ±0", "−1 in reunions ±0", "−1 in reunions ±0"]
+    tab.click("Done")
+    tab.click("Cy")
+    expect tab.texts(css(".effects")) == ["±0", "−1 in reunions ±0", "+1 in reunions ±0"]
+    tab.click("Table 2, seat 3, empty")
+    expect figures(tab)[2] == "3"
+  })
+}

@@ -23,7 +23,7 @@ dd { margin: 0; font: 600 1.7rem/1.2 var(--font-heading) }
 .legend i { width: 1.1rem }
 .legend .line { border-top: 2px solid var(--destructive) }
 .legend .dotted { border-top: 3px dotted var(--reunion) }
-.legend .reunion { display: flex }
+.legend .reunion { display: flex; gap: 0.15rem; align-items: center }
 .legend .stay { display: flex; padding-left: 0.2rem; border-left: 3px solid; color: var(--stay) }
 .legend .swatch { height: 0.8rem; border: 1px solid var(--warning-mark); border-radius: 0.2rem; background: var(--acquainted) }
 

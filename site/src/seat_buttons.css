@@ -35,10 +35,9 @@
 .seat[aria-pressed=true] { border-color: var(--primary); background: var(--primary) }
 .seat[aria-pressed=true] span { color: var(--primary-foreground) }
 
-.effect {
-  position: absolute;
-  top: -0.3rem;
-  right: -0.3rem;
+.effects { position: absolute; top: -0.5rem; right: -0.3rem; display: flex; gap: 0.15rem }
+
+.effect, .on-reunions {
   padding: 0.05rem 0.3rem;
   border: 1px solid var(--cloth-edge);
   border-radius: 1rem;
@@ -49,3 +48,6 @@
 
 .effect.better { border-color: var(--success); background: var(--success); color: var(--card) }
 .effect.worse { border-color: transparent; background: var(--destructive-soft); color: var(--destructive) }
+.on-reunions { display: flex; gap: 0.15rem; align-items: center; border: 1px dotted; color: var(--reunion) }
+.on-reunions :global(svg) { width: 0.75rem; height: 0.75rem }
+.on-reunions.better { border-style: solid; background: var(--reunion); color: var(--card) }

@@ -82,7 +82,7 @@ pub view GuestButton(here: room, guest: GuestId) {
   </button>
 }
 
-// What moving the chosen guest to this seat would do to the repeats.
+// What moving the chosen guest to this seat would do to the repeats, and to the reunions.
 view Effect(here: room, seat: Seat) {
   mover = here.mover else return
   is_same_table = here.course.seating.seat_of(mover)?.table_id == seat.table_id
@@ -90,8 +90,18 @@ view Effect(here: room, seat: Seat) {
   if is_same_table or here.plan.pins.guest_in(seat) is not none { return }
 
   change = here.outlook.effect_of(:repeats, mover, seat)
+  reunions = here.outlook.effect_of(:reunions, mover, seat)
 
-  <span class="effect" class.better={change < 0} class.worse={change > 0}>
-    if change < 0 { "−{-change}" } else if change > 0 { "+{change}" } else { "±0" }
+  <span class="effects">
+    if reunions != 0 {
+      <span class="on-reunions screen-only" class.better={reunions < 0}>
+        <Icon name={icons.handshake}/>{signed(reunions)}<span class="sr-only">" in reunions"</span>
+      </span>
+    }
+    <span class="effect" class.better={change < 0} class.worse={change > 0}>{signed(change)}</span>
   </span>
+}
+
+fn signed(change: Int) -> Text {
+  if change < 0 { "−{-change}" } else if change > 0 { "+{change}" } else { "±0" }
 }
