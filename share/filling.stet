@@ -1,15 +1,17 @@
 // Seats the guests who are still waiting, and leaves everyone else where their host put them.
 part proofs/filling
 
+import random
 import ./free_seats { are_free, seats_to_fill }
-import ./outlook { Goal, is_better, Outlook, swaps_save_what_they_seem_to }
+import ./outlook { Goal, is_better, Outlook, Saving, swaps_save_what_they_seem_to }
 import ./plan { Course, Plan }
 import ./seating { GuestId, Seat, Seating, TableId }
 import ./trading { only_moves, seats_the_same_guests, with_tables_traded }
 
 // Fills one seat at a time with whoever knows the fewest there, and then swaps the newcomers for as
-// long as that helps. Stays are left until the repeats are as low as they'll go, so that they
-// never cost one. The result is good, but may not be the best possible.
+// long as that helps. Reunions are left until the repeats are as low as they'll go, and stays until
+// the reunions are, so that neither costs what matters more. The result is good, but may not be the
+// best possible.
 pub fn seat_the_rest(plan: Plan, course: Course) -> Seating {
   claim every guest, seat in course.seating.seats { result.seats.get(guest) == seat }
   claim if plan.fits(course.seating) { plan.fits(result) }
@@ -32,6 +34,13 @@ pub fn seat_the_rest(plan: Plan, course: Course) -> Seating {
   spec filled = outlook.seating
   prove if plan.fits(course.seating) { plan.fits(filled) and is_complete(plan, filled) }
   swap_while_it_helps(edit outlook, newcomers, :repeats_alone)
+  if plan.has_acquaintances() {
+    wander(edit outlook, newcomers, :repeats_alone)
+    swap_while_it_helps(edit outlook, newcomers, :repeats_then_reunions)
+    wander(edit outlook, newcomers, :repeats_then_reunions)
+    swap_while_it_helps(edit outlook, newcomers, :repeats_then_reunions)
+  }
+
   traded = with_tables_traded(outlook, plan, newcomers)
   outlook = Outlook(plan, Course { ..course, seating: traded })
   swap_while_it_helps(edit outlook, newcomers, :all_three)
@@ -100,5 +109,38 @@ fn swap_while_it_helps(edit outlook: Outlook, newcomers: [GuestId], goal: Goal) 
     invariant outlook.carries_on_from(old outlook)
 
     outlook.move(swap.pair.first, copy outlook.seating.seats[swap.pair.second])
+  }
+}
+
+// These keep the largest dinner quick on a phone.
+const max_tries = 40_000
+const max_swaps = 1_000
+
+const just_below_nothing: Saving = (0, 0, -1)
+
+// Parting friends leaves the tables in no neat pattern, and the swaps that help soon run out. So
+// this also makes swaps that change nothing, which lead on to others that help.
+fn wander(edit outlook: Outlook, newcomers: [GuestId], goal: Goal) {
+  claim only_moves(newcomers, old outlook.seating, outlook.seating)
+  claim seats_the_same_guests(old outlook.seating, outlook.seating)
+  claim outlook.carries_on_from(old outlook)
+
+  var rng = random.new(1), swap_count = 0
+  for tries in 0..max_tries {
+    invariant only_moves(newcomers, old outlook.seating, outlook.seating)
+    invariant seats_the_same_guests(old outlook.seating, outlook.seating)
+    invariant outlook.carries_on_from(old outlook)
+
+    if swap_count == max_swaps { break }
+    if tries % 100 == 0 and newcomers.all(it => outlook.is_well_placed(it, goal)) { break }
+    (first, second) = (newcomers[rng.below(newcomers.size)], newcomers[rng.below(newcomers.size)])
+    from = outlook.seating.seat_of(first)?.table_id else continue
+    to = outlook.seating.seat_of(second) else continue
+    if from != to.table_id
+        and outlook.saving_above(just_below_nothing, goal, first, from, second, to.table_id)
+          is not none {
+      outlook.move(first, to)
+      swap_count += 1
+    }
   }
 }

@@ -1,4 +1,6 @@
-import ./plan { CourseId, plan_of, Recipe, recounted_stays, repeats_reunions_and_stays }
+import random
+import ./plan { add_circle, CourseId, plan_of, Recipe, recounted_stays, repeats_reunions_and_stays }
+import ./seating { sketched }
 import ./tally
 
 fn filled(plan: Plan) -> Plan {
@@ -66,8 +68,8 @@ fn partly_cleared(take plan: Plan, at: Int, kept_count: Int) -> Plan {
   plan
 }
 
-test "no swap of two newcomers would save a repeat, or a stay for free" (recipe: Recipe) {
-  drawn = recipe.plan()
+test "no swap of two newcomers would be better" (recipe: Recipe, has_friends: Bool) {
+  drawn = if has_friends { recipe.plan_with_friends() } else { recipe.plan() }
   for at in 0..drawn.courses.size {
     for kept_count in [0, 2, 5, drawn.guests.size] {
       plan = partly_cleared(drawn, at, kept_count)
@@ -105,5 +107,64 @@ test "another table is opened only when those in use are too few" (recipe: Recip
       in_use.last_where(id => plan.courses[0].seating.guests_at(id).is_empty()) else continue
     others = in_use.filter(id => id != last_opened)
     expect others.sum(id => plan.tables[id].seat_count) < plan.guests.size
+  }
+}
+
+// 48 guests at eight tables of six, who are 24 couples in some order.
+fn with_couples(order: [GuestId]) -> Plan {
+  var plan = full_house(8, 6)
+  for couple in order.chunks(2) { add_circle(edit plan, couple) }
+  plan
+}
+
+// The same guests and tables, with an earlier dinner brought in.
+fn sequel_to(earlier: Plan) -> Plan {
+  var plan = full_house(8, 6)
+  for course in earlier.courses {
+    for pair in tally.pairs_together(earlier, course.seating) {
+      plan.met_before.get_or_insert(pair.first, Set()).add(pair.second)
+    }
+  }
+
+  plan
+}
+
+fn check_two_dinners(order: [GuestId]) {
+  first = filled(with_couples(order))
+  (total, next_total) = (tally.of_dinner(first), tally.of_dinner(filled(sequel_to(first))))
+  expect (total.meetings, total.repeats) == (360, 0) and total.reunions <= 2
+  expect (next_total.meetings, next_total.repeats) == (360, 0) and next_total.reunions <= 45
+}
+
+test "24 couples are parted with no repeats, and a second dinner has few reunions" {
+  // Each couple is this far apart on the list.
+  gap = each(1, 2, 6, 8, 24)
+  firsts = List.filled_by(48, at => at).filter(at => at / gap % 2 == 0)
+  check_two_dinners(firsts.flat_map(at => [GuestId(at + 1), GuestId(at + gap + 1)]))
+}
+
+test "that's so wherever the couples come on the list" (seed: u64) {
+  var order = full_house(8, 6).guests.keys(), rng = random.new(seed)
+  rng.shuffle(edit order)
+  check_two_dinners(order)
+}
+
+test "a second dinner also has few reunions after a first that had no circles" {
+  total = tally.of_dinner(filled(sequel_to(filled(full_house(8, 6)))))
+  expect total.repeats == 0 and total.reunions <= 45
+}
+
+test "a course gets no more repeats than if they were all strangers" (recipe: Recipe) {
+  (plan, strangers) =
+    (partly_cleared(recipe.plan_with_friends(), 0, 0), partly_cleared(recipe.plan(), 0, 0))
+  (repeats, _, _) = repeats_reunions_and_stays(plan, 0, seat_the_rest(plan, plan.courses[0]))
+  (limit, _, _) = repeats_reunions_and_stays(plan, 0, seat_the_rest(strangers, plan.courses[0]))
+  expect repeats <= limit
+}
+
+test "a guest stays at a table sooner than join someone they know" {
+  for (circles, seated) in [("", "cd ba"), ("ab", "ca bd")] {
+    plan = plan_of([".a ..", "c. b."], guest_count: 4, circles: circles)
+    expect seat_the_rest(plan, plan.courses[1]) == sketched(seated)
   }
 }

@@ -175,14 +175,14 @@ pub fn Outlook.stays_saved(self, guest: GuestId, from: TableId, to: TableId) -> 
   @stays_at(guest, from) - @stays_at(guest, to)
 }
 
-// Whether a guest has no repeat, reunion or stay that they could save by leaving where they are.
-fn Outlook.is_well_placed(self, guest: GuestId) -> Bool {
-  claim if @is_accurate() and result { @has_nothing_to_save(guest) }
+// Whether a guest has nothing that the goal cares about to save by leaving where they are.
+pub fn Outlook.is_well_placed(self, guest: GuestId, goal: Goal) -> Bool {
+  claim if @is_accurate() and result { @has_nothing_to_save(guest, goal) }
 
   @seating.seat_of(guest) is some(seat)
     and @repeats.known(guest, seat.table_id) == 0
-    and @reunions.known(guest, seat.table_id) == 0
-    and @stays_at(guest, seat.table_id) == 0
+    and (goal is :repeats_alone or @reunions.known(guest, seat.table_id) == 0)
+    and (goal is not :all_three or @stays_at(guest, seat.table_id) == 0)
 }
 
 // The repeats, reunions and stays that a swap saves. Of two, the greater is the better.
@@ -256,7 +256,7 @@ pub fn Outlook.best_swap(self, movable: [GuestId], goal: Goal) -> Swap? {
     }
   }
 
-  is_well_placed = movable.map(guest => @is_well_placed(guest))
+  is_well_placed = movable.map(guest => @is_well_placed(guest, goal))
   var best: Swap? = none, most_saved: Saving = (0, 0, 0)
   proof swaps_that_save_nothing(self, goal)
   for at, first in movable {

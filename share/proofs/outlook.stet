@@ -121,13 +121,14 @@ spec fn Outlook.stays_saved_by(self, goal: Goal, a: GuestId, b: GuestId) -> Int 
     - stays_made(@plan, @course_id, b, from)
 }
 
-spec fn Outlook.has_nothing_to_save(self, guest: GuestId) -> Bool {
+spec fn Outlook.has_nothing_to_save(self, guest: GuestId, goal: Goal) -> Bool {
   opaque
 
   table_id = @seating.table_of(guest)
   acquaintances_at(@plan, @course_id, :repeats, @seating, guest, table_id) == 0
-    and acquaintances_at(@plan, @course_id, :reunions, @seating, guest, table_id) == 0
-    and stays_made(@plan, @course_id, guest, table_id) == 0
+    and (goal is :repeats_alone
+      or acquaintances_at(@plan, @course_id, :reunions, @seating, guest, table_id) == 0)
+    and (goal is not :all_three or stays_made(@plan, @course_id, guest, table_id) == 0)
 }
 
 spec fn Outlook.is_saving_of(self, saving: Saving, goal: Goal, a: GuestId, b: GuestId) -> Bool {
@@ -208,19 +209,35 @@ proof fn swaps_that_save_nothing(outlook: Outlook, goal: Goal) {
   claim every a: GuestId {
     every b: GuestId {
       if outlook.is_accurate()
-          and outlook.has_nothing_to_save(a)
-          and outlook.has_nothing_to_save(b) {
+          and outlook.has_nothing_to_save(a, goal)
+          and outlook.has_nothing_to_save(b, goal) {
         outlook.saves_at_most((0, 0, 0), goal, a, b)
       }
     }
   } by {
     nothing_is_saved(outlook, :repeats, a, b)
-    nothing_is_saved(outlook, :reunions, a, b)
+    if goal is not :repeats_alone { nothing_is_saved(outlook, :reunions, a, b) }
   }
 }
 
 proof fn nothing_is_saved(outlook: Outlook, measure: Measure, a: GuestId, b: GuestId) {
-  require outlook.is_accurate(), outlook.has_nothing_to_save(a), outlook.has_nothing_to_save(b)
+  require outlook.is_accurate()
+  require acquaintances_at(
+    outlook.plan,
+    outlook.course_id,
+    measure,
+    outlook.seating,
+    a,
+    outlook.seating.table_of(a),
+  ) == 0
+  require acquaintances_at(
+    outlook.plan,
+    outlook.course_id,
+    measure,
+    outlook.seating,
+    b,
+    outlook.seating.table_of(b),
+  ) == 0
   claim if outlook.seating.seats.has(a) and outlook.seating.seats.has(b) {
     outlook.saved_by(measure, a, b) <= 0
   }
