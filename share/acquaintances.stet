@@ -1,8 +1,8 @@
 // Who knew whom before the dinner, and whom the other courses have already brought together.
 import ./plan { CourseId, Plan }
 import ./reseating { meet_in_another }
-import ./seating { GuestId }
-import ./tally { Pair, pairs_together, share_a_table }
+import ./seating { GuestId, Pair }
+import ./tally { pairs_together, share_a_table }
 
 pub type Acquaintances = Map<GuestId, Set<GuestId>>
 

@@ -6,9 +6,9 @@ import ./acquaintances { known_but_not_met, met_outside }
 import ./ledger { Ledger }
 import ./plan { Course, CourseId, Plan }
 import ./reseating { acquaintances_at, total_with, would_count }
-import ./seating { GuestId, Seat, Seating, TableId }
+import ./seating { GuestId, Pair, Seat, Seating, TableId }
 import ./stays { stays_made, stays_with, tables_to_avoid, times_listed }
-import ./tally { Measure, Pair }
+import ./tally { Measure }
 
 pub type Outlook {
   pub readonly seating: Seating,

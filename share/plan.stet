@@ -1,5 +1,6 @@
 // A dinner's seating plan, and the rules that every plan follows.
-import ./seating { GuestId, Seat, Seating, TableId }
+import ./seating { GuestId, Pair, Seat, Seating, TableId }
+import ./tally { are_together, share_a_table }
 
 pub type CourseId = distinct Int
 pub type CircleId = distinct Int
@@ -7,6 +8,7 @@ pub type CircleId = distinct Int
 pub const max_tables = 50
 pub const max_courses = 8
 pub const max_circles = 300
+pub const max_apart = 300
 
 // A form shows the message that follows each `where`.
 pub type Name = Text
@@ -30,6 +32,7 @@ pub data Plan {
   circles: Map<CircleId, Circle> = Map(),
   // Who shared a table at a dinner that was brought in. Each pair is under just one of the two.
   met_before: Map<GuestId, Set<GuestId>> = Map(),
+  apart: List<Pair> = [],  // the guests who never share a table
 }
 
 pub fn Plan.course(self, id: CourseId) -> read Course? { @courses.first_where(it => it.id == id) }
@@ -135,8 +138,50 @@ pub fn Plan.keeps_pins(self, seating: Seating) -> Bool {
   @pins.seats.all((guest, seat) => seating.seats.get(guest) == seat)
 }
 
+pub fn Plan.are_kept_apart(self, a: GuestId, b: GuestId) -> Bool {
+  a != b and @apart.any(it => it.is_of(a, b))
+}
+
+// Two guests who are kept apart, but whom this seating has at one table.
+pub fn Plan.clash_in(self, seating: Seating) -> Pair? {
+  claim (result is none) == @keeps_apart(seating)
+
+  @apart.first_where(it => are_together(seating, it.first, it.second))
+}
+
+pub fn Plan.keeps_apart(self, seating: Seating) -> Bool {
+  claim result == every a: GuestId {
+    every b: GuestId { not (@are_kept_apart(a, b) and share_a_table(seating, a, b)) }
+  }
+
+  @apart.all(it => not are_together(seating, it.first, it.second))
+}
+
+pub fn Plan.apart_notice(self, pair: Pair) -> Text {
+  "{@guest_name(pair.first)} and {@guest_name(pair.second)} are kept apart, and can't share a table."
+}
+
+// Whether someone who is kept from the guest is at this table.
+pub fn Plan.bars(self, seating: Seating, guest: GuestId, table_id: TableId) -> Bool {
+  claim result == any other: GuestId {
+    @are_kept_apart(guest, other) and seating.table_of(other) == table_id
+  }
+
+  @apart.any(it => {
+    other = if it.first == guest { it.second } else { it.first }
+    other != guest and it.is_of(guest, other) and seating.table_of(other) == table_id
+  })
+}
+
 pub fn Plan.is_sound(self) -> Bool {
-  @fits(@pins) and @courses.all(course => @fits(course.seating) and @keeps_pins(course.seating))
+  @fits(@pins)
+    and @courses.all(course => @fits(course.seating) and @keeps_pins(course.seating))
+    and @keeps_everyone_apart()
+}
+
+// The pins count too, since each new course starts with them.
+pub fn Plan.keeps_everyone_apart(self) -> Bool {
+  @keeps_apart(@pins) and @courses.all(course => @keeps_apart(course.seating))
 }
 
 // What the page can count on when it's given a plan and one of its courses.
@@ -155,7 +200,8 @@ pub fn Plan.only_reseats(self, earlier: Plan, course_id: CourseId) -> Bool {
 }
 
 // Whether a course is still seated as it was in an earlier plan, as far as this plan's guests,
-// tables and pins allow. That's true of one that has been added or removed since.
+// tables, pins and those who are kept apart allow. That's true of one that has been added or
+// removed since.
 pub fn Plan.leaves_alone(self, earlier: Plan, course_id: CourseId) -> Bool {
   if not earlier.has_course(course_id) { return true }
   @courses.all(now => {
@@ -170,21 +216,31 @@ pub spec fn Plan.leaves_all_alone(self, earlier: Plan) -> Bool {
   every course_id: CourseId { @leaves_alone(earlier, course_id) }
 }
 
-// Whether each guest who has moved had to, because they're pinned, or their seat has gone or has
-// someone pinned to it.
+// Whether each guest who has moved had to, or is waiting because someone they're kept from is at
+// the table that they had.
 pub fn Plan.forces(self, was: Seating, now: Seating) -> Bool {
   @guests.all((guest, _) => {
     now.seats.get(guest) == was.seats.get(guest)
-      or @pins.seats.has(guest)
-      or (was.seats.get(guest) is some(seat)
-        and (not @has_seat(seat) or @pins.guest_in(seat) is not none))
+      or @has_to_move(was, guest)
+      or (not now.seats.has(guest)
+        and was.table_of(guest) is some(left)
+        and @bars(now, guest, left))
   })
+}
+
+// Whether a guest is pinned, or their seat has gone or has someone pinned to it.
+fn Plan.has_to_move(self, was: Seating, guest: GuestId) -> Bool {
+  @pins.seats.has(guest)
+    or (was.seats.get(guest) is some(seat)
+      and (not @has_seat(seat) or @pins.guest_in(seat) is not none))
 }
 
 // An earlier seating, with just the changes that this plan's guests, tables and pins force on it.
 pub fn Plan.brought_up_to_date(self, earlier: Seating) -> Seating {
   claim if @fits(@pins) { @fits(result) and @keeps_pins(result) }
-  claim @forces(earlier, result)
+  claim every guest, _ in @guests {
+    result.seats.get(guest) == earlier.seats.get(guest) or @has_to_move(earlier, guest)
+  }
 
   var seating = Seating {
     seats: earlier.seats.filter((guest, seat) => @guests.has(guest) and @has_seat(seat)),
@@ -194,7 +250,9 @@ pub fn Plan.brought_up_to_date(self, earlier: Seating) -> Seating {
   for at, guest in pinned {
     invariant if @fits(@pins) { @fits(seating) }
     invariant every done in pinned[..at] { seating.seats.get(done) == @pins.seats.get(done) }
-    invariant @forces(earlier, seating)
+    invariant every it, _ in @guests {
+      seating.seats.get(it) == earlier.seats.get(it) or @has_to_move(earlier, it)
+    }
 
     seating = seating.with_guest_in(guest, @pins.seats[guest])
   }

@@ -3,9 +3,19 @@ import ./seating { guest, sketched }
 import ./tally
 
 // Makes a plan from a sketch of each course. The first one gives the tables' sizes.
-// `circles` has a word for each circle.
-pub fn plan_of(sketches: [Str], pins: Str = "", guest_count: Int = 6, circles: Str = "") -> Plan {
+// `circles` has a word for each circle, and `apart` for each pair who are kept apart.
+pub fn plan_of(
+  sketches: [Str],
+  pins: Str = "",
+  guest_count: Int = 6,
+  circles: Str = "",
+  apart: Str = "",
+) -> Plan {
   var plan = Plan { pins: sketched(pins) }
+  for word in apart.words() {
+    plan.apart.push(Pair { first: guest(word[0]), second: guest(word[1]) })
+  }
+
   for word in circles.words() { add_circle(edit plan, word.bytes.map(guest)) }
   for number in 1..=guest_count {
     plan.guests[GuestId(number)] = Guest { name: "Guest {number}" }

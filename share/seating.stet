@@ -6,6 +6,13 @@ pub type TableId = distinct Int
 // The page tries every possible swap after each move, and stays quick up to this size.
 pub const max_guests = 200
 
+// Two guests, with the one who was listed first in front.
+pub data Pair { first: GuestId, second: GuestId }
+
+pub fn Pair.is_of(self, a: GuestId, b: GuestId) -> Bool {
+  (@first == a and @second == b) or (@first == b and @second == a)
+}
+
 // A table's seats are numbered from 1.
 pub data Seat { table_id: TableId, number: Int }
 
@@ -30,7 +37,7 @@ pub fn Seating.unshared(take seats: Map<GuestId, Seat>) -> Seating {
 
 pub fn Seating.seat_of(self, guest: GuestId) -> Seat? { @seats.get(guest) }
 
-pub spec fn Seating.table_of(self, guest: GuestId) -> TableId? { @seats.get(guest)?.table_id }
+pub fn Seating.table_of(self, guest: GuestId) -> TableId? { @seats.get(guest)?.table_id }
 
 pub spec fn Seating.is_taken(self, seat: Seat) -> Bool {
   any _, taken in @seats { taken == seat }

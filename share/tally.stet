@@ -4,15 +4,12 @@ part proofs/tally
 
 import ./acquaintances { are_acquainted, known_before }
 import ./plan { Plan }
-import ./seating { GuestId, Seating, TableId }
+import ./seating { GuestId, Pair, Seating, TableId }
 
 pub data Tally { meetings: Int = 0, repeats: Int = 0, reunions: Int = 0 }
 
 // What a host tries to have few of. Repeats matter more.
 pub type Measure = repeats | reunions
-
-// Two guests, with the one who was listed first in front.
-pub data Pair { first: GuestId, second: GuestId }
 
 pub spec fn share_a_table(seating: Seating, a: GuestId, b: GuestId) -> Bool {
   a != b
@@ -146,10 +143,6 @@ pub fn repeated_pairs(plan: Plan) -> List<Pair> {
 }
 
 fn all_pairs(plan: Plan) -> List<Pair> { pairs_among(plan.guests.keys()) }
-
-pub spec fn Pair.is_of(self, a: GuestId, b: GuestId) -> Bool {
-  (@first == a and @second == b) or (@first == b and @second == a)
-}
 
 spec fn pairs_of(guests: [GuestId]) -> [Pair] {
   first = guests.first() else return []

@@ -5,6 +5,7 @@ import server/two_worlds
 import ../share/pinning { Question }
 import ../share/plan { Circle, Guest, Name, Table }
 import ./account { joined, signed_in }
+import ./apart
 import ./circles
 import ./courses
 import ./dinners { details }
@@ -92,6 +93,7 @@ data Probes {
   course_edit: ExportCall<Name>,
   circle_edit: ExportCall<Circle>,
   bringing_in: ExportCall<Int>,
+  keeping_apart: ExportCall<apart.Question?>,
 }
 
 fn probes_of(party: Party) -> Probes {
@@ -121,6 +123,7 @@ fn probes_of(party: Party) -> Probes {
     course_edit: Server.courses.rename(id, main_id, Edit.of<Name>("Main", "Fish")),
     circle_edit: Server.circles.update(id, circle_id, Edit.of(couple, party.circle("abc"))),
     bringing_in: Server.history.bring_in(empty_party("Lunch").id, id),
+    keeping_apart: Server.apart.keep(id, ada_id, party.guest('b'), []),
   }
 }
 
@@ -133,10 +136,12 @@ fn Probes.send_as(self, outsiders: [TestClient]) {
     _ = outsider.post_call(@course_edit)
     _ = outsider.post_call(@circle_edit)
     _ = outsider.post_call(@bringing_in)
+    _ = outsider.post_call(@keeping_apart)
   }
 }
 
 const only_for_organizers: List<Text> = [
+  "/_calls/apart/*",
   "/_calls/circles/*",
   "/_calls/courses/*",
   "/_calls/dinners/add",

@@ -83,6 +83,7 @@ fn strike_off(edit plan: Plan, guest_id: GuestId) {
   plan.guests.retain((other, _) => other != guest_id)
   for _, edit circle in plan.circles { circle.guests.retain(it => it != guest_id) }
   plan.circles.retain((_, circle) => circle.guests.size >= 2)
+  plan.apart.retain(it => it.first != guest_id and it.second != guest_id)
 
   prove if (old plan).is_sound() { plan.fits(plan.pins) }
   prove if (old plan).is_sound() {

@@ -5,7 +5,8 @@ import ../share/plan { CourseId }
 import ./access
 import ./account
 import ./courses
-import ./state { State }
+import ./dinner { Dinner }
+import ./state { Names, State }
 
 // Gives a course to the member with this account id, or to nobody. Its seating stays as it is.
 export mutation choose(
@@ -36,4 +37,10 @@ export mutation choose(
 
   db.save(id, saved)
   chosen
+}
+
+pub fn names_by_course(saved: Dinner, names: Names) -> Map<CourseId, Text> {
+  Map.of_pairs(
+    saved.hosts.map((host_id, hosted) => (hosted, Text(account.name_of(names, host_id))))
+  )
 }

@@ -5,9 +5,11 @@ import server/scenarios { TestClient }
 import ../share/pinning { Question }
 import ../share/plan { Circle, Course, Plan }
 import ../share/seating { GuestId, Seat, TableId }
+import ../share/tally
 import ./account { signed_in }
 import ./dinners { details }
 import ./people { invited }
+import ./apart
 import ./circles
 import ./guests
 import ./seats
@@ -160,3 +162,13 @@ pub fn Party.add_circles(self, circles: Str) {
 pub fn Party.bring_in(self, source: Party) -> Int {
   @organizer.send(Server.history.bring_in(@id, source.id))
 }
+
+// `pair` is two initials. The second gives way, in the courses in which they'd have to just now.
+pub fn Party.keeping_apart(self, pair: Str) -> ExportCall<apart.Question?> {
+  plan = @plan()
+  (staying, yielding) = (with_initial(plan, pair[0]), with_initial(plan, pair[1]))
+  shared = plan.courses.filter(it => tally.are_together(it.seating, staying, yielding))
+  Server.apart.keep(@id, staying, yielding, shared.map(it => it.id))
+}
+
+pub fn Party.keep_apart(self, pair: Str) { expect @organizer.send(@keeping_apart(pair)) is none }

@@ -5,8 +5,8 @@ import ../share/pinning { Move, Question }
 import ../share/plan { Plan }
 import ../share/seating { GuestId, Seat }
 import ./access
-import ./account
 import ./guests
+import ./hosts
 import ./state { dinner_in, State }
 
 // `seen` is the guest's pin as the organizer saw it, and `agreed` has the moves that they were
@@ -43,9 +43,7 @@ export mutation pin(
   var saved = access.to_replan(db, organizer, id)
   seen.check_unchanged(saved.plan.pins.seat_of(guest_id))
   if not pin_if_agreed(edit saved.plan, guest_id, seat, agreed) {
-    host_names = Map.of_pairs(
-      saved.hosts.map((host_id, hosted) => (hosted, Text(account.name_of(db.names, host_id))))
-    )
+    host_names = hosts.names_by_course(saved, db.names)
     return pinning.question(saved.plan, host_names, guest_id, seat)
   }
 

@@ -3,6 +3,7 @@ import server/backend
 import server/http
 import ./account
 import ./account_mail
+import ./apart
 import ./circles
 import ./courses
 import ./dinners
@@ -28,6 +29,7 @@ pub fn config() -> http.Config {
 // A file's add_routes serves its queries and mutations.
 pub fn add(edit router: backend.Router) {
   account.add_routes(edit router)
+  apart.add_routes(edit router)
   circles.add_routes(edit router)
   courses.add_routes(edit router)
   dinners.add_routes(edit router)

@@ -103,7 +103,13 @@ spec fn is_allowed(plan: Plan, wanted: Seats) -> Bool {
   }
 
   has_pins = every guest, seat in plan.pins.seats { wanted.get(guest) == seat }
-  is_real and is_unshared and has_pins
+  keeps_apart = every pair in plan.apart {
+    pair.first == pair.second
+      or not wanted.has(pair.first)
+      or wanted.get(pair.first)?.table_id != wanted.get(pair.second)?.table_id
+  }
+
+  is_real and is_unshared and has_pins and keeps_apart
 }
 
 // The rules would all hold if every seating were refused, so this claims exactly when one isn't.
@@ -120,5 +126,6 @@ fn checked(plan: Plan, wanted: Seats) -> Seating {
     if proposed.seat_of(guest) != seat { fail calls.forbidden(plan.pinned_notice(guest)) }
   }
 
+  if plan.clash_in(proposed) is some(pair) { fail calls.invalid(plan.apart_notice(pair)) }
   proposed
 }

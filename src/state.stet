@@ -77,8 +77,10 @@ pub State is saved_state.Stored {
       is_sound or not was_sound
     })
 
-    kept_sound =
-      tx.keeps_rule("every course keeps the pins, and has only real guests and seats", stays_sound)
+    kept_sound = tx.keeps_rule(
+      "every course keeps the pins, keeps guests apart, and has only real guests and seats",
+      stays_sound,
+    )
     proved require kept_sound
 
     stays_orderly = dinners.all_changes(before.dinners, (id, old_row, new_row) => {

@@ -1,7 +1,7 @@
 // These tests break each rule in `State.rules` on purpose. The mutations never do, so nothing else
 // would notice if a rule were weakened or removed.
 import ../share/plan { add_circle, CourseId, Guest, Plan, plan_of }
-import ../share/seating { guest, sketched, TableId }
+import ../share/seating { guest, Pair, sketched, TableId }
 import ./dinner { BroughtIn }
 import ./dinners { details }
 
@@ -122,7 +122,43 @@ test "only listed guests are seated, in seats that exist" {
   expect may_edit("olga", :organizer, it => { it.plan.guests.swap_remove(guest('f')) })
 }
 
-type Flaw = second_host | host_of_nothing | course_twice | pin_ignored
+fn keep_apart(edit plan: Plan, first: u8, second: u8) {
+  plan.apart.push(Pair { first: guest(first), second: guest(second) })
+}
+
+test "two guests who are kept apart never share a table" {
+  var from = supper()
+  keep_apart(edit from.plan, 'b', 'd')
+  role = each(Role.member, Role.organizer)
+  expect may_edit("hana", role, from, it => { it.plan.courses[0].seating = sketched("adc be.") })
+  expect not may_edit("hana", role, from, it => {
+    it.plan.courses[0].seating = sketched("abd ce.")
+  })
+
+  expect not may_edit("hana", role, it => keep_apart(edit it.plan, 'b', 'c'))
+  expect may_edit("hana", role, from, it => it.plan.apart.clear()) == (role != :member)
+
+  // Even with no course, or the next that's added would seat them together.
+  expect not may_edit("olga", :organizer, Dinner { ..from, hosts: Map() }, it => {
+    it.plan.courses.clear()
+    it.plan.pins = sketched("abd")
+  })
+}
+
+// Keeps a from b, and leaves Hana's course as it's sketched.
+fn may_part_leaving(sketch: Str) -> Bool {
+  may_edit("olga", :organizer, it => {
+    keep_apart(edit it.plan, 'a', 'b')
+    it.plan.courses[0].seating = sketched(sketch)
+  })
+}
+
+test "keeping two guests apart only unseats one of them in a host's course" {
+  expect may_part_leaving("a.c de.")
+  expect not may_part_leaving(each("a.c deb", "a.. de.", "adc be."))
+}
+
+type Flaw = second_host | host_of_nothing | course_twice | pin_ignored | not_kept_apart
 
 fn Flaw.put_in(self, edit saved: Dinner) {
   match self {
@@ -130,6 +166,7 @@ fn Flaw.put_in(self, edit saved: Dinner) {
     :host_of_nothing => _ = saved.plan.courses.remove(0)
     :course_twice => saved.plan.courses.push(copy saved.plan.courses[1])
     :pin_ignored => saved.plan.pins = sketched("ab")
+    :not_kept_apart => keep_apart(edit saved.plan, 'a', 'b')
   }
 }
 
@@ -157,6 +194,7 @@ type PlanEdit =
   | course_order
   | course_count
   | circle
+  | apart
 
 fn PlanEdit.make_in(self, edit plan: Plan) {
   match self {
@@ -169,6 +207,7 @@ fn PlanEdit.make_in(self, edit plan: Plan) {
     :course_order => plan.courses.reverse()
     :course_count => plan.courses.truncate(1)
     :circle => add_circle(edit plan, [guest('a'), guest('b')])
+    :apart => keep_apart(edit plan, 'b', 'd')
   }
 }
 

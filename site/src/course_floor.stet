@@ -3,7 +3,8 @@ import icons { Icon }
 import locale
 import ../../share/filling
 import ../../share/plan { Course, Plan }
-import ../../share/tally { Pair }
+import ../../share/seating { Pair }
+import ../../share/tally
 import ../../src/dinners { Board }
 import ./dragged_guest { DraggedGuest }
 import ./floor_toolbar { FloorToolbar }

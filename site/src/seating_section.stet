@@ -1,8 +1,8 @@
 // The seating plan, one course at a time.
 import widgets/tabs
 import ../../share/plan { Course, Plan }
-import ../../share/seating { Seating }
-import ../../share/tally { Pair }
+import ../../share/seating { Pair, Seating }
+import ../../share/tally
 import ../../src/dinners { Board }
 import ../../src/seats
 import ./course_floor { CourseFloor }
