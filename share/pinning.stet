@@ -1,6 +1,6 @@
 // What a pin would do to the guests who already have seats, so that the organizer can be asked.
 import ./plan { Course, CourseId, Plan }
-import ./seating { GuestId, Seat }
+import ./seating { GuestId, Seat, Seating }
 import ./tally
 
 // `to` is none if the guest would be left with no seat.
@@ -25,19 +25,43 @@ pub fn Question.moves(self) -> List<Move> {
   @courses.flat_map(course => course.moves.map(it => it.move))
 }
 
+// Where a pin leaves someone in one course.
+pub spec fn seat_after(
+  plan: Plan,
+  seating: Seating,
+  guest_id: GuestId,
+  seat: Seat,
+  other: GuestId,
+) -> Seat? {
+  if other == guest_id { return seat }
+  had = try seating.seats.get(other)
+  if had != seat {
+    return if had.table_id == seat.table_id and plan.are_kept_apart(other, guest_id) {
+      none
+    } else {
+      had
+    }
+  }
+
+  left = try seating.seats.get(guest_id)
+  is_barred = any neighbor: GuestId {
+    plan.are_kept_apart(other, neighbor)
+      and if neighbor == guest_id {
+        seat.table_id == left.table_id
+      } else {
+        seating.table_of(neighbor) == left.table_id
+      }
+  }
+
+  if is_barred { none } else { left }
+}
+
 // Whether a guest who has a seat in a course, and isn't pinned, gets another or loses theirs.
 spec fn is_move_in(plan: Plan, course: Course, guest_id: GuestId, seat: Seat, move: Move) -> Bool {
   opaque
 
   had = course.seating.seats.get(move.guest_id) else return false
-  gets: Seat? = if move.guest_id == guest_id {
-    seat
-  } else if had == seat {
-    course.seating.seats.get(guest_id)
-  } else {
-    had
-  }
-
+  gets = seat_after(plan, course.seating, guest_id, seat, move.guest_id)
   move.course_id == course.id
     and not plan.pins.seats.has(move.guest_id)
     and move.to == gets
@@ -52,34 +76,38 @@ pub spec fn are_moves_of(moves: [Move], plan: Plan, guest_id: GuestId, seat: Sea
 }
 
 pub fn pinned(take plan: Plan, guest_id: GuestId, seat: Seat) -> Plan {
-  Plan {
-    ..plan,
-    pins: plan.pins.with_guest_in(guest_id, seat),
-    courses: plan.courses.map(it => Course {
-      ..it,
-      seating: it.seating.with_guest_in(guest_id, seat),
+  courses =
+    plan.courses.map(it => Course { ..it, seating: with_pin(plan, it.seating, guest_id, seat) })
+  Plan { ..plan, pins: plan.pins.with_guest_in(guest_id, seat), courses }
+}
+
+// One course, once the guest has the seat and nobody is left with someone they're kept from.
+pub fn with_pin(plan: Plan, seating: Seating, guest_id: GuestId, seat: Seat) -> Seating {
+  claim every other: GuestId {
+    result.seats.get(other) == seat_after(plan, seating, guest_id, seat, other)
+  }
+
+  traded = seating.with_guest_in(guest_id, seat)
+  Seating {
+    seats: traded.seats.filter((other, theirs) => {
+      if other == guest_id { return true }
+      if seating.seat_of(other) == seat { return not plan.bars(traded, other, theirs.table_id) }
+      theirs.table_id != seat.table_id or not plan.are_kept_apart(other, guest_id)
     }),
   }
 }
 
-// The guest who is being pinned comes first, and then whoever has that seat.
+// The guest who is being pinned comes first, then whoever has that seat, and then anyone else.
 fn moves_in(plan: Plan, course: Course, guest_id: GuestId, seat: Seat) -> List<Move> {
   claim every move: Move {
     result.has(move) == is_move_in(plan, course, guest_id, seat, move)
   }
 
-  left = course.seating.seat_of(guest_id)
-  var moves = List<Move>()
-  if left == seat { return moves }
-  if left is not none and not plan.is_pinned(guest_id) {
-    moves.push(Move { course_id: course.id, guest_id, to: seat })
-  }
-
-  if course.seating.guest_in(seat) is some(displaced) and not plan.is_pinned(displaced) {
-    moves.push(Move { course_id: course.id, guest_id: displaced, to: left })
-  }
-
-  moves
+  (before, after) = (course.seating, with_pin(plan, course.seating, guest_id, seat))
+  before.seats.keys()
+    .filter(it => not plan.is_pinned(it) and after.seat_of(it) != before.seat_of(it))
+    .sorted_by(it => (it != guest_id, before.seat_of(it) != seat))
+    .map(it => Move { course_id: course.id, guest_id: it, to: after.seat_of(it) })
 }
 
 fn all_moves(plan: Plan, guest_id: GuestId, seat: Seat) -> List<Move> {

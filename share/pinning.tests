@@ -1,5 +1,5 @@
-import ./plan { plan_of, Recipe }
-import ./seating { guest, seat }
+import ./plan { is_peaceful, plan_of, Recipe }
+import ./seating { guest, seat, sketched }
 
 fn supper(pins: Str = "") -> Plan { plan_of(["abc def", "abd cef", "aeb cf."], pins: pins) }
 
@@ -47,8 +47,11 @@ test "agreeing takes all of the moves and no others, in any order" {
   expect not makes_just(plan, dot, wanted, moves + [move(3, 'a', none)])
 }
 
-test "a question has just the moves that comparing the plans seat by seat finds" (recipe: Recipe) {
-  plan = recipe.plan()
+test "a question has just the moves that comparing the plans seat by seat finds" (
+  recipe: Recipe,
+  has_feuds: Bool,
+) {
+  plan = if has_feuds { recipe.plan_with_feuds() } else { recipe.plan() }
   for guest_id in plan.guests.keys() {
     for wanted in plan.seats().filter(it => plan.pins.guest_in(it) is none) {
       after = pinned(plan, guest_id, wanted)
@@ -66,6 +69,43 @@ test "a question has just the moves that comparing the plans seat by seat finds"
       moves = question(plan, Map(), guest_id, wanted).moves()
       expect moves.size == found.size and found.all(it => moves.has(it))
       expect makes_just(plan, guest_id, wanted, found)
+    }
+  }
+}
+
+fn feuding_supper() -> Plan { plan_of(["abc def", "abd cef", "aeb cf."], apart: "cd") }
+
+test "whoever is kept from the guest being pinned loses their seat at that table" {
+  expect moves_of(feuding_supper(), 'd', seat(2, 3))
+    == moves_of(supper(), 'd', seat(2, 3)) + [move(2, 'c', none), move(3, 'c', none)]
+}
+
+test "a displaced guest waits if they'd land with someone they're kept from" {
+  expect pinned(feuding_supper(), guest('a'), seat(2, 1)).courses.map(it => it.seating)
+    == [sketched(".bc aef"), sketched(".bd aef"), sketched("ceb af.")]
+}
+
+test "two who are kept apart trade seats if one is pinned to the other's" {
+  expect pinned(feuding_supper(), guest('d'), seat(1, 3)).courses[0].seating == sketched("abd cef")
+}
+
+test "a pin keeps guests apart, and unseats nobody who could have been left alone" (
+  recipe: Recipe,
+) {
+  plan = recipe.plan_with_feuds()
+  for guest_id in plan.guests.keys() {
+    for wanted in plan.seats().filter(it => plan.pins.guest_in(it) is none) {
+      if not is_peaceful(plan, plan.pins.with_guest_in(guest_id, wanted)) { continue }
+      after = pinned(plan, guest_id, wanted)
+      expect after.is_sound()
+      for at, course in after.courses {
+        expect is_peaceful(plan, course.seating)
+        for other, would_get in plan.courses[at].seating.with_guest_in(guest_id, wanted).seats {
+          if course.seating.seat_of(other) == would_get { continue }
+          expect course.seating.seat_of(other) is none
+          expect not is_peaceful(plan, course.seating.with_guest_in(other, would_get))
+        }
+      }
     }
   }
 }

@@ -109,3 +109,33 @@ pub fn Recipe.plan_with_friends(self) -> Plan {
 
   plan
 }
+
+// That plan again, with up to a dozen pairs kept apart. One of each has given way where they had
+// to.
+pub fn Recipe.plan_with_feuds(self) -> Plan {
+  var plan = @plan_with_friends(), rng = random.new(@seed ^ 1)
+  var guests = plan.guests.keys()
+  if guests.size < 2 { return plan }
+  for _ in 0..rng.below(13) {
+    rng.shuffle(edit guests)
+    (first, second) = (guests[0], guests[1])
+    if tally.are_together(plan.pins, first, second) { continue }
+    plan.apart.push(Pair { first, second })
+    yielding = if plan.is_pinned(first) { second } else { first }
+    for edit course in plan.courses {
+      if tally.are_together(course.seating, first, second) {
+        course.seating = course.seating.without(yielding)
+      }
+    }
+  }
+
+  plan
+}
+
+// Whether no two who are kept apart share a table, found without the code that's being tested.
+pub fn is_peaceful(plan: Plan, seating: Seating) -> Bool {
+  plan.apart.all(pair => {
+    seating.seats.get(pair.first) is none
+      or seating.seats.get(pair.second)?.table_id != seating.seats.get(pair.first)?.table_id
+  })
+}

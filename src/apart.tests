@@ -1,4 +1,5 @@
 import calls { Edit, Seen }
+import tasks
 import server/scenarios
 import ../share/plan { Guest, plan_of }
 import ../share/tally { Tally }
@@ -104,4 +105,24 @@ test "up to 300 pairs can be kept apart" {
 
   expect plan.apart.size == 300 and keep_if_agreed(edit plan, ids[0], ids[1], [])
   expect keep_if_agreed(edit plan, ids[0], ids[25], []) fails e and e.message.contains("300")
+}
+
+test "of a keeping apart, a move and a pin that come at once, none that's saved joins the two" {
+  play(() => {
+    (party, bo) = party_and_bo()
+    (keeping, moving, pinning) =
+      (party.keeping_apart("cd"), party.arranging("Main", "cbd aef"), party.pinning('d', 1, 1))
+    simulate(only: [], () => {
+      is_saved = tasks.map_index(3, i => match i {
+        0 => party.organizer.send(keeping) is none
+        1 => bo.post_call(moving).status() == 200
+        else => party.organizer.send(pinning) is none
+      })
+
+      // The move and the pin would each join them, so the first to come stops the keeping apart.
+      expect is_saved[0] == not (is_saved[1] or is_saved[2])
+      expect kept_apart(party).is_empty() != is_saved[0]
+      if is_saved[0] { expect party.sketches() == as_seated }
+    })
+  })
 }

@@ -239,3 +239,42 @@ test "a pin that's on its way can't be declined, and a lost reply doesn't ask ag
     expect party.sketches() == ["abc fed", "abf ced", "aeb cfd"]
   })
 }
+
+test "a pin asks about the seats that keeping guests apart would cost, and is refused at a pinned one's table" {
+  play(() => {
+    (party, _) = party_and_bo()
+    party.keep_apart("cd")
+    tab = try_pin(party, :guests, "Dot", 2, 3)
+    expect asked(tab)
+      == about_dot[..7] + [
+        "Cy is left with no seat",
+        "Dessert",
+        "Cy is left with no seat",
+        "Repeats: 4 now, 4 afterwards",
+      ]
+    expect party.sketches() == as_seated
+    tab.click("Agree and pin")
+    expect party.sketches() == ["abc fed", "abf .ed", "aeb .fd"]
+    expect figures(party.open(party.organizer, "seating"))[..2] == ["10", "4"]
+
+    tab.click("Pin Cy")
+    submit_seat(tab, 2, 1)
+    expect asked(tab) == []
+      and tab.is_visible("Dot is pinned at that table, and is kept apart from Cy.")
+    for number in 1..=3 {
+      expect party.organizer.send(party.pinning('c', 2, number)) fails e and e.kind is :invalid
+    }
+  })
+}
+
+test "a pin asks again if, meanwhile, the guests it displaces have been kept from others" {
+  play(() => {
+    (party, _) = party_and_bo()
+    tab = try_pin(party, :guests, "Ada", 2, 1)
+    party.keep_apart("cd")
+    tab.click("Agree and pin")
+    expect party.sketches() == as_seated
+    expect tab.texts(css(".pin-question li")).filter(it => not it.starts_with("Ada"))
+      == ["Dot is left with no seat", "Cy is left with no seat", "Cy goes to Table 1, seat 1"]
+  })
+}

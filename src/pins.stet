@@ -84,6 +84,13 @@ fn check_available(plan: Plan, guest_id: GuestId, seat: Seat) {
   if plan.pins.guest_in(seat) is some(holder) and holder != guest_id {
     fail calls.invalid("{plan.guest_name(holder)} is already pinned to that seat.")
   }
+
+  if plan.clash_in(plan.pins.with_guest_in(guest_id, seat)) is some(pair) {
+    other = if pair.first == guest_id { pair.second } else { pair.first }
+    fail calls.invalid(
+      "{plan.guest_name(other)} is pinned at that table, and is kept apart from {plan.guest_name(guest_id)}."
+    )
+  }
 }
 
 fn pin_if_agreed(edit plan: Plan, guest_id: GuestId, seat: Seat, agreed: [Move]) -> Bool {
