@@ -65,6 +65,19 @@ pub fn known_but_not_met(plan: Plan, met: Acquaintances) -> Acquaintances {
   )
 }
 
+// Whom each guest is kept from.
+pub fn kept_from(plan: Plan) -> Acquaintances {
+  claim every a: GuestId {
+    every b: GuestId {
+      a == b or have_met(result, a, b) == plan.are_kept_apart(a, b)
+    }
+  }
+
+  var kept = Acquaintances()
+  introduce(edit kept, plan.apart)
+  kept
+}
+
 fn introduce(edit met: Acquaintances, pairs: [Pair]) {
   claim every a: GuestId {
     every b: GuestId {

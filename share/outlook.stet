@@ -2,7 +2,7 @@
 // and where, and so what each move would do to the repeats, the reunions and the stays.
 part proofs/outlook
 
-import ./acquaintances { known_but_not_met, met_outside }
+import ./acquaintances { Acquaintances, have_met, known_but_not_met, met_outside }
 import ./ledger { Ledger }
 import ./plan { Course, CourseId, Plan }
 import ./reseating { acquaintances_at, total_with, would_count }
@@ -17,6 +17,7 @@ pub type Outlook {
   // If they don't, it adds a reunion if they know each other.
   pub readonly reunions: Ledger,
   to_avoid: Map<GuestId, List<TableId>>,
+  kept_from: Acquaintances,
   // What it was worked out from. Only claims read these.
   pub readonly plan: ProofOnly<Plan>,
   pub readonly course_id: ProofOnly<CourseId>,
@@ -32,11 +33,22 @@ spec fn Outlook.knows_the_stays(self) -> Bool {
   }
 }
 
+pub spec fn Outlook.knows_who_is_apart(self) -> Bool {
+  opaque
+
+  every a: GuestId {
+    every b: GuestId {
+      a == b or have_met(@kept_from, a, b) == @plan.are_kept_apart(a, b)
+    }
+  }
+}
+
 // Whether all that it has stored is what a recount would find.
 pub spec fn Outlook.is_accurate(self) -> Bool {
   @plan.has_one_course(@course_id)
     and (every guest, _ in @seating.seats { @plan.guests.has(guest) })
     and @knows_the_stays()
+    and @knows_who_is_apart()
     and is_true_count(@repeats, @plan, @course_id, :repeats, @seating)
     and is_true_count(@reunions, @plan, @course_id, :reunions, @seating)
 }
@@ -78,6 +90,7 @@ pub type Goal = repeats_alone | repeats_then_reunions | all_three
 pub fn Outlook.new(plan: Plan, course: Course) -> Outlook {
   claim identical(result.seating, course.seating)
   claim identical(result.plan, plan) and result.course_id == course.id
+  claim result.knows_who_is_apart()
   claim if plan.is_sound_with(course) { result.is_accurate() }
   claim every guest, _ in plan.guests {
     result.to_avoid.get(guest) == tables_to_avoid(plan, course.id, guest)
@@ -97,6 +110,7 @@ pub fn Outlook.new(plan: Plan, course: Course) -> Outlook {
     repeats,
     reunions,
     to_avoid: Map.of(guests, id => (id, tables_to_avoid(plan, course.id, id))),
+    kept_from: acquaintances.kept_from(plan),
     plan: proof_only(plan),
     course_id: proof_only(course.id),
   }
@@ -107,6 +121,10 @@ pub spec fn Outlook.carries_on_from(self, earlier: Outlook) -> Bool {
   identical(@plan, earlier.plan)
     and @course_id == earlier.course_id
     and (if @plan.fits(earlier.seating) { @plan.fits(@seating) })
+    and (if earlier.knows_who_is_apart() { @knows_who_is_apart() })
+    and (if earlier.knows_who_is_apart() and @plan.keeps_apart(earlier.seating) {
+      @plan.keeps_apart(@seating)
+    })
     and if earlier.is_accurate() { @is_accurate() }
 }
 
@@ -118,6 +136,7 @@ pub fn Outlook.move(edit self, guest: GuestId, seat: Seat) {
     reunions: @reunions,
   })
 
+  claim if (old self).knows_who_is_apart() { @knows_who_is_apart() }
   claim if (old self).is_accurate() and @plan.guests.has(guest) { @is_accurate() }
 
   after = @seating.with_guest_in(guest, seat)
@@ -139,6 +158,45 @@ pub fn Outlook.move(edit self, guest: GuestId, seat: Seat) {
   }
 
   @seating = after
+}
+
+// Whether nobody who is kept from the guest is at this table, apart from one who is leaving it.
+pub spec fn has_peace_at(
+  plan: Plan,
+  seating: Seating,
+  guest: GuestId,
+  table_id: TableId?,
+  leaver: GuestId?,
+) -> Bool {
+  opaque
+
+  table_id is none or every other: GuestId {
+    not plan.are_kept_apart(guest, other) or other == leaver or seating.table_of(other) != table_id
+  }
+}
+
+pub fn Outlook.may_join(self, guest: GuestId, table_id: TableId, leaver: GuestId? = none) -> Bool {
+  claim if @knows_who_is_apart() {
+    result == has_peace_at(@plan, @seating, guest, table_id, leaver)
+  }
+
+  others = @kept_from.get(guest) else return true
+  others.all(other => other == guest or other == leaver or @seating.table_of(other) != table_id)
+}
+
+// Whether the guest can take this seat, with nobody ending up beside someone they're kept from.
+pub fn Outlook.allows(self, guest: GuestId, seat: Seat) -> Bool {
+  claim if @knows_who_is_apart() and @plan.keeps_apart(@seating) {
+    result == @plan.keeps_apart(@seating.with_guest_in(guest, seat))
+  } by {
+    move_keeps_apart(@plan, @seating, guest, seat)
+  }
+
+  displaced = @seating.guest_in(seat)
+  if not @may_join(guest, seat.table_id, leaver: displaced) { return false }
+  other = displaced else return true
+  from = @seating.table_of(guest) else return true
+  @may_join(other, from, leaver: guest)
 }
 
 // How many stays the guest makes by being at this table.
@@ -188,8 +246,8 @@ pub fn Outlook.is_well_placed(self, guest: GuestId, goal: Goal) -> Bool {
 // The repeats, reunions and stays that a swap saves. Of two, the greater is the better.
 pub type Saving = (Int, Int, Int)
 
-// What two guests at these tables would save by trading seats, as far as the goal cares, if that's
-// more than `to_beat`. Most swaps fall short on their repeats alone.
+// What two guests at these tables would save by trading seats, as far as the goal cares, if they
+// may trade and that's more than `to_beat`. Most swaps fall short on their repeats alone.
 pub fn Outlook.saving_above(
   self,
   to_beat: Saving,
@@ -199,6 +257,13 @@ pub fn Outlook.saving_above(
   second: GuestId,
   to: TableId,
 ) -> Saving? {
+  claim if result is not none
+      and @knows_who_is_apart()
+      and @seating.table_of(first) == from
+      and @seating.table_of(second) == to {
+    @may_swap(first, second)
+  }
+
   claim if @is_accurate() and @seating.table_of(first) == from and @seating.table_of(second) == to {
     if result is some(saving) {
       saving > to_beat and @is_saving_of(saving, goal, first, second)
@@ -233,7 +298,12 @@ pub fn Outlook.saving_above(
     stays == @stays_saved_by(goal, first, second)
   }
 
-  if (repeats, reunions, stays) > to_beat { (repeats, reunions, stays) } else { none }
+  if (repeats, reunions, stays) <= to_beat { return none }
+  if not @may_join(first, to, leaver: second) or not @may_join(second, from, leaver: first) {
+    return none
+  }
+
+  (repeats, reunions, stays)
 }
 
 pub spec fn Outlook.has_no_helpful_swap(self, movable: [GuestId], goal: Goal) -> Bool {
@@ -249,6 +319,9 @@ pub fn Outlook.best_swap(self, movable: [GuestId], goal: Goal) -> Swap? {
   }
 
   claim if result is some(swap) { @seating.seats.has(swap.pair.first) }
+  claim if result is some(swap) and @knows_who_is_apart() {
+    @may_swap(swap.pair.first, swap.pair.second)
+  }
 
   claim if @is_accurate() {
     @has_true_figures(result, goal) and every a in movable {
@@ -260,6 +333,10 @@ pub fn Outlook.best_swap(self, movable: [GuestId], goal: Goal) -> Swap? {
   var best: Swap? = none, most_saved: Saving = (0, 0, 0)
   proof swaps_that_save_nothing(self, goal)
   for at, first in movable {
+    invariant if best is some(swap) and @knows_who_is_apart() {
+      @may_swap(swap.pair.first, swap.pair.second)
+    }
+
     invariant if @is_accurate() { @is_best_so_far(best, goal, most_saved) }
     invariant if @is_accurate() {
       every i in 0..at {
@@ -269,6 +346,10 @@ pub fn Outlook.best_swap(self, movable: [GuestId], goal: Goal) -> Swap? {
 
     from = @seating.seat_of(first)?.table_id else continue
     for later in at + 1..movable.size {
+      invariant if best is some(swap) and @knows_who_is_apart() {
+        @may_swap(swap.pair.first, swap.pair.second)
+      }
+
       invariant if @is_accurate() { @is_best_so_far(best, goal, most_saved) }
       invariant if @is_accurate() {
         every i in 0..at {
@@ -298,9 +379,9 @@ pub fn Outlook.best_swap(self, movable: [GuestId], goal: Goal) -> Swap? {
   best
 }
 
-// Whether swapping two guests who aren't pinned would give this seating.
+// Whether swapping two guests who aren't pinned would give this seating, and it keeps guests apart.
 spec fn Outlook.is_one_swap_from(self, other: Seating) -> Bool {
-  any a: GuestId {
+  @plan.keeps_apart(other) and any a: GuestId {
     any b: GuestId {
       not @plan.pins.seats.has(a)
         and not @plan.pins.seats.has(b)
@@ -332,6 +413,20 @@ pub fn Outlook.suggestion(self, plan: Plan) -> Swap? {
             and @reunions_gained(after) == -swap.reunions_saved
         }
       }
+  }
+
+  // It brings together no two guests who are kept apart.
+  claim every after: Seating {
+    if applies
+        and @plan.keeps_apart(@seating)
+        and result is some(swap)
+        and swap.leads(@seating, after) {
+      @plan.keeps_apart(after)
+    }
+  } by {
+    if result is some(swap) {
+      swap_keeps_apart(self, after, swap.pair.first, swap.pair.second)
+    }
   }
 
   // If there's no suggestion, no swap saves a repeat, or saves a reunion without adding one.

@@ -186,7 +186,10 @@ pub fn Plan.keeps_everyone_apart(self) -> Bool {
 
 // What the page can count on when it's given a plan and one of its courses.
 pub spec fn Plan.is_sound_with(self, course: Course) -> Bool {
-  @is_sound() and @has_one_course(course.id) and @fits(course.seating)
+  @is_sound()
+    and @has_one_course(course.id)
+    and @fits(course.seating)
+    and @keeps_apart(course.seating)
 }
 
 // Whether this plan differs from an earlier one in nothing but one course's seating.
@@ -235,8 +238,34 @@ fn Plan.has_to_move(self, was: Seating, guest: GuestId) -> Bool {
       and (not @has_seat(seat) or @pins.guest_in(seat) is not none))
 }
 
-// An earlier seating, with just the changes that this plan's guests, tables and pins force on it.
+// An earlier seating, as Undo or Redo brings it back. Neither of two guests who are kept apart has
+// the better right to a table, unless they're pinned there.
 pub fn Plan.brought_up_to_date(self, earlier: Seating) -> Seating {
+  claim if @fits(@pins) { @fits(result) and @keeps_pins(result) }
+  claim if @fits(@pins) and @keeps_apart(@pins) { @keeps_apart(result) }
+  claim if @refitted(earlier) returns fitted {
+    every guest: GuestId {
+      result.seats.get(guest)
+        == if not @pins.seats.has(guest) and any other: GuestId {
+          @are_kept_apart(guest, other) and share_a_table(fitted, guest, other)
+        } {
+          none
+        } else {
+          fitted.seats.get(guest)
+        }
+    }
+  }
+
+  seating = @refitted(earlier)
+  Seating {
+    seats: seating.seats.filter(
+      (guest, seat) => @is_pinned(guest) or not @bars(seating, guest, seat.table_id)
+    ),
+  }
+}
+
+// An earlier seating, with just the changes that this plan's guests, tables and pins force on it.
+fn Plan.refitted(self, earlier: Seating) -> Seating {
   claim if @fits(@pins) { @fits(result) and @keeps_pins(result) }
   claim every guest, _ in @guests {
     result.seats.get(guest) == earlier.seats.get(guest) or @has_to_move(earlier, guest)

@@ -139,3 +139,14 @@ pub fn is_peaceful(plan: Plan, seating: Seating) -> Bool {
       or seating.seats.get(pair.second)?.table_id != seating.seats.get(pair.first)?.table_id
   })
 }
+
+test "a seating comes back without the unpinned guests of each pair who would share a table" {
+  earlier = sketched("abc def")
+  expect plan_of(["... ..."], apart: "ab bc ad").brought_up_to_date(earlier) == sketched("... def")
+  expect plan_of(["a.. ..."], pins: "a", apart: "ab").brought_up_to_date(earlier)
+    == sketched("a.c def")
+
+  // A new pin takes d to b's table, and sends a to e's.
+  expect plan_of(["d.. ..."], pins: "d", apart: "db ae").brought_up_to_date(earlier)
+    == sketched("d.c ..f")
+}

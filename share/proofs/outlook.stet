@@ -99,6 +99,30 @@ proof fn moved_count_is_true(
   }
 }
 
+pub spec fn Outlook.may_swap(self, a: GuestId, b: GuestId) -> Bool {
+  has_peace_at(@plan, @seating, a, @seating.table_of(b), b)
+    and has_peace_at(@plan, @seating, b, @seating.table_of(a), a)
+}
+
+pub proof fn swap_keeps_apart(outlook: Outlook, after: Seating, a: GuestId, b: GuestId) {
+  require after.is_swap_of(outlook.seating, a, b)
+  claim if outlook.plan.keeps_apart(after) { outlook.may_swap(a, b) }
+  claim if outlook.plan.keeps_apart(outlook.seating) and outlook.may_swap(a, b) {
+    outlook.plan.keeps_apart(after)
+  }
+}
+
+pub proof fn move_keeps_apart(plan: Plan, before: Seating, guest: GuestId, seat: Seat) {
+  require plan.keeps_apart(before)
+
+  spec displaced = before.guest_in(seat)
+  claim plan.keeps_apart(before.with_guest_in(guest, seat))
+    == (has_peace_at(plan, before, guest, seat.table_id, displaced)
+      and if displaced is some(other) {
+        has_peace_at(plan, before, other, before.table_of(guest), guest)
+      })
+}
+
 spec fn Outlook.saved_by(self, measure: Measure, a: GuestId, b: GuestId) -> Int {
   opaque
 
@@ -147,7 +171,7 @@ spec fn Outlook.saves_within(
   b: GuestId,
 ) -> Bool {
   (repeats, reunions) = (@saved_by(:repeats, a, b), @reunions_saved_by(goal, a, b))
-  if @seating.seats.has(a) and @seating.seats.has(b) {
+  if @seating.seats.has(a) and @seating.seats.has(b) and @may_swap(a, b) {
     repeats < most_repeats
       or (repeats == most_repeats and reunions < most_reunions)
       or (repeats == most_repeats
@@ -314,6 +338,7 @@ proof fn best_beats_any_swap(outlook: Outlook, movable: [GuestId], best: Swap?, 
     }
   } by {
     swaps_save_what_they_seem_to(outlook)
+    swap_keeps_apart(outlook, other, a, b)
     prove movable.has(a) and movable.has(b)
     prove outlook.does_no_more_than(best, :all_three, a, b)
   }

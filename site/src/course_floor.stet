@@ -79,6 +79,11 @@ view Legend(here: room) {
     <li><Icon name={icons.pin}/>"Pinned"</li>
     <li><i class="swatch"></i>"Meets the chosen guest elsewhere"</li>
     if here.may_arrange { <li><b class="success">"−1"</b>"Change in repeats"</li> }
+    if here.may_arrange and not here.plan.apart.is_empty() {
+      <li class="screen-only">
+        <Icon name={icons.ban}/>"Would join two guests who are kept apart"
+      </li>
+    }
     if here.may_arrange and here.plan.has_acquaintances() {
       <li class="screen-only">
         <b class="reunion"><Icon name={icons.handshake}/>"−1"</b>"Change in reunions"

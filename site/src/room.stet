@@ -64,7 +64,12 @@ pub helper room(shown_board: Board, shown_course: Course) {
       return toasts.show(@plan.pinned_notice(pinned), kind: :warning)
     }
 
-    arrange(@course.seating.with_guest_in(guest, seat))
+    wanted = @course.seating.with_guest_in(guest, seat)
+    if @plan.clash_in(wanted) is some(pair) {
+      return toasts.show(@plan.apart_notice(pair), kind: :warning)
+    }
+
+    arrange(wanted)
     Window.focus("guest-{Int(guest)}")
   }
 
@@ -104,7 +109,7 @@ pub helper room(shown_board: Board, shown_course: Course) {
     if steps.redo(edit seating) { return_to(seating, steps) }
   }
 
-  // The organizer may have changed the guests, tables or pins since, without touching this course.
+  // The organizer may have changed the rest of the plan since, without touching this course.
   fn return_to(earlier: Seating, steps: History) {
     wanted = @plan.brought_up_to_date(earlier)
     remember(wanted, steps)

@@ -11,11 +11,14 @@ pub view SeatButton(here: room, seat: Seat) {
     <button
       class="plain seat vacant"
       aria-label="{here.plan.seat_name(seat)}, empty"
+      aria-describedby="effect-{Int(seat.table_id)}-{seat.number}"
       disabled={not here.may_arrange}
       on.click={here.move_to(seat)}
     >
       "Empty"
-      <Effect here={here} seat={seat}/>
+      <span id="effect-{Int(seat.table_id)}-{seat.number}" class="unboxed">
+        <Effect here={here} seat={seat}/>
+      </span>
     </button>
   }
 }
@@ -82,12 +85,20 @@ pub view GuestButton(here: room, guest: GuestId) {
   </button>
 }
 
-// What moving the chosen guest to this seat would do to the repeats, and to the reunions.
+// What moving the chosen guest to this seat would do to the repeats, and to the reunions, if it's
+// allowed.
 view Effect(here: room, seat: Seat) {
   mover = here.mover else return
   is_same_table = here.course.seating.seat_of(mover)?.table_id == seat.table_id
 
   if is_same_table or here.plan.pins.guest_in(seat) is not none { return }
+
+  if not here.outlook.allows(mover, seat) {
+    <span class="effects screen-only">
+      <span class="barred"><Icon name={icons.ban}/>"Kept apart"</span>
+    </span>
+    return
+  }
 
   change = here.outlook.effect_of(:repeats, mover, seat)
   reunions = here.outlook.effect_of(:reunions, mover, seat)

@@ -1,0 +1,74 @@
+// These scenes arrange a course in which two guests are kept apart.
+import test_tabs { css }
+import server/scenarios { becomes_true, wait }
+import ./main { play }
+import ./party { party_and_bo }
+
+with scenarios, test_tabs
+
+const refusal = "Cy and Dot are kept apart, and can't share a table."
+
+test "a swap that would join them is no longer suggested, and is marked and refused" {
+  play(() => {
+    (party, bo) = party_and_bo()
+    tab = party.open(bo, "seating")
+    expect tab.texts(css(".suggested .name")) == ["Dot", "Fay"]
+    party.keep_apart("cd")
+    expect becomes_true(2s, () => tab.count(css(".suggested, .offered")) == 0)
+
+    // Ada may go anywhere, but Cy would have to take her seat.
+    tab.click("Ada")
+    expect tab.texts(css(".seat:has(.barred) .name")) == ["Cy"]
+    tab.click("Cy")
+    expect tab.is_visible(refusal) and party.sketches()[1] == "abd cef"
+
+    tab.click("Done")
+    tab.click("Cy")
+    expect tab.texts(css(".seat:has(.barred) .name")) == ["Ada", "Ben"]
+    tab.click("Dot")
+    expect party.sketches()[1] == "abc def"
+  })
+}
+
+test "a guest who's waiting can't take an empty seat at that table, but can take the other's seat" {
+  play(() => {
+    (party, _) = party_and_bo()
+    party.keep_apart("cd")
+    tab = party.open(party.organizer, "seating")
+    tab.click(css(".course-name", text: "Dessert"))
+    tab.click("Dot")
+    expect tab.texts(css(".seat:has(.barred) .name")) == ["Fay"]
+    expect tab.texts(css(".vacant")) == ["Empty Kept apart"]
+    tab.click("Table 2, seat 3, empty")
+    expect tab.is_visible(refusal)
+    tab.click("Cy")
+    expect party.sketches()[2] == "aeb df."
+  })
+}
+
+test "a move or a suggestion from a screen that's behind is refused, naming both" {
+  presses = each("Ada|Cy", "Swap to save 1 repeat")
+  play(() => {
+    (party, bo) = party_and_bo()
+    (tab, keeping) = (party.open(bo, "seating"), party.keeping_apart("cd"))
+    tab.set_network(:late_request(1s))
+    for button in presses.split('|') { tab.click(button) }
+    expect party.organizer.send(keeping) is none
+    wait(3s)
+    expect tab.has_text(css("body"), refusal) and party.sketches()[1] == "abd cef"
+  })
+}
+
+test "Redo brings a seating back without two who have been kept apart since" {
+  play(() => {
+    (party, bo) = party_and_bo()
+    tab = party.open(bo, "seating")
+    for button in ["Ada", "Cy", "Undo"] { tab.click(button) }
+    party.keep_apart("cd")
+    wait(2s)
+    tab.click("Redo")
+    expect party.sketches()[1] == ".b. aef" and tab.texts(css(".waiting .name")) == ["Cy", "Dot"]
+    tab.click("Undo")
+    expect party.sketches()[1] == "abd cef"
+  })
+}
