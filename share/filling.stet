@@ -2,11 +2,15 @@
 part proofs/filling
 
 import random
-import ./free_seats { are_free, seats_to_fill }
-import ./outlook { Goal, is_better, Outlook, Saving, swaps_save_what_they_seem_to }
+import ./free_seats { all_free, are_free, is_free, seats_to_fill }
+import ./making_room { is_stuck, seat_one_more }
+import ./outlook {
+  Goal, is_better, Outlook, Saving, move_keeps_apart, swap_keeps_apart,
+  swaps_save_what_they_seem_to,
+}
 import ./plan { Course, Plan }
 import ./seating { GuestId, Seat, Seating, TableId }
-import ./trading { only_moves, seats_the_same_guests, with_tables_traded }
+import ./trading { only_moves, with_tables_traded }
 
 // Fills one seat at a time with whoever knows the fewest there, and then swaps the newcomers for as
 // long as that helps. Reunions are left until the repeats are as low as they'll go, and stays until
@@ -16,23 +20,29 @@ pub fn seat_the_rest(plan: Plan, course: Course) -> Seating {
   claim every guest, seat in course.seating.seats { result.seats.get(guest) == seat }
   claim if plan.fits(course.seating) { plan.fits(result) }
 
-  // It seats everyone, or else fills the room.
-  claim if plan.fits(course.seating) {
+  claim if plan.keeps_apart(course.seating) { plan.keeps_apart(result) }
+
+  // It leaves a guest waiting only if there's no place for them, even by moving one whom it seated.
+  claim every other: Seating {
+    if plan.fits(other) and plan.keeps_apart(other) { not seats_one_more(course, result, other) }
+  }
+
+  // So if nobody is kept apart, it seats everyone, or else fills the room.
+  claim if plan.fits(course.seating) and plan.apart.is_empty() {
     result.seats.size == min(plan.guests.size, plan.seat_count())
   }
 
-  // No swap of two guests whom it seated would be better.
+  // No allowed swap of two guests whom it seated would be better.
   claim every other: Seating {
-    if plan.is_sound_with(course) and swaps_newcomers(course, result, other) {
+    if plan.is_sound_with(course)
+        and swaps_newcomers(course, result, other)
+        and plan.keeps_apart(other) {
       not is_better(plan, course.id, other, result)
     }
   }
 
   newcomers = plan.waiting(course.seating)
-  var outlook = Outlook(plan, course)
-  seat_in_turn(edit outlook, newcomers, seats_to_fill(plan, course.seating, newcomers.size))
-  spec filled = outlook.seating
-  prove if plan.fits(course.seating) { plan.fits(filled) and is_complete(plan, filled) }
+  var outlook = at_fewest_tables(Outlook(plan, course), plan, newcomers)
   swap_while_it_helps(edit outlook, newcomers, :repeats_alone)
   if plan.has_acquaintances() {
     wander(edit outlook, newcomers, :repeats_alone)
@@ -43,10 +53,39 @@ pub fn seat_the_rest(plan: Plan, course: Course) -> Seating {
 
   traded = with_tables_traded(outlook, plan, newcomers)
   outlook = Outlook(plan, Course { ..course, seating: traded })
-  swap_while_it_helps(edit outlook, newcomers, :all_three)
-  proof if plan.fits(course.seating) { complete_seating_size(plan, filled, outlook.seating) }
+  finish(edit outlook, plan, newcomers)
+  spec free = all_free(plan, outlook.seating)
+  proof nobody_else_fits(plan, course, outlook.seating, newcomers, free)
+  proof if plan.fits(course.seating) and plan.apart.is_empty() {
+    stuck_is_complete(plan, course, outlook.seating, newcomers, free)
+    complete_seating_size(plan, outlook.seating)
+  }
+
   proof if plan.is_sound_with(course) { no_swap_is_better(outlook, course, newcomers) }
   outlook.seating
+}
+
+// Whether one more guest has a seat, with nobody else moved but one who had none in the course.
+spec fn seats_one_more(course: Course, before: Seating, after: Seating) -> Bool {
+  any guest: GuestId {
+    any mover: GuestId { makes_place(course, before, after, guest, mover) }
+  }
+}
+
+spec fn makes_place(
+  course: Course,
+  before: Seating,
+  after: Seating,
+  guest: GuestId,
+  mover: GuestId,
+) -> Bool {
+  not before.seats.has(guest)
+    and after.seats.has(guest)
+    and not course.seating.seats.has(mover)
+    and (mover == guest or after.seats.has(mover) == before.seats.has(mover))
+    and every other: GuestId {
+      other == guest or other == mover or after.seats.get(other) == before.seats.get(other)
+    }
 }
 
 // Whether two guests who had no seat in the course have been swapped.
@@ -60,6 +99,36 @@ spec fn swaps_newcomers(course: Course, before: Seating, after: Seating) -> Bool
   }
 }
 
+// If guests can't be kept apart at the tables in use, this starts again with one more, so that it
+// gets its share of them, and not just the one who was left over.
+fn at_fewest_tables(start: Outlook, plan: Plan, newcomers: [GuestId]) -> Outlook {
+  proved require start.knows_who_is_apart(), identical(plan, start.plan)
+  proved require every guest in newcomers {
+    plan.guests.has(guest) and not start.seating.seats.has(guest)
+  }
+
+  claim only_moves(newcomers, start.seating, result.seating)
+  claim result.carries_on_from(start)
+
+  for extra in 0..plan.tables.size {
+    var outlook = copy start
+    seat_in_turn(edit outlook, newcomers, seats_to_fill(plan, start.seating, newcomers.size, extra))
+    loop {
+      invariant only_moves(newcomers, start.seating, outlook.seating)
+      invariant outlook.carries_on_from(start)
+
+      if plan.waiting(outlook.seating).is_empty() { return outlook }
+      free = all_free(plan, outlook.seating)
+      at_tables_in_use = free.filter(it => not outlook.seating.guests_at(it.table_id).is_empty())
+      if seat_one_more(edit outlook, newcomers, at_tables_in_use) { continue }
+      if at_tables_in_use.size == free.size { return outlook }
+      break
+    }
+  }
+
+  start  // There are no tables.
+}
+
 fn seat_in_turn(edit outlook: Outlook, newcomers: [GuestId], seats: [Seat]) {
   proved require are_free(seats, outlook.plan, outlook.seating)
   proved require every guest in newcomers {
@@ -68,47 +137,69 @@ fn seat_in_turn(edit outlook: Outlook, newcomers: [GuestId], seats: [Seat]) {
 
   claim only_moves(newcomers, old outlook.seating, outlook.seating)
   claim outlook.carries_on_from(old outlook)
-  claim every seat: Seat {
-    if (old outlook.seating).is_taken(seat) { outlook.seating.is_taken(seat) }
-  }
-
-  claim (every guest in newcomers { outlook.seating.seats.has(guest) })
-    or (seats.size < newcomers.size and every seat in seats { outlook.seating.is_taken(seat) })
 
   var waiting: List<GuestId> = newcomers
   for at, seat in seats {
     invariant only_moves(newcomers, old outlook.seating, outlook.seating)
     invariant outlook.carries_on_from(old outlook)
-    invariant every it: GuestId {
-      waiting.has(it) == (newcomers.has(it) and not outlook.seating.seats.has(it))
-    }
-
-    invariant waiting.size <= newcomers.size - at
+    invariant every it in waiting { newcomers.has(it) and not outlook.seating.seats.has(it) }
     invariant every it: Seat {
-      outlook.seating.is_taken(it) == ((old outlook.seating).is_taken(it) or seats[..at].has(it))
+      if outlook.seating.is_taken(it) { (old outlook.seating).is_taken(it) or seats[..at].has(it) }
     }
 
-    guest = copy (waiting.min_by(it => outlook.repeats.known(it, seat.table_id)) else break)
+    welcome = waiting.filter(it => outlook.may_join(it, seat.table_id))
+    guest = copy (welcome.min_by(it => outlook.repeats.known(it, seat.table_id)) else continue)
     waiting.retain(it => it != guest)
     spec before = outlook.seating
     prove not before.is_taken(seat) and not before.seats.has(guest)
+    proof if outlook.plan.keeps_apart(before) {
+      move_keeps_apart(outlook.plan, before, guest, seat)
+    }
+
     outlook.move(guest, seat)
     proof one_more_seat_is_taken(before, outlook.seating, guest, seat)
   }
 }
 
+// A swap can make a place for a guest who's waiting, and seating them can make another swap help.
+fn finish(edit outlook: Outlook, plan: Plan, newcomers: [GuestId]) {
+  proved require outlook.knows_who_is_apart(), identical(plan, outlook.plan)
+  proved require every guest in newcomers { plan.guests.has(guest) }
+  claim only_moves(newcomers, old outlook.seating, outlook.seating)
+  claim outlook.carries_on_from(old outlook)
+  claim if outlook.is_accurate() { outlook.has_no_helpful_swap(newcomers, :all_three) }
+  claim is_stuck(plan, outlook.seating, newcomers, all_free(plan, outlook.seating))
+
+  loop {
+    invariant only_moves(newcomers, old outlook.seating, outlook.seating)
+    invariant outlook.carries_on_from(old outlook)
+
+    swap_while_it_helps(edit outlook, newcomers, :all_three)
+    free = all_free(plan, outlook.seating)
+    if not seat_one_more(edit outlook, newcomers, free) { return }
+  }
+}
+
+fn swap(edit outlook: Outlook, first: GuestId, second: GuestId) {
+  proved require outlook.seating.seats.has(first)
+  proved require if outlook.knows_who_is_apart() { outlook.may_swap(first, second) }
+  claim outlook.seating.is_swap_of(old outlook.seating, first, second)
+  claim outlook.carries_on_from(old outlook)
+
+  outlook.move(first, copy outlook.seating.seats[second])
+  proof swap_keeps_apart(old outlook, outlook.seating, first, second)
+}
+
 fn swap_while_it_helps(edit outlook: Outlook, newcomers: [GuestId], goal: Goal) {
   claim only_moves(newcomers, old outlook.seating, outlook.seating)
-  claim seats_the_same_guests(old outlook.seating, outlook.seating)
   claim outlook.carries_on_from(old outlook)
   claim if outlook.is_accurate() { outlook.has_no_helpful_swap(newcomers, goal) }
 
-  while outlook.best_swap(newcomers, goal) is some(swap) {
+  while outlook.best_swap(newcomers, goal) is some(best) {
     invariant only_moves(newcomers, old outlook.seating, outlook.seating)
-    invariant seats_the_same_guests(old outlook.seating, outlook.seating)
     invariant outlook.carries_on_from(old outlook)
 
-    outlook.move(swap.pair.first, copy outlook.seating.seats[swap.pair.second])
+    swap(edit outlook, best.pair.first, best.pair.second)
   }
 }
 
@@ -122,24 +213,21 @@ const just_below_nothing: Saving = (0, 0, -1)
 // this also makes swaps that change nothing, which lead on to others that help.
 fn wander(edit outlook: Outlook, newcomers: [GuestId], goal: Goal) {
   claim only_moves(newcomers, old outlook.seating, outlook.seating)
-  claim seats_the_same_guests(old outlook.seating, outlook.seating)
   claim outlook.carries_on_from(old outlook)
 
   var rng = random.new(1), swap_count = 0
   for tries in 0..max_tries {
     invariant only_moves(newcomers, old outlook.seating, outlook.seating)
-    invariant seats_the_same_guests(old outlook.seating, outlook.seating)
     invariant outlook.carries_on_from(old outlook)
 
     if swap_count == max_swaps { break }
     if tries % 100 == 0 and newcomers.all(it => outlook.is_well_placed(it, goal)) { break }
     (first, second) = (newcomers[rng.below(newcomers.size)], newcomers[rng.below(newcomers.size)])
-    from = outlook.seating.seat_of(first)?.table_id else continue
-    to = outlook.seating.seat_of(second) else continue
-    if from != to.table_id
-        and outlook.saving_above(just_below_nothing, goal, first, from, second, to.table_id)
-          is not none {
-      outlook.move(first, to)
+    from = outlook.seating.table_of(first) else continue
+    to = outlook.seating.table_of(second) else continue
+    if from != to
+        and outlook.saving_above(just_below_nothing, goal, first, from, second, to) is not none {
+      swap(edit outlook, first, second)
       swap_count += 1
     }
   }

@@ -1,5 +1,7 @@
 import random
-import ./plan { add_circle, CourseId, plan_of, Recipe, recounted_stays, repeats_reunions_and_stays }
+import ./plan {
+  add_circle, CourseId, is_peaceful, plan_of, Recipe, recounted_stays, repeats_reunions_and_stays,
+}
 import ./seating { sketched }
 import ./tally
 
@@ -167,4 +169,65 @@ test "a guest stays at a table sooner than join someone they know" {
     plan = plan_of([".a ..", "c. b."], guest_count: 4, circles: circles)
     expect seat_the_rest(plan, plan.courses[1]) == sketched(seated)
   }
+}
+
+fn table_sizes(plan: Plan) -> List<Int> {
+  plan.tables.map((id, _) => Int(plan.courses[0].seating.guests_at(id).size))
+}
+
+test "a spare table is opened to keep two guests apart, and gets its share of the others" {
+  expect table_sizes(filled(plan_of(["...... ...... ......"]))) == [6, 0, 0]
+  expect table_sizes(filled(plan_of(["...... ...... ......"], apart: "ab"))) == [3, 3, 0]
+  expect table_sizes(filled(plan_of(["...... ...... ......"], apart: "ab ac bc"))) == [2, 2, 2]
+}
+
+test "no spare table is opened if moving one newcomer makes a place" {
+  plan = plan_of(["a. b. .."], guest_count: 4, apart: "db")
+  expect seat_the_rest(plan, plan.courses[0]) == sketched("ad bc ..")
+}
+
+test "a guest waits sooner than have someone moved whom the host seated" {
+  plan = plan_of(["ac b."], guest_count: 4, apart: "db")
+  expect seat_the_rest(plan, plan.courses[0]) == plan.courses[0].seating
+}
+
+// Whether a waiting guest could simply take a free seat.
+fn has_free_place(plan: Plan, seating: Seating, waiting: [GuestId]) -> Bool {
+  plan.seats().any(seat => {
+    seating.guest_in(seat) is none
+      and waiting.any(it => is_peaceful(plan, seating.with_guest_in(it, seat)))
+  })
+}
+
+test "guests are kept apart, and wait only if moving one newcomer makes no place" (recipe: Recipe) {
+  drawn = recipe.plan_with_feuds()
+  for kept_count in [0, 2, 5, drawn.guests.size] {
+    plan = partly_cleared(drawn, 0, kept_count)
+    (was, seating) = (plan.courses[0].seating, seat_the_rest(plan, plan.courses[0]))
+    expect plan.fits(seating) and is_peaceful(plan, seating)
+    expect was.seats.all((guest, seat) => seating.seat_of(guest) == seat)
+
+    waiting = plan.waiting(seating)
+    is_full = seating.seats.size == plan.seats().size
+    expect not has_free_place(plan, seating, waiting)
+    expect making_room.why_waiting(plan, seating).size == if is_full { 0 } else { waiting.size }
+    reached = repeats_reunions_and_stays(plan, 0, seating)
+    for mover in plan.waiting(was).filter(it => seating.seats.has(it)) {
+      for seat in plan.seats().filter(it => was.guest_in(it) is none) {
+        moved = seating.with_guest_in(mover, seat)
+        if seating.guest_in(seat) is none {
+          expect not has_free_place(plan, moved, waiting)
+        } else if is_peaceful(plan, moved) {
+          expect repeats_reunions_and_stays(plan, 0, moved) >= reached
+        }
+      }
+    }
+  }
+}
+
+test "the reason for waiting names everyone who's in the way, and nobody else" {
+  plan = plan_of(["ab c. d.."], apart: "ea ec ed fc")
+  expect making_room.why_waiting(plan, plan.courses[0].seating) == [
+    "Guest 5 is left waiting. The only free seats are at Guest 3's or Guest 4's table, and they're kept apart.",
+  ]
 }

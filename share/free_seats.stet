@@ -7,7 +7,7 @@ pub spec fn are_free(seats: [Seat], plan: Plan, seating: Seating) -> Bool {
   seats.all_distinct(it => it) and every seat in seats { is_free(seat, plan, seating) }
 }
 
-spec fn is_free(seat: Seat, plan: Plan, seating: Seating) -> Bool {
+pub spec fn is_free(seat: Seat, plan: Plan, seating: Seating) -> Bool {
   plan.has_seat(seat) and not seating.is_taken(seat)
 }
 
@@ -22,16 +22,23 @@ spec fn times_offered(tables: [OpenTable], seat: Seat) -> Int {
 
 // Sitting alone never makes a repeat, so the tables are chosen first, without counting any. Another
 // is opened only when those in use are too few, and then the emptiest gets each next guest.
-pub fn seats_to_fill(plan: Plan, seating: Seating, count: Int) -> List<Seat> {
+// `extra` is how many more to open all the same.
+pub fn seats_to_fill(plan: Plan, seating: Seating, count: Int, extra: Int) -> List<Seat> {
   claim are_free(result, plan, seating)
   claim result.size >= count or every seat: Seat {
     if is_free(seat, plan, seating) { result.has(seat) }
   }
 
-  chosen = emptiest_first(tables_to_use(open_tables(plan, seating), count), count)
+  chosen = emptiest_first(tables_to_use(open_tables(plan, seating), count, extra), count)
   prove every seat: Seat { chosen.count_of(seat) <= Int(is_free(seat, plan, seating)) }
   proof once_each_is_distinct(chosen)
   chosen
+}
+
+pub fn all_free(plan: Plan, seating: Seating) -> List<Seat> {
+  claim every seat: Seat { result.has(seat) == is_free(seat, plan, seating) }
+
+  plan.seats().filter(seat => seating.guest_in(seat) is none)
 }
 
 fn open_tables(plan: Plan, seating: Seating) -> List<OpenTable> {
@@ -68,19 +75,23 @@ fn free_at(plan: Plan, seating: Seating, table_id: TableId) -> List<Seat> {
   plan.seats_at(table_id).filter(seat => seating.guest_in(seat) is none)
 }
 
-fn tables_to_use(tables: [OpenTable], count: Int) -> List<OpenTable> {
+fn tables_to_use(tables: [OpenTable], count: Int, extra: Int) -> List<OpenTable> {
   claim every seat: Seat { times_offered(result, seat) <= times_offered(tables, seat) }
   claim result.sum(it => it.free.size) >= count
     or every seat: Seat { times_offered(result, seat) == times_offered(tables, seat) }
 
-  var in_use = tables.filter(it => not it.is_unused())
+  var in_use = tables.filter(it => not it.is_unused()), extra_opened = 0
   spares = tables.filter(it => it.is_unused())
   for at, spare in spares {
     invariant every seat: Seat {
       times_offered(in_use, seat) + times_offered(spares[at..], seat) == times_offered(tables, seat)
     }
 
-    if in_use.sum(it => it.free.size) >= count { break }
+    if in_use.sum(it => it.free.size) >= count {
+      if extra_opened >= extra { break }
+      extra_opened += 1
+    }
+
     in_use.push(spare)
   }
 

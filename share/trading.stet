@@ -18,6 +18,7 @@ pub fn with_tables_traded(outlook: Outlook, plan: Plan, newcomers: [GuestId]) ->
   claim only_moves(newcomers, outlook.seating, result)
   claim seats_the_same_guests(outlook.seating, result)
   claim if plan.fits(outlook.seating) { plan.fits(result) }
+  claim if plan.keeps_apart(outlook.seating) { plan.keeps_apart(result) }
 
   var companies = companies_among(newcomers, plan, outlook.seating)
   trade_while_it_helps(edit companies, outlook, plan)

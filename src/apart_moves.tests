@@ -72,3 +72,21 @@ test "Redo brings a seating back without two who have been kept apart since" {
     expect party.sketches()[1] == "abd cef"
   })
 }
+
+test "“Seat them for me” says why it leaves a guest waiting, for as long as that's so" {
+  play(() => {
+    (party, bo) = party_and_bo()
+    party.keep_apart("ef")
+    tab = party.open(bo, "seating")
+    tab.click("Seat them for me")
+    expect party.sketches()[1] == "abd ce." and tab.texts(css(".waiting .name")) == ["Fay"]
+    expect tab.texts(css(".reasons p"))
+      == ["Fay is left waiting. The only free seat is at Eli's table, and they're kept apart."]
+
+    // Once Dot is waiting too, she can take that seat and leave hers to Fay.
+    for button in ["Dot", "Unseat"] { tab.click(button) }
+    expect tab.count(css(".reasons")) == 0
+    tab.click("Seat them for me")
+    expect party.sketches()[1] == "abf ced"
+  })
+}

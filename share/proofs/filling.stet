@@ -48,14 +48,66 @@ proof fn each_seat_once(plan: Plan, table_ids: [TableId]) {
   if table_ids.size > 0 { each_seat_once(plan, table_ids[1..]) }
 }
 
-proof fn complete_seating_size(plan: Plan, filled: Seating, rearranged: Seating) {
-  require plan.fits(filled), is_complete(plan, filled), seats_the_same_guests(filled, rearranged)
-  claim rearranged.seats.size == min(plan.guests.size, plan.seat_count())
+// What's known of a filled course, in which `free` has the seats that are left.
+spec fn is_filled(
+  plan: Plan,
+  course: Course,
+  filled: Seating,
+  newcomers: [GuestId],
+  free: [Seat],
+) -> Bool {
+  is_stuck(plan, filled, newcomers, free)
+    and (every seat: Seat { free.has(seat) == is_free(seat, plan, filled) })
+    and (every guest, _ in plan.guests { course.seating.seats.has(guest) or newcomers.has(guest) })
+    and every guest, _ in course.seating.seats { filled.seats.has(guest) }
+}
+
+proof fn nobody_else_fits(
+  plan: Plan,
+  course: Course,
+  filled: Seating,
+  newcomers: [GuestId],
+  free: [Seat],
+) {
+  require is_filled(plan, course, filled, newcomers, free)
+  claim every other: Seating {
+    if plan.fits(other) and plan.keeps_apart(other) { not seats_one_more(course, filled, other) }
+  }
+
+  prove every other: Seating {
+    every guest: GuestId {
+      every mover: GuestId {
+        if plan.fits(other) and plan.keeps_apart(other) {
+          not makes_place(course, filled, other, guest, mover)
+        }
+      }
+    }
+  } by {
+    if makes_place(course, filled, other, guest, mover) {
+      making_room.place_would_be_found(plan, filled, other, newcomers, free, guest, mover)
+    }
+  }
+}
+
+proof fn stuck_is_complete(
+  plan: Plan,
+  course: Course,
+  filled: Seating,
+  newcomers: [GuestId],
+  free: [Seat],
+) {
+  require is_filled(plan, course, filled, newcomers, free), plan.apart.is_empty()
+  claim is_complete(plan, filled)
+
+  making_room.strangers_all_fit(plan, filled, newcomers, free)
+}
+
+proof fn complete_seating_size(plan: Plan, filled: Seating) {
+  require plan.fits(filled), is_complete(plan, filled)
+  claim filled.seats.size == min(plan.guests.size, plan.seat_count())
 
   (seated, taken, room) =
     (filled.seats.keys(), filled.seats.values(), seats_of(plan, plan.tables.keys()))
-  pigeonhole(seated, it => it, rearranged.seats.keys())
-  pigeonhole(rearranged.seats.keys(), it => it, seated)
   each_seat_once(plan, plan.tables.keys())
   pigeonhole(seated, it => it, plan.guests.keys())
   pigeonhole(taken, it => it, room)
@@ -75,10 +127,25 @@ proof fn no_swap_is_better(outlook: Outlook, course: Course, newcomers: [GuestId
   }
 
   claim every other: Seating {
-    if swaps_newcomers(course, outlook.seating, other) {
+    if swaps_newcomers(course, outlook.seating, other) and outlook.plan.keeps_apart(other) {
       not is_better(outlook.plan, course.id, other, outlook.seating)
     }
   }
 
-  swaps_save_what_they_seem_to(outlook)
+  prove every other: Seating {
+    every a: GuestId {
+      every b: GuestId {
+        if not course.seating.seats.has(a)
+            and not course.seating.seats.has(b)
+            and other.is_swap_of(outlook.seating, a, b)
+            and outlook.plan.keeps_apart(other) {
+          not is_better(outlook.plan, course.id, other, outlook.seating)
+        }
+      }
+    }
+  } by {
+    swaps_save_what_they_seem_to(outlook)
+    swap_keeps_apart(outlook, other, a, b)
+    prove newcomers.has(a) and newcomers.has(b)
+  }
 }

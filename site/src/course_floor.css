@@ -16,6 +16,8 @@ dt { color: var(--muted-foreground); font-size: 0.8rem }
 dd { margin: 0; font: 600 1.7rem/1.2 var(--font-heading) }
 .queue { display: grid; grid-template-columns: 1fr 1fr; gap: 0.4rem; padding: 3px }
 .queue, .pairs ul { max-height: 20rem; overflow-y: auto }
+.reasons { display: grid; gap: 0.5rem; max-height: 10rem; overflow-y: auto }
+.reasons p { margin: 0 }
 .pairs { display: flex; flex-direction: column; min-height: 7.5rem }
 .pairs li { padding-block: 0.4rem }
 .legend { display: flex; flex-wrap: wrap; gap: 0.3rem 1.25rem; margin: 1.5rem 0 0; padding: 0; color: var(--muted-foreground); font-size: 0.78rem; list-style: none }

@@ -2,8 +2,9 @@
 import icons { Icon }
 import locale
 import ../../share/filling
+import ../../share/making_room { why_waiting }
 import ../../share/plan { Course, Plan }
-import ../../share/seating { Pair }
+import ../../share/seating { Pair, Seating }
 import ../../share/tally
 import ../../src/dinners { Board }
 import ./dragged_guest { DraggedGuest }
@@ -122,18 +123,34 @@ view WaitingList(here: room) {
   live free_seats = here.plan.seats().size - here.course.seating.seats.size
   live shortfall = here.waiting.size - @free_seats
 
+  // What "Seat them for me" last came to. It's explained for as long as the course stays that way.
+  var filled: Seating? = none
+  live reasons = if @filled == here.course.seating {
+    why_waiting(here.plan, here.course.seating)
+  } else {
+    []
+  }
+
+  fn fill() {
+    wanted = filling.seat_the_rest(here.plan, here.course)
+    @filled = wanted
+    here.arrange(wanted)
+  }
+
   <section class="card stack waiting">
     <h3>"Waiting for a seat ({here.waiting.size})"</h3>
     if @shortfall > 0 {
       <p class="alert warning">"The room is {@shortfall.with_noun("seat", "seats")} short."</p>
     }
     if here.may_arrange and @free_seats > 0 {
-      <button
-        class.primary={here.suggestion is none}
-        on.click={here.arrange(filling.seat_the_rest(here.plan, here.course))}
-      >
+      <button class.primary={here.suggestion is none} on.click={fill()}>
         <Icon name={icons.wand_sparkles}/>"Seat them for me"
       </button>
+    }
+    if not @reasons.is_empty() {
+      <div class="alert warning reasons screen-only" role="alert" tabindex="0">
+        for at, reason in @reasons key at { <p>{reason}</p> }
+      </div>
     }
     <div class="queue">
       for guest in here.waiting { <GuestButton here={here} guest={guest}/> }

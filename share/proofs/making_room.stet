@@ -1,0 +1,54 @@
+// Why the search for a place misses none.
+part of making_room
+
+// If a guest could be seated by moving just `mover`, who may be that guest, the search isn't stuck.
+pub proof fn place_would_be_found(
+  plan: Plan,
+  before: Seating,
+  after: Seating,
+  newcomers: [GuestId],
+  free: [Seat],
+  guest: GuestId,
+  mover: GuestId,
+) {
+  require plan.fits(after), plan.keeps_apart(after)
+  require every seat: Seat { free.has(seat) == is_free(seat, plan, before) }
+  require newcomers.has(guest), not before.seats.has(guest), after.seats.has(guest)
+  require if after.seats.has(mover) { newcomers.has(mover) }
+  require mover == guest or after.seats.has(mover) == before.seats.has(mover)
+  require every other: GuestId {
+    other == guest or other == mover or after.seats.get(other) == before.seats.get(other)
+  }
+
+  claim not is_stuck(plan, before, newcomers, free)
+
+  taken = after.seats[guest]
+  if mover == guest or before.table_of(mover) != taken.table_id {
+    prove free.has(taken)
+    prove Place { guest, free: taken, mover: none }.is_peaceful(plan, before)
+  } else {
+    moved_to = after.seats[mover]
+    prove has_peace_at(plan, before, guest, taken.table_id, mover)
+    if moved_to.table_id == taken.table_id {
+      // The mover is no obstacle, and one of their two seats was free.
+      spare = if before.seats[mover] == taken { moved_to } else { taken }
+      prove free.has(spare)
+      prove Place { guest, free: spare, mover: none }.is_peaceful(plan, before)
+    } else {
+      prove free.has(moved_to)
+      prove has_peace_at(plan, before, mover, moved_to.table_id, none)
+      prove Place { guest, free: moved_to, mover }.is_peaceful(plan, before)
+    }
+  }
+}
+
+pub proof fn strangers_all_fit(plan: Plan, seating: Seating, newcomers: [GuestId], free: [Seat]) {
+  require plan.apart.is_empty(), is_stuck(plan, seating, newcomers, free)
+  claim free.is_empty() or every guest in newcomers { seating.seats.has(guest) }
+
+  if free.first() is some(seat) {
+    prove every guest in newcomers {
+      Place { guest, free: seat, mover: none }.is_peaceful(plan, seating)
+    }
+  }
+}
