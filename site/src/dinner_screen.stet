@@ -27,7 +27,8 @@ table Section | label: Str  | is_for_hosts: Bool {
 
 fn Section.is_on(self, board: Board) -> Bool {
   if board.is_organizer { return true }
-  @is_for_hosts and (self != :relations or board.plan.has_acquaintances())
+  @is_for_hosts
+    and (self != :relations or board.plan.has_acquaintances() or not board.plan.apart.is_empty())
 }
 
 view DinnerScreen(

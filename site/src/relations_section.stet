@@ -1,5 +1,6 @@
-// Who knows whom. Hosts can read it, and it's left off the paper.
+// Who knows whom, and who is kept apart. Hosts can read it, and it's left off the paper.
 import ../../src/dinners { Board }
+import ./apart_list { ApartList, KeepApartForm }
 import ./circle_list { CircleList, NewCircleForms }
 import ./met_before { BringInForm, SourceList, WhoHasMet }
 
@@ -15,6 +16,18 @@ pub view RelationsSection(board: Board) {
         <p class="empty">"There are no circles."</p>
       } else {
         <CircleList board={board}/>
+      }
+    </Topic>
+    <Topic
+      heading="Kept apart"
+      about="These guests never share a table, in any course."
+      may_change={board.is_organizer}
+    >
+      view forms() { <KeepApartForm board={board}/> }
+      if board.plan.apart.is_empty() {
+        <p class="empty">"Nobody is kept apart."</p>
+      } else {
+        <ApartList board={board}/>
       }
     </Topic>
     <Topic
