@@ -38,7 +38,8 @@ test "a guest who's waiting can't take an empty seat at that table, but can take
     tab.click(css(".course-name", text: "Dessert"))
     tab.click("Dot")
     expect tab.texts(css(".seat:has(.barred) .name")) == ["Fay"]
-    expect tab.texts(css(".vacant")) == ["Empty Kept apart"]
+    expect tab.texts(css(".vacant")) == ["Empty Not here"]
+      and tab.has_text(css(".guest-bar"), "Kept from Cy")
     tab.click("Table 2, seat 3, empty")
     expect tab.is_visible(refusal)
     tab.click("Cy")

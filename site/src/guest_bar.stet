@@ -9,6 +9,7 @@ import ./room { room }
 pub view GuestBar(here: room, guest: GuestId) {
   live counts = here.tallies.get(guest) else Tally {}
   live note = here.plan.guests.get(guest)?.note else ""
+  live kept_from = here.plan.guests.keys().filter(it => here.plan.are_kept_apart(guest, it))
   live seat = here.course.seating.seat_of(guest)
 
   <section class="guest-bar" aria-label="The chosen guest">
@@ -21,6 +22,11 @@ pub view GuestBar(here: room, guest: GuestId) {
           if here.plan.has_acquaintances() {
             <span class="screen-only">
               " · {@counts.reunions.with_noun("reunion", "reunions")}"
+            </span>
+          }
+          if not @kept_from.is_empty() {
+            <span class="screen-only">
+              " · Kept from {@kept_from.map(it => here.plan.guest_name(it)).join(", ")}"
             </span>
           }
           if here.plan.is_pinned(guest) { " · Pinned for the evening" }

@@ -95,7 +95,7 @@ view Effect(here: room, seat: Seat) {
 
   if not here.outlook.allows(mover, seat) {
     <span class="effects screen-only">
-      <span class="barred"><Icon name={icons.ban}/>"Kept apart"</span>
+      <span class="barred"><Icon name={icons.ban}/>"Not here"</span>
     </span>
     return
   }
@@ -103,9 +103,9 @@ view Effect(here: room, seat: Seat) {
   change = here.outlook.effect_of(:repeats, mover, seat)
   reunions = here.outlook.effect_of(:reunions, mover, seat)
 
-  <span class="effects">
+  <span class="effects screen-only">
     if reunions != 0 {
-      <span class="on-reunions screen-only" class.better={reunions < 0}>
+      <span class="on-reunions" class.better={reunions < 0}>
         <Icon name={icons.handshake}/>{signed(reunions)}<span class="sr-only">" in reunions"</span>
       </span>
     }
