@@ -34,7 +34,7 @@ dialog [role=combobox] { width: 100% }
 }
 
 @media print {
-  .screen-only { display: none }
+  .screen-only { display: none !important }
 }
 
 .sign-in { width: 100%; max-width: 24rem; margin-inline: auto }

@@ -1,10 +1,10 @@
 // These scenes read back what's printed for the night.
-import test_tabs { css }
+import test_tabs { css, role }
 import server/scenarios
 import ./dinners
 import ./guests
 import ./main { play }
-import ./party { seated_party }
+import ./party { Party, seated_party, winter_supper }
 
 with scenarios, test_tabs
 
@@ -57,5 +57,33 @@ test "the paper has the cards or the lists, and nothing else" {
         tab.set_printing(false)
       }
     }
+  })
+}
+
+// The words on the paper from each tab, with a guest chosen, and then those of the spreadsheet.
+fn all_that_is_printed(party: Party) -> List<Text> {
+  tab = party.open(party.organizer, "seating")
+  tab.click("Cy")
+  var printed = List<Text>()
+  for section in ["Seating", "Guests", "Relations", "Print"] {
+    tab.click(role(:tab, name: section))
+    tab.set_printing(true)
+    printed.append(tab.texts(css("body")))
+    tab.set_printing(false)
+  }
+
+  tab.click("Spreadsheet")
+  printed + [tab.downloads()[0].text()]
+}
+
+test "nothing that's printed or exported says who knows whom, or who is kept apart" {
+  set_time_limit(3m)
+  play(() => {
+    party = seated_party()
+    before = all_that_is_printed(party)
+    party.add_circles("abf cde")
+    party.keep_apart("cd")
+    _ = party.bring_in(winter_supper())
+    expect all_that_is_printed(party) == before
   })
 }

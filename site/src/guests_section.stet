@@ -1,7 +1,7 @@
 // The list of guests, with how many different people each will meet.
 import fields
 import icons { Icon }
-import extra/data_table { DataTable }
+import extra/data_table
 import ../../share/plan { Guest, Plan }
 import ../../share/seating { GuestId }
 import ../../share/tally { Tally }
@@ -38,7 +38,17 @@ view GuestTable(board: Board) {
   live table = data_table.table(@rows, row => "{Int(row.id)}", @columns, default_sort: "guest.name")
   var opened: GuestId? = none
 
-  <DataTable table={@table} label="Guests">
+  <data_table.Toolbar table={@table}/>
+  <data_table.Table table={@table} label="Guests">
+    view header(index, column) {
+      is_secret = column.field == "counts.reunions"
+      <data_table.Header
+        table={@table}
+        index={index}
+        column={column}
+        class.screen-only={is_secret}
+      />
+    }
     view cell(row, field) {
       match field {
         "guest.name" => {
@@ -51,7 +61,9 @@ view GuestTable(board: Board) {
         "counts.repeats" => <span class={if row.counts.repeats > 0 { "danger" } else { "muted" }}>
           "{row.counts.repeats}"
         </span>
-        "counts.reunions" => <span class="screen-only {if row.counts.reunions > 0 { "reunion" } else { "muted" }}">
+        "counts.reunions" => <span
+          class={if row.counts.reunions > 0 { "reunion" } else { "muted" }}
+        >
           "{row.counts.reunions}"
         </span>
         "actions" => {
@@ -63,7 +75,8 @@ view GuestTable(board: Board) {
         else => "{@table.cell_text(row, field)}"
       }
     }
-  </DataTable>
+  </data_table.Table>
+  <data_table.Footer table={@table}/>
   if @opened is some(guest) {
     <EveningDialog plan={@plan} guest={guest} on.close={@opened = none}/>
   }
@@ -85,7 +98,7 @@ fn columns_for(board: Board) -> List<data_table.Column> {
   ]
 
   if board.plan.has_acquaintances() {
-    columns.push(data_table.column("counts.reunions", "Reunions"))
+    columns.push(data_table.column("counts.reunions", "Reunions", cell_class: "screen-only"))
   }
 
   if board.is_organizer {
