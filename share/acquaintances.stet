@@ -59,6 +59,7 @@ pub fn known_but_not_met(plan: Plan, met: Acquaintances) -> Acquaintances {
     }
   }
 
+  if not plan.has_acquaintances() { return Map() }
   Map.of(
     plan.guests.keys(),
     guest => (guest, plan.known_to(guest).filter(it => not are_acquainted(met, guest, it))),

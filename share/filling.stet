@@ -46,7 +46,6 @@ pub fn seat_the_rest(plan: Plan, course: Course) -> Seating {
   swap_while_it_helps(edit outlook, newcomers, :repeats_alone)
   if plan.has_acquaintances() {
     wander(edit outlook, newcomers, :repeats_alone)
-    swap_while_it_helps(edit outlook, newcomers, :repeats_then_reunions)
     wander(edit outlook, newcomers, :repeats_then_reunions)
     swap_while_it_helps(edit outlook, newcomers, :repeats_then_reunions)
   }
@@ -204,9 +203,10 @@ fn swap_while_it_helps(edit outlook: Outlook, newcomers: [GuestId], goal: Goal) 
 }
 
 // These keep the largest dinner quick on a phone.
-const max_tries = 40_000
-const max_swaps = 1_000
+const max_tries = 60_000
+const max_idle_swaps = 1_000
 
+const nothing: Saving = (0, 0, 0)
 const just_below_nothing: Saving = (0, 0, -1)
 
 // Parting friends leaves the tables in no neat pattern, and the swaps that help soon run out. So
@@ -215,20 +215,19 @@ fn wander(edit outlook: Outlook, newcomers: [GuestId], goal: Goal) {
   claim only_moves(newcomers, old outlook.seating, outlook.seating)
   claim outlook.carries_on_from(old outlook)
 
-  var rng = random.new(1), swap_count = 0
+  var rng = random.new(1), idle_count = 0
   for tries in 0..max_tries {
     invariant only_moves(newcomers, old outlook.seating, outlook.seating)
     invariant outlook.carries_on_from(old outlook)
 
-    if swap_count == max_swaps { break }
     if tries % 100 == 0 and newcomers.all(it => outlook.is_well_placed(it, goal)) { break }
     (first, second) = (newcomers[rng.below(newcomers.size)], newcomers[rng.below(newcomers.size)])
     from = outlook.seating.table_of(first) else continue
     to = outlook.seating.table_of(second) else continue
-    if from != to
-        and outlook.saving_above(just_below_nothing, goal, first, from, second, to) is not none {
-      swap(edit outlook, first, second)
-      swap_count += 1
-    }
+    if from == to { continue }
+    to_beat = if idle_count < max_idle_swaps { just_below_nothing } else { nothing }
+    saving = outlook.saving_above(to_beat, goal, first, from, second, to) else continue
+    if saving == nothing { idle_count += 1 }
+    swap(edit outlook, first, second)
   }
 }

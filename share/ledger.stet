@@ -117,7 +117,7 @@ pub fn Ledger.effect_of_trade(
   displaced: GuestId?,
   to: TableId,
 ) -> Int {
-  if from == to { return 0 }
+  if from == to or (@pairs.is_empty() and @known_at.is_empty()) { return 0 }
   gain = @known(guest, to) - (from.map(left => @known(guest, left)) else 0)
   other = displaced else return gain
 

@@ -85,11 +85,11 @@ pub spec fn Plan.know_each_other(self, a: GuestId, b: GuestId) -> Bool {
 pub fn Plan.known_to(self, guest: GuestId) -> Set<GuestId> {
   claim every other: GuestId { result.has(other) == @know_each_other(guest, other) }
 
-  if not @guests.has(guest) { return Set() }
-  own = @circles.filter((_, circle) => circle.guests.has(guest))
+  if not @has_acquaintances() or not @guests.has(guest) { return Set() }
+  own = @circles.keys().filter(id => @circles[id].guests.has(guest))
   Set.of(@guests.keys().filter(other => {
     other != guest
-      and (@have_met_before(guest, other) or own.any((_, circle) => circle.guests.has(other)))
+      and (@have_met_before(guest, other) or own.any(id => @circles[id].guests.has(other)))
   }))
 }
 

@@ -50,6 +50,10 @@ pub helper room(shown_board: Board, shown_course: Course) {
 
   pub fn know_each_other(a: GuestId, b: GuestId) -> Bool { are_acquainted(@known, a, b) }
 
+  pub fn known_at_table(guest: GuestId) -> Int {
+    @known.get(guest)?.count(other => tally.are_together(@course.seating, guest, other)) else 0
+  }
+
   pub fn may_move(guest: GuestId) -> Bool { @may_arrange and not @plan.is_pinned(guest) }
 
   pub fn choose(guest: GuestId?) { @picked = guest }

@@ -53,7 +53,6 @@
 .on-reunions { border: 1px dotted; color: var(--reunion) }
 .on-reunions.better { border-style: solid; background: var(--reunion); color: var(--card) }
 .barred { border-color: var(--foreground); background: var(--foreground); color: var(--card) }
-.unboxed { display: contents }
 
 @media screen {
   .seat:has(.barred) { background-image: repeating-linear-gradient(135deg, transparent 0 5px, var(--cloth) 5px 8px) }

@@ -1,7 +1,6 @@
 // The seats round a table, and the guests who are waiting for one.
 import icons { Icon }
 import ../../share/seating { GuestId, Seat }
-import ../../share/tally
 import ./room { room }
 
 pub view SeatButton(here: room, seat: Seat) {
@@ -16,9 +15,7 @@ pub view SeatButton(here: room, seat: Seat) {
       on.click={here.move_to(seat)}
     >
       "Empty"
-      <span id="effect-{Int(seat.table_id)}-{seat.number}" class="unboxed">
-        <Effect here={here} seat={seat}/>
-      </span>
+      <Effect here={here} seat={seat}/>
     </button>
   }
 }
@@ -27,8 +24,7 @@ pub view GuestButton(here: room, guest: GuestId) {
   live name = here.plan.guest_name(guest)
   live seat = here.course.seating.seat_of(guest)
   live known_here = @seat.map(it => here.outlook.repeats.known(guest, it.table_id)) else 0
-  live reunited_here =
-    tally.companions(here.course.seating, guest).count(it => here.know_each_other(guest, it))
+  live reunited_here = here.known_at_table(guest)
   live is_staying = @seat is some(seat) and here.outlook.stays_at(guest, seat.table_id) > 0
   live knows_chosen = here.chosen is some(chosen) and here.outlook.repeats.counts(chosen, guest)
   live is_suggested =
@@ -93,17 +89,23 @@ view Effect(here: room, seat: Seat) {
 
   if is_same_table or here.plan.pins.guest_in(seat) is not none { return }
 
-  if not here.outlook.allows(mover, seat) {
-    <span class="effects screen-only">
+  id: HtmlName = "effect-{Int(seat.table_id)}-{seat.number}"
+
+  if not here.plan.apart.is_empty() and not here.outlook.allows(mover, seat) {
+    <span id={id} class="effects screen-only">
       <span class="barred"><Icon name={icons.ban}/>"Not here"</span>
     </span>
     return
   }
 
   change = here.outlook.effect_of(:repeats, mover, seat)
-  reunions = here.outlook.effect_of(:reunions, mover, seat)
+  reunions = if here.plan.has_acquaintances() {
+    here.outlook.effect_of(:reunions, mover, seat)
+  } else {
+    0
+  }
 
-  <span class="effects screen-only">
+  <span id={id} class="effects screen-only">
     if reunions != 0 {
       <span class="on-reunions" class.better={reunions < 0}>
         <Icon name={icons.handshake}/>{signed(reunions)}<span class="sr-only">" in reunions"</span>
