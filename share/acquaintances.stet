@@ -15,7 +15,7 @@ pub fn known_before(plan: Plan) -> Acquaintances {
     every b: GuestId { have_met(result, a, b) == plan.know_each_other(a, b) }
   }
 
-  Map.of(plan.guests.keys(), guest => (guest, plan.known_to(guest)))
+  known_but_not_met(plan, Map())
 }
 
 pub fn are_acquainted(met: Acquaintances, a: GuestId, b: GuestId) -> Bool {
@@ -59,11 +59,23 @@ pub fn known_but_not_met(plan: Plan, met: Acquaintances) -> Acquaintances {
     }
   }
 
-  if not plan.has_acquaintances() { return Map() }
-  Map.of(
-    plan.guests.keys(),
-    guest => (guest, plan.known_to(guest).filter(it => not are_acquainted(met, guest, it))),
-  )
+  var known = Acquaintances()
+  if not plan.has_acquaintances() { return known }
+  guests = plan.guests.keys()
+  for at, guest in guests {
+    invariant every a: GuestId {
+      every b: GuestId {
+        have_met(known, a, b)
+          == (guests[..at].has(a) and plan.know_each_other(a, b) and not have_met(met, a, b))
+      }
+    }
+
+    var theirs = plan.known_to(guest)
+    theirs.retain(other => not are_acquainted(met, guest, other))
+    known[guest] = theirs
+  }
+
+  known
 }
 
 // Whom each guest is kept from.

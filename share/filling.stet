@@ -52,8 +52,7 @@ pub fn seat_the_rest(plan: Plan, course: Course) -> Seating {
 
   traded = with_tables_traded(outlook, plan, newcomers)
   outlook = Outlook(plan, Course { ..course, seating: traded })
-  finish(edit outlook, plan, newcomers)
-  spec free = all_free(plan, outlook.seating)
+  free = finish(edit outlook, plan, newcomers)
   proof nobody_else_fits(plan, course, outlook.seating, newcomers, free)
   proof if plan.fits(course.seating) and plan.apart.is_empty() {
     stuck_is_complete(plan, course, outlook.seating, newcomers, free)
@@ -161,13 +160,15 @@ fn seat_in_turn(edit outlook: Outlook, newcomers: [GuestId], seats: [Seat]) {
 }
 
 // A swap can make a place for a guest who's waiting, and seating them can make another swap help.
-fn finish(edit outlook: Outlook, plan: Plan, newcomers: [GuestId]) {
+// The seats that are left are returned for the proofs.
+fn finish(edit outlook: Outlook, plan: Plan, newcomers: [GuestId]) -> ProofOnly<List<Seat>> {
   proved require outlook.knows_who_is_apart(), identical(plan, outlook.plan)
   proved require every guest in newcomers { plan.guests.has(guest) }
   claim only_moves(newcomers, old outlook.seating, outlook.seating)
   claim outlook.carries_on_from(old outlook)
   claim if outlook.is_accurate() { outlook.has_no_helpful_swap(newcomers, :all_three) }
-  claim is_stuck(plan, outlook.seating, newcomers, all_free(plan, outlook.seating))
+  claim every seat: Seat { result.has(seat) == is_free(seat, plan, outlook.seating) }
+  claim is_stuck(plan, outlook.seating, newcomers, result)
 
   loop {
     invariant only_moves(newcomers, old outlook.seating, outlook.seating)
@@ -175,7 +176,7 @@ fn finish(edit outlook: Outlook, plan: Plan, newcomers: [GuestId]) {
 
     swap_while_it_helps(edit outlook, newcomers, :all_three)
     free = all_free(plan, outlook.seating)
-    if not seat_one_more(edit outlook, newcomers, free) { return }
+    if not seat_one_more(edit outlook, newcomers, free) { return proof_only(free) }
   }
 }
 

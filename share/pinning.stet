@@ -87,6 +87,8 @@ pub fn with_pin(plan: Plan, seating: Seating, guest_id: GuestId, seat: Seat) -> 
     result.seats.get(other) == seat_after(plan, seating, guest_id, seat, other)
   }
 
+  claim if plan.keeps_apart(seating) { plan.keeps_apart(result) }
+
   traded = seating.with_guest_in(guest_id, seat)
   Seating {
     seats: traded.seats.filter((other, theirs) => {

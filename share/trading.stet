@@ -3,6 +3,7 @@
 import ./outlook { Outlook }
 import ./plan { Plan }
 import ./seating { GuestId, Seat, Seating, TableId }
+import ./tally { share_a_table }
 
 pub spec fn only_moves(guests: [GuestId], before: Seating, after: Seating) -> Bool {
   every guest: GuestId {
@@ -21,8 +22,17 @@ pub fn with_tables_traded(outlook: Outlook, plan: Plan, newcomers: [GuestId]) ->
   claim if plan.keeps_apart(outlook.seating) { plan.keeps_apart(result) }
 
   var companies = companies_among(newcomers, plan, outlook.seating)
+  spec before = companies
   trade_while_it_helps(edit companies, outlook, plan)
-  with_companies_seated(outlook.seating, companies)
+  traded = with_companies_seated(outlook.seating, companies)
+  prove every company in companies {
+    every a in company.guests {
+      every b in company.guests { outlook.seating.table_of(a) == outlook.seating.table_of(b) }
+    }
+  }
+
+  proof nobody_new_is_met(outlook.seating, traded, companies)
+  traded
 }
 
 // Everyone who is at one table.
@@ -51,6 +61,7 @@ spec fn have_own_tables(companies: [Company], seating: Seating) -> Bool {
 
 fn companies_among(newcomers: [GuestId], plan: Plan, seating: Seating) -> List<Company> {
   claim have_own_tables(result, seating)
+  claim every company in result { company.is_whole_table(seating) }
   claim every guest: GuestId {
     if include(result, guest) { newcomers.has(guest) and seating.seats.has(guest) }
   }
@@ -165,6 +176,31 @@ fn with_companies_seated(seating: Seating, companies: [Company]) -> Seating {
   }
 
   Seating.unshared(seats)
+}
+
+proof fn nobody_new_is_met(before: Seating, after: Seating, companies: [Company]) {
+  require have_own_tables(companies, before)
+  require every guest: GuestId {
+    if include(companies, guest) {
+      before.seats.has(guest)
+        and after.seats.get(guest) is some(seat)
+        and give(companies, guest, seat)
+    } else {
+      after.seats.get(guest) == before.seats.get(guest)
+    }
+  }
+
+  require every company in companies {
+    every a in company.guests {
+      every b in company.guests { before.table_of(a) == before.table_of(b) }
+    }
+  }
+
+  claim every a: GuestId {
+    every b: GuestId {
+      if share_a_table(after, a, b) { share_a_table(before, a, b) }
+    }
+  }
 }
 
 fn Company.sit_down(self, edit seats: Map<GuestId, Seat>) {

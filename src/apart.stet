@@ -2,7 +2,7 @@
 import calls
 import server/backend { Staff }
 import ../share/plan { Course, CourseId, max_apart, Plan }
-import ../share/seating { GuestId, Pair }
+import ../share/seating { GuestId, Pair, Seating }
 import ../share/tally { are_together, share_a_table }
 import ./access
 import ./guests
@@ -87,14 +87,16 @@ fn shared_courses(plan: Plan, a: GuestId, b: GuestId) -> List<Course> {
   plan.courses.filter(course => are_together(course.seating, a, b))
 }
 
-fn check_may_keep(plan: Plan, pair: Pair) {
-  (first, second) = (guests.find(plan, pair.first), guests.find(plan, pair.second))
-  if pair.first == pair.second { fail calls.invalid("Choose two different guests.") }
-  if plan.apart.size >= max_apart and not plan.are_kept_apart(pair.first, pair.second) {
+fn check_may_keep(plan: Plan, a: GuestId, b: GuestId) {
+  claim if succeeds { a != b and not share_a_table(plan.pins, a, b) }
+
+  (first, second) = (guests.find(plan, a), guests.find(plan, b))
+  if a == b { fail calls.invalid("Choose two different guests.") }
+  if plan.apart.size >= max_apart and not plan.are_kept_apart(a, b) {
     fail calls.invalid("Up to {max_apart} pairs can be kept apart.")
   }
 
-  if are_together(plan.pins, pair.first, pair.second) {
+  if are_together(plan.pins, a, b) {
     fail calls.invalid(
       "{first.name} and {second.name} are both pinned at one table. Unpin one of them first."
     )
@@ -118,29 +120,86 @@ fn keep_if_agreed(
   claim if succeeds { plan.leaves_all_alone(old plan) }
   claim if succeeds and (old plan).is_sound() { plan.is_sound() }
 
-  pair = if Int(staying) < Int(yielding) {
-    Pair { first: staying, second: yielding }
-  } else {
-    Pair { first: yielding, second: staying }
-  }
-
-  check_may_keep(plan, pair)
-  shared = shared_courses(plan, staying, yielding).map(it => it.id)
-  if not (shared.all(it => agreed.has(it)) and agreed.all(it => shared.has(it))) { return false }
-  if not shared.is_empty() and plan.is_pinned(yielding) {
+  check_may_keep(plan, staying, yielding)
+  if not share_just(plan, staying, yielding, agreed) { return false }
+  if not agreed.is_empty() and plan.is_pinned(yielding) {
     fail calls.invalid("{plan.guest_name(yielding)} is pinned, and can't give way.")
   }
 
-  if not plan.are_kept_apart(staying, yielding) { plan.apart.push(pair) }
-  plan.courses = plan.courses.map(it => {
-    if are_together(it.seating, staying, yielding) {
-      Course { ..it, seating: it.seating.without(yielding) }
-    } else {
-      it
-    }
-  })
-
+  part(edit plan, staying, yielding)
   true
+}
+
+fn share_just(plan: Plan, a: GuestId, b: GuestId, agreed: [CourseId]) -> Bool {
+  claim result == are_shared_courses(agreed, plan, a, b)
+
+  shared = shared_courses(plan, a, b).map(it => it.id)
+  prove are_shared_courses(shared, plan, a, b)
+  shared.all(it => agreed.has(it)) and agreed.all(it => shared.has(it))
+}
+
+fn part(edit plan: Plan, staying: GuestId, yielding: GuestId) {
+  proved require staying != yielding, not share_a_table(plan.pins, staying, yielding)
+  proved require not plan.pins.seats.has(yielding)
+    or every course in plan.courses { not share_a_table(course.seating, staying, yielding) }
+  claim plan.are_kept_apart(staying, yielding)
+  claim plan.courses.size == (old plan).courses.size and every at, course in (old plan).courses {
+    gives_way(course.seating, plan.courses[at].seating, staying, yielding)
+  }
+
+  claim plan.has_courses_of(old plan)
+  claim plan.leaves_all_alone(old plan)
+  claim if (old plan).is_sound() { plan.is_sound() }
+
+  if not plan.are_kept_apart(staying, yielding) { plan.apart.push(in_order(staying, yielding)) }
+  plan.courses =
+    plan.courses.map(it => Course { ..it, seating: parted(it.seating, staying, yielding) })
+
+  prove every a: GuestId {
+    every b: GuestId {
+      plan.are_kept_apart(a, b)
+        == ((old plan).are_kept_apart(a, b) or in_order(staying, yielding).is_of(a, b))
+    }
+  }
+
+  prove every at, course in (old plan).courses {
+    plan.forces(course.seating, plan.courses[at].seating)
+  }
+
+  prove if (old plan).is_sound() { plan.keeps_apart(plan.pins) }
+  prove if (old plan).is_sound() {
+    every course in plan.courses { plan.fits(course.seating) }
+  }
+
+  prove if (old plan).is_sound() {
+    every course in plan.courses { plan.keeps_pins(course.seating) }
+  }
+
+  prove if (old plan).is_sound() {
+    every course in plan.courses { plan.keeps_apart(course.seating) }
+  }
+}
+
+spec fn gives_way(before: Seating, after: Seating, staying: GuestId, yielding: GuestId) -> Bool {
+  every guest: GuestId {
+    after.seats.get(guest)
+      == if guest == yielding and share_a_table(before, staying, yielding) {
+        none
+      } else {
+        before.seats.get(guest)
+      }
+  }
+}
+
+fn parted(seating: Seating, staying: GuestId, yielding: GuestId) -> Seating {
+  claim gives_way(seating, result, staying, yielding)
+
+  if are_together(seating, staying, yielding) { seating.without(yielding) } else { seating }
+}
+
+// Guests' ids go up along the list.
+fn in_order(a: GuestId, b: GuestId) -> Pair {
+  if Int(a) < Int(b) { Pair { first: a, second: b } } else { Pair { first: b, second: a } }
 }
 
 fn question(plan: Plan, host_names: Map<CourseId, Text>, a: GuestId, b: GuestId) -> Question {
@@ -163,4 +222,12 @@ fn release(edit plan: Plan, pair: Pair) {
   claim if (old plan).is_sound() { plan.is_sound() }
 
   plan.apart.retain(it => not it.is_of(pair.first, pair.second))
+}
+
+// For a guest who is struck off.
+pub fn forget(edit plan: Plan, guest_id: GuestId) {
+  claim identical(plan.courses, old plan.courses)
+  claim if (old plan).is_sound() { plan.is_sound() }
+
+  plan.apart.retain(it => it.first != guest_id and it.second != guest_id)
 }

@@ -89,6 +89,17 @@ fn take_away(edit plan: Plan, circle_id: CircleId) {
   plan.circles.retain((other, _) => other != circle_id)
 }
 
+// For a guest who is struck off.
+pub fn forget(edit plan: Plan, guest_id: GuestId) {
+  claim identical(plan.courses, old plan.courses)
+  claim if (old plan).is_sound() { plan.is_sound() }
+
+  var left = copy plan.circles
+  for _, edit circle in left { circle.guests.retain(it => it != guest_id) }
+  left.retain((_, circle) => circle.guests.size >= 2)
+  plan.circles = left
+}
+
 fn read_circles(plan: Plan, lines: Str) -> List<Circle> {
   listed = guests_by_name_key(plan)
   var circles = List<Circle>()

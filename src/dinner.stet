@@ -59,6 +59,20 @@ pub proof fn saved_courses_are_sound(saved: Dinner) {
   claim every course in saved.plan.courses { saved.plan.is_sound_with(course) }
 }
 
+// The harm to rule out, said without plan.stet's helpers. state.stet keeps every plan sound.
+pub proof fn nobody_sits_with_someone_they_are_kept_from(saved: Dinner) {
+  require saved.plan.is_sound()
+  claim every pair in saved.plan.apart {
+    every course in saved.plan.courses {
+      if pair.first != pair.second
+          and course.seating.seats.get(pair.first) is some(here)
+          and course.seating.seats.get(pair.second) is some(there) {
+        here.table_id != there.table_id
+      }
+    }
+  }
+}
+
 pub fn Dinner.host_of(self, course_id: CourseId) -> Text? {
   @hosts.keys().first_where(host_id => @hosts.get(host_id) == course_id)
 }

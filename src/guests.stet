@@ -5,6 +5,8 @@ import server/backend { Staff }
 import ../share/plan { Course, Guest, Name, Plan }
 import ../share/seating { GuestId, max_guests }
 import ./access
+import ./apart
+import ./circles
 import ./dinner { as_read, check_name_is_free, Dinner }
 import ./history
 import ./state { State }
@@ -59,8 +61,7 @@ export mutation remove(
 ) {
   var saved = access.to_replan(db, organizer, id)
   seen.check_unchanged(find(saved.plan, guest_id))
-  strike_off(edit saved.plan, guest_id)
-  history.forget(edit saved, guest_id)
+  forget(edit saved, guest_id)
   db.save(id, saved)
 }
 
@@ -73,6 +74,18 @@ fn put(edit plan: Plan, guest_id: GuestId, guest: Guest) {
   plan.guests[guest_id] = guest
 }
 
+fn forget(edit saved: Dinner, guest_id: GuestId) {
+  claim identical(saved.hosts, old saved.hosts)
+  claim saved.plan.has_courses_of(old saved.plan)
+  claim saved.plan.leaves_all_alone(old saved.plan)
+  claim if (old saved.plan).is_sound() { saved.plan.is_sound() }
+
+  circles.forget(edit saved.plan, guest_id)
+  history.forget(edit saved, guest_id)
+  apart.forget(edit saved.plan, guest_id)
+  strike_off(edit saved.plan, guest_id)
+}
+
 fn strike_off(edit plan: Plan, guest_id: GuestId) {
   claim plan.has_courses_of(old plan)
   claim plan.leaves_all_alone(old plan)
@@ -81,9 +94,6 @@ fn strike_off(edit plan: Plan, guest_id: GuestId) {
   plan.pins = plan.pins.without(guest_id)
   plan.courses = plan.courses.map(it => Course { ..it, seating: it.seating.without(guest_id) })
   plan.guests.retain((other, _) => other != guest_id)
-  for _, edit circle in plan.circles { circle.guests.retain(it => it != guest_id) }
-  plan.circles.retain((_, circle) => circle.guests.size >= 2)
-  plan.apart.retain(it => it.first != guest_id and it.second != guest_id)
 
   prove if (old plan).is_sound() { plan.fits(plan.pins) }
   prove if (old plan).is_sound() {
@@ -92,6 +102,11 @@ fn strike_off(edit plan: Plan, guest_id: GuestId) {
 
   prove if (old plan).is_sound() {
     every course in plan.courses { plan.keeps_pins(course.seating) }
+  }
+
+  prove if (old plan).is_sound() { plan.keeps_apart(plan.pins) }
+  prove if (old plan).is_sound() {
+    every course in plan.courses { plan.keeps_apart(course.seating) }
   }
 }
 

@@ -79,6 +79,13 @@ export mutation unpin(
 }
 
 fn check_available(plan: Plan, guest_id: GuestId, seat: Seat) {
+  claim if succeeds {
+    plan.guests.has(guest_id)
+      and plan.has_seat(seat)
+      and (every other, theirs in plan.pins.seats { other == guest_id or theirs != seat })
+      and plan.keeps_apart(plan.pins.with_guest_in(guest_id, seat))
+  }
+
   _ = guests.find(plan, guest_id)
   if not plan.has_seat(seat) { fail calls.invalid("That seat has been removed.") }
   if plan.pins.guest_in(seat) is some(holder) and holder != guest_id {
@@ -109,6 +116,11 @@ fn pin_if_agreed(edit plan: Plan, guest_id: GuestId, seat: Seat, agreed: [Move])
   if not pinning.makes_just(plan, guest_id, seat, agreed) { return false }
   plan = pinning.pinned(plan, guest_id, seat)
 
+  prove identical(plan.courses.map(it => it.id), (old plan).courses.map(it => it.id))
+  prove every at, course in (old plan).courses {
+    plan.forces(course.seating, plan.courses[at].seating)
+  }
+
   prove if (old plan).is_sound() { plan.fits(plan.pins) }
   prove if (old plan).is_sound() {
     every course in plan.courses { plan.fits(course.seating) }
@@ -116,6 +128,11 @@ fn pin_if_agreed(edit plan: Plan, guest_id: GuestId, seat: Seat, agreed: [Move])
 
   prove if (old plan).is_sound() {
     every course in plan.courses { plan.keeps_pins(course.seating) }
+  }
+
+  prove if (old plan).is_sound() { plan.keeps_apart(plan.pins) }
+  prove if (old plan).is_sound() {
+    every course in plan.courses { plan.keeps_apart(course.seating) }
   }
 
   true

@@ -128,6 +128,16 @@ fn clear_seats(edit plan: Plan, table_id: TableId, kept: Int) {
     ..course,
     seating: course.seating.without_seats_after(table_id, kept),
   })
+
+  prove if (old plan).is_sound() {
+    every course in plan.courses {
+      plan.fits(course.seating) and plan.keeps_pins(course.seating)
+    }
+  }
+
+  prove if (old plan).is_sound() {
+    every course in plan.courses { plan.keeps_apart(course.seating) }
+  }
 }
 
 // Whether each course still has everyone where they were, apart from those in the seats after
