@@ -8,7 +8,7 @@ import ./circles
 import ./courses
 import ./guests
 import ./main { play }
-import ./party { empty_party, Party, small_party }
+import ./party { empty_party, Party, pick, small_party }
 import ./seats
 import ./tables
 
@@ -179,5 +179,38 @@ test "a pin's question about eight courses can be read from top to bottom on a p
     expect buttons.y + buttons.height <= box.y + box.height
     tab.click("Agree and pin")
     expect party.plan().pins.seats.size == 1
+  })
+}
+
+fn is_on_a_phone(box: test_tabs.BoundingBox) -> Bool {
+  box.x >= 0.0 and box.x + box.width <= 360.0 and box.y >= 0.0 and box.y + box.height <= 640.0
+}
+
+test "guests with the longest names are kept apart on a phone, in a question about eight courses" {
+  set_time_limit(3m)
+  play(() => {
+    (party, earlier) = (banquet(), banquet())
+    for dinner in [party, earlier] { seat_a_pair(dinner) }
+    expect party.bring_in(earlier) == 30
+    party.organizer.send(Server.circles.add_pasted(party.id, "Guest 1, Guest 2, Guest 3"))
+    lengthen_names(party)
+    tab = party.open(party.organizer, "relations")
+    tab.resize(360, 640)
+    pick(tab, "Two guests to keep apart", ["Montgomery", "Guest 2"])
+    expect not tab.overflows_horizontally(css("html"))
+    tab.click("Keep them apart")
+
+    frame = css("dialog:has(> .apart-question)")
+    expect is_on_a_phone(tab.bounding_box(frame)) and not tab.overflows_horizontally(frame)
+    expect is_on_a_phone(tab.bounding_box(css(".apart-question h2")))
+      and tab.count(css(".apart-question li")) == 8
+    tab.click(css(".apart-question label", text: "Guest 2"))
+    tab.scroll_by(frame, 0.0, 5000.0)
+    expect is_on_a_phone(tab.bounding_box(css(".apart-question footer")))
+    tab.click("Agree and keep apart")
+    expect tab.count(css(".apart li")) == 1
+    for part in ["html", ".circles", ".apart", ".sources"] {
+      expect not tab.overflows_horizontally(css(part))
+    }
   })
 }
