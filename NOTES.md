@@ -54,7 +54,7 @@
 - Any other pin asks first. The question has each disturbed course in serving order, with its host, where each of those guests would go, and the dinner's repeats and any reunions, now and afterwards. It stays as it was put while it's open. Declining goes back to the choice of seat.
 - If a pin's moves, when it arrives, aren't those that the organizer was shown, nothing is saved and they're asked again, even if there are now fewer moves or none. A move is a course, a guest and where they'd go, so a change to the repeats, a name, a host or the courses' order doesn't stop a pin.
 - An unpinned guest stays where they are until a host moves them.
-- Keeping apart two guests who share no table is saved at once. Otherwise the organizer is asked who gives way. If the courses that they share are different when the answer arrives, it's asked again, even if there are now none. If the one who gives way has been pinned meanwhile, it's refused. Lifting it gives nobody their seat back.
+- Keeping apart two guests who share no table is saved at once. Otherwise the organizer is asked who gives way. If the courses that they share are different when the answer arrives, it's asked again, even if there are now none. If the one who gives way has been pinned meanwhile, it's refused. Lifting it, like removing a circle or dropping a dinner, is confirmed first, and gives nobody their seat back.
 - Removing a table or some of its seats unseats whoever had them. It's refused if one of them is pinned.
 - A course keeps its seating when its host changes. A host whose account is disabled or withdrawn stays listed until an organizer replaces them. Nobody is mailed about being made a host.
 - A locked dinner's name, date, place and hosts can still be changed.
