@@ -125,6 +125,18 @@ pub fn of_dinner(plan: Plan) -> Tally {
     tally.add_pair(times, are_acquainted(known, pair.first, pair.second))
   }
 
+  spec guests = plan.guests.keys()
+  prove every a in guests {
+    meetings_of(plan, a) == guests.sum(b => Int(tables_shared(plan, a, b) > 0))
+  }
+
+  prove 2 * tally.meetings == guests.sum(a => meetings_of(plan, a))
+  prove 2 * tally.repeats == guests.sum(a => repeats_of(plan, a))
+  prove every a in guests {
+    reunions_of(plan, a) == guests.sum(b => Int(is_reunion(plan, a, b)))
+  }
+
+  prove 2 * tally.reunions == guests.sum(a => reunions_of(plan, a))
   tally
 }
 
@@ -159,7 +171,16 @@ pub fn pairs_together(plan: Plan, seating: Seating) -> List<Pair> {
     }
   }
 
-  plan.tables.keys().flat_map(id => pairs_at(seating, id))
+  pairs = plan.tables.keys().flat_map(id => pairs_at(seating, id))
+  prove every a, seat in seating.seats {
+    every b: GuestId {
+      if plan.tables.keys().has(seat.table_id) and share_a_table(seating, a, b) {
+        pairs.any(it => it.is_of(a, b))
+      }
+    }
+  }
+
+  pairs
 }
 
 pub fn pairs_at(seating: Seating, table_id: TableId) -> List<Pair> {
