@@ -12,7 +12,7 @@ import ./dinners { details }
 import ./guests
 import ./history
 import ./main { play }
-import ./party { empty_party, Party, seated_party }
+import ./party { empty_party, Party, seated_party, winter_supper }
 import ./people { invited }
 import ./pins
 import ./seats
@@ -190,6 +190,9 @@ fn host_of_own_dinner(name: Str) -> TestClient {
   host.send(
     Server.seats.improve(party.id, main_id, party.seats_in("abd cef"), party.seats_in("abf ced"))
   )
+  _ = party.bring_in(winter_supper())
+  (with_fay, without_fay) = (party.seats_in("abf ced"), party.seats_in("ab. ced"))
+  host.send(Server.seats.improve(party.id, main_id, with_fay, without_fay, aim: :reunions))
   host.send(party.arranging("Main", "abd cef"))
   (first, spare) =
     (Table { name: "Table 1", seat_count: 3 }, Table { name: "Table 3", seat_count: 2 })
