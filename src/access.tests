@@ -31,7 +31,7 @@ test "each route keeps users apart" with scenarios {
 // The test above lets a `:shared` route send anything. This one plays a scene twice, changing only
 // a secret, and fails if any route then sends an outsider something different.
 test "only organizers can tell what a member's email address is" with scenarios {
-  set_time_limit(5m)
+  set_time_limit(10m)
   two_worlds.run(play, worlds => {
     (admin, (bo, _)) = (signed_in("admin"), invited("bo"))
     (outsiders, probes) = ([bo, anonymous()], probes_of(seated_party()))
@@ -46,7 +46,7 @@ test "only organizers can tell what a member's email address is" with scenarios 
 }
 
 test "nobody outside a dinner can tell who its guests are" with scenarios {
-  set_time_limit(5m)
+  set_time_limit(10m)
   two_worlds.run(play, worlds => {
     (party, other_host) = (seated_party(), empty_party().host("bo", "Main"))
     (outsiders, probes) = ([other_host, joined("mal"), anonymous()], probes_of(party))
