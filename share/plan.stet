@@ -19,7 +19,20 @@ pub type SeatCount = Int where 2 <= it <= 24, "A table has from 2 to 24 seats."
 
 pub data Guest { name: Name, note: Note = "" }
 pub data Table { name: Name, seat_count: SeatCount }
-pub data Course { key id: CourseId, name: Name, seating: Seating }
+
+pub data Course {
+  key id: CourseId,
+  name: Name,
+  seating: Seating,
+  away: Set<GuestId> = Set(),  // the guests who miss it
+}
+
+// Whether a seating has none of the guests who are away for this course.
+pub fn Course.leaves_out_the_away(self, seating: Seating) -> Bool {
+  claim result == every guest: GuestId { not (@away.has(guest) and seating.seats.has(guest)) }
+
+  @away.all(guest => not seating.seats.has(guest))
+}
 
 // Two or more guests who all know each other.
 pub data Circle { guests: Set<GuestId> }
@@ -62,6 +75,14 @@ pub fn Plan.pinned_notice(self, guest: GuestId) -> Text {
 }
 
 pub fn Plan.is_pinned(self, guest: GuestId) -> Bool { @pins.seats.has(guest) }
+
+pub fn Plan.missed_by(self, guest: GuestId) -> Set<CourseId> {
+  Set.of(@courses.filter(it => it.away.has(guest)).map(it => it.id))
+}
+
+pub fn Plan.away_notice(self, course: Course, guest: GuestId) -> Text {
+  "{@guest_name(guest)} is away for {course.name}, and can't have a seat in it."
+}
 
 pub fn Plan.has_acquaintances(self) -> Bool {
   not @circles.is_empty() or not @met_before.is_empty()
@@ -177,6 +198,7 @@ pub fn Plan.is_sound(self) -> Bool {
   @fits(@pins)
     and @courses.all(course => @fits(course.seating) and @keeps_pins(course.seating))
     and @keeps_everyone_apart()
+    and @courses.all(course => course.leaves_out_the_away(course.seating))
 }
 
 // The pins count too, since each new course starts with them.
@@ -190,6 +212,7 @@ pub spec fn Plan.is_sound_with(self, course: Course) -> Bool {
     and @has_one_course(course.id)
     and @fits(course.seating)
     and @keeps_apart(course.seating)
+    and course.leaves_out_the_away(course.seating)
 }
 
 // Whether this plan differs from an earlier one in nothing but one course's seating.
@@ -203,13 +226,13 @@ pub fn Plan.only_reseats(self, earlier: Plan, course_id: CourseId) -> Bool {
 }
 
 // Whether a course is still seated as it was in an earlier plan, as far as this plan's guests,
-// tables, pins and those who are kept apart allow. That's true of one that has been added or
+// tables, pins and those who are kept apart or away allow. That's true of one that has been added or
 // removed since.
 pub fn Plan.leaves_alone(self, earlier: Plan, course_id: CourseId) -> Bool {
   if not earlier.has_course(course_id) { return true }
   @courses.all(now => {
     now.id != course_id
-      or earlier.courses.any(was => was.id == course_id and @forces(was.seating, now.seating))
+      or earlier.courses.any(was => was.id == course_id and @forces(was.seating, now))
   })
 }
 
@@ -219,15 +242,15 @@ pub spec fn Plan.leaves_all_alone(self, earlier: Plan) -> Bool {
   every course_id: CourseId { @leaves_alone(earlier, course_id) }
 }
 
-// Whether each guest who has moved had to, or is waiting because someone they're kept from is at
-// the table that they had.
-pub fn Plan.forces(self, was: Seating, now: Seating) -> Bool {
+// Whether each guest who has moved had to, or has no seat because they're away, or because someone
+// they're kept from is at the table that they had.
+pub fn Plan.forces(self, was: Seating, now: Course) -> Bool {
   @guests.all((guest, _) => {
-    now.seats.get(guest) == was.seats.get(guest)
+    now.seating.seats.get(guest) == was.seats.get(guest)
       or @has_to_move(was, guest)
-      or (not now.seats.has(guest)
-        and was.table_of(guest) is some(left)
-        and @bars(now, guest, left))
+      or (not now.seating.seats.has(guest)
+        and (now.away.has(guest)
+          or (was.table_of(guest) is some(left) and @bars(now.seating, guest, left))))
   })
 }
 

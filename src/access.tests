@@ -3,9 +3,10 @@ import server/access_test { Customer }
 import server/scenarios { anonymous, TestClient }
 import server/two_worlds
 import ../share/pinning { Question }
-import ../share/plan { Circle, Guest, Name, Table }
+import ../share/plan { Circle, CourseId, Guest, Name, Table }
 import ./account { joined, signed_in }
 import ./apart
+import ./away
 import ./circles
 import ./courses
 import ./dinners { details }
@@ -94,6 +95,7 @@ data Probes {
   circle_edit: ExportCall<Circle>,
   bringing_in: ExportCall<Int>,
   keeping_apart: ExportCall<apart.Question?>,
+  marking_away: ExportCall<Set<CourseId>>,
 }
 
 fn probes_of(party: Party) -> Probes {
@@ -124,6 +126,7 @@ fn probes_of(party: Party) -> Probes {
     circle_edit: Server.circles.update(id, circle_id, Edit.of(couple, party.circle("abc"))),
     bringing_in: Server.history.bring_in(empty_party("Lunch").id, id),
     keeping_apart: Server.apart.keep(id, ada_id, party.guest('b'), []),
+    marking_away: party.marking_away('d', "Dessert"),
   }
 }
 
@@ -137,11 +140,13 @@ fn Probes.send_as(self, outsiders: [TestClient]) {
     _ = outsider.post_call(@circle_edit)
     _ = outsider.post_call(@bringing_in)
     _ = outsider.post_call(@keeping_apart)
+    _ = outsider.post_call(@marking_away)
   }
 }
 
 const only_for_organizers: List<Text> = [
   "/_calls/apart/*",
+  "/_calls/away/*",
   "/_calls/circles/*",
   "/_calls/courses/*",
   "/_calls/dinners/add",

@@ -73,6 +73,13 @@ pub proof fn nobody_sits_with_someone_they_are_kept_from(saved: Dinner) {
   }
 }
 
+pub proof fn nobody_who_is_away_has_a_seat(saved: Dinner) {
+  require saved.plan.is_sound()
+  claim every course in saved.plan.courses {
+    every guest, _ in course.seating.seats { not course.away.has(guest) }
+  }
+}
+
 pub fn Dinner.host_of(self, course_id: CourseId) -> Text? {
   @hosts.keys().first_where(host_id => @hosts.get(host_id) == course_id)
 }

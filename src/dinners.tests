@@ -155,6 +155,7 @@ test "each change to a plan is refused with the reason while it's locked, and ma
     )
     check_waits_for_unlock(party, Server.tables.remove(id, party.table_id(3), Seen.of(window)))
 
+    check_waits_for_unlock(party, party.marking_away('d', "Dessert"))
     check_waits_for_unlock(party, Server.courses.add(id, "Cheese"))
     check_waits_for_unlock(party, Server.courses.rename(id, main_id, Edit.of<Name>("Main", "Fish")))
     check_waits_for_unlock(party, Server.courses.reorder(id, main_id, none))

@@ -92,7 +92,12 @@ fn strike_off(edit plan: Plan, guest_id: GuestId) {
   claim if (old plan).is_sound() { plan.is_sound() }
 
   plan.pins = plan.pins.without(guest_id)
-  plan.courses = plan.courses.map(it => Course { ..it, seating: it.seating.without(guest_id) })
+  plan.courses = plan.courses.map(it => Course {
+    ..it,
+    seating: it.seating.without(guest_id),
+    away: it.away.filter(other => other != guest_id),
+  })
+
   plan.guests.retain((other, _) => other != guest_id)
 
   prove if (old plan).is_sound() { plan.fits(plan.pins) }

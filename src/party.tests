@@ -3,13 +3,14 @@ import calls { Edit, ExportCall, Seen }
 import test_tabs { BrowserTab, css }
 import server/scenarios { TestClient }
 import ../share/pinning { Question }
-import ../share/plan { Circle, Course, Plan }
+import ../share/plan { Circle, Course, CourseId, Plan }
 import ../share/seating { GuestId, Seat, TableId }
 import ../share/tally
 import ./account { signed_in }
 import ./dinners { details }
 import ./people { invited }
 import ./apart
+import ./away
 import ./circles
 import ./guests
 import ./seats
@@ -172,3 +173,19 @@ pub fn Party.keeping_apart(self, pair: Str) -> ExportCall<apart.Question?> {
 }
 
 pub fn Party.keep_apart(self, pair: Str) { expect @organizer.send(@keeping_apart(pair)) is none }
+
+// `course_names` has a word for each of the courses that the guest misses.
+pub fn Party.marking_away(self, initial: u8, course_names: Str) -> ExportCall<Set<CourseId>> {
+  (guest_id, missed) = (@guest(initial), course_names.words().list().map(it => @course(it).id))
+  Server.away.set_courses(@id, guest_id, Edit.of(@plan().missed_by(guest_id), Set.of(missed)))
+}
+
+pub fn Party.mark_away(self, initial: u8, course_names: Str) {
+  _ = @organizer.send(@marking_away(initial, course_names))
+}
+
+// The initials of those who are away, for each course.
+pub fn Party.away(self) -> List<Text> {
+  plan = @plan()
+  plan.courses.map(course => course.away.map(id => initial_of(plan, id)).sorted().join(""))
+}

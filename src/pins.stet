@@ -84,9 +84,16 @@ fn check_available(plan: Plan, guest_id: GuestId, seat: Seat) {
       and plan.has_seat(seat)
       and (every other, theirs in plan.pins.seats { other == guest_id or theirs != seat })
       and plan.keeps_apart(plan.pins.with_guest_in(guest_id, seat))
+      and every course in plan.courses { not course.away.has(guest_id) }
   }
 
   _ = guests.find(plan, guest_id)
+  if plan.courses.first_where(it => it.away.has(guest_id)) is some(missed) {
+    fail calls.invalid(
+      "{plan.guest_name(guest_id)} is away for {missed.name}, and a pin would seat them in every course."
+    )
+  }
+
   if not plan.has_seat(seat) { fail calls.invalid("That seat has been removed.") }
   if plan.pins.guest_in(seat) is some(holder) and holder != guest_id {
     fail calls.invalid("{plan.guest_name(holder)} is already pinned to that seat.")
@@ -117,9 +124,7 @@ fn pin_if_agreed(edit plan: Plan, guest_id: GuestId, seat: Seat, agreed: [Move])
   plan = pinning.pinned(plan, guest_id, seat)
 
   prove identical(plan.courses.map(it => it.id), (old plan).courses.map(it => it.id))
-  prove every at, course in (old plan).courses {
-    plan.forces(course.seating, plan.courses[at].seating)
-  }
+  prove every at, course in (old plan).courses { plan.forces(course.seating, plan.courses[at]) }
 
   prove if (old plan).is_sound() { plan.fits(plan.pins) }
   prove if (old plan).is_sound() {

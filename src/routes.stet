@@ -4,6 +4,7 @@ import server/http
 import ./account
 import ./account_mail
 import ./apart
+import ./away
 import ./circles
 import ./courses
 import ./dinners
@@ -30,6 +31,7 @@ pub fn config() -> http.Config {
 pub fn add(edit router: backend.Router) {
   account.add_routes(edit router)
   apart.add_routes(edit router)
+  away.add_routes(edit router)
   circles.add_routes(edit router)
   courses.add_routes(edit router)
   dinners.add_routes(edit router)

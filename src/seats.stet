@@ -2,7 +2,7 @@
 // suggestion or Undo, so there's just one check for all of them.
 import calls
 import server/backend { User }
-import ../share/plan { CourseId, Plan }
+import ../share/plan { Course, CourseId, Plan }
 import ../share/seating { GuestId, max_guests, Seat, Seating }
 import ../share/tally { Measure }
 import ./access
@@ -75,7 +75,8 @@ fn reseat(edit plan: Plan, course_id: CourseId, seen: Seats, wanted: Seats) {
   claim succeeds
     == ((old plan).course(course_id) is some(was)
       and was.seating.seats == seen
-      and is_allowed(old plan, wanted))
+      and is_allowed(old plan, wanted)
+      and every guest, _ in wanted { not was.away.has(guest) })
   claim if succeeds {
     plan.course(course_id) is some(now) and identical(now.seating.seats, wanted)
   }
@@ -84,11 +85,22 @@ fn reseat(edit plan: Plan, course_id: CourseId, seen: Seats, wanted: Seats) {
   claim if succeeds and (old plan).is_sound() { plan.is_sound() }
 
   at = courses.position_of(plan, course_id)
+
+  // This comes first, since a guest who has just gone is often why the course has changed.
+  check_none_is_away(plan, plan.courses[at], wanted)
   if plan.courses[at].seating.seats != seen {
     fail calls.invalid("This course has changed since you saw it. Have a look, and try again.")
   }
 
   plan.courses[at].seating = checked(plan, wanted)
+}
+
+fn check_none_is_away(plan: Plan, course: Course, wanted: Seats) {
+  claim succeeds == every guest, _ in wanted { not course.away.has(guest) }
+
+  if wanted.keys().first_where(it => course.away.has(it)) is some(guest) {
+    fail calls.invalid(plan.away_notice(course, guest))
+  }
 }
 
 spec fn is_allowed(plan: Plan, wanted: Seats) -> Bool {

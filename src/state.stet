@@ -78,7 +78,7 @@ pub State is saved_state.Stored {
     })
 
     kept_sound = tx.keeps_rule(
-      "every course keeps the pins, keeps guests apart, and has only real guests and seats",
+      "every course keeps the pins, keeps guests apart or away, and has only real guests and seats",
       stays_sound,
     )
     proved require kept_sound

@@ -158,7 +158,45 @@ test "keeping two guests apart only unseats one of them in a host's course" {
   expect not may_part_leaving(each("a.c deb", "a.. de.", "adc be."))
 }
 
-type Flaw = second_host | host_of_nothing | course_twice | pin_ignored | not_kept_apart
+test "a guest who's away for a course has no seat in it, and only an organizer says who is" {
+  var from = supper()
+  from.plan.courses[0].away.add(guest('f'))
+  role = each(Role.member, Role.organizer)
+  expect may_edit("hana", role, from, it => { it.plan.courses[0].seating = sketched("acb de.") })
+  expect not may_edit("hana", role, from, it => {
+    it.plan.courses[0].seating = sketched("abc def")
+  })
+
+  expect not may_edit("hana", role, it => { it.plan.courses[0].away.add(guest('b')) })
+  expect may_edit("hana", role, it => { it.plan.courses[0].away.add(guest('f')) })
+    == (role != :member)
+  expect may_edit("hana", role, from, it => it.plan.courses[0].away.clear()) == (role != :member)
+}
+
+// Marks a guest as away for one course, and leaves Hana's as it's sketched.
+fn may_mark_leaving(letter: u8, course_at: Int, sketch: Str) -> Bool {
+  may_edit("olga", :organizer, it => {
+    edit missed = it.plan.courses[course_at]
+    missed.away.add(guest(letter))
+    missed.seating = missed.seating.without(guest(letter))
+    it.plan.courses[0].seating = sketched(sketch)
+  })
+}
+
+test "being away unseats just that guest in just that course, and never a pinned one" {
+  expect may_mark_leaving('b', 0, "a.c de.") and may_mark_leaving('b', 1, "abc de.")
+  expect not may_mark_leaving('b', 0, each("ac. de.", "a.. de.", "a.c def"))
+  expect not may_mark_leaving('b', 1, "a.c de.")
+  expect not may_mark_leaving('a', 0, each(".bc de.", "abc de."))
+}
+
+type Flaw =
+  | second_host
+  | host_of_nothing
+  | course_twice
+  | pin_ignored
+  | not_kept_apart
+  | seated_though_away
 
 fn Flaw.put_in(self, edit saved: Dinner) {
   match self {
@@ -167,6 +205,7 @@ fn Flaw.put_in(self, edit saved: Dinner) {
     :course_twice => saved.plan.courses.push(copy saved.plan.courses[1])
     :pin_ignored => saved.plan.pins = sketched("ab")
     :not_kept_apart => keep_apart(edit saved.plan, 'a', 'b')
+    :seated_though_away => saved.plan.courses[0].away.add(guest('b'))
   }
 }
 
@@ -195,6 +234,7 @@ type PlanEdit =
   | course_count
   | circle
   | apart
+  | away
 
 fn PlanEdit.make_in(self, edit plan: Plan) {
   match self {
@@ -208,6 +248,7 @@ fn PlanEdit.make_in(self, edit plan: Plan) {
     :course_count => plan.courses.truncate(1)
     :circle => add_circle(edit plan, [guest('a'), guest('b')])
     :apart => keep_apart(edit plan, 'b', 'd')
+    :away => plan.courses[0].away.add(guest('f'))
   }
 }
 
