@@ -21,15 +21,17 @@ pub fn seat_the_rest(plan: Plan, course: Course) -> Seating {
   claim if plan.fits(course.seating) { plan.fits(result) }
 
   claim if plan.keeps_apart(course.seating) { plan.keeps_apart(result) }
+  claim if course.leaves_out_the_away(course.seating) { course.leaves_out_the_away(result) }
 
   // It leaves a guest waiting only if there's no place for them, even by moving one whom it seated.
   claim every other: Seating {
-    if plan.fits(other) and plan.keeps_apart(other) { not seats_one_more(course, result, other) }
+    if is_allowed(plan, course, other) { not seats_one_more(course, result, other) }
   }
 
-  // So if nobody is kept apart, it seats everyone, or else fills the room.
-  claim if plan.fits(course.seating) and plan.apart.is_empty() {
-    result.seats.size == min(plan.guests.size, plan.seat_count())
+  // So if nobody is kept apart, it seats everyone who isn't away, or else fills the room.
+  claim if is_allowed(plan, course, course.seating) and plan.apart.is_empty() {
+    result.seats.size
+      == min(plan.guests.keys().count(it => not course.away.has(it)), plan.seat_count())
   }
 
   // No allowed swap of two guests whom it seated would be better.
@@ -41,7 +43,7 @@ pub fn seat_the_rest(plan: Plan, course: Course) -> Seating {
     }
   }
 
-  newcomers = plan.waiting(course.seating)
+  newcomers = plan.waiting(course)
   var outlook = at_fewest_tables(Outlook(plan, course), plan, newcomers)
   swap_while_it_helps(edit outlook, newcomers, :repeats_alone)
   if plan.has_acquaintances() {
@@ -54,13 +56,17 @@ pub fn seat_the_rest(plan: Plan, course: Course) -> Seating {
   outlook = Outlook(plan, Course { ..course, seating: traded })
   free = finish(edit outlook, plan, newcomers)
   proof nobody_else_fits(plan, course, outlook.seating, newcomers, free)
-  proof if plan.fits(course.seating) and plan.apart.is_empty() {
+  proof if is_allowed(plan, course, course.seating) and plan.apart.is_empty() {
     stuck_is_complete(plan, course, outlook.seating, newcomers, free)
-    complete_seating_size(plan, outlook.seating)
+    complete_seating_size(plan, course, outlook.seating)
   }
 
   proof if plan.is_sound_with(course) { no_swap_is_better(outlook, course, newcomers) }
   outlook.seating
+}
+
+spec fn is_allowed(plan: Plan, course: Course, seating: Seating) -> Bool {
+  plan.fits(seating) and plan.keeps_apart(seating) and course.leaves_out_the_away(seating)
 }
 
 // Whether one more guest has a seat, with nobody else moved but one who had none in the course.
@@ -115,7 +121,7 @@ fn at_fewest_tables(start: Outlook, plan: Plan, newcomers: [GuestId]) -> Outlook
       invariant only_moves(newcomers, start.seating, outlook.seating)
       invariant outlook.carries_on_from(start)
 
-      if plan.waiting(outlook.seating).is_empty() { return outlook }
+      if newcomers.all(it => outlook.seating.seats.has(it)) { return outlook }
       free = all_free(plan, outlook.seating)
       at_tables_in_use = free.filter(it => not outlook.seating.guests_at(it.table_id).is_empty())
       if seat_one_more(edit outlook, newcomers, at_tables_in_use) { continue }

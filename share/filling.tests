@@ -207,12 +207,13 @@ test "guests are kept apart, and wait only if moving one newcomer makes no place
     expect plan.fits(seating) and is_peaceful(plan, seating)
     expect was.seats.all((guest, seat) => seating.seat_of(guest) == seat)
 
-    waiting = plan.waiting(seating)
+    after = Course { ..plan.courses[0], seating }
+    waiting = plan.waiting(after)
     is_full = seating.seats.size == plan.seats().size
     expect not has_free_place(plan, seating, waiting)
-    expect making_room.why_waiting(plan, seating).size == if is_full { 0 } else { waiting.size }
+    expect making_room.why_waiting(plan, after).size == if is_full { 0 } else { waiting.size }
     reached = repeats_reunions_and_stays(plan, 0, seating)
-    for mover in plan.waiting(was).filter(it => seating.seats.has(it)) {
+    for mover in plan.waiting(plan.courses[0]).filter(it => seating.seats.has(it)) {
       for seat in plan.seats().filter(it => was.guest_in(it) is none) {
         moved = seating.with_guest_in(mover, seat)
         if seating.guest_in(seat) is none {
@@ -227,7 +228,42 @@ test "guests are kept apart, and wait only if moving one newcomer makes no place
 
 test "the reason for waiting names everyone who's in the way, and nobody else" {
   plan = plan_of(["ab c. d.."], apart: "ea ec ed fc")
-  expect making_room.why_waiting(plan, plan.courses[0].seating) == [
+  expect making_room.why_waiting(plan, plan.courses[0]) == [
     "Guest 5 is left waiting. The only free seats are at Guest 3's or Guest 4's table, and they're kept apart.",
   ]
+}
+
+test "no table is opened for guests who are away, and no reason is given for their having no seat" {
+  var plan = plan_of(["... ... ..."], apart: "ae")
+  plan.courses[0].away = Set.of([GuestId(4), GuestId(5), GuestId(6)])
+  expect table_sizes(filled(plan)) == [3, 0, 0]
+
+  plan = plan_of(["ab."], guest_count: 3, apart: "ac")
+  plan.courses[0].away.add(GuestId(3))
+  expect making_room.why_waiting(plan, plan.courses[0]).is_empty()
+}
+
+// The same plan, as it would be if these guests had never been on the list.
+fn never_listed(take plan: Plan, absent: Set<GuestId>) -> Plan {
+  plan.guests.retain((id, _) => not absent.has(id))
+  plan.apart.retain(it => not absent.has(it.first) and not absent.has(it.second))
+  for edit course in plan.courses {
+    course.away.clear()
+    for id in absent { course.seating = course.seating.without(id) }
+  }
+
+  plan
+}
+
+test "a course is filled just as if those who are away for it weren't on the list" (
+  recipe: Recipe,
+) {
+  drawn = recipe.plan_with_absences()
+  for at in 0..drawn.courses.size {
+    for kept_count in [0, 3, drawn.guests.size] {
+      plan = partly_cleared(drawn, at, kept_count)
+      smaller = never_listed(plan, plan.courses[at].away)
+      expect seat_the_rest(plan, plan.courses[at]) == seat_the_rest(smaller, smaller.courses[at])
+    }
+  }
 }

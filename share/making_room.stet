@@ -3,7 +3,7 @@ part proofs/making_room
 
 import ./free_seats { all_free, is_free }
 import ./outlook { has_peace_at, move_keeps_apart, Outlook }
-import ./plan { Plan }
+import ./plan { Course, Plan }
 import ./seating { GuestId, Seat, Seating }
 import ./trading { only_moves }
 
@@ -129,12 +129,13 @@ fn take_place(edit outlook: Outlook, newcomers: [GuestId], place: Place) {
 }
 
 // A sentence or two for each waiting guest who can't have any of the free seats, if there are some.
-pub fn why_waiting(plan: Plan, seating: Seating) -> List<Text> {
+pub fn why_waiting(plan: Plan, course: Course) -> List<Text> {
+  seating = course.seating
   free = all_free(plan, seating)
   if free.is_empty() { return [] }
   tables = Set.of(free.map(it => it.table_id))
   seats = if free.size == 1 { "The only free seat is" } else { "The only free seats are" }
-  plan.waiting(seating)
+  plan.waiting(course)
     .filter(guest => tables.all(it => plan.bars(seating, guest, it)))
     .map(guest => {
       in_the_way = plan.guests.keys().filter(other => {

@@ -114,12 +114,22 @@ pub fn Plan.known_to(self, guest: GuestId) -> Set<GuestId> {
   }))
 }
 
-pub fn Plan.waiting(self, seating: Seating) -> List<GuestId> {
+// The guests who aren't away for a course.
+pub fn Plan.expected_at(self, course: Course) -> List<GuestId> {
   claim every guest: GuestId {
-    result.has(guest) == (@guests.has(guest) and not seating.seats.has(guest))
+    result.has(guest) == (@guests.has(guest) and not course.away.has(guest))
   }
 
-  @guests.keys().filter(guest => not seating.seats.has(guest))
+  @guests.keys().filter(guest => not course.away.has(guest))
+}
+
+pub fn Plan.waiting(self, course: Course) -> List<GuestId> {
+  claim every guest: GuestId {
+    result.has(guest)
+      == (@guests.has(guest) and not course.away.has(guest) and not course.seating.seats.has(guest))
+  }
+
+  @expected_at(course).filter(guest => not course.seating.seats.has(guest))
 }
 
 pub fn Plan.has_seat(self, seat: Seat) -> Bool {

@@ -132,6 +132,21 @@ pub fn Recipe.plan_with_feuds(self) -> Plan {
   plan
 }
 
+// That plan again, in which guests who aren't pinned miss about one course in four.
+pub fn Recipe.plan_with_absences(self) -> Plan {
+  var plan = @plan_with_feuds(), rng = random.new(@seed ^ 2)
+  unpinned = plan.guests.keys().filter(it => not plan.is_pinned(it))
+  for edit course in plan.courses {
+    for absent in unpinned {
+      if rng.below(4) > 0 { continue }
+      course.away.add(absent)
+      course.seating = course.seating.without(absent)
+    }
+  }
+
+  plan
+}
+
 // Whether no two who are kept apart share a table, found without the code that's being tested.
 pub fn is_peaceful(plan: Plan, seating: Seating) -> Bool {
   plan.apart.all(pair => {

@@ -1,10 +1,11 @@
 // Lemmas about how many guests a filled course has, and the swaps that are left in it.
 part of filling
 
-spec fn is_complete(plan: Plan, seating: Seating) -> Bool {
-  (every guest, _ in plan.guests { seating.seats.has(guest) }) or every seat: Seat {
-    if plan.has_seat(seat) { seating.is_taken(seat) }
-  }
+spec fn is_complete(plan: Plan, course: Course, seating: Seating) -> Bool {
+  (every guest, _ in plan.guests { course.away.has(guest) or seating.seats.has(guest) })
+    or every seat: Seat {
+      if plan.has_seat(seat) { seating.is_taken(seat) }
+    }
 }
 
 proof fn one_more_seat_is_taken(before: Seating, after: Seating, guest: GuestId, seat: Seat) {
@@ -58,7 +59,9 @@ spec fn is_filled(
 ) -> Bool {
   is_stuck(plan, filled, newcomers, free)
     and (every seat: Seat { free.has(seat) == is_free(seat, plan, filled) })
-    and (every guest, _ in plan.guests { course.seating.seats.has(guest) or newcomers.has(guest) })
+    and (every guest, _ in plan.guests {
+      course.seating.seats.has(guest) or course.away.has(guest) or newcomers.has(guest)
+    })
     and every guest, _ in course.seating.seats { filled.seats.has(guest) }
 }
 
@@ -71,15 +74,13 @@ proof fn nobody_else_fits(
 ) {
   require is_filled(plan, course, filled, newcomers, free)
   claim every other: Seating {
-    if plan.fits(other) and plan.keeps_apart(other) { not seats_one_more(course, filled, other) }
+    if is_allowed(plan, course, other) { not seats_one_more(course, filled, other) }
   }
 
   prove every other: Seating {
     every guest: GuestId {
       every mover: GuestId {
-        if plan.fits(other) and plan.keeps_apart(other) {
-          not makes_place(course, filled, other, guest, mover)
-        }
+        if is_allowed(plan, course, other) { not makes_place(course, filled, other, guest, mover) }
       }
     }
   } by {
@@ -97,22 +98,24 @@ proof fn stuck_is_complete(
   free: [Seat],
 ) {
   require is_filled(plan, course, filled, newcomers, free), plan.apart.is_empty()
-  claim is_complete(plan, filled)
+  claim is_complete(plan, course, filled)
 
   making_room.strangers_all_fit(plan, filled, newcomers, free)
 }
 
-proof fn complete_seating_size(plan: Plan, filled: Seating) {
-  require plan.fits(filled), is_complete(plan, filled)
-  claim filled.seats.size == min(plan.guests.size, plan.seat_count())
+proof fn complete_seating_size(plan: Plan, course: Course, filled: Seating) {
+  require plan.fits(filled), course.leaves_out_the_away(filled), is_complete(plan, course, filled)
+  claim filled.seats.size
+    == min(plan.guests.keys().count(it => not course.away.has(it)), plan.seat_count())
 
+  expected = plan.guests.keys().filter(it => not course.away.has(it))
   (seated, taken, room) =
     (filled.seats.keys(), filled.seats.values(), seats_of(plan, plan.tables.keys()))
   each_seat_once(plan, plan.tables.keys())
-  pigeonhole(seated, it => it, plan.guests.keys())
+  pigeonhole(seated, it => it, expected)
   pigeonhole(taken, it => it, room)
-  if every guest, _ in plan.guests { filled.seats.has(guest) } {
-    pigeonhole(plan.guests.keys(), it => it, seated)
+  if every guest in expected { filled.seats.has(guest) } {
+    pigeonhole(expected, it => it, seated)
   } else {
     pigeonhole(room, it => it, taken)
   }
@@ -122,7 +125,7 @@ proof fn no_swap_is_better(outlook: Outlook, course: Course, newcomers: [GuestId
   require outlook.is_accurate(),
     outlook.course_id == course.id,
     outlook.has_no_helpful_swap(newcomers, :all_three)
-  require every guest, _ in outlook.plan.guests {
+  require every guest, _ in outlook.seating.seats {
     course.seating.seats.has(guest) or newcomers.has(guest)
   }
 

@@ -126,7 +126,7 @@ view WaitingList(here: room) {
   // What "Seat them for me" last came to. It's explained for as long as the course stays that way.
   var filled: Seating? = none
   live reasons = if @filled == here.course.seating {
-    why_waiting(here.plan, here.course.seating)
+    why_waiting(here.plan, here.course)
   } else {
     []
   }

@@ -11,7 +11,7 @@ import ./guest_picker { by_name }
 pub view PrintSection(board: Board) {
   live plan = board.plan
   live unfinished =
-    @plan.courses.filter(it => not @plan.waiting(it.seating).is_empty()).map(it => Text(it.name))
+    @plan.courses.filter(it => not @plan.waiting(it).is_empty()).map(it => Text(it.name))
   var is_by_table = false
 
   <div class="stack">

@@ -31,7 +31,7 @@ pub helper room(shown_board: Board, shown_course: Course) {
   pub live suggestion: Swap? = if @may_arrange { @outlook.suggestion(@plan) } else { none }
   pub live tallies = Map.of(@plan.guests.keys(), id => (id, tally.of_guest(@plan, id)))
   live known = known_before(@plan)
-  pub live waiting = @plan.waiting(@course.seating)
+  pub live waiting = @plan.waiting(@course)
 
   // The guest who was clicked, unless the organizer has since removed them.
   pub live chosen: GuestId? = if @picked is some(id) and @plan.guests.has(id) { id } else { none }
