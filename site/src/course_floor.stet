@@ -48,6 +48,7 @@ pub view CourseFloor(board: Board, course: Course, repeated: [Pair]) {
         />
       }
       if not @here.waiting.is_empty() { <WaitingList here={@here}/> }
+      if not course.away.is_empty() { <AwayList here={@here}/> }
       if not @pairs.is_empty() {
         <section class="card stack pairs repeats">
           <h3>"Together more than once"</h3>
@@ -154,6 +155,17 @@ view WaitingList(here: room) {
     }
     <div class="queue">
       for guest in here.waiting { <GuestButton here={here} guest={guest}/> }
+    </div>
+  </section>
+}
+
+view AwayList(here: room) {
+  live guests = here.plan.guests.keys().filter(it => here.course.away.has(it))
+
+  <section class="card stack away">
+    <h3>"Away ({@guests.size})"</h3>
+    <div class="queue">
+      for guest in @guests { <GuestButton here={here} guest={guest}/> }
     </div>
   </section>
 }

@@ -30,6 +30,7 @@ pub view GuestBar(here: room, guest: GuestId) {
             </span>
           }
           if here.plan.is_pinned(guest) { " · Pinned for the evening" }
+          if here.course.away.has(guest) { " · Away for {here.course.name}" }
           if not @note.is_blank() { " · {@note}" }
         </p>
       </div>
@@ -49,7 +50,13 @@ pub view GuestBar(here: room, guest: GuestId) {
         <div>
           <dt>{course.name}</dt>
           <dd>
-            if company.is_empty() { "Nobody yet" } else { {company.join(", ")} }
+            if course.away.has(guest) {
+              "Away"
+            } else if company.is_empty() {
+              "Nobody yet"
+            } else {
+              {company.join(", ")}
+            }
           </dd>
         </div>
       }

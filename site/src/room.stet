@@ -64,6 +64,10 @@ pub helper room(shown_board: Board, shown_course: Course) {
       return toasts.show(@plan.pinned_notice(guest), kind: :warning)
     }
 
+    if @course.away.has(guest) {
+      return toasts.show(@plan.away_notice(@course, guest), kind: :warning)
+    }
+
     if @plan.pins.guest_in(seat) is some(pinned) {
       return toasts.show(@plan.pinned_notice(pinned), kind: :warning)
     }

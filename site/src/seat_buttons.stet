@@ -1,4 +1,4 @@
-// The seats round a table, and the guests who are waiting for one.
+// The seats round a table, and the guests who are waiting for one or are away.
 import icons { Icon }
 import ../../share/seating { GuestId, Seat }
 import ./room { room }
@@ -85,6 +85,7 @@ pub view GuestButton(here: room, guest: GuestId) {
 // allowed.
 view Effect(here: room, seat: Seat) {
   mover = here.mover else return
+  if here.course.away.has(mover) { return }
   is_same_table = here.course.seating.seat_of(mover)?.table_id == seat.table_id
 
   if is_same_table or here.plan.pins.guest_in(seat) is not none { return }

@@ -15,7 +15,8 @@ pub view SeatingSection(board: Board, edit asked_for: Int?) {
     for call in Server.seats.arrange.pending {
       wanted = Seating.checked(call.args.wanted) else continue
       if call.args.id != board.id or not moved.fits(wanted) { continue }
-      if edit moved.courses.first_where(it => it.id == call.args.course_id) is some(course) {
+      if edit moved.courses.first_where(it => it.id == call.args.course_id) is some(course)
+          and course.leaves_out_the_away(wanted) {
         course.seating = wanted
       }
     }
@@ -65,7 +66,7 @@ view CourseLabel(board: Board, course: Course, repeated: [Pair]) {
       }
     </span>
     <span class="progress">
-      "{course.seating.seats.size} of {board.plan.guests.size} seated"
+      "{course.seating.seats.size} of {board.plan.expected_at(course).size} seated"
       if @pair_count > 0 {
         <span class="danger">" · {@pair_count.with_noun("repeated pair", "repeated pairs")}"</span>
       }
