@@ -236,8 +236,8 @@ pub fn Plan.only_reseats(self, earlier: Plan, course_id: CourseId) -> Bool {
 }
 
 // Whether a course is still seated as it was in an earlier plan, as far as this plan's guests,
-// tables, pins and those who are kept apart or away allow. That's true of one that has been added or
-// removed since.
+// tables, pins and those who are kept apart or away allow. That's true of one that has been added
+// or removed since.
 pub fn Plan.leaves_alone(self, earlier: Plan, course_id: CourseId) -> Bool {
   if not earlier.has_course(course_id) { return true }
   @courses.all(now => {
@@ -271,12 +271,13 @@ fn Plan.has_to_move(self, was: Seating, guest: GuestId) -> Bool {
       and (not @has_seat(seat) or @pins.guest_in(seat) is not none))
 }
 
-// An earlier seating, as Undo or Redo brings it back. Neither of two guests who are kept apart has
-// the better right to a table, unless they're pinned there.
-pub fn Plan.brought_up_to_date(self, earlier: Seating) -> Seating {
+// An earlier seating of a course, as Undo or Redo brings it back. Neither of two guests who are
+// kept apart has the better right to a table, unless they're pinned there.
+pub fn Plan.brought_up_to_date(self, course: Course, earlier: Seating) -> Seating {
   claim if @fits(@pins) { @fits(result) and @keeps_pins(result) }
   claim if @fits(@pins) and @keeps_apart(@pins) { @keeps_apart(result) }
-  claim if @refitted(earlier) returns fitted {
+  claim if course.leaves_out_the_away(@pins) { course.leaves_out_the_away(result) }
+  claim if @refitted(course, earlier) returns fitted {
     every guest: GuestId {
       result.seats.get(guest)
         == if not @pins.seats.has(guest) and any other: GuestId {
@@ -289,7 +290,7 @@ pub fn Plan.brought_up_to_date(self, earlier: Seating) -> Seating {
     }
   }
 
-  seating = @refitted(earlier)
+  seating = @refitted(course, earlier)
   Seating {
     seats: seating.seats.filter(
       (guest, seat) => @is_pinned(guest) or not @bars(seating, guest, seat.table_id)
@@ -297,23 +298,32 @@ pub fn Plan.brought_up_to_date(self, earlier: Seating) -> Seating {
   }
 }
 
-// An earlier seating, with just the changes that this plan's guests, tables and pins force on it.
-fn Plan.refitted(self, earlier: Seating) -> Seating {
+// An earlier seating, with just the changes that this plan's guests, tables and pins force on it,
+// and without those who are away.
+fn Plan.refitted(self, course: Course, earlier: Seating) -> Seating {
   claim if @fits(@pins) { @fits(result) and @keeps_pins(result) }
+  claim if course.leaves_out_the_away(@pins) { course.leaves_out_the_away(result) }
   claim every guest, _ in @guests {
-    result.seats.get(guest) == earlier.seats.get(guest) or @has_to_move(earlier, guest)
+    result.seats.get(guest) == earlier.seats.get(guest)
+      or @has_to_move(earlier, guest)
+      or course.away.has(guest)
   }
 
   var seating = Seating {
-    seats: earlier.seats.filter((guest, seat) => @guests.has(guest) and @has_seat(seat)),
+    seats: earlier.seats.filter(
+      (guest, seat) => @guests.has(guest) and not course.away.has(guest) and @has_seat(seat)
+    ),
   }
 
   pinned = @pins.seats.keys()
   for at, guest in pinned {
     invariant if @fits(@pins) { @fits(seating) }
+    invariant if course.leaves_out_the_away(@pins) { course.leaves_out_the_away(seating) }
     invariant every done in pinned[..at] { seating.seats.get(done) == @pins.seats.get(done) }
     invariant every it, _ in @guests {
-      seating.seats.get(it) == earlier.seats.get(it) or @has_to_move(earlier, it)
+      seating.seats.get(it) == earlier.seats.get(it)
+        or @has_to_move(earlier, it)
+        or course.away.has(it)
     }
 
     seating = seating.with_guest_in(guest, @pins.seats[guest])

@@ -155,13 +155,26 @@ pub fn is_peaceful(plan: Plan, seating: Seating) -> Bool {
   })
 }
 
+fn brought_back(plan: Plan, earlier: Seating) -> Seating {
+  plan.brought_up_to_date(plan.courses[0], earlier)
+}
+
 test "a seating comes back without the unpinned guests of each pair who would share a table" {
   earlier = sketched("abc def")
-  expect plan_of(["... ..."], apart: "ab bc ad").brought_up_to_date(earlier) == sketched("... def")
-  expect plan_of(["a.. ..."], pins: "a", apart: "ab").brought_up_to_date(earlier)
-    == sketched("a.c def")
+  expect brought_back(plan_of(["... ..."], apart: "ab bc ad"), earlier) == sketched("... def")
+  expect brought_back(plan_of(["a.. ..."], pins: "a", apart: "ab"), earlier) == sketched("a.c def")
 
   // A new pin takes d to b's table, and sends a to e's.
-  expect plan_of(["d.. ..."], pins: "d", apart: "db ae").brought_up_to_date(earlier)
+  expect brought_back(plan_of(["d.. ..."], pins: "d", apart: "db ae"), earlier)
     == sketched("d.c ..f")
+}
+
+test "a seating comes back without a guest who's away, who then costs nobody else their seat" {
+  var plan = plan_of(["... ..."], apart: "ab")
+  plan.courses[0].away.add(guest('a'))
+  expect brought_back(plan, sketched("abc def")) == sketched(".bc def")
+
+  // They aren't sent to the seat that a newly pinned guest leaves, either.
+  plan.pins = sketched("d")
+  expect brought_back(plan, sketched("abc def")) == sketched("dbc .ef")
 }

@@ -1,6 +1,6 @@
 // These scenes arrange a course for which guests are away.
 import calls { Edit }
-import test_tabs { BrowserTab, css }
+import test_tabs { BrowserTab, css, role }
 import server/scenarios { becomes_true, wait }
 import ./courses
 import ./guests
@@ -121,5 +121,33 @@ test "no table is opened for those who are away, and they follow a course that's
     wait(2s)
     expect tab.texts(css(".course-name"))[0] == "Port" and party.away() == ["abc", "", "", ""]
     expect waiting_and_away(tab) == ([], ["Ada", "Ben", "Cy"]) and counts(tab)[0] == "3 of 3 seated"
+  })
+}
+
+test "Undo and Redo bring a seating back without a guest who has been marked as away since" {
+  play(() => {
+    (party, bo) = party_and_bo()
+    tab = party.open(bo, "seating")
+    for button in ["Dot", "Unseat", "Ada", "Cy"] { tab.click(button) }
+    expect party.sketches()[1] == "cb. aef"
+    party.mark_away('d', "Main")
+    wait(2s)
+    for _ in 0..2 { tab.click(role(:button, name: "Undo")) }
+    expect party.sketches()[1] == "ab. cef" and waiting_and_away(tab) == ([], ["Dot"])
+    expect tab.is_disabled(role(:button, name: "Undo")) and not tab.has_text(css("body"), refusal)
+    for _ in 0..2 { tab.click(role(:button, name: "Redo")) }
+    expect party.sketches()[1] == "cb. aef"
+  })
+}
+
+test "Redo makes the rest of a move that had seated a guest who's now away" {
+  play(() => {
+    (party, bo) = party_and_bo()
+    tab = party.open(bo, "seating")
+    for button in ["Dot", "Unseat", "Dot", "Cy", "Undo"] { tab.click(button) }
+    party.mark_away('d', "Main")
+    wait(2s)
+    tab.click("Redo")
+    expect party.sketches()[1] == "ab. .ef" and waiting_and_away(tab) == (["Cy"], ["Dot"])
   })
 }

@@ -119,7 +119,7 @@ pub helper room(shown_board: Board, shown_course: Course) {
 
   // The organizer may have changed the rest of the plan since, without touching this course.
   fn return_to(earlier: Seating, steps: History) {
-    wanted = @plan.brought_up_to_date(earlier)
+    wanted = @plan.brought_up_to_date(@course, earlier)
     remember(wanted, steps)
     save(wanted)
   }
