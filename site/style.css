@@ -16,7 +16,7 @@
 
 /* A dialog that's opened from a table's cell would otherwise inherit these from it. */
 dialog { text-align: start; white-space: normal }
-dialog h2 { font: 600 1.3rem var(--font-heading) }
+dialog h2 { font: 600 1.3rem var(--font-heading); overflow-wrap: anywhere }
 dialog [role=combobox] { width: 100% }
 
 .reunion { color: var(--reunion) }

@@ -186,6 +186,34 @@ fn is_on_a_phone(box: test_tabs.BoundingBox) -> Bool {
   box.x >= 0.0 and box.x + box.width <= 360.0 and box.y >= 0.0 and box.y + box.height <= 640.0
 }
 
+test "a guest with the longest name is marked as away for eight courses on a phone" {
+  set_time_limit(3m)
+  section = each("guests", "seating")
+  play(() => {
+    party = banquet()
+    seat_a_pair(party)
+    lengthen_names(party)
+    (tab, name) = (party.open(party.organizer, section), "Montgomery".repeat(6))
+    tab.resize(360, 640)
+    if section == "seating" {
+      tab.click(css(".floor .name", text: name))
+    } else {
+      tab.type("Search", "Mont")
+    }
+
+    tab.click("Say when {name} is away")
+    for number in 1..=8 { tab.click(css(".away-form label:nth-of-type({number})")) }
+
+    frame = css("dialog:has(.away-form)")
+    expect is_on_a_phone(tab.bounding_box(frame)) and not tab.overflows_horizontally(frame)
+    expect tab.count(css(".away-form li")) == 8
+    tab.scroll_by(frame, 0.0, 5000.0)
+    expect is_on_a_phone(tab.bounding_box(css(".away-form footer")))
+    tab.click("Save")
+    expect party.away() == List.filled(8, Text("m")) and not tab.overflows_horizontally(css("html"))
+  })
+}
+
 test "guests with the longest names are kept apart on a phone, in a question about eight courses" {
   set_time_limit(3m)
   play(() => {

@@ -2,6 +2,7 @@
 import icons
 import ../../share/seating { GuestId }
 import ../../share/tally { Tally }
+import ./away_form { AwayButton }
 import ./layout { IconButton }
 import ./pin_forms { PinButton }
 import ./room { room }
@@ -41,6 +42,7 @@ pub view GuestBar(here: room, guest: GuestId) {
       }
       if here.board.is_organizer {
         <PinButton board={here.board} guest={guest} offered={@seat}/>
+        <AwayButton board={here.board} guest={guest}/>
       }
       <IconButton icon={icons.x} label="Done" on.click={here.choose(none)}/>
     </div>

@@ -6,6 +6,7 @@ import ../../share/plan { Guest, Plan }
 import ../../share/seating { GuestId }
 import ../../share/tally { Tally }
 import ../../src/dinners { Board }
+import ./away_form { AwayButton }
 import ./guest_evening { EveningDialog }
 import ./guest_forms { GuestButtons, NewGuestsForm }
 import ./pin_forms { PinButton }
@@ -69,6 +70,7 @@ view GuestTable(board: Board) {
         "actions" => {
           <div class="changes">
             <PinButton board={board} guest={row.id}/>
+            <AwayButton board={board} guest={row.id}/>
             <GuestButtons id={board.id} guest_id={row.id} saved={row.guest}/>
           </div>
         }
@@ -102,7 +104,7 @@ fn columns_for(board: Board) -> List<data_table.Column> {
   }
 
   if board.is_organizer {
-    columns.push(data_table.actions_column("Changes", width: 128))
+    columns.push(data_table.actions_column("Changes", width: 164))
   }
 
   columns

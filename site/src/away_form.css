@@ -1,0 +1,3 @@
+.away-form { overflow-wrap: anywhere }
+p { margin: 0 }
+ul { margin: 0.25rem 0 0; padding-inline-start: 1.1rem }

@@ -1,0 +1,130 @@
+// In these scenes, the organizer says which courses a guest misses.
+import calls { Seen }
+import test_tabs { BrowserTab, css }
+import server/scenarios { wait }
+import ./courses
+import ./dinners
+import ./main { play }
+import ./party { party_and_bo }
+import ./people { invited }
+
+with scenarios, test_tabs
+
+const as_seated: List<Text> = ["abc def", "abd cef", "aeb cf."]
+
+fn tick(tab: BrowserTab, course_name: Str) { tab.click(css(".away-form label", text: course_name)) }
+
+fn losses(tab: BrowserTab) -> List<Text> { tab.texts(css(".away-form li")) }
+
+test "the organizer is told which seats a guest gives up, and nothing changes until they save" {
+  button = each("Cancel", "Save")
+  play(() => {
+    (party, _) = party_and_bo()
+    tab = party.open(party.organizer, "guests")
+    tab.click("Say when Ben is away")
+    expect tab.has_text(
+      css(".away-form"),
+      "They give up their seat in each course that you tick, even if it has a host.",
+    )
+    expect losses(tab) == []
+    for name in ["Dessert", "Starter", "Main", "Starter"] { tick(tab, name) }
+    expect losses(tab) == ["Main, hosted by bo (Table 1, seat 2)", "Dessert (Table 1, seat 3)"]
+    expect party.sketches() == as_seated
+
+    tab.click(button)
+    expect tab.count(css(".away-form")) == 0
+    if button == "Save" {
+      expect party.sketches() == ["abc def", "a.d cef", "ae. cf."]
+        and party.away() == ["", "b", "b"]
+    } else {
+      expect party.sketches() == as_seated and party.away() == ["", "", ""]
+      tab.click("Say when Ben is away")
+      expect losses(tab) == []
+    }
+  })
+}
+
+test "it's taken back from the seating plan, where a host isn't offered it" {
+  play(() => {
+    (party, bo) = party_and_bo()
+    party.mark_away('b', "Starter Main")
+    (tab, hosts_tab) = (party.open(party.organizer, "seating"), party.open(bo, "seating"))
+    for it in [tab, hosts_tab] { it.click("Ben") }
+    expect not hosts_tab.is_visible("Say when Ben is away")
+    expect not party.open(bo, "guests").is_visible("Say when Ben is away")
+
+    tab.click("Say when Ben is away")
+    tick(tab, "Starter")
+    tab.click("Save")
+    expect party.away() == ["", "b", ""] and tab.texts(css(".waiting .name")) == ["Ben"]
+  })
+}
+
+test "a seat that a host gives the guest while the form is open is added to what they'd give up" {
+  play(() => {
+    (party, bo) = party_and_bo()
+    bo.send(party.arranging("Main", "ab. cef"))
+    tab = party.open(party.organizer, "guests")
+    tab.click("Say when Dot is away")
+    tick(tab, "Main")
+    expect losses(tab) == []
+    bo.send(party.arranging("Main", "abc def"))
+    wait(2s)
+    expect losses(tab) == ["Main, hosted by bo (Table 2, seat 1)"]
+    tab.click("Save")
+    expect party.sketches()[1] == "abc .ef"
+  })
+}
+
+test "the organizer is told why it can't be saved" {
+  is_locked = each(false, true)
+  play(() => {
+    (party, _) = party_and_bo()
+    party.pin('a', 1, 1)
+    party.organizer.send(Server.dinners.set_locked(party.id, is_locked))
+    tab = party.open(party.organizer, "guests")
+    tab.click(if is_locked { "Say when Ben is away" } else { "Say when Ada is away" })
+    tick(tab, "Main")
+    tab.click("Save")
+    expect tab.is_visible(
+      if is_locked {
+        "The plan is locked. An organizer has to unlock it first."
+      } else {
+        "Ada is pinned, and keeps one seat all evening. Unpin them first."
+      }
+    )
+
+    expect party.sketches() == as_seated and party.away() == ["", "", ""]
+  })
+}
+
+test "the rest can be saved if a course that's ticked is removed while the form is open" {
+  play(() => {
+    (party, _) = party_and_bo()
+    tab = party.open(party.organizer, "guests")
+    tab.click("Say when Ben is away")
+    for name in ["Main", "Dessert"] { tick(tab, name) }
+    party.organizer.send(Server.courses.remove(party.id, Seen.of(party.course("Dessert"))))
+    wait(2s)
+    tab.click("Save")
+    expect party.away() == ["", "b"]
+  })
+}
+
+test "a form that was opened earlier doesn't undo another organizer's change unnoticed" {
+  play(() => {
+    (party, _) = party_and_bo()
+    tab = party.open(invited("olga", :organizer).0, "guests")
+    tab.click("Say when Ben is away")
+    tick(tab, "Starter")
+    party.mark_away('b', "Dessert")
+    wait(2s)
+    tab.click("Save")
+    expect party.away() == ["", "", "b"] and tab.has_text(css(".away-form"), "That wasn't saved")
+
+    tab.click("Use theirs")
+    tick(tab, "Starter")
+    tab.click("Save")
+    expect party.away() == ["b", "", "b"]
+  })
+}
