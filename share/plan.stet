@@ -70,6 +70,12 @@ pub fn Plan.seat_name(self, seat: Seat) -> Text {
   "{@table_name(seat.table_id)}, seat {seat.number}"
 }
 
+// Where a guest is for a course, or none if they're waiting for a seat.
+pub fn Plan.whereabouts(self, course: Course, guest: GuestId) -> Text? {
+  if course.away.has(guest) { return "Away" }
+  course.seating.seat_of(guest).map(it => @seat_name(it))
+}
+
 pub fn Plan.pinned_notice(self, guest: GuestId) -> Text {
   "{@guest_name(guest)} is pinned, and keeps one seat all evening."
 }

@@ -112,3 +112,25 @@ test "the longest list fits in a call, and the organizer is told if a paste does
     expect party.plan().guests.size == 200
   })
 }
+
+test "the list says which courses a guest is away for, even if they have no seat yet"
+    with test_tabs {
+  play(() => {
+    party = seated_party()
+    party.organizer.send(Server.guests.add(party.id, "Gus\nHal\nIvy"))
+    party.mark_away('d', "Dessert")
+    party.mark_away('g', "Starter")
+    party.mark_away('h', "Starter Main Dessert")
+    tab = party.open(party.host("hana", "Main"), "guests")
+    rows = tab.texts(css("tbody tr"))
+    expect rows[3] == "Dot Table 2 → Table 1 → Away 4 0"
+    expect rows[6..] == [
+      "Gus Away → no seat → no seat 0 0",
+      "Hal Away → Away → Away 0 0",
+      "Ivy Not seated yet 0 0",
+    ]
+    tab.click("Gus")
+    expect tab.texts(css(".sitting h3"))
+      == ["Starter Away", "Main No seat yet", "Dessert No seat yet"]
+  })
+}

@@ -32,6 +32,25 @@ test "the cards, the tables' lists and the spreadsheet all say where each guest 
   })
 }
 
+test "a card and the spreadsheet say “Away”, and there's no warning about that seat" {
+  play(() => {
+    party = seated_party()
+    party.mark_away('d', "Dessert")
+    tab = party.open(party.host("hana", "Main"), "print")
+    expect not tab.has_text(css("main"), "no seat")
+    expect tab.texts(css(".sheet dl"))[3]
+      == "Starter Table 2, seat 1 Main Table 1, seat 3 Dessert Away"
+    tab.click("Spreadsheet")
+    expect tab.downloads()[0].text().replace("\"", "").lines()[4]
+      == "Dot,Table 2, seat 1,Table 1, seat 3,Away"
+
+    // Someone else who's waiting for that course is still warned of.
+    party.seat("Dessert", "aeb c..")
+    expect party.open(party.organizer, "print")
+      .is_visible("Some guests have no seat yet for Dessert.")
+  })
+}
+
 test "the cards are printed without the app's bar above them" {
   play(() => {
     party = seated_party()

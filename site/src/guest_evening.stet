@@ -10,7 +10,7 @@ pub view EveningDialog(plan: Plan, guest: GuestId, on.close) {
 
   <TitledDialog title="{plan.guest_name(guest)} meets {@people}" on.close={on.close()}>
     for at, course in plan.courses {
-      seat = course.seating.seat_of(guest).map(it => plan.seat_name(it)) else "No seat yet"
+      seat = plan.whereabouts(course, guest) else "No seat yet"
       <section class="sitting">
         <h3>"{course.name} " <small class="muted">{seat}</small></h3>
         <div class="row">

@@ -86,9 +86,13 @@ view GuestTable(board: Board) {
 
 fn route_of(plan: Plan, guest: GuestId) -> Text {
   if plan.pins.seat_of(guest) is some(seat) { return plan.seat_name(seat) }
-  seats = plan.courses.map(course => course.seating.seat_of(guest))
-  if seats.all(seat => seat is none) { return "Not seated yet" }
-  seats.map(seat => seat.map(it => plan.table_name(it.table_id)) else "no seat").join(" → ")
+  stops: List<Text?> = plan.courses.map(course => {
+    if course.away.has(guest) { return some(Text("Away")) }
+    course.seating.table_of(guest).map(it => plan.table_name(it))
+  })
+
+  if stops.all(stop => stop is none) { return "Not seated yet" }
+  stops.map(stop => stop else "no seat").join(" → ")
 }
 
 fn columns_for(board: Board) -> List<data_table.Column> {

@@ -65,9 +65,7 @@ view GuestCard(board: Board, guest: GuestId) {
       for course in board.plan.courses {
         <div>
           <dt>{course.name}</dt>
-          <dd>
-            {course.seating.seat_of(guest).map(it => board.plan.seat_name(it)) else "No seat yet"}
-          </dd>
+          <dd>{board.plan.whereabouts(course, guest) else "No seat yet"}</dd>
         </div>
       }
     </dl>
@@ -100,7 +98,7 @@ fn spreadsheet(plan: Plan) -> Text {
   for guest in by_name(plan, plan.guests.keys()) {
     sheet.write_cell(plan.guest_name(guest))
     for course in plan.courses {
-      sheet.write_cell(course.seating.seat_of(guest).map(it => plan.seat_name(it)) else "")
+      sheet.write_cell(plan.whereabouts(course, guest) else "")
     }
 
     sheet.end_row()
