@@ -286,7 +286,7 @@ pub fn Plan.brought_up_to_date(self, course: Course, earlier: Seating) -> Seatin
   claim if @refitted(course, earlier) returns fitted {
     every guest: GuestId {
       result.seats.get(guest)
-        == if not @pins.seats.has(guest) and any other: GuestId {
+        == if not @pins.seats.has(guest) and any other, _ in fitted.seats {
           @are_kept_apart(guest, other) and share_a_table(fitted, guest, other)
         } {
           none
@@ -297,11 +297,21 @@ pub fn Plan.brought_up_to_date(self, course: Course, earlier: Seating) -> Seatin
   }
 
   seating = @refitted(course, earlier)
-  Seating {
+  parted = Seating {
     seats: seating.seats.filter(
       (guest, seat) => @is_pinned(guest) or not @bars(seating, guest, seat.table_id)
     ),
   }
+
+  prove every a: GuestId {
+    every b: GuestId {
+      if @are_kept_apart(a, b) and share_a_table(parted, a, b) {
+        share_a_table(seating, a, b) and @is_pinned(a) and @is_pinned(b)
+      }
+    }
+  }
+
+  parted
 }
 
 // An earlier seating, with just the changes that this plan's guests, tables and pins force on it,

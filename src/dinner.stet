@@ -78,6 +78,9 @@ pub proof fn nobody_who_is_away_has_a_seat(saved: Dinner) {
   claim every course in saved.plan.courses {
     every guest, _ in course.seating.seats { not course.away.has(guest) }
   }
+
+  // Nor are they pinned, which is what Undo and "Start over" count on.
+  claim every course in saved.plan.courses { course.leaves_out_the_away(saved.plan.pins) }
 }
 
 pub fn Dinner.host_of(self, course_id: CourseId) -> Text? {

@@ -100,6 +100,10 @@ fn strike_off(edit plan: Plan, guest_id: GuestId) {
 
   plan.guests.retain((other, _) => other != guest_id)
 
+  prove every at, course in (old plan).courses {
+    if (old plan).fits(course.seating) { plan.fits(plan.courses[at].seating) }
+  }
+
   prove if (old plan).is_sound() { plan.fits(plan.pins) }
   prove if (old plan).is_sound() {
     every course in plan.courses { plan.fits(course.seating) }
