@@ -119,3 +119,13 @@ with running_server():
     assert [len(course["seating"]["seats"]) for course in plan["courses"]] == [198] * 8
     assert [len(circle["guests"]) for _, circle in plan["circles"]] == [199] * 300
     assert len(plan["apart"]) == 299 and sum(len(met) for _, met in plan["met_before"]) == 199 * 198 // 2
+
+    # Everyone but the pinned guest is away for every course.
+    absent = [guest for guest, _ in plan["guests"] if guest != guests[0]]
+    for guest in absent:
+        change = {"was": [], "now": course_ids}
+        assert call("away/set_courses", id=dinner, guest_id=guest, change=change) == course_ids
+
+with running_server():
+    for course in call("dinners/board", id=dinner)["plan"]["courses"]:
+        assert course["away"] == absent and course["seating"]["seats"] == [[guests[0], pin["seat"]]]
