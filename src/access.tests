@@ -6,7 +6,6 @@ import ../share/pinning { Question }
 import ../share/plan { Circle, CourseId, Guest, Name, Table }
 import ./account { joined, signed_in }
 import ./apart
-import ./away
 import ./circles
 import ./courses
 import ./dinners { details }

@@ -162,9 +162,7 @@ fn part(edit plan: Plan, staying: GuestId, yielding: GuestId) {
     }
   }
 
-  prove every at, course in (old plan).courses {
-    plan.forces(course.seating, plan.courses[at])
-  }
+  prove every at, course in (old plan).courses { plan.forces(course.seating, plan.courses[at]) }
 
   prove if (old plan).is_sound() { plan.keeps_apart(plan.pins) }
   prove if (old plan).is_sound() {

@@ -74,7 +74,9 @@ view AwayForm(board: Board, guest: GuestId, on.close) {
 // The seats that saving would cost the guest.
 view Losses(board: Board, guest: GuestId, missed: [Course]) {
   if board.plan.is_pinned(guest) {
-    <p class="alert warning">"{board.plan.pinned_notice(guest)} To miss a course, they have to be unpinned."</p>
+    <p class="alert warning">
+      "{board.plan.pinned_notice(guest)} To miss a course, they have to be unpinned."
+    </p>
     return
   }
 

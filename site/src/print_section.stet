@@ -97,9 +97,7 @@ fn spreadsheet(plan: Plan) -> Text {
   sheet.end_row()
   for guest in by_name(plan, plan.guests.keys()) {
     sheet.write_cell(plan.guest_name(guest))
-    for course in plan.courses {
-      sheet.write_cell(plan.whereabouts(course, guest) else "")
-    }
+    for course in plan.courses { sheet.write_cell(plan.whereabouts(course, guest) else "") }
 
     sheet.end_row()
   }

@@ -85,7 +85,9 @@ pub view GuestButton(here: room, guest: GuestId) {
 // allowed.
 view Effect(here: room, seat: Seat) {
   mover = here.mover else return
+
   if here.course.away.has(mover) { return }
+
   is_same_table = here.course.seating.seat_of(mover)?.table_id == seat.table_id
 
   if is_same_table or here.plan.pins.guest_in(seat) is not none { return }
