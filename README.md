@@ -18,46 +18,52 @@ Open http://127.0.0.1:8081, sign in as that admin, and plan a dinner. Invite the
 
 ## What's proved, and what's tested
 ### Proved, by `stet prove --thorough`
-A proof is about calls that return, so it doesn't rule out a panic, or a search that never ends.
+Four limits apply to all of these, and each group adds its own.
+- A proof is about calls that return, so it doesn't rule out a panic, or a search that never ends.
+- The proofs trust Stet's store, its live updates, and its sign-in to say who is calling. Which roles count as organizers is only tested.
+- None covers the page. That it shows the right plan, figures and questions, and sends what a person chose, is only tested.
+- They say what an organizer's change can't do, and seldom what it must. Which changes are refused, and that the others do what was asked, is only tested, unless it's listed below. So is that a pin, a pair kept apart, an absence or a lock lasts until an organizer removes it.
 
-**Saved changes,** for every mutation (src/state.stet):
+**Every saved change** (src/state.stet):
 - Someone who isn't an organizer can change nothing about a dinner but the seating of the course that they host.
-- No one change moves a guest in a course that someone else hosts, not even an organizer's, unless that guest is pinned or struck off, or their seat is removed or has someone pinned to it, or they're left waiting with someone they're kept from at the table that they had, or they lose their seat by being away for it. An organizer can still remove the course, take it back, or rearrange it by pinning guests, keeping them apart or marking them as away, and then lifting that.
-- Each pinned guest has their pinned seat in every course, and only listed guests are seated, in seats that exist.
+- In a course that someone else hosts, even an organizer's change moves a guest only if:
+  - they're pinned, struck off, or away for that course;
+  - their seat is removed, or has someone pinned to it; or
+  - they're left waiting, and someone they're kept from is at the table that they had.
+
+  This is about one change at a time. An organizer can still remove the course or take it back, or rearrange it by pinning guests and then unpinning them, for instance.
+- Each pinned guest has their pinned seat in every course.
+- Only listed guests are seated, and only in seats that exist.
 - Two guests who are kept apart share no table in any course, and aren't pinned at one.
 - A guest who's away for a course has no seat in it, and isn't pinned.
 - Each course has an id of its own and at most one host, and each host's course exists.
-- A locked plan doesn't change, nor what's brought into it, and its dinner isn't deleted.
+- A locked dinner isn't deleted, and its plan doesn't change, nor what's brought into it. Its name, date, place and hosts still can.
+- Nobody has two seats in a course, or hosts two courses. The saved types can't express either.
 
-These trust Stet's store, and its sign-in to say who is calling. Which roles count as organizers is only tested. Nobody can have two seats in a course, or host two courses, because the saved types can't express it.
+**Arranging a course** (src/access.stet, src/seats.stet). Three checks are proved to pass exactly when they should. That a move goes through them, and is then saved, is only tested.
+- Who may arrange it: its host, or an organizer if it has no host, and nobody while the plan is locked.
+- Which seating goes in, just as it was sent: one that keeps the pins, keeps guests apart, has only real guests and seats, has nobody who's away, and puts no two in one seat. The course must also still be as the host saw it.
+- Whether a suggested swap still helps: one that was offered for its repeats has to lower them. One that was offered for its reunions has to lower those, and add no repeat.
 
-**Arranging a course** (src/access.stet, src/seats.stet):
-- A caller may arrange it exactly when the plan is unlocked, and they host the course, or they're an organizer and nobody does.
-- Their seating goes into the plan, as it was sent, exactly when the course is as they saw it, and the seating keeps the pins, has only real guests and seats, has nobody who's away, and puts no two guests in one seat, and no two who are kept apart at one table.
-- The further check on a suggestion passes exactly when the dinner's repeats have fallen, or if it was offered for its reunions, when those have fallen and the repeats haven't risen.
-
-That the two mutations make all of those checks and save the result is only tested. So is that an organizer's valid changes are accepted, and do what was asked.
-
-**Pinning** (src/pins.stet, share/pinning.stet):
-- A pin leaves every seated guest who wasn't pinned where they were, unless the call agreed to that very move: the course, the guest, and their new seat or its loss.
-- A pin that isn't refused is saved exactly when the call agreed to all of its moves and no others. Otherwise no dinner changes, and the reply is a question with just the moves that it would make.
-- A question's counts of repeats and reunions are what a recount of the plan would find, without the pin and with it.
-
-The server can't know what a person saw. That the page shows the question, and sends its moves only once the organizer agrees, is only tested. So are the question's names and order, which pins are refused, and all of the question that "Start over" asks.
+**Pinning** (src/pins.stet, share/pinning.stet). Here and in the next group, to have *agreed* is to have sent that answer. The server can't know what a person saw.
+- A pin takes an unpinned guest from their seat only if the organizer agreed to that very move: the course, the guest, and where they'd go.
+- A pin that isn't refused is saved exactly when the organizer agreed to all of its moves and no others. Otherwise nothing changes, and they're asked about just the moves that it would make.
+- The question's repeats and reunions are what a recount would find, without the pin and with it. Its names and their order are only tested.
 
 **Keeping apart** (src/apart.stet):
-- A call that isn't refused is saved exactly when it agreed to all the courses in which the two share a table, and no others. Otherwise no dinner changes, and the reply is a question with just those courses.
-- When it's saved, the two are kept apart, and nobody has moved but the one who gives way. They aren't pinned if they lose a seat, and lose only seats in the courses that were agreed to.
-
-That the page shows that question, which calls are refused, and that a pair stay apart until that's lifted or one is struck off, is only tested.
+- If it isn't refused, it's saved exactly when the organizer agreed to all the courses in which the two share a table, and no others. Otherwise nothing changes, and they're asked about just those courses.
+- Once it's saved, the two are kept apart. Only the one who gives way loses a seat, only in those courses, and never if they're pinned. Nobody else moves.
 
 **Being away** (src/away.stet):
-- Once a call is saved, the guest is away for just the courses that its reply lists, and nobody else's absences have changed.
-- That guest has no seat in those courses, and is where they were in the others. Nobody else has moved.
+- Marking a guest as away takes their seat in the courses that they miss, and leaves them where they were in the others. Taking it back seats nobody.
+- Nobody else moves, and nobody else's absences change.
+- That the courses they miss are the ones that the organizer ticked is only tested.
 
-That those are the courses that the organizer ticked, that they're shown the seats first, which calls are refused, and that an absence lasts until it's taken back or the guest is struck off, is only tested.
+**Privacy** (src/privacy.stet, src/dinners.stet):
+- Someone who isn't an organizer learns nothing about a dinner that they don't host, not even that it exists, from the replies or refusals to any series of calls. That says nothing of how long a reply takes.
+- The exception is a dinner that an organizer brings in. Hosts are then sent the pairs who met there, and nothing else of it. That those are the right pairs, in an order that tells nothing, is only tested.
 
-**Privacy** (src/privacy.stet): whatever a member calls, and however often, no reply or refusal depends on a dinner that they don't host, or on whether it exists. That covers the exports that are listed there, and the compiler refuses any other that opens a dinner without an organizer, though not one that only counts the dinners or looks for an id. It says nothing of timing, and trusts Stet's live updates to send only those replies. The pairs who met at a dinner that's brought in become part of this one's plan, and a dinner's screen is sent nothing else that's kept of it (src/dinners.stet). That those are the right pairs, in an order that tells nothing, is only tested. That members are refused the organizers' exports, and visitors all but joining, signing in and resetting a password, is only tested.
+The proof covers the calls that privacy.stet lists. The compiler refuses any other that opens a dinner without an organizer, but would allow one that only counts the dinners or looks for an id. It's only tested that members are refused the organizers' calls, and that visitors can only join, sign in and reset a password.
 
 **Counting** (share/tally.stet):
 - A guest's meetings are the different guests that they share a table with, and every further sharing is one of their repeats.
@@ -65,14 +71,26 @@ That those are the courses that the organizer ticked, that they're shown the sea
 - The dinner's meetings, repeats and reunions are half of all the guests' together.
 - The list of repeated pairs has each pair who share a table more than once, just once, and no others.
 
-**Help for a host,** for any plan that the server can have saved (share/outlook.stet, filling.stet, making_room.stet, plan.stet and stays.stet):
-- What a move is said to do to the repeats and the reunions is what a recount of the whole dinner would find. It's said to be allowed exactly when it leaves no two who are kept apart at one table.
-- A suggested swap never names a pinned guest, joins two who are kept apart, or adds a repeat. It lowers the repeats or the reunions, and changes each by just as many as it says. No other allowed swap of two seated, unpinned guests is better, going by repeats, then reunions and then stays. There's a suggestion whenever such a swap would save a repeat, or a reunion without adding a repeat.
-- "Seat them for me" never moves a guest who already had a seat. It uses seats that exist, with no two guests in one, keeps guests apart, and seats nobody who's away. It leaves a guest waiting only if there's no place for them, even by moving one guest whom it seated, so with nobody kept apart it seats everyone who isn't away or fills the room. It leaves no allowed swap among the guests it seated that would be better. Which tables it opens, which whole tables it trades, how few reunions it reaches, and the reason it gives for a guest's waiting, are only tested.
-- A seating that Undo or Redo brings back keeps the pins, keeps guests apart, has nobody who's away, and has only real guests and seats. It differs from the earlier one only for guests who are away or have to move, and for the unpinned guests of each pair who are kept apart and would share a table, who wait. Which earlier one it is, and where a displaced guest ends up, is only tested.
-- The tables at which a guest would stay are exactly those that they have in the course before or after, and a pinned guest has none.
+The rest holds for any plan that the server can have saved. *Better* means fewer repeats, then fewer reunions, and then fewer stays. An *allowed swap* is of two seated, unpinned guests, and joins no two who are kept apart.
 
-The last two groups stop at share/. That the page passes in the right plan, and shows or sends what comes back, is only tested.
+**Moves and suggestions** (share/outlook.stet, stays.stet):
+- What a move is said to do to the repeats and the reunions is what a recount of the whole dinner would find.
+- A move is said to join two guests who are kept apart exactly when it would.
+- A guest counts as staying exactly when they have the same table in the course before or after, and aren't pinned.
+- The suggestion is an allowed swap, and no other is better. It lowers the repeats, or else lowers the reunions and adds no repeat, and changes each by just what it says.
+- There's a suggestion whenever an allowed swap would do that. Moving a guest to an empty seat isn't considered.
+
+**"Seat them for me"** (share/filling.stet, making_room.stet):
+- It never moves a guest who already had a seat.
+- It uses seats that exist, with no two guests in one, keeps guests apart, and seats nobody who's away.
+- If nobody is kept apart, it seats everyone who isn't away, or fills the room.
+- Otherwise, it leaves a guest waiting only if they can't take a free seat, even after moving one guest whom it seated. It doesn't try moving more, so a guest may wait when everyone could have had a seat.
+- No allowed swap of two guests whom it seated would be better. That needn't be the best seating: how few repeats, reunions and stays it reaches is only tested. So are which tables it opens, and the reason that it gives for a guest's waiting.
+
+**Undo and Redo** (share/plan.stet):
+- A seating that's brought back keeps the pins, keeps guests apart, has nobody who's away, and has only real guests and seats.
+- Everyone is back in their earlier seat, unless they're now pinned, away or struck off, or that seat is gone or has someone pinned to it. And if two who are kept apart would share a table, each waits unless they're pinned.
+- Which earlier seating comes back, and where a guest whom a pin displaces ends up, is only tested.
 
 ### Checked as it runs
 - Only an organizer sets someone else's name.
@@ -81,10 +99,10 @@ The last two groups stop at share/. That the page passes in the right plan, and 
 - Every saved dinner follows the rules above on pins, seats, keeping apart, being away, ids and hosts. The proofs only show that a change keeps them true, so a new release checks all the dinners that it finds, and won't start if one is wrong.
 
 ### Only tested
-The rest is tested by `stet test --thorough --scripts`, which also needs Chromium and Python 3. That includes all that the page shows or prints, reading pasted circles, matching another dinner's names, forgetting a guest who's struck off, and the limits on names, dates and sizes. src/state.tests breaks each rule on saved changes on purpose, since a rule that allowed too much would still be proved. The totals, the suggestion and "Seat them for me" are also compared with a recount on generated dinners. Scenes cover people acting at once, screens that are behind, lost replies, crashes, what outsiders are sent, and where things are drawn on a phone, a laptop and paper.
+The rest is tested by `stet test --thorough --scripts`, which also needs Chromium and Python 3. That includes all that the page shows or prints, "Start over", reading pasted circles, matching another dinner's names, forgetting a guest who's struck off, and the limits on names, dates and sizes. src/state.tests breaks each rule on saved changes on purpose, since a rule that allowed too much would still be proved. The totals, the suggestion and "Seat them for me" are also compared with a recount on generated dinners. Scenes cover people acting at once, screens that are behind, lost replies, crashes, what outsiders are sent, and where things are drawn on a phone, a laptop and paper.
 
 ## Finding your way
-- NOTES.md has the rules, and any open questions.
+- NOTES.md has the rules, and any open questions. REVIEWS.md has what reviews have found.
 - share/ is the plan and its arithmetic, which the server and the page both use. Start at plan.stet. reseating.stet and share/proofs/ are only for the proofs, and never run.
 - src/ is the server. state.stet has the rules for every change, and access.stet says who may do what.
 - site/src/ is the page. Start at dinner_screen.stet, and see room.stet for how a host's moves are made.
