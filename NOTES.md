@@ -13,6 +13,7 @@
 - Keeping two guests apart unseats only the one who gives way, who is never pinned, and only in the courses that the organizer was shown and agreed to.
 - A guest who's away for a course has no seat in it, whoever acts, and in whatever order.
 - Marking a guest as away moves nobody else, and changes no other course. Taking it back seats nobody.
+- A drag never changes a seat that the host couldn't see where they let go.
 - A question that's declined changes nothing, not even Undo and Redo.
 - Nobody has two seats in one course, and no seat has two guests.
 - Only guests on the list are seated, and only in seats that exist.
@@ -46,6 +47,7 @@
 - Any other dinner can be brought in, even one that's locked or still to come. A guest is matched if their name is on its list, whether or not they had a seat. A guest who's added later isn't matched until that dinner is brought in again. It's listed under the name and date that it had then.
 - Reunions are shown only once some guests know each other, and hosts get the Relations tab only once there's something on it.
 - Moving a guest to a taken seat swaps the two. If the guest had no seat, the other then waits for one.
+- Letting go of a dragged guest over a bar, a notice or anything else that covers the plan moves nobody, and shows no notice.
 - The suggestion is the allowed swap of two seated guests that saves the most repeats, then the most reunions, and then the most stays. One that's offered for its repeats may add reunions, and is refused if it no longer lowers the repeats when it arrives. One that's offered for its reunions is refused if it would by then add a repeat or save no reunion.
 - "Seat them for me" opens another table only when those in use are too few, or to keep guests apart, and never for a guest who's away or to save stays, reunions or repeats. It looks first for few repeats, then for few reunions, and then for few stays against the courses before and after, but may not find the fewest. If it leaves a guest waiting while a seat is free, it says whose tables the free seats are at.
 - A move is refused if that course has changed since the host saw it. Undo lasts until the page is reloaded, the host arranges another course, or anyone else changes this one's seating. A change that isn't saved leaves Undo and Redo as they were. Undo and Redo bring a seating back without any guests or seats that have been removed since, without anyone who's now away, and with the pins as they are now. Any two who are kept apart and would then share a table both wait, unless one is pinned.

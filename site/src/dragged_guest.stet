@@ -30,12 +30,16 @@ pub view DraggedGuest(here: room) {
 
 // table_drawing.stet gives the tables and the places these ids.
 pub fn seat_under(plan: Plan, pointer: Point) -> Seat? {
-  table_id = try plan.tables.keys().first_where(id => is_over("#table-{Int(id)}", pointer))
+  table_id = try plan.tables.keys().first_where(id => shows_at("#table-{Int(id)}", pointer))
   plan.seats_at(table_id)
-    .first_where(seat => is_over("#place-{Int(table_id)}-{seat.number}", pointer))
+    .first_where(seat => shows_at("#place-{Int(table_id)}-{seat.number}", pointer))
 }
 
-fn is_over(selector: Str, pointer: Point) -> Bool {
+// An element keeps its box while it's under a bar or a notice, or outside the window. So the
+// browser is also asked what's on top.
+fn shows_at(selector: Str, pointer: Point) -> Bool {
   box = page.rect(selector) else return false
-  box.x <= pointer.x <= box.x + box.width and box.y <= pointer.y <= box.y + box.height
+  box.x <= pointer.x <= box.x + box.width
+    and box.y <= pointer.y <= box.y + box.height
+    and document.element_from_point(pointer.x, pointer.y)?.closest(selector) is not none
 }
