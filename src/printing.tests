@@ -1,5 +1,5 @@
 // These scenes read back what's printed for the night.
-import test_tabs { css, role }
+import test_tabs { BrowserTab, css, role }
 import server/scenarios
 import ./dinners
 import ./guests
@@ -104,5 +104,44 @@ test "nothing that's printed or exported says who knows whom, or who is kept apa
     party.keep_apart("cd")
     _ = party.bring_in(winter_supper())
     expect all_that_is_printed(party) == before
+  })
+}
+
+fn paper(tab: BrowserTab) -> Text {
+  tab.set_printing(true)
+  words = tab.texts(css("body")).join(" ")
+  tab.set_printing(false)
+  words
+}
+
+test "a confirmation about two guests is left off the paper, and is still there afterwards" {
+  (button, question) = each(
+    ("Stop keeping Ada and Fay apart", "Let Ada and Fay share a table?"),
+    ("Remove the circle of Ben and Cy", "Remove the circle of Ben and Cy?"),
+  )
+
+  play(() => {
+    party = seated_party()
+    party.keep_apart("af")
+    party.add_circles("bc")
+    tab = party.open(party.organizer, "relations")
+    tab.click(button)
+    expect paper(tab) == "" and tab.is_visible(question)
+    tab.click("Cancel")
+    expect not tab.is_visible(question)
+  })
+}
+
+test "the reason for refusing a pin is on the screen, and not on the paper" {
+  play(() => {
+    party = seated_party()
+    party.keep_apart("af")
+    party.pin('a', 1, 1)
+    tab = party.open(party.organizer, "guests")
+    tab.click("Pin Fay")
+    tab.type("Seat", "Seat 2")
+    tab.click("Pin")
+    expect not paper(tab).contains("apart")
+    expect tab.is_visible("Ada is pinned at that table, and is kept apart from Fay.")
   })
 }
