@@ -1,10 +1,10 @@
 // These scenes read back what's printed for the night.
 import test_tabs { BrowserTab, css, role }
-import server/scenarios
+import server/scenarios { wait }
 import ./dinners
 import ./guests
 import ./main { play }
-import ./party { Party, seated_party, winter_supper }
+import ./party { Party, party_and_bo, pick, seated_party, winter_supper }
 
 with scenarios, test_tabs
 
@@ -143,5 +143,110 @@ test "the reason for refusing a pin is on the screen, and not on the paper" {
     tab.click("Pin")
     expect not paper(tab).contains("apart")
     expect tab.is_visible("Ada is pinned at that table, and is kept apart from Fay.")
+  })
+}
+
+// Ada is pinned at Table 1 and kept from Fay, Ben and Cy are a circle, and a dinner is brought in.
+fn party_with_secrets() -> Party {
+  party = seated_party()
+  party.keep_apart("af")
+  party.pin('a', 1, 1)
+  party.add_circles("bc")
+  _ = party.bring_in(winter_supper())
+  party
+}
+
+// The labels of the controls on the screen that are about one of these.
+fn controls_about(tab: BrowserTab, names: [Str]) -> List<Text> {
+  labels = tab.screen().split('[').list()[1..].map(it => Text(it.cut(']').0))
+  labels.filter(label => names.any(it => label.contains(" {it}")))
+}
+
+test "whichever button opens a question or a form, the paper is as if nothing were open" {
+  set_time_limit(3m)
+  (section, least_count) = each(("guests", 4), ("relations", 4), ("tables", 2), ("courses", 3))
+  play(() => {
+    party = party_with_secrets()
+    tab = party.open(party.organizer, section)
+    buttons = controls_about(tab, ["Fay", "Cy", "Winter", "Table 2", "Main"])
+      .filter(it => not it.starts_with("Move"))
+    expect buttons.size >= least_count
+    closed = paper(tab)
+    for button in buttons {
+      tab.click(button)
+      expect paper(tab) == closed and tab.is_visible(css("dialog"))
+      tab.click("Cancel")
+    }
+  })
+}
+
+// Takes some steps, after which the screen says something that the paper mustn't show in any way.
+fn check_is_left_off(tab: BrowserTab, said: Str, steps: fn()) {
+  before = paper(tab)
+  steps()
+  expect paper(tab) == before and tab.has_text(css("body"), said)
+}
+
+test "nor does the paper change for anything that's said about a pair, on any tab" {
+  set_time_limit(3m)
+  play(() => {
+    party = party_with_secrets()
+    tab = party.open(party.organizer, "seating")
+    tab.click("Fay")
+    check_is_left_off(tab, "Ada and Fay are kept apart", () => tab.click("Ben"))
+    check_is_left_off(tab, "is kept apart from Fay", () => {
+      tab.click("Pin Fay")
+      tab.type("Table", "Table 1")
+      tab.type("Seat", "Seat 2")
+      tab.click("Pin")
+    })
+
+    // Nothing but being kept from Ada would cost Fay her seat.
+    guests_tab = party.open(party.organizer, "guests")
+    check_is_left_off(guests_tab, "Fay is left with no seat", () => {
+      guests_tab.click("Change Ada's pin")
+      guests_tab.type("Table", "Table 2")
+      guests_tab.click("Pin")
+    })
+
+    relations_tab = party.open(party.organizer, "relations")
+    check_is_left_off(relations_tab, "Keep Ben and Dot apart?", () => {
+      pick(relations_tab, "Two guests to keep apart", ["Ben", "Dot"])
+      relations_tab.click("Keep them apart")
+    })
+  })
+}
+
+test "nor for the server's refusal of a move, which follows the host to another tab" {
+  play(() => {
+    party = party_with_secrets()
+    tab = party.open(party.organizer, "seating")
+    tab.set_network(:late_request(5s))
+    for button in ["Ben", "Dot"] { tab.click(button) }
+    party.keep_apart("be")
+    tab.click(role(:tab, name: "Relations"))
+    check_is_left_off(tab, "Ben and Eli are kept apart", () => wait(8s))
+  })
+}
+
+test "a suggested swap that's refused too late doesn't put the reason on the paper" {
+  play(() => {
+    (party, bo) = party_and_bo()
+    tab = party.open(bo, "seating")
+    tab.set_network(:late_request(1s))
+    tab.click("Swap to save 1 repeat")
+    party.keep_apart("cd")
+    wait(3s)
+    expect not paper(tab).contains("apart")
+      and tab.has_text(css("body"), "Cy and Dot are kept apart")
+  })
+}
+
+test "a guest's evening, which says only whom they sit with, is still printed" {
+  play(() => {
+    party = party_with_secrets()
+    tab = party.open(party.organizer, "guests")
+    tab.click("Fay")
+    expect paper(tab).contains("Fay meets 3 people Starter Table 2, seat 3 Dot Eli")
   })
 }
