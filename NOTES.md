@@ -26,7 +26,7 @@
 - While an organizer has a plan locked, nobody can change its guests, tables, pins, courses, seats, circles, the dinners that are brought in, who is kept apart or who is away, or delete it.
 - Only the organizers and a dinner's own hosts can see it. They see every course of it.
 - Of a dinner that's brought in, hosts learn which pairs have met before, and nothing else, not even how often.
-- Who knows whom, and who is kept apart, is never printed or exported.
+- Who knows whom, and who is kept apart, is never printed or exported, from any tab, whatever question, form or notice is open.
 
 ## Other rules
 - The roles are member, organizer and admin. An admin is an organizer who also gives out roles. Anyone can join as a member, and sees nothing until they're given a course.
@@ -62,5 +62,6 @@
 - A guest who's away isn't waiting, so they're left out of the course's count, of how many seats the room is short in it, and of the Print tab's warning. A move that would seat them is refused by their name, even if the course has changed in other ways too.
 - Removing a table or some of its seats unseats whoever had them. It's refused if one of them is pinned.
 - A course keeps its seating when its host changes. A host whose account is disabled or withdrawn stays listed until an organizer replaces them. Nobody is mailed about being made a host.
+- Printing with a question or a form open over the page prints the page behind it. A guest's evening, opened from the guest list, is printed in place of the page.
 - A locked dinner's name, date, place and hosts can still be changed.
 - A dinner can't be given a date that's over in every time zone. Once its date has passed, it's listed under past dinners, and can still be changed.

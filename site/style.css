@@ -33,8 +33,10 @@ dialog [role=combobox] { width: 100% }
   .with-aside > form { order: -1 }
 }
 
+/* Any question or refusal might name two guests who are kept apart, or who know each other. So the
+   page is printed without its dialogs, except one that's marked as safe. */
 @media print {
-  .screen-only { display: none !important }
+  .screen-only, dialog:not(.printable) { display: none !important }
 }
 
 .sign-in { width: 100%; max-width: 24rem; margin-inline: auto }

@@ -158,7 +158,7 @@ fn party_with_secrets() -> Party {
 
 // The labels of the controls on the screen that are about one of these.
 fn controls_about(tab: BrowserTab, names: [Str]) -> List<Text> {
-  labels = tab.screen().split('[').list()[1..].map(it => Text(it.cut(']').0))
+  labels = tab.screen().split('[').list()[1..].map(it => Text(it.cut(']').0.cut(':').0))
   labels.filter(label => names.any(it => label.contains(" {it}")))
 }
 

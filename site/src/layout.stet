@@ -66,8 +66,9 @@ pub view NarrowShell(children: view()) in Shell { <main class="flow narrow">chil
 // the div.
 pub view Field(label: Str, ...input) {<div><label>{label} <input .../></label></div>}
 
-pub view TitledDialog(title: Str, on.close, children: view()) {
-  <dialog.Dialog aria-label={title} on.close={on.close()}>
+// Only a dialog that can never say who knows whom, or who is kept apart, may be printable.
+pub view TitledDialog(title: Str, is_printable: Bool = false, on.close, children: view()) {
+  <dialog.Dialog aria-label={title} class.printable={is_printable} on.close={on.close()}>
     <div class="stack">
       <h2>{title}</h2>
       children()

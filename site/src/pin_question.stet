@@ -30,7 +30,7 @@ pub view PinQuestion(name: Str, question: Question, is_asked_again: Bool, on.agr
         "{question.repeats_after.with_commas()} afterwards"
       </p>
       if question.reunions_now > 0 or question.reunions_after > 0 {
-        <p class="reunions screen-only">
+        <p class="reunions">
           "Reunions: {question.reunions_now.with_commas()} now, "
           "{question.reunions_after.with_commas()} afterwards"
         </p>
