@@ -41,6 +41,24 @@ test "80 guests at tables of eight all change tables" {
   expect recounted_stays(plan) == 0
 }
 
+test "ordinary rooms get through three courses with no repeats, though they have no circles" {
+  (guest_count, table_count, seat_count, meetings) = each(
+    (36, 6, 6, 270),
+    (30, 6, 5, 180),
+    (49, 7, 7, 441),
+    (88, 10, 9, 1_032),
+    (100, 10, 10, 1_350),
+  )
+  var plan = full_house(table_count, seat_count)
+  plan.guests.retain((id, _) => Int(id) <= guest_count)
+  expect tally.of_dinner(filled(plan)) == tally.Tally { meetings, repeats: 0 }
+}
+
+test "48 guests at tables of six, and 200 at tables of ten, all change tables" {
+  plan = filled(each(full_house(8, 6), full_house(20, 10)))
+  expect tally.of_dinner(plan).repeats == 0 and recounted_stays(plan) == 0
+}
+
 test "new neighbors come first, so four tables of four each keep one guest at each change" {
   plan = filled(full_house(4, 4))
   expect tally.of_dinner(plan) == tally.Tally { meetings: 72, repeats: 0 }
