@@ -182,6 +182,25 @@ test "a course gets no more repeats than if they were all strangers" (recipe: Re
   expect repeats <= limit
 }
 
+type Several = Int where 3 <= it <= 7
+
+test "a circle that can make no reunion changes no seat, so a dinner with none is searched as well" (
+  table_count: Several,
+  seat_count: Several,
+  empty_count: Several,
+) {
+  set_time_limit(2m)
+  guest_count = table_count * seat_count - (empty_count - 3)
+  absent = [GuestId(guest_count + 1), GuestId(guest_count + 2)]
+  var plan = full_house(table_count, seat_count)
+  plan.guests = plan_of([""], guest_count: guest_count + 2).guests
+  for edit course in plan.courses { course.away = Set.of(absent) }
+
+  var with_circle = copy plan
+  add_circle(edit with_circle, absent)
+  expect filled(plan).courses == filled(with_circle).courses
+}
+
 test "a guest stays at a table sooner than join someone they know" {
   for (circles, seated) in [("", "cd ba"), ("ab", "ca bd")] {
     plan = plan_of([".a ..", "c. b."], guest_count: 4, circles: circles)
