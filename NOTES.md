@@ -49,7 +49,7 @@
 - Moving a guest to a taken seat swaps the two. If the guest had no seat, the other then waits for one.
 - Letting go of a dragged guest over a bar, a notice or anything else that covers the plan moves nobody, and shows no notice.
 - The suggestion is the allowed swap of two seated guests that saves the most repeats, then the most reunions, and then the most stays. One that's offered for its repeats may add reunions, and is refused if it no longer lowers the repeats when it arrives. One that's offered for its reunions is refused if it would by then add a repeat or save no reunion.
-- "Seat them for me" opens another table only when those in use are too few, or to keep guests apart, and never for a guest who's away or to save stays, reunions or repeats. It looks first for few repeats, then for few reunions, and then for few stays against the courses before and after, but may not find the fewest. If it leaves a guest waiting while a seat is free, it says whose tables the free seats are at.
+- "Seat them for me" opens another table only when those in use are too few, or to keep guests apart, and never for a guest who's away or to save stays, reunions or repeats. It looks first for few repeats, then for few reunions, and then for few stays against the courses before and after, but may not find the fewest. It searches just as hard whether or not any guests know each other. If it leaves a guest waiting while a seat is free, it says whose tables the free seats are at.
 - A move is refused if that course has changed since the host saw it. Undo lasts until the page is reloaded, the host arranges another course, or anyone else changes this one's seating. A change that isn't saved leaves Undo and Redo as they were. Undo and Redo bring a seating back without any guests or seats that have been removed since, without anyone who's now away, and with the pins as they are now. Any two who are kept apart and would then share a table both wait, unless one is pinned.
 - "Start over" asks first, naming the course and how many guests would lose their seats, which doesn't count pinned guests. If the course's seating or the pins are no longer as they were when the question was put, nothing is cleared and the host is told. The one exception is a pin that was lifted before the host's screen heard of it: that guest keeps their seat, and just those who were counted lose theirs.
 - A pin that's made after the hosts have begun wins in every course. Whoever had that seat gets the one that the pinned guest left, or waits for a seat if there was none, or if it's at the table of someone they're kept from. Anyone who's kept from the pinned guest, and would be at their table, waits too. If that person is pinned there, the pin is refused.

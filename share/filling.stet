@@ -46,12 +46,9 @@ pub fn seat_the_rest(plan: Plan, course: Course) -> Seating {
   newcomers = plan.waiting(course)
   var outlook = at_fewest_tables(Outlook(plan, course), plan, newcomers)
   swap_while_it_helps(edit outlook, newcomers, :repeats_alone)
-  if plan.has_acquaintances() {
-    wander(edit outlook, newcomers, :repeats_alone)
-    wander(edit outlook, newcomers, :repeats_then_reunions)
-    swap_while_it_helps(edit outlook, newcomers, :repeats_then_reunions)
-  }
-
+  wander(edit outlook, newcomers, :repeats_alone)
+  wander(edit outlook, newcomers, :repeats_then_reunions)
+  swap_while_it_helps(edit outlook, newcomers, :repeats_then_reunions)
   traded = with_tables_traded(outlook, plan, newcomers)
   outlook = Outlook(plan, Course { ..course, seating: traded })
   free = finish(edit outlook, plan, newcomers)
@@ -216,8 +213,8 @@ const max_idle_swaps = 1_000
 const nothing: Saving = (0, 0, 0)
 const just_below_nothing: Saving = (0, 0, -1)
 
-// Parting friends leaves the tables in no neat pattern, and the swaps that help soon run out. So
-// this also makes swaps that change nothing, which lead on to others that help.
+// Unless the tables fall into a neat pattern, the swaps that help soon run out. So this also makes
+// swaps that change nothing, which lead on to others that help.
 fn wander(edit outlook: Outlook, newcomers: [GuestId], goal: Goal) {
   claim only_moves(newcomers, old outlook.seating, outlook.seating)
   claim outlook.carries_on_from(old outlook)
