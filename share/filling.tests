@@ -2,7 +2,7 @@ import random
 import ./plan {
   add_circle, CourseId, is_peaceful, plan_of, Recipe, recounted_stays, repeats_reunions_and_stays,
 }
-import ./seating { sketched }
+import ./seating { Pair, sketched }
 import ./tally
 
 fn filled(plan: Plan) -> Plan {
@@ -216,6 +216,29 @@ test "a spare table is opened to keep two guests apart, and gets its share of th
   expect table_sizes(filled(plan_of(["...... ...... ......"]))) == [6, 0, 0]
   expect table_sizes(filled(plan_of(["...... ...... ......"], apart: "ab"))) == [3, 3, 0]
   expect table_sizes(filled(plan_of(["...... ...... ......"], apart: "ab ac bc"))) == [2, 2, 2]
+}
+
+// One empty course, in which the last guest is kept from the first few.
+fn with_outsider(guest_count: Int, table_count: Int, seat_count: Int, enemy_count: Int) -> Plan {
+  room = List.filled(table_count, ".".repeat(seat_count)).join(" ")
+  var plan = plan_of([room], guest_count: guest_count)
+  for number in 1..=enemy_count {
+    plan.apart.push(Pair { first: GuestId(number), second: GuestId(guest_count) })
+  }
+
+  plan
+}
+
+test "a guest who's kept from six of eleven others has a seat, in a room with a spare table" {
+  plan = filled(with_outsider(12, 3, 6, 6))
+  expect plan.courses[0].seating.seats.size == 12 and is_peaceful(plan, plan.courses[0].seating)
+}
+
+test "a guest who's kept from all 199 others has a tenth table, and the other forty stay empty" {
+  plan = filled(with_outsider(200, 50, 24, 199))
+  seating = plan.courses[0].seating
+  expect seating.seats.size == 200 and table_sizes(plan).count(it => it > 0) == 10
+  expect tally.companions(seating, GuestId(200)).is_empty()
 }
 
 test "no spare table is opened if moving one newcomer makes a place" {
