@@ -1,6 +1,7 @@
 import random
 import ./plan {
-  add_circle, CourseId, is_peaceful, plan_of, Recipe, recounted_stays, repeats_reunions_and_stays,
+  Guest, Table, add_circle, CourseId, is_peaceful, plan_of, Recipe, recounted_stays,
+  repeats_reunions_and_stays,
 }
 import ./seating { Pair, sketched }
 import ./tally
@@ -229,9 +230,10 @@ fn with_outsider(guest_count: Int, table_count: Int, seat_count: Int, enemy_coun
   plan
 }
 
-test "a guest who's kept from six of eleven others has a seat, in a room with a spare table" {
+test "a guest who's kept from six of eleven others has a seat, and the spare table isn't needed" {
   plan = filled(with_outsider(12, 3, 6, 6))
   expect plan.courses[0].seating.seats.size == 12 and is_peaceful(plan, plan.courses[0].seating)
+  expect table_sizes(plan) == [6, 6, 0]
 }
 
 test "a guest who's kept from all 199 others has a tenth table, and the other forty stay empty" {
@@ -239,6 +241,54 @@ test "a guest who's kept from all 199 others has a tenth table, and the other fo
   seating = plan.courses[0].seating
   expect seating.seats.size == 200 and table_sizes(plan).count(it => it > 0) == 10
   expect tally.companions(seating, GuestId(200)).is_empty()
+}
+
+// The tables that a seating uses, and that the first course has nobody at.
+fn opened_by(plan: Plan, seating: Seating) -> List<TableId> {
+  plan.tables.keys().filter(id => {
+    plan.courses[0].seating.guests_at(id).is_empty() and not seating.guests_at(id).is_empty()
+  })
+}
+
+// Takes the tables that were opened out of the room, from the last, and each has to cost a seat.
+fn check_each_table_is_needed(take plan: Plan) {
+  var seating = seat_the_rest(plan, plan.courses[0])
+  while opened_by(plan, seating).last() is some(last) {
+    plan.tables.retain((id, _) => id != last and not seating.guests_at(id).is_empty())
+    without_it = seat_the_rest(plan, plan.courses[0])
+    expect without_it.seats.size < seating.seats.size
+    seating = without_it
+  }
+}
+
+test "a table is opened only if more guests get a seat than in a room without it" (
+  recipe: Recipe,
+  outsider_count: Several,
+) {
+  set_time_limit(2m)
+  var plan = partly_cleared(recipe.plan_with_feuds(), 0, 0), rng = random.new(recipe.seed)
+  check_each_table_is_needed(plan)
+
+  // A few more guests, who are each kept from many or all of the others, and a few more tables.
+  for _ in 2..outsider_count {
+    outsider = GuestId(plan.guests.size + 1)
+    odds = 2 + rng.below(3)
+    for other, _ in plan.guests {
+      if rng.below(4) < odds { plan.apart.push(Pair { first: other, second: outsider }) }
+    }
+
+    plan.guests[outsider] = Guest { name: "Outsider {Int(outsider)}" }
+    plan.tables[TableId(plan.tables.size + 1)] = Table {
+      name: "Spare",
+      seat_count: 2 + rng.below(5),
+    }
+  }
+
+  check_each_table_is_needed(plan)
+}
+
+test "that goes for a table that's opened because the others are too few, as well" {
+  check_each_table_is_needed(each(with_outsider(7, 2, 6, 6), with_outsider(13, 3, 6, 12)))
 }
 
 test "no spare table is opened if moving one newcomer makes a place" {
