@@ -21,6 +21,7 @@
 - A pair who know each other and share a table are one reunion, however often they do. They're still a meeting, and any repeats.
 - A pinned guest never counts as a stay.
 - "Seat them for me" never moves a guest who already had a seat, and passes over those who are away. Afterwards, no allowed swap of two guests whom it seated would be better, going first by the repeats, then the reunions and then the stays. While a seat is free, it leaves a guest waiting only if there's no place for them, even by moving one guest whom it seated.
+- "Seat them for me" never opens a spare table unless more guests get a seat by it.
 - A suggested swap stays within one course, moves no pinned guest, and brings together no two who are kept apart. It lowers the dinner's repeats, or else lowers its reunions and adds no repeat.
 - Only an organizer can add or delete a dinner, or change its guests, tables, pins, courses, hosts, circles, the dinners that are brought in, who is kept apart, or who is away.
 - While an organizer has a plan locked, nobody can change its guests, tables, pins, courses, seats, circles, the dinners that are brought in, who is kept apart or who is away, or delete it.
@@ -49,7 +50,7 @@
 - Moving a guest to a taken seat swaps the two. If the guest had no seat, the other then waits for one.
 - Letting go of a dragged guest over a bar, a notice or anything else that covers the plan moves nobody, and shows no notice.
 - The suggestion is the allowed swap of two seated guests that saves the most repeats, then the most reunions, and then the most stays. One that's offered for its repeats may add reunions, and is refused if it no longer lowers the repeats when it arrives. One that's offered for its reunions is refused if it would by then add a repeat or save no reunion.
-- "Seat them for me" opens another table only when those in use are too few, or to keep guests apart, and never for a guest who's away or to save stays, reunions or repeats. It looks first for few repeats, then for few reunions, and then for few stays against the courses before and after, but may not find the fewest. It searches just as hard whether or not any guests know each other. If it leaves a guest waiting while a seat is free, it says whose tables the free seats are at.
+- "Seat them for me" opens tables in the order that they were added, each only if it then seats more guests than it would at those before it, and never for a guest who's away or to save stays, reunions or repeats. It shares the guests out among them if it finds a way to seat everyone like that. Otherwise a table that's opened to keep guests apart has just those who were left over, who may be one alone. It looks first for few repeats, then for few reunions, and then for few stays against the courses before and after, but may not find the fewest. It searches just as hard whether or not any guests know each other. If it leaves a guest waiting while a seat is free, it says whose tables the free seats are at.
 - A move is refused if that course has changed since the host saw it. Undo lasts until the page is reloaded, the host arranges another course, or anyone else changes this one's seating. A change that isn't saved leaves Undo and Redo as they were. Undo and Redo bring a seating back without any guests or seats that have been removed since, without anyone who's now away, and with the pins as they are now. Any two who are kept apart and would then share a table both wait, unless one is pinned.
 - "Start over" asks first, naming the course and how many guests would lose their seats, which doesn't count pinned guests. If the course's seating or the pins are no longer as they were when the question was put, nothing is cleared and the host is told. The one exception is a pin that was lifted before the host's screen heard of it: that guest keeps their seat, and just those who were counted lose theirs.
 - A pin that's made after the hosts have begun wins in every course. Whoever had that seat gets the one that the pinned guest left, or waits for a seat if there was none, or if it's at the table of someone they're kept from. Anyone who's kept from the pinned guest, and would be at their table, waits too. If that person is pinned there, the pin is refused.

@@ -8,7 +8,7 @@ A guest who comes late or leaves early can be marked as *away* for some of the c
 
 "Seat them for me" fills a course, and tries not to let a guest who isn't pinned *stay* at one table for two courses in a row. For it and for the suggestion, repeats come first, then reunions, and then stays. New neighbors matter most, so some rooms leave a few stays. At four tables of four, for instance, having no repeats means that one guest stays at each table at each change. The seating plan gives each guest who stays a blue bar and an armchair, in both courses. A host may still make a stay by hand.
 
-"Seat them for me" opens no spare table to save stays, reunions or repeats, since guests at fuller tables meet more people. It may open one to keep guests apart, and says why if it has to leave one waiting. An organizer who wants more tables in use gives them fewer seats.
+"Seat them for me" opens no spare table to save stays, reunions or repeats, since guests at fuller tables meet more people. It opens one to keep guests apart only if more of them then get a seat, and says why if it has to leave one waiting. An organizer who wants more tables in use gives them fewer seats.
 
 Three things ask first, since they can cost a host their work. A pin that would move or unseat anyone shows the organizer those moves, course by course, and the repeats before and after. Keeping apart two guests who share a table asks who gives way, and shows the courses that it costs them. "Start over" tells the host how many guests would lose their seats.
 
@@ -85,7 +85,7 @@ The rest holds for any plan that the server can have saved. *Better* means fewer
 - It uses seats that exist, with no two guests in one, keeps guests apart, and seats nobody who's away.
 - If nobody is kept apart, it seats everyone who isn't away, or fills the room.
 - Otherwise, it leaves a guest waiting only if they can't take a free seat, even after moving one guest whom it seated. It doesn't try moving more, so a guest may wait when everyone could have had a seat.
-- No allowed swap of two guests whom it seated would be better. That needn't be the best seating: how few repeats, reunions and stays it reaches is only tested. So are which tables it opens, and the reason that it gives for a guest's waiting.
+- No allowed swap of two guests whom it seated would be better. That needn't be the best seating: how few repeats, reunions and stays it reaches is only tested. So are which tables it opens, that each gets more guests a seat, and the reason that it gives for a guest's waiting.
 
 **Undo and Redo** (share/plan.stet):
 - A seating that's brought back keeps the pins, keeps guests apart, has nobody who's away, and has only real guests and seats.

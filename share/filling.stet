@@ -2,7 +2,10 @@
 part proofs/filling
 
 import random
-import ./free_seats { all_free, are_free, is_free, seats_to_fill }
+import ./free_seats {
+  all_free, are_free, free_at_tables_in_use, is_free, room_without_last_table, seats_to_fill,
+  tables_in_use,
+}
 import ./making_room { is_stuck, seat_one_more }
 import ./outlook {
   Goal, is_better, Outlook, Saving, move_keeps_apart, swap_keeps_apart,
@@ -13,9 +16,10 @@ import ./seating { GuestId, Seat, Seating, TableId }
 import ./trading { only_moves, with_tables_traded }
 
 // Fills one seat at a time with whoever knows the fewest there, and then swaps the newcomers for as
-// long as that helps. Reunions are left until the repeats are as low as they'll go, and stays until
-// the reunions are, so that neither costs what matters more. The result is good, but may not be the
-// best possible.
+// long as that helps. The result is good, but may not be the best possible.
+//
+// Before it opens a spare table, it does all that it would in a room without that one, swaps and
+// all, since a swap can make a place. So each table that it opens gets more guests a seat.
 pub fn seat_the_rest(plan: Plan, course: Course) -> Seating {
   claim every guest, seat in course.seating.seats { result.seats.get(guest) == seat }
   claim if plan.fits(course.seating) { plan.fits(result) }
@@ -44,14 +48,17 @@ pub fn seat_the_rest(plan: Plan, course: Course) -> Seating {
   }
 
   newcomers = plan.waiting(course)
-  var outlook = at_fewest_tables(Outlook(plan, course), plan, newcomers)
-  swap_while_it_helps(edit outlook, newcomers, :repeats_alone)
-  wander(edit outlook, newcomers, :repeats_alone)
-  wander(edit outlook, newcomers, :repeats_then_reunions)
-  swap_while_it_helps(edit outlook, newcomers, :repeats_then_reunions)
-  traded = with_tables_traded(outlook, plan, newcomers)
-  outlook = Outlook(plan, Course { ..course, seating: traded })
-  free = finish(edit outlook, plan, newcomers)
+  start = Outlook(plan, course)
+  var outlook = at_fewest_tables(start, plan, newcomers)
+  tables_before = tables_in_use(outlook.seating).size
+  var free = improve(edit outlook, plan, course, newcomers)
+  tables_after = tables_in_use(outlook.seating).size
+  if tables_after > tables_before
+      and dealt_again(start, plan, newcomers, tables_after) is some(fresh) {
+    outlook = fresh
+    free = improve(edit outlook, plan, course, newcomers)
+  }
+
   proof nobody_else_fits(plan, course, outlook.seating, newcomers, free)
   proof if is_allowed(plan, course, course.seating) and plan.apart.is_empty() {
     stuck_is_complete(plan, course, outlook.seating, newcomers, free)
@@ -100,34 +107,62 @@ spec fn swaps_newcomers(course: Course, before: Seating, after: Seating) -> Bool
   }
 }
 
-// If guests can't be kept apart at the tables in use, this starts again with one more, so that it
-// gets its share of them, and not just the one who was left over.
+// Opens enough tables for everyone, or fewer if those whom it can seat would fit without the last.
 fn at_fewest_tables(start: Outlook, plan: Plan, newcomers: [GuestId]) -> Outlook {
-  proved require start.knows_who_is_apart(), identical(plan, start.plan)
-  proved require every guest in newcomers {
-    plan.guests.has(guest) and not start.seating.seats.has(guest)
-  }
-
+  proved require can_deal(start, plan, newcomers)
   claim only_moves(newcomers, start.seating, result.seating)
   claim result.carries_on_from(start)
 
-  for extra in 0..plan.tables.size {
-    var outlook = copy start
-    seat_in_turn(edit outlook, newcomers, seats_to_fill(plan, start.seating, newcomers.size, extra))
-    loop {
-      invariant only_moves(newcomers, start.seating, outlook.seating)
-      invariant outlook.carries_on_from(start)
+  var count: Int = newcomers.size
+  loop {
+    outlook = dealt(start, plan, newcomers, count, 0)
+    count = room_without_last_table(plan, start.seating, count) else return outlook
+    if outlook.seating.seats.size - start.seating.seats.size > count { return outlook }
+  }
+}
 
-      if newcomers.all(it => outlook.seating.seats.has(it)) { return outlook }
-      free = all_free(plan, outlook.seating)
-      at_tables_in_use = free.filter(it => not outlook.seating.guests_at(it.table_id).is_empty())
-      if seat_one_more(edit outlook, newcomers, at_tables_in_use) { continue }
-      if at_tables_in_use.size == free.size { return outlook }
-      break
-    }
+// A table that's opened late has only those who were left over. So this starts again, with the
+// guests who are hardest to place, and looks for a way to share everyone out among `limit` tables
+// or fewer.
+fn dealt_again(start: Outlook, plan: Plan, newcomers: [GuestId], limit: Int) -> Outlook? {
+  proved require can_deal(start, plan, newcomers)
+  claim if result is some(outlook) {
+    only_moves(newcomers, start.seating, outlook.seating) and outlook.carries_on_from(start)
   }
 
-  start  // There are no tables.
+  present = Set.of(newcomers + start.seating.seats.keys())
+  feuds = plan.apart.filter(it => present.has(it.first) and present.has(it.second))
+  hardest_first =
+    newcomers.sorted_by(guest => -feuds.count(it => it.first == guest or it.second == guest))
+  for extra in 0..limit {
+    outlook = dealt(start, plan, hardest_first, newcomers.size, extra)
+    if newcomers.all(it => outlook.seating.seats.has(it)) { return outlook }
+    if tables_in_use(outlook.seating).size >= limit { break }
+  }
+
+  none
+}
+
+spec fn can_deal(start: Outlook, plan: Plan, newcomers: [GuestId]) -> Bool {
+  start.knows_who_is_apart() and identical(plan, start.plan) and every guest in newcomers {
+    plan.guests.has(guest) and not start.seating.seats.has(guest)
+  }
+}
+
+// Seats as many as it can at the tables that `count` guests need, and `extra` more.
+fn dealt(start: Outlook, plan: Plan, newcomers: [GuestId], count: Int, extra: Int) -> Outlook {
+  proved require can_deal(start, plan, newcomers)
+  claim only_moves(newcomers, start.seating, result.seating)
+  claim result.carries_on_from(start)
+
+  var outlook = copy start
+  seat_in_turn(edit outlook, newcomers, seats_to_fill(plan, start.seating, count, extra))
+  while seat_one_more(edit outlook, newcomers, free_at_tables_in_use(plan, outlook.seating)) {
+    invariant only_moves(newcomers, start.seating, outlook.seating)
+    invariant outlook.carries_on_from(start)
+  }
+
+  outlook
 }
 
 fn seat_in_turn(edit outlook: Outlook, newcomers: [GuestId], seats: [Seat]) {
@@ -162,8 +197,46 @@ fn seat_in_turn(edit outlook: Outlook, newcomers: [GuestId], seats: [Seat]) {
   }
 }
 
+// Whether nobody but the newcomers has moved, and the course is as sound as it was.
+spec fn is_filling(outlook: Outlook, plan: Plan, course: Course, newcomers: [GuestId]) -> Bool {
+  identical(outlook.plan, plan)
+    and outlook.course_id == course.id
+    and outlook.knows_who_is_apart()
+    and only_moves(newcomers, course.seating, outlook.seating)
+    and (if plan.fits(course.seating) { plan.fits(outlook.seating) })
+    and (if plan.keeps_apart(course.seating) { plan.keeps_apart(outlook.seating) })
+}
+
+// Reunions are left until the repeats are as low as they'll go, and stays until the reunions are,
+// so that neither costs what matters more. It returns what `finish` does.
+fn improve(
+  edit outlook: Outlook,
+  plan: Plan,
+  course: Course,
+  newcomers: [GuestId],
+) -> ProofOnly<List<Seat>> {
+  proved require is_filling(outlook, plan, course, newcomers)
+  proved require every guest in newcomers { plan.guests.has(guest) and not course.away.has(guest) }
+  claim is_filling(outlook, plan, course, newcomers)
+  claim if plan.is_sound_with(course) {
+    outlook.is_accurate() and outlook.has_no_helpful_swap(newcomers, :all_three)
+  }
+
+  claim every seat: Seat { result.has(seat) == is_free(seat, plan, outlook.seating) }
+  claim is_stuck(plan, outlook.seating, newcomers, result)
+
+  swap_while_it_helps(edit outlook, newcomers, :repeats_alone)
+  wander(edit outlook, newcomers, :repeats_alone)
+  wander(edit outlook, newcomers, :repeats_then_reunions)
+  swap_while_it_helps(edit outlook, newcomers, :repeats_then_reunions)
+  traded = with_tables_traded(outlook, plan, newcomers)
+  outlook = Outlook(plan, Course { ..course, seating: traded })
+  finish(edit outlook, plan, newcomers)
+}
+
 // A swap can make a place for a guest who's waiting, and seating them can make another swap help.
-// The seats that are left are returned for the proofs.
+// Only when neither does is an empty table opened, and someone who's waiting then gets a seat at
+// it. The seats that are left are returned for the proofs.
 fn finish(edit outlook: Outlook, plan: Plan, newcomers: [GuestId]) -> ProofOnly<List<Seat>> {
   proved require outlook.knows_who_is_apart(), identical(plan, outlook.plan)
   proved require every guest in newcomers { plan.guests.has(guest) }
@@ -178,6 +251,10 @@ fn finish(edit outlook: Outlook, plan: Plan, newcomers: [GuestId]) -> ProofOnly<
     invariant outlook.carries_on_from(old outlook)
 
     swap_while_it_helps(edit outlook, newcomers, :all_three)
+    if seat_one_more(edit outlook, newcomers, free_at_tables_in_use(plan, outlook.seating)) {
+      continue
+    }
+
     free = all_free(plan, outlook.seating)
     if not seat_one_more(edit outlook, newcomers, free) { return proof_only(free) }
   }

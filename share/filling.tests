@@ -255,6 +255,9 @@ fn check_each_table_is_needed(take plan: Plan) {
   var seating = seat_the_rest(plan, plan.courses[0])
   while opened_by(plan, seating).last() is some(last) {
     plan.tables.retain((id, _) => id != last and not seating.guests_at(id).is_empty())
+
+    // If another course had guests there, this would be a different dinner, and not just less room.
+    if not plan.is_sound() { return }
     without_it = seat_the_rest(plan, plan.courses[0])
     expect without_it.seats.size < seating.seats.size
     seating = without_it
@@ -284,6 +287,8 @@ test "a table is opened only if more guests get a seat than in a room without it
     }
   }
 
+  check_each_table_is_needed(plan)
+  plan.courses.truncate(1)
   check_each_table_is_needed(plan)
 }
 

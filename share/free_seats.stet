@@ -35,10 +35,28 @@ pub fn seats_to_fill(plan: Plan, seating: Seating, count: Int, extra: Int) -> Li
   chosen
 }
 
+// How many seats would be free without the last table that's opened for this many guests, if any is.
+pub fn room_without_last_table(plan: Plan, seating: Seating, count: Int) -> Int? {
+  tables = tables_to_use(open_tables(plan, seating), count, 0)
+  last = try tables.last()
+  if last.is_unused() { tables.sum(it => it.free.size) - last.free.size } else { none }
+}
+
 pub fn all_free(plan: Plan, seating: Seating) -> List<Seat> {
   claim every seat: Seat { result.has(seat) == is_free(seat, plan, seating) }
 
   plan.seats().filter(seat => seating.guest_in(seat) is none)
+}
+
+pub fn tables_in_use(seating: Seating) -> Set<TableId> {
+  Set.of(seating.seats.map((_, seat) => seat.table_id))
+}
+
+pub fn free_at_tables_in_use(plan: Plan, seating: Seating) -> List<Seat> {
+  claim every seat in result { is_free(seat, plan, seating) }
+
+  in_use = tables_in_use(seating)
+  plan.seats().filter(seat => in_use.has(seat.table_id) and seating.guest_in(seat) is none)
 }
 
 fn open_tables(plan: Plan, seating: Seating) -> List<OpenTable> {
