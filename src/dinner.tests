@@ -1,8 +1,19 @@
 import random
 
-const words: List<Text> = ["Ann", "Anne", "Lee", "Zoë", "Zoe", "1", "11", "李"]
+const words: List<Text> = [
+  "Ann", "Anne", "Lee", "Zoë", "Zoe", "1", "11", "李", "O'Neil", "ONeil", "Ines", "Ínes",
+]
+
 const spaces: List<Text> = [" ", "  ", "\t", "\u{a0}", " \u{2009}", "\u{3000}", "\n"]
 const unseen: List<Text> = ["\u{ad}", "\u{200b}", "\u{200e}", "\u{202c}", "\u{2060}", "\u{feff}"]
+const apostrophes: List<Text> = ["'", "’", "‘", "ʼ"]
+const letters_i: List<Text> = ["I", "i", "İ", "ı", "I\u{307}", "i\u{307}"]
+
+fn ways_to_write(letter: Char) -> List<Text> {
+  if apostrophes.has("{letter}") { return apostrophes }
+  if letters_i.has("{letter}") { return letters_i }
+  ["{letter}", "{unicode.upper_char(letter)}"]
+}
 
 // Some of the words, written in any way that a reader would take for them.
 fn written(chosen: [Int], edit rng: random.Rng) -> Text {
@@ -11,7 +22,8 @@ fn written(chosen: [Int], edit rng: random.Rng) -> Text {
     if at > 0 or rng.below(4) == 0 { name.add(spaces[rng.below(spaces.size)]) }
     for letter in words[word].chars {
       if rng.below(4) == 0 { name.add(unseen[rng.below(unseen.size)]) }
-      name.push_char(if rng.below(2) == 0 { unicode.upper_char(letter) } else { letter })
+      ways = ways_to_write(letter)
+      name.add(ways[rng.below(ways.size)])
     }
 
     if rng.below(4) == 0 { name.add(" {unseen[rng.below(unseen.size)]}") }

@@ -1,9 +1,13 @@
 // These scenes are about when two names are the same, and which names are refused.
+import calls { Edit }
 import test_tabs { css }
-import server/scenarios
+import server/scenarios { becomes_true }
+import ../share/plan { Guest, Name, Table }
+import ./circles
+import ./courses
 import ./guests
 import ./main { play }
-import ./party { empty_party, Party }
+import ./party { empty_party, Party, pick }
 import ./tables
 
 with scenarios, test_tabs
@@ -37,5 +41,55 @@ test "those spellings match when a dinner is brought in, and the list keeps its 
     expect plan.guests.all((guest, _) => plan.known_to(guest).size == 2)
     expect party.open(party.organizer, "guests").texts(css(".guest-name"))
       == ["Can Yılmaz", "İpek", "Pat O'Brien"]
+  })
+}
+
+// The calls that give out a name. The last three rename the first guest, table or course.
+type Naming = new_guest | new_course | guest | table | course
+
+fn give_name(party: Party, naming: Naming, name: Name) {
+  (organizer, id, plan) = (party.organizer, party.id, party.plan())
+  match naming {
+    :new_guest => organizer.send(Server.guests.add(id, name))
+    :new_course => organizer.send(Server.courses.add(id, name))
+    :guest => {
+      guest_id = plan.guests.keys()[0]
+      change = Edit.of(plan.guests[guest_id], Guest { name })
+      _ = organizer.send(Server.guests.update(id, guest_id, change))
+    }
+    :table => {
+      was = plan.tables[party.table_id(1)]
+      change = Edit.of(was, Table { ..was, name })
+      _ = organizer.send(Server.tables.update(id, party.table_id(1), change))
+    }
+    :course => {
+      was = plan.courses[0]
+      _ = organizer.send(Server.courses.rename(id, was.id, Edit.of(was.name, name)))
+    }
+  }
+}
+
+test "every spelling is the same name, wherever names are compared" {
+  typed = each("O’Iris", "o‘irıs", "OʼİRİS", "O'ırIs")
+  play(() => {
+    party = party_of("Ada\nO'Iris")
+    (organizer, id) = (party.organizer, party.id)
+    was = Table { name: "Table 2", seat_count: 3 }
+    change = Edit.of(was, Table { ..was, name: "O'Iris" })
+    _ = organizer.send(Server.tables.update(id, party.table_id(2), change))
+    give_name(party, :new_course, "O'Iris")
+    for naming in Naming.all {
+      expect give_name(party, naming, typed) fails e and e.message.contains("already on the list")
+    }
+
+    expect party.bring_in(party_of(typed, "Winter Supper")) == 1
+    organizer.send(Server.circles.add_pasted(id, "Ada, {typed}"))
+    tab = party.open(organizer, "relations")
+    pick(tab, "Guests who know each other", ["Ada", typed])
+    tab.click("Add the circle")
+    expect tab.texts(css(".circles li")) == ["Ada and O'Iris", "Ada and O'Iris"]
+    tab.click("Guests")
+    tab.type("Search", typed)
+    expect becomes_true(2s, () => tab.texts(css(".guest-name")) == ["O'Iris"])
   })
 }
