@@ -4,6 +4,8 @@ A seating plan for a club dinner at which the guests change tables between cours
 
 Under Relations, the organizer says who already knows whom. A *circle* is guests who all know each other, picked by name or pasted a line at a time. *Bringing in* another dinner copies who shared a table there, and hosts see those pairs but nothing else of it. A pair who know each other and share a table are a *reunion*, which the seating plan counts, and marks with a dotted green thread and a handshake. If no swap saves a repeat, the suggestion is one that saves reunions. The organizer can also *keep two guests apart*, and then no move, pin, suggestion or Undo puts them at one table. None of this is printed or exported.
 
+Wherever names are compared, their case, spacing and invisible marks don't count. The apostrophes ', ’, ‘ and ʼ are treated as one, and so are the letters I, i, İ and ı. So "Pat O’Brien" is "Pat O'Brien", and "CAN YILMAZ" is "Can Yılmaz", on a list, in a pasted circle and in a dinner that's brought in. Names are shown as they were typed. A dinner that was saved with both spellings keeps both guests, and can still be changed.
+
 A guest who comes late or leaves early can be marked as *away* for some of the courses, from the guest list or the seating plan. They give up those seats, which the organizer is shown before saving. Each course lists them apart from those who are waiting, no move, "Seat them for me" or Undo seats them there, and their card says "Away". A pinned guest has to be unpinned first.
 
 "Seat them for me" fills a course, and tries not to let a guest who isn't pinned *stay* at one table for two courses in a row. For it and for the suggestion, repeats come first, then reunions, and then stays. New neighbors matter most, so some rooms leave a few stays. At four tables of four, for instance, having no repeats means that one guest stays at each table at each change. The seating plan gives each guest who stays a blue bar and an armchair, in both courses. A host may still make a stay by hand.

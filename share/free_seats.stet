@@ -35,7 +35,8 @@ pub fn seats_to_fill(plan: Plan, seating: Seating, count: Int, extra: Int) -> Li
   chosen
 }
 
-// How many seats would be free without the last table that's opened for this many guests, if any is.
+// How many seats would be free without the last table that's opened for this many guests, if any
+// is.
 pub fn room_without_last_table(plan: Plan, seating: Seating, count: Int) -> Int? {
   tables = tables_to_use(open_tables(plan, seating), count, 0)
   last = try tables.last()

@@ -5,7 +5,7 @@ import server/backend { Staff }
 import ../share/plan { Circle, CircleId, max_circles, Plan }
 import ../share/seating { GuestId }
 import ./access
-import ./dinner { as_read, Dinner, guests_by_name_key, name_key }
+import ./dinner { as_read, Dinner, GuestsByName }
 import ./guests
 import ./state { State }
 
@@ -101,7 +101,7 @@ pub fn forget(edit plan: Plan, guest_id: GuestId) {
 }
 
 fn read_circles(plan: Plan, lines: Str) -> List<Circle> {
-  listed = guests_by_name_key(plan)
+  listed = GuestsByName(plan)
   var circles = List<Circle>()
   for line in lines.lines() {
     if as_read(line) == "" { continue }
@@ -123,11 +123,11 @@ fn read_circles(plan: Plan, lines: Str) -> List<Circle> {
 const separators: List<Text> = ["\t", ";", "&", " and ", ","]
 
 // A piece is cut further only if it's nobody's name, so "Lee, Ann & Lee, Bo" is two guests.
-fn guests_in(line: Str, listed: Map<Text, GuestId>) -> List<GuestId> {
+fn guests_in(line: Str, listed: GuestsByName) -> List<GuestId> {
   var pieces: List<Text> = [line]
   for separator in separators {
     pieces = pieces.flat_map(piece => {
-      if listed.has(name_key(piece)) {
+      if listed.find(piece) is not none {
         [Text(piece)]
       } else {
         piece.split_text(separator).map(it => Text(it))
@@ -136,6 +136,6 @@ fn guests_in(line: Str, listed: Map<Text, GuestId>) -> List<GuestId> {
   }
 
   pieces.filter(piece => as_read(piece) != "").map(name => {
-    listed.get(name_key(name)) else fail calls.invalid("“{as_read(name)}” isn't on the guest list.")
+    listed.find(name) else fail calls.invalid("“{as_read(name)}” isn't on the guest list.")
   })
 }

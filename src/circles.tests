@@ -2,6 +2,7 @@ import test_tabs { css, role }
 import server/scenarios { wait }
 import ../share/plan { Guest }
 import ../share/tally { Tally }
+import ./dinner { plan_with_namesakes }
 import ./dinners
 import ./main { play }
 import ./party { empty_party, Party, party_and_bo, pick, seated_party, small_party }
@@ -155,4 +156,10 @@ test "thirty couples are entered with one paste" {
     tab.click("Add the circles")
     expect tab.count(css(".circles li")) == 30 and names_in(party)[29] == "Guest 59/Guest 60"
   })
+}
+
+test "if an older dinner lists a name twice, a pasted circle has the guest who's spelled that way" {
+  lines = "o'brien, Guest 3\no’brien, Guest 3\nOʼBrien, Guest 3\nO’Brien & O'Brien"
+  expect read_circles(plan_with_namesakes(), lines).map(it => it.guests.map(id => Int(id)))
+    == [[1, 3], [2, 3], [1, 3], [2, 1]]
 }

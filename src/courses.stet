@@ -48,7 +48,7 @@ fn set_name(edit plan: Plan, course_id: CourseId, name: Name) {
   claim if succeeds and (old plan).is_sound() { plan.is_sound() }
 
   others = plan.courses.filter(other => other.id != course_id)
-  check_name_is_free(name, others.map(other => Text(other.name)))
+  check_name_is_free(name, others.map(other => Text(other.name)), was: plan.course(course_id)?.name)
   for edit course in plan.courses {
     if course.id == course_id { course.name = name }
   }

@@ -1,5 +1,6 @@
 import test_tabs { css }
 import server/scenarios
+import ./dinner { plan_with_namesakes }
 import ./main { play }
 import ./party { empty_party }
 
@@ -51,4 +52,10 @@ test "a call that's far bigger than any dinner is refused unread" {
     body = "\{\"id\":\"{party.id}\",\"seen\":{seen}}"
     expect party.organizer.post("/_calls/courses/remove", body).status() == 413
   })
+}
+
+test "a course whose name an older dinner lists twice can keep its spelling" {
+  var plan = plan_with_namesakes()
+  set_name(edit plan, CourseId(2), "o’brien")
+  expect plan.courses.map(it => Text(it.name)) == ["O'Brien", "o’brien"]
 }

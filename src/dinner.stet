@@ -105,7 +105,10 @@ pub fn Dinner.new_id(edit self) -> Int {
 }
 
 // A guest's card goes by names alone, so no two guests, tables or courses may share one.
-pub fn check_name_is_free(name: Str, taken: [Text]) {
+// `was` is the name that this one replaces. An older dinner may have two spellings of one name, and
+// each can keep its own.
+pub fn check_name_is_free(name: Str, taken: [Text], was: Text? = none) {
+  if was.map(it => spelling_key(it)) == spelling_key(name) { return }
   if is_name_taken(name, taken) {
     fail calls.invalid("“{name}” is already on the list. Give each a name of its own.")
   }
@@ -117,10 +120,41 @@ pub fn is_name_taken(name: Str, taken: [Text]) -> Bool {
 }
 
 // Two names are the same if their keys are.
-pub fn name_key(name: Str) -> Text { unicode.name_key(as_read(name)) }
+fn name_key(name: Str) -> Text {
+  var key = spelling_key(name)
+  for (variant, plain) in variants { key = key.replace(variant, plain) }
+  key
+}
 
-pub fn guests_by_name_key(plan: Plan) -> Map<Text, GuestId> {
-  Map.of_pairs(plan.guests.map((guest_id, guest) => (name_key(guest.name), guest_id)))
+// Phones type curly apostrophes, and Turkish pairs I with ı and İ with i. In lower case, İ is an i
+// and a separate dot.
+const variants: List<(Text, Text)> = [
+  ("’", "'"),
+  ("‘", "'"),
+  ("ʼ", "'"),
+  ("ı", "i"),
+  ("i\u{307}", "i"),
+]
+
+// This ignores case, spacing and invisible marks, but tells the variants apart.
+fn spelling_key(name: Str) -> Text { unicode.name_key(as_read(name)) }
+
+pub type GuestsByName { by_spelling: Map<Text, GuestId>, by_name: Map<Text, GuestId> }
+
+pub fn GuestsByName.new(plan: Plan) -> GuestsByName {
+  var listed = GuestsByName { by_spelling: Map(), by_name: Map() }
+  for guest_id, guest in plan.guests {
+    listed.by_spelling[spelling_key(guest.name)] = guest_id
+    _ = listed.by_name.get_or_insert(name_key(guest.name), guest_id)
+  }
+
+  listed
+}
+
+// If an older dinner lists a name twice, this is the guest who's spelled that way, or else the
+// first.
+pub fn GuestsByName.find(self, name: Str) -> GuestId? {
+  @by_spelling.get(spelling_key(name)) else @by_name.get(name_key(name))
 }
 
 // What a reader sees of a name. Pasted text can have odd spaces, and marks that don't show.

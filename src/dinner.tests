@@ -1,4 +1,6 @@
 import random
+import ../share/plan { Name, plan_of }
+import ../share/seating { TableId }
 
 const words: List<Text> = [
   "Ann", "Anne", "Lee", "Zoë", "Zoe", "1", "11", "李", "O'Neil", "ONeil", "Ines", "Ínes",
@@ -42,3 +44,16 @@ test "a name is taken exactly when a reader would see the same words in another"
 }
 
 expect not is_name_taken("Table 1 1", ["Table 11"])
+
+// A plan as an older release could save it. Its first two guests, tables and courses are each two
+// spellings of one name.
+pub fn plan_with_namesakes() -> Plan {
+  var plan = plan_of(["ac. bd.", "... ..."], guest_count: 4)
+  for at, name in [Name("O'Brien"), Name("O’Brien")] {
+    plan.guests[GuestId(at + 1)].name = name
+    plan.tables[TableId(at + 1)].name = name
+    plan.courses[at].name = name
+  }
+
+  plan
+}

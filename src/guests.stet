@@ -70,7 +70,11 @@ fn put(edit plan: Plan, guest_id: GuestId, guest: Guest) {
   claim if succeeds and (old plan).is_sound() { plan.is_sound() }
 
   others = plan.guests.filter((other, _) => other != guest_id)
-  check_name_is_free(guest.name, others.map((_, other) => Text(other.name)))
+  check_name_is_free(
+    guest.name,
+    others.map((_, other) => Text(other.name)),
+    was: plan.guests.get(guest_id)?.name,
+  )
   plan.guests[guest_id] = guest
 }
 

@@ -1,5 +1,6 @@
 import test_tabs { css }
 import server/scenarios
+import ./dinner { plan_with_namesakes }
 import ./main { play }
 import ./party { empty_party, seated_party }
 
@@ -133,4 +134,16 @@ test "the list says which courses a guest is away for, even if they have no seat
     expect tab.texts(css(".sitting h3"))
       == ["Starter Away", "Main No seat yet", "Dessert No seat yet"]
   })
+}
+
+test "a guest whose name an older dinner lists twice can be edited, but not into the other" {
+  var plan = plan_with_namesakes()
+  for edited in [Guest { name: "O’Brien", note: "Vegan" }, Guest { name: "O’BRIEN" }] {
+    put(edit plan, GuestId(2), edited)
+    expect plan.guests[GuestId(2)] == edited
+  }
+
+  expect put(edit plan, GuestId(2), Guest { name: "O'Brien" }) fails _
+  expect put(edit plan, GuestId(3), Guest { name: "O’Brien" }) fails _
+  put(edit plan, GuestId(2), Guest { name: "Pat O’Brien" })
 }

@@ -5,7 +5,7 @@ import server/backend { Staff }
 import ../share/plan { Plan }
 import ../share/seating { GuestId }
 import ./access
-import ./dinner { BroughtIn, Dinner, guests_by_name_key, name_key }
+import ./dinner { BroughtIn, Dinner, GuestsByName }
 import ./state { State }
 
 const max_brought_in = 24
@@ -59,10 +59,10 @@ pub fn forget(edit saved: Dinner, guest_id: GuestId) {
 
 // Names are matched here, once, so that the copy follows a guest who is renamed later.
 fn copy_for(plan: Plan, source: Dinner) -> BroughtIn {
-  listed = guests_by_name_key(plan)
+  listed = GuestsByName(plan)
   var matches = Map<GuestId, GuestId>()
   for their_id, guest in source.plan.guests {
-    if listed.get(name_key(guest.name)) is some(our_id) { matches[their_id] = our_id }
+    if listed.find(guest.name) is some(our_id) { matches[their_id] = our_id }
   }
 
   var companies = List<List<GuestId>>()
@@ -76,7 +76,7 @@ fn copy_for(plan: Plan, source: Dinner) -> BroughtIn {
   BroughtIn {
     title: source.details.title,
     date: source.details.date,
-    matched: matches.values(),
+    matched: Set.of(matches.values()).keys(),  // The source may list a name in two spellings.
     companies,
   }
 }

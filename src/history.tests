@@ -3,6 +3,7 @@ import test_tabs { css }
 import server/scenarios { wait }
 import ../share/plan { Guest, Recipe }
 import ../share/tally
+import ./dinner { plan_with_namesakes }
 import ./dinners { details }
 import ./guests
 import ./main { play }
@@ -159,4 +160,16 @@ test "the organizer brings a dinner in and drops it, while a host sees only who 
     wait(2s)
     expect tab.count(css(".sources")) == 0 and figures(hosts_tab) == ["12", "4", "3–5"]
   })
+}
+
+test "two spellings in an older dinner each match their own, or else count as one guest" {
+  source = Dinner { details: details("Lunch"), plan: plan_with_namesakes() }
+  var plan = plan_with_namesakes()
+  for (matched_count, met_by_first) in [(4, [3]), (3, [3, 4])] {
+    copied = copy_for(plan, source)
+    note_who_met(edit plan, Map.of_pairs([(Text("1"), copied)]))
+    expect copied.matched.size == matched_count
+    expect plan.known_to(GuestId(1)).map(it => Int(it)) == met_by_first
+    plan.guests.retain((id, _) => id != GuestId(2))
+  }
 }

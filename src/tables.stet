@@ -42,8 +42,6 @@ export mutation update(
 ) -> Table {
   var saved = access.to_replan(db, organizer, id)
   edited = change.over(find(saved.plan, table_id))
-  others = saved.plan.tables.filter((other, _) => other != table_id)
-  check_name_is_free(edited.name, others.map((_, other) => Text(other.name)))
   put(edit saved.plan, table_id, edited)
   db.save(id, saved)
   edited
@@ -86,6 +84,12 @@ fn put(edit plan: Plan, table_id: TableId, wanted: Table) {
   claim if succeeds { plan.leaves_all_alone(old plan) }
   claim if succeeds and (old plan).is_sound() { plan.is_sound() }
 
+  others = plan.tables.filter((other, _) => other != table_id)
+  check_name_is_free(
+    wanted.name,
+    others.map((_, other) => Text(other.name)),
+    was: plan.tables.get(table_id)?.name,
+  )
   clear_seats(edit plan, table_id, wanted.seat_count)
   plan.tables[table_id] = wanted
 

@@ -1,5 +1,6 @@
 import test_tabs { css }
 import server/scenarios
+import ./dinner { plan_with_namesakes }
 import ./main { play }
 import ./party { empty_party }
 
@@ -49,4 +50,10 @@ test "a dinner has at most 50 tables" {
     expect party.organizer.send(Server.tables.add(party.id, 1, 4)) fails e
       and e.message == "A dinner can have up to 50 tables."
   })
+}
+
+test "a table whose name an older dinner lists twice can still be given more seats" {
+  var plan = plan_with_namesakes()
+  put(edit plan, TableId(2), Table { name: "O’Brien", seat_count: 8 })
+  expect plan.tables[TableId(2)].seat_count == 8
 }

@@ -8,7 +8,11 @@ import ./layout { TitledDialog }
 pub view EveningDialog(plan: Plan, guest: GuestId, on.close) {
   live people = tally.of_guest(plan, guest).meetings.with_noun("person", "people")
 
-  <TitledDialog title="{plan.guest_name(guest)} meets {@people}" is_printable={true} on.close={on.close()}>
+  <TitledDialog
+    title="{plan.guest_name(guest)} meets {@people}"
+    is_printable={true}
+    on.close={on.close()}
+  >
     for at, course in plan.courses {
       seat = plan.whereabouts(course, guest) else "No seat yet"
       <section class="sitting">
