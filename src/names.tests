@@ -93,3 +93,18 @@ test "every spelling is the same name, wherever names are compared" {
     expect becomes_true(2s, () => tab.texts(css(".guest-name")) == ["O'Iris"])
   })
 }
+
+const line_break_refusal = "A name can't have a line break in it."
+
+test "a direct call can't put a line break in a name, but two pasted lines are still two guests" {
+  play(() => {
+    party = party_of("Ada")
+    before = party.plan()
+    for naming in [Naming.guest, Naming.table, Naming.new_course] {
+      expect give_name(party, naming, "Ada\nLee") fails e and e.message == line_break_refusal
+    }
+
+    expect party.plan() == before
+    expect party_of("Ada\nLee").plan().guests.map((_, it) => Text(it.name)) == ["Ada", "Lee"]
+  })
+}
