@@ -108,3 +108,26 @@ test "a direct call can't put a line break in a name, but two pasted lines are s
     expect party_of("Ada\nLee").plan().guests.map((_, it) => Text(it.name)) == ["Ada", "Lee"]
   })
 }
+
+test "no call saves a name with any kind of line break, wherever it comes" {
+  naming = each(Naming.all)
+  play(() => {
+    party = party_of("Ada")
+    give_name(party, naming, "Bo Lee")  // The same name with a break for its space is refused too.
+    for line_break in ["\n", "\r", "\r\n", "\u{b}", "\u{c}", "\u{85}", "\u{2028}", "\u{2029}"] {
+      for name in ["Bo{line_break}Lee", "{line_break}Cy", "Dot {line_break}"] {
+        before = party.plan()
+        give_name(party, naming, name) catch e {
+          expect party.plan() == before
+            and (naming is :new_guest or e.message == line_break_refusal)
+        }
+
+        plan = party.plan()
+        saved = plan.guests.map((_, it) => Text(it.name))
+          + plan.tables.map((_, it) => Text(it.name))
+          + plan.courses.map(it => Text(it.name))
+        expect saved.all(it => not it.contains(line_break))
+      }
+    }
+  })
+}
