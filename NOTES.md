@@ -42,6 +42,7 @@
 - A dinner has up to 200 guests, 8 courses and 50 tables of 2 to 24 seats. Every course uses the same tables. A new dinner starts with Starter, Main and Dessert.
 - A dinner has up to 300 circles of any size, 24 dinners brought in, and 300 pairs kept apart.
 - No two guests, tables or courses of a dinner share a name, whatever its case, spacing, invisible marks, or kind of apostrophe or I. A pasted line that shows nothing is passed over. If one name in a pasted list is refused, none is added.
+- A guest's, table's or course's name with a line break of any kind is refused. One that was saved like that stays until it's changed.
 - A dinner that was saved with two spellings of one name keeps both, and each can be edited without being renamed. There, a pasted or brought-in name means the guest who's spelled that way, or else the first of the two. Bringing such a dinner into one that lists the name once gives that guest the companions of both.
 - Two guests know each other if one circle has both, or if they shared a table at a dinner that was brought in. Knowing the same person isn't enough, and that dinner's own circles and brought-in dinners don't come with it.
 - Circles can be pasted, one on each line, with a tab, a semicolon, "&", "and" or a comma between names. If one line is refused, none is added. Two circles may have the same guests.

@@ -3,7 +3,7 @@ import calls { Edit, Seen }
 import server/backend { Staff }
 import ../share/plan { Course, CourseId, max_courses, Name, Plan }
 import ./access
-import ./dinner { check_name_is_free, Dinner }
+import ./dinner { check_name, Dinner }
 import ./state { State }
 
 export mutation add(organizer: Staff, edit db: State, id: Text, name: Name) {
@@ -22,7 +22,7 @@ pub fn append(edit saved: Dinner, name: Name) {
     fail calls.invalid("A dinner can have up to {max_courses} courses.")
   }
 
-  check_name_is_free(name, saved.plan.courses.map(other => Text(other.name)))
+  check_name(name, saved.plan.courses.map(other => Text(other.name)))
   course_id = CourseId(saved.new_id())
   if saved.plan.has_course(course_id) { panic("an id is never used twice") }
   saved.plan.courses.push(Course { id: course_id, name, seating: saved.plan.pins })
@@ -48,7 +48,7 @@ fn set_name(edit plan: Plan, course_id: CourseId, name: Name) {
   claim if succeeds and (old plan).is_sound() { plan.is_sound() }
 
   others = plan.courses.filter(other => other.id != course_id)
-  check_name_is_free(name, others.map(other => Text(other.name)), was: plan.course(course_id)?.name)
+  check_name(name, others.map(other => Text(other.name)), was: plan.course(course_id)?.name)
   for edit course in plan.courses {
     if course.id == course_id { course.name = name }
   }

@@ -104,10 +104,19 @@ pub fn Dinner.new_id(edit self) -> Int {
   @last_id
 }
 
+const line_breaks = "\n\r\u{b}\u{c}\u{85}\u{2028}\u{2029}"
+
 // A guest's card goes by names alone, so no two guests, tables or courses may share one.
-// `was` is the name that this one replaces. An older dinner may have two spellings of one name, and
-// each can keep its own.
-pub fn check_name_is_free(name: Str, taken: [Text], was: Text? = none) {
+//
+// `was` is the name that this one replaces. An older dinner may have a name with a line break, or
+// two spellings of one, and has to open and be edited all the same. So neither rule is in the type
+// Name.
+pub fn check_name(name: Str, taken: [Text], was: Text? = none) {
+  if was == name { return }
+  if line_breaks.chars.any(it => name.contains("{it}")) {
+    fail calls.invalid("A name can't have a line break in it.")
+  }
+
   if was.map(it => spelling_key(it)) == spelling_key(name) { return }
   if is_name_taken(name, taken) {
     fail calls.invalid("“{name}” is already on the list. Give each a name of its own.")

@@ -7,7 +7,7 @@ import ../share/seating { GuestId, max_guests }
 import ./access
 import ./apart
 import ./circles
-import ./dinner { as_read, check_name_is_free, Dinner }
+import ./dinner { as_read, check_name, Dinner }
 import ./history
 import ./state { State }
 
@@ -70,7 +70,7 @@ fn put(edit plan: Plan, guest_id: GuestId, guest: Guest) {
   claim if succeeds and (old plan).is_sound() { plan.is_sound() }
 
   others = plan.guests.filter((other, _) => other != guest_id)
-  check_name_is_free(
+  check_name(
     guest.name,
     others.map((_, other) => Text(other.name)),
     was: plan.guests.get(guest_id)?.name,

@@ -147,3 +147,12 @@ test "a guest whose name an older dinner lists twice can be edited, but not into
   expect put(edit plan, GuestId(3), Guest { name: "O’Brien" }) fails _
   put(edit plan, GuestId(2), Guest { name: "Pat O’Brien" })
 }
+
+test "a guest whose name was saved with a line break can be given a note, or a name without one" {
+  var plan = plan_with_namesakes()
+  plan.guests[GuestId(3)].name = "Ada\nLee"
+  for edited in [Guest { name: "Ada\nLee", note: "Vegan" }, Guest { name: "Ada Lee" }] {
+    put(edit plan, GuestId(3), edited)
+    expect plan.guests[GuestId(3)] == edited
+  }
+}
