@@ -1,7 +1,7 @@
 # Notes
 
 ## Open questions
-- Should a pinned guest be able to miss a course? For now they can't, since a pinned guest is in their seat in every course and a guest who's away has none. Marking a pinned guest as away is refused until they're unpinned, and pinning a guest who's away is refused until that's taken back.
+- Is it enough that a spare table seats more guests than "Seat them for me" would at the tables before it? That's how the rule is read for now. It still takes tables in the order that they were added, and moves only one guest to make a place. So it can open one that a host could have done without, such as a table of two that comes before a larger spare.
 
 ## Rules that always hold
 - A host who isn't an organizer can change only their own course. Nobody hosts two courses of a dinner.
@@ -61,6 +61,7 @@
 - If a pin's moves, when it arrives, aren't those that the organizer was shown, nothing is saved and they're asked again, even if there are now fewer moves or none. A move is a course, a guest and where they'd go, so a change to the repeats, a name, a host or the courses' order doesn't stop a pin.
 - An unpinned guest stays where they are until a host moves them.
 - Keeping apart two guests who share no table is saved at once. Otherwise the organizer is asked who gives way. If the courses that they share are different when the answer arrives, it's asked again, even if there are now none. If the one who gives way has been pinned meanwhile, it's refused. Lifting it, like removing a circle or dropping a dinner, is confirmed first, and gives nobody their seat back.
+- A pinned guest can't miss a course. Marking one as away is refused until they're unpinned, and pinning a guest who's away is refused until that's taken back.
 - All of one guest's absences are saved together, or none is. They may be away for every course, and nobody starts out away in a new one. Before it's saved, the organizer is told that the guest gives up their seat in each, and is shown the seats that they have just then, with the hosts. One that a host gives them while the save is on its way goes too.
 - A guest who's away isn't waiting, so they're left out of the course's count, of how many seats the room is short in it, and of the Print tab's warning. A move that would seat them is refused by their name, even if the course has changed in other ways too.
 - Removing a table or some of its seats unseats whoever had them. It's refused if one of them is pinned.

@@ -2,7 +2,7 @@
 
 A seating plan for a club dinner at which the guests change tables between courses. The organizer enters the guests and tables, pins anyone who has to stay put, and gives each course a host. Each host arranges their own course while seeing, as it happens, whom the others have brought together. The app counts whom every guest meets, draws a red thread between pairs who share a table again, and suggests the swap that saves the most repeats. When the plan is done, lock it and print a card for each guest.
 
-Under Relations, the organizer says who already knows whom. A *circle* is guests who all know each other, picked by name or pasted a line at a time. *Bringing in* another dinner copies who shared a table there, and hosts see those pairs but nothing else of it. A pair who know each other and share a table are a *reunion*, which the seating plan counts, and marks with a dotted green thread and a handshake. If no swap saves a repeat, the suggestion is one that saves reunions. The organizer can also *keep two guests apart*, and then no move, pin, suggestion or Undo puts them at one table. None of this is printed or exported.
+Under Relations, the organizer says who already knows whom. A *circle* is guests who all know each other, picked by name or pasted a line at a time. *Bringing in* another dinner copies who shared a table there, and hosts see those pairs but nothing else of it. A pair who know each other and share a table are a *reunion*, which the seating plan counts, and marks with a dotted green thread and a handshake. If no swap saves a repeat, the suggestion is one that saves reunions. The organizer can also *keep two guests apart*, and then no move, pin, suggestion or Undo puts them at one table. None of this is printed or exported, whatever question, form or notice is open.
 
 Wherever names are compared, their case, spacing and invisible marks don't count. The apostrophes ', ’, ‘ and ʼ are treated as one, and so are the letters I, i, İ and ı. So "Pat O’Brien" is "Pat O'Brien", and "CAN YILMAZ" is "Can Yılmaz", on a list, in a pasted circle and in a dinner that's brought in. Names are shown as they were typed. A dinner that was saved with both spellings keeps both guests, and can still be changed.
 
@@ -101,7 +101,7 @@ The rest holds for any plan that the server can have saved. *Better* means fewer
 - Every saved dinner follows the rules above on pins, seats, keeping apart, being away, ids and hosts. The proofs only show that a change keeps them true, so a new release checks all the dinners that it finds, and won't start if one is wrong.
 
 ### Only tested
-The rest is tested by `stet test --thorough --scripts`, which also needs Chromium and Python 3. That includes all that the page shows or prints, "Start over", reading pasted circles, matching another dinner's names, forgetting a guest who's struck off, and the limits on names, dates and sizes. src/state.tests breaks each rule on saved changes on purpose, since a rule that allowed too much would still be proved. The totals, the suggestion and "Seat them for me" are also compared with a recount on generated dinners. Scenes cover people acting at once, screens that are behind, lost replies, crashes, what outsiders are sent, and where things are drawn on a phone, a laptop and paper.
+The rest is tested by `stet test --thorough --scripts`, which also needs Chromium and Python 3. That includes all that the page shows or prints, which seat a drag ends on, "Start over", reading pasted circles, comparing and matching names, forgetting a guest who's struck off, and the limits on names, dates and sizes. src/state.tests breaks each rule on saved changes on purpose, since a rule that allowed too much would still be proved. The totals, the suggestion and "Seat them for me" are also compared with a recount on generated dinners, and each table that's opened with the same room without it. Scenes cover people acting at once, screens that are behind, lost replies, crashes, what outsiders are sent, and where things are drawn on a phone, a laptop and paper.
 
 ## Finding your way
 - NOTES.md has the rules, and any open questions. REVIEWS.md has what reviews have found.

@@ -1,4 +1,5 @@
 # Reviews
+Of what's below, these have since been fixed: the first review's bugs 1 and 2, and the second's bugs 1 to 3, with its points on repeats and on apostrophes. The owner has decided that the rest stays as it is.
 
 ## 2027-01-08, after "Let a guest miss a course"
 I ran the built server, and its page in Chromium. I tried being away against pins, keeping apart, the lock, dragging, Undo, Redo, "Start over" and bringing a dinner in, and the form while offline, or while its course, guest or absences changed. I tried a visitor, a stranger and a host on the organizers' calls, a repeated call, 2,400 random changes from six callers at once, a kill and restart, and the last release's data. I also tried odd names in pasted circles and the spreadsheet, printing, a phone, and 200 guests in eight courses, where "Seat them for me" took under two seconds.
