@@ -1,8 +1,5 @@
 # Notes
 
-## Open questions
-- Is it enough that a spare table seats more guests than "Seat them for me" would at the tables before it? That's how the rule is read for now. It still takes tables in the order that they were added, and moves only one guest to make a place. So it can open one that a host could have done without, such as a table of two that comes before a larger spare.
-
 ## Rules that always hold
 - A host who isn't an organizer can change only their own course. Nobody hosts two courses of a dinner.
 - A course has at most one host, and removing the course dismisses them.
@@ -21,7 +18,7 @@
 - A pair who know each other and share a table are one reunion, however often they do. They're still a meeting, and any repeats.
 - A pinned guest never counts as a stay.
 - "Seat them for me" never moves a guest who already had a seat, and passes over those who are away. Afterwards, no allowed swap of two guests whom it seated would be better, going first by the repeats, then the reunions and then the stays. While a seat is free, it leaves a guest waiting only if there's no place for them, even by moving one guest whom it seated.
-- "Seat them for me" never opens a spare table unless more guests get a seat by it.
+- "Seat them for me" opens a spare table only if it then seats more guests than it would at the tables before that one.
 - A suggested swap stays within one course, moves no pinned guest, and brings together no two who are kept apart. It lowers the dinner's repeats, or else lowers its reunions and adds no repeat.
 - Only an organizer can add or delete a dinner, or change its guests, tables, pins, courses, hosts, circles, the dinners that are brought in, who is kept apart, or who is away.
 - While an organizer has a plan locked, nobody can change its guests, tables, pins, courses, seats, circles, the dinners that are brought in, who is kept apart or who is away, or delete it.
