@@ -98,3 +98,19 @@ test "a pinned guest can't be chosen to give way, even if they're pinned after t
     expect party.sketches()[0] == "ab. def"
   })
 }
+
+test "Enter leaves the question open, and Escape closes it with the two guests still chosen" {
+  play(() => {
+    (party, _) = party_and_bo()
+    before = party.plan()
+    tab = try_keeping(party, "Ada", "Ben")
+    tab.press("enter")
+    expect tab.is_focused(css(".apart-question h2")) and asked(tab)[0] == "Keep Ada and Ben apart?"
+    tab.press("escape")
+    expect asked(tab) == [] and party.plan() == before
+
+    wait(1s)
+    tab.click("Keep them apart")
+    expect asked(tab)[0] == "Keep Ada and Ben apart?"
+  })
+}

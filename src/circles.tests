@@ -128,6 +128,16 @@ test "the organizer enters, changes and removes circles, while a host reads them
   })
 }
 
+test "a circle's button names its first two guests, and counts the others" {
+  play(() => {
+    party = seated_party()
+    party.add_circles("abcd abc")
+    tab = party.open(party.organizer, "relations")
+    expect tab.is_visible("Remove the circle of Ada, Ben, and 2 others")
+    expect tab.is_visible("Remove the circle of Ada, Ben, and 1 other")
+  })
+}
+
 test "two organizers who change one circle at once don't lose each other's work unasked" {
   play(() => {
     party = small_party()

@@ -107,6 +107,18 @@ test "an organizer who declines changes nothing, and can choose another seat" {
   })
 }
 
+test "Enter agrees to no pin, and Escape closes just the question, with the guest still chosen" {
+  play(() => {
+    (party, _) = party_and_bo()
+    tab = try_pin(party, :seating, "Dot", 2, 3)
+    tab.press("enter")
+    expect tab.is_focused(css(".pin-question h2")) and asked(tab) == about_dot
+    tab.press("escape")
+    expect asked(tab) == [] and tab.is_visible("Keep Dot in one seat")
+    expect tab.texts(css(".guest-bar h3")) == ["Dot"] and party.sketches() == as_seated
+  })
+}
+
 test "a changed pin asks about those who have its new seat" {
   play(() => {
     (party, _) = party_and_bo()

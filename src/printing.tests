@@ -1,10 +1,13 @@
 // These scenes read back what's printed for the night.
+import calls { Edit }
 import test_tabs { BrowserTab, css, role }
 import server/scenarios { wait }
+import ../share/plan { Guest }
 import ./dinners
 import ./guests
 import ./main { play }
-import ./party { Party, party_and_bo, pick, seated_party, winter_supper }
+import ./party { empty_party, Party, party_and_bo, pick, seated_party, winter_supper }
+import ./tables
 
 with scenarios, test_tabs
 
@@ -48,6 +51,18 @@ test "a card and the spreadsheet say “Away”, and there's no warning about th
     party.seat("Dessert", "aeb c..")
     expect party.open(party.organizer, "print")
       .is_visible("Some guests have no seat yet for Dessert.")
+  })
+}
+
+test "the spreadsheet quotes a name with a comma or a quote in it, and disarms a formula" {
+  play(() => {
+    party = empty_party()
+    party.organizer.send(Server.guests.add(party.id, "Lee, Ann\n=1+1\nBo \"Bo\" Roe"))
+    party.organizer.send(Server.tables.add(party.id, 1, 3))
+    tab = party.open(party.organizer, "seating")
+    for button in ["Seat them for me", "Print", "Spreadsheet"] { tab.click(button) }
+    rows = tab.downloads()[0].text().lines()[1..].map(it => Text(it.cut_text(`"Table 1`).0))
+    expect rows == [`"'=1+1",`, `"Bo ""Bo"" Roe",`, `"Lee, Ann",`]
   })
 }
 
@@ -112,6 +127,25 @@ fn paper(tab: BrowserTab) -> Text {
   words = tab.texts(css("body")).join(" ")
   tab.set_printing(false)
   words
+}
+
+test "the chosen guest's bar is printed without their reunions, or whom they're kept from" {
+  play(() => {
+    party = seated_party()
+    party.pin('a', 1, 1)
+    party.add_circles("ac")
+    party.keep_apart("af")
+    noting = Edit.of(Guest { name: "Ada" }, Guest { name: "Ada", note: "No fish" })
+    _ = party.organizer.send(Server.guests.update(party.id, party.guest('a'), noting))
+    tab = party.open(party.organizer, "seating")
+    tab.click("Ada")
+    expect tab.texts(css(".guest-bar p")) == [
+      "Meets 4 people · 2 repeats · 1 reunion · Kept from Fay · Pinned for the evening · No fish",
+    ]
+    tab.set_printing(true)
+    expect tab.texts(css(".guest-bar p"))
+      == ["Meets 4 people · 2 repeats · Pinned for the evening · No fish"]
+  })
 }
 
 test "a confirmation about two guests is left off the paper, and is still there afterwards" {

@@ -40,6 +40,23 @@ test "reunited pairs are marked and listed apart from the repeats, and a pair ma
   })
 }
 
+test "a reunited pair are named in the order of their seats, and a repeated pair in the list's" {
+  play(() => {
+    party = seated_party()
+    party.add_circles("be")
+    tab = party.open(party.organizer, "seating")
+    tab.click(css(".course-name", text: "Dessert"))
+    expect tab.texts(css(".reunions li div")) == ["Eli & Ben Dessert"]
+    repeated: List<Text> = ["Ada & Ben Starter, Main, and Dessert", "Cy & Fay Main and Dessert"]
+    expect tab.texts(css(".repeats li div")) == repeated
+
+    party.seat("Dessert", "bea fc.")
+    wait(2s)
+    expect tab.texts(css(".reunions li div")) == ["Ben & Eli Dessert"]
+    expect tab.texts(css(".repeats li div")) == repeated
+  })
+}
+
 test "a pin's question says what it would do to the reunions" {
   play(() => {
     party = seated_party()

@@ -62,6 +62,18 @@ test "declining leaves the course, Undo and Redo as they were" {
   })
 }
 
+test "“Start over” asks with the focus on Cancel, and Enter or Escape leaves the guest chosen" {
+  key = each("enter", "escape")
+  play(() => {
+    (party, tab) = party_and_tab()
+    for button in ["Ben", "Start over"] { tab.click(button) }
+    expect tab.is_focused("Cancel")
+    tab.press(key)
+    expect not tab.is_visible("Start Main over?") and party.sketches()[1] == "abd cef"
+    expect tab.texts(css(".guest-bar h3")) == ["Ben"]
+  })
+}
+
 // The last two leave every seat as it is, but change who would lose theirs.
 type Meanwhile = guest_struck_off | guest_displaced | pinned_in_place | unpinned
 

@@ -1,10 +1,11 @@
 // These scenes use the help that the page offers a host.
-import test_tabs { css }
+import test_tabs { BrowserTab, css }
 import server/scenarios { becomes_true, wait }
 import ./guests
 import ./main { play }
-import ./party { figures, seated_party, small_party }
+import ./party { empty_party, figures, Party, seated_party, small_party }
 import ./seats
+import ./tables
 
 with scenarios, test_tabs
 
@@ -82,5 +83,43 @@ test "a swap that leaves as many repeats isn't saved as an improvement" {
     improving = Server.seats.improve(party.id, party.course("Main").id, was, no_better)
     expect party.organizer.send(improving) fails e and e.message.contains("no longer helps")
     expect party.sketches()[1] == "abd cef"
+  })
+}
+
+fn fill_in_turn(party: Party) -> BrowserTab {
+  tab = party.open(party.organizer, "seating")
+  for name in ["Starter", "Main", "Dessert"] {
+    tab.click(css(".course-name", text: name))
+    tab.click("Seat them for me")
+  }
+
+  tab
+}
+
+test "a dinner with a pin, circles, a pair kept apart and a guest away is filled seat for seat" {
+  play(() => {
+    party = empty_party()
+    party.organizer.send(Server.guests.add(party.id, "Ada\nBen\nCy\nDot\nEli\nFay\nGus\nHal\nIvy"))
+    party.organizer.send(Server.tables.add(party.id, 4, 3))
+    party.pin('a', 1, 1)
+    party.add_circles("bc de")
+    party.keep_apart("fg")
+    party.mark_away('i', "Dessert")
+    tab = fill_in_turn(party)
+    expect party.sketches() == ["afh beg cdi ...", "agi bdf ceh ...", "abc dhg ef. ..."]
+    expect figures(tab) == ["25", "0", "1", "4–6"]
+  })
+}
+
+test "a guest who's kept from all the others is given a table alone, and the third stays empty" {
+  play(() => {
+    party = empty_party()
+    party.organizer.send(Server.guests.add(party.id, "Ada\nBen\nCy\nDot\nEli\nFay\nGus"))
+    party.organizer.send(Server.tables.add(party.id, 3, 6))
+    for pair in "ag bg cg dg eg fg".words() { party.keep_apart(pair) }
+    tab = fill_in_turn(party)
+    expect party.sketches()
+      == ["g..... abcdef ......", "abcdef g..... ......", "g..... abcdef ......"]
+    expect figures(tab)[..2] == ["15", "30"]
   })
 }

@@ -131,3 +131,17 @@ test "Undo and Redo bring back all that the organizer's changes still allow" {
     expect party.sketches()[1] == before
   })
 }
+
+test "Undo takes back the last 100 moves, and no more" {
+  set_time_limit(5m)
+  play(() => {
+    party = seated_party()
+    tab = party.open(party.organizer, "seating")
+    for _ in 0..101 {
+      for name in ["Ada", "Dot"] { tab.click(name) }
+    }
+
+    for _ in 0..100 { tab.click(role(:button, name: "Undo")) }
+    expect tab.is_disabled(role(:button, name: "Undo")) and party.sketches()[0] == "dbc aef"
+  })
+}
