@@ -1,19 +1,15 @@
 // Seats the guests who are still waiting, and leaves everyone else where their host put them.
 part proofs/filling
 
-import random
-import ./free_seats {
-  all_free, are_free, free_at_tables_in_use, is_free, room_without_last_table, seats_to_fill,
-  tables_in_use,
-}
-import ./making_room { is_stuck, seat_one_more }
+import ./free_seats { are_free, room_without_last_table, seats_to_fill, tables_in_use }
+import ./making_room { is_stuck_everywhere, seat_anywhere, seat_at_table_in_use }
 import ./outlook {
-  Goal, is_better, Outlook, Saving, move_keeps_apart, swap_keeps_apart,
-  swaps_save_what_they_seem_to,
+  is_better, Outlook, move_keeps_apart, swap_keeps_apart, swaps_save_what_they_seem_to,
 }
 import ./plan { Course, Plan }
 import ./seating { GuestId, Seat, Seating, TableId }
-import ./trading { only_moves, with_tables_traded }
+import ./swapping { is_filling, search_for_swaps, swap_while_it_helps }
+import ./trading { only_moves }
 
 // Fills one seat at a time with whoever knows the fewest there, and then swaps the newcomers for as
 // long as that helps. The result is good, but may not be the best possible.
@@ -51,17 +47,17 @@ pub fn seat_the_rest(plan: Plan, course: Course) -> Seating {
   start = Outlook(plan, course)
   var outlook = at_fewest_tables(start, plan, newcomers)
   tables_before = tables_in_use(outlook.seating).size
-  var free = improve(edit outlook, plan, course, newcomers)
+  swap_and_seat_leftovers(edit outlook, plan, course, newcomers)
   tables_after = tables_in_use(outlook.seating).size
   if tables_after > tables_before
       and dealt_again(start, plan, newcomers, tables_after) is some(fresh) {
     outlook = fresh
-    free = improve(edit outlook, plan, course, newcomers)
+    swap_and_seat_leftovers(edit outlook, plan, course, newcomers)
   }
 
-  proof nobody_else_fits(plan, course, outlook.seating, newcomers, free)
+  proof nobody_else_fits(plan, course, outlook.seating, newcomers)
   proof if is_allowed(plan, course, course.seating) and plan.apart.is_empty() {
-    stuck_is_complete(plan, course, outlook.seating, newcomers, free)
+    stuck_is_complete(plan, course, outlook.seating, newcomers)
     complete_seating_size(plan, course, outlook.seating)
   }
 
@@ -157,7 +153,7 @@ fn dealt(start: Outlook, plan: Plan, newcomers: [GuestId], count: Int, extra: In
 
   var outlook = copy start
   seat_in_turn(edit outlook, newcomers, seats_to_fill(plan, start.seating, count, extra))
-  while seat_one_more(edit outlook, newcomers, free_at_tables_in_use(plan, outlook.seating)) {
+  while seat_at_table_in_use(edit outlook, plan, newcomers) {
     invariant only_moves(newcomers, start.seating, outlook.seating)
     invariant outlook.carries_on_from(start)
   }
@@ -197,24 +193,14 @@ fn seat_in_turn(edit outlook: Outlook, newcomers: [GuestId], seats: [Seat]) {
   }
 }
 
-// Whether nobody but the newcomers has moved, and the course is as sound as it was.
-spec fn is_filling(outlook: Outlook, plan: Plan, course: Course, newcomers: [GuestId]) -> Bool {
-  identical(outlook.plan, plan)
-    and outlook.course_id == course.id
-    and outlook.knows_who_is_apart()
-    and only_moves(newcomers, course.seating, outlook.seating)
-    and (if plan.fits(course.seating) { plan.fits(outlook.seating) })
-    and (if plan.keeps_apart(course.seating) { plan.keeps_apart(outlook.seating) })
-}
-
-// Reunions are left until the repeats are as low as they'll go, and stays until the reunions are,
-// so that neither costs what matters more. It returns what `finish` does.
-fn improve(
+// Swaps the newcomers about, and finds a seat for any who were left over. A spare table is the last
+// resort.
+fn swap_and_seat_leftovers(
   edit outlook: Outlook,
   plan: Plan,
   course: Course,
   newcomers: [GuestId],
-) -> ProofOnly<List<Seat>> {
+) {
   proved require is_filling(outlook, plan, course, newcomers)
   proved require every guest in newcomers { plan.guests.has(guest) and not course.away.has(guest) }
   claim is_filling(outlook, plan, course, newcomers)
@@ -222,93 +208,17 @@ fn improve(
     outlook.is_accurate() and outlook.has_no_helpful_swap(newcomers, :all_three)
   }
 
-  claim every seat: Seat { result.has(seat) == is_free(seat, plan, outlook.seating) }
-  claim is_stuck(plan, outlook.seating, newcomers, result)
+  claim is_stuck_everywhere(plan, outlook.seating, newcomers)
 
-  swap_while_it_helps(edit outlook, newcomers, :repeats_alone)
-  wander(edit outlook, newcomers, :repeats_alone)
-  wander(edit outlook, newcomers, :repeats_then_reunions)
-  swap_while_it_helps(edit outlook, newcomers, :repeats_then_reunions)
-  traded = with_tables_traded(outlook, plan, newcomers)
-  outlook = Outlook(plan, Course { ..course, seating: traded })
-  finish(edit outlook, plan, newcomers)
-}
-
-// A swap can make a place for a guest who's waiting, and seating them can make another swap help.
-// Only when neither does is an empty table opened, and someone who's waiting then gets a seat at
-// it. The seats that are left are returned for the proofs.
-fn finish(edit outlook: Outlook, plan: Plan, newcomers: [GuestId]) -> ProofOnly<List<Seat>> {
-  proved require outlook.knows_who_is_apart(), identical(plan, outlook.plan)
-  proved require every guest in newcomers { plan.guests.has(guest) }
-  claim only_moves(newcomers, old outlook.seating, outlook.seating)
-  claim outlook.carries_on_from(old outlook)
-  claim if outlook.is_accurate() { outlook.has_no_helpful_swap(newcomers, :all_three) }
-  claim every seat: Seat { result.has(seat) == is_free(seat, plan, outlook.seating) }
-  claim is_stuck(plan, outlook.seating, newcomers, result)
-
+  search_for_swaps(edit outlook, plan, course, newcomers)
+  spec searched = outlook
   loop {
-    invariant only_moves(newcomers, old outlook.seating, outlook.seating)
-    invariant outlook.carries_on_from(old outlook)
+    invariant only_moves(newcomers, searched.seating, outlook.seating)
+    invariant outlook.carries_on_from(searched)
 
+    // A swap can make a place for a guest who's waiting, and seating them can make a swap help.
     swap_while_it_helps(edit outlook, newcomers, :all_three)
-    if seat_one_more(edit outlook, newcomers, free_at_tables_in_use(plan, outlook.seating)) {
-      continue
-    }
-
-    free = all_free(plan, outlook.seating)
-    if not seat_one_more(edit outlook, newcomers, free) { return proof_only(free) }
-  }
-}
-
-fn swap(edit outlook: Outlook, first: GuestId, second: GuestId) {
-  proved require outlook.seating.seats.has(first)
-  proved require if outlook.knows_who_is_apart() { outlook.may_swap(first, second) }
-  claim outlook.seating.is_swap_of(old outlook.seating, first, second)
-  claim outlook.carries_on_from(old outlook)
-
-  outlook.move(first, copy outlook.seating.seats[second])
-  proof swap_keeps_apart(old outlook, outlook.seating, first, second)
-}
-
-fn swap_while_it_helps(edit outlook: Outlook, newcomers: [GuestId], goal: Goal) {
-  claim only_moves(newcomers, old outlook.seating, outlook.seating)
-  claim outlook.carries_on_from(old outlook)
-  claim if outlook.is_accurate() { outlook.has_no_helpful_swap(newcomers, goal) }
-
-  while outlook.best_swap(newcomers, goal) is some(best) {
-    invariant only_moves(newcomers, old outlook.seating, outlook.seating)
-    invariant outlook.carries_on_from(old outlook)
-
-    swap(edit outlook, best.pair.first, best.pair.second)
-  }
-}
-
-// These keep the largest dinner quick on a phone.
-const max_tries = 60_000
-const max_idle_swaps = 1_000
-
-const nothing: Saving = (0, 0, 0)
-const just_below_nothing: Saving = (0, 0, -1)
-
-// Unless the tables fall into a neat pattern, the swaps that help soon run out. So this also makes
-// swaps that change nothing, which lead on to others that help.
-fn wander(edit outlook: Outlook, newcomers: [GuestId], goal: Goal) {
-  claim only_moves(newcomers, old outlook.seating, outlook.seating)
-  claim outlook.carries_on_from(old outlook)
-
-  var rng = random.new(1), idle_count = 0
-  for tries in 0..max_tries {
-    invariant only_moves(newcomers, old outlook.seating, outlook.seating)
-    invariant outlook.carries_on_from(old outlook)
-
-    if tries % 100 == 0 and newcomers.all(it => outlook.is_well_placed(it, goal)) { break }
-    (first, second) = (newcomers[rng.below(newcomers.size)], newcomers[rng.below(newcomers.size)])
-    from = outlook.seating.table_of(first) else continue
-    to = outlook.seating.table_of(second) else continue
-    if from == to { continue }
-    to_beat = if idle_count < max_idle_swaps { just_below_nothing } else { nothing }
-    saving = outlook.saving_above(to_beat, goal, first, from, second, to) else continue
-    if saving == nothing { idle_count += 1 }
-    swap(edit outlook, first, second)
+    if seat_at_table_in_use(edit outlook, plan, newcomers) { continue }
+    if not seat_anywhere(edit outlook, plan, newcomers) { return }
   }
 }

@@ -1,7 +1,7 @@
 // Finds a place for a guest who was left waiting because they're kept from others.
 part proofs/making_room
 
-import ./free_seats { all_free, is_free }
+import ./free_seats { all_free, free_at_tables_in_use, is_free }
 import ./outlook { has_peace_at, move_keeps_apart, Outlook }
 import ./plan { Course, Plan }
 import ./seating { GuestId, Seat, Seating }
@@ -18,12 +18,16 @@ spec fn Place.is_peaceful(self, plan: Plan, seating: Seating) -> Bool {
     and seating.table_of(other) != @free.table_id
 }
 
-// Whether no newcomer who's waiting can be given one of these seats, or the seat of another who
-// can.
-pub spec fn is_stuck(plan: Plan, seating: Seating, newcomers: [GuestId], free: [Seat]) -> Bool {
-  every guest in newcomers {
-    seating.seats.has(guest) or has_no_place(plan, seating, newcomers, free, guest)
-  }
+// Whether the guest can't take this free seat, nor the seat of a newcomer who can.
+spec fn has_no_place_by(
+  plan: Plan,
+  seating: Seating,
+  newcomers: [GuestId],
+  free: Seat,
+  guest: GuestId,
+) -> Bool {
+  not Place { guest, free, mover: none }.is_peaceful(plan, seating)
+    and every mover in newcomers { not Place { guest, free, mover }.is_peaceful(plan, seating) }
 }
 
 spec fn has_no_place(
@@ -33,12 +37,49 @@ spec fn has_no_place(
   free: [Seat],
   guest: GuestId,
 ) -> Bool {
-  every seat in free {
-    not Place { guest, free: seat, mover: none }.is_peaceful(plan, seating)
-      and every mover in newcomers {
-        not Place { guest, free: seat, mover }.is_peaceful(plan, seating)
-      }
+  every seat in free { has_no_place_by(plan, seating, newcomers, seat, guest) }
+}
+
+// Whether no newcomer who's waiting can be seated by way of these seats.
+spec fn is_stuck(plan: Plan, seating: Seating, newcomers: [GuestId], free: [Seat]) -> Bool {
+  every guest in newcomers {
+    seating.seats.has(guest) or has_no_place(plan, seating, newcomers, free, guest)
   }
+}
+
+// Whether none can be seated by way of any free seat in the room.
+pub spec fn is_stuck_everywhere(plan: Plan, seating: Seating, newcomers: [GuestId]) -> Bool {
+  every guest in newcomers {
+    seating.seats.has(guest) or every seat: Seat {
+      if is_free(seat, plan, seating) { has_no_place_by(plan, seating, newcomers, seat, guest) }
+    }
+  }
+}
+
+pub spec fn can_seat(outlook: Outlook, plan: Plan, newcomers: [GuestId]) -> Bool {
+  outlook.knows_who_is_apart()
+    and identical(plan, outlook.plan)
+    and every guest in newcomers { plan.guests.has(guest) }
+}
+
+// Seats one more of the newcomers, and opens no table to do it. It's false if it can't.
+pub fn seat_at_table_in_use(edit outlook: Outlook, plan: Plan, newcomers: [GuestId]) -> Bool {
+  proved require can_seat(outlook, plan, newcomers)
+  claim only_moves(newcomers, old outlook.seating, outlook.seating)
+  claim outlook.carries_on_from(old outlook)
+  claim result or identical(outlook, old outlook)
+
+  seat_one_more(edit outlook, newcomers, free_at_tables_in_use(plan, outlook.seating))
+}
+
+pub fn seat_anywhere(edit outlook: Outlook, plan: Plan, newcomers: [GuestId]) -> Bool {
+  proved require can_seat(outlook, plan, newcomers)
+  claim only_moves(newcomers, old outlook.seating, outlook.seating)
+  claim outlook.carries_on_from(old outlook)
+  claim result
+    or (identical(outlook, old outlook) and is_stuck_everywhere(plan, outlook.seating, newcomers))
+
+  seat_one_more(edit outlook, newcomers, all_free(plan, outlook.seating))
 }
 
 // Seats one more of the newcomers, by way of one of the `free` seats. It's false if it can't.

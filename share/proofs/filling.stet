@@ -49,30 +49,17 @@ proof fn each_seat_once(plan: Plan, table_ids: [TableId]) {
   if table_ids.size > 0 { each_seat_once(plan, table_ids[1..]) }
 }
 
-// What's known of a filled course, in which `free` has the seats that are left.
-spec fn is_filled(
-  plan: Plan,
-  course: Course,
-  filled: Seating,
-  newcomers: [GuestId],
-  free: [Seat],
-) -> Bool {
-  is_stuck(plan, filled, newcomers, free)
-    and (every seat: Seat { free.has(seat) == is_free(seat, plan, filled) })
+// What holds of a course once it's filled.
+spec fn is_filled(plan: Plan, course: Course, filled: Seating, newcomers: [GuestId]) -> Bool {
+  is_stuck_everywhere(plan, filled, newcomers)
     and (every guest, _ in plan.guests {
       course.seating.seats.has(guest) or course.away.has(guest) or newcomers.has(guest)
     })
     and every guest, _ in course.seating.seats { filled.seats.has(guest) }
 }
 
-proof fn nobody_else_fits(
-  plan: Plan,
-  course: Course,
-  filled: Seating,
-  newcomers: [GuestId],
-  free: [Seat],
-) {
-  require is_filled(plan, course, filled, newcomers, free)
+proof fn nobody_else_fits(plan: Plan, course: Course, filled: Seating, newcomers: [GuestId]) {
+  require is_filled(plan, course, filled, newcomers)
   claim every other: Seating {
     if is_allowed(plan, course, other) { not seats_one_more(course, filled, other) }
   }
@@ -85,22 +72,16 @@ proof fn nobody_else_fits(
     }
   } by {
     if makes_place(course, filled, other, guest, mover) {
-      making_room.place_would_be_found(plan, filled, other, newcomers, free, guest, mover)
+      making_room.place_would_be_found(plan, filled, other, newcomers, guest, mover)
     }
   }
 }
 
-proof fn stuck_is_complete(
-  plan: Plan,
-  course: Course,
-  filled: Seating,
-  newcomers: [GuestId],
-  free: [Seat],
-) {
-  require is_filled(plan, course, filled, newcomers, free), plan.apart.is_empty()
+proof fn stuck_is_complete(plan: Plan, course: Course, filled: Seating, newcomers: [GuestId]) {
+  require is_filled(plan, course, filled, newcomers), plan.apart.is_empty()
   claim is_complete(plan, course, filled)
 
-  making_room.strangers_all_fit(plan, filled, newcomers, free)
+  making_room.strangers_all_fit(plan, filled, newcomers)
 }
 
 proof fn complete_seating_size(plan: Plan, course: Course, filled: Seating) {

@@ -7,12 +7,10 @@ pub proof fn place_would_be_found(
   before: Seating,
   after: Seating,
   newcomers: [GuestId],
-  free: [Seat],
   guest: GuestId,
   mover: GuestId,
 ) {
   require plan.fits(after), plan.keeps_apart(after)
-  require every seat: Seat { free.has(seat) == is_free(seat, plan, before) }
   require newcomers.has(guest), not before.seats.has(guest), after.seats.has(guest)
   require if after.seats.has(mover) { newcomers.has(mover) }
   require mover == guest or after.seats.has(mover) == before.seats.has(mover)
@@ -20,11 +18,11 @@ pub proof fn place_would_be_found(
     other == guest or other == mover or after.seats.get(other) == before.seats.get(other)
   }
 
-  claim not is_stuck(plan, before, newcomers, free)
+  claim not is_stuck_everywhere(plan, before, newcomers)
 
   taken = after.seats[guest]
   if mover == guest or before.table_of(mover) != taken.table_id {
-    prove free.has(taken)
+    prove is_free(taken, plan, before)
     prove Place { guest, free: taken, mover: none }.is_peaceful(plan, before)
   } else {
     moved_to = after.seats[mover]
@@ -32,21 +30,21 @@ pub proof fn place_would_be_found(
     if moved_to.table_id == taken.table_id {
       // The mover is no obstacle, and one of their two seats was free.
       spare = if before.seats[mover] == taken { moved_to } else { taken }
-      prove free.has(spare)
+      prove is_free(spare, plan, before)
       prove Place { guest, free: spare, mover: none }.is_peaceful(plan, before)
     } else {
-      prove free.has(moved_to)
+      prove is_free(moved_to, plan, before)
       prove has_peace_at(plan, before, mover, moved_to.table_id, none)
       prove Place { guest, free: moved_to, mover }.is_peaceful(plan, before)
     }
   }
 }
 
-pub proof fn strangers_all_fit(plan: Plan, seating: Seating, newcomers: [GuestId], free: [Seat]) {
-  require plan.apart.is_empty(), is_stuck(plan, seating, newcomers, free)
-  claim free.is_empty() or every guest in newcomers { seating.seats.has(guest) }
-
-  if free.first() is some(seat) {
+pub proof fn strangers_all_fit(plan: Plan, seating: Seating, newcomers: [GuestId]) {
+  require plan.apart.is_empty(), is_stuck_everywhere(plan, seating, newcomers)
+  claim every seat: Seat {
+    if is_free(seat, plan, seating) { every guest in newcomers { seating.seats.has(guest) } }
+  } by {
     prove every guest in newcomers {
       Place { guest, free: seat, mover: none }.is_peaceful(plan, seating)
     }
