@@ -41,7 +41,7 @@ spec fn has_no_place(
 }
 
 // Whether no newcomer who's waiting can be seated by way of these seats.
-spec fn is_stuck(plan: Plan, seating: Seating, newcomers: [GuestId], free: [Seat]) -> Bool {
+pub spec fn is_stuck(plan: Plan, seating: Seating, newcomers: [GuestId], free: [Seat]) -> Bool {
   every guest in newcomers {
     seating.seats.has(guest) or has_no_place(plan, seating, newcomers, free, guest)
   }
@@ -70,16 +70,6 @@ pub fn seat_at_table_in_use(edit outlook: Outlook, plan: Plan, newcomers: [Guest
   claim result or identical(outlook, old outlook)
 
   seat_one_more(edit outlook, newcomers, free_at_tables_in_use(plan, outlook.seating))
-}
-
-pub fn seat_anywhere(edit outlook: Outlook, plan: Plan, newcomers: [GuestId]) -> Bool {
-  proved require can_seat(outlook, plan, newcomers)
-  claim only_moves(newcomers, old outlook.seating, outlook.seating)
-  claim outlook.carries_on_from(old outlook)
-  claim result
-    or (identical(outlook, old outlook) and is_stuck_everywhere(plan, outlook.seating, newcomers))
-
-  seat_one_more(edit outlook, newcomers, all_free(plan, outlook.seating))
 }
 
 // Seats one more of the newcomers, by way of one of the `free` seats. It's false if it can't.

@@ -51,7 +51,8 @@ const max_tries = 60_000
 const max_idle_swaps = 1_000
 
 // Any number would do, so long as it's always the same. A course then gets the same seats at every
-// press, and is searched just as it would be in a room with fewer spare tables.
+// press, and is searched just as it would be in a room with fewer spare tables, which the rule in
+// spare_tables.stet needs.
 const search_seed = 1
 
 // A swap is made only if it beats a given saving. To beat the first, it has to help. The second is

@@ -8,15 +8,6 @@ spec fn is_complete(plan: Plan, course: Course, seating: Seating) -> Bool {
     }
 }
 
-proof fn one_more_seat_is_taken(before: Seating, after: Seating, guest: GuestId, seat: Seat) {
-  require not before.seats.has(guest), after.seats.get(guest) == seat
-  require every other: GuestId {
-    other == guest or after.seats.get(other) == before.seats.get(other)
-  }
-
-  claim every it: Seat { after.is_taken(it) == (it == seat or before.is_taken(it)) }
-}
-
 spec fn numbered_seats(table_id: TableId, count: Size) -> [Seat] {
   claim result.size == count and result.all_distinct(it => it)
   claim every seat: Seat {

@@ -43,7 +43,9 @@ pub proof fn place_would_be_found(
 pub proof fn strangers_all_fit(plan: Plan, seating: Seating, newcomers: [GuestId]) {
   require plan.apart.is_empty(), is_stuck_everywhere(plan, seating, newcomers)
   claim every seat: Seat {
-    if is_free(seat, plan, seating) { every guest in newcomers { seating.seats.has(guest) } }
+    if is_free(seat, plan, seating) {
+      every guest in newcomers { seating.seats.has(guest) }
+    }
   } by {
     prove every guest in newcomers {
       Place { guest, free: seat, mover: none }.is_peaceful(plan, seating)
