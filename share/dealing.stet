@@ -94,7 +94,7 @@ fn seat_in_turn(edit outlook: Outlook, newcomers: [GuestId], seats: [Seat]) {
     }
 
     welcome = waiting.filter(it => outlook.may_join(it, seat.table_id))
-    guest = copy (welcome.min_by(it => outlook.repeats.known(it, seat.table_id)) else continue)
+    guest = copy (welcome.min_by(it => outlook.repeats.count_at(it, seat.table_id)) else continue)
     waiting.retain(it => it != guest)
     spec before = outlook.seating
     prove not before.is_taken(seat) and not before.seats.has(guest)

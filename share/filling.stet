@@ -53,7 +53,7 @@ pub fn seat_the_rest(plan: Plan, course: Course) -> Seating {
   needed_tables = tables_in_use(outlook.seating).size
 
   // If that took another table, only the leftovers are at it. Now that the number of tables is
-  // known, both steps are taken once more, to share everyone out evenly if that can be done.
+  // settled, both steps are taken once more, to share everyone out evenly if that can be done.
   if needed_tables > dealt_tables
       and deal_again_within(start, plan, newcomers, needed_tables) is some(shared_out) {
     outlook = shared_out

@@ -89,8 +89,8 @@ fn partly_cleared(take plan: Plan, at: Int, kept_count: Int) -> Plan {
   plan
 }
 
-test "no swap of two newcomers would be better" (recipe: Recipe, has_friends: Bool) {
-  drawn = if has_friends { recipe.plan_with_friends() } else { recipe.plan() }
+test "no swap of two newcomers would be better" (recipe: Recipe, has_known_pairs: Bool) {
+  drawn = if has_known_pairs { recipe.plan_with_known_pairs() } else { recipe.plan() }
   for at in 0..drawn.courses.size {
     for kept_count in [0, 2, 5, drawn.guests.size] {
       plan = partly_cleared(drawn, at, kept_count)
@@ -175,11 +175,12 @@ test "a second dinner also has few reunions after a first that had no circles" {
   expect total.repeats == 0 and total.reunions <= 45
 }
 
-test "a course gets no more repeats than if they were all strangers" (recipe: Recipe) {
-  (plan, strangers) =
-    (partly_cleared(recipe.plan_with_friends(), 0, 0), partly_cleared(recipe.plan(), 0, 0))
+test "a course gets no more repeats than if nobody knew anybody" (recipe: Recipe) {
+  (plan, without_circles) =
+    (partly_cleared(recipe.plan_with_known_pairs(), 0, 0), partly_cleared(recipe.plan(), 0, 0))
   (repeats, _, _) = repeats_reunions_and_stays(plan, 0, seat_the_rest(plan, plan.courses[0]))
-  (limit, _, _) = repeats_reunions_and_stays(plan, 0, seat_the_rest(strangers, plan.courses[0]))
+  (limit, _, _) =
+    repeats_reunions_and_stays(plan, 0, seat_the_rest(without_circles, plan.courses[0]))
   expect repeats <= limit
 }
 

@@ -1,17 +1,17 @@
 // Keeps count of the repeats, or of the reunions, that each guest would make at each table.
-import ./acquaintances { Acquaintances, are_acquainted }
+import ./pair_sets { PairSet, has_pair }
 import ./seating { GuestId, Seating, TableId }
 
 pub type Ledger {
-  pub readonly pairs: Acquaintances,  // Each of these adds one by sharing a table.
-  known_at: Map<(GuestId, TableId), Int> = Map(),
+  pub readonly pairs: PairSet,  // Each of these adds one by sharing a table.
+  by_table: Map<(GuestId, TableId), Int> = Map(),
 }
 
-pub fn Ledger.new(take pairs: Acquaintances, guests: [GuestId], seating: Seating) -> Ledger {
+pub fn Ledger.new(take pairs: PairSet, guests: [GuestId], seating: Seating) -> Ledger {
   claim identical(result.pairs, old pairs)
   claim every other: GuestId {
     every table_id: TableId {
-      result.known(other, table_id)
+      result.count_at(other, table_id)
         == guests.count(it => seating.table_of(it) == table_id and result.counts(it, other))
     }
   }
@@ -22,7 +22,7 @@ pub fn Ledger.new(take pairs: Acquaintances, guests: [GuestId], seating: Seating
     invariant identical(ledger.pairs, empty.pairs)
     invariant every other: GuestId {
       every table_id: TableId {
-        ledger.known(other, table_id)
+        ledger.count_at(other, table_id)
           == guests[..at].count(it => seating.table_of(it) == table_id and empty.counts(it, other))
       }
     }
@@ -33,11 +33,12 @@ pub fn Ledger.new(take pairs: Acquaintances, guests: [GuestId], seating: Seating
   ledger
 }
 
-pub fn Ledger.counts(self, a: GuestId, b: GuestId) -> Bool { are_acquainted(@pairs, a, b) }
+// Whether two guests would make a repeat, or a reunion, by sharing a table.
+pub fn Ledger.counts(self, a: GuestId, b: GuestId) -> Bool { has_pair(@pairs, a, b) }
 
-// How many of the people who are at this table now would count with the guest.
-pub fn Ledger.known(self, guest: GuestId, table_id: TableId) -> Int {
-  @known_at.get((guest, table_id)) else 0
+// How many repeats, or reunions, the guest would make with those who are at this table now.
+pub fn Ledger.count_at(self, guest: GuestId, table_id: TableId) -> Int {
+  @by_table.get((guest, table_id)) else 0
 }
 
 // 1 if someone who counts with the guest comes to the table, and -1 if they leave it.
@@ -66,8 +67,8 @@ pub fn Ledger.follow_move(
   claim identical(@pairs, old @pairs)
   claim every guest: GuestId {
     every table_id: TableId {
-      @known(guest, table_id)
-        == (old self).known(guest, table_id)
+      @count_at(guest, table_id)
+        == (old self).count_at(guest, table_id)
           + (old self).arrival(before, after, mover, guest, table_id)
           + (old self).arrival(before, after, displaced, guest, table_id)
     }
@@ -85,20 +86,20 @@ fn Ledger.count_in(edit self, seating: Seating, guest: GuestId, step: Int) {
   claim identical(@pairs, old @pairs)
   claim every other: GuestId {
     every table_id: TableId {
-      @known(other, table_id)
-        == (old self).known(other, table_id)
+      @count_at(other, table_id)
+        == (old self).count_at(other, table_id)
           + if seating.table_of(guest) == table_id and @counts(guest, other) { step } else { 0 }
     }
   }
 
   seat = seating.seat_of(guest) else return
-  acquaintances = @pairs.get(guest) else return
-  for acquaintance in acquaintances {
+  partners = @pairs.get(guest) else return
+  for partner in partners {
     invariant every other: GuestId {
       every table_id: TableId {
-        @known(other, table_id)
-          == (old self).known(other, table_id)
-            + if seat.table_id == table_id and acquaintances.has(other) and not _rest.has(other) {
+        @count_at(other, table_id)
+          == (old self).count_at(other, table_id)
+            + if seat.table_id == table_id and partners.has(other) and not _rest.has(other) {
               step
             } else {
               0
@@ -106,7 +107,7 @@ fn Ledger.count_in(edit self, seating: Seating, guest: GuestId, step: Int) {
       }
     }
 
-    @known_at.get_or_insert((acquaintance, seat.table_id), 0) += step
+    @by_table.get_or_insert((partner, seat.table_id), 0) += step
   }
 }
 
@@ -117,12 +118,12 @@ pub fn Ledger.effect_of_trade(
   displaced: GuestId?,
   to: TableId,
 ) -> Int {
-  if from == to or (@pairs.is_empty() and @known_at.is_empty()) { return 0 }
-  gain = @known(guest, to) - (from.map(left => @known(guest, left)) else 0)
+  if from == to or (@pairs.is_empty() and @by_table.is_empty()) { return 0 }
+  gain = @count_at(guest, to) - (from.map(left => @count_at(guest, left)) else 0)
   other = displaced else return gain
 
   // Each of the two would count the other at their new table, who has just left it.
   each_other = if @counts(guest, other) { 1 } else { 0 }
-  other_gain = (from.map(left => @known(other, left) - each_other) else 0) - @known(other, to)
+  other_gain = (from.map(left => @count_at(other, left) - each_other) else 0) - @count_at(other, to)
   gain - each_other + other_gain
 }

@@ -57,7 +57,7 @@ pub spec fn is_stuck_everywhere(plan: Plan, seating: Seating, newcomers: [GuestI
 }
 
 pub spec fn can_seat(outlook: Outlook, plan: Plan, newcomers: [GuestId]) -> Bool {
-  outlook.knows_who_is_apart()
+  outlook.tracks_who_is_apart()
     and identical(plan, outlook.plan)
     and every guest in newcomers { plan.guests.has(guest) }
 }
@@ -74,7 +74,7 @@ pub fn seat_at_table_in_use(edit outlook: Outlook, plan: Plan, newcomers: [Guest
 
 // Seats one more of the newcomers, by way of one of the `free` seats. It's false if it can't.
 pub fn seat_one_more(edit outlook: Outlook, newcomers: [GuestId], free: [Seat]) -> Bool {
-  proved require outlook.knows_who_is_apart()
+  proved require outlook.tracks_who_is_apart()
   proved require every seat in free { is_free(seat, outlook.plan, outlook.seating) }
   proved require every guest in newcomers { outlook.plan.guests.has(guest) }
   claim only_moves(newcomers, old outlook.seating, outlook.seating)
@@ -100,7 +100,7 @@ pub fn seat_one_more(edit outlook: Outlook, newcomers: [GuestId], free: [Seat]) 
 }
 
 fn place_for(outlook: Outlook, newcomers: [GuestId], free: [Seat], guest: GuestId) -> Place? {
-  proved require outlook.knows_who_is_apart()
+  proved require outlook.tracks_who_is_apart()
   claim if result is some(place) {
     place.guest == guest
       and free.has(place.free)

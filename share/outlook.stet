@@ -2,10 +2,12 @@
 // and where, and so what each move would do to the repeats, the reunions and the stays.
 part proofs/outlook
 
-import ./acquaintances { Acquaintances, have_met, known_but_not_met, met_outside }
+import ./pair_sets {
+  PairSet, is_pair_in, who_are_kept_apart, who_know_each_other_except, who_meet_in_another_course,
+}
 import ./ledger { Ledger }
 import ./plan { Course, CourseId, Plan }
-import ./reseating { acquaintances_at, total_with, would_count }
+import ./reseating { true_count_at, total_with, would_count }
 import ./seating { GuestId, Pair, Seat, Seating, TableId }
 import ./stays { stays_made, stays_with, tables_to_avoid, times_listed }
 import ./tally { Measure }
@@ -17,13 +19,13 @@ pub type Outlook {
   // If they don't, it adds a reunion if they know each other.
   pub readonly reunions: Ledger,
   to_avoid: Map<GuestId, List<TableId>>,
-  kept_from: Acquaintances,
+  kept_apart: PairSet,
   // What it was worked out from. Only claims read these.
   pub readonly plan: ProofOnly<Plan>,
   pub readonly course_id: ProofOnly<CourseId>,
 }
 
-spec fn Outlook.knows_the_stays(self) -> Bool {
+spec fn Outlook.tracks_the_stays(self) -> Bool {
   opaque
 
   every guest, _ in @plan.guests {
@@ -33,12 +35,12 @@ spec fn Outlook.knows_the_stays(self) -> Bool {
   }
 }
 
-pub spec fn Outlook.knows_who_is_apart(self) -> Bool {
+pub spec fn Outlook.tracks_who_is_apart(self) -> Bool {
   opaque
 
   every a: GuestId {
     every b: GuestId {
-      a == b or have_met(@kept_from, a, b) == @plan.are_kept_apart(a, b)
+      a == b or is_pair_in(@kept_apart, a, b) == @plan.are_kept_apart(a, b)
     }
   }
 }
@@ -47,8 +49,8 @@ pub spec fn Outlook.knows_who_is_apart(self) -> Bool {
 pub spec fn Outlook.is_accurate(self) -> Bool {
   @plan.has_one_course(@course_id)
     and (every guest, _ in @seating.seats { @plan.guests.has(guest) })
-    and @knows_the_stays()
-    and @knows_who_is_apart()
+    and @tracks_the_stays()
+    and @tracks_who_is_apart()
     and is_true_count(@repeats, @plan, @course_id, :repeats, @seating)
     and is_true_count(@reunions, @plan, @course_id, :reunions, @seating)
 }
@@ -90,16 +92,16 @@ pub type Goal = repeats_alone | repeats_then_reunions | all_three
 pub fn Outlook.new(plan: Plan, course: Course) -> Outlook {
   claim identical(result.seating, course.seating)
   claim identical(result.plan, plan) and result.course_id == course.id
-  claim result.knows_who_is_apart()
+  claim result.tracks_who_is_apart()
   claim if plan.is_sound_with(course) { result.is_accurate() }
   claim every guest, _ in plan.guests {
     result.to_avoid.get(guest) == tables_to_avoid(plan, course.id, guest)
   }
 
   guests = plan.guests.keys()
-  met = met_outside(plan, course.id)
-  reunions = Ledger(known_but_not_met(plan, met), guests, course.seating)
-  repeats = Ledger(met, guests, course.seating)
+  meeting_elsewhere = who_meet_in_another_course(plan, course.id)
+  reunions = Ledger(who_know_each_other_except(plan, meeting_elsewhere), guests, course.seating)
+  repeats = Ledger(meeting_elsewhere, guests, course.seating)
   proof if plan.is_sound() {
     new_count_is_true(repeats, plan, course.id, :repeats, course.seating)
     new_count_is_true(reunions, plan, course.id, :reunions, course.seating)
@@ -110,7 +112,7 @@ pub fn Outlook.new(plan: Plan, course: Course) -> Outlook {
     repeats,
     reunions,
     to_avoid: Map.of(guests, id => (id, tables_to_avoid(plan, course.id, id))),
-    kept_from: acquaintances.kept_from(plan),
+    kept_apart: who_are_kept_apart(plan),
     plan: proof_only(plan),
     course_id: proof_only(course.id),
   }
@@ -121,8 +123,8 @@ pub spec fn Outlook.carries_on_from(self, earlier: Outlook) -> Bool {
   identical(@plan, earlier.plan)
     and @course_id == earlier.course_id
     and (if @plan.fits(earlier.seating) { @plan.fits(@seating) })
-    and (if earlier.knows_who_is_apart() { @knows_who_is_apart() })
-    and (if earlier.knows_who_is_apart() and @plan.keeps_apart(earlier.seating) {
+    and (if earlier.tracks_who_is_apart() { @tracks_who_is_apart() })
+    and (if earlier.tracks_who_is_apart() and @plan.keeps_apart(earlier.seating) {
       @plan.keeps_apart(@seating)
     })
     and if earlier.is_accurate() { @is_accurate() }
@@ -136,7 +138,7 @@ pub fn Outlook.move(edit self, guest: GuestId, seat: Seat) {
     reunions: @reunions,
   })
 
-  claim if (old self).knows_who_is_apart() { @knows_who_is_apart() }
+  claim if (old self).tracks_who_is_apart() { @tracks_who_is_apart() }
   claim if (old self).is_accurate() and @plan.guests.has(guest) { @is_accurate() }
 
   after = @seating.with_guest_in(guest, seat)
@@ -176,17 +178,17 @@ pub spec fn has_peace_at(
 }
 
 pub fn Outlook.may_join(self, guest: GuestId, table_id: TableId, leaver: GuestId? = none) -> Bool {
-  claim if @knows_who_is_apart() {
+  claim if @tracks_who_is_apart() {
     result == has_peace_at(@plan, @seating, guest, table_id, leaver)
   }
 
-  others = @kept_from.get(guest) else return true
+  others = @kept_apart.get(guest) else return true
   others.all(other => other == guest or other == leaver or @seating.table_of(other) != table_id)
 }
 
 // Whether the guest can take this seat, with nobody ending up beside someone they're kept from.
 pub fn Outlook.allows(self, guest: GuestId, seat: Seat) -> Bool {
-  claim if @knows_who_is_apart() and @plan.keeps_apart(@seating) {
+  claim if @tracks_who_is_apart() and @plan.keeps_apart(@seating) {
     result == @plan.keeps_apart(@seating.with_guest_in(guest, seat))
   } by {
     move_keeps_apart(@plan, @seating, guest, seat)
@@ -201,7 +203,7 @@ pub fn Outlook.allows(self, guest: GuestId, seat: Seat) -> Bool {
 
 // How many stays the guest makes by being at this table.
 pub fn Outlook.stays_at(self, guest: GuestId, table_id: TableId) -> Int {
-  claim if @knows_the_stays() and @plan.guests.has(guest) {
+  claim if @tracks_the_stays() and @plan.guests.has(guest) {
     result == stays_made(@plan, @course_id, guest, table_id)
   }
 
@@ -238,8 +240,8 @@ pub fn Outlook.is_well_placed(self, guest: GuestId, goal: Goal) -> Bool {
   claim if @is_accurate() and result { @has_nothing_to_save(guest, goal) }
 
   @seating.seat_of(guest) is some(seat)
-    and @repeats.known(guest, seat.table_id) == 0
-    and (goal is :repeats_alone or @reunions.known(guest, seat.table_id) == 0)
+    and @repeats.count_at(guest, seat.table_id) == 0
+    and (goal is :repeats_alone or @reunions.count_at(guest, seat.table_id) == 0)
     and (goal is not :all_three or @stays_at(guest, seat.table_id) == 0)
 }
 
@@ -258,7 +260,7 @@ pub fn Outlook.saving_above(
   to: TableId,
 ) -> Saving? {
   claim if result is not none
-      and @knows_who_is_apart()
+      and @tracks_who_is_apart()
       and @seating.table_of(first) == from
       and @seating.table_of(second) == to {
     @may_swap(first, second)
@@ -319,7 +321,7 @@ pub fn Outlook.best_swap(self, movable: [GuestId], goal: Goal) -> Swap? {
   }
 
   claim if result is some(swap) { @seating.seats.has(swap.pair.first) }
-  claim if result is some(swap) and @knows_who_is_apart() {
+  claim if result is some(swap) and @tracks_who_is_apart() {
     @may_swap(swap.pair.first, swap.pair.second)
   }
 
@@ -333,7 +335,7 @@ pub fn Outlook.best_swap(self, movable: [GuestId], goal: Goal) -> Swap? {
   var best: Swap? = none, most_saved: Saving = (0, 0, 0)
   proof swaps_that_save_nothing(self, goal)
   for at, first in movable {
-    invariant if best is some(swap) and @knows_who_is_apart() {
+    invariant if best is some(swap) and @tracks_who_is_apart() {
       @may_swap(swap.pair.first, swap.pair.second)
     }
 
@@ -346,7 +348,7 @@ pub fn Outlook.best_swap(self, movable: [GuestId], goal: Goal) -> Swap? {
 
     from = @seating.seat_of(first)?.table_id else continue
     for later in at + 1..movable.size {
-      invariant if best is some(swap) and @knows_who_is_apart() {
+      invariant if best is some(swap) and @tracks_who_is_apart() {
         @may_swap(swap.pair.first, swap.pair.second)
       }
 

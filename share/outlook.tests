@@ -48,7 +48,7 @@ test "a repeat is saved at the cost of reunions, and a reunion never at the cost
 }
 
 test "a move's effect is what a recount would find" (recipe: Recipe) {
-  plan = recipe.plan_with_friends()
+  plan = recipe.plan_with_known_pairs()
   outlook = Outlook(plan, plan.courses[0])
   for mover in plan.guests.keys() {
     for seat in plan.seats() {
@@ -59,7 +59,7 @@ test "a move's effect is what a recount would find" (recipe: Recipe) {
 }
 
 test "the suggestion is the best of all the swaps that are allowed" (recipe: Recipe) {
-  for plan in [recipe.plan(), recipe.plan_with_friends(), recipe.plan_with_feuds()] {
+  for plan in [recipe.plan(), recipe.plan_with_known_pairs(), recipe.plan_with_feuds()] {
     seating = plan.courses[0].seating
     var most_saved = (0, 0)
     for mover, _ in seating.seats {
@@ -82,7 +82,7 @@ test "the suggestion is the best of all the swaps that are allowed" (recipe: Rec
 }
 
 test "in any course, no swap that's as good as the suggestion leaves fewer stays" (recipe: Recipe) {
-  for plan in [recipe.plan(), recipe.plan_with_friends(), recipe.plan_with_feuds()] {
+  for plan in [recipe.plan(), recipe.plan_with_known_pairs(), recipe.plan_with_feuds()] {
     for at, course in plan.courses {
       swap = Outlook(plan, course).suggestion(plan) else continue
       suggested = repeats_reunions_and_stays(plan, at, swap.made_in(course.seating))

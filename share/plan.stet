@@ -90,7 +90,7 @@ pub fn Plan.away_notice(self, course: Course, guest: GuestId) -> Text {
   "{@guest_name(guest)} is away for {course.name}, and can't have a seat in it."
 }
 
-pub fn Plan.has_acquaintances(self) -> Bool {
+pub fn Plan.some_know_each_other(self) -> Bool {
   not @circles.is_empty() or not @met_before.is_empty()
 }
 
@@ -98,6 +98,8 @@ pub fn Plan.have_met_before(self, a: GuestId, b: GuestId) -> Bool {
   (@met_before.get(a)?.has(b) else false) or (@met_before.get(b)?.has(a) else false)
 }
 
+// Guests know each other through a circle, or by having met before, at a dinner that was brought
+// in. Meeting at this dinner doesn't count.
 pub spec fn Plan.know_each_other(self, a: GuestId, b: GuestId) -> Bool {
   opaque
 
@@ -108,11 +110,10 @@ pub spec fn Plan.know_each_other(self, a: GuestId, b: GuestId) -> Bool {
       or any _, circle in @circles { circle.guests.has(a) and circle.guests.has(b) })
 }
 
-// Whom a guest knew before the dinner.
 pub fn Plan.known_to(self, guest: GuestId) -> Set<GuestId> {
   claim every other: GuestId { result.has(other) == @know_each_other(guest, other) }
 
-  if not @has_acquaintances() or not @guests.has(guest) { return Set() }
+  if not @some_know_each_other() or not @guests.has(guest) { return Set() }
   own = @circles.keys().filter(id => @circles[id].guests.has(guest))
   Set.of(@guests.keys().filter(other => {
     other != guest

@@ -93,7 +93,7 @@ pub fn Recipe.plan(self) -> Plan {
 }
 
 // The same plan, in which some of the guests know each other.
-pub fn Recipe.plan_with_friends(self) -> Plan {
+pub fn Recipe.plan_with_known_pairs(self) -> Plan {
   var plan = @plan(), rng = random.new(~@seed)
   var guests = plan.guests.keys()
   if guests.size < 2 { return plan }
@@ -113,7 +113,7 @@ pub fn Recipe.plan_with_friends(self) -> Plan {
 // That plan again, with up to a dozen pairs kept apart. One of each has given way where they had
 // to.
 pub fn Recipe.plan_with_feuds(self) -> Plan {
-  var plan = @plan_with_friends(), rng = random.new(@seed ^ 1)
+  var plan = @plan_with_known_pairs(), rng = random.new(@seed ^ 1)
   var guests = plan.guests.keys()
   if guests.size < 2 { return plan }
   for _ in 0..rng.below(13) {

@@ -53,7 +53,7 @@ pub spec fn would_count(
 }
 
 // How many of the people at a table would count with the guest.
-pub spec fn acquaintances_at(
+pub spec fn true_count_at(
   plan: Plan,
   course_id: CourseId,
   measure: Measure,
@@ -119,8 +119,8 @@ spec fn gain(
   guest: GuestId,
   to: TableId?,
 ) -> Int {
-  acquaintances_at(plan, course_id, measure, seating, guest, to)
-    - acquaintances_at(plan, course_id, measure, seating, guest, seating.table_of(guest))
+  true_count_at(plan, course_id, measure, seating, guest, to)
+    - true_count_at(plan, course_id, measure, seating, guest, seating.table_of(guest))
 }
 
 pub proof fn move_changes_total(
@@ -146,7 +146,7 @@ pub proof fn move_changes_total(
   }
 }
 
-// 1 if an acquaintance of the guest comes to the table, and -1 if they leave it.
+// 1 if someone who counts with the guest comes to the table, and -1 if they leave it.
 spec fn arrival(
   plan: Plan,
   course_id: CourseId,
@@ -164,7 +164,7 @@ spec fn arrival(
   }
 }
 
-pub proof fn move_changes_acquaintances(
+pub proof fn move_changes_count(
   plan: Plan,
   course_id: CourseId,
   measure: Measure,
@@ -177,8 +177,8 @@ pub proof fn move_changes_acquaintances(
   require plan.guests.has(mover), every other, _ in before.seats { plan.guests.has(other) }
 
   spec after = before.with_guest_in(mover, seat)
-  claim acquaintances_at(plan, course_id, measure, after, guest, table_id)
-    == acquaintances_at(plan, course_id, measure, before, guest, table_id)
+  claim true_count_at(plan, course_id, measure, after, guest, table_id)
+    == true_count_at(plan, course_id, measure, before, guest, table_id)
       + arrival(plan, course_id, measure, before, after, mover, guest, table_id)
       + if before.guest_in(seat) is some(displaced) and displaced != mover {
         arrival(plan, course_id, measure, before, after, displaced, guest, table_id)
@@ -191,14 +191,10 @@ pub proof fn move_changes_acquaintances(
     counting_is_mutual(plan, course_id, measure, displaced, guest)
     risen = without(before, displaced)
     moved = without(after, displaced)
-    one_move_changes_acquaintances(
-      plan, course_id, measure, before, risen, displaced, guest, table_id,
-    )
-    one_move_changes_acquaintances(plan, course_id, measure, risen, moved, mover, guest, table_id)
-    one_move_changes_acquaintances(
-      plan, course_id, measure, moved, after, displaced, guest, table_id,
-    )
+    one_move_changes_count(plan, course_id, measure, before, risen, displaced, guest, table_id)
+    one_move_changes_count(plan, course_id, measure, risen, moved, mover, guest, table_id)
+    one_move_changes_count(plan, course_id, measure, moved, after, displaced, guest, table_id)
   } else {
-    one_move_changes_acquaintances(plan, course_id, measure, before, after, mover, guest, table_id)
+    one_move_changes_count(plan, course_id, measure, before, after, mover, guest, table_id)
   }
 }

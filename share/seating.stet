@@ -6,7 +6,7 @@ pub type TableId = distinct Int
 // The page tries every possible swap after each move, and stays quick up to this size.
 pub const max_guests = 200
 
-// Two guests, with the one who was listed first in front.
+// Two guests, who may be either way round. So compare with `is_of`, and not with `==`.
 pub data Pair { first: GuestId, second: GuestId }
 
 pub fn Pair.is_of(self, a: GuestId, b: GuestId) -> Bool {

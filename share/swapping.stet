@@ -10,7 +10,7 @@ import ./trading { only_moves, with_tables_traded }
 pub spec fn is_filling(outlook: Outlook, plan: Plan, course: Course, newcomers: [GuestId]) -> Bool {
   identical(outlook.plan, plan)
     and outlook.course_id == course.id
-    and outlook.knows_who_is_apart()
+    and outlook.tracks_who_is_apart()
     and only_moves(newcomers, course.seating, outlook.seating)
     and (if plan.fits(course.seating) { plan.fits(outlook.seating) })
     and (if plan.keeps_apart(course.seating) { plan.keeps_apart(outlook.seating) })
@@ -85,7 +85,7 @@ fn swap_at_random(edit outlook: Outlook, newcomers: [GuestId], goal: Goal) {
 
 fn swap(edit outlook: Outlook, first: GuestId, second: GuestId) {
   proved require outlook.seating.seats.has(first)
-  proved require if outlook.knows_who_is_apart() { outlook.may_swap(first, second) }
+  proved require if outlook.tracks_who_is_apart() { outlook.may_swap(first, second) }
   claim outlook.seating.is_swap_of(old outlook.seating, first, second)
   claim outlook.carries_on_from(old outlook)
 

@@ -2,7 +2,7 @@
 // further time is a repeat. If they knew each other already, that meeting is also a reunion.
 part proofs/tally
 
-import ./acquaintances { are_acquainted, known_before }
+import ./pair_sets { has_pair, who_know_each_other }
 import ./plan { Plan }
 import ./seating { GuestId, Pair, Seating, TableId }
 
@@ -80,11 +80,11 @@ pub fn courses_together(plan: Plan, a: GuestId, b: GuestId) -> List<Text> {
   plan.courses.filter_map(it => if are_together(it.seating, a, b) { Text(it.name) } else { none })
 }
 
-fn Tally.add_pair(edit self, times: Size, are_acquainted_already: Bool) {
+fn Tally.add_pair(edit self, times: Size, know_each_other: Bool) {
   if times == 0 { return }
   @meetings += 1
   @repeats += times - 1
-  if are_acquainted_already { @reunions += 1 }
+  if know_each_other { @reunions += 1 }
 }
 
 pub fn of_guest(plan: Plan, guest: GuestId) -> Tally {
@@ -113,7 +113,7 @@ pub fn of_dinner(plan: Plan) -> Tally {
   proof pairs_are_half(plan.guests.keys(), (a, b) => max(tables_shared(plan, a, b) - 1, 0))
   proof pairs_are_half(plan.guests.keys(), (a, b) => Int(is_reunion(plan, a, b)))
   var tally = Tally {}
-  (pairs, known) = (all_pairs(plan), known_before(plan))
+  (pairs, known) = (all_pairs(plan), who_know_each_other(plan))
   for at, pair in pairs {
     invariant tally.meetings
       == pairs[..at].sum(it => Int(tables_shared(plan, it.first, it.second) > 0))
@@ -122,7 +122,7 @@ pub fn of_dinner(plan: Plan) -> Tally {
     invariant tally.reunions == pairs[..at].sum(it => Int(is_reunion(plan, it.first, it.second)))
 
     times = times_together(plan, pair.first, pair.second)
-    tally.add_pair(times, are_acquainted(known, pair.first, pair.second))
+    tally.add_pair(times, has_pair(known, pair.first, pair.second))
   }
 
   spec guests = plan.guests.keys()
@@ -140,6 +140,7 @@ pub fn of_dinner(plan: Plan) -> Tally {
   tally
 }
 
+// The pairs, and the two guests in each, are in the order of the guest list.
 pub fn repeated_pairs(plan: Plan) -> List<Pair> {
   // Two guests are listed once if they share a table more than once, and nobody else is listed.
   claim every a: GuestId {
@@ -161,7 +162,7 @@ spec fn pairs_of(guests: [GuestId]) -> [Pair] {
   guests[1..].map(second => Pair { first, second }) + pairs_of(guests[1..])
 }
 
-// The pairs who share one of the plan's tables.
+// The pairs who share one of the plan's tables, table by table.
 pub fn pairs_together(plan: Plan, seating: Seating) -> List<Pair> {
   claim every a: GuestId {
     every b: GuestId {
@@ -183,6 +184,7 @@ pub fn pairs_together(plan: Plan, seating: Seating) -> List<Pair> {
   pairs
 }
 
+// The pairs, and the two guests in each, are in the order of their seats.
 pub fn pairs_at(seating: Seating, table_id: TableId) -> List<Pair> {
   claim every a: GuestId {
     every b: GuestId {

@@ -62,7 +62,7 @@ test "two guests who only know the same person are no reunion" {
 }
 
 test "the reunions agree with a walk through who knows whom" (recipe: Recipe) {
-  plan = recipe.plan_with_friends()
+  plan = recipe.plan_with_known_pairs()
   var reunited = Set<(GuestId, GuestId)>()
   for _, circle in plan.circles {
     for a in circle.guests {

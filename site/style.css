@@ -9,7 +9,7 @@
   --floor: light-dark(#f8f3ea, #211d1b);
   --cloth: light-dark(#ecdfc8, #3b322a);
   --cloth-edge: light-dark(#d6c5a6, #574a3d);
-  --acquainted: light-dark(#fdeab8, #43330f);
+  --meets-chosen: light-dark(#fdeab8, #43330f);
   --stay: light-dark(#1660b0, #7db8f5);
   --reunion: light-dark(#0b7268, #5ed3c4);
 }

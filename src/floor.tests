@@ -51,7 +51,7 @@ test "choosing a guest marks whom the other courses seat them with" {
     party = seated_party()
     tab = party.open(party.organizer, "seating")
     tab.click("Dot")
-    expect tab.texts(css(".acquainted .name")) == ["Ada", "Ben"]
+    expect tab.texts(css(".meets-chosen .name")) == ["Ada", "Ben"]
   })
 }
 

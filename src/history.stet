@@ -31,7 +31,7 @@ export mutation bring_in(organizer: Staff, edit db: State, id: Text, source_id: 
 
   copied = copy_for(saved.plan, access.to_organize(db, organizer, source_id))
   saved.brought_in[source_id] = copied
-  note_who_met(edit saved.plan, saved.brought_in)
+  note_who_met_before(edit saved.plan, saved.brought_in)
   db.save(id, saved)
   copied.matched.size
 }
@@ -39,7 +39,7 @@ export mutation bring_in(organizer: Staff, edit db: State, id: Text, source_id: 
 export mutation drop(organizer: Staff, edit db: State, id: Text, source_id: Text) {
   var saved = access.to_replan(db, organizer, id)
   saved.brought_in.retain((other, _) => other != source_id)
-  note_who_met(edit saved.plan, saved.brought_in)
+  note_who_met_before(edit saved.plan, saved.brought_in)
   db.save(id, saved)
 }
 
@@ -54,7 +54,7 @@ pub fn forget(edit saved: Dinner, guest_id: GuestId) {
     for edit company in source.companies { company.retain(it => it != guest_id) }
   }
 
-  note_who_met(edit saved.plan, saved.brought_in)
+  note_who_met_before(edit saved.plan, saved.brought_in)
 }
 
 // Names are matched here, once, so that the copy follows a guest who is renamed later.
@@ -81,15 +81,18 @@ fn copy_for(plan: Plan, source: Dinner) -> BroughtIn {
   }
 }
 
-fn note_who_met(edit plan: Plan, brought_in: Map<Text, BroughtIn>) {
+fn note_who_met_before(edit plan: Plan, brought_in: Map<Text, BroughtIn>) {
   claim identical(plan.courses, old plan.courses)
   claim if (old plan).is_sound() { plan.is_sound() }
 
-  plan.met_before = who_met(plan.guests.keys(), brought_in)
+  plan.met_before = who_met_before(plan.guests.keys(), brought_in)
 }
 
 // The pairs are put in the order of the guests. In any other, a host could tell who sat where.
-fn who_met(guests: [GuestId], brought_in: Map<Text, BroughtIn>) -> Map<GuestId, Set<GuestId>> {
+fn who_met_before(
+  guests: [GuestId],
+  brought_in: Map<Text, BroughtIn>,
+) -> Map<GuestId, Set<GuestId>> {
   var companions = Map<GuestId, Set<GuestId>>()
   for _, source in brought_in {
     for company in source.companies {
@@ -97,12 +100,12 @@ fn who_met(guests: [GuestId], brought_in: Map<Text, BroughtIn>) -> Map<GuestId, 
     }
   }
 
-  var met = Map<GuestId, Set<GuestId>>()
+  var met_before = Map<GuestId, Set<GuestId>>()
   for at, guest in guests {
     theirs = companions.get(guest) else continue
     later = guests[at + 1..].filter(other => theirs.has(other))
-    if not later.is_empty() { met[guest] = Set.of(later) }
+    if not later.is_empty() { met_before[guest] = Set.of(later) }
   }
 
-  met
+  met_before
 }

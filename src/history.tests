@@ -35,7 +35,7 @@ test "a dinner that's brought in outlasts its deletion and a guest's renaming, u
     expect sources(party) == ["Winter Supper 4"]
 
     party.organizer.send(Server.history.drop(party.id, winter.id))
-    expect reunions(party) == 0 and not party.plan().has_acquaintances() and sources(party) == []
+    expect reunions(party) == 0 and not party.plan().some_know_each_other() and sources(party) == []
   })
 }
 
@@ -121,14 +121,14 @@ test "two guests have met before exactly if their namesakes shared a table" (
   theirs: Recipe,
 ) {
   var plan = ours.plan()
-  source = Dinner { details: details("Lunch"), plan: theirs.plan_with_friends() }
+  source = Dinner { details: details("Lunch"), plan: theirs.plan_with_known_pairs() }
 
   // Names are given out backwards, so that a guest's id is no guide to their namesake's.
   namesakes = Map.of(plan.guests.keys(), id => (id, GuestId(plan.guests.size + 1 - Int(id))))
   for id, namesake in namesakes { plan.guests[id].name = "GUEST  {Int(namesake)}" }
   copied = copy_for(plan, source)
   expect copied.matched.size == min(plan.guests.size, source.plan.guests.size)
-  note_who_met(edit plan, Map.of_pairs([(Text("1"), copied)]))
+  note_who_met_before(edit plan, Map.of_pairs([(Text("1"), copied)]))
   for a, a_there in namesakes {
     for b, b_there in namesakes {
       expect plan.known_to(a).has(b) == (tally.times_together(source.plan, a_there, b_there) > 0)
@@ -167,7 +167,7 @@ test "two spellings in an older dinner each match their own, or else count as on
   var plan = plan_with_namesakes()
   for (matched_count, met_by_first) in [(4, [3]), (3, [3, 4])] {
     copied = copy_for(plan, source)
-    note_who_met(edit plan, Map.of_pairs([(Text("1"), copied)]))
+    note_who_met_before(edit plan, Map.of_pairs([(Text("1"), copied)]))
     expect copied.matched.size == matched_count
     expect plan.known_to(GuestId(1)).map(it => Int(it)) == met_by_first
     plan.guests.retain((id, _) => id != GuestId(2))

@@ -34,8 +34,8 @@ test "reunited pairs are marked and listed apart from the repeats, and a pair ma
     expect tab.texts(css(".reunions li div"))
       == ["Ada & Ben Starter, Main, and Dessert", "Cy & Eli Main"]
     expect tab.texts(css(".seat:has(.reunion) .name")) == ["Ada", "Ben", "Cy", "Eli"]
-    expect tab.count(css(".old-thread")) == 2 and tab.count(css(".thread")) == 3
-    expect tab.attribute(css("[aria-label='Table 1'] .old-thread"), "d")
+    expect tab.count(css(".reunion-thread")) == 2 and tab.count(css(".thread")) == 3
+    expect tab.attribute(css("[aria-label='Table 1'] .reunion-thread"), "d")
       != tab.attribute(css("[aria-label='Table 1'] .thread"), "d")
   })
 }

@@ -20,8 +20,8 @@ spec fn is_true_count(
 
   has_true_pairs(ledger, plan, course_id, measure) and every guest: GuestId {
     every table_id: TableId {
-      ledger.known(guest, table_id)
-        == acquaintances_at(plan, course_id, measure, seating, guest, table_id)
+      ledger.count_at(guest, table_id)
+        == true_count_at(plan, course_id, measure, seating, guest, table_id)
     }
   }
 }
@@ -38,7 +38,7 @@ proof fn new_count_is_true(
   require has_true_pairs(ledger, plan, course_id, measure)
   require every other: GuestId {
     every table_id: TableId {
-      ledger.known(other, table_id)
+      ledger.count_at(other, table_id)
         == guests.count(it => seating.table_of(it) == table_id and ledger.counts(it, other))
     }
   }
@@ -47,8 +47,8 @@ proof fn new_count_is_true(
 
   prove every guest: GuestId {
     every table_id: TableId {
-      ledger.known(guest, table_id)
-        == acquaintances_at(plan, course_id, measure, seating, guest, table_id)
+      ledger.count_at(guest, table_id)
+        == true_count_at(plan, course_id, measure, seating, guest, table_id)
     }
   } by {
     prove every it in guests {
@@ -76,8 +76,8 @@ proof fn moved_count_is_true(
   require is_true_count(was, plan, course_id, measure, before), identical(now.pairs, was.pairs)
   require every guest: GuestId {
     every table_id: TableId {
-      now.known(guest, table_id)
-        == was.known(guest, table_id)
+      now.count_at(guest, table_id)
+        == was.count_at(guest, table_id)
           + was.arrival(before, after, mover, guest, table_id)
           + was.arrival(before, after, displaced, guest, table_id)
     }
@@ -89,13 +89,11 @@ proof fn moved_count_is_true(
   prove has_true_pairs(now, plan, course_id, measure)
   prove every guest: GuestId {
     every table_id: TableId {
-      now.known(guest, table_id)
-        == acquaintances_at(plan, course_id, measure, after, guest, table_id)
+      now.count_at(guest, table_id)
+        == true_count_at(plan, course_id, measure, after, guest, table_id)
     }
   } by {
-    reseating.move_changes_acquaintances(
-      plan, course_id, measure, before, mover, seat, guest, table_id,
-    )
+    reseating.move_changes_count(plan, course_id, measure, before, mover, seat, guest, table_id)
   }
 }
 
@@ -149,9 +147,9 @@ spec fn Outlook.has_nothing_to_save(self, guest: GuestId, goal: Goal) -> Bool {
   opaque
 
   table_id = @seating.table_of(guest)
-  acquaintances_at(@plan, @course_id, :repeats, @seating, guest, table_id) == 0
+  true_count_at(@plan, @course_id, :repeats, @seating, guest, table_id) == 0
     and (goal is :repeats_alone
-      or acquaintances_at(@plan, @course_id, :reunions, @seating, guest, table_id) == 0)
+      or true_count_at(@plan, @course_id, :reunions, @seating, guest, table_id) == 0)
     and (goal is not :all_three or stays_made(@plan, @course_id, guest, table_id) == 0)
 }
 
@@ -246,7 +244,7 @@ proof fn swaps_that_save_nothing(outlook: Outlook, goal: Goal) {
 
 proof fn nothing_is_saved(outlook: Outlook, measure: Measure, a: GuestId, b: GuestId) {
   require outlook.is_accurate()
-  require acquaintances_at(
+  require true_count_at(
     outlook.plan,
     outlook.course_id,
     measure,
@@ -254,7 +252,7 @@ proof fn nothing_is_saved(outlook: Outlook, measure: Measure, a: GuestId, b: Gue
     a,
     outlook.seating.table_of(a),
   ) == 0
-  require acquaintances_at(
+  require true_count_at(
     outlook.plan,
     outlook.course_id,
     measure,
@@ -266,12 +264,12 @@ proof fn nothing_is_saved(outlook: Outlook, measure: Measure, a: GuestId, b: Gue
     outlook.saved_by(measure, a, b) <= 0
   }
 
-  acquaintance_is_counted(outlook.plan, outlook.course_id, measure, outlook.seating, a, b)
-  acquaintance_is_counted(outlook.plan, outlook.course_id, measure, outlook.seating, b, a)
+  neighbor_is_counted(outlook.plan, outlook.course_id, measure, outlook.seating, a, b)
+  neighbor_is_counted(outlook.plan, outlook.course_id, measure, outlook.seating, b, a)
   reseating.counting_is_mutual(outlook.plan, outlook.course_id, measure, a, b)
 }
 
-proof fn acquaintance_is_counted(
+proof fn neighbor_is_counted(
   plan: Plan,
   course_id: CourseId,
   measure: Measure,
@@ -282,7 +280,7 @@ proof fn acquaintance_is_counted(
   claim if plan.guests.has(b)
       and seating.seats.has(b)
       and would_count(plan, course_id, measure, a, b) {
-    acquaintances_at(plan, course_id, measure, seating, a, seating.table_of(b)) > 0
+    true_count_at(plan, course_id, measure, seating, a, seating.table_of(b)) > 0
   }
 }
 

@@ -8,8 +8,8 @@ spec fn only_one_moves(before: Seating, after: Seating, mover: GuestId) -> Bool 
   }
 }
 
-// A guest who moves gains one for each acquaintance at their new table, and loses one for each
-// at their old.
+// A guest who moves gains one for each who counts with them at their new table, and loses one for
+// each at their old.
 proof fn one_move_changes_total(
   plan: Plan,
   course_id: CourseId,
@@ -22,8 +22,8 @@ proof fn one_move_changes_total(
     plan.guests.has(mover),
     only_one_moves(before, after, mover)
   claim total_with(plan, course_id, measure, after) - total_with(plan, course_id, measure, before)
-    == acquaintances_at(plan, course_id, measure, before, mover, after.table_of(mover))
-      - acquaintances_at(plan, course_id, measure, before, mover, before.table_of(mover))
+    == true_count_at(plan, course_id, measure, before, mover, after.table_of(mover))
+      - true_count_at(plan, course_id, measure, before, mover, before.table_of(mover))
 
   guests = plan.guests.keys()
   was = reseated(plan, course_id, before)
@@ -43,7 +43,7 @@ proof fn one_move_changes_total(
   counting_is_mutual(plan, course_id, measure, mover, mover)
   course_adds_to_guest(plan, course_id, measure, before, mover)
   course_adds_to_guest(plan, course_id, measure, after, mover)
-  one_move_changes_acquaintances(
+  one_move_changes_count(
     plan,
     course_id,
     measure,
@@ -55,7 +55,7 @@ proof fn one_move_changes_total(
   )
 }
 
-proof fn one_move_changes_acquaintances(
+proof fn one_move_changes_count(
   plan: Plan,
   course_id: CourseId,
   measure: Measure,
@@ -66,8 +66,8 @@ proof fn one_move_changes_acquaintances(
   table_id: TableId?,
 ) {
   require plan.guests.has(mover), only_one_moves(before, after, mover)
-  claim acquaintances_at(plan, course_id, measure, after, guest, table_id)
-      - acquaintances_at(plan, course_id, measure, before, guest, table_id)
+  claim true_count_at(plan, course_id, measure, after, guest, table_id)
+      - true_count_at(plan, course_id, measure, before, guest, table_id)
     == if table_id is not none and would_count(plan, course_id, measure, guest, mover) {
       Int(after.table_of(mover) == table_id) - Int(before.table_of(mover) == table_id)
     } else {
@@ -119,10 +119,10 @@ pub proof fn trade_changes_total(
     one_move_changes_total(plan, course_id, measure, before, risen, b)
     one_move_changes_total(plan, course_id, measure, risen, moved, a)
     one_move_changes_total(plan, course_id, measure, moved, after, b)
-    one_move_changes_acquaintances(plan, course_id, measure, before, risen, b, a, to)
-    one_move_changes_acquaintances(plan, course_id, measure, before, risen, b, a, from)
-    one_move_changes_acquaintances(plan, course_id, measure, before, risen, b, b, from)
-    one_move_changes_acquaintances(plan, course_id, measure, risen, moved, a, b, from)
+    one_move_changes_count(plan, course_id, measure, before, risen, b, a, to)
+    one_move_changes_count(plan, course_id, measure, before, risen, b, a, from)
+    one_move_changes_count(plan, course_id, measure, before, risen, b, b, from)
+    one_move_changes_count(plan, course_id, measure, risen, moved, a, b, from)
     counting_is_mutual(plan, course_id, measure, a, b)
     counting_is_mutual(plan, course_id, measure, b, a)
   }
@@ -259,7 +259,7 @@ proof fn course_adds_to_guest(
   require plan.has_one_course(course_id)
   claim guest_total(reseated(plan, course_id, seating), measure, guest)
     == plan.guests.keys().sum(other => made_elsewhere(plan, course_id, measure, guest, other))
-      + acquaintances_at(plan, course_id, measure, seating, guest, seating.table_of(guest))
+      + true_count_at(plan, course_id, measure, seating, guest, seating.table_of(guest))
 
   now = reseated(plan, course_id, seating)
   table_id = seating.table_of(guest)

@@ -27,7 +27,7 @@ dd { margin: 0; font: 600 1.7rem/1.2 var(--font-heading) }
 .legend .dotted { border-top: 3px dotted var(--reunion) }
 .legend .reunion { display: flex; gap: 0.15rem; align-items: center }
 .legend .stay { display: flex; padding-left: 0.2rem; border-left: 3px solid; color: var(--stay) }
-.legend .swatch { height: 0.8rem; border: 1px solid var(--warning-mark); border-radius: 0.2rem; background: var(--acquainted) }
+.legend .swatch { height: 0.8rem; border: 1px solid var(--warning-mark); border-radius: 0.2rem; background: var(--meets-chosen) }
 
 /* On a phone, what a host acts on comes before the tables, and the long list after them. */
 @media (width < 52rem) {

@@ -68,7 +68,7 @@ pub view CourseFloor(board: Board, course: Course, repeated: [Pair]) {
 view Legend(here: room) {
   <ul class="legend" aria-label="Key">
     <li><i class="line"></i>"Together in another course too"</li>
-    if here.plan.has_acquaintances() {
+    if here.plan.some_know_each_other() {
       <li class="screen-only">
         <i class="line dotted"></i><span class="reunion"><Icon name={icons.handshake}/></span>
         "Already know each other"
@@ -86,7 +86,7 @@ view Legend(here: room) {
         <Icon name={icons.ban}/>"Would join two guests who are kept apart"
       </li>
     }
-    if here.may_arrange and here.plan.has_acquaintances() {
+    if here.may_arrange and here.plan.some_know_each_other() {
       <li class="screen-only">
         <b class="reunion"><Icon name={icons.handshake}/>"−1"</b>"Change in reunions"
       </li>
@@ -96,16 +96,16 @@ view Legend(here: room) {
 
 view Figures(here: room) {
   live total = tally.of_dinner(here.plan)
-  live met = here.tallies.map((_, guest) => guest.meetings)
-  live fewest = @met.min() else 0
-  live most = @met.max() else 0
+  live meetings = here.tallies.map((_, guest) => guest.meetings)
+  live fewest = @meetings.min() else 0
+  live most = @meetings.max() else 0
 
   <dl class="figures card" aria-label="The whole evening">
     <div><dt>"Meetings"</dt><dd>{@total.meetings.with_commas()}</dd></div>
     <div>
       <dt>"Repeats"</dt><dd class.danger={@total.repeats > 0}>{@total.repeats.with_commas()}</dd>
     </div>
-    if here.plan.has_acquaintances() {
+    if here.plan.some_know_each_other() {
       <div class="screen-only">
         <dt>"Reunions"</dt>
         <dd class.reunion={@total.reunions > 0}>{@total.reunions.with_commas()}</dd>

@@ -28,7 +28,7 @@ table Section | label: Str  | is_for_hosts: Bool {
 fn Section.is_on(self, board: Board) -> Bool {
   if board.is_organizer { return true }
   @is_for_hosts
-    and (self != :relations or board.plan.has_acquaintances() or not board.plan.apart.is_empty())
+    and (self != :relations or board.plan.some_know_each_other() or not board.plan.apart.is_empty())
 }
 
 view DinnerScreen(

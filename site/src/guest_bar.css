@@ -16,7 +16,7 @@ h3 { margin: 0; font: 600 1.15rem var(--font-heading) }
 p { margin: 0 }
 dl { display: grid; grid-template-columns: fit-content(30%) 1fr; gap: 0.25rem 0.6rem; max-height: 5.5rem; margin: 0.2rem 0 0; overflow-y: auto; font-size: 0.8rem }
 dl div { display: contents }
-dt { align-self: start; padding-inline: 0.45rem; border-radius: 0.3rem; background: var(--acquainted); color: var(--foreground); font-weight: 600 }
+dt { align-self: start; padding-inline: 0.45rem; border-radius: 0.3rem; background: var(--meets-chosen); color: var(--foreground); font-weight: 600 }
 dd { margin: 0 }
 
 /* A phone has the app's own bar along the bottom. */

@@ -20,7 +20,7 @@ pub view GuestBar(here: room, guest: GuestId) {
         <p class="muted">
           "Meets {@counts.meetings.with_noun("person", "people")}"
           " · {@counts.repeats.with_noun("repeat", "repeats")}"
-          if here.plan.has_acquaintances() {
+          if here.plan.some_know_each_other() {
             <span class="screen-only">
               " · {@counts.reunions.with_noun("reunion", "reunions")}"
             </span>

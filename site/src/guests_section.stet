@@ -103,7 +103,7 @@ fn columns_for(board: Board) -> List<data_table.Column> {
     data_table.column("counts.repeats", "Repeats"),
   ]
 
-  if board.plan.has_acquaintances() {
+  if board.plan.some_know_each_other() {
     columns.push(data_table.column("counts.reunions", "Reunions", cell_class: "screen-only"))
   }
 

@@ -2,7 +2,7 @@
 import extra/sortable/dragging
 import extra/undo
 import widgets/toasts
-import ../../share/acquaintances { are_acquainted, known_before }
+import ../../share/pair_sets { has_pair, who_know_each_other }
 import ../../share/outlook { Outlook, Swap }
 import ../../share/plan { Course, CourseId }
 import ../../share/seating { GuestId, Seat, Seating }
@@ -30,7 +30,7 @@ pub helper room(shown_board: Board, shown_course: Course) {
   pub live outlook = Outlook(@plan, @course)
   pub live suggestion: Swap? = if @may_arrange { @outlook.suggestion(@plan) } else { none }
   pub live tallies = Map.of(@plan.guests.keys(), id => (id, tally.of_guest(@plan, id)))
-  live known = known_before(@plan)
+  live known_pairs = who_know_each_other(@plan)
   pub live waiting = @plan.waiting(@course)
 
   // The guest who was clicked, unless the organizer has since removed them.
@@ -48,10 +48,12 @@ pub helper room(shown_board: Board, shown_course: Course) {
   pub live drag =
     dragging.drag<GuestId>(on.lift: @picked = value, on.drop: drop(), on.cancel: @picked = none)
 
-  pub fn know_each_other(a: GuestId, b: GuestId) -> Bool { are_acquainted(@known, a, b) }
+  pub fn know_each_other(a: GuestId, b: GuestId) -> Bool { has_pair(@known_pairs, a, b) }
 
-  pub fn known_at_table(guest: GuestId) -> Int {
-    @known.get(guest)?.count(other => tally.are_together(@course.seating, guest, other)) else 0
+  // How many of the others at a guest's table they know.
+  pub fn reunions_at_table(guest: GuestId) -> Int {
+    @known_pairs.get(guest)?.count(other => tally.are_together(@course.seating, guest, other))
+      else 0
   }
 
   pub fn may_move(guest: GuestId) -> Bool { @may_arrange and not @plan.is_pinned(guest) }

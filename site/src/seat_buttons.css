@@ -31,7 +31,7 @@
 .repeated { border-color: color-mix(in srgb, var(--destructive) 55%, transparent) }
 .staying::before { content: ""; position: absolute; inset: 0.4rem auto 0.4rem 1px; width: 3px; border-radius: 2px; background: var(--stay) }
 .suggested { border: 2px dashed var(--ring); padding-inline: calc(0.55rem - 1px) }
-.acquainted { border-color: var(--warning-mark); background: var(--acquainted) }
+.meets-chosen { border-color: var(--warning-mark); background: var(--meets-chosen) }
 .seat[aria-pressed=true] { border-color: var(--primary); background: var(--primary) }
 .seat[aria-pressed=true] span { color: var(--primary-foreground) }
 

@@ -23,10 +23,10 @@ pub view SeatButton(here: room, seat: Seat) {
 pub view GuestButton(here: room, guest: GuestId) {
   live name = here.plan.guest_name(guest)
   live seat = here.course.seating.seat_of(guest)
-  live known_here = @seat.map(it => here.outlook.repeats.known(guest, it.table_id)) else 0
-  live reunited_here = here.known_at_table(guest)
+  live repeats_here = @seat.map(it => here.outlook.repeats.count_at(guest, it.table_id)) else 0
+  live reunions_here = here.reunions_at_table(guest)
   live is_staying = @seat is some(seat) and here.outlook.stays_at(guest, seat.table_id) > 0
-  live knows_chosen = here.chosen is some(chosen) and here.outlook.repeats.counts(chosen, guest)
+  live meets_chosen = here.chosen is some(chosen) and here.outlook.repeats.counts(chosen, guest)
   live is_suggested =
     here.suggestion is some(swap) and (swap.pair.first == guest or swap.pair.second == guest)
 
@@ -43,9 +43,9 @@ pub view GuestButton(here: room, guest: GuestId) {
   <button
     id="guest-{Int(guest)}"
     class="plain seat"
-    class.repeated={@known_here > 0}
+    class.repeated={@repeats_here > 0}
     class.staying={@is_staying}
-    class.acquainted={@knows_chosen}
+    class.meets-chosen={@meets_chosen}
     class.suggested={@is_suggested and here.chosen is none}
     aria-label={@name}
     aria-describedby="about-{Int(guest)}"
@@ -56,15 +56,15 @@ pub view GuestButton(here: room, guest: GuestId) {
     <span class="name">{@name}</span>
     <span class="about" id="about-{Int(guest)}">
       "meets {here.tallies.get(guest)?.meetings else 0}"
-      if @known_here > 0 {
+      if @repeats_here > 0 {
         <span class="again">
-          <Icon name={icons.repeat}/>"{@known_here}"<span class="sr-only">" repeated here"</span>
+          <Icon name={icons.repeat}/>"{@repeats_here}"<span class="sr-only">" repeated here"</span>
         </span>
       }
-      if @reunited_here > 0 {
+      if @reunions_here > 0 {
         <span class="reunion screen-only">
           <Icon name={icons.handshake}/>
-          "{@reunited_here}"
+          "{@reunions_here}"
           <span class="sr-only">" already known here"</span>
         </span>
       }
@@ -102,7 +102,7 @@ view Effect(here: room, seat: Seat) {
   }
 
   change = here.outlook.effect_of(:repeats, mover, seat)
-  reunions = if here.plan.has_acquaintances() {
+  reunions = if here.plan.some_know_each_other() {
     here.outlook.effect_of(:reunions, mover, seat)
   } else {
     0

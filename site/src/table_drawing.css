@@ -15,5 +15,5 @@ svg { grid-column: 2; width: 100%; height: 100% }
 .cloth { fill: var(--cloth); stroke: var(--cloth-edge); stroke-width: 1.5 }
 .plate { fill: var(--card); stroke: var(--cloth-edge) }
 .thread { fill: none; stroke: var(--destructive); stroke-width: 2 }
-.old-thread { fill: none; stroke: var(--reunion); stroke-width: 2.5; stroke-dasharray: 0 5; stroke-linecap: round }
+.reunion-thread { fill: none; stroke: var(--reunion); stroke-width: 2.5; stroke-dasharray: 0 5; stroke-linecap: round }
 text { fill: var(--muted-foreground); font-size: 11px; text-anchor: middle; dominant-baseline: central }
