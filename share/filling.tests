@@ -1,6 +1,6 @@
 import random
 import ./plan {
-  Guest, Table, add_circle, CourseId, is_peaceful, plan_of, Recipe, recounted_stays,
+  Guest, Table, add_circle, CourseId, keeps_pairs_apart, plan_of, Recipe, recounted_stays,
   repeats_reunions_and_stays,
 }
 import ./seating { Pair, sketched }
@@ -221,10 +221,15 @@ test "a spare table is opened to keep two guests apart, and gets its share of th
 }
 
 // One empty course, in which the last guest is kept from the first few.
-fn with_outsider(guest_count: Int, table_count: Int, seat_count: Int, enemy_count: Int) -> Plan {
+fn with_last_kept_apart(
+  guest_count: Int,
+  table_count: Int,
+  seat_count: Int,
+  kept_from_count: Int,
+) -> Plan {
   room = List.filled(table_count, ".".repeat(seat_count)).join(" ")
   var plan = plan_of([room], guest_count: guest_count)
-  for number in 1..=enemy_count {
+  for number in 1..=kept_from_count {
     plan.apart.push(Pair { first: GuestId(number), second: GuestId(guest_count) })
   }
 
@@ -232,13 +237,14 @@ fn with_outsider(guest_count: Int, table_count: Int, seat_count: Int, enemy_coun
 }
 
 test "a guest who's kept from six of eleven others has a seat, and the spare table isn't needed" {
-  plan = filled(with_outsider(12, 3, 6, 6))
-  expect plan.courses[0].seating.seats.size == 12 and is_peaceful(plan, plan.courses[0].seating)
+  plan = filled(with_last_kept_apart(12, 3, 6, 6))
+  expect plan.courses[0].seating.seats.size == 12
+    and keeps_pairs_apart(plan, plan.courses[0].seating)
   expect table_sizes(plan) == [6, 6, 0]
 }
 
 test "a guest who's kept from all 199 others has a tenth table, and the other forty stay empty" {
-  plan = filled(with_outsider(200, 50, 24, 199))
+  plan = filled(with_last_kept_apart(200, 50, 24, 199))
   seating = plan.courses[0].seating
   expect seating.seats.size == 200 and table_sizes(plan).count(it => it > 0) == 10
   expect tally.companions(seating, GuestId(200)).is_empty()
@@ -267,21 +273,21 @@ fn check_each_table_is_needed(take plan: Plan) {
 
 test "a table is opened only if more guests get a seat than in a room without it" (
   recipe: Recipe,
-  outsider_count: Several,
+  added_count: Several,
 ) {
   set_time_limit(2m)
-  var plan = partly_cleared(recipe.plan_with_feuds(), 0, 0), rng = random.new(recipe.seed)
+  var plan = partly_cleared(recipe.plan_with_pairs_apart(), 0, 0), rng = random.new(recipe.seed)
   check_each_table_is_needed(plan)
 
   // A few more guests, who are each kept from many or all of the others, and a few more tables.
-  for _ in 2..outsider_count {
-    outsider = GuestId(plan.guests.size + 1)
+  for _ in 2..added_count {
+    added = GuestId(plan.guests.size + 1)
     odds = 2 + rng.below(3)
     for other, _ in plan.guests {
-      if rng.below(4) < odds { plan.apart.push(Pair { first: other, second: outsider }) }
+      if rng.below(4) < odds { plan.apart.push(Pair { first: other, second: added }) }
     }
 
-    plan.guests[outsider] = Guest { name: "Outsider {Int(outsider)}" }
+    plan.guests[added] = Guest { name: "Added {Int(added)}" }
     plan.tables[TableId(plan.tables.size + 1)] = Table {
       name: "Spare",
       seat_count: 2 + rng.below(5),
@@ -294,7 +300,9 @@ test "a table is opened only if more guests get a seat than in a room without it
 }
 
 test "that goes for a table that's opened because the others are too few, as well" {
-  check_each_table_is_needed(each(with_outsider(7, 2, 6, 6), with_outsider(13, 3, 6, 12)))
+  check_each_table_is_needed(
+    each(with_last_kept_apart(7, 2, 6, 6), with_last_kept_apart(13, 3, 6, 12))
+  )
 }
 
 test "no spare table is opened if moving one newcomer makes a place" {
@@ -311,16 +319,16 @@ test "a guest waits sooner than have someone moved whom the host seated" {
 fn has_free_place(plan: Plan, seating: Seating, waiting: [GuestId]) -> Bool {
   plan.seats().any(seat => {
     seating.guest_in(seat) is none
-      and waiting.any(it => is_peaceful(plan, seating.with_guest_in(it, seat)))
+      and waiting.any(it => keeps_pairs_apart(plan, seating.with_guest_in(it, seat)))
   })
 }
 
 test "guests are kept apart, and wait only if moving one newcomer makes no place" (recipe: Recipe) {
-  drawn = recipe.plan_with_feuds()
+  drawn = recipe.plan_with_pairs_apart()
   for kept_count in [0, 2, 5, drawn.guests.size] {
     plan = partly_cleared(drawn, 0, kept_count)
     (was, seating) = (plan.courses[0].seating, seat_the_rest(plan, plan.courses[0]))
-    expect plan.fits(seating) and is_peaceful(plan, seating)
+    expect plan.fits(seating) and keeps_pairs_apart(plan, seating)
     expect was.seats.all((guest, seat) => seating.seat_of(guest) == seat)
 
     after = Course { ..plan.courses[0], seating }
@@ -334,7 +342,7 @@ test "guests are kept apart, and wait only if moving one newcomer makes no place
         moved = seating.with_guest_in(mover, seat)
         if seating.guest_in(seat) is none {
           expect not has_free_place(plan, moved, waiting)
-        } else if is_peaceful(plan, moved) {
+        } else if keeps_pairs_apart(plan, moved) {
           expect repeats_reunions_and_stays(plan, 0, moved) >= reached
         }
       }

@@ -2,7 +2,7 @@
 part proofs/making_room
 
 import ./free_seats { all_free, free_at_tables_in_use, is_free }
-import ./outlook { has_peace_at, move_keeps_apart, Outlook }
+import ./outlook { keeps_apart_at, move_keeps_apart, Outlook }
 import ./plan { Course, Plan }
 import ./seating { GuestId, Seat, Seating }
 import ./trading { only_moves }
@@ -10,11 +10,11 @@ import ./trading { only_moves }
 // The guest takes the free seat, or else `mover` does, and the guest takes theirs.
 data Place { guest: GuestId, free: Seat, mover: GuestId? }
 
-spec fn Place.is_peaceful(self, plan: Plan, seating: Seating) -> Bool {
-  other = @mover else return has_peace_at(plan, seating, @guest, @free.table_id, none)
+spec fn Place.keeps_apart(self, plan: Plan, seating: Seating) -> Bool {
+  other = @mover else return keeps_apart_at(plan, seating, @guest, @free.table_id, none)
   seating.seats.has(other)
-    and has_peace_at(plan, seating, @guest, seating.table_of(other), other)
-    and has_peace_at(plan, seating, other, @free.table_id, none)
+    and keeps_apart_at(plan, seating, @guest, seating.table_of(other), other)
+    and keeps_apart_at(plan, seating, other, @free.table_id, none)
     and seating.table_of(other) != @free.table_id
 }
 
@@ -26,8 +26,8 @@ spec fn has_no_place_by(
   free: Seat,
   guest: GuestId,
 ) -> Bool {
-  not Place { guest, free, mover: none }.is_peaceful(plan, seating)
-    and every mover in newcomers { not Place { guest, free, mover }.is_peaceful(plan, seating) }
+  not Place { guest, free, mover: none }.keeps_apart(plan, seating)
+    and every mover in newcomers { not Place { guest, free, mover }.keeps_apart(plan, seating) }
 }
 
 spec fn has_no_place(
@@ -105,7 +105,7 @@ fn place_for(outlook: Outlook, newcomers: [GuestId], free: [Seat], guest: GuestI
     place.guest == guest
       and free.has(place.free)
       and (if place.mover is some(mover) { newcomers.has(mover) })
-      and place.is_peaceful(outlook.plan, outlook.seating)
+      and place.keeps_apart(outlook.plan, outlook.seating)
   } else {
     has_no_place(outlook.plan, outlook.seating, newcomers, free, guest)
   }
@@ -117,7 +117,7 @@ fn place_for(outlook: Outlook, newcomers: [GuestId], free: [Seat], guest: GuestI
   for at, mover in newcomers {
     invariant every seat in free {
       every it in newcomers[..at] {
-        not Place { guest, free: seat, mover: it }.is_peaceful(outlook.plan, outlook.seating)
+        not Place { guest, free: seat, mover: it }.keeps_apart(outlook.plan, outlook.seating)
       }
     }
 
@@ -133,7 +133,7 @@ fn place_for(outlook: Outlook, newcomers: [GuestId], free: [Seat], guest: GuestI
 
 fn take_place(edit outlook: Outlook, newcomers: [GuestId], place: Place) {
   proved require is_free(place.free, outlook.plan, outlook.seating),
-    place.is_peaceful(outlook.plan, outlook.seating)
+    place.keeps_apart(outlook.plan, outlook.seating)
   proved require newcomers.has(place.guest), not outlook.seating.seats.has(place.guest)
   proved require if place.mover is some(mover) { newcomers.has(mover) }
   proved require every guest in newcomers { outlook.plan.guests.has(guest) }
@@ -151,7 +151,7 @@ fn take_place(edit outlook: Outlook, newcomers: [GuestId], place: Place) {
   }
 
   prove outlook.carries_on_from(old outlook) and not outlook.seating.is_taken(seat)
-  prove has_peace_at(outlook.plan, outlook.seating, place.guest, seat.table_id, none)
+  prove keeps_apart_at(outlook.plan, outlook.seating, place.guest, seat.table_id, none)
   proof if outlook.plan.keeps_apart(outlook.seating) {
     move_keeps_apart(outlook.plan, outlook.seating, place.guest, seat)
   }
@@ -167,7 +167,7 @@ pub fn why_waiting(plan: Plan, course: Course) -> List<Text> {
   tables = Set.of(free.map(it => it.table_id))
   seats = if free.size == 1 { "The only free seat is" } else { "The only free seats are" }
   plan.waiting(course)
-    .filter(guest => tables.all(it => plan.bars(seating, guest, it)))
+    .filter(guest => tables.all(it => plan.is_kept_from_table(seating, guest, it)))
     .map(guest => {
       in_the_way = plan.guests.keys().filter(other => {
         seating.table_of(other) is some(table_id)

@@ -163,7 +163,7 @@ pub fn Outlook.move(edit self, guest: GuestId, seat: Seat) {
 }
 
 // Whether nobody who is kept from the guest is at this table, apart from one who is leaving it.
-pub spec fn has_peace_at(
+pub spec fn keeps_apart_at(
   plan: Plan,
   seating: Seating,
   guest: GuestId,
@@ -179,7 +179,7 @@ pub spec fn has_peace_at(
 
 pub fn Outlook.may_join(self, guest: GuestId, table_id: TableId, leaver: GuestId? = none) -> Bool {
   claim if @tracks_who_is_apart() {
-    result == has_peace_at(@plan, @seating, guest, table_id, leaver)
+    result == keeps_apart_at(@plan, @seating, guest, table_id, leaver)
   }
 
   others = @kept_apart.get(guest) else return true

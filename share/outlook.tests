@@ -1,4 +1,4 @@
-import ./plan { is_peaceful, plan_of, Recipe, repeats_reunions_and_stays }
+import ./plan { keeps_pairs_apart, plan_of, Recipe, repeats_reunions_and_stays }
 import ./seating { guest, sketched }
 
 fn suggestion_for_first(plan: Plan) -> Swap? { Outlook(plan, plan.courses[0]).suggestion(plan) }
@@ -59,13 +59,13 @@ test "a move's effect is what a recount would find" (recipe: Recipe) {
 }
 
 test "the suggestion is the best of all the swaps that are allowed" (recipe: Recipe) {
-  for plan in [recipe.plan(), recipe.plan_with_known_pairs(), recipe.plan_with_feuds()] {
+  for plan in [recipe.plan(), recipe.plan_with_known_pairs(), recipe.plan_with_pairs_apart()] {
     seating = plan.courses[0].seating
     var most_saved = (0, 0)
     for mover, _ in seating.seats {
       for _, seat in seating.seats {
         swapped = seating.with_guest_in(mover, seat)
-        if plan.keeps_pins(swapped) and is_peaceful(plan, swapped) {
+        if plan.keeps_pins(swapped) and keeps_pairs_apart(plan, swapped) {
           most_saved = max(most_saved, saved_by(plan, swapped))
         }
       }
@@ -76,20 +76,21 @@ test "the suggestion is the best of all the swaps that are allowed" (recipe: Rec
     if suggested is some(swap) {
       expect (swap.repeats_saved, swap.reunions_saved) == most_saved
       expect saved_by(plan, swap.made_in(seating)) == most_saved
-      expect plan.keeps_pins(swap.made_in(seating)) and is_peaceful(plan, swap.made_in(seating))
+      expect plan.keeps_pins(swap.made_in(seating))
+        and keeps_pairs_apart(plan, swap.made_in(seating))
     }
   }
 }
 
 test "in any course, no swap that's as good as the suggestion leaves fewer stays" (recipe: Recipe) {
-  for plan in [recipe.plan(), recipe.plan_with_known_pairs(), recipe.plan_with_feuds()] {
+  for plan in [recipe.plan(), recipe.plan_with_known_pairs(), recipe.plan_with_pairs_apart()] {
     for at, course in plan.courses {
       swap = Outlook(plan, course).suggestion(plan) else continue
       suggested = repeats_reunions_and_stays(plan, at, swap.made_in(course.seating))
       for mover, _ in course.seating.seats {
         for _, seat in course.seating.seats {
           swapped = course.seating.with_guest_in(mover, seat)
-          if plan.keeps_pins(swapped) and is_peaceful(plan, swapped) {
+          if plan.keeps_pins(swapped) and keeps_pairs_apart(plan, swapped) {
             expect repeats_reunions_and_stays(plan, at, swapped) >= suggested
           }
         }
@@ -101,12 +102,12 @@ test "in any course, no swap that's as good as the suggestion leaves fewer stays
 test "a move is allowed exactly if it leaves nobody with someone they're kept from" (
   recipe: Recipe,
 ) {
-  plan = recipe.plan_with_feuds()
+  plan = recipe.plan_with_pairs_apart()
   outlook = Outlook(plan, plan.courses[0])
   for mover in plan.guests.keys() {
     for seat in plan.seats() {
       expect outlook.allows(mover, seat)
-        == is_peaceful(plan, outlook.seating.with_guest_in(mover, seat))
+        == keeps_pairs_apart(plan, outlook.seating.with_guest_in(mover, seat))
     }
   }
 }

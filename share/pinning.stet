@@ -44,7 +44,7 @@ pub spec fn seat_after(
   }
 
   left = try seating.seats.get(guest_id)
-  is_barred = any neighbor: GuestId {
+  is_kept_from_table = any neighbor: GuestId {
     plan.are_kept_apart(other, neighbor)
       and if neighbor == guest_id {
         seat.table_id == left.table_id
@@ -53,7 +53,7 @@ pub spec fn seat_after(
       }
   }
 
-  if is_barred { none } else { left }
+  if is_kept_from_table { none } else { left }
 }
 
 // Whether a guest who has a seat in a course, and isn't pinned, gets another or loses theirs.
@@ -93,7 +93,10 @@ pub fn with_pin(plan: Plan, seating: Seating, guest_id: GuestId, seat: Seat) -> 
   Seating {
     seats: traded.seats.filter((other, theirs) => {
       if other == guest_id { return true }
-      if seating.seat_of(other) == seat { return not plan.bars(traded, other, theirs.table_id) }
+      if seating.seat_of(other) == seat {
+        return not plan.is_kept_from_table(traded, other, theirs.table_id)
+      }
+
       theirs.table_id != seat.table_id or not plan.are_kept_apart(other, guest_id)
     }),
   }

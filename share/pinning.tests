@@ -1,4 +1,4 @@
-import ./plan { is_peaceful, plan_of, Recipe }
+import ./plan { keeps_pairs_apart, plan_of, Recipe }
 import ./seating { guest, seat, sketched }
 
 fn supper(pins: Str = "") -> Plan { plan_of(["abc def", "abd cef", "aeb cf."], pins: pins) }
@@ -49,9 +49,9 @@ test "agreeing takes all of the moves and no others, in any order" {
 
 test "a question has just the moves that comparing the plans seat by seat finds" (
   recipe: Recipe,
-  has_feuds: Bool,
+  has_pairs_apart: Bool,
 ) {
-  plan = if has_feuds { recipe.plan_with_feuds() } else { recipe.plan() }
+  plan = if has_pairs_apart { recipe.plan_with_pairs_apart() } else { recipe.plan() }
   for guest_id in plan.guests.keys() {
     for wanted in plan.seats().filter(it => plan.pins.guest_in(it) is none) {
       after = pinned(plan, guest_id, wanted)
@@ -73,37 +73,38 @@ test "a question has just the moves that comparing the plans seat by seat finds"
   }
 }
 
-fn feuding_supper() -> Plan { plan_of(["abc def", "abd cef", "aeb cf."], apart: "cd") }
+fn supper_with_pair_apart() -> Plan { plan_of(["abc def", "abd cef", "aeb cf."], apart: "cd") }
 
 test "whoever is kept from the guest being pinned loses their seat at that table" {
-  expect moves_of(feuding_supper(), 'd', seat(2, 3))
+  expect moves_of(supper_with_pair_apart(), 'd', seat(2, 3))
     == moves_of(supper(), 'd', seat(2, 3)) + [move(2, 'c', none), move(3, 'c', none)]
 }
 
 test "a displaced guest waits if they'd land with someone they're kept from" {
-  expect pinned(feuding_supper(), guest('a'), seat(2, 1)).courses.map(it => it.seating)
+  expect pinned(supper_with_pair_apart(), guest('a'), seat(2, 1)).courses.map(it => it.seating)
     == [sketched(".bc aef"), sketched(".bd aef"), sketched("ceb af.")]
 }
 
 test "two who are kept apart trade seats if one is pinned to the other's" {
-  expect pinned(feuding_supper(), guest('d'), seat(1, 3)).courses[0].seating == sketched("abd cef")
+  expect pinned(supper_with_pair_apart(), guest('d'), seat(1, 3)).courses[0].seating
+    == sketched("abd cef")
 }
 
 test "a pin keeps guests apart, and unseats nobody who could have been left alone" (
   recipe: Recipe,
 ) {
-  plan = recipe.plan_with_feuds()
+  plan = recipe.plan_with_pairs_apart()
   for guest_id in plan.guests.keys() {
     for wanted in plan.seats().filter(it => plan.pins.guest_in(it) is none) {
-      if not is_peaceful(plan, plan.pins.with_guest_in(guest_id, wanted)) { continue }
+      if not keeps_pairs_apart(plan, plan.pins.with_guest_in(guest_id, wanted)) { continue }
       after = pinned(plan, guest_id, wanted)
       expect after.is_sound()
       for at, course in after.courses {
-        expect is_peaceful(plan, course.seating)
+        expect keeps_pairs_apart(plan, course.seating)
         for other, would_get in plan.courses[at].seating.with_guest_in(guest_id, wanted).seats {
           if course.seating.seat_of(other) == would_get { continue }
           expect course.seating.seat_of(other) is none
-          expect not is_peaceful(plan, course.seating.with_guest_in(other, would_get))
+          expect not keeps_pairs_apart(plan, course.seating.with_guest_in(other, would_get))
         }
       }
     }

@@ -181,7 +181,7 @@ pub fn Plan.are_kept_apart(self, a: GuestId, b: GuestId) -> Bool {
 }
 
 // Two guests who are kept apart, but whom this seating has at one table.
-pub fn Plan.clash_in(self, seating: Seating) -> Pair? {
+pub fn Plan.pair_not_kept_apart(self, seating: Seating) -> Pair? {
   claim (result is none) == @keeps_apart(seating)
 
   @apart.first_where(it => are_together(seating, it.first, it.second))
@@ -200,7 +200,7 @@ pub fn Plan.apart_notice(self, pair: Pair) -> Text {
 }
 
 // Whether someone who is kept from the guest is at this table.
-pub fn Plan.bars(self, seating: Seating, guest: GuestId, table_id: TableId) -> Bool {
+pub fn Plan.is_kept_from_table(self, seating: Seating, guest: GuestId, table_id: TableId) -> Bool {
   claim result == any other: GuestId {
     @are_kept_apart(guest, other) and seating.table_of(other) == table_id
   }
@@ -267,7 +267,7 @@ pub fn Plan.forces(self, was: Seating, now: Course) -> Bool {
       or @has_to_move(was, guest)
       or (not now.seating.seats.has(guest)
         and (now.away.has(guest)
-          or (was.table_of(guest) is some(left) and @bars(now.seating, guest, left))))
+          or (was.table_of(guest) is some(left) and @is_kept_from_table(now.seating, guest, left))))
   })
 }
 
@@ -298,21 +298,21 @@ pub fn Plan.brought_up_to_date(self, course: Course, earlier: Seating) -> Seatin
   }
 
   seating = @refitted(course, earlier)
-  parted = Seating {
+  kept_apart = Seating {
     seats: seating.seats.filter(
-      (guest, seat) => @is_pinned(guest) or not @bars(seating, guest, seat.table_id)
+      (guest, seat) => @is_pinned(guest) or not @is_kept_from_table(seating, guest, seat.table_id)
     ),
   }
 
   prove every a: GuestId {
     every b: GuestId {
-      if @are_kept_apart(a, b) and share_a_table(parted, a, b) {
+      if @are_kept_apart(a, b) and share_a_table(kept_apart, a, b) {
         share_a_table(seating, a, b) and @is_pinned(a) and @is_pinned(b)
       }
     }
   }
 
-  parted
+  kept_apart
 }
 
 // An earlier seating, with just the changes that this plan's guests, tables and pins force on it,

@@ -112,7 +112,7 @@ pub fn Recipe.plan_with_known_pairs(self) -> Plan {
 
 // That plan again, with up to a dozen pairs kept apart. One of each has given way where they had
 // to.
-pub fn Recipe.plan_with_feuds(self) -> Plan {
+pub fn Recipe.plan_with_pairs_apart(self) -> Plan {
   var plan = @plan_with_known_pairs(), rng = random.new(@seed ^ 1)
   var guests = plan.guests.keys()
   if guests.size < 2 { return plan }
@@ -134,7 +134,7 @@ pub fn Recipe.plan_with_feuds(self) -> Plan {
 
 // That plan again, in which guests who aren't pinned miss about one course in four.
 pub fn Recipe.plan_with_absences(self) -> Plan {
-  var plan = @plan_with_feuds(), rng = random.new(@seed ^ 2)
+  var plan = @plan_with_pairs_apart(), rng = random.new(@seed ^ 2)
   unpinned = plan.guests.keys().filter(it => not plan.is_pinned(it))
   for edit course in plan.courses {
     for absent in unpinned {
@@ -148,7 +148,7 @@ pub fn Recipe.plan_with_absences(self) -> Plan {
 }
 
 // Whether no two who are kept apart share a table, found without the code that's being tested.
-pub fn is_peaceful(plan: Plan, seating: Seating) -> Bool {
+pub fn keeps_pairs_apart(plan: Plan, seating: Seating) -> Bool {
   plan.apart.all(pair => {
     seating.seats.get(pair.first) is none
       or seating.seats.get(pair.second)?.table_id != seating.seats.get(pair.first)?.table_id

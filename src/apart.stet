@@ -126,7 +126,7 @@ fn keep_if_agreed(
     fail calls.invalid("{plan.guest_name(yielding)} is pinned, and can't give way.")
   }
 
-  part(edit plan, staying, yielding)
+  keep_apart(edit plan, staying, yielding)
   true
 }
 
@@ -138,7 +138,7 @@ fn share_just(plan: Plan, a: GuestId, b: GuestId, agreed: [CourseId]) -> Bool {
   shared.all(it => agreed.has(it)) and agreed.all(it => shared.has(it))
 }
 
-fn part(edit plan: Plan, staying: GuestId, yielding: GuestId) {
+fn keep_apart(edit plan: Plan, staying: GuestId, yielding: GuestId) {
   proved require staying != yielding, not share_a_table(plan.pins, staying, yielding)
   proved require not plan.pins.seats.has(yielding)
     or every course in plan.courses { not share_a_table(course.seating, staying, yielding) }
@@ -152,8 +152,10 @@ fn part(edit plan: Plan, staying: GuestId, yielding: GuestId) {
   claim if (old plan).is_sound() { plan.is_sound() }
 
   if not plan.are_kept_apart(staying, yielding) { plan.apart.push(in_order(staying, yielding)) }
-  plan.courses =
-    plan.courses.map(it => Course { ..it, seating: parted(it.seating, staying, yielding) })
+  plan.courses = plan.courses.map(it => Course {
+    ..it,
+    seating: after_giving_way(it.seating, staying, yielding),
+  })
 
   prove every a: GuestId {
     every b: GuestId {
@@ -189,7 +191,7 @@ spec fn gives_way(before: Seating, after: Seating, staying: GuestId, yielding: G
   }
 }
 
-fn parted(seating: Seating, staying: GuestId, yielding: GuestId) -> Seating {
+fn after_giving_way(seating: Seating, staying: GuestId, yielding: GuestId) -> Seating {
   claim gives_way(seating, result, staying, yielding)
 
   if are_together(seating, staying, yielding) { seating.without(yielding) } else { seating }

@@ -18,13 +18,13 @@ test "a swap that would join them is no longer suggested, and is marked and refu
 
     // Ada may go anywhere, but Cy would have to take her seat.
     tab.click("Ada")
-    expect tab.texts(css(".seat:has(.barred) .name")) == ["Cy"]
+    expect tab.texts(css(".seat:has(.kept-apart) .name")) == ["Cy"]
     tab.click("Cy")
     expect tab.is_visible(refusal) and party.sketches()[1] == "abd cef"
 
     tab.click("Done")
     tab.click("Cy")
-    expect tab.texts(css(".seat:has(.barred) .name")) == ["Ada", "Ben"]
+    expect tab.texts(css(".seat:has(.kept-apart) .name")) == ["Ada", "Ben"]
     tab.click("Dot")
     expect party.sketches()[1] == "abc def"
   })
@@ -37,7 +37,7 @@ test "a guest who's waiting can't take an empty seat at that table, but can take
     tab = party.open(party.organizer, "seating")
     tab.click(css(".course-name", text: "Dessert"))
     tab.click("Dot")
-    expect tab.texts(css(".seat:has(.barred) .name")) == ["Fay"]
+    expect tab.texts(css(".seat:has(.kept-apart) .name")) == ["Fay"]
     expect tab.texts(css(".vacant")) == ["Empty Not here"]
       and tab.has_text(css(".guest-bar"), "Kept from Cy")
     tab.click("Table 2, seat 3, empty")

@@ -99,7 +99,7 @@ fn check_available(plan: Plan, guest_id: GuestId, seat: Seat) {
     fail calls.invalid("{plan.guest_name(holder)} is already pinned to that seat.")
   }
 
-  if plan.clash_in(plan.pins.with_guest_in(guest_id, seat)) is some(pair) {
+  if plan.pair_not_kept_apart(plan.pins.with_guest_in(guest_id, seat)) is some(pair) {
     other = if pair.first == guest_id { pair.second } else { pair.first }
     fail calls.invalid(
       "{plan.guest_name(other)} is pinned at that table, and is kept apart from {plan.guest_name(guest_id)}."

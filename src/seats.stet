@@ -138,6 +138,9 @@ fn checked(plan: Plan, wanted: Seats) -> Seating {
     if proposed.seat_of(guest) != seat { fail calls.forbidden(plan.pinned_notice(guest)) }
   }
 
-  if plan.clash_in(proposed) is some(pair) { fail calls.invalid(plan.apart_notice(pair)) }
+  if plan.pair_not_kept_apart(proposed) is some(pair) {
+    fail calls.invalid(plan.apart_notice(pair))
+  }
+
   proposed
 }

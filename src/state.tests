@@ -146,7 +146,7 @@ test "two guests who are kept apart never share a table" {
 }
 
 // Keeps a from b, and leaves Hana's course as it's sketched.
-fn may_part_leaving(sketch: Str) -> Bool {
+fn may_keep_apart_leaving(sketch: Str) -> Bool {
   may_edit("olga", :organizer, it => {
     keep_apart(edit it.plan, 'a', 'b')
     it.plan.courses[0].seating = sketched(sketch)
@@ -154,8 +154,8 @@ fn may_part_leaving(sketch: Str) -> Bool {
 }
 
 test "keeping two guests apart only unseats one of them in a host's course" {
-  expect may_part_leaving("a.c de.")
-  expect not may_part_leaving(each("a.c deb", "a.. de.", "adc be."))
+  expect may_keep_apart_leaving("a.c de.")
+  expect not may_keep_apart_leaving(each("a.c deb", "a.. de.", "adc be."))
 }
 
 test "a guest who's away for a course has no seat in it, and only an organizer says who is" {

@@ -72,7 +72,7 @@ proof fn stuck_is_complete(plan: Plan, course: Course, filled: Seating, newcomer
   require is_filled(plan, course, filled, newcomers), plan.apart.is_empty()
   claim is_complete(plan, course, filled)
 
-  making_room.strangers_all_fit(plan, filled, newcomers)
+  making_room.all_fit_if_none_are_kept_apart(plan, filled, newcomers)
 }
 
 proof fn complete_seating_size(plan: Plan, course: Course, filled: Seating) {

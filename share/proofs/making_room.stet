@@ -23,24 +23,24 @@ pub proof fn place_would_be_found(
   taken = after.seats[guest]
   if mover == guest or before.table_of(mover) != taken.table_id {
     prove is_free(taken, plan, before)
-    prove Place { guest, free: taken, mover: none }.is_peaceful(plan, before)
+    prove Place { guest, free: taken, mover: none }.keeps_apart(plan, before)
   } else {
     moved_to = after.seats[mover]
-    prove has_peace_at(plan, before, guest, taken.table_id, mover)
+    prove keeps_apart_at(plan, before, guest, taken.table_id, mover)
     if moved_to.table_id == taken.table_id {
       // The mover is no obstacle, and one of their two seats was free.
       spare = if before.seats[mover] == taken { moved_to } else { taken }
       prove is_free(spare, plan, before)
-      prove Place { guest, free: spare, mover: none }.is_peaceful(plan, before)
+      prove Place { guest, free: spare, mover: none }.keeps_apart(plan, before)
     } else {
       prove is_free(moved_to, plan, before)
-      prove has_peace_at(plan, before, mover, moved_to.table_id, none)
-      prove Place { guest, free: moved_to, mover }.is_peaceful(plan, before)
+      prove keeps_apart_at(plan, before, mover, moved_to.table_id, none)
+      prove Place { guest, free: moved_to, mover }.keeps_apart(plan, before)
     }
   }
 }
 
-pub proof fn strangers_all_fit(plan: Plan, seating: Seating, newcomers: [GuestId]) {
+pub proof fn all_fit_if_none_are_kept_apart(plan: Plan, seating: Seating, newcomers: [GuestId]) {
   require plan.apart.is_empty(), is_stuck_everywhere(plan, seating, newcomers)
   claim every seat: Seat {
     if is_free(seat, plan, seating) {
@@ -48,7 +48,7 @@ pub proof fn strangers_all_fit(plan: Plan, seating: Seating, newcomers: [GuestId
     }
   } by {
     prove every guest in newcomers {
-      Place { guest, free: seat, mover: none }.is_peaceful(plan, seating)
+      Place { guest, free: seat, mover: none }.keeps_apart(plan, seating)
     }
   }
 }

@@ -98,8 +98,8 @@ proof fn moved_count_is_true(
 }
 
 pub spec fn Outlook.may_swap(self, a: GuestId, b: GuestId) -> Bool {
-  has_peace_at(@plan, @seating, a, @seating.table_of(b), b)
-    and has_peace_at(@plan, @seating, b, @seating.table_of(a), a)
+  keeps_apart_at(@plan, @seating, a, @seating.table_of(b), b)
+    and keeps_apart_at(@plan, @seating, b, @seating.table_of(a), a)
 }
 
 pub proof fn swap_keeps_apart(outlook: Outlook, after: Seating, a: GuestId, b: GuestId) {
@@ -115,9 +115,9 @@ pub proof fn move_keeps_apart(plan: Plan, before: Seating, guest: GuestId, seat:
 
   spec displaced = before.guest_in(seat)
   claim plan.keeps_apart(before.with_guest_in(guest, seat))
-    == (has_peace_at(plan, before, guest, seat.table_id, displaced)
+    == (keeps_apart_at(plan, before, guest, seat.table_id, displaced)
       and if displaced is some(other) {
-        has_peace_at(plan, before, other, before.table_of(guest), guest)
+        keeps_apart_at(plan, before, other, before.table_of(guest), guest)
       })
 }
 

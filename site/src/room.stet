@@ -75,7 +75,7 @@ pub helper room(shown_board: Board, shown_course: Course) {
     }
 
     wanted = @course.seating.with_guest_in(guest, seat)
-    if @plan.clash_in(wanted) is some(pair) {
+    if @plan.pair_not_kept_apart(wanted) is some(pair) {
       return toasts.show(@plan.apart_notice(pair), kind: :warning)
     }
 

@@ -37,7 +37,7 @@
 
 .effects { position: absolute; top: -0.5rem; right: -0.3rem; display: flex; gap: 0.15rem }
 
-.effect, .on-reunions, .barred {
+.effect, .on-reunions, .kept-apart {
   padding: 0.05rem 0.3rem;
   border: 1px solid var(--cloth-edge);
   border-radius: 1rem;
@@ -48,12 +48,12 @@
 
 .effect.better { border-color: var(--success); background: var(--success); color: var(--card) }
 .effect.worse { border-color: transparent; background: var(--destructive-soft); color: var(--destructive) }
-.on-reunions, .barred { display: flex; gap: 0.15rem; align-items: center; white-space: nowrap }
+.on-reunions, .kept-apart { display: flex; gap: 0.15rem; align-items: center; white-space: nowrap }
 .effects :global(svg) { width: 0.75rem; height: 0.75rem }
 .on-reunions { border: 1px dotted; color: var(--reunion) }
 .on-reunions.better { border-style: solid; background: var(--reunion); color: var(--card) }
-.barred { border-color: var(--foreground); background: var(--foreground); color: var(--card) }
+.kept-apart { border-color: var(--foreground); background: var(--foreground); color: var(--card) }
 
 @media screen {
-  .seat:has(.barred) { background-image: repeating-linear-gradient(135deg, transparent 0 5px, var(--cloth) 5px 8px) }
+  .seat:has(.kept-apart) { background-image: repeating-linear-gradient(135deg, transparent 0 5px, var(--cloth) 5px 8px) }
 }

@@ -96,7 +96,7 @@ view Effect(here: room, seat: Seat) {
 
   if not here.plan.apart.is_empty() and not here.outlook.allows(mover, seat) {
     <span id={id} class="effects screen-only">
-      <span class="barred"><Icon name={icons.ban}/>"Not here"</span>
+      <span class="kept-apart"><Icon name={icons.ban}/>"Not here"</span>
     </span>
     return
   }
