@@ -189,7 +189,7 @@ fn host_of_own_dinner(name: Str) -> TestClient {
   (host, main_id) = (party.host(name, "Main"), party.course("Main").id)
   renaming = Edit.of(details("Spring Supper"), details("Supper with {name}"))
   _ = party.organizer.send(Server.dinners.update(party.id, renaming))
-  party.organizer.send(Server.guests.add(party.id, "Guest of {name}"))
+  party.add_guests("Guest of {name}")
   party.organizer.send(Server.courses.reorder(party.id, main_id, party.course("Starter").id))
   host.send(
     Server.seats.improve(party.id, main_id, party.seats_in("abd cef"), party.seats_in("abf ced"))

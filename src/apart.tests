@@ -5,11 +5,9 @@ import ../share/plan { Guest, plan_of }
 import ../share/tally { Tally }
 import ./dinners
 import ./main { play }
-import ./party { Party, party_and_bo, seated_party }
+import ./party { as_seated, Party, party_and_bo, seated_party }
 
 with scenarios
-
-const as_seated: List<Text> = ["abc def", "abd cef", "aeb cf."]
 
 fn kept_apart(party: Party) -> List<Text> {
   plan = party.plan()

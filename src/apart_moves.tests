@@ -2,7 +2,7 @@
 import test_tabs { css }
 import server/scenarios { becomes_true, wait }
 import ./main { play }
-import ./party { party_and_bo }
+import ./party { party_and_bo, show_course }
 
 with scenarios, test_tabs
 
@@ -35,7 +35,7 @@ test "a guest who's waiting can't take an empty seat at that table, but can take
     (party, _) = party_and_bo()
     party.keep_apart("cd")
     tab = party.open(party.organizer, "seating")
-    tab.click(css(".course-name", text: "Dessert"))
+    show_course(tab, "Dessert")
     tab.click("Dot")
     expect tab.texts(css(".seat:has(.kept-apart) .name")) == ["Fay"]
     expect tab.texts(css(".vacant")) == ["Empty Not here"]

@@ -5,12 +5,10 @@ import server/scenarios { wait }
 import ./courses
 import ./dinners
 import ./main { play }
-import ./party { party_and_bo }
+import ./party { as_seated, party_and_bo }
 import ./people { invited }
 
 with scenarios, test_tabs
-
-const as_seated: List<Text> = ["abc def", "abd cef", "aeb cf."]
 
 fn tick(tab: BrowserTab, course_name: Str) { tab.click(css(".away-form label", text: course_name)) }
 

@@ -3,9 +3,8 @@ import calls { Edit }
 import test_tabs { BrowserTab, css, role }
 import server/scenarios { becomes_true, wait }
 import ./courses
-import ./guests
 import ./main { play }
-import ./party { figures, party_and_bo }
+import ./party { figures, party_and_bo, show_course }
 
 with scenarios, test_tabs
 
@@ -19,8 +18,6 @@ fn counts(tab: BrowserTab) -> List<Text> {
 fn waiting_and_away(tab: BrowserTab) -> (List<Text>, List<Text>) {
   (tab.texts(css(".waiting .name")), tab.texts(css(".away .name")))
 }
-
-fn show_course(tab: BrowserTab, name: Str) { tab.click(css(".course-name", text: name)) }
 
 test "a guest who's away is listed as that, and not as waiting, and the figures are the same" {
   play(() => {
@@ -70,7 +67,7 @@ test "once it's taken back, the guest is waiting, and the host can seat them" {
 test "the room isn't short of a seat for a guest who's away" {
   play(() => {
     (party, bo) = party_and_bo()
-    party.organizer.send(Server.guests.add(party.id, "Gus\nHal"))
+    party.add_guests("Gus\nHal")
     party.mark_away('g', "Main")
     expect party.open(bo, "seating").is_visible("The room is 1 seat short.")
   })

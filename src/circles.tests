@@ -5,7 +5,7 @@ import ../share/tally { Tally }
 import ./dinner { plan_with_namesakes }
 import ./dinners
 import ./main { play }
-import ./party { empty_party, Party, party_and_bo, pick, seated_party, small_party }
+import ./party { as_seated, empty_party, Party, party_and_bo, pick, seated_party, small_party }
 
 with scenarios, test_tabs
 
@@ -21,7 +21,7 @@ test "circles make reunions, and move nobody" {
     expect tally.of_dinner(party.plan()).reunions == 1
     party.add_circles("cde")
     expect tally.of_dinner(party.plan()) == Tally { meetings: 12, repeats: 4, reunions: 3 }
-    expect party.sketches() == ["abc def", "abd cef", "aeb cf."]
+    expect party.sketches() == as_seated
   })
 }
 
@@ -48,7 +48,7 @@ test "a host can't change a circle, and nor can the organizer once the plan is l
 test "pasted circles are read whatever is between the names, or in them" {
   play(() => {
     party = small_party()
-    party.organizer.send(Server.guests.add(party.id, "Lee, Ann\nLee, Bo\nR & R"))
+    party.add_guests("Lee, Ann\nLee, Bo\nR & R")
     lines = " ADA,ben\r\n\nCy\tDot\t\nAda, Eli, and Fay\nLee, Ann & Lee, Bo\nR & R; Cy; cy"
     party.organizer.send(Server.circles.add_pasted(party.id, lines))
     expect names_in(party) == ["Ada/Ben", "Cy/Dot", "Ada/Eli/Fay", "Lee, Ann/Lee, Bo", "R & R/Cy"]
@@ -159,7 +159,7 @@ test "thirty couples are entered with one paste" {
   play(() => {
     party = empty_party()
     names = List.filled_by(60, at => "Guest {at + 1}")
-    party.organizer.send(Server.guests.add(party.id, names.join("\n")))
+    party.add_guests(names.join("\n"))
     tab = party.open(party.organizer, "relations")
     tab.click("Paste many at once")
     tab.type("Circles, one on each line", names.chunks(2).map(it => it.join(" & ")).join("\n"))

@@ -1,20 +1,15 @@
 // These scenes drag guests about a room that's too big for the window.
 import test_tabs { BoundingBox, BrowserTab, css }
 import server/scenarios { wait }
-import ./guests
 import ./main { play }
-import ./party { empty_party, Party }
+import ./party { numbered_names, Party, party_of }
 import ./seats
-import ./tables
 
 with scenarios, test_tabs
 
 // G1 to G60 are seated for Starter, in that order, at ten tables of six.
-fn banquet() -> Party {
-  party = empty_party()
-  names = List.filled_by(60, at => "G{at + 1}")
-  party.organizer.send(Server.guests.add(party.id, names.join("\n")))
-  party.organizer.send(Server.tables.add(party.id, 10, 6))
+fn sixty_seated() -> Party {
+  party = party_of(numbered_names("G", 60), table_count: 10, seat_count: 6)
   plan = party.plan()
   in_order = Map.of(List.filled_by(60, at => at), at => (plan.guests.keys()[at], plan.seats()[at]))
   party.organizer.send(Server.seats.arrange(party.id, plan.courses[0].id, Map(), in_order))
@@ -42,7 +37,7 @@ fn drag_to_middle(tab: BrowserTab, guest: Str, target: Str) {
 
 test "letting go over the top bar moves nobody, and over a guest who's in view swaps the two" {
   play(() => {
-    party = banquet()
+    party = sixty_seated()
     tab = party.open(party.organizer, "seating")
     tab.resize(1280, 900)
     tab.scroll_by(css("h1"), 0.0, 700.0)
@@ -92,7 +87,7 @@ test "a drop counts exactly where a seat shows, whatever covers the plan, by mou
   set_time_limit(3m)
   ((width, height), is_finger) = (each((560, 600), (360, 640)), each(false, true))
   play(() => {
-    party = banquet()
+    party = sixty_seated()
     party.pin('g', 1, 1)
     tab = party.open(party.organizer, "seating")
     tab.resize(width, height)
@@ -125,7 +120,7 @@ test "a drop counts exactly where a seat shows, whatever covers the plan, by mou
 test "dragging near the top or the bottom scrolls, even over a bar" {
   ((width, height), is_finger) = each(((1280, 900), false), ((360, 640), true))
   play(() => {
-    party = banquet()
+    party = sixty_seated()
     tab = party.open(party.organizer, "seating")
     tab.resize(width, height)
     hand = Hand { tab, is_finger, guest: "G27" }

@@ -2,7 +2,7 @@
 import test_tabs { css }
 import server/scenarios { becomes_true }
 import ./main { play }
-import ./party { empty_party, figures, seated_party, small_party }
+import ./party { empty_party, figures, seated_party, show_course, small_party }
 
 with scenarios, test_tabs
 
@@ -32,7 +32,7 @@ test "each repeated pair is listed, and has a thread between their plates" {
   play(() => {
     party = seated_party()
     tab = party.open(party.organizer, "seating")
-    tab.click(css(".course-name", text: "Dessert"))
+    show_course(tab, "Dessert")
     expect tab.texts(css(".repeats li div"))
       == ["Ada & Ben Starter, Main, and Dessert", "Cy & Fay Main and Dessert"]
     expect tab.texts(css(".waiting .name")) == ["Dot"]

@@ -38,8 +38,7 @@ test "a list with a mistake in it adds nobody" {
 
   play(() => {
     party = empty_party()
-    expect party.organizer.send(Server.guests.add(party.id, names)) fails e
-      and e.message.contains(refusal)
+    expect party.add_guests(names) fails e and e.message.contains(refusal)
     expect party.plan().guests.is_empty()
   })
 }
@@ -85,16 +84,15 @@ test "a host sees how many people each guest meets, and who they are" with test_
 test "a name isn't added again just because it was pasted with another kind of space" {
   play(() => {
     party = empty_party()
-    party.organizer.send(Server.guests.add(party.id, "Ann Lee"))
-    expect party.organizer.send(Server.guests.add(party.id, "Ann\u{a0}Lee")) fails e
-      and e.message.contains("is already on the list")
+    party.add_guests("Ann Lee")
+    expect party.add_guests("Ann\u{a0}Lee") fails e and e.message.contains("is already on the list")
   })
 }
 
 test "a pasted line that shows nothing is passed over" {
   play(() => {
     party = empty_party()
-    party.organizer.send(Server.guests.add(party.id, "Ada\n\u{200e}\n\u{200b}\nBen"))
+    party.add_guests("Ada\n\u{200e}\n\u{200b}\nBen")
     expect party.plan().guests.map((_, it) => Text(it.name)) == ["Ada", "Ben"]
   })
 }
@@ -109,7 +107,7 @@ test "the longest list fits in a call, and the organizer is told if a paste does
     expect tab.has_text(css("form"), "the request is too large")
 
     names = List.filled_by(200, at => "{"\u{20bb7}".repeat(59)}{Char(0x20000 + at)}")
-    party.organizer.send(Server.guests.add(party.id, names.join("\r\n")))
+    party.add_guests(names.join("\r\n"))
     expect party.plan().guests.size == 200
   })
 }
@@ -118,7 +116,7 @@ test "the list says which courses a guest is away for, even if they have no seat
     with test_tabs {
   play(() => {
     party = seated_party()
-    party.organizer.send(Server.guests.add(party.id, "Gus\nHal\nIvy"))
+    party.add_guests("Gus\nHal\nIvy")
     party.mark_away('d', "Dessert")
     party.mark_away('g', "Starter")
     party.mark_away('h', "Starter Main Dessert")

@@ -60,7 +60,7 @@ test "a guest who's struck off is forgotten, even if their name is added again" 
       Server.guests.remove(party.id, party.guest('c'), Seen.of(Guest { name: "Cy" }))
     )
     expect who_has_met(party) == ["Ben: Fay"]
-    party.organizer.send(Server.guests.add(party.id, "Cy"))
+    party.add_guests("Cy")
     _ = party.bring_in(empty_party("Lunch"))
     expect who_has_met(party) == ["Ben: Fay"] and sources(party) == ["Winter Supper 3", "Lunch 0"]
   })

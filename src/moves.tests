@@ -2,7 +2,7 @@
 import test_tabs { css }
 import server/scenarios { becomes_true, wait }
 import ./main { play }
-import ./party { figures, seated_party }
+import ./party { as_seated, figures, seated_party, show_course }
 
 with scenarios, test_tabs
 
@@ -57,11 +57,11 @@ test "the page moves no pinned guest, and nobody in another host's course" {
     tab.click("Ada")
     expect tab.is_visible("Ada is pinned, and keeps one seat all evening.")
 
-    tab.click(css(".course-name", text: "Dessert"))
+    show_course(tab, "Dessert")
     expect tab.is_visible("Only ivo can change this course.") and not tab.is_visible("Start over")
     tab.click("Ben")
     tab.click("Cy")
-    expect party.sketches() == ["abc def", "abd cef", "aeb cf."]
+    expect party.sketches() == as_seated
   })
 }
 

@@ -7,17 +7,10 @@ import ./circles
 import ./courses
 import ./guests
 import ./main { play }
-import ./party { empty_party, Party, pick }
+import ./party { Party, party_of, pick }
 import ./tables
 
 with scenarios, test_tabs
-
-fn party_of(names: Str, title: Str = "Spring Supper") -> Party {
-  party = empty_party(title)
-  party.organizer.send(Server.guests.add(party.id, names))
-  party.organizer.send(Server.tables.add(party.id, 2, 3))
-  party
-}
 
 const first_spellings = "Pat O'Brien\nCan Yılmaz\nİpek"
 const other_spellings = "Pat O’Brien\nCAN YILMAZ\nipek"
@@ -26,7 +19,7 @@ test "a name isn't added again with another apostrophe, or another kind of I" {
   play(() => {
     party = party_of(first_spellings)
     for name in other_spellings.lines() {
-      expect party.organizer.send(Server.guests.add(party.id, name)) fails e
+      expect party.add_guests(name) fails e
         and e.message == "“{name}” is already on the list. Give each a name of its own."
     }
   })
@@ -34,7 +27,7 @@ test "a name isn't added again with another apostrophe, or another kind of I" {
 
 test "those spellings match when a dinner is brought in, and the list keeps its own" {
   play(() => {
-    (party, winter) = (party_of(first_spellings), party_of(other_spellings, "Winter Supper"))
+    (party, winter) = (party_of(first_spellings), party_of(other_spellings, title: "Winter Supper"))
     winter.seat("Starter", "pci ...")
     expect party.bring_in(winter) == 3
     plan = party.plan()
@@ -82,7 +75,7 @@ test "every spelling is the same name, wherever names are compared" {
       expect give_name(party, naming, typed) fails e and e.message.contains("already on the list")
     }
 
-    expect party.bring_in(party_of(typed, "Winter Supper")) == 1
+    expect party.bring_in(party_of(typed, title: "Winter Supper")) == 1
     organizer.send(Server.circles.add_pasted(id, "Ada, {typed}"))
     tab = party.open(organizer, "relations")
     pick(tab, "Guests who know each other", ["Ada", typed])

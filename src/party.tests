@@ -27,29 +27,43 @@ pub fn empty_party(title: Str = "Spring Supper") -> Party {
   Party { organizer, id }
 }
 
-// Six guests, two tables of three, and nobody seated yet.
-pub fn small_party() -> Party {
-  party = empty_party()
-  party.organizer.send(Server.guests.add(party.id, "Ada\nBen\nCy\nDot\nEli\nFay"))
-  party.organizer.send(Server.tables.add(party.id, 2, 3))
+// `names` has a guest on each line. Nobody is seated yet.
+pub fn party_of(
+  names: Str,
+  table_count: Int = 2,
+  seat_count: Int = 3,
+  title: Str = "Spring Supper",
+) -> Party {
+  party = empty_party(title)
+  party.add_guests(names)
+  party.organizer.send(Server.tables.add(party.id, table_count, seat_count))
   party
 }
+
+// Lines such as "G1" to "G60".
+pub fn numbered_names(prefix: Str, count: Int) -> Text {
+  List.filled_by(count, at => "{prefix}{at + 1}").join("\n")
+}
+
+// Six guests and two tables of three.
+pub fn small_party() -> Party { party_of("Ada\nBen\nCy\nDot\nEli\nFay") }
+
+pub const course_names: List<Text> = ["Starter", "Main", "Dessert"]
+
+// What `seated_party` starts with in those courses.
+pub const as_seated: List<Text> = ["abc def", "abd cef", "aeb cf."]
 
 // Ada and Ben share a table three times, and Fay does twice each with Cy and with Eli. That leaves
 // 12 meetings of the 16 pairings. Dot has no seat for dessert.
 pub fn seated_party() -> Party {
   party = small_party()
-  party.seat("Starter", "abc def")
-  party.seat("Main", "abd cef")
-  party.seat("Dessert", "aeb cf.")
+  for at, name in course_names { party.seat(name, as_seated[at]) }
   party
 }
 
 // Another dinner, which has four of those guests and a stranger.
 pub fn winter_supper() -> Party {
-  winter = empty_party("Winter Supper")
-  winter.organizer.send(Server.guests.add(winter.id, "Zed\nFay\nCy\nBen\nADA"))
-  winter.organizer.send(Server.tables.add(winter.id, 2, 3))
+  winter = party_of("Zed\nFay\nCy\nBen\nADA", title: "Winter Supper")
   winter.seat("Starter", "acz bf.")
   winter
 }
@@ -69,6 +83,16 @@ pub fn pick(tab: BrowserTab, field: Str, names: [Str]) {
   for name in names {
     tab.type(field, name)
     tab.press("enter")
+  }
+}
+
+pub fn show_course(tab: BrowserTab, name: Str) { tab.click(css(".course-name", text: name)) }
+
+// Presses "Seat them for me" in each of a new dinner's courses.
+pub fn fill_in_turn(tab: BrowserTab) {
+  for name in course_names {
+    show_course(tab, name)
+    tab.click("Seat them for me")
   }
 }
 
@@ -96,6 +120,8 @@ pub fn Party.give(self, course_name: Str, host_id: Text?) {
   was = @organizer.send(Server.dinners.board(@id)).hosts.get(course_id).map(it => Text(it.id))
   _ = @organizer.send(Server.hosts.choose(@id, course_id, Edit.of(was, host_id)))
 }
+
+pub fn Party.add_guests(self, names: Str) { @organizer.send(Server.guests.add(@id, names)) }
 
 pub fn Party.guest(self, initial: u8) -> GuestId { with_initial(@plan(), initial) }
 
@@ -174,14 +200,14 @@ pub fn Party.keeping_apart(self, pair: Str) -> ExportCall<apart.Question?> {
 
 pub fn Party.keep_apart(self, pair: Str) { expect @organizer.send(@keeping_apart(pair)) is none }
 
-// `course_names` has a word for each of the courses that the guest misses.
-pub fn Party.marking_away(self, initial: u8, course_names: Str) -> ExportCall<Set<CourseId>> {
-  (guest_id, missed) = (@guest(initial), course_names.words().list().map(it => @course(it).id))
+// `missing` has a word for each of the courses that the guest misses.
+pub fn Party.marking_away(self, initial: u8, missing: Str) -> ExportCall<Set<CourseId>> {
+  (guest_id, missed) = (@guest(initial), missing.words().list().map(it => @course(it).id))
   Server.away.set_courses(@id, guest_id, Edit.of(@plan().missed_by(guest_id), Set.of(missed)))
 }
 
-pub fn Party.mark_away(self, initial: u8, course_names: Str) {
-  _ = @organizer.send(@marking_away(initial, course_names))
+pub fn Party.mark_away(self, initial: u8, missing: Str) {
+  _ = @organizer.send(@marking_away(initial, missing))
 }
 
 // The initials of those who are away, for each course.

@@ -3,13 +3,10 @@ import test_tabs { BrowserTab, css }
 import server/scenarios { wait }
 import ./courses
 import ./dinners
-import ./guests
 import ./main { play }
-import ./party { figures, Party, party_and_bo, small_party }
+import ./party { as_seated, figures, Party, party_and_bo, small_party }
 
 with scenarios, test_tabs
-
-const as_seated: List<Text> = ["abc def", "abd cef", "aeb cf."]
 
 fn submit_seat(tab: BrowserTab, table_number: Int, number: Int) {
   tab.type("Table", "Table {table_number}")
@@ -172,7 +169,7 @@ test "a pin that disturbed nothing on a screen that was behind asks too" {
     (party, bo) = party_and_bo()
     tab = party.open(party.organizer, "guests")
     tab.set_network(:offline)
-    party.organizer.send(Server.guests.add(party.id, "Gus"))
+    party.add_guests("Gus")
     bo.send(party.arranging("Main", "gbd cef"))
     before = party.plan()
     tab.click("Pin Ada")

@@ -6,15 +6,14 @@ import ../share/plan { Guest }
 import ./dinners
 import ./guests
 import ./main { play }
-import ./party { empty_party, Party, party_and_bo, pick, seated_party, winter_supper }
-import ./tables
+import ./party { Party, party_and_bo, party_of, pick, seated_party, winter_supper }
 
 with scenarios, test_tabs
 
 test "the cards, the tables' lists and the spreadsheet all say where each guest sits" {
   play(() => {
     party = seated_party()
-    party.organizer.send(Server.guests.add(party.id, "Abe"))
+    party.add_guests("Abe")
     tab = party.open(party.host("hana", "Main"), "print")
     expect tab.is_visible("Some guests have no seat yet for Starter, Main, and Dessert.")
     expect tab.texts(css(".sheet h3")) == ["Abe", "Ada", "Ben", "Cy", "Dot", "Eli", "Fay"]
@@ -56,9 +55,7 @@ test "a card and the spreadsheet say “Away”, and there's no warning about th
 
 test "the spreadsheet quotes a name with a comma or a quote in it, and disarms a formula" {
   play(() => {
-    party = empty_party()
-    party.organizer.send(Server.guests.add(party.id, "Lee, Ann\n=1+1\nBo \"Bo\" Roe"))
-    party.organizer.send(Server.tables.add(party.id, 1, 3))
+    party = party_of("Lee, Ann\n=1+1\nBo \"Bo\" Roe", table_count: 1)
     tab = party.open(party.organizer, "seating")
     for button in ["Seat them for me", "Print", "Spreadsheet"] { tab.click(button) }
     rows = tab.downloads()[0].text().lines()[1..].map(it => Text(it.cut_text(`"Table 1`).0))

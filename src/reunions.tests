@@ -4,7 +4,7 @@ import test_tabs { css }
 import server/scenarios { becomes_true, wait }
 import ./courses
 import ./main { play }
-import ./party { figures, Party, party_and_bo, seated_party, small_party }
+import ./party { figures, Party, party_and_bo, seated_party, show_course, small_party }
 import ./seats
 
 with scenarios, test_tabs
@@ -45,7 +45,7 @@ test "a reunited pair are named in the order of their seats, and a repeated pair
     party = seated_party()
     party.add_circles("be")
     tab = party.open(party.organizer, "seating")
-    tab.click(css(".course-name", text: "Dessert"))
+    show_course(tab, "Dessert")
     expect tab.texts(css(".reunions li div")) == ["Eli & Ben Dessert"]
     repeated: List<Text> = ["Ada & Ben Starter, Main, and Dessert", "Cy & Fay Main and Dessert"]
     expect tab.texts(css(".repeats li div")) == repeated

@@ -8,18 +8,15 @@ import ./circles
 import ./courses
 import ./guests
 import ./main { play }
-import ./party { empty_party, Party, pick, small_party }
+import ./party { numbered_names, Party, party_of, pick, small_party }
 import ./seats
 import ./tables
 
 with scenarios, test_tabs
 
 // Thirty guests, four tables of eight, and as many courses as a dinner can have.
-fn banquet() -> Party {
-  party = empty_party()
-  names = List.filled_by(30, at => "Guest {at + 1}")
-  party.organizer.send(Server.guests.add(party.id, names.join("\n")))
-  party.organizer.send(Server.tables.add(party.id, 4, 8))
+fn eight_course_party() -> Party {
+  party = party_of(numbered_names("Guest ", 30), table_count: 4, seat_count: 8)
   for number in 4..=8 {
     party.organizer.send(Server.courses.add(party.id, "Course {number}"))
   }
@@ -29,7 +26,7 @@ fn banquet() -> Party {
 
 test "the host of the last of eight courses can see which one they're arranging" {
   play(() => {
-    party = banquet()
+    party = eight_course_party()
     tab = party.open(party.host("hana", "Course 8"), "seating")
     tab.resize(1280, 800)
     (row, own) = (tab.bounding_box(css(".courses")), tab.bounding_box(css(".host.own")))
@@ -55,7 +52,7 @@ test "no section and no course is off to the side, whatever the window and the n
   set_time_limit(3m)
   has_long_names = each(false, true)
   play(() => {
-    party = banquet()
+    party = eight_course_party()
     party.organizer.send(Server.circles.add_pasted(party.id, "Guest 1, Guest 2"))
     if has_long_names { lengthen_names(party) }
     tab = party.open(party.organizer, "seating")
@@ -124,7 +121,7 @@ fn check_each_seat_shows(tab: BrowserTab) {
 
 test "the chosen guest's bar doesn't hide the seat that the keyboard is on" {
   play(() => {
-    party = banquet()
+    party = eight_course_party()
     tab = party.open(party.organizer, "seating")
     tab.resize(1280, 800)
     check_each_seat_shows(tab)
@@ -135,7 +132,7 @@ test "every seat can be seen past that bar, whatever the window and however much
   set_time_limit(3m)
   (width, height) = each((1280, 600), (850, 800), (600, 800), (360, 640))
   play(() => {
-    party = banquet()
+    party = eight_course_party()
     lengthen_names(party)
     tab = party.open(party.host("ivo", "Main"), "seating")
     tab.resize(width, height)
@@ -156,7 +153,7 @@ test "a pin's question about eight courses can be read from top to bottom on a p
   set_time_limit(3m)
   (section, has_long_names) = (each("guests", "seating"), each(false, true))
   play(() => {
-    party = banquet()
+    party = eight_course_party()
     seat_a_pair(party)
     if has_long_names { lengthen_names(party) }
     tab = party.open(party.organizer, section)
@@ -190,7 +187,7 @@ test "a guest with the longest name is marked as away for eight courses on a pho
   set_time_limit(3m)
   section = each("guests", "seating")
   play(() => {
-    party = banquet()
+    party = eight_course_party()
     seat_a_pair(party)
     lengthen_names(party)
     (tab, name) = (party.open(party.organizer, section), "Montgomery".repeat(6))
@@ -217,7 +214,7 @@ test "a guest with the longest name is marked as away for eight courses on a pho
 test "guests with the longest names are kept apart on a phone, in a question about eight courses" {
   set_time_limit(3m)
   play(() => {
-    (party, earlier) = (banquet(), banquet())
+    (party, earlier) = (eight_course_party(), eight_course_party())
     for dinner in [party, earlier] { seat_a_pair(dinner) }
     expect party.bring_in(earlier) == 30
     party.organizer.send(Server.circles.add_pasted(party.id, "Guest 1, Guest 2, Guest 3"))

@@ -3,43 +3,25 @@ import calls { Seen }
 import test_tabs { BrowserTab, css }
 import server/scenarios { becomes_true }
 import ./courses
-import ./guests
 import ./main { play }
-import ./party { empty_party, figures, Party }
+import ./party { course_names, figures, fill_in_turn, numbered_names, party_of, show_course }
 import ./pins
-import ./tables
 
 with scenarios, test_tabs
-
-const course_names: List<Text> = ["Starter", "Main", "Dessert"]
-
-fn party_of(names: Str, table_count: Int, seat_count: Int) -> Party {
-  party = empty_party()
-  party.organizer.send(Server.guests.add(party.id, names.replace(" ", "\n")))
-  party.organizer.send(Server.tables.add(party.id, table_count, seat_count))
-  party
-}
-
-fn seat_every_course(tab: BrowserTab) {
-  for name in course_names {
-    tab.click(css(".course-name", text: name))
-    tab.click("Seat them for me")
-  }
-}
 
 fn marked(tab: BrowserTab) -> Text { tab.texts(css(".staying .name")).sorted().join(" ") }
 
 fn marked_in(tab: BrowserTab, course_name: Str) -> Text {
-  tab.click(css(".course-name", text: course_name))
+  show_course(tab, course_name)
   marked(tab)
 }
 
 test "guests who stay are marked in every course, but a pinned one only once she's unpinned" {
   play(() => {
-    party = party_of("Ada Ben Cy", 1, 3)
+    party = party_of("Ada\nBen\nCy", table_count: 1)
     party.pin('a', 1, 1)
     tab = party.open(party.organizer, "seating")
-    seat_every_course(tab)
+    fill_in_turn(tab)
     expect party.sketches() == ["abc", "abc", "abc"]
     for name in course_names { expect marked_in(tab, name) == "Ben Cy" }
 
@@ -52,9 +34,9 @@ test "guests who stay are marked in every course, but a pinned one only once she
 
 test "the stays that four tables of four can't avoid are marked, and the key has the mark" {
   play(() => {
-    party = party_of(List.filled_by(16, at => "G{at + 1}").join(" "), 4, 4)
+    party = party_of(numbered_names("G", 16), table_count: 4, seat_count: 4)
     tab = party.open(party.organizer, "seating")
-    seat_every_course(tab)
+    fill_in_turn(tab)
     expect figures(tab) == ["72", "0", "9"] and tab.count(css(".repeated")) == 0
     for name in ["Starter", "Dessert"] { expect marked_in(tab, name).words().list().size == 4 }
     expect tab.count(css(".floor .stay svg")) == 4 and tab.count(css(".legend .stay svg")) == 1
@@ -64,7 +46,7 @@ test "the stays that four tables of four can't avoid are marked, and the key has
 
 test "the marks follow a suggested swap, and a stay that a host makes by hand" {
   play(() => {
-    party = party_of("Ada Ben Cy Dot Eli Fay", 3, 2)
+    party = party_of("Ada\nBen\nCy\nDot\nEli\nFay", table_count: 3, seat_count: 2)
     party.seat("Starter", "ab cd ef")
     party.seat("Main", "ab de cf")
     tab = party.open(party.host("hana", "Main"), "seating")
@@ -83,7 +65,7 @@ test "the marks follow a suggested swap, and a stay that a host makes by hand" {
 
 test "coming back to a table is no stay, until the two courses are served in a row" {
   play(() => {
-    party = party_of("Ada Ben Cy Dot Eli Fay", 3, 2)
+    party = party_of("Ada\nBen\nCy\nDot\nEli\nFay", table_count: 3, seat_count: 2)
     party.seat("Starter", "ab cd ef")
     party.seat("Main", "de af bc")
     party.seat("Dessert", "ac be df")

@@ -1,11 +1,9 @@
 // These scenes use the help that the page offers a host.
-import test_tabs { BrowserTab, css }
+import test_tabs { css }
 import server/scenarios { becomes_true, wait }
-import ./guests
 import ./main { play }
-import ./party { empty_party, figures, Party, seated_party, small_party }
+import ./party { figures, fill_in_turn, party_of, seated_party, show_course, small_party }
 import ./seats
-import ./tables
 
 with scenarios, test_tabs
 
@@ -20,9 +18,9 @@ test "a host accepts the suggested swap, which changes only their course" {
     expect party.sketches() == ["abc def", "abf ced", "aeb cf."] and figures(tab)[1] == "3"
     expect tab.is_visible("No single swap in this course would lower the repeats.")
 
-    tab.click(css(".course-name", text: "Starter"))
+    show_course(tab, "Starter")
     expect tab.count(css(".suggestion")) == 0
-    tab.click(css(".course-name", text: "Main"))
+    show_course(tab, "Main")
     tab.click("Undo")
     expect party.sketches()[1] == "abd cef"
   })
@@ -56,7 +54,7 @@ test "a suggestion is no way round a pin or into another host's course" {
 test "a host has the waiting guests seated, and is told if the room is too small" {
   play(() => {
     party = seated_party()
-    party.organizer.send(Server.guests.add(party.id, "Gus\nHal"))
+    party.add_guests("Gus\nHal")
     tab = party.open(party.host("ivo", "Dessert"), "seating")
     tab.click("Seat them for me")
 
@@ -86,26 +84,15 @@ test "a swap that leaves as many repeats isn't saved as an improvement" {
   })
 }
 
-fn fill_in_turn(party: Party) -> BrowserTab {
-  tab = party.open(party.organizer, "seating")
-  for name in ["Starter", "Main", "Dessert"] {
-    tab.click(css(".course-name", text: name))
-    tab.click("Seat them for me")
-  }
-
-  tab
-}
-
 test "a dinner with a pin, circles, a pair kept apart and a guest away is filled seat for seat" {
   play(() => {
-    party = empty_party()
-    party.organizer.send(Server.guests.add(party.id, "Ada\nBen\nCy\nDot\nEli\nFay\nGus\nHal\nIvy"))
-    party.organizer.send(Server.tables.add(party.id, 4, 3))
+    party = party_of("Ada\nBen\nCy\nDot\nEli\nFay\nGus\nHal\nIvy", table_count: 4)
     party.pin('a', 1, 1)
     party.add_circles("bc de")
     party.keep_apart("fg")
     party.mark_away('i', "Dessert")
-    tab = fill_in_turn(party)
+    tab = party.open(party.organizer, "seating")
+    fill_in_turn(tab)
     expect party.sketches() == ["afh beg cdi ...", "agi bdf ceh ...", "abc dhg ef. ..."]
     expect figures(tab) == ["25", "0", "1", "4–6"]
   })
@@ -113,11 +100,10 @@ test "a dinner with a pin, circles, a pair kept apart and a guest away is filled
 
 test "a guest who's kept from all the others is given a table alone, and the third stays empty" {
   play(() => {
-    party = empty_party()
-    party.organizer.send(Server.guests.add(party.id, "Ada\nBen\nCy\nDot\nEli\nFay\nGus"))
-    party.organizer.send(Server.tables.add(party.id, 3, 6))
+    party = party_of("Ada\nBen\nCy\nDot\nEli\nFay\nGus", table_count: 3, seat_count: 6)
     for pair in "ag bg cg dg eg fg".words() { party.keep_apart(pair) }
-    tab = fill_in_turn(party)
+    tab = party.open(party.organizer, "seating")
+    fill_in_turn(tab)
     expect party.sketches()
       == ["g..... abcdef ......", "abcdef g..... ......", "g..... abcdef ......"]
     expect figures(tab)[..2] == ["15", "30"]
