@@ -14,7 +14,6 @@ import ./history
 import ./main { play }
 import ./party { empty_party, Party, seated_party, winter_supper }
 import ./people { invited }
-import ./pins
 import ./seats
 import ./tables
 
@@ -107,7 +106,7 @@ fn probes_of(party: Party) -> Probes {
     plain: [
       party.arranging("Main", "abf ced"),
       Server.seats.improve(id, main_id, party.seats_in("abd cef"), party.seats_in("abf ced")),
-      Server.pins.unpin(id, ada_id, Seen.of(party.plan().pins.seat_of(ada_id))),
+      party.unpinning('a'),
       Server.guests.remove(id, ada_id, Seen.of(ada)),
       Server.circles.add(id, couple),
       Server.circles.add_pasted(id, "Ada, Greta Garbo"),
@@ -190,7 +189,7 @@ fn host_of_own_dinner(name: Str) -> TestClient {
   renaming = Edit.of(details("Spring Supper"), details("Supper with {name}"))
   _ = party.organizer.send(Server.dinners.update(party.id, renaming))
   party.add_guests("Guest of {name}")
-  party.organizer.send(Server.courses.reorder(party.id, main_id, party.course("Starter").id))
+  party.serve_before("Main", "Starter")
   host.send(
     Server.seats.improve(party.id, main_id, party.seats_in("abd cef"), party.seats_in("abf ced"))
   )
@@ -198,10 +197,8 @@ fn host_of_own_dinner(name: Str) -> TestClient {
   (with_fay, without_fay) = (party.seats_in("abf ced"), party.seats_in("ab. ced"))
   host.send(Server.seats.improve(party.id, main_id, with_fay, without_fay, aim: :reunions))
   host.send(party.arranging("Main", "abd cef"))
-  (first, spare) =
-    (Table { name: "Table 1", seat_count: 3 }, Table { name: "Table 3", seat_count: 2 })
-  _ = party.organizer.send(Server.tables.update(party.id, party.table_id(1), Edit.of(first, first)))
+  party.edit_table(1, seat_count: 3)
   party.organizer.send(Server.tables.add(party.id, 1, 2))
-  party.organizer.send(Server.tables.remove(party.id, party.table_id(3), Seen.of(spare)))
+  party.remove_table(3)
   host
 }

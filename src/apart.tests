@@ -1,9 +1,7 @@
-import calls { Edit, Seen }
 import tasks
 import server/scenarios
-import ../share/plan { Guest, plan_of }
+import ../share/plan { plan_of }
 import ../share/tally { Tally }
-import ./dinners
 import ./main { play }
 import ./party { as_seated, Party, party_and_bo, seated_party }
 
@@ -69,12 +67,9 @@ test "being kept apart follows a renamed guest, and forgets one who's struck off
   play(() => {
     party = seated_party()
     for pair in ["cd", "af"] { party.keep_apart(pair) }
-    renaming = Edit.of(Guest { name: "Cy" }, Guest { name: "Cyril" })
-    _ = party.organizer.send(Server.guests.update(party.id, party.guest('c'), renaming))
+    party.edit_guest('c', "Cyril")
     late = party.keeping_apart("bf")
-    party.organizer.send(
-      Server.guests.remove(party.id, party.guest('f'), Seen.of(Guest { name: "Fay" }))
-    )
+    party.strike_off('f')
     expect party.organizer.send(late) fails e and e.message.contains("no longer on the list")
     expect kept_apart(party) == ["Cyril/Dot"]
   })
@@ -85,7 +80,7 @@ test "a host can't keep guests apart or lift that, and nor can the organizer onc
   play(() => {
     (party, bo) = party_and_bo()
     party.keep_apart("cd")
-    party.organizer.send(Server.dinners.set_locked(party.id, is_locked))
+    party.set_locked(is_locked)
     caller = if is_locked { party.organizer } else { bo }
     kind: calls.CallErrorKind = if is_locked { :invalid } else { :forbidden }
     expect caller.send(party.keeping_apart("af")) fails e and e.kind == kind

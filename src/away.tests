@@ -1,12 +1,9 @@
-import calls { Seen }
 import tasks
 import server/scenarios
-import ../share/plan { Guest }
 import ../share/tally { Tally }
 import ./main { play }
 import ./party { party_and_bo }
 import ./seats
-import ./dinners
 
 with scenarios
 
@@ -55,7 +52,7 @@ test "a host can't mark anyone as away or take it back, and nor can the organize
   play(() => {
     (party, bo) = party_and_bo()
     party.mark_away('d', "Main")
-    party.organizer.send(Server.dinners.set_locked(party.id, is_locked))
+    party.set_locked(is_locked)
     (caller, before) = (if is_locked { party.organizer } else { bo }, party.plan())
     kind: calls.CallErrorKind = if is_locked { :invalid } else { :forbidden }
     for call in [party.marking_away('b', "Main"), party.marking_away('d', "")] {
@@ -86,15 +83,15 @@ test "a pinned guest can't be away, and a guest who's away can't be pinned" {
 test "nothing is saved if a course or the guest has gone, or another organizer got there first" {
   play(() => {
     (party, _) = party_and_bo()
-    (organizer, id) = (party.organizer, party.id)
+    organizer = party.organizer
     (ben, cy, dot) = (
       party.marking_away('b', "Main Dessert"),
       party.marking_away('c', "Main"),
       party.marking_away('d', "Starter"),
     )
 
-    organizer.send(Server.courses.remove(id, Seen.of(party.course("Dessert"))))
-    organizer.send(Server.guests.remove(id, party.guest('c'), Seen.of(Guest { name: "Cy" })))
+    party.remove_course("Dessert")
+    party.strike_off('c')
     party.mark_away('d', "Main")
     before = party.plan()
     expect organizer.send(ben) fails e and e.message == "That course has been removed."
@@ -107,16 +104,14 @@ test "nothing is saved if a course or the guest has gone, or another organizer g
 test "being away follows a renamed guest and a course that's moved, and forgets one who's struck off" {
   play(() => {
     (party, _) = party_and_bo()
-    (organizer, id, dessert) = (party.organizer, party.id, party.course("Dessert"))
     for initial in ['c', 'd'] { party.mark_away(u8(initial), "Dessert") }
-    renaming = Edit.of(Guest { name: "Dot" }, Guest { name: "Zed" })
-    _ = organizer.send(Server.guests.update(id, party.guest('d'), renaming))
-    _ = organizer.send(Server.courses.rename(id, dessert.id, Edit.of(dessert.name, "Fruit")))
-    organizer.send(Server.courses.reorder(id, dessert.id, party.course("Starter").id))
-    organizer.send(Server.courses.add(id, "Coffee"))
+    party.edit_guest('d', "Zed")
+    party.rename_course("Dessert", "Fruit")
+    party.serve_before("Fruit", "Starter")
+    party.add_course("Coffee")
     expect party.away() == ["cz", "", "", ""]
 
-    organizer.send(Server.guests.remove(id, party.guest('c'), Seen.of(Guest { name: "Cy" })))
+    party.strike_off('c')
     expect party.course("Fruit").away == Set.of([party.guest('z')])
   })
 }

@@ -1,9 +1,6 @@
 // In these scenes, the organizer says which courses a guest misses.
-import calls { Seen }
 import test_tabs { BrowserTab, css }
 import server/scenarios { wait }
-import ./courses
-import ./dinners
 import ./main { play }
 import ./party { as_seated, party_and_bo }
 import ./people { invited }
@@ -79,7 +76,7 @@ test "the organizer is told why it can't be saved" {
   play(() => {
     (party, _) = party_and_bo()
     party.pin('a', 1, 1)
-    party.organizer.send(Server.dinners.set_locked(party.id, is_locked))
+    party.set_locked(is_locked)
     tab = party.open(party.organizer, "guests")
     tab.click(if is_locked { "Say when Ben is away" } else { "Say when Ada is away" })
     tick(tab, "Main")
@@ -102,7 +99,7 @@ test "the rest can be saved if a course that's ticked is removed while the form 
     tab = party.open(party.organizer, "guests")
     tab.click("Say when Ben is away")
     for name in ["Main", "Dessert"] { tick(tab, name) }
-    party.organizer.send(Server.courses.remove(party.id, Seen.of(party.course("Dessert"))))
+    party.remove_course("Dessert")
     wait(2s)
     tab.click("Save")
     expect party.away() == ["", "b"]

@@ -1,8 +1,6 @@
 // These scenes arrange a course for which guests are away.
-import calls { Edit }
 import test_tabs { BrowserTab, css, role }
 import server/scenarios { becomes_true, wait }
-import ./courses
 import ./main { play }
 import ./party { figures, party_and_bo, show_course }
 
@@ -104,17 +102,15 @@ test "a move that arrives after the guest is marked as away is refused, naming t
 test "no table is opened for those who are away, and they follow a course that's renamed and moved" {
   play(() => {
     (party, _) = party_and_bo()
-    (organizer, id) = (party.organizer, party.id)
-    organizer.send(Server.courses.add(id, "Coffee"))
+    party.add_course("Coffee")
     for initial in "abc".bytes { party.mark_away(initial, "Coffee") }
-    tab = party.open(organizer, "seating")
+    tab = party.open(party.organizer, "seating")
     show_course(tab, "Coffee")
     tab.click("Seat them for me")
     expect party.sketches()[3] == "def ..." and figures(tab)[..2] == ["12", "7"]
 
-    coffee = party.course("Coffee")
-    _ = organizer.send(Server.courses.rename(id, coffee.id, Edit.of(coffee.name, "Port")))
-    organizer.send(Server.courses.reorder(id, coffee.id, party.course("Starter").id))
+    party.rename_course("Coffee", "Port")
+    party.serve_before("Port", "Starter")
     wait(2s)
     expect tab.texts(css(".course-name"))[0] == "Port" and party.away() == ["abc", "", "", ""]
     expect waiting_and_away(tab) == ([], ["Ada", "Ben", "Cy"]) and counts(tab)[0] == "3 of 3 seated"

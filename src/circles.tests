@@ -1,9 +1,7 @@
 import test_tabs { css, role }
 import server/scenarios { wait }
-import ../share/plan { Guest }
 import ../share/tally { Tally }
 import ./dinner { plan_with_namesakes }
-import ./dinners
 import ./main { play }
 import ./party { as_seated, empty_party, Party, party_and_bo, pick, seated_party, small_party }
 
@@ -30,7 +28,7 @@ test "a host can't change a circle, and nor can the organizer once the plan is l
   play(() => {
     (party, bo) = party_and_bo()
     party.add_circles("ab")
-    party.organizer.send(Server.dinners.set_locked(party.id, is_locked))
+    party.set_locked(is_locked)
     (id, circle_id) = (party.id, party.plan().circles.keys()[0])
     (was, other) = (party.circle("ab"), party.circle("cd"))
     caller = if is_locked { party.organizer } else { bo }
@@ -77,9 +75,8 @@ test "a circle follows a renamed guest, forgets one who's struck off, and needs 
     party = small_party()
     party.add_circles("abf ab cd")
     (organizer, id, with_ben) = (party.organizer, party.id, party.circle("bc"))
-    renaming = Edit.of(Guest { name: "Cy" }, Guest { name: "Cyril" })
-    _ = organizer.send(Server.guests.update(id, party.guest('c'), renaming))
-    organizer.send(Server.guests.remove(id, party.guest('b'), Seen.of(Guest { name: "Ben" })))
+    party.edit_guest('c', "Cyril")
+    party.strike_off('b')
     expect names_in(party) == ["Ada/Fay", "Cyril/Dot"]
     expect organizer.send(Server.circles.add(id, with_ben)) fails e
       and e.message.contains("no longer on")

@@ -30,17 +30,13 @@ test "an organizer adds, renames, removes and reorders courses" with test_tabs {
 test "a dinner has at most eight courses, each with its own name" {
   play(() => {
     party = empty_party()
-    expect party.organizer.send(Server.courses.add(party.id, "main")) fails e
+    expect party.add_course("main") fails e and e.message.contains("is already on the list")
+    expect party.rename_course("Main", "Dessert") fails e
       and e.message.contains("is already on the list")
-    renaming = Server.courses.rename(party.id, party.course("Main").id, Edit.of("Main", "Dessert"))
-    expect party.organizer.send(renaming) fails e and e.message.contains("is already on the list")
 
-    for number in 4..=8 {
-      party.organizer.send(Server.courses.add(party.id, "Course {number}"))
-    }
+    for number in 4..=8 { party.add_course("Course {number}") }
 
-    expect party.organizer.send(Server.courses.add(party.id, "Mints")) fails e
-      and e.message == "A dinner can have up to 8 courses."
+    expect party.add_course("Mints") fails e and e.message == "A dinner can have up to 8 courses."
   })
 }
 

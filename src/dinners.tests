@@ -6,7 +6,6 @@ import ./main { play }
 import ./courses
 import ./guests
 import ./party { Party, seated_party }
-import ./pins
 import ./seats
 import ./tables
 
@@ -135,10 +134,7 @@ test "each change to a plan is refused with the reason while it's locked, and ma
 
     (ada, card) = (party.guest('a'), Guest { name: "Ada", note: "No fish" })
     check_waits_for_unlock(party, party.pinning('a', 1, 1))
-    check_waits_for_unlock(
-      party,
-      Server.pins.unpin(id, ada, Seen.of(party.plan().pins.seat_of(ada))),
-    )
+    check_waits_for_unlock(party, party.unpinning('a'))
     check_waits_for_unlock(party, Server.guests.add(id, "Gus"))
     check_waits_for_unlock(
       party,
@@ -167,17 +163,17 @@ test "each change to a plan is refused with the reason while it's locked, and ma
 }
 
 fn check_waits_for_unlock<T: Owned>(party: Party, call: calls.ExportCall<T>) {
-  party.organizer.send(Server.dinners.set_locked(party.id, true))
+  party.set_locked(true)
   expect party.organizer.post_call(call)
     .contains("The plan is locked. An organizer has to unlock it first.")
-  party.organizer.send(Server.dinners.set_locked(party.id, false))
+  party.set_locked(false)
   expect party.organizer.post_call(call).status() == 200
 }
 
 test "a locked dinner's details and hosts can still be changed, and it stays locked" {
   play(() => {
     party = seated_party()
-    party.organizer.send(Server.dinners.set_locked(party.id, true))
+    party.set_locked(true)
     postponed = details("Summer Supper", "2027-06-20")
     _ = party.organizer.send(
       Server.dinners.update(party.id, Edit.of(details("Spring Supper"), postponed))

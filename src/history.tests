@@ -1,11 +1,10 @@
-import calls { Edit, Seen }
+import calls { Seen }
 import test_tabs { css }
 import server/scenarios { wait }
-import ../share/plan { Guest, Recipe }
+import ../share/plan { Recipe }
 import ../share/tally
 import ./dinner { plan_with_namesakes }
 import ./dinners { details }
-import ./guests
 import ./main { play }
 import ./party { empty_party, figures, Party, party_and_bo, seated_party, winter_supper }
 
@@ -29,8 +28,7 @@ test "a dinner that's brought in outlasts its deletion and a guest's renaming, u
     (party, winter) = (seated_party(), winter_supper())
     expect party.bring_in(winter) == 4 and reunions(party) == 1
     party.organizer.send(Server.dinners.delete(winter.id, Seen.of(details("Winter Supper"))))
-    renaming = Edit.of(Guest { name: "Cy" }, Guest { name: "Cyril" })
-    _ = party.organizer.send(Server.guests.update(party.id, party.guest('c'), renaming))
+    party.edit_guest('c', "Cyril")
     expect reunions(party) == 1 and who_has_met(party) == ["Ada: Cyril", "Ben: Fay"]
     expect sources(party) == ["Winter Supper 4"]
 
@@ -56,9 +54,7 @@ test "a guest who's struck off is forgotten, even if their name is added again" 
   play(() => {
     party = seated_party()
     _ = party.bring_in(winter_supper())
-    party.organizer.send(
-      Server.guests.remove(party.id, party.guest('c'), Seen.of(Guest { name: "Cy" }))
-    )
+    party.strike_off('c')
     expect who_has_met(party) == ["Ben: Fay"]
     party.add_guests("Cy")
     _ = party.bring_in(empty_party("Lunch"))
@@ -90,9 +86,9 @@ test "a host can't bring a dinner in or drop one, and nor can the organizer once
   is_locked = each(false, true)
   play(() => {
     ((party, bo), winter) = (party_and_bo(), winter_supper())
-    party.organizer.send(Server.dinners.set_locked(winter.id, true))
+    winter.set_locked(true)
     _ = party.bring_in(winter)
-    party.organizer.send(Server.dinners.set_locked(party.id, is_locked))
+    party.set_locked(is_locked)
     caller = if is_locked { party.organizer } else { bo }
     kind: calls.CallErrorKind = if is_locked { :invalid } else { :forbidden }
     expect caller.send(Server.history.bring_in(party.id, winter.id)) fails e and e.kind == kind

@@ -1,4 +1,3 @@
-import calls { Seen }
 import test_tabs { css, role }
 import server/scenarios { anonymous, becomes_true }
 import ./main { play }
@@ -63,7 +62,7 @@ test "a host whose course is removed no longer sees the dinner" {
   play(() => {
     party = empty_party()
     hana = party.host("hana", "Main")
-    party.organizer.send(Server.courses.remove(party.id, Seen.of(party.course("Main"))))
+    party.remove_course("Main")
     expect hana.send(Server.dinners.list()).is_empty()
   })
 }

@@ -1,14 +1,10 @@
 // These scenes are about when two names are the same, and which names are refused.
-import calls { Edit }
 import test_tabs { css }
 import server/scenarios { becomes_true }
-import ../share/plan { Guest, Name, Table }
+import ../share/plan { Name }
 import ./circles
-import ./courses
-import ./guests
 import ./main { play }
 import ./party { Party, party_of, pick }
-import ./tables
 
 with scenarios, test_tabs
 
@@ -41,24 +37,13 @@ test "those spellings match when a dinner is brought in, and the list keeps its 
 type Naming = new_guest | new_course | guest | table | course
 
 fn give_name(party: Party, naming: Naming, name: Name) {
-  (organizer, id, plan) = (party.organizer, party.id, party.plan())
+  plan = party.plan()
   match naming {
-    :new_guest => organizer.send(Server.guests.add(id, name))
-    :new_course => organizer.send(Server.courses.add(id, name))
-    :guest => {
-      guest_id = plan.guests.keys()[0]
-      change = Edit.of(plan.guests[guest_id], Guest { name })
-      _ = organizer.send(Server.guests.update(id, guest_id, change))
-    }
-    :table => {
-      was = plan.tables[party.table_id(1)]
-      change = Edit.of(was, Table { ..was, name })
-      _ = organizer.send(Server.tables.update(id, party.table_id(1), change))
-    }
-    :course => {
-      was = plan.courses[0]
-      _ = organizer.send(Server.courses.rename(id, was.id, Edit.of(was.name, name)))
-    }
+    :new_guest => party.add_guests(name)
+    :new_course => party.add_course(name)
+    :guest => party.edit_guest(plan.guests.values()[0].name.lower_ascii()[0], name)
+    :table => party.edit_table(1, name: name)
+    :course => party.rename_course(plan.courses[0].name, name)
   }
 }
 
@@ -67,9 +52,7 @@ test "every spelling is the same name, wherever names are compared" {
   play(() => {
     party = party_of("Ada\nO'Iris")
     (organizer, id) = (party.organizer, party.id)
-    was = Table { name: "Table 2", seat_count: 3 }
-    change = Edit.of(was, Table { ..was, name: "O'Iris" })
-    _ = organizer.send(Server.tables.update(id, party.table_id(2), change))
+    party.edit_table(2, name: "O'Iris")
     give_name(party, :new_course, "O'Iris")
     for naming in Naming.all {
       expect give_name(party, naming, typed) fails e and e.message.contains("already on the list")

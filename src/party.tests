@@ -1,9 +1,11 @@
-// The dinner that most scenes start from.
+// The dinner that most scenes start from, and the steps that they share. A step such as `pin` is
+// taken by the organizer, on the plan as it is just then. One such as `pinning` only makes up the
+// call, so that a scene can send it late, or as someone else.
 import calls { Edit, ExportCall, Seen }
 import test_tabs { BrowserTab, css }
 import server/scenarios { TestClient }
 import ../share/pinning { Question }
-import ../share/plan { Circle, Course, CourseId, Plan }
+import ../share/plan { Circle, Course, CourseId, Guest, Name, Plan, SeatCount, Table }
 import ../share/seating { GuestId, Seat, TableId }
 import ../share/tally
 import ./account { signed_in }
@@ -12,6 +14,7 @@ import ./people { invited }
 import ./apart
 import ./away
 import ./circles
+import ./courses
 import ./guests
 import ./seats
 import ./tables
@@ -121,8 +124,6 @@ pub fn Party.give(self, course_name: Str, host_id: Text?) {
   _ = @organizer.send(Server.hosts.choose(@id, course_id, Edit.of(was, host_id)))
 }
 
-pub fn Party.add_guests(self, names: Str) { @organizer.send(Server.guests.add(@id, names)) }
-
 pub fn Party.guest(self, initial: u8) -> GuestId { with_initial(@plan(), initial) }
 
 fn with_initial(plan: Plan, initial: u8) -> GuestId {
@@ -131,6 +132,50 @@ fn with_initial(plan: Plan, initial: u8) -> GuestId {
 }
 
 fn initial_of(plan: Plan, id: GuestId) -> Text { plan.guest_name(id).first_bytes(1).lower_ascii() }
+
+pub fn Party.set_locked(self, is_locked: Bool) {
+  @organizer.send(Server.dinners.set_locked(@id, is_locked))
+}
+
+pub fn Party.add_guests(self, names: Str) { @organizer.send(Server.guests.add(@id, names)) }
+
+pub fn Party.edit_guest(self, initial: u8, name: Name, note: Str = "") {
+  guest_id = @guest(initial)
+  change = Edit.of(@plan().guests[guest_id], Guest { name, note })
+  _ = @organizer.send(Server.guests.update(@id, guest_id, change))
+}
+
+pub fn Party.strike_off(self, initial: u8) {
+  guest_id = @guest(initial)
+  @organizer.send(Server.guests.remove(@id, guest_id, Seen.of(@plan().guests[guest_id])))
+}
+
+pub fn Party.edit_table(self, number: Int, name: Name? = none, seat_count: SeatCount? = none) {
+  table_id = @table_id(number)
+  was = @plan().tables[table_id]
+  wanted = Table { name: name else was.name, seat_count: seat_count else was.seat_count }
+  _ = @organizer.send(Server.tables.update(@id, table_id, Edit.of(was, wanted)))
+}
+
+pub fn Party.remove_table(self, number: Int) {
+  table_id = @table_id(number)
+  @organizer.send(Server.tables.remove(@id, table_id, Seen.of(@plan().tables[table_id])))
+}
+
+pub fn Party.add_course(self, name: Name) { @organizer.send(Server.courses.add(@id, name)) }
+
+pub fn Party.rename_course(self, name: Str, new_name: Name) {
+  course = @course(name)
+  _ = @organizer.send(Server.courses.rename(@id, course.id, Edit.of(course.name, new_name)))
+}
+
+pub fn Party.serve_before(self, name: Str, next_name: Str) {
+  @organizer.send(Server.courses.reorder(@id, @course(name).id, @course(next_name).id))
+}
+
+pub fn Party.remove_course(self, name: Str) {
+  @organizer.send(Server.courses.remove(@id, Seen.of(@course(name))))
+}
 
 // A sketch such as "ab. cde" has a word for each table, with a guest's initial or a dot per seat.
 pub fn Party.sketches(self) -> List<Text> {
@@ -175,6 +220,13 @@ pub fn Party.pinning(self, initial: u8, table_number: Int, number: Int) -> Expor
 pub fn Party.pin(self, initial: u8, table_number: Int, number: Int) {
   expect @organizer.send(@pinning(initial, table_number, number)) is none
 }
+
+pub fn Party.unpinning(self, initial: u8) -> ExportCall<()> {
+  guest_id = @guest(initial)
+  Server.pins.unpin(@id, guest_id, Seen.of(@plan().pins.seat_of(guest_id)))
+}
+
+pub fn Party.unpin(self, initial: u8) { @organizer.send(@unpinning(initial)) }
 
 pub fn Party.circle(self, initials: Str) -> Circle {
   plan = @plan()

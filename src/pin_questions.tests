@@ -1,8 +1,6 @@
 // These scenes pin guests who already have seats, or whose seats are taken.
 import test_tabs { BrowserTab, css }
 import server/scenarios { wait }
-import ./courses
-import ./dinners
 import ./main { play }
 import ./party { as_seated, figures, Party, party_and_bo, small_party }
 
@@ -205,11 +203,10 @@ test "the organizer is asked again even if the pin would now disturb nobody" {
 test "courses are listed in serving order, and a new order doesn't stop the pin" {
   play(() => {
     (party, _) = party_and_bo()
-    (starter, main_id) = (party.course("Starter").id, party.course("Main").id)
-    party.organizer.send(Server.courses.reorder(party.id, main_id, starter))
+    party.serve_before("Main", "Starter")
     tab = try_pin(party, :guests, "Dot", 2, 3)
     expect tab.texts(css(".pin-question h3")) == ["Main hosted by bo", "Starter"]
-    party.organizer.send(Server.courses.reorder(party.id, starter, main_id))
+    party.serve_before("Starter", "Main")
     tab.click("Agree and pin")
     expect party.sketches() == ["abc fed", "abf ced", "aeb cfd"]
   })
@@ -220,11 +217,7 @@ test "a pin that was agreed to is still refused if the plan is locked or its sea
   play(() => {
     (party, _) = party_and_bo()
     tab = try_pin(party, :guests, "Dot", 2, 3)
-    if is_locked {
-      party.organizer.send(Server.dinners.set_locked(party.id, true))
-    } else {
-      party.pin('f', 2, 3)
-    }
+    if is_locked { party.set_locked(true) } else { party.pin('f', 2, 3) }
 
     before = party.plan()
     tab.click("Agree and pin")

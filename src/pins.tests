@@ -1,12 +1,8 @@
-import calls { Edit }
 import tasks
 import test_tabs
 import server/scenarios
-import ../share/plan { Guest, Table }
-import ./courses
 import ./main { play }
 import ./party { small_party }
-import ./tables
 
 with scenarios
 
@@ -16,7 +12,7 @@ test "a pin seats its guest in every course, even one that's added later" {
     party.seat("Starter", "abc def")
     party.seat("Main", ".bc fed")
     party.pin('a', 2, 1)
-    party.organizer.send(Server.courses.add(party.id, "Cheese"))
+    party.add_course("Cheese")
 
     // Dot gets the seat that Ada left. Ada had none in the main course, so Fay has to wait.
     expect party.sketches() == ["dbc aef", ".bc aed", "... a..", "... a.."]
@@ -48,8 +44,7 @@ test "only an organizer can pin or unpin, and an unpinned guest stays until they
     expect hana.send(party.pinning('a', 1, 1)) fails e and e.kind is :forbidden
     party.pin('a', 1, 1)
 
-    ada = party.guest('a')
-    unpinning = Server.pins.unpin(party.id, ada, Seen.of(party.plan().pins.seat_of(ada)))
+    unpinning = party.unpinning('a')
     expect hana.send(unpinning) fails e and e.kind is :forbidden
     party.organizer.send(unpinning)
     hana.send(party.arranging("Main", "... a.."))
@@ -74,19 +69,12 @@ test "a pinned seat can't be taken away until its guest is gone" {
   play(() => {
     party = small_party()
     party.pin('a', 1, 3)
-    first = Table { name: "Table 1", seat_count: 3 }
-    removing = Server.tables.remove(party.id, party.table_id(1), Seen.of(first))
-    shrinking = Edit.of(first, Table { ..first, seat_count: 2 })
     refusal = "Ada is pinned to seat 3 of that table. Unpin them first."
-    expect party.organizer.send(removing) fails e and e.message == refusal
-    expect party.organizer.send(
-      Server.tables.update(party.id, party.table_id(1), shrinking)
-    ) fails e and e.message == refusal
+    expect party.remove_table(1) fails e and e.message == refusal
+    expect party.edit_table(1, seat_count: 2) fails e and e.message == refusal
 
-    party.organizer.send(
-      Server.guests.remove(party.id, party.guest('a'), Seen.of(Guest { name: "Ada" }))
-    )
-    party.organizer.send(removing)
+    party.strike_off('a')
+    party.remove_table(1)
   })
 }
 

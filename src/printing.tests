@@ -1,10 +1,6 @@
 // These scenes read back what's printed for the night.
-import calls { Edit }
 import test_tabs { BrowserTab, css, role }
 import server/scenarios { wait }
-import ../share/plan { Guest }
-import ./dinners
-import ./guests
 import ./main { play }
 import ./party { Party, party_and_bo, party_of, pick, seated_party, winter_supper }
 
@@ -79,7 +75,7 @@ test "the paper has the cards or the lists, and nothing else" {
     // Each of these gives the screen a different notice, or none.
     for (dessert, is_locked) in [("aeb cf.", false), ("aeb cfd", false), ("aeb cfd", true)] {
       party.seat("Dessert", dessert)
-      party.organizer.send(Server.dinners.set_locked(party.id, is_locked))
+      party.set_locked(is_locked)
       tab = party.open(party.organizer, "print")
       for kind in ["Guest cards", "Table lists"] {
         tab.click(kind)
@@ -132,8 +128,7 @@ test "the chosen guest's bar is printed without their reunions, or whom they're 
     party.pin('a', 1, 1)
     party.add_circles("ac")
     party.keep_apart("af")
-    noting = Edit.of(Guest { name: "Ada" }, Guest { name: "Ada", note: "No fish" })
-    _ = party.organizer.send(Server.guests.update(party.id, party.guest('a'), noting))
+    party.edit_guest('a', "Ada", note: "No fish")
     tab = party.open(party.organizer, "seating")
     tab.click("Ada")
     expect tab.texts(css(".guest-bar p")) == [

@@ -1,8 +1,6 @@
 // These scenes read back what the page says of guests who already know each other.
-import calls { Seen }
 import test_tabs { css }
 import server/scenarios { becomes_true, wait }
-import ./courses
 import ./main { play }
 import ./party { figures, Party, party_and_bo, seated_party, show_course, small_party }
 import ./seats
@@ -81,9 +79,7 @@ fn couples_party() -> Party {
 test "with no repeat to save, the suggestion saves reunions and says so" {
   play(() => {
     party = couples_party()
-    for name in ["Main", "Dessert"] {
-      party.organizer.send(Server.courses.remove(party.id, Seen.of(party.course(name))))
-    }
+    for name in ["Main", "Dessert"] { party.remove_course(name) }
 
     tab = party.open(party.host("bo", "Starter"), "seating")
     expect figures(tab)[1..3] == ["0", "2"]

@@ -5,21 +5,16 @@ import server/scenarios
 import ../share/plan { Guest, Name, Table }
 import ./account
 import ./circles
-import ./courses
-import ./guests
 import ./main { play }
 import ./party { numbered_names, Party, party_of, pick, small_party }
 import ./seats
-import ./tables
 
 with scenarios, test_tabs
 
 // Thirty guests, four tables of eight, and as many courses as a dinner can have.
 fn eight_course_party() -> Party {
   party = party_of(numbered_names("Guest ", 30), table_count: 4, seat_count: 8)
-  for number in 4..=8 {
-    party.organizer.send(Server.courses.add(party.id, "Course {number}"))
-  }
+  for number in 4..=8 { party.add_course("Course {number}") }
 
   party
 }
@@ -36,15 +31,10 @@ test "the host of the last of eight courses can see which one they're arranging"
 
 // Gives the first guest, table and course, and its host, names that are as long as they can be.
 fn lengthen_names(party: Party) {
-  (organizer, id, long) = (party.organizer, party.id, Name("Montgomery".repeat(6)))
-  guest =
-    Edit.of(Guest { name: "Guest 1" }, Guest { name: long, note: "No shellfish. ".repeat(14) })
-  _ = organizer.send(Server.guests.update(id, party.guest('g'), guest))
-  first = Table { name: "Table 1", seat_count: 8 }
-  renaming = Edit.of(first, Table { ..first, name: long })
-  _ = organizer.send(Server.tables.update(id, party.table_id(1), renaming))
-  starter = party.course("Starter")
-  _ = organizer.send(Server.courses.rename(id, starter.id, Edit.of(starter.name, long)))
+  long = Name("Montgomery".repeat(6))
+  party.edit_guest('g', long, note: "No shellfish. ".repeat(14))
+  party.edit_table(1, name: long)
+  party.rename_course("Starter", long)
   _ = party.host("hana", long).send(Server.account.rename(Edit.of("hana", "Fotheringay".repeat(9))))
 }
 
@@ -72,8 +62,7 @@ test "a card still says where to go for a course that's named after its dish" {
   play(() => {
     party = small_party()
     party.seat("Main", "abc def")
-    dish = Edit.of<Name>("Main", "Pan-roasted halibut with samphire")
-    _ = party.organizer.send(Server.courses.rename(party.id, party.course("Main").id, dish))
+    party.rename_course("Main", "Pan-roasted halibut with samphire")
     tab = party.open(party.organizer, "print")
     tab.resize(1280, 800)
     seats = tab.bounding_boxes(css(".sheet dd"))
@@ -87,16 +76,13 @@ test "each line of a card fits it and reads across, however long the course's an
   table_size = each(7, 25, 60)
   play(() => {
     party = small_party()
-    (organizer, id) = (party.organizer, party.id)
-    first = Table { name: "Table 1", seat_count: 3 }
-    renaming = Edit.of(first, Table { ..first, name: name_of_size(table_size) })
-    _ = organizer.send(Server.tables.update(id, party.table_id(1), renaming))
+    party.edit_table(1, name: name_of_size(table_size))
     for size in [12, 18, 26, 34, 60] {
-      organizer.send(Server.courses.add(id, name_of_size(size)))
+      party.add_course(name_of_size(size))
       party.seat(name_of_size(size), "abc def")
     }
 
-    tab = party.open(organizer, "print")
+    tab = party.open(party.organizer, "print")
     tab.set_printing(true)
     for width in [1280, 720] {
       tab.resize(width, 800)

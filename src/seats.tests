@@ -1,15 +1,12 @@
 // These scenes call the server directly, as anyone could.
-import calls { Edit, Seen }
+import calls { Seen }
 import tasks
 import server/scenarios { anonymous, kill, start }
-import ../share/plan { Guest, Table }
 import ./account { joined }
 import ./main { play }
 import ./party { small_party }
 import ./people { invited }
 import ./dinners
-import ./guests
-import ./tables
 
 with scenarios
 
@@ -104,16 +101,11 @@ test "removing a guest, a seat or a table empties just those seats, in every cou
     party = small_party()
     party.seat("Starter", "abc def")
     party.seat("Dessert", "fda cbe")
-    party.organizer.send(
-      Server.guests.remove(party.id, party.guest('a'), Seen.of(Guest { name: "Ada" }))
-    )
+    party.strike_off('a')
     expect party.sketches() == [".bc def", "... ...", "fd. cbe"]
 
-    second = Table { name: "Table 2", seat_count: 3 }
-    shrinking = Edit.of(second, Table { ..second, seat_count: 2 })
-    _ = party.organizer.send(Server.tables.update(party.id, party.table_id(2), shrinking))
-    first = Seen.of(Table { name: "Table 1", seat_count: 3 })
-    party.organizer.send(Server.tables.remove(party.id, party.table_id(1), first))
+    party.edit_table(2, seat_count: 2)
+    party.remove_table(1)
     expect party.sketches() == ["de", "..", "cb"]
   })
 }

@@ -1,13 +1,8 @@
 // These scenes answer the question that "Start over" asks.
-import calls { Seen }
 import test_tabs { BrowserTab, css }
 import server/scenarios { wait }
-import ../share/plan { Guest }
-import ./courses
-import ./guests
 import ./main { play }
 import ./party { Party, seated_party }
-import ./pins
 
 with scenarios, test_tabs
 
@@ -79,18 +74,10 @@ type Meanwhile = guest_struck_off | guest_displaced | pinned_in_place | unpinned
 
 fn Meanwhile.make(self, party: Party) {
   match self {
-    :guest_struck_off => {
-      eli = Seen.of(Guest { name: "Eli" })
-      party.organizer.send(Server.guests.remove(party.id, party.guest('e'), eli))
-    }
+    :guest_struck_off => party.strike_off('e')
     :guest_displaced => party.pin('d', 2, 3)
     :pinned_in_place => party.pin('b', 1, 2)
-    :unpinned => {
-      ada = party.guest('a')
-      party.organizer.send(
-        Server.pins.unpin(party.id, ada, Seen.of(party.plan().pins.seat_of(ada)))
-      )
-    }
+    :unpinned => party.unpin('a')
   }
 }
 
@@ -141,7 +128,7 @@ test "the question goes with its course, and doesn't clear the one that's shown 
     party.seat("Main", "abc def")
     tab = party.open(party.organizer, "seating")
     tab.click("Start over")
-    party.organizer.send(Server.courses.remove(party.id, Seen.of(party.course("Starter"))))
+    party.remove_course("Starter")
     wait(2s)
     expect not tab.is_visible("Clear the seats") and party.sketches() == ["abc def", "aeb cf."]
   })

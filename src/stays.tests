@@ -1,11 +1,8 @@
 // These scenes read back which guests the seating plan marks as staying.
-import calls { Seen }
 import test_tabs { BrowserTab, css }
 import server/scenarios { becomes_true }
-import ./courses
 import ./main { play }
 import ./party { course_names, figures, fill_in_turn, numbered_names, party_of, show_course }
-import ./pins
 
 with scenarios, test_tabs
 
@@ -25,8 +22,7 @@ test "guests who stay are marked in every course, but a pinned one only once she
     expect party.sketches() == ["abc", "abc", "abc"]
     for name in course_names { expect marked_in(tab, name) == "Ben Cy" }
 
-    ada = party.guest('a')
-    party.organizer.send(Server.pins.unpin(party.id, ada, Seen.of(party.plan().pins.seat_of(ada))))
+    party.unpin('a')
     expect becomes_true(2s, () => marked(tab) == "Ada Ben Cy")
     for name in course_names { expect marked_in(tab, name) == "Ada Ben Cy" }
   })
@@ -72,14 +68,13 @@ test "coming back to a table is no stay, until the two courses are served in a r
     tab = party.open(party.organizer, "seating")
     for name in course_names { expect marked_in(tab, name) == "" }
 
-    (main_course, dessert) = (party.course("Main"), party.course("Dessert"))
-    party.organizer.send(Server.courses.reorder(party.id, dessert.id, main_course.id))
+    party.serve_before("Dessert", "Main")
     expect becomes_true(2s, () => marked(tab) == "Ada Fay")
     for (name, staying) in [("Starter", "Ada Fay"), ("Main", ""), ("Dessert", "Ada Fay")] {
       expect marked_in(tab, name) == staying and not tab.is_visible("Suggested swap")
     }
 
-    party.organizer.send(Server.courses.remove(party.id, Seen.of(dessert)))
+    party.remove_course("Dessert")
     expect becomes_true(2s, () => marked(tab) == "" and tab.count(css(".floor .name")) == 6)
   })
 }

@@ -32,12 +32,10 @@ test "no two tables get the same name" {
   play(() => {
     party = empty_party()
     party.organizer.send(Server.tables.add(party.id, 2, 4))
-    first = Table { name: "Table 1", seat_count: 4 }
-    renaming = Edit.of(first, Table { name: "table 2 ", seat_count: 4 })
-    expect party.organizer.send(Server.tables.update(party.id, party.table_id(1), renaming)) fails e
+    expect party.edit_table(1, name: "table 2 ") fails e
       and e.message.contains("is already on the list")
 
-    party.organizer.send(Server.tables.remove(party.id, party.table_id(1), Seen.of(first)))
+    party.remove_table(1)
     party.organizer.send(Server.tables.add(party.id, 1, 4))
     expect party.plan().tables.map((_, it) => Text(it.name)) == ["Table 2", "Table 3"]
   })

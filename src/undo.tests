@@ -1,10 +1,6 @@
 // These scenes check that Undo is there when a host needs it.
-import calls { Edit, Seen }
 import test_tabs { role }
 import server/scenarios { wait }
-import ../share/plan { Guest, Table }
-import ./dinners
-import ./guests
 import ./main { play }
 import ./party { Party, seated_party }
 import ./tables
@@ -49,9 +45,9 @@ test "whatever a host tries, if it isn't saved then Undo and Redo are as they we
     for attempt in attempts {
       tab.set_network(if setback is :outage { :offline } else { :late_request(1s) })
       for button in attempt { tab.click(role(:button, name: button)) }
-      party.organizer.send(Server.dinners.set_locked(party.id, setback is :lock))
+      party.set_locked(setback is :lock)
       wait(35s)
-      party.organizer.send(Server.dinners.set_locked(party.id, false))
+      party.set_locked(false)
       tab.set_network(:ok)
       wait(10s)
       expect party.sketches()[1] == "bad cef"
@@ -75,8 +71,7 @@ test "Undo brings a course back without a guest who has since been struck off" {
     party = seated_party()
     tab = party.open(party.host("hana", "Main"), "seating")
     for button in ["Start over", "Clear the seats"] { tab.click(button) }
-    ada = Seen.of(Guest { name: "Ada" })
-    party.organizer.send(Server.guests.remove(party.id, party.guest('a'), ada))
+    party.strike_off('a')
     wait(2s)
     tab.click("Undo")
     expect party.sketches()[1] == ".bd cef"
@@ -95,18 +90,12 @@ table Replanning | left: Str {
 }
 
 fn Replanning.make(self, party: Party) {
-  (organizer, id, second) = (party.organizer, party.id, Table { name: "Table 2", seat_count: 3 })
   match self {
-    :guest_added => organizer.send(Server.guests.add(id, "Gus"))
-    :guest_removed => {
-      organizer.send(Server.guests.remove(id, party.guest('b'), Seen.of(Guest { name: "Ben" })))
-    }
-    :table_added => organizer.send(Server.tables.add(id, 1, 2))
-    :table_shrunk => {
-      shrinking = Edit.of(second, Table { ..second, seat_count: 2 })
-      _ = organizer.send(Server.tables.update(id, party.table_id(2), shrinking))
-    }
-    :table_removed => organizer.send(Server.tables.remove(id, party.table_id(2), Seen.of(second)))
+    :guest_added => party.add_guests("Gus")
+    :guest_removed => party.strike_off('b')
+    :table_added => party.organizer.send(Server.tables.add(party.id, 1, 2))
+    :table_shrunk => party.edit_table(2, seat_count: 2)
+    :table_removed => party.remove_table(2)
     :pin_added => party.pin('c', 1, 1)
   }
 }
