@@ -119,7 +119,9 @@ test "a course gets no more repeats than if nobody could stay" (recipe: Recipe) 
   expect repeats <= limit
 }
 
-test "another table is opened only when those in use are too few" (recipe: Recipe) {
+test "with nobody kept apart, a spare table is opened only when those in use are too few" (
+  recipe: Recipe,
+) {
   for kept_count in [0, 2, 5] {
     plan = partly_cleared(recipe.plan(), 0, kept_count)
     seating = seat_the_rest(plan, plan.courses[0])
@@ -164,13 +166,15 @@ test "24 couples are parted with no repeats, and a second dinner has few reunion
   check_two_dinners(firsts.flat_map(at => [GuestId(at + 1), GuestId(at + gap + 1)]))
 }
 
-test "that's so wherever the couples come on the list" (seed: u64) {
+test "24 couples in any order have no repeats, and few reunions then or at a second dinner" (
+  seed: u64,
+) {
   var order = full_house(8, 6).guests.keys(), rng = random.new(seed)
   rng.shuffle(edit order)
   check_two_dinners(order)
 }
 
-test "a second dinner also has few reunions after a first that had no circles" {
+test "a second dinner has few reunions after a first that had no circles" {
   total = tally.of_dinner(filled(sequel_to(filled(full_house(8, 6)))))
   expect total.repeats == 0 and total.reunions <= 45
 }
@@ -299,7 +303,7 @@ test "a table is opened only if more guests get a seat than in a room without it
   check_each_table_is_needed(plan)
 }
 
-test "that goes for a table that's opened because the others are too few, as well" {
+test "a table that's opened for want of seats gets more guests a seat, with one kept from the rest" {
   check_each_table_is_needed(
     each(with_last_kept_apart(7, 2, 6, 6), with_last_kept_apart(13, 3, 6, 12))
   )

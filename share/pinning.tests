@@ -16,7 +16,7 @@ test "a pin disturbs nothing if its guest has that seat, or had none and takes a
   expect moves_of(plan_of(["abc de."]), 'f', seat(2, 3)) == []
 }
 
-test "a question has the disturbed courses, their hosts, and the repeats before and after" {
+test "a pin's question has the disturbed courses, their hosts, and the repeats before and after" {
   asked = question(supper(), Map.of_pairs([(CourseId(2), Text("Bo"))]), guest('d'), seat(2, 3))
   expect asked.courses.map(it => "{it.course_name} {it.host_name else "-"}")
     == ["Course 1 -", "Course 2 Bo"]
@@ -39,7 +39,7 @@ test "a changed pin disturbs only those who have its new seat" {
     == [move(1, 'f', seat(1, 1)), move(2, 'f', seat(1, 1))]
 }
 
-test "agreeing takes all of the moves and no others, in any order" {
+test "agreeing to a pin takes all of its moves and no others, in any order" {
   (plan, dot, wanted) = (supper(), guest('d'), seat(2, 3))
   moves = moves_of(plan, 'd', wanted)
   expect makes_just(plan, dot, wanted, moves.reversed())
@@ -47,7 +47,7 @@ test "agreeing takes all of the moves and no others, in any order" {
   expect not makes_just(plan, dot, wanted, moves + [move(3, 'a', none)])
 }
 
-test "a question has just the moves that comparing the plans seat by seat finds" (
+test "a pin's question has just the moves that comparing the plans seat by seat finds" (
   recipe: Recipe,
   has_pairs_apart: Bool,
 ) {

@@ -26,7 +26,7 @@ test "two guests who share no table are kept apart at once, and no move may join
   })
 }
 
-test "nothing is saved unless the organizer agreed to just the courses that the two share" {
+test "two guests are kept apart only once the organizer agrees to just the courses that they share" {
   play(() => {
     (party, _) = party_and_bo()
     (eli, fay, before) = (party.guest('e'), party.guest('f'), party.plan())

@@ -8,7 +8,7 @@ with scenarios, test_tabs
 
 const refusal = "Cy and Dot are kept apart, and can't share a table."
 
-test "a swap that would join them is no longer suggested, and is marked and refused" {
+test "a swap that would join two who are kept apart isn't suggested, and is marked and refused" {
   play(() => {
     (party, bo) = party_and_bo()
     tab = party.open(bo, "seating")
@@ -30,7 +30,7 @@ test "a swap that would join them is no longer suggested, and is marked and refu
   })
 }
 
-test "a guest who's waiting can't take an empty seat at that table, but can take the other's seat" {
+test "a waiting guest can take the seat of someone they're kept from, but no other at that table" {
   play(() => {
     (party, _) = party_and_bo()
     party.keep_apart("cd")
@@ -47,7 +47,7 @@ test "a guest who's waiting can't take an empty seat at that table, but can take
   })
 }
 
-test "a move or a suggestion from a screen that's behind is refused, naming both" {
+test "a move or a suggestion is refused, naming both, if it joins two who have just been kept apart" {
   presses = each("Ada|Cy", "Swap to save 1 repeat")
   play(() => {
     (party, bo) = party_and_bo()

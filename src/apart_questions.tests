@@ -31,7 +31,7 @@ test "two who share no table are kept apart with no question, and a host reads t
   })
 }
 
-test "the organizer chooses who gives way, sees where, and may decline" {
+test "keeping two apart, the organizer chooses who gives way, sees where, and may decline" {
   (name, main_after, total) = each(("Fay", "abd ce.", "10 2"), ("Eli", "abd c.f", "9 3"))
   play(() => {
     (party, _) = party_and_bo()
@@ -58,7 +58,7 @@ test "the organizer chooses who gives way, sees where, and may decline" {
   })
 }
 
-test "if the courses differ on arrival, even if there are none, it asks again" {
+test "keeping two apart asks again if their shared courses have changed, even to none" {
   play(() => {
     (party, bo) = party_and_bo()
     tab = try_keeping(party, "Eli", "Fay")
@@ -99,7 +99,7 @@ test "a pinned guest can't be chosen to give way, even if they're pinned after t
   })
 }
 
-test "Enter leaves the question open, and Escape closes it with the two guests still chosen" {
+test "Enter leaves the question on keeping apart open, and Escape closes it with the two still chosen" {
   play(() => {
     (party, _) = party_and_bo()
     before = party.plan()

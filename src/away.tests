@@ -16,7 +16,7 @@ test "a guest who's away gives up those seats, even in a host's course, and nobo
   })
 }
 
-test "taking it back leaves them with no seat, and the host can seat them again" {
+test "a guest who's no longer away has no seat, and the host can seat them again" {
   play(() => {
     (party, bo) = party_and_bo()
     party.mark_away('b', "Main Dessert")
@@ -27,7 +27,7 @@ test "taking it back leaves them with no seat, and the host can seat them again"
   })
 }
 
-test "a seating that has them is refused by name, whether or not the host saw them go" {
+test "a seating with a guest who's away is refused by name, whether or not the host saw them go" {
   play(() => {
     (party, bo) = party_and_bo()
     (before, swapped) = (party.seats_in("abd cef"), party.seats_in("abf ced"))
@@ -80,7 +80,7 @@ test "a pinned guest can't be away, and a guest who's away can't be pinned" {
   })
 }
 
-test "nothing is saved if a course or the guest has gone, or another organizer got there first" {
+test "no absence is saved if a course or the guest has gone, or another organizer got there first" {
   play(() => {
     (party, _) = party_and_bo()
     organizer = party.organizer

@@ -11,7 +11,7 @@ fn tick(tab: BrowserTab, course_name: Str) { tab.click(css(".away-form label", t
 
 fn losses(tab: BrowserTab) -> List<Text> { tab.texts(css(".away-form li")) }
 
-test "the organizer is told which seats a guest gives up, and nothing changes until they save" {
+test "the organizer is told which seats being away costs, and nothing changes until they save" {
   button = each("Cancel", "Save")
   play(() => {
     (party, _) = party_and_bo()
@@ -39,7 +39,7 @@ test "the organizer is told which seats a guest gives up, and nothing changes un
   })
 }
 
-test "it's taken back from the seating plan, where a host isn't offered it" {
+test "an organizer takes an absence back from the seating plan, where a host can't" {
   play(() => {
     (party, bo) = party_and_bo()
     party.mark_away('b', "Starter Main")
@@ -55,7 +55,7 @@ test "it's taken back from the seating plan, where a host isn't offered it" {
   })
 }
 
-test "a seat that a host gives the guest while the form is open is added to what they'd give up" {
+test "a seat that a host gives a guest while their away form is open is added to what they'd give up" {
   play(() => {
     (party, bo) = party_and_bo()
     bo.send(party.arranging("Main", "ab. cef"))
@@ -71,7 +71,7 @@ test "a seat that a host gives the guest while the form is open is added to what
   })
 }
 
-test "the organizer is told why it can't be saved" {
+test "the away form says why it can't be saved, for a pinned guest or a locked plan" {
   is_locked = each(false, true)
   play(() => {
     (party, _) = party_and_bo()
@@ -93,7 +93,7 @@ test "the organizer is told why it can't be saved" {
   })
 }
 
-test "the rest can be saved if a course that's ticked is removed while the form is open" {
+test "the away form saves the other courses if one that's ticked is removed while it's open" {
   play(() => {
     (party, _) = party_and_bo()
     tab = party.open(party.organizer, "guests")
@@ -106,7 +106,7 @@ test "the rest can be saved if a course that's ticked is removed while the form 
   })
 }
 
-test "a form that was opened earlier doesn't undo another organizer's change unnoticed" {
+test "an away form that was opened earlier doesn't undo another organizer's change unnoticed" {
   play(() => {
     (party, _) = party_and_bo()
     tab = party.open(invited("olga", :organizer).0, "guests")

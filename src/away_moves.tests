@@ -50,7 +50,7 @@ test "“Seat them for me” seats the guest who's waiting, and not the one who'
   })
 }
 
-test "once it's taken back, the guest is waiting, and the host can seat them" {
+test "a guest who's no longer away is shown as waiting, and the host can seat them" {
   play(() => {
     (party, bo) = party_and_bo()
     tab = party.open(bo, "seating")

@@ -37,7 +37,7 @@ test "a dinner that's brought in outlasts its deletion and a guest's renaming, u
   })
 }
 
-test "a copy changes only when it's brought in again, and leaves the other dinners' pairs alone" {
+test "a dinner's copy changes only when it's brought in again, and leaves the others' pairs alone" {
   play(() => {
     (party, winter, another) = (seated_party(), winter_supper(), winter_supper())
     another.seat("Starter", "ac. ...")
@@ -50,7 +50,7 @@ test "a copy changes only when it's brought in again, and leaves the other dinne
   })
 }
 
-test "a guest who's struck off is forgotten, even if their name is added again" {
+test "whom a struck-off guest met before is forgotten, even if their name is added again" {
   play(() => {
     party = seated_party()
     _ = party.bring_in(winter_supper())

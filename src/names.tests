@@ -21,7 +21,7 @@ test "a name isn't added again with another apostrophe, or another kind of I" {
   })
 }
 
-test "those spellings match when a dinner is brought in, and the list keeps its own" {
+test "a dinner that's brought in matches other apostrophes and I's, and the list keeps its spelling" {
   play(() => {
     (party, winter) = (party_of(first_spellings), party_of(other_spellings, title: "Winter Supper"))
     winter.seat("Starter", "pci ...")

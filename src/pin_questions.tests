@@ -76,7 +76,7 @@ test "a pin that disturbs a course shows the moves, and is saved once the organi
   })
 }
 
-test "an organizer who declines changes nothing, and can choose another seat" {
+test "an organizer who declines a pin's moves changes nothing, and can choose another seat" {
   (place, uses_escape) = (each(Place.all), each(false, true))
   play(() => {
     (party, _) = party_and_bo()
@@ -132,7 +132,7 @@ test "a changed pin asks about those who have its new seat" {
   })
 }
 
-test "if a host changes the moves meanwhile, agreeing saves nothing and asks again" {
+test "if a host changes a pin's moves meanwhile, agreeing saves nothing and asks again" {
   place = each(Place.all)
   play(() => {
     (party, bo) = party_and_bo()
@@ -200,7 +200,7 @@ test "the organizer is asked again even if the pin would now disturb nobody" {
   })
 }
 
-test "courses are listed in serving order, and a new order doesn't stop the pin" {
+test "a pin's question lists courses in serving order, and a new order doesn't stop the pin" {
   play(() => {
     (party, _) = party_and_bo()
     party.serve_before("Main", "Starter")

@@ -87,6 +87,14 @@ test "the paper has the cards or the lists, and nothing else" {
   })
 }
 
+// The words that printing would put on the paper just now.
+fn paper(tab: BrowserTab) -> Text {
+  tab.set_printing(true)
+  words = tab.texts(css("body")).join(" ")
+  tab.set_printing(false)
+  words
+}
+
 // The words on the paper from each tab, with a guest chosen, and then those of the spreadsheet.
 fn all_that_is_printed(party: Party) -> List<Text> {
   tab = party.open(party.organizer, "seating")
@@ -94,9 +102,7 @@ fn all_that_is_printed(party: Party) -> List<Text> {
   var printed = List<Text>()
   for section in ["Seating", "Guests", "Relations", "Print"] {
     tab.click(role(:tab, name: section))
-    tab.set_printing(true)
-    printed.append(tab.texts(css("body")))
-    tab.set_printing(false)
+    printed.push(paper(tab))
   }
 
   tab.click("Spreadsheet")
@@ -113,13 +119,6 @@ test "nothing that's printed or exported says who knows whom, or who is kept apa
     _ = party.bring_in(winter_supper())
     expect all_that_is_printed(party) == before
   })
-}
-
-fn paper(tab: BrowserTab) -> Text {
-  tab.set_printing(true)
-  words = tab.texts(css("body")).join(" ")
-  tab.set_printing(false)
-  words
 }
 
 test "the chosen guest's bar is printed without their reunions, or whom they're kept from" {
@@ -213,7 +212,7 @@ fn check_is_left_off(tab: BrowserTab, said: Str, steps: fn()) {
   expect paper(tab) == before and tab.has_text(css("body"), said)
 }
 
-test "nor does the paper change for anything that's said about a pair, on any tab" {
+test "the paper doesn't change for anything that the page says about a pair, on any tab" {
   set_time_limit(3m)
   play(() => {
     party = party_with_secrets()
@@ -243,7 +242,7 @@ test "nor does the paper change for anything that's said about a pair, on any ta
   })
 }
 
-test "nor for the server's refusal of a move, which follows the host to another tab" {
+test "the server's refusal of a move is left off the paper, even once the host is on another tab" {
   play(() => {
     party = party_with_secrets()
     tab = party.open(party.organizer, "seating")

@@ -114,7 +114,7 @@ test "the chosen guest's bar doesn't hide the seat that the keyboard is on" {
   })
 }
 
-test "every seat can be seen past that bar, whatever the window and however much it has to say" {
+test "every seat can be seen past the chosen guest's bar, whatever the window and the bar's text" {
   set_time_limit(3m)
   (width, height) = each((1280, 600), (850, 800), (600, 800), (360, 640))
   play(() => {

@@ -18,7 +18,7 @@ fn is_asking(tab: BrowserTab, title: Str, detail: Str) -> Bool {
   tab.is_visible(title) and tab.has_text(css("dialog"), detail)
 }
 
-test "a host is told who would lose their seats, and can undo it after agreeing" {
+test "“Start over” says how many would lose their seats, and can be undone after agreeing" {
   play(() => {
     (party, tab) = party_and_tab()
     tab.click("Start over")
@@ -31,7 +31,7 @@ test "a host is told who would lose their seats, and can undo it after agreeing"
   })
 }
 
-test "the question doesn't count guests who have no seat" {
+test "“Start over” doesn't count guests who have no seat" {
   play(() => {
     party = seated_party()
     party.seat("Dessert", "... .f.")
@@ -41,7 +41,7 @@ test "the question doesn't count guests who have no seat" {
   })
 }
 
-test "declining leaves the course, Undo and Redo as they were" {
+test "declining “Start over” leaves the course, Undo and Redo as they were" {
   uses_escape = each(false, true)
   play(() => {
     (party, tab) = party_and_tab()
@@ -81,7 +81,7 @@ fn Meanwhile.make(self, party: Party) {
   }
 }
 
-test "if the course has changed since the question, nothing is cleared and the host is told" {
+test "“Start over” clears nothing if the course has changed since it asked, and the host is told" {
   change = each(Meanwhile.all)
   play(() => {
     (party, tab) = party_and_tab()
@@ -95,7 +95,7 @@ test "if the course has changed since the question, nothing is cleared and the h
   })
 }
 
-test "that holds if the host's screen hasn't heard of the change" {
+test "“Start over” clears nothing after a change that the host's screen hasn't heard of" {
   change = each(Meanwhile.guest_struck_off, Meanwhile.guest_displaced)
   play(() => {
     (party, tab) = party_and_tab()
@@ -111,7 +111,7 @@ test "that holds if the host's screen hasn't heard of the change" {
   })
 }
 
-test "a change to another course doesn't stop it" {
+test "a change to another course doesn't stop “Start over”" {
   play(() => {
     (party, tab) = party_and_tab()
     tab.click("Start over")
@@ -122,7 +122,7 @@ test "a change to another course doesn't stop it" {
   })
 }
 
-test "the question goes with its course, and doesn't clear the one that's shown next" {
+test "“Start over” stops asking if its course is removed, and doesn't clear the one that's shown next" {
   play(() => {
     party = seated_party()
     party.seat("Main", "abc def")
@@ -134,7 +134,7 @@ test "the question goes with its course, and doesn't clear the one that's shown 
   })
 }
 
-test "a pin that was lifted unseen costs no more seats than the host was told" {
+test "after a pin is lifted unseen, “Start over” clears no more seats than the host was told" {
   play(() => {
     (party, tab) = party_and_tab()
     tab.click("Start over")

@@ -40,7 +40,7 @@ test "the stays that four tables of four can't avoid are marked, and the key has
   })
 }
 
-test "the marks follow a suggested swap, and a stay that a host makes by hand" {
+test "the marks on stays follow a suggested swap, and a move that a host makes by hand" {
   play(() => {
     party = party_of("Ada\nBen\nCy\nDot\nEli\nFay", table_count: 3, seat_count: 2)
     party.seat("Starter", "ab cd ef")
