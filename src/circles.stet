@@ -5,8 +5,9 @@ import server/backend { Staff }
 import ../share/plan { Circle, CircleId, max_circles, Plan }
 import ../share/seating { GuestId }
 import ./access
-import ./dinner { as_read, Dinner, GuestsByName }
+import ./dinner { Dinner }
 import ./guests
+import ./names { as_read, GuestsByName }
 import ./state { State }
 
 export mutation add(organizer: Staff, edit db: State, id: Text, circle: Circle) {

@@ -1,8 +1,8 @@
 import test_tabs { css, role }
 import server/scenarios { wait }
 import ../share/tally { Tally }
-import ./dinner { plan_with_namesakes }
 import ./main { play }
+import ./names { plan_with_namesakes }
 import ./party { as_seated, empty_party, Party, party_and_bo, pick, seated_party, small_party }
 
 with scenarios, test_tabs

@@ -3,7 +3,8 @@ import calls { Edit, Seen }
 import server/backend { Staff }
 import ../share/plan { Course, CourseId, max_courses, Name, Plan }
 import ./access
-import ./dinner { check_name, Dinner }
+import ./dinner { Dinner }
+import ./names { check_name }
 import ./state { State }
 
 export mutation add(organizer: Staff, edit db: State, id: Text, name: Name) {
@@ -22,9 +23,9 @@ pub fn append(edit saved: Dinner, name: Name) {
     fail calls.invalid("A dinner can have up to {max_courses} courses.")
   }
 
-  check_name(name, saved.plan.courses.map(other => Text(other.name)))
   course_id = CourseId(saved.new_id())
   if saved.plan.has_course(course_id) { panic("an id is never used twice") }
+  check_name(saved.plan, :course(course_id), name)
   saved.plan.courses.push(Course { id: course_id, name, seating: saved.plan.pins })
 }
 
@@ -47,8 +48,7 @@ fn set_name(edit plan: Plan, course_id: CourseId, name: Name) {
   claim if succeeds { plan.leaves_all_alone(old plan) }
   claim if succeeds and (old plan).is_sound() { plan.is_sound() }
 
-  others = plan.courses.filter(other => other.id != course_id)
-  check_name(name, others.map(other => Text(other.name)), was: plan.course(course_id)?.name)
+  check_name(plan, :course(course_id), name)
   for edit course in plan.courses {
     if course.id == course_id { course.name = name }
   }

@@ -1,7 +1,7 @@
 import test_tabs { css }
 import server/scenarios
-import ./dinner { plan_with_namesakes }
 import ./main { play }
+import ./names { plan_with_namesakes }
 import ./party { empty_party }
 
 with scenarios

@@ -1,7 +1,5 @@
 // A dinner, as it's saved.
-import calls
 import time
-import unicode
 import ../share/plan { CourseId, Plan }
 import ../share/seating { GuestId }
 
@@ -102,76 +100,4 @@ pub fn Dinner.dismiss_host(edit self, course_id: CourseId) {
 pub fn Dinner.new_id(edit self) -> Int {
   @last_id += 1
   @last_id
-}
-
-const line_breaks = "\n\r\u{b}\u{c}\u{85}\u{2028}\u{2029}"
-
-// A guest's card goes by names alone, so no two guests, tables or courses may share one.
-//
-// `was` is the name that this one replaces. An older dinner may have a name with a line break, or
-// two spellings of one, and has to open and be edited all the same. So neither rule is in the type
-// Name.
-pub fn check_name(name: Str, taken: [Text], was: Text? = none) {
-  if was == name { return }
-  if line_breaks.chars.any(it => name.contains("{it}")) {
-    fail calls.invalid("A name can't have a line break in it.")
-  }
-
-  if was.map(it => spelling_key(it)) == spelling_key(name) { return }
-  if is_name_taken(name, taken) {
-    fail calls.invalid("“{name}” is already on the list. Give each a name of its own.")
-  }
-}
-
-pub fn is_name_taken(name: Str, taken: [Text]) -> Bool {
-  wanted = name_key(name)
-  taken.any(other => name_key(other) == wanted)
-}
-
-// Two names are the same if their keys are.
-fn name_key(name: Str) -> Text {
-  var key = spelling_key(name)
-  for (variant, plain) in variants { key = key.replace(variant, plain) }
-  key
-}
-
-// Phones type curly apostrophes, and Turkish pairs I with ı and İ with i. In lower case, İ is an i
-// and a separate dot.
-const variants: List<(Text, Text)> = [
-  ("’", "'"),
-  ("‘", "'"),
-  ("ʼ", "'"),
-  ("ı", "i"),
-  ("i\u{307}", "i"),
-]
-
-// This ignores case, spacing and invisible marks, but tells the variants apart.
-fn spelling_key(name: Str) -> Text { unicode.name_key(as_read(name)) }
-
-pub type GuestsByName { by_spelling: Map<Text, GuestId>, by_name: Map<Text, GuestId> }
-
-pub fn GuestsByName.new(plan: Plan) -> GuestsByName {
-  var listed = GuestsByName { by_spelling: Map(), by_name: Map() }
-  for guest_id, guest in plan.guests {
-    listed.by_spelling[spelling_key(guest.name)] = guest_id
-    _ = listed.by_name.get_or_insert(name_key(guest.name), guest_id)
-  }
-
-  listed
-}
-
-// If an older dinner lists a name twice, this is the guest who's spelled that way, or else the
-// first.
-pub fn GuestsByName.find(self, name: Str) -> GuestId? {
-  @by_spelling.get(spelling_key(name)) else @by_name.get(name_key(name))
-}
-
-// What a reader sees of a name. Pasted text can have odd spaces, and marks that don't show.
-pub fn as_read(name: Str) -> Text {
-  var shown = ""
-  for letter in name.chars {
-    if not unicode.is_default_ignorable(letter) { shown.push_char(letter) }
-  }
-
-  unicode.words(shown).join(" ")
 }

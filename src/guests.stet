@@ -7,8 +7,9 @@ import ../share/seating { GuestId, max_guests }
 import ./access
 import ./apart
 import ./circles
-import ./dinner { as_read, check_name, Dinner }
+import ./dinner { Dinner }
 import ./history
+import ./names { as_read, check_name }
 import ./state { State }
 
 // `names` has one on each line, as when a column is pasted. If any is refused, none is added.
@@ -69,12 +70,7 @@ fn put(edit plan: Plan, guest_id: GuestId, guest: Guest) {
   claim identical(plan.courses, old plan.courses)
   claim if succeeds and (old plan).is_sound() { plan.is_sound() }
 
-  others = plan.guests.filter((other, _) => other != guest_id)
-  check_name(
-    guest.name,
-    others.map((_, other) => Text(other.name)),
-    was: plan.guests.get(guest_id)?.name,
-  )
+  check_name(plan, :guest(guest_id), guest.name)
   plan.guests[guest_id] = guest
 }
 

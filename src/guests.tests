@@ -1,7 +1,7 @@
 import test_tabs { css }
 import server/scenarios
-import ./dinner { plan_with_namesakes }
 import ./main { play }
+import ./names { plan_with_namesakes }
 import ./party { empty_party, seated_party }
 
 with scenarios
@@ -78,14 +78,6 @@ test "a host sees how many people each guest meets, and who they are" with test_
       "Main Table 2, seat 3 Cy Eli again",
       "Dessert Table 2, seat 2 Cy again",
     ]
-  })
-}
-
-test "a name isn't added again just because it was pasted with another kind of space" {
-  play(() => {
-    party = empty_party()
-    party.add_guests("Ann Lee")
-    expect party.add_guests("Ann\u{a0}Lee") fails e and e.message.contains("is already on the list")
   })
 }
 

@@ -5,7 +5,8 @@ import server/backend { Staff }
 import ../share/plan { Plan }
 import ../share/seating { GuestId }
 import ./access
-import ./dinner { BroughtIn, Dinner, GuestsByName }
+import ./dinner { BroughtIn, Dinner }
+import ./names { GuestsByName }
 import ./state { State }
 
 const max_brought_in = 24

@@ -3,9 +3,9 @@ import test_tabs { css }
 import server/scenarios { wait }
 import ../share/plan { Recipe }
 import ../share/tally
-import ./dinner { plan_with_namesakes }
 import ./dinners { details }
 import ./main { play }
+import ./names { plan_with_namesakes }
 import ./party { empty_party, figures, Party, party_and_bo, seated_party, winter_supper }
 
 with scenarios, test_tabs

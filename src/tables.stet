@@ -4,7 +4,7 @@ import server/backend { Staff }
 import ../share/plan { Course, max_tables, Name, Plan, SeatCount, Table }
 import ../share/seating { GuestId, TableId }
 import ./access
-import ./dinner { check_name, is_name_taken }
+import ./names { check_name, is_name_taken }
 import ./state { State }
 
 pub type TableCount = Int where 1 <= it <= max_tables, "Add from 1 to 50 tables."
@@ -84,12 +84,7 @@ fn put(edit plan: Plan, table_id: TableId, wanted: Table) {
   claim if succeeds { plan.leaves_all_alone(old plan) }
   claim if succeeds and (old plan).is_sound() { plan.is_sound() }
 
-  others = plan.tables.filter((other, _) => other != table_id)
-  check_name(
-    wanted.name,
-    others.map((_, other) => Text(other.name)),
-    was: plan.tables.get(table_id)?.name,
-  )
+  check_name(plan, :table(table_id), wanted.name)
   clear_seats(edit plan, table_id, wanted.seat_count)
   plan.tables[table_id] = wanted
 
