@@ -8,6 +8,7 @@ import ../../src/dinners { Board }
 import ./apart_question { ApartQuestion }
 import ./guest_picker { GuestPicker }
 import ./layout { IconButton }
+import ./questions { asking }
 
 pub view ApartList(board: Board) {
   action lift(pair: Pair, names: Text) {
@@ -37,16 +38,12 @@ pub view ApartList(board: Board) {
 
 pub view KeepApartForm(board: Board) {
   var chosen = List<GuestId>()
-
-  // A question stays as the server put it, so its courses never change under the organizer's hand.
-  var question: Question? = none
-  var times_asked = 0
+  live asked = asking<Question>()
 
   fn keep(staying: GuestId, yielding: GuestId, agreed: List<CourseId>) {
     reply = await Server.apart.keep(board.id, staying, yielding, agreed)
-    @times_asked = if @question is none { 1 } else { @times_asked + 1 }
-    @question = reply
-    if @question is none { @chosen.retain(it => it != staying and it != yielding) }
+    @asked.hear(reply)
+    if reply is none { @chosen.retain(it => it != staying and it != yielding) }
   }
 
   fn agree(asked: Question, yielding: GuestId) {
@@ -65,13 +62,13 @@ pub view KeepApartForm(board: Board) {
     if @chosen.size > 2 { <small class="danger">"Choose just two at a time."</small> }
     <button disabled={@chosen.size != 2}>"Keep them apart"</button>
   </form>
-  if @question is some(question) {
+  if @asked.question is some(question) {
     <ApartQuestion
-      key={@times_asked}
+      key={@asked.times_asked}
       question={question}
-      is_asked_again={@times_asked > 1}
+      is_asked_again={@asked.is_asked_again}
       on.agree={await agree(question, value)}
-      on.decline={@question = none}
+      on.decline={@asked.decline()}
     />
   }
 }

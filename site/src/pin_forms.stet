@@ -7,6 +7,7 @@ import ../../src/dinners { Board }
 import ../../src/pins
 import ./layout { IconButton, TitledDialog }
 import ./pin_question { PinQuestion }
+import ./questions { asking }
 
 // `offered` is the seat that the form starts at, if the guest isn't pinned yet.
 pub view PinButton(board: Board, guest: GuestId, offered: Seat? = none) {
@@ -34,16 +35,12 @@ view PinForm(board: Board, guest: GuestId, start: Seat, on.close) {
   live decision = calls.deciding_on(@plan.pins.seat_of(guest))
   var table_id = Int(start.table_id)
   var number = start.number
-
-  // A question stays as the server put it, so its moves never change under the organizer's hand.
-  var question: Question? = none
-  var times_asked = 0
+  live asked = asking<Question>()
 
   fn pin(seat: Seat, agreed: List<Move>) {
     reply = await Server.pins.pin(board.id, guest, @decision.seen, seat, agreed)
-    @times_asked = if @question is none { 1 } else { @times_asked + 1 }
-    @question = reply
-    if @question is none { await on.close() }
+    @asked.hear(reply)
+    if reply is none { await on.close() }
   }
 
   action unpin() {
@@ -81,14 +78,14 @@ view PinForm(board: Board, guest: GuestId, start: Seat, on.close) {
       <button class="primary">"Pin"</button>
     </footer>
   </form>
-  if @question is some(question) {
+  if @asked.question is some(question) {
     <PinQuestion
-      key={@times_asked}
+      key={@asked.times_asked}
       name={@plan.guest_name(guest)}
       question={question}
-      is_asked_again={@times_asked > 1}
+      is_asked_again={@asked.is_asked_again}
       on.agree={await pin(question.seat, question.moves())}
-      on.decline={@question = none}
+      on.decline={@asked.decline()}
     />
   }
 }

@@ -1,5 +1,3 @@
-.pin-question { overflow-wrap: anywhere }
-h2 { margin: 0; outline: none }
 h3 { margin: 0; font: 600 1.05rem var(--font-heading) }
 h3 small { font: 400 0.85rem var(--font-sans) }
 p { margin: 0 }

@@ -1,46 +1,35 @@
 // Asks the organizer before a pin moves guests who already have seats.
-import widgets/dialog
 import ../../share/pinning { Disturbance, Question }
+import ./questions { QuestionDialog }
 
 pub view PinQuestion(name: Str, question: Question, is_asked_again: Bool, on.agree, on.decline) {
-  title = "Pin {name} to {question.seat_name}?"
-
-  // The seating plan would take Escape for itself, and close the choice of seat too.
-  <dialog.AlertDialog
-    aria-label={title}
-    on.close={on.decline()}
-    on.keydown.escape={event.stop_propagation()}
+  <QuestionDialog
+    class="pin-question"
+    title="Pin {name} to {question.seat_name}?"
+    is_asked_again={is_asked_again}
+    not_saved="the pin wasn't saved"
+    decline="Choose another seat"
+    on.submit={await on.agree()}
+    on.decline={on.decline()}
   >
-    <form class="pin-question" on.submit={await on.agree()}>
-      // With the focus here, a long question opens at its top, and Enter agrees to nothing.
-      <h2 tabindex="-1" autofocus>{title}</h2>
-      if is_asked_again {
-        <p class="alert warning" role="alert">
-          "The plan has changed, so the pin wasn't saved. This is what it would do now."
-        </p>
-      }
-      if question.courses.is_empty() {
-        <p>"It would disturb nobody."</p>
-      } else {
-        <p class="muted">"These guests would have to move, and unpinning won't put them back."</p>
-      }
-      for at, course in question.courses key at { <CourseMoves course={course}/> }
-      <p class="repeats" class.danger={question.repeats_after > question.repeats_now}>
-        "Repeats: {question.repeats_now.with_commas()} now, "
-        "{question.repeats_after.with_commas()} afterwards"
+    view agree_button() { <button class="primary">"Agree and pin"</button> }
+    if question.courses.is_empty() {
+      <p>"It would disturb nobody."</p>
+    } else {
+      <p class="muted">"These guests would have to move, and unpinning won't put them back."</p>
+    }
+    for at, course in question.courses key at { <CourseMoves course={course}/> }
+    <p class="repeats" class.danger={question.repeats_after > question.repeats_now}>
+      "Repeats: {question.repeats_now.with_commas()} now, "
+      "{question.repeats_after.with_commas()} afterwards"
+    </p>
+    if question.reunions_now > 0 or question.reunions_after > 0 {
+      <p class="reunions">
+        "Reunions: {question.reunions_now.with_commas()} now, "
+        "{question.reunions_after.with_commas()} afterwards"
       </p>
-      if question.reunions_now > 0 or question.reunions_after > 0 {
-        <p class="reunions">
-          "Reunions: {question.reunions_now.with_commas()} now, "
-          "{question.reunions_after.with_commas()} afterwards"
-        </p>
-      }
-      <footer>
-        <button type="button" on.click={on.decline()}>"Choose another seat"</button>
-        <button class="primary">"Agree and pin"</button>
-      </footer>
-    </form>
-  </dialog.AlertDialog>
+    }
+  </QuestionDialog>
 }
 
 view CourseMoves(course: Disturbance) {

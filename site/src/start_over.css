@@ -1,1 +1,1 @@
-h2, p { margin: 0; overflow-wrap: anywhere }
+p { margin: 0 }

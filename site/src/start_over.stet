@@ -1,8 +1,8 @@
 // Clears a course of all but its pinned guests. Undo is gone after a reload, so this asks first.
 import icons { Icon }
-import widgets/dialog
 import widgets/toasts
 import ../../share/seating { Seating }
+import ./questions { QuestionDialog }
 import ./room { room }
 
 // The course when the question was put. The pins decide who would lose their seats.
@@ -34,26 +34,18 @@ pub view StartOverButton(here: room) {
     <Icon name={icons.eraser}/>"Start over"
   </button>
   if @asked is some(asked) {
-    title = "Start {here.course.name} over?"
     count = asked.seating.seats.count((guest, _) => not asked.pins.seats.has(guest))
-
-    // The seating plan would take Escape for itself, and forget the chosen guest.
-    <dialog.AlertDialog
-      aria-label={title}
-      on.close={@asked = none}
-      on.keydown.escape={event.stop_propagation()}
+    <QuestionDialog
+      title="Start {here.course.name} over?"
+      is_short={true}
+      on.submit={agree()}
+      on.decline={@asked = none}
     >
-      <form on.submit={agree()}>
-        <h2>{title}</h2>
-        <p>
-          "{count.with_noun("guest would lose their seat", "guests would lose their seats")}."
-          if not asked.pins.seats.is_empty() { " Pinned guests keep theirs." }
-        </p>
-        <footer>
-          <button type="button" on.click={@asked = none}>"Cancel"</button>
-          <button class="danger">"Clear the seats"</button>
-        </footer>
-      </form>
-    </dialog.AlertDialog>
+      view agree_button() { <button class="danger">"Clear the seats"</button> }
+      <p>
+        "{count.with_noun("guest would lose their seat", "guests would lose their seats")}."
+        if not asked.pins.seats.is_empty() { " Pinned guests keep theirs." }
+      </p>
+    </QuestionDialog>
   }
 }
