@@ -33,10 +33,16 @@ dialog [role=combobox] { width: 100% }
   .with-aside > form { order: -1 }
 }
 
-/* Any question or refusal might name two guests who are kept apart, or who know each other. So the
-   page is printed without its dialogs, except one that's marked as safe. */
+/* Bars, tabs and hints, which are just no use on paper. */
 @media print {
-  .screen-only, dialog:not(.printable) { display: none !important }
+  .screen-only { display: none !important }
+}
+
+/* Who knows whom, and who is kept apart, is never printed. Anything that could give either away is
+   marked `secret`. Any question or refusal might, so the page is also printed without its dialogs,
+   except one that's marked as safe. Stet's look already leaves the notices off. */
+@media print {
+  .secret, dialog:not(.printable) { display: none !important }
 }
 
 .sign-in { width: 100%; max-width: 24rem; margin-inline: auto }

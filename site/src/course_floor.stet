@@ -56,7 +56,7 @@ pub view CourseFloor(board: Board, course: Course, repeated: [Pair]) {
         </section>
       }
       if not @reunited.is_empty() {
-        <section class="card stack pairs reunions screen-only">
+        <section class="card stack pairs reunions secret">
           <h3>"Already know each other"</h3>
           <PairList here={@here} pairs={@reunited} label="Reunited pairs"/>
         </section>
@@ -69,7 +69,7 @@ view Legend(here: room) {
   <ul class="legend" aria-label="Key">
     <li><i class="line"></i>"Together in another course too"</li>
     if here.plan.some_know_each_other() {
-      <li class="screen-only">
+      <li class="secret">
         <i class="line dotted"></i><span class="reunion"><Icon name={icons.handshake}/></span>
         "Already know each other"
       </li>
@@ -82,12 +82,12 @@ view Legend(here: room) {
     <li><i class="swatch"></i>"Meets the chosen guest elsewhere"</li>
     if here.may_arrange { <li><b class="success">"−1"</b>"Change in repeats"</li> }
     if here.may_arrange and not here.plan.apart.is_empty() {
-      <li class="screen-only">
+      <li class="secret">
         <Icon name={icons.ban}/>"Would join two guests who are kept apart"
       </li>
     }
     if here.may_arrange and here.plan.some_know_each_other() {
-      <li class="screen-only">
+      <li class="secret">
         <b class="reunion"><Icon name={icons.handshake}/>"−1"</b>"Change in reunions"
       </li>
     }
@@ -106,7 +106,7 @@ view Figures(here: room) {
       <dt>"Repeats"</dt><dd class.danger={@total.repeats > 0}>{@total.repeats.with_commas()}</dd>
     </div>
     if here.plan.some_know_each_other() {
-      <div class="screen-only">
+      <div class="secret">
         <dt>"Reunions"</dt>
         <dd class.reunion={@total.reunions > 0}>{@total.reunions.with_commas()}</dd>
       </div>
@@ -149,7 +149,7 @@ view WaitingList(here: room) {
       </button>
     }
     if not @reasons.is_empty() {
-      <div class="alert warning reasons screen-only" role="alert" tabindex="0">
+      <div class="alert warning reasons secret" role="alert" tabindex="0">
         for at, reason in @reasons key at { <p>{reason}</p> }
       </div>
     }

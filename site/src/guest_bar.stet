@@ -21,12 +21,10 @@ pub view GuestBar(here: room, guest: GuestId) {
           "Meets {@counts.meetings.with_noun("person", "people")}"
           " · {@counts.repeats.with_noun("repeat", "repeats")}"
           if here.plan.some_know_each_other() {
-            <span class="screen-only">
-              " · {@counts.reunions.with_noun("reunion", "reunions")}"
-            </span>
+            <span class="secret">" · {@counts.reunions.with_noun("reunion", "reunions")}"</span>
           }
           if not @kept_from.is_empty() {
-            <span class="screen-only">
+            <span class="secret">
               " · Kept from {@kept_from.map(it => here.plan.guest_name(it)).join(", ")}"
             </span>
           }

@@ -43,12 +43,7 @@ view GuestTable(board: Board) {
   <data_table.Table table={@table} label="Guests">
     view header(index, column) {
       is_secret = column.field == "counts.reunions"
-      <data_table.Header
-        table={@table}
-        index={index}
-        column={column}
-        class.screen-only={is_secret}
-      />
+      <data_table.Header table={@table} index={index} column={column} class.secret={is_secret}/>
     }
     view cell(row, field) {
       match field {
@@ -104,7 +99,7 @@ fn columns_for(board: Board) -> List<data_table.Column> {
   ]
 
   if board.plan.some_know_each_other() {
-    columns.push(data_table.column("counts.reunions", "Reunions", cell_class: "screen-only"))
+    columns.push(data_table.column("counts.reunions", "Reunions", cell_class: "secret"))
   }
 
   if board.is_organizer {

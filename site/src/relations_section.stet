@@ -5,7 +5,7 @@ import ./circle_list { CircleList, NewCircleForms }
 import ./met_before { BringInForm, SourceList, WhoHasMet }
 
 pub view RelationsSection(board: Board) {
-  <div class="stack relations screen-only">
+  <div class="stack relations secret">
     <Topic
       heading="Circles"
       about="Everyone in a circle knows each other, as a couple or a family does. Two of them at one table are a reunion."

@@ -62,7 +62,7 @@ pub view GuestButton(here: room, guest: GuestId) {
         </span>
       }
       if @reunions_here > 0 {
-        <span class="reunion screen-only">
+        <span class="reunion secret">
           <Icon name={icons.handshake}/>
           "{@reunions_here}"
           <span class="sr-only">" already known here"</span>
@@ -95,7 +95,7 @@ view Effect(here: room, seat: Seat) {
   id: HtmlName = "effect-{Int(seat.table_id)}-{seat.number}"
 
   if not here.plan.apart.is_empty() and not here.outlook.allows(mover, seat) {
-    <span id={id} class="effects screen-only">
+    <span id={id} class="effects secret">
       <span class="kept-apart"><Icon name={icons.ban}/>"Not here"</span>
     </span>
     return
@@ -110,7 +110,7 @@ view Effect(here: room, seat: Seat) {
 
   <span id={id} class="effects screen-only">
     if reunions != 0 {
-      <span class="on-reunions" class.better={reunions < 0}>
+      <span class="on-reunions secret" class.better={reunions < 0}>
         <Icon name={icons.handshake}/>{signed(reunions)}<span class="sr-only">" in reunions"</span>
       </span>
     }

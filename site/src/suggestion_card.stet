@@ -10,7 +10,7 @@ pub view SuggestionCard(here: room, has_repeats: Bool, has_reunions: Bool) {
     reunions = swap.reunions_saved.abs().with_noun("reunion", "reunions")
     <section
       class="card stack suggestion offered"
-      class.screen-only={swap.reunions_saved != 0}
+      class.secret={swap.reunions_saved != 0}
       tabindex="-1"
     >
       <h3><Icon name={icons.arrow_left_right}/>"Suggested swap"</h3>
@@ -31,7 +31,7 @@ pub view SuggestionCard(here: room, has_repeats: Bool, has_reunions: Bool) {
   } else if has_repeats {
     <p class="alert suggestion">"No single swap in this course would lower the repeats."</p>
   } else if has_reunions {
-    <p class="alert suggestion screen-only">
+    <p class="alert suggestion secret">
       "No single swap in this course would save a reunion without adding a repeat."
     </p>
   } else if here.waiting.is_empty() {

@@ -55,7 +55,7 @@ pub view TableDrawing(here: room, table_id: TableId) {
 
           // This curves another way, so that a pair's two threads don't hide each other.
           <path
-            class="reunion-thread screen-only"
+            class="reunion-thread secret"
             d="M {from.x()} {from.y()} Q 38 {(from.y() + to.y()) / 2 + 12} {to.x()} {to.y()}"
           />
         }
