@@ -218,6 +218,30 @@ pub fn Plan.is_sound(self) -> Bool {
     and @courses.all(course => course.leaves_out_the_away(course.seating))
 }
 
+// Call this after an edit that changes every course. The prover may give up on `is_sound` as a
+// whole there, but can show its parts one at a time, which is what these requirements have it do.
+pub proof fn stays_sound(was: Plan, now: Plan) {
+  require if was.is_sound() { now.fits(now.pins) }
+  require if was.is_sound() { now.keeps_apart(now.pins) }
+  require if was.is_sound() {
+    every it in now.courses { now.fits(it.seating) }
+  }
+
+  require if was.is_sound() {
+    every it in now.courses { now.keeps_pins(it.seating) }
+  }
+
+  require if was.is_sound() {
+    every it in now.courses { now.keeps_apart(it.seating) }
+  }
+
+  require if was.is_sound() {
+    every it in now.courses { it.leaves_out_the_away(it.seating) }
+  }
+
+  claim if was.is_sound() { now.is_sound() }
+}
+
 // The pins count too, since each new course starts with them.
 pub fn Plan.keeps_everyone_apart(self) -> Bool {
   @keeps_apart(@pins) and @courses.all(course => @keeps_apart(course.seating))

@@ -1,7 +1,7 @@
 // Keeping two guests from ever sharing a table.
 import calls
 import server/backend { Staff }
-import ../share/plan { Course, CourseId, max_apart, Plan }
+import ../share/plan { Course, CourseId, max_apart, Plan, stays_sound }
 import ../share/seating { GuestId, Pair, Seating }
 import ../share/tally { are_together, share_a_table }
 import ./access
@@ -157,6 +157,7 @@ fn keep_apart(edit plan: Plan, staying: GuestId, yielding: GuestId) {
     seating: after_giving_way(it.seating, staying, yielding),
   })
 
+  // Only this pair is new, and whoever lost a seat had to. Without these the proof is slow.
   prove every a: GuestId {
     every b: GuestId {
       plan.are_kept_apart(a, b)
@@ -165,19 +166,7 @@ fn keep_apart(edit plan: Plan, staying: GuestId, yielding: GuestId) {
   }
 
   prove every at, course in (old plan).courses { plan.forces(course.seating, plan.courses[at]) }
-
-  prove if (old plan).is_sound() { plan.keeps_apart(plan.pins) }
-  prove if (old plan).is_sound() {
-    every course in plan.courses { plan.fits(course.seating) }
-  }
-
-  prove if (old plan).is_sound() {
-    every course in plan.courses { plan.keeps_pins(course.seating) }
-  }
-
-  prove if (old plan).is_sound() {
-    every course in plan.courses { plan.keeps_apart(course.seating) }
-  }
+  proof stays_sound(old plan, plan)
 }
 
 spec fn gives_way(before: Seating, after: Seating, staying: GuestId, yielding: GuestId) -> Bool {

@@ -2,7 +2,7 @@
 import calls { Edit, Seen }
 import unicode
 import server/backend { Staff }
-import ../share/plan { Course, Guest, Name, Plan }
+import ../share/plan { Course, Guest, Name, Plan, stays_sound }
 import ../share/seating { GuestId, max_guests }
 import ./access
 import ./apart
@@ -100,23 +100,7 @@ fn strike_off(edit plan: Plan, guest_id: GuestId) {
 
   plan.guests.retain((other, _) => other != guest_id)
 
-  prove every at, course in (old plan).courses {
-    if (old plan).fits(course.seating) { plan.fits(plan.courses[at].seating) }
-  }
-
-  prove if (old plan).is_sound() { plan.fits(plan.pins) }
-  prove if (old plan).is_sound() {
-    every course in plan.courses { plan.fits(course.seating) }
-  }
-
-  prove if (old plan).is_sound() {
-    every course in plan.courses { plan.keeps_pins(course.seating) }
-  }
-
-  prove if (old plan).is_sound() { plan.keeps_apart(plan.pins) }
-  prove if (old plan).is_sound() {
-    every course in plan.courses { plan.keeps_apart(course.seating) }
-  }
+  proof stays_sound(old plan, plan)
 }
 
 pub fn find(plan: Plan, guest_id: GuestId) -> Guest {

@@ -2,7 +2,7 @@
 import calls { Seen }
 import server/backend { Staff }
 import ../share/pinning { Move, Question }
-import ../share/plan { Plan }
+import ../share/plan { Plan, stays_sound }
 import ../share/seating { GuestId, Seat }
 import ./access
 import ./guests
@@ -123,23 +123,10 @@ fn pin_if_agreed(edit plan: Plan, guest_id: GuestId, seat: Seat, agreed: [Move])
   if not pinning.makes_just(plan, guest_id, seat, agreed) { return false }
   plan = pinning.pinned(plan, guest_id, seat)
 
+  // The courses are the same ones, and whoever moved had to. Without these the proof is slow.
   prove identical(plan.courses.map(it => it.id), (old plan).courses.map(it => it.id))
   prove every at, course in (old plan).courses { plan.forces(course.seating, plan.courses[at]) }
-
-  prove if (old plan).is_sound() { plan.fits(plan.pins) }
-  prove if (old plan).is_sound() {
-    every course in plan.courses { plan.fits(course.seating) }
-  }
-
-  prove if (old plan).is_sound() {
-    every course in plan.courses { plan.keeps_pins(course.seating) }
-  }
-
-  prove if (old plan).is_sound() { plan.keeps_apart(plan.pins) }
-  prove if (old plan).is_sound() {
-    every course in plan.courses { plan.keeps_apart(course.seating) }
-  }
-
+  proof stays_sound(old plan, plan)
   true
 }
 

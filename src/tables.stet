@@ -1,7 +1,7 @@
 // The organizer's list of tables.
 import calls { Edit, Seen }
 import server/backend { Staff }
-import ../share/plan { Course, max_tables, Name, Plan, SeatCount, Table }
+import ../share/plan { Course, max_tables, Name, Plan, SeatCount, Table, stays_sound }
 import ../share/seating { GuestId, TableId }
 import ./access
 import ./names { check_name, is_name_taken }
@@ -100,10 +100,7 @@ fn take_away(edit plan: Plan, table_id: TableId) {
   plan.tables.retain((other, _) => other != table_id)
 
   proof clearing_is_forced(old plan, plan, table_id, 0)
-  prove if (old plan).is_sound() { plan.fits(plan.pins) }
-  prove if (old plan).is_sound() {
-    every course in plan.courses { plan.fits(course.seating) }
-  }
+  proof stays_sound(old plan, plan)
 }
 
 // Empties all but a table's first `kept` seats, in every course. A pin isn't dropped unnoticed.
@@ -128,15 +125,7 @@ fn clear_seats(edit plan: Plan, table_id: TableId, kept: Int) {
     seating: course.seating.without_seats_after(table_id, kept),
   })
 
-  prove if (old plan).is_sound() {
-    every course in plan.courses {
-      plan.fits(course.seating) and plan.keeps_pins(course.seating)
-    }
-  }
-
-  prove if (old plan).is_sound() {
-    every course in plan.courses { plan.keeps_apart(course.seating) }
-  }
+  proof stays_sound(old plan, plan)
 }
 
 // Whether each course still has everyone where they were, apart from those in the seats after
