@@ -1,26 +1,37 @@
 # New Neighbors Every Course
 
-A seating plan for a club dinner at which the guests change tables between courses. The organizer enters the guests and tables, pins anyone who has to stay put, and gives each course a host. Each host arranges their own course while seeing, as it happens, whom the others have brought together. The app counts whom every guest meets, draws a red thread between pairs who share a table again, and suggests the swap that saves the most repeats. When the plan is done, lock it and print a card for each guest.
+This web app makes the seating plan for a club dinner at which the guests change tables between courses. An organizer enters the guests and tables, and gives each course a host. Each host arranges their own course, and sees whom the others have already brought together. The app counts whom every guest meets, suggests swaps, and prints a card that tells each guest where to sit.
 
-Under Relations, the organizer says who already knows whom. A *circle* is guests who all know each other, picked by name or pasted a line at a time. *Bringing in* another dinner copies who shared a table there, and hosts see those pairs but nothing else of it. A pair who know each other and share a table are a *reunion*, which the seating plan counts, and marks with a dotted green thread and a handshake. If no swap saves a repeat, the suggestion is one that saves reunions. The organizer can also *keep two guests apart*, and then no move, pin, suggestion or Undo puts them at one table. None of this is printed or exported, whatever question, form or notice is open.
+## Try it
+You need Stet, and Node 22.15 or later. Start the server from this folder:
 
-Wherever names are compared, their case, spacing and invisible marks don't count. The apostrophes ', ’, ‘ and ʼ are treated as one, and so are the letters I, i, İ and ı. So "Pat O’Brien" is "Pat O'Brien", and "CAN YILMAZ" is "Can Yılmaz", on a list, in a pasted circle and in a dinner that's brought in. Names are shown as they were typed. A dinner that was saved with both spellings keeps both guests, and can still be changed.
+    ADMIN_EMAIL=you@example.com ADMIN_PASSWORD=try-a-small-dinner stet run --watch
 
-A guest who comes late or leaves early can be marked as *away* for some of the courses, from the guest list or the seating plan. They give up those seats, which the organizer is shown before saving. Each course lists them apart from those who are waiting, no move, "Seat them for me" or Undo seats them there, and their card says "Away". A pinned guest has to be unpinned first.
+1. Open http://127.0.0.1:8081, and sign in with that email address and password.
+2. Press "Plan a dinner". Name it Spring Supper, choose any date from today on, and press "Create the dinner". It starts with three courses: Starter, Main and Dessert.
+3. On the Guests tab, enter Ada, Ben, Cy, Dot, Eli, Fay, Gus, Hal and Ivy, in that order and one on each line. Press "Add guests".
+4. On the Tables tab, enter 3 tables to add and 3 seats at each, and press "Add tables".
+5. On the Seating tab, press "Seat them for me". Then choose Main and press it again, and do the same for Dessert. The figures now read **Meetings 27, Repeats 0, Each meets 6**.
+6. Press "Lock the plan", so that nobody changes it once it's printed. On the Print tab, press "Print these".
 
-"Seat them for me" fills a course, and tries not to let a guest who isn't pinned *stay* at one table for two courses in a row. For it and for the suggestion, repeats come first, then reunions, and then stays. New neighbors matter most, so some rooms leave a few stays. At four tables of four, for instance, having no repeats means that one guest stays at each table at each change. The seating plan gives each guest who stays a blue bar and an armchair, in both courses. A host may still make a stay by hand.
+You get nine cards. Gus's sends him to Table 1, seat 3 for Starter, to Table 3, seat 3 for Main, and to Table 2, seat 2 for Dessert. Ctrl-C stops the server.
 
-"Seat them for me" opens no spare table to save stays, reunions or repeats, since guests at fuller tables meet more people. It opens one to keep guests apart only if more of them then get a seat, and says why if it has to leave one waiting. An organizer who wants more tables in use gives them fewer seats.
+You arranged every course yourself there, which an organizer can do while a course has no host. To share the work, invite people under People, or let them join, and give each a course on the Courses tab. `stet run` prints their mail in place of sending it.
 
-Three things ask first, since they can cost a host their work. A pin that would move or unseat anyone shows the organizer those moves, course by course, and the repeats before and after. Keeping apart two guests who share a table asks who gives way, and shows the courses that it costs them. "Start over" tells the host how many guests would lose their seats.
+## What else it does
+**It counts meetings and repeats.** The first time that two guests share a table is a *meeting*, and each further time is a *repeat*, which the plan draws as a red thread. A host moves a guest by dragging them, or by choosing the guest and then a seat, and can undo that.
 
-    ADMIN_EMAIL=you@example.com ADMIN_PASSWORD=… stet run --watch    # needs Node 22.15 or later
+**It tries to part guests who already know each other.** Under Relations, the organizer enters *circles*, which are guests who all know each other. They can also *bring in* another dinner, whose guests have *met before* if they shared a table there, and so know each other too. A pair who know each other and share a table are a *reunion*, which is drawn as a dotted green thread.
 
-Open http://127.0.0.1:8081, sign in as that admin, and plan a dinner. Invite the hosts under People, or let them join, and `stet run` prints the mail. The server also starts with no settings, but then has no organizer. Admins give out roles, and can demote or disable each other.
+**It tries to keep guests moving.** A guest who isn't pinned, and has one table for two courses in a row, *stays*, and is marked with a blue bar and an armchair. New neighbors matter more, so some rooms leave a few stays. Ada, Ben and Cy stay in the example above.
+
+**It helps a host.** "Seat them for me" seats the guests who are still waiting, and the suggested swap improves a course that's already seated. Both put repeats first, then reunions, and then stays. Guests at fuller tables meet more people, so "Seat them for me" opens a spare table only to give more guests a seat. An organizer who wants more tables in use gives them fewer seats.
+
+**It holds the hosts to the organizer's decisions.** The organizer can *pin* a guest to one seat for the whole evening, *keep two guests apart* so that they never share a table, or mark a guest as *away* for some of the courses. If that would cost anyone their seat, the organizer is shown so before it's saved.
 
 ## What's proved, and what's tested
 ### Proved, by `stet prove --thorough`
-Four limits apply to all of these, and each group adds its own.
+A proved rule holds for every input, where a test tries only some. Four limits apply to all of these, and each group adds its own.
 - A proof is about calls that return, so it doesn't rule out a panic, or a search that never ends.
 - The proofs trust Stet's store, its live updates, and its sign-in to say who is calling. Which roles count as organizers is only tested.
 - None covers the page. That it shows the right plan, figures and questions, and sends what a person chose, is only tested.
@@ -82,7 +93,7 @@ The rest holds for any plan that the server can have saved. *Better* means fewer
 - The suggestion is an allowed swap, and no other is better. It lowers the repeats, or else lowers the reunions and adds no repeat, and changes each by just what it says.
 - There's a suggestion whenever an allowed swap would do that. Moving a guest to an empty seat isn't considered.
 
-**"Seat them for me"** (share/filling.stet, making_room.stet):
+**"Seat them for me"** (share/filling.stet, which names the files for its steps):
 - It never moves a guest who already had a seat.
 - It uses seats that exist, with no two guests in one, keeps guests apart, and seats nobody who's away.
 - If nobody is kept apart, it seats everyone who isn't away, or fills the room.
@@ -103,24 +114,55 @@ The rest holds for any plan that the server can have saved. *Better* means fewer
 ### Only tested
 The rest is tested by `stet test --thorough --scripts`, which also needs Chromium and Python 3. That includes all that the page shows or prints, which seat a drag ends on, "Start over", reading pasted circles, comparing and matching names, forgetting a guest who's struck off, and the limits on names, dates and sizes. src/state.tests breaks each rule on saved changes on purpose, since a rule that allowed too much would still be proved. The totals, the suggestion and "Seat them for me" are also compared with a recount on generated dinners, and each table that's opened with the same room without it. Scenes cover people acting at once, screens that are behind, lost replies, crashes, what outsiders are sent, and where things are drawn on a phone, a laptop and paper.
 
-## Finding your way
-- NOTES.md has the rules, and any open questions. REVIEWS.md has what reviews have found.
-- share/ is the plan and its arithmetic, which the server and the page both use. Start at plan.stet. reseating.stet and share/proofs/ are only for the proofs, and never run.
-- src/ is the server. state.stet has the rules for every change, and access.stet says who may do what.
-- site/src/ is the page. Start at dinner_screen.stet, and see room.stet for how a host's moves are made.
+## Known limits
+"Seat them for me" doesn't always find the best seating.
+- It can leave a guest waiting when everyone would fit, since it moves only one guest to make a place. That happens with eight guests at two tables of four, if the last is kept from the first four.
+- It opens tables in the order that they were added, whatever their size. Twelve guests, with a table of two and then two of six, are seated as two, five and five. So add the larger tables first.
 
-The page uses Stet's own parts, with these exceptions. Seats use only the `dragging` helper of extra/sortable, since its board pushes rows along, where guests have to trade numbered seats. The organizer's tables, the circles, the pairs who are kept apart and the dinners that are brought in are plain lists and not data tables, as each row is just a line or two of text. The three questions are drawn in Stet's `AlertDialog` and not by `dialog.confirm`, since two have lists of moves or courses, and "Start over" has to see the course as it is when the host agrees. The courses that a guest misses are plain checkboxes, as there are at most eight.
+Undo goes by how the course is seated, and not by who changed it.
+- It goes off when someone else changes the course, as the organizer does by marking a seated guest as away. It comes back on if they put the course back as it was.
+- It stays on if their change happens to reverse the host's last move, and then takes back the move before that one.
+- If it brings back two guests who have since been kept apart, it can leave both waiting, with no notice.
+
+An organizer's change can cost more than they expect.
+- A pinned guest can't miss a course. They have to be unpinned, and then any host can move them.
+- Marking a guest as away also takes a seat that a host gives them while the save is on its way, and doesn't ask again.
+- Taking seats from a table unseats whoever had them, even if they'd fit in its other seats. The form doesn't say who.
+- Bringing a dinner in again forgets whom a guest met there, if that guest has been renamed since.
+
+The page has a few rough edges.
+- A pasted circle such as `Mr & Mrs Roe, Bo` is refused, since one name has "&" in it. A semicolon in place of the comma works.
+- Typing a whole name and pressing Enter picks the first guest whose name contains it, so "Eli" can pick Amelia.
+- Canceling a drag with Escape can end in a needless "Choose a guest first, and then their seat."
+- On a slow link, a move or an Undo straight after a suggested swap is refused, as if someone else had changed the course.
+- A host's move can send a guest to another page of the sorted guest list, which closes the organizer's form for that guest.
+
+## Finding your way
+- NOTES.md has the rules that must always hold, and the details that this page leaves out.
+- share/ is the plan and its arithmetic, which the server and the page both use. Start at plan.stet, or at filling.stet for "Seat them for me". reseating.stet and share/proofs/ are only for the proofs, and never run.
+- src/ is the server. state.stet has the rules for every change, access.stet says who may do what, and names.stet says which names are allowed.
+- site/src/ is the page. Start at dinner_screen.stet, and see room.stet for how a host's moves are made.
+- A .tests file is beside the code that it tests. The scenes, which run the page against the server, are in src/, and share the helpers in src/party.tests.
+
+The page uses Stet's own parts, with these exceptions. Seats use only the `dragging` helper of extra/sortable, since its board pushes rows along, where guests have to trade numbered seats. The organizer's tables, the circles, the pairs who are kept apart and the dinners that are brought in are plain lists and not data tables, as each row is just a line or two of text. The questions on a pin, on keeping guests apart and on "Start over" are drawn in Stet's `AlertDialog` and not by `dialog.confirm`, since two have lists of moves or courses, and "Start over" has to see the course as it is when the host agrees. The courses that a guest misses are plain checkboxes, as there are at most eight.
 
 ## Putting it online
-Stet's pages are experimental, and `stet doc KNOWN.pages` lists their known bugs.
+Stet's pages are experimental, and `stet doc KNOWN.pages` lists their known bugs. Some copies of Stet leave out that guide, and the two that are named below.
 
-For a hosting service, run `stet release --verify --target x86_64-linux-gnu` and then `stet deploy docker`, which adds a Dockerfile and out/backup. Ship everything in out/, and give it these settings. `stet doc DEPLOY BACKUPS` has the rest.
+For a hosting service, run `stet release --verify --target x86_64-linux-gnu` and then `stet deploy docker`, which adds a Dockerfile and out/backup. `stet doc DEPLOY BACKUPS` has the details.
+
+Those commands need three tools that your copy of Stet may lack, and each says so if one is missing.
+- `--verify` needs stet-theorem, which is in the separate download of Stet's extra tools. Without it, the release is still built, but isn't verified.
+- The Dockerfile needs stet-service-files. Without it, you can still run out/main yourself.
+- out/backup needs stet-backup. Without it there's no backup tool, so get it before you keep real dinners.
+
+Ship everything in out/, and give it these settings.
 - HOST=0.0.0.0 serves other machines, and PORT is 8080 by default. HOSTS lists the names that people call it by, separated by commas, such as notes.example.com or a router's nas.lan or nas.fritz.box. The server refuses any other, apart from an address or a local name such as localhost.
 - STET_BEHIND_PROXY=https says that a proxy in front of it handles TLS. With no proxy, as on a local network, set it to `none`. Passwords and cookies then travel unencrypted.
 - DATA is the folder that it saves in, which has to be on a disk that lasts. After the first start, set DATA_THERE=1, so that it won't start empty if that disk is missing. Back it up with `out/backup --from FOLDER --to NEW_FOLDER`, and never with cp.
-- ADMIN_EMAIL and ADMIN_PASSWORD add an admin. Use an address that's yours, since its mail can reset the password. If no admin can sign in, a new address adds another.
+- ADMIN_EMAIL and ADMIN_PASSWORD add an admin. Use an address that's yours, since its mail can reset the password. If no admin can sign in, a new address adds another. Without these, a new server starts but has no organizer.
 - SMTP is the mail relay's HOST:PORT, and SMTP_LOGIN is user:password@HOST if it needs a login. MAIL_FROM is the sender's address, and SITE_URL is where a mail's links lead.
 
-Once this release has saved a dinner, one from before guests could be away won't open the data, so back it up before upgrading.
+Back up the data before upgrading. Once this release has saved a dinner, a release from before guests could be away won't open it.
 
-Anyone can join, and one account's calls aren't limited, so a member who floods the server can slow it for the others.
+Admins give out roles, and can demote or disable each other. Anyone can join, and one account's calls aren't limited, so a member who floods the server can slow it for the others.

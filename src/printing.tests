@@ -1,10 +1,36 @@
 // These scenes read back what's printed for the night.
-import test_tabs { BrowserTab, css, role }
+import test_tabs { BrowserTab, css, open_tab, role }
 import server/scenarios { wait }
+import ./account { sign_in_by_form }
 import ./main { play }
-import ./party { Party, party_and_bo, party_of, pick, seated_party, winter_supper }
+import ./party { fill_in_turn, Party, party_and_bo, party_of, pick, seated_party, winter_supper }
 
 with scenarios, test_tabs
+
+test "the README's example gives the figures and the card that it says" {
+  play(() => {
+    tab = open_tab("/")
+    sign_in_by_form(tab, "admin", "a-password")
+    tab.click("Plan a dinner")
+    tab.type("Name", "Spring Supper")
+    tab.type("Date", "2027-03-01")
+    for button in ["Create the dinner", "Guests"] { tab.click(button) }
+    tab.type("Names, one on each line", "Ada\nBen\nCy\nDot\nEli\nFay\nGus\nHal\nIvy")
+    tab.click("Add guests")
+    tab.click(role(:tab, name: "Tables"))
+    tab.type("Tables to add", "3")
+    tab.type("Seats at each", "3")
+    for button in ["Add tables", "Seating"] { tab.click(button) }
+    fill_in_turn(tab)
+    expect tab.texts(css(".figures div")) == ["Meetings 27", "Repeats 0", "Each meets 6"]
+    expect tab.texts(css(".staying .name")) == ["Ada", "Ben", "Cy"]
+
+    for button in ["Lock the plan", "Print", "Print these"] { tab.click(button) }
+    expect tab.count(css(".sheet")) == 9
+    expect paper(tab)
+      .contains("Gus Starter Table 1, seat 3 Main Table 3, seat 3 Dessert Table 2, seat 2")
+  })
+}
 
 test "the cards, the tables' lists and the spreadsheet all say where each guest sits" {
   play(() => {
