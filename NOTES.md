@@ -56,7 +56,7 @@
 - A move is refused if that course has changed since the host saw it.
 - A suggestion that's offered for its repeats may add reunions. A suggestion is refused if, when it arrives, it no longer saves what it was offered for, or would add a repeat.
 - "Seat them for me" shares the guests out among the tables that it opens, if it finds a way to seat everyone like that. Otherwise a table that's opened to keep guests apart has just those who were left over, who may be one alone. If it leaves a guest waiting while a seat is free, it says whose tables the free seats are at.
-- Undo goes back up to 100 steps, and lasts until the page is reloaded or the host arranges another course. It's offered only while the course is seated as the host's last step left it or found it, so it can come back after someone else's change. A change that isn't saved leaves Undo and Redo as they were.
+- Undo goes back up to 100 steps, and lasts until the page is reloaded or the host arranges another course. It's offered only while the course is seated as one of the host's latest steps left it or found it, so it can come back after someone else's change. A change that isn't saved leaves Undo and Redo as they were.
 - "Start over" asks first, naming the course and how many guests would lose their seats, which doesn't count pinned guests. If the course's seating or the pins are no longer as they were when it asked, nothing is cleared and the host is told. The exception is a pin that was lifted before the host's screen heard of it. That guest keeps their seat, and just those who were counted lose theirs.
 
 **Pins**
